@@ -1,0 +1,67 @@
+// Directions in the room. A full turn is 2^32 steps, so an angle wraps as a u32 does, and a craft
+// can spin for years without losing precision.
+import arrays
+import math { tau }
+
+pub const full_turn = 1 << 32
+pub const half_turn = full_turn / 2
+pub const quarter_turn = full_turn / 4
+
+pub data Angle { steps: u32 }
+
+// The short way from one angle to another, in steps. Counterclockwise is positive.
+pub type Offset = Int where -half_turn <= it < half_turn
+
+// Enough for a full turn either way.
+pub type Millidegrees = Int where -360_000 <= it <= 360_000
+
+// Rounds toward zero, so that a tolerance is never wider than what was asked for.
+pub fn steps_in(millidegrees: Millidegrees) -> Int { millidegrees * full_turn / 360_000 }
+
+pub fn Angle.from_millidegrees(millidegrees: Millidegrees) -> Angle {
+  Angle { steps: u32.wrap(steps_in(millidegrees)) }
+}
+
+pub fn Angle.turned(self, steps: Int) -> Angle {
+  claim result.steps == (@steps + steps).floor_mod(full_turn)
+
+  Angle { steps: @steps +% u32.wrap(steps) }
+}
+
+pub fn Angle.opposite(self) -> Angle { @turned(half_turn) }
+
+pub fn Angle.offset_to(self, other: Angle) -> Offset {
+  claim @turned(result) == other
+
+  Int(i32.wrap(other.steps -% @steps))
+}
+
+// How far apart two angles are, worked out with no wrapping arithmetic.
+pub spec fn gap(a: Angle, b: Angle) -> Int {
+  direct = (Int(a.steps) - Int(b.steps)).abs()
+  min(direct, full_turn - direct)
+}
+
+pub fn Angle.distance_to(self, other: Angle) -> Int {
+  claim result == gap(self, other)
+
+  @offset_to(other).abs()
+}
+
+// The share of a lamp's light that a flat panel catches, out of `full_light`.
+pub type Light = Int where 0 <= it <= full_light
+pub const full_light = 1 << 15
+
+const slice_bits = 22  // The table divides a turn into 1,024 slices.
+const cosines: [u16; 1024] = arrays.filled_by(slice => cosine_of_slice(slice))
+
+fn cosine_of_slice(slice: Int) -> u16 {
+  cosine = (F64(slice) * tau / 1024.0).cos()
+  u16((cosine * F64(full_light)).round().to_int_clamped(0, full_light))  // The back gets no light.
+}
+
+// The light on a panel that faces this way.
+pub fn Angle.light_from(self, lamp: Angle) -> Light {
+  nearest_slice = (lamp.steps -% @steps +% (1 << (slice_bits - 1))) >> slice_bits
+  cosines[nearest_slice]
+}
