@@ -1,0 +1,107 @@
+// The hardware and its physics: a craft on a turntable, with a flywheel, fans and a battery. The
+// camera looks along the heading, and the solar panel is on the back.
+import ./angle { Angle, full_light }
+import ./units { Energy, Milliwatts, degree_per_second, ticks_per_second, wheel_rpm }
+
+pub const top_wheel = 3000 * wheel_rpm
+pub const top_torque = 20 * degree_per_second / ticks_per_second
+pub const fan_torque = 3 * degree_per_second / ticks_per_second
+
+// The turntable's friction takes one part in this many of the craft's rate in each tick.
+pub const friction_divisor = 2048
+
+// What each part draws, in milliwatts.
+pub const electronics_power = 100
+pub const top_motor_power = 400
+pub const fan_power = 600
+pub const camera_power = 1500
+
+pub type Wheel = Int where -top_wheel <= it <= top_wheel
+pub type Torque = Int where -top_torque <= it <= top_torque
+
+// What stays the same for a whole run.
+pub data Rig {
+  lamp: Angle,
+  lamp_power: Milliwatts,  // what the panel makes when it faces the lamp
+  capacity: Energy,
+  has_fans: Bool,
+  has_friction: Bool,
+}
+
+// The heading at which the panel faces the lamp.
+pub fn Rig.charging_heading(self) -> Angle { @lamp.opposite() }
+
+pub type Fans = off | clockwise | counterclockwise
+
+// What the controller asks for during one tick. The torque is on the craft.
+pub data Command { torque: Torque = 0, fans: Fans = :off, is_shooting: Bool = false }
+
+pub type Craft {
+  pub readonly rig: Rig,
+  pub readonly heading: Angle,
+  pub readonly rate: Int,
+  pub readonly wheel: Wheel,  // angular momentum, as seen from the room
+  pub readonly charge: Energy,
+  pub readonly launch_momentum: Int,
+}
+  // With fans and friction off, nothing changes the combined angular momentum.
+  claim if not @rig.has_fans and not @rig.has_friction { @rate + @wheel == @launch_momentum }
+  claim @charge <= @rig.capacity
+
+// The flywheel starts at rest.
+pub fn Craft.new(rig: Rig, heading: Angle, rate: Int, charge: Energy) -> Craft {
+  require charge <= rig.capacity
+
+  Craft { rig, heading, rate, wheel: 0, charge, launch_momentum: rate }
+}
+
+pub fn Craft.momentum(self) -> Int { @rate + @wheel }
+
+pub fn Craft.solar_power(self) -> Milliwatts {
+  @rig.lamp_power * @rig.charging_heading().light_from(@heading) / full_light
+}
+
+fn motor_power(torque: Int) -> Int { (torque.abs() * top_motor_power).ceil_div(top_torque) }
+
+// Rounds away from zero, so that a coasting craft comes to a stop.
+fn drag(rate: Int) -> Int {
+  (rate + rate.sign() * (friction_divisor - 1)) / friction_divisor
+}
+
+// The most that a tick can draw with the fans off.
+pub fn peak_power(is_shooting: Bool) -> Milliwatts {
+  electronics_power + top_motor_power + if is_shooting { camera_power } else { 0 }
+}
+
+// Runs one tick. Returns false if there wasn't enough power, in which case the motor, the fans and
+// the camera all stay off.
+pub inline fn Craft.tick(edit self, command: Command) -> Bool {
+  claim @rig == old @rig and @launch_momentum == old @launch_momentum
+  claim @heading == (old @heading).turned(@rate)
+  claim if command.fans is :off { @charge >= old @charge - peak_power(command.is_shooting) }
+
+  // At its top speed, the flywheel can't take any more.
+  torque = command.torque.clamp(@wheel - top_wheel, @wheel + top_wheel)
+  push = match if @rig.has_fans { command.fans } else { Fans.off } {
+    :off => 0
+    :clockwise => -fan_torque
+    :counterclockwise => fan_torque
+  }
+
+  var demand = motor_power(torque)
+  if push != 0 { demand += fan_power }
+  if command.is_shooting { demand += camera_power }
+
+  var balance = @charge + @solar_power() - electronics_power
+  is_powered = demand <= balance
+  if is_powered {
+    balance -= demand
+    @wheel -= torque
+    @rate += torque + push
+  }
+
+  @charge = balance.clamp(0, @rig.capacity)  // A full battery wastes what's left over.
+  if @rig.has_friction { @rate -= drag(@rate) }
+  @heading = @heading.turned(@rate)
+  is_powered
+}
