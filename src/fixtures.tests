@@ -1,0 +1,28 @@
+// What the tests of several modules start from.
+import ./angle { Angle }
+import ./craft { Craft, Rig }
+import ./satellite { Drift, Satellite }
+import ./units { Ticks, degree_per_second, joule, ticks_per_second }
+
+pub fn degrees(whole: Int) -> Angle { Angle.from_millidegrees(whole * 1000) }
+pub fn seconds(whole: Int) -> Ticks { whole * ticks_per_second }
+
+// The panel faces the lamp at a heading of 0.
+pub const desk = Rig {
+  lamp: degrees(180),
+  lamp_power: 1000,
+  capacity: 300 * joule,
+  has_fans: true,
+  has_friction: true,
+}
+
+// `heading` is in degrees, and `spin` in degrees a second.
+pub fn launch(
+  rig: Rig = desk,
+  heading: Int = 0,
+  spin: Int = 0,
+  joules: Int = 300,
+  drift: Drift = 0,
+) -> Satellite {
+  Satellite(Craft(rig, degrees(heading), spin * degree_per_second, joules * joule), drift)
+}

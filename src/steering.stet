@@ -1,0 +1,57 @@
+// How the controller turns the craft, and how long it expects a turn to take.
+import ./angle { Offset, full_turn }
+import ./craft { Torque, top_torque }
+import ./units { degree_per_second, ticks_per_second }
+
+pub const cruise_rate = 30 * degree_per_second
+
+// Braking is planned at less than full torque, which leaves some to correct with.
+const braking = top_torque * 3 / 4
+const braking_distance = cruise_rate * cruise_rate / (2 * braking)
+
+// Close to its goal, the craft covers one part in this many of the rest in each tick.
+const easing = 8
+const easing_distance = 2 * braking * easing * easing
+
+// An error this small is left alone, so that the craft can come to a complete stop.
+const dead_band = 4096
+
+const settled_error = full_turn / 360_000
+const settled_rate = top_torque / 4
+const settling_ticks = ticks_per_second * 3 / 4
+
+// The fastest that the craft should go with this far left.
+fn approach_rate(distance: Size) -> Int {
+  if distance <= dead_band { return 0 }
+  if distance <= easing_distance { return distance / easing }
+  if distance < braking_distance { return (2 * braking * distance).isqrt() }
+  cruise_rate
+}
+
+// `error` is the turn that's left to make.
+pub fn torque(error: Offset, rate: Int) -> Torque {
+  wanted_rate = error.sign() * approach_rate(error.abs())
+  (wanted_rate - rate).clamp(-top_torque, top_torque)
+}
+
+pub fn is_settled(error: Offset, rate: Int) -> Bool {
+  error.abs() <= settled_error and rate.abs() <= settled_rate
+}
+
+// How far the craft goes before it can stop.
+pub fn stopping_distance(rate: Int) -> Size { rate * rate / (2 * braking) }
+
+pub fn stopping_ticks(rate: Int) -> Size { rate.abs().ceil_div(braking) }
+
+// A generous time to turn this far and settle, from rest, and at no more than `top_rate`.
+pub fn travel_ticks(distance: Size, top_rate: Int) -> Size {
+  require 0 < top_rate <= cruise_rate
+
+  moving_ticks = if distance < 2 * stopping_distance(top_rate) {
+    2 * ((distance / braking).isqrt() + 1)  // It has to brake before it reaches that rate.
+  } else {
+    distance.ceil_div(top_rate) + stopping_ticks(top_rate)
+  }
+
+  moving_ticks + settling_ticks
+}
