@@ -1,6 +1,6 @@
 // The craft with its sensors and its control loop. The controller steers by what it believes, which
 // comes from a gyro that drifts, and from a sun sensor whenever the lamp is in view.
-import ./angle { Angle, full_turn }
+import ./angle { Angle, full_turn, gap, quarter_turn }
 import ./craft { Command, Craft, Rig, peak_power }
 import ./steering
 import ./units { Ticks, degree_per_second }
@@ -18,7 +18,11 @@ pub type Satellite {
   pub readonly believed_heading: Angle,
   pub readonly believed_rate: Int,
   pub readonly last_fix: Ticks,  // when the heading was last known exactly
+
+  // The true heading at every tick so far. It takes no memory, and is only there for claims.
+  pub readonly track: ProofOnly<List<Angle>>,
 }
+  claim @track.size == @now + 1 and @track[@now] == @craft.heading
 
 // The controller is told where the craft was set down.
 pub fn Satellite.new(craft: Craft, drift: Drift) -> Satellite {
@@ -29,6 +33,7 @@ pub fn Satellite.new(craft: Craft, drift: Drift) -> Satellite {
     believed_heading: craft.heading,
     believed_rate: craft.rate,
     last_fix: 0,
+    track: proof_only([craft.heading]),
   }
 }
 
@@ -38,8 +43,11 @@ pub fn sees_lamp(rig: Rig, heading: Angle) -> Bool {
 
 // Runs one tick, and reads the sensors. Returns false if there wasn't power for the command.
 inline fn Satellite.tick(edit self, command: Command) -> Bool {
+  claim @track == old @track + [@craft.heading]
+
   is_powered = @craft.tick(command)
   @now += 1
+  @track = proof_only(@track + [@craft.heading])
 
   if sees_lamp(@craft.rig, @craft.heading) {
     @believed_rate = @craft.rate
@@ -78,4 +86,80 @@ fn Satellite.aim(edit self, bearing: Angle, earliest: Ticks, latest: Ticks) -> B
   }
 
   true
+}
+
+pub type Tolerance = Int where 0 <= it <= quarter_turn
+
+// A picture that someone wants.
+pub data Shot { bearing: Angle, tolerance: Tolerance, exposure: Ticks }
+
+// A shot, with the times between which its shutter may open.
+pub data Job { shot: Shot, earliest: Ticks, latest: Ticks } where earliest <= latest
+
+// `worst_error` is the furthest that the camera really was from its target, in steps.
+pub data Exposure { start: Ticks, worst_error: Size }
+
+pub type Attempt = picture(Exposure) | strayed(Exposure) | unsettled
+
+// The most that a job can take from the battery: full torque throughout, and no light.
+pub fn Job.energy(self, now: Ticks) -> Int {
+  (@latest - now) * peak_power(false) + @shot.exposure * peak_power(true)
+}
+
+// Keeps the shutter open for a whole exposure. It's judged by the true heading, which the
+// controller never sees.
+fn Satellite.expose(edit self, shot: Shot) -> Exposure {
+  require @craft.charge >= shot.exposure * peak_power(true)
+  claim result.start == old @now and @now == old @now + shot.exposure
+  claim every t in old @now..=@now { gap(@track[t], shot.bearing) <= result.worst_error }
+  claim any t in old @now..=@now { gap(@track[t], shot.bearing) == result.worst_error }
+  claim @craft.charge >= old @craft.charge - shot.exposure * peak_power(true)
+
+  start = @now
+  var worst_error = @craft.heading.distance_to(shot.bearing)
+  spec var worst_at = start
+  for done in 0..shot.exposure {
+    invariant @now == start + done and start <= worst_at <= @now
+    invariant every t in start..=@now { gap(@track[t], shot.bearing) <= worst_error }
+    invariant gap(@track[worst_at], shot.bearing) == worst_error
+    invariant @craft.charge >= old @craft.charge - done * peak_power(true)
+
+    is_powered = @tick(Command { ..@steer_to(shot.bearing), is_shooting: true })
+    if not is_powered { panic("the battery held enough for the whole exposure") }
+
+    error = @craft.heading.distance_to(shot.bearing)
+    if error > worst_error {
+      worst_error = error
+      spec worst_at = @now
+    }
+  }
+
+  Exposure { start, worst_error }
+}
+
+// Whether the camera was on target at every tick of an exposure, including both of its ends.
+pub spec fn stayed_on_target(track: [Angle], shot: Shot, start: Int) -> Bool {
+  start >= 0
+    and start + shot.exposure < track.size
+    and every t in start..=start + shot.exposure { gap(track[t], shot.bearing) <= shot.tolerance }
+}
+
+// Turns to the target, and shoots as soon as the craft has settled and the job allows.
+pub fn Satellite.photograph(edit self, job: Job) -> Attempt {
+  require @now <= job.latest, @craft.charge >= job.energy(@now)
+
+  // An exposure counts as a picture if it stayed within tolerance throughout, and only then.
+  claim if result is :picture(taken) { stayed_on_target(@track, job.shot, taken.start) }
+  claim if result is :strayed(taken) { not stayed_on_target(@track, job.shot, taken.start) }
+  claim if result is :picture(taken) {
+    job.earliest <= taken.start <= job.latest and @now == taken.start + job.shot.exposure
+  }
+
+  claim old @now <= @now <= job.latest + job.shot.exposure
+  claim @craft.charge >= old @craft.charge - job.energy(old @now)
+  claim never allocates
+
+  if not @aim(job.shot.bearing, job.earliest, job.latest) { return :unsettled }
+  taken = @expose(job.shot)
+  if taken.worst_error <= job.shot.tolerance { :picture(taken) } else { :strayed(taken) }
 }

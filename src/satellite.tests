@@ -38,3 +38,36 @@ test "the heading drifts in the dark, until the sun sensor sees the lamp again" 
   expect satellite.craft.heading.distance_to(degrees(50)) <= millidegree
   expect satellite.last_fix == satellite.now
 }
+
+// A ten-second shot with a tolerance of one degree, which may start from 20 to 30 seconds in.
+fn job_at(bearing: Int) -> Job {
+  shot = Shot { bearing: degrees(bearing), tolerance: angle.steps_in(1000), exposure: seconds(10) }
+  Job { shot, earliest: seconds(20), latest: seconds(30) }
+}
+
+test "the shutter waits for the job's earliest time" {
+  var satellite = launch()
+  expect satellite.photograph(job_at(120)) is :picture(taken) and taken.start == seconds(20)
+  expect satellite.now == seconds(30)
+}
+
+test "a picture that starts within tolerance and drifts out of it doesn't count" {
+  // This is 0.8 degrees off when the shutter opens, and 1.2 when it closes.
+  var satellite = launch(heading: 180, drift: each(-1, 1) * degree_per_second / 25)
+  expect satellite.photograph(job_at(180)) is :strayed(taken)
+    and (taken.worst_error - 1200 * millidegree).abs() < 2 * millidegree
+  expect satellite.is_settled_on(degrees(180))  // The controller never noticed.
+}
+
+test "an error of exactly the tolerance counts, and one step more doesn't" {
+  extra = each(0, 1)
+  var satellite = launch()
+  shot = Shot { bearing: Angle { steps: u32(1000 + extra) }, tolerance: 1000, exposure: 5 }
+  attempt = satellite.photograph(Job { shot, earliest: 0, latest: 0 })
+  expect (attempt is :picture(_)) == (extra == 0)
+}
+
+test "a craft that spins faster than its flywheel can absorb never opens the shutter" {
+  var satellite = launch(Rig { ..desk, has_friction: false }, spin: 120)
+  expect satellite.photograph(job_at(0)) == :unsettled
+}
