@@ -1,12 +1,15 @@
 // The craft with its sensors and its control loop. The controller steers by what it believes, which
 // comes from a gyro that drifts, and from a sun sensor whenever the lamp is in view.
 import ./angle { Angle, full_turn, gap, quarter_turn }
-import ./craft { Command, Craft, Rig, peak_power }
+import ./craft { Command, Craft, Fans, Rig, fan_power, fan_torque, peak_power }
 import ./steering
-import ./units { Ticks, degree_per_second }
+import ./units { Energy, Ticks, degree_per_second, wheel_rpm }
 
 // The sun sensor is beside the panel, and sees 60 degrees to each side.
 pub const sensor_reach = full_turn / 6
+
+// A resting craft starts its fans above this momentum, and runs them until there's none left.
+pub const shedding_threshold = 500 * wheel_rpm
 
 // What the gyro adds to the true rate. The controller knows its size, but not its direction.
 pub type Drift = Int where -degree_per_second <= it <= degree_per_second
@@ -18,6 +21,7 @@ pub type Satellite {
   pub readonly believed_heading: Angle,
   pub readonly believed_rate: Int,
   pub readonly last_fix: Ticks,  // when the heading was last known exactly
+  is_shedding: Bool = false,
 
   // The true heading at every tick so far. It takes no memory, and is only there for claims.
   pub readonly track: ProofOnly<List<Angle>>,
@@ -162,4 +166,33 @@ pub fn Satellite.photograph(edit self, job: Job) -> Attempt {
   if not @aim(job.shot.bearing, job.earliest, job.latest) { return :unsettled }
   taken = @expose(job.shot)
   if taken.worst_error <= job.shot.tolerance { :picture(taken) } else { :strayed(taken) }
+}
+
+pub fn Satellite.believed_momentum(self) -> Int { @believed_rate + @craft.wheel }
+
+// Whether the fans would run if the craft rested now, and the battery allowed.
+pub fn Satellite.wants_to_shed(self) -> Bool {
+  threshold = if @is_shedding { fan_torque } else { shedding_threshold }
+  @craft.rig.has_fans and @believed_momentum().abs() > threshold
+}
+
+// The fans push against the momentum. The motor then has to slow the flywheel to hold the heading.
+fn Satellite.resting_fans(self, reserve: Energy) -> Fans {
+  if not @is_shedding or @craft.charge < reserve + peak_power(false) + fan_power { return :off }
+  if @believed_momentum() > 0 { :clockwise } else { :counterclockwise }
+}
+
+inline fn Satellite.rest_one_tick(edit self, reserve: Energy) {
+  @is_shedding = @wants_to_shed()
+  command = @steer_to(@craft.rig.charging_heading())
+  _ = @tick(Command { ..command, fans: @resting_fans(reserve) })
+}
+
+// Turns the panel to the lamp, and sheds the flywheel's speed, until a given time.
+pub fn Satellite.rest(edit self, until: Ticks, reserve: Energy) {
+  require @now <= until
+  claim @now == until
+  claim never allocates
+
+  while @now < until { @rest_one_tick(reserve) }
 }

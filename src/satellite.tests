@@ -1,5 +1,5 @@
 import ./fixtures { degrees, desk, launch, seconds }
-import ./units { wheel_rpm }
+import ./units { joule }
 
 const millidegree = full_turn / 360_000
 
@@ -70,4 +70,33 @@ test "an error of exactly the tolerance counts, and one step more doesn't" {
 test "a craft that spins faster than its flywheel can absorb never opens the shutter" {
   var satellite = launch(Rig { ..desk, has_friction: false }, spin: 120)
   expect satellite.photograph(job_at(0)) == :unsettled
+}
+
+test "a resting craft turns its panel to the lamp, and charges" {
+  var satellite = launch(heading: each(90, 180, 270), joules: 100, drift: 1000)
+  satellite.rest(seconds(110), 0)
+  expect satellite.craft.heading.distance_to(degrees(0)) <= millidegree
+  expect satellite.craft.rate == 0
+  expect 190 * joule < satellite.craft.charge < 199 * joule
+}
+
+test "the fans stop a tumble, and leave the flywheel still" {
+  var satellite = launch(Rig { ..desk, has_friction: false }, spin: each(-200, 20, 200))
+  satellite.rest(seconds(90), 0)
+  expect satellite.craft.rate == 0 and satellite.craft.wheel.abs() <= wheel_rpm
+}
+
+test "the fans leave a slow flywheel alone" {
+  var satellite = launch(Rig { ..desk, has_friction: false }, spin: 12)
+  satellite.rest(seconds(90), 0)
+  expect satellite.craft.rate == 0 and satellite.craft.wheel / wheel_rpm == 400
+}
+
+test "the fans wait until the battery is above its reserve" {
+  var satellite = launch(Rig { ..desk, has_friction: false }, spin: 30, joules: 10)
+  satellite.rest(seconds(40), 60 * joule)
+  expect satellite.craft.momentum() == 30 * degree_per_second
+
+  satellite.rest(seconds(90), 60 * joule)
+  expect satellite.craft.wheel.abs() <= wheel_rpm
 }
