@@ -1,7 +1,7 @@
 // The hardware and its physics: a craft on a turntable, with a flywheel, fans and a battery. The
 // camera looks along the heading, and the solar panel is on the back.
 import ./angle { Angle, full_light }
-import ./units { Energy, Milliwatts, degree_per_second, ticks_per_second, wheel_rpm }
+import ./units { Energy, Milliwatts, Ticks, degree_per_second, ticks_per_second, wheel_rpm }
 
 pub const top_wheel = 3000 * wheel_rpm
 pub const top_torque = 20 * degree_per_second / ticks_per_second
@@ -104,4 +104,14 @@ pub inline fn Craft.tick(edit self, command: Command) -> Bool {
   if @rig.has_friction { @rate -= drag(@rate) }
   @heading = @heading.turned(@rate)
   is_powered
+}
+
+// Whether the battery is flat, in too little light to run anything or to recover.
+pub fn Craft.is_dead(self) -> Bool { @charge == 0 and @solar_power() <= electronics_power }
+
+// The same as this many ticks with an empty command.
+pub fn Craft.stand_still(edit self, ticks: Ticks) {
+  require @rate == 0
+
+  @charge = (@charge + ticks * (@solar_power() - electronics_power)).clamp(0, @rig.capacity)
 }

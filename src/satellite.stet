@@ -188,11 +188,37 @@ inline fn Satellite.rest_one_tick(edit self, reserve: Energy) {
   _ = @tick(Command { ..command, fans: @resting_fans(reserve) })
 }
 
+// Whether a resting craft will never move again. It's only asked after a tick has read the sensors.
+fn Satellite.is_parked(self) -> Bool {
+  if @craft.rate != 0 { return false }
+  if @craft.is_dead() { return true }
+  @last_fix == @now
+    and not @wants_to_shed()
+    and @steer_to(@craft.rig.charging_heading()).torque == 0
+}
+
+// Does the work of `rest_one_tick` for a parked craft, for any number of ticks at once.
+fn Satellite.skip(edit self, ticks: Ticks) {
+  @is_shedding = @wants_to_shed()
+  @craft.stand_still(ticks)
+  @now += ticks
+  @track = proof_only(@track + List.filled(ticks, @craft.heading))
+
+  if sees_lamp(@craft.rig, @craft.heading) {
+    @last_fix = @now
+  } else {
+    @believed_heading = @believed_heading.turned(ticks * @drift)
+  }
+}
+
 // Turns the panel to the lamp, and sheds the flywheel's speed, until a given time.
 pub fn Satellite.rest(edit self, until: Ticks, reserve: Energy) {
   require @now <= until
   claim @now == until
   claim never allocates
 
-  while @now < until { @rest_one_tick(reserve) }
+  while @now < until {
+    @rest_one_tick(reserve)
+    if @now < until and @is_parked() { @skip(until - @now) }
+  }
 }

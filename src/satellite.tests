@@ -100,3 +100,37 @@ test "the fans wait until the battery is above its reserve" {
   satellite.rest(seconds(90), 60 * joule)
   expect satellite.craft.wheel.abs() <= wheel_rpm
 }
+
+fn Satellite.controller_state(self) -> (Ticks, Angle, Int, Ticks, Bool) {
+  (@now, @believed_heading, @believed_rate, @last_fix, @is_shedding)
+}
+
+type Spin = Int where -150 <= it <= 150
+type Joules = Int where 0 <= it <= 20
+type LampPower = Int where 0 <= it <= 2000
+
+test "skipping idle time gives the same state as running every tick" (
+  heading: u8,
+  spin: Spin,
+  joules: Joules,
+  reserve: Joules,
+  lamp_power: LampPower,
+  has_fans: Bool,
+  has_friction: Bool,
+  drift: Drift,
+  ticks: u16,
+) {
+  rig = Rig { ..desk, lamp_power, capacity: 20 * joule, has_fans, has_friction }
+  var fast = launch(rig, heading, spin, joules, drift), plain = copy fast
+  fast.rest(ticks / 4, reserve * joule)
+  for _ in 0..ticks / 4 { plain.rest_one_tick(reserve * joule) }
+  expect fast.craft == plain.craft
+  expect fast.controller_state() == plain.controller_state()
+}
+
+test "a century passes at once, at the lamp or flat in the dark" {
+  (heading, joules, final_joules) = each((90, 100, 300), (180, 0, 0))
+  var satellite = launch(heading: heading, joules: joules, drift: 1000)
+  satellite.rest(units.longest_time, 0)
+  expect satellite.craft.charge == final_joules * joule
+}
