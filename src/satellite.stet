@@ -12,7 +12,8 @@ pub const sensor_reach = full_turn / 6
 pub const shedding_threshold = 500 * wheel_rpm
 
 // What the gyro adds to the true rate. The controller knows its size, but not its direction.
-pub type Drift = Int where -degree_per_second <= it <= degree_per_second
+pub type Drift = Int where -top_drift <= it <= top_drift
+pub const top_drift = degree_per_second / 6  // ten degrees a minute
 
 pub type Satellite {
   pub readonly craft: Craft,

@@ -1,0 +1,63 @@
+// How long the controller expects things to take, and what it expects them to cost.
+import ./angle { Angle, half_turn }
+import ./craft { Rig, friction_divisor, peak_power, top_wheel }
+import ./satellite { Job, Satellite, top_drift }
+import ./steering { cruise_rate, stopping_distance, stopping_ticks, travel_ticks }
+import ./units { Ticks, degree_per_second }
+
+// A flywheel with less room than this counts as full.
+const slowest_turn = degree_per_second
+
+// Where a turn starts from. `doubt` is how far the true heading may be from `heading`.
+pub data Motion { heading: Angle, rate: Int = 0, momentum: Int, doubt: Size = 0 }
+
+// How far the gyro may have drifted by a given time, if the lamp isn't seen before then.
+pub fn doubt_at(satellite: Satellite, time: Ticks) -> Size {
+  min((time - satellite.last_fix) * satellite.drift.abs(), half_turn)
+}
+
+pub fn believed_motion(satellite: Satellite) -> Motion {
+  Motion {
+    heading: satellite.believed_heading,
+    rate: satellite.believed_rate,
+    momentum: satellite.believed_momentum(),
+    doubt: doubt_at(satellite, satellite.now),
+  }
+}
+
+// A generous time to settle on a bearing, or none if the flywheel is too fast to get there.
+pub fn turn_ticks(rig: Rig, from: Motion, bearing: Angle) -> Size? {
+  offset = from.heading.offset_to(bearing)
+  if steering.is_settled(offset, from.rate) { return 0 }
+  if from.momentum.abs() > top_wheel { return none }  // The craft can't even stop.
+
+  // The plan is to stop, and then to turn. After a long skid, or from right across the table, the
+  // short way may be either way.
+  skid = stopping_distance(from.rate)
+  distance = offset.abs() + skid
+  is_way_known = skid < offset.abs() and distance + from.doubt < half_turn
+  helping_momentum = if is_way_known { offset.sign() * from.momentum } else { -from.momentum.abs() }
+
+  // The flywheel needs room both ways: to make the turn, and to correct it at the end. Friction
+  // moves room from the first to the second.
+  room = top_wheel - top_drift
+  build_up = if rig.has_friction { distance / friction_divisor } else { 0 }
+  relief = if rig.has_friction and is_way_known { offset.abs() / friction_divisor } else { 0 }
+  top_rate = min(room + helping_momentum - build_up, cruise_rate)
+  correcting_rate = min(room - helping_momentum + relief, top_rate)
+  if correcting_rate < slowest_turn { return none }
+
+  // If the lamp comes into view on the way, the goal moves by as much as the gyro had drifted.
+  correction = if from.doubt == 0 { 0 } else { travel_ticks(from.doubt, correcting_rate) }
+  stopping_ticks(from.rate) + travel_ticks(distance, top_rate) + correction
+}
+
+// What it takes to turn back to the lamp from a bearing.
+pub fn return_energy(rig: Rig, bearing: Angle) -> Size {
+  travel_ticks(bearing.distance_to(rig.charging_heading()), cruise_rate) * peak_power(false)
+}
+
+// A job's estimated cost: the turn, any wait, the exposure, and the way back to the lamp.
+pub fn cost(satellite: Satellite, job: Job) -> Int {
+  job.energy(satellite.now) + return_energy(satellite.craft.rig, job.shot.bearing)
+}
