@@ -1,0 +1,126 @@
+// Decides what to do about one window: shoot now, visit the lamp first, or skip it.
+import ./angle { half_turn }
+import ./craft { electronics_power, fan_power, fan_torque, peak_power }
+import ./estimates { Motion, believed_motion, cost, doubt_at, return_energy, turn_ticks }
+import ./satellite { Job, Satellite, Shot, sees_lamp }
+import ./steering { cruise_rate, stopping_ticks, travel_ticks }
+import ./units { Energy, Ticks, joule, wheel_rpm }
+
+// One chance to take a picture. `target` is a position in the mission's list.
+pub data Window { target: Size, shot: Shot, opens: Ticks, closes: Ticks }
+
+// Why a window can't be used right now.
+pub type Obstacle = wheel_too_fast | no_time | reserve(cost: Int, spare: Int)
+
+// Why the craft goes to the lamp first.
+pub type Errand = recharge | shed | fix_heading
+
+pub type Decision = shoot(Job) | visit_lamp(Errand, until: Ticks) | skip(Obstacle)
+
+// Above this momentum, a turn may be short of room in the flywheel.
+const crowded_wheel = 1500 * wheel_rpm
+
+// A visit charges this much extra, so that it isn't followed by another for a rounding error.
+const charging_margin = joule / 10
+
+// Enough to stop from cruising, and then turn to anywhere.
+pub const longest_turn = stopping_ticks(cruise_rate)
+  + travel_ticks(half_turn + steering.stopping_distance(cruise_rate), cruise_rate)
+
+fn is_wheel_crowded(satellite: Satellite) -> Bool {
+  satellite.craft.rig.has_fans and satellite.believed_momentum().abs() > crowded_wheel
+}
+
+// Whether the gyro could spoil this picture, unless the sun sensor corrects it first.
+fn needs_fix(satellite: Satellite, job: Job) -> Bool {
+  satellite.last_fix < satellite.now
+    and not sees_lamp(satellite.craft.rig, job.shot.bearing)
+    and doubt_at(satellite, job.latest + job.shot.exposure) > job.shot.tolerance
+}
+
+// When to leave the lamp, after going there now to get ready for a window. It's none if the craft
+// couldn't be ready in time.
+fn departure_from_lamp(satellite: Satellite, window: Window, reserve: Energy) -> Ticks? {
+  claim if result is some(departure) { satellite.now < departure <= window.closes }
+
+  rig = satellite.craft.rig
+  if satellite.craft.is_dead() and satellite.craft.rate == 0 { return none }
+
+  motion = believed_motion(satellite)
+  will_shed = satellite.wants_to_shed()
+  shedding = if will_shed { motion.momentum.abs().ceil_div(fan_torque) } else { 0 }
+  to_lamp = if is_wheel_crowded(satellite) {
+    shedding + longest_turn
+  } else {
+    try turn_ticks(rig, motion, rig.charging_heading())
+  }
+
+  momentum = if will_shed { 0 } else { motion.momentum }
+  at_lamp = Motion { heading: rig.charging_heading(), momentum }
+  from_lamp = try turn_ticks(rig, at_lamp, window.shot.bearing)
+
+  needed = reserve
+    + charging_margin
+    + from_lamp * peak_power(false)
+    + window.shot.exposure * peak_power(true)
+    + return_energy(rig, window.shot.bearing)
+  on_arrival = satellite.craft.charge - to_lamp * peak_power(false) - shedding * fan_power
+  gain = rig.lamp_power - electronics_power
+  if needed > on_arrival and (needed > rig.capacity or gain <= 0) { return none }
+  charging = if needed > on_arrival { (needed - on_arrival).ceil_div(gain) } else { 0 }
+
+  departure = max(satellite.now + max(to_lamp + charging, 1), window.opens - from_lamp)
+  if departure + from_lamp + window.shot.exposure > window.closes { return none }
+  departure
+}
+
+// Whether a job may be started: it fits in its window, and its cost leaves the reserve alone.
+pub spec fn is_allowed(job: Job, satellite: Satellite, window: Window, reserve: Energy) -> Bool {
+  job.shot == window.shot
+    and window.opens <= job.earliest
+    and satellite.now <= job.latest
+    and job.latest + job.shot.exposure <= window.closes
+    and satellite.craft.charge - cost(satellite, job) >= reserve
+}
+
+// The job that goes straight to the target, or what's in its way.
+fn direct_job(satellite: Satellite, window: Window, reserve: Energy) -> Job fails Obstacle {
+  claim if succeeds { is_allowed(result, satellite, window, reserve) }
+
+  turn = turn_ticks(satellite.craft.rig, believed_motion(satellite), window.shot.bearing)
+    else fail Obstacle.wheel_too_fast
+  latest = max(satellite.now + turn, window.opens)
+  if latest + window.shot.exposure > window.closes { fail Obstacle.no_time }
+
+  job = Job { shot: window.shot, earliest: window.opens, latest }
+  spare = satellite.craft.charge - reserve
+  if cost(satellite, job) > spare { fail Obstacle.reserve(cost(satellite, job), spare) }
+  job
+}
+
+// Goes to the lamp if there's a reason to and there's time, and otherwise does `fallback`.
+fn after_errand(
+  satellite: Satellite,
+  window: Window,
+  reserve: Energy,
+  other_errand: Errand?,
+  fallback: Decision,
+) -> Decision {
+  errand = if is_wheel_crowded(satellite) { Errand.shed } else { other_errand else return fallback }
+  until = departure_from_lamp(satellite, window, reserve) else return fallback
+  :visit_lamp(errand, until)
+}
+
+pub fn decide(satellite: Satellite, window: Window, reserve: Energy) -> Decision {
+  claim if result is :shoot(job) { is_allowed(job, satellite, window, reserve) }
+  claim if result is :visit_lamp(_, until) { satellite.now < until <= window.closes }
+  claim never allocates
+
+  job = direct_job(satellite, window, reserve) catch obstacle {
+    errand: Errand? = if obstacle is :reserve(_, _) { :recharge } else { none }
+    return after_errand(satellite, window, reserve, errand, :skip(obstacle))
+  }
+
+  errand: Errand? = if needs_fix(satellite, job) { :fix_heading } else { none }
+  after_errand(satellite, window, reserve, errand, :shoot(job))
+}
