@@ -1,0 +1,146 @@
+import random
+import ./angle
+import ./craft { Rig }
+import ./fixtures { degrees, desk, seconds }
+import ./mission { Target }
+import ./satellite { Shot, top_drift }
+import ./units { degree_per_second, joule }
+
+// The times are in seconds, and the tolerance is one degree.
+fn target(bearing: Int, opens: Int, closes: Int, exposure: Int = 2, period: Int? = none) -> Target {
+  tolerance = angle.steps_in(1000)
+  Target {
+    name: "target",
+    shot: Shot { bearing: degrees(bearing), tolerance, exposure: seconds(exposure) },
+    opens: seconds(opens),
+    closes: seconds(closes),
+    period: period.map(whole => seconds(whole)),
+  }
+}
+
+fn mission_of(length: Int, take targets: List<Target>) -> Mission {
+  Mission {
+    length: seconds(length),
+    rig: desk,
+    heading: degrees(0),
+    spin: 0,
+    drift: 0,
+    charge: 300 * joule,
+    reserve: 60 * joule,
+    targets,
+  }
+}
+
+// Each outcome in order, as its target's position and whether it was a picture.
+fn results(mission: Mission) -> List<(Int, Bool)> {
+  var seen = List<(Int, Bool)>()
+  _ = fly(mission, (event, _) => {
+    if event is :outcome(window, outcome) { seen.push((window.target, outcome is :picture(_))) }
+  })
+
+  seen
+}
+
+expect results(mission_of(60, [])) == []
+
+test "the window that closes first goes first, and a tie goes to the first that's listed" {
+  targets = [target(10, 0, 90), target(20, 0, 90), target(30, 0, 40)]
+  expect results(mission_of(90, targets)) == [(2, true), (0, true), (1, true)]
+}
+
+test "the craft turns early for a window that's no longer than its exposure" {
+  expect results(mission_of(90, [target(180, 60, 62)])) == [(0, true)]
+}
+
+test "of two windows that clash, one is lost" {
+  targets = [target(90, 30, 33), target(270, 30, 33)]
+  expect results(mission_of(90, targets)) == [(0, true), (1, false)]
+}
+
+test "a window repeats until the run ends, which may cut the last one short" {
+  targets = [target(90, 20, 30, period: 60)]
+  expect results(mission_of(140, targets)) == [(0, true), (0, true)]
+  expect results(mission_of(141, targets)) == [(0, true), (0, true), (0, false)]
+}
+
+test "a small battery pays for many pictures, by recharging between them" {
+  small = Mission { ..mission_of(900, List.filled(12, target(150, 0, 900))), charge: 60 * joule }
+  expect results(small) == List.filled_by(12, index => (index, true))
+}
+
+test "circling the room fills the flywheel, unless there are fans" {
+  laps = List.filled_by(3, i => target(120 * i, 12 * i, 12 * i + 30, exposure: 1, period: 36))
+  base = Mission { ..mission_of(1200, laps), rig: Rig { ..desk, lamp_power: 5000 } }
+  var lost_to_the_wheel = 0
+  has_fans = each(false, true)
+  _ = fly(Mission { ..base, rig: Rig { ..base.rig, has_fans } }, (event, _) => {
+    if event is :outcome(_, :skipped(:wheel_too_fast)) { lost_to_the_wheel += 1 }
+  })
+
+  expect (lost_to_the_wheel == 0) == has_fans
+}
+
+fn random_mission(edit rng: random.Rng) -> Mission {
+  var targets = List<Target>()
+  for _ in 0..rng.below(8) {
+    opens = rng.below(200)
+    span = 1 + rng.below(60)
+    period: Int? = if rng.below(2) == 0 { span + rng.below(90) } else { none }
+    targets.push(target(rng.below(12) * 30, opens, opens + span, 1 + rng.below(12), period))
+  }
+
+  capacity = (1 + rng.below(150)) * joule
+  Mission {
+    ..mission_of(1 + rng.below(300), targets),
+    rig: Rig {
+      lamp: degrees(rng.below(360)),
+      lamp_power: rng.below(3000),
+      capacity,
+      has_fans: rng.below(2) == 0,
+      has_friction: rng.below(2) == 0,
+    },
+    spin: rng.below(2) * rng.between(-150, 150) * degree_per_second,
+    drift: rng.between(-top_drift, top_drift),
+    charge: rng.below(capacity + 1),
+    reserve: rng.below(capacity / 2),
+  }
+}
+
+// Every window of a mission, as its target's position and its two times.
+fn all_windows(mission: Mission) -> List<(Int, Int, Int)> {
+  var windows = List<(Int, Int, Int)>()
+  for index, target in mission.targets {
+    var shift = 0
+    while target.opens + shift < mission.length {
+      windows.push((index, target.opens + shift, min(target.closes + shift, mission.length)))
+      shift += target.period else break
+    }
+  }
+
+  windows
+}
+
+test "every window is reported once, and pictures keep to their windows and the reserve" {
+  var rng = random.new(each(0..4)), pictures = 0
+  for _ in 0..50 {
+    mission = random_mission(edit rng)
+    var reported = List<(Int, Int, Int)>(), shutter_closed = 0
+    end = fly(mission, (event, satellite) => {
+      :outcome(window, outcome) = event else return
+      reported.push((window.target, window.opens, window.closes))
+      :picture(taken) = outcome else return
+      shot = mission.targets[window.target].shot
+      expect taken.start >= max(window.opens, shutter_closed)
+      shutter_closed = taken.start + shot.exposure
+      expect shutter_closed <= window.closes
+      expect satellite.craft.heading.distance_to(shot.bearing) <= shot.tolerance
+      expect satellite.craft.charge >= mission.reserve
+      pictures += 1
+    })
+
+    expect reported.sorted() == all_windows(mission)
+    expect end.now == mission.length
+  }
+
+  expect pictures > 30
+}
