@@ -37,8 +37,10 @@ pub fn Agenda.most_urgent(edit self, now: Ticks) -> Window? {
   try @due.peek()
 }
 
+pub fn Agenda.next_window(self) -> Window? { try @upcoming.peek() }
+
 // When the next window will become due.
-pub fn Agenda.next_due(self) -> Int? { (try @upcoming.peek()).opens - lead }
+pub fn Agenda.next_due(self) -> Int? { (try @next_window()).opens - lead }
 
 // Removes the window that `most_urgent` returned, and adds its repeat.
 pub fn Agenda.finish_most_urgent(edit self, mission: Mission) {

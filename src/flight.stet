@@ -3,7 +3,7 @@ import ./agenda { Agenda }
 import ./craft { Craft }
 import ./estimates { cost }
 import ./mission { Mission }
-import ./planner { Errand, Obstacle, Window, is_allowed }
+import ./planner { Errand, Obstacle, Window, is_allowed, should_give_way }
 import ./satellite { Attempt, Exposure, Job, Satellite, stayed_on_target }
 import ./units { Energy }
 
@@ -11,7 +11,7 @@ import ./units { Energy }
 pub type Outcome = picture(Exposure) | strayed(Exposure) | skipped(Obstacle)
 
 // What the controller is about to do for a window.
-pub type Move = turn | visit_lamp(Errand)
+pub type Move = turn | visit_lamp(Errand) | give_way
 
 pub type Event = outcome(Window, Outcome) | move(Window, Move)
 
@@ -59,6 +59,12 @@ pub fn fly<E>(mission: Mission, report: fn(Event, Satellite) fails E) -> Satelli
 
     outcome: Outcome = match planner.decide(satellite, window, mission.reserve) {
       :skip(obstacle) => :skipped(obstacle)
+      :shoot(job)
+          if agenda.next_window() is some(later) and should_give_way(job, window, later) => {
+        report(:move(window, :give_way), satellite)
+        satellite.rest(agenda.next_due() else panic("there's a later window"), mission.reserve)
+        continue
+      }
       :shoot(job) => {
         report(:move(window, :turn), satellite)
         attempt(edit satellite, job, window, mission.reserve) else continue

@@ -57,6 +57,22 @@ test "of two windows that clash, one is lost" {
   expect results(mission_of(90, targets)) == [(0, true), (1, false)]
 }
 
+test "a long exposure with time to spare gives way to a short window" {
+  targets = [target(90, 0, 300, exposure: 40), target(270, 30, 35)]
+  expect results(mission_of(300, targets)) == [(1, true), (0, true)]
+}
+
+test "a long exposure doesn't give way if that would lose it" {
+  targets = [target(90, 0, 60, exposure: 40), target(270, 30, 35)]
+  expect results(mission_of(300, targets)) == [(0, true), (1, false)]
+}
+
+test "a stream of short windows doesn't hold up the others for good" {
+  targets = [target(90, 0, 600, exposure: 40), target(20, 0, 600), target(0, 20, 25, period: 30)]
+  expect results(mission_of(600, targets)).has((0, true))
+  expect results(mission_of(600, targets)).has((1, true))
+}
+
 test "a window repeats until the run ends, which may cut the last one short" {
   targets = [target(90, 20, 30, period: 60)]
   expect results(mission_of(140, targets)) == [(0, true), (0, true)]

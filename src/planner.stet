@@ -124,3 +124,12 @@ pub fn decide(satellite: Satellite, window: Window, reserve: Energy) -> Decision
   errand: Errand? = if needs_fix(satellite, job) { :fix_heading } else { none }
   after_errand(satellite, window, reserve, errand, :shoot(job))
 }
+
+// Whether a job should wait, because it could cost a later window its picture and could still be
+// done after that one. It only gives way in the first half of its own window, so that a stream of
+// short windows can't hold it up for good, along with everything that's queued behind it.
+pub fn should_give_way(job: Job, window: Window, later: Window) -> Bool {
+  job.latest + job.shot.exposure + longest_turn + later.shot.exposure > later.closes
+    and later.closes + longest_turn + job.shot.exposure <= window.closes
+    and job.latest - window.opens < window.closes - job.latest
+}
