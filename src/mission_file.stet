@@ -1,0 +1,133 @@
+// Reads a mission from text. README.md describes the format.
+import ./angle { Angle, steps_in }
+import ./craft { Rig }
+import ./fields { Fields, Mistake }
+import ./mission { Mission, Target }
+import ./satellite { Shot }
+import ./units { Ticks, degree_per_second, joule, longest_time }
+
+// `line` counts from 1, and is none if the mistake is a missing line.
+pub data Invalid { line: Int?, message: Text }
+
+// The lines that may each appear once.
+table Section | is_required: Bool {
+  run         | true
+  lamp        | true
+  battery     | false
+  craft       | false
+}
+
+fn take_angle(edit fields: Fields, key: Str, default: Str? = none) -> Angle {
+  Angle.from_millidegrees(fields.number(key, "-360", "360", default))
+}
+
+fn take_duration(edit fields: Fields, key: Str, default: Str? = none) -> Ticks {
+  ticks = fields.time(key, default)
+  if ticks == 0 { fail Mistake { message: "{key}= must be more than 0" } }
+  ticks
+}
+
+fn read_section(edit mission: Mission, section: Section, words: [Str]) {
+  var fields = Fields(words)
+  match section {
+    :run => mission.length = take_duration(edit fields, "for")
+    :lamp => {
+      mission.rig.lamp = take_angle(edit fields, "at")
+      mission.rig.lamp_power = fields.number("watts", "0.001", "1000", "1")
+    }
+    :battery => {
+      capacity = fields.number("joules", "0.001", "1000000000", "300") * (joule / 1000)
+      charge = capacity / 100 * fields.number("charge", "0", "100", "100") / 1000
+      reserve = (capacity / 100 * fields.number("reserve", "0", "100", "20")).ceil_div(1000)
+      mission = Mission { ..mission, rig: Rig { ..mission.rig, capacity }, charge, reserve }
+    }
+    :craft => {
+      mission.heading = take_angle(edit fields, "heading", "0")
+      mission.spin = fields.number("spin", "-720", "720", "0") * degree_per_second / 1000
+      mission.drift = fields.number("drift", "-10", "10", "0.5") * degree_per_second / 60_000
+      mission.rig.has_fans = fields.switch("fans")
+      mission.rig.has_friction = fields.switch("friction")
+    }
+  }
+
+  fields.finish()
+}
+
+fn read_target(words: [Str]) -> Target {
+  name = words.first() else fail Mistake { message: "a target needs a name" }
+  if name.has('=') {
+    fail Mistake { message: "a target needs a name before its settings" }
+  }
+
+  if name.char_list().any(char => char.is_unsafe_to_print()) {
+    fail Mistake { message: "a target's name can't have control characters" }
+  }
+
+  var fields = Fields(words[1..])
+  shot = Shot {
+    bearing: take_angle(edit fields, "at"),
+    tolerance: steps_in(fields.number("tolerance", "0.001", "90", "1")),
+    exposure: take_duration(edit fields, "exposure", "1s"),
+  }
+
+  opens = fields.time("from", "0")
+  closes = if fields.has("to") or fields.has("every") { fields.time("to") } else { longest_time }
+  period: Ticks? = if fields.has("every") { fields.time("every") } else { none }
+  fields.finish()
+
+  if closes <= opens {
+    fail Mistake { message: "the window must close after it opens" }
+  }
+
+  if period is some(ticks) and ticks < closes - opens {
+    fail Mistake { message: "every= must be at least as long as the window" }
+  }
+
+  Target { name, shot, opens, closes, period }
+}
+
+// Every field of this is replaced by a section, or by that section's defaults.
+fn blank_mission() -> Mission {
+  ahead = Angle { steps: 0 }
+  rig = Rig { lamp: ahead, lamp_power: 0, capacity: 0, has_fans: false, has_friction: false }
+  Mission { length: 0, rig, heading: ahead, spin: 0, drift: 0, charge: 0, reserve: 0, targets: [] }
+}
+
+pub fn parse(text: Str) -> Mission fails Invalid {
+  var mission = blank_mission(), seen = List<Section>(), target_lines = List<Int>()
+  for index, line in text.trim_prefix("\u{feff}").lines() {
+    words = line.cut('#').0.words().list()
+    keyword = words.first() else continue
+    {
+      if keyword == "target" {
+        mission.targets.push(read_target(words[1..]))
+        target_lines.push(index + 1)
+      } else {
+        section = Section.from_name(keyword) else fail Mistake {
+          message: "expected run, lamp, battery, craft or target, but found \"{keyword}\"",
+        }
+
+        if seen.has(section) { fail Mistake { message: "there's already a {keyword} line" } }
+        seen.push(section)
+        read_section(edit mission, section, words[1..])
+      }
+    } catch mistake {
+      fail Invalid { line: index + 1, message: mistake.message }
+    }
+  }
+
+  for section in Section.all {
+    if seen.has(section) { continue }
+    if section.is_required {
+      fail Invalid { line: none, message: "a {section.name} line is needed" }
+    }
+
+    read_section(edit mission, section, []) catch _ { panic("its settings all have defaults") }
+  }
+
+  if mission.targets.find_where(target => target.opens >= mission.length) is some(late) {
+    fail Invalid { line: target_lines[late], message: "the window must open before the run ends" }
+  }
+
+  mission
+}
