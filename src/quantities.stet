@@ -40,3 +40,13 @@ pub fn parse_time(text: Str) -> Ticks? {
 
   if rest.is_empty() { total } else { none }
 }
+
+// As in "1:02:03.45". The hours don't roll over into days.
+pub fn clock_text(time: Ticks) -> Text {
+  seconds = time / ticks_per_second
+  minutes = seconds / 60 % 60
+  hundredths = time % ticks_per_second * 100 / ticks_per_second
+  "{seconds / 3600}:{minutes.zero_pad(2)}:{(seconds % 60).zero_pad(2)}.{hundredths.zero_pad(2)}"
+}
+
+pub fn thousandths_text(number: Size) -> Text { "{number / 1000}.{(number % 1000).zero_pad(3)}" }

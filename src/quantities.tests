@@ -30,3 +30,10 @@ test "other times are refused" {
   )
   expect parse_time(text) is none
 }
+
+expect clock_text(0) == "0:00:00.00"
+expect clock_text(9_378_405) == "26:03:04.05"
+
+test "a number reads back as it was written" (number: u32) {
+  expect parse_thousandths(thousandths_text(number)) == number
+}
