@@ -1,5 +1,6 @@
 // The hardware and its physics: a craft on a turntable, with a flywheel, fans and a battery. The
 // camera looks along the heading, and the solar panel is on the back.
+import hint
 import ./angle { Angle, full_light }
 import ./units { Energy, Milliwatts, Ticks, degree_per_second, ticks_per_second, wheel_rpm }
 
@@ -8,7 +9,8 @@ pub const top_torque = 20 * degree_per_second / ticks_per_second
 pub const fan_torque = 3 * degree_per_second / ticks_per_second
 
 // The turntable's friction takes one part in this many of the craft's rate in each tick.
-pub const friction_divisor = 2048
+pub const friction_divisor = 1 << friction_bits
+const friction_bits = 11
 
 // What each part draws, in milliwatts.
 pub const electronics_power = 100
@@ -61,11 +63,14 @@ pub fn Craft.solar_power(self) -> Milliwatts {
   @rig.lamp_power * @rig.charging_heading().light_from(@heading) / full_light
 }
 
-fn motor_power(torque: Int) -> Int { (torque.abs() * top_motor_power).ceil_div(top_torque) }
+// Rounds up, so that no torque is free.
+fn motor_power(torque: Torque) -> Int {
+  (torque.abs() * top_motor_power + top_torque - 1) / top_torque
+}
 
 // Rounds away from zero, so that a coasting craft comes to a stop.
 fn drag(rate: Int) -> Int {
-  (rate + rate.sign() * (friction_divisor - 1)) / friction_divisor
+  if rate > 0 { -(-rate >> friction_bits) } else { rate >> friction_bits }
 }
 
 // The most that a tick can draw with the fans off.
@@ -81,7 +86,12 @@ pub inline fn Craft.tick(edit self, command: Command) -> Bool {
   claim if command.fans is :off { @charge >= old @charge - peak_power(command.is_shooting) }
 
   // At its top speed, the flywheel can't take any more.
-  torque = command.torque.clamp(@wheel - top_wheel, @wheel + top_wheel)
+  var torque = command.torque
+  if (@wheel - torque).abs() > top_wheel {
+    hint.cold_path()
+    torque = torque.clamp(@wheel - top_wheel, @wheel + top_wheel)
+  }
+
   push = match if @rig.has_fans { command.fans } else { Fans.off } {
     :off => 0
     :clockwise => -fan_torque

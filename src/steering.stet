@@ -24,13 +24,15 @@ const settling_ticks = ticks_per_second * 3 / 4
 fn approach_rate(distance: Size) -> Int {
   if distance <= dead_band { return 0 }
   if distance <= easing_distance { return distance / easing }
-  if distance < braking_distance { return (2 * braking * distance).isqrt() }
-  cruise_rate
+  if distance >= braking_distance { return cruise_rate }
+
+  // The square is below 2^52, where this gives exactly what `isqrt` does, but sooner.
+  F64(2 * braking * distance).sqrt().to_int() else panic("the root is finite")
 }
 
 // `error` is the turn that's left to make.
 pub fn torque(error: Offset, rate: Int) -> Torque {
-  wanted_rate = error.sign() * approach_rate(error.abs())
+  wanted_rate = if error < 0 { -approach_rate(-error) } else { approach_rate(error) }
   (wanted_rate - rate).clamp(-top_torque, top_torque)
 }
 
