@@ -183,7 +183,17 @@ fn Satellite.resting_fans(self, reserve: Energy) -> Fans {
   if @believed_momentum() > 0 { :clockwise } else { :counterclockwise }
 }
 
+// Whether the gyro has drifted so far that the lamp isn't in view where it should be.
+fn Satellite.has_lost_lamp(self) -> Bool {
+  @last_fix < @now and @is_settled_on(@craft.rig.charging_heading()) and not @craft.is_dead()
+}
+
 inline fn Satellite.rest_one_tick(edit self, reserve: Energy) {
+  // The next guess is one field of view away, so two more guesses cover the room.
+  if @has_lost_lamp() {
+    @believed_heading = @believed_heading.turned(-2 * sensor_reach)
+  }
+
   @is_shedding = @wants_to_shed()
   command = @steer_to(@craft.rig.charging_heading())
   _ = @tick(Command { ..command, fans: @resting_fans(reserve) })

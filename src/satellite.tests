@@ -80,6 +80,16 @@ test "a resting craft turns its panel to the lamp, and charges" {
   expect 190 * joule < satellite.craft.charge < 199 * joule
 }
 
+test "a craft that has lost the lamp searches the room for it" {
+  rig = Rig { ..desk, capacity: 3000 * joule }
+  var satellite = launch(rig, heading: 180, joules: 3000, drift: each(-1, 1) * top_drift)
+  lost_at = seconds(each(400, 700))  // That's 67 or 117 degrees of drift.
+  expect satellite.aim(degrees(180), lost_at, lost_at)
+
+  satellite.rest(lost_at + seconds(25), 0)
+  expect satellite.craft.heading.distance_to(degrees(0)) <= millidegree
+}
+
 test "the fans stop a tumble, and leave the flywheel still" {
   var satellite = launch(Rig { ..desk, has_friction: false }, spin: each(-200, 20, 200))
   satellite.rest(seconds(90), 0)
