@@ -20,3 +20,24 @@
    holds between nothing and its capacity.
 6. A long run is as exact as a short one. Skipping over idle time changes nothing, and the state
    doesn't grow.
+
+## Other rules
+- A window comes up about 12 s before it opens, so it can be listed as lost before it has opened.
+- Of two windows that close together, the target that's listed first goes first.
+- In the first half of its window, a job gives way to the next window to open, if it could cost that
+  one its picture and could still be done afterward. The controller looks no further ahead.
+- The end of the run cuts a window short. A target whose first window opens at or after the end is a
+  mistake in the mission. A window that's shorter than its exposure is just lost.
+- A target's repeats can't overlap. Several targets may have the same name.
+- A picture that strayed isn't taken again, since the controller can't tell. A turn that didn't
+  settle in time is planned again.
+- Estimates of turns are about a second too long, so a window that could barely be met may be lost.
+- A visit to the lamp charges only enough for the picture that it's for.
+- The fans run only while the craft rests, and only above the reserve. They start above 500 rpm, and
+  above 1500 rpm the craft sheds before its next picture if there's time.
+- Without fans, a window is lost at once if the flywheel is too fast to turn the short way to it.
+- The controller knows its first heading, and how large the gyro's drift is, but not its direction.
+  If the lamp isn't where it expects, it searches the room.
+- A tick that the battery can't pay for runs no motor, fan or camera. A craft that stops with a flat
+  battery and its panel in the dark stays there for the rest of the run.
+- The flywheel's own bearing has no friction, and the lamp never goes out.
