@@ -50,8 +50,6 @@ pub fn fly<E>(mission: Mission, report: fn(Event, Satellite) fails E) -> Satelli
   craft = Craft(mission.rig, mission.heading, mission.spin, mission.charge)
   var satellite = Satellite(craft, mission.drift), agenda = Agenda(mission)
   loop {
-    invariant satellite.craft.rig == mission.rig and satellite.craft.launch_momentum == mission.spin
-
     window = agenda.most_urgent(satellite.now) else {
       satellite.rest(agenda.next_due() else break, mission.reserve)
       continue

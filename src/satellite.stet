@@ -83,9 +83,6 @@ fn Satellite.aim(edit self, bearing: Angle, earliest: Ticks, latest: Ticks) -> B
   claim @craft.charge >= old @craft.charge - (@now - old @now) * peak_power(false)
 
   while @now < earliest or not @is_settled_on(bearing) {
-    invariant old @now <= @now <= latest
-    invariant @craft.charge >= old @craft.charge - (@now - old @now) * peak_power(false)
-
     if @now == latest { return false }
     _ = @tick(@steer_to(bearing))
   }
@@ -124,9 +121,10 @@ fn Satellite.expose(edit self, shot: Shot) -> Exposure {
   var worst_error = @craft.heading.distance_to(shot.bearing)
   spec var worst_at = start
   for done in 0..shot.exposure {
-    invariant @now == start + done and start <= worst_at <= @now
+    // No error so far is worse than `worst_error`, which really happened at the tick `worst_at`.
     invariant every t in start..=@now { gap(@track[t], shot.bearing) <= worst_error }
-    invariant gap(@track[worst_at], shot.bearing) == worst_error
+      and start <= worst_at <= @now
+      and gap(@track[worst_at], shot.bearing) == worst_error
     invariant @craft.charge >= old @craft.charge - done * peak_power(true)
 
     is_powered = @tick(Command { ..@steer_to(shot.bearing), is_shooting: true })
