@@ -1,6 +1,5 @@
 // Directions in the room. A full turn is 2^32 steps, so an angle wraps as a u32 does, and a craft
 // can spin for years without losing precision.
-import arrays
 import math { tau }
 
 pub const full_turn = 1 << 32
@@ -53,11 +52,16 @@ pub type Light = Int where 0 <= it <= full_light
 pub const full_light = 1 << 15
 
 const slice_bits = 22  // The table divides a turn into 1,024 slices.
-const cosines: [u16; 1024] = arrays.filled_by(slice => cosine_of_slice(slice))
+const cosines = cosine_table()
 
-fn cosine_of_slice(slice: Int) -> u16 {
-  cosine = (F64(slice) * tau / 1024.0).cos()
-  u16((cosine * F64(full_light)).round().to_int_clamped(0, full_light))  // The back gets no light.
+fn cosine_table() -> [u16; 1024] {
+  var slices = [u16(0); 1024]
+  for slice in 0..1024 {
+    light = (F64(slice) * tau / 1024.0).cos() * F64(full_light)
+    slices[slice] = u16(light.round().to_int_clamped(0, full_light))  // The back gets no light.
+  }
+
+  slices
 }
 
 // The light on a panel that faces this way.

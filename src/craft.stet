@@ -1,6 +1,5 @@
 // The hardware and its physics: a craft on a turntable, with a flywheel, fans and a battery. The
 // camera looks along the heading, and the solar panel is on the back.
-import hint
 import ./angle { Angle, full_light }
 import ./units { Energy, Milliwatts, Ticks, degree_per_second, ticks_per_second, wheel_rpm }
 
@@ -86,12 +85,7 @@ pub inline fn Craft.tick(edit self, command: Command) -> Bool {
   claim if command.fans is :off { @charge >= old @charge - peak_power(command.is_shooting) }
 
   // At its top speed, the flywheel can't take any more.
-  var torque = command.torque
-  if (@wheel - torque).abs() > top_wheel {
-    hint.cold_path()
-    torque = torque.clamp(@wheel - top_wheel, @wheel + top_wheel)
-  }
-
+  torque = command.torque.clamp(@wheel - top_wheel, @wheel + top_wheel)
   push = match if @rig.has_fans { command.fans } else { Fans.off } {
     :off => 0
     :clockwise => -fan_torque
