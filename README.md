@@ -83,7 +83,7 @@ window that it loses.
 A tick is 10 ms, an angle is a wrapping 32-bit integer, and time spent parked is skipped in one
 step. Memory depends on the number of targets, and not on the length of the run. On the machine
 where this was written, a century with one picture a day took 1 s, and a year of nonstop turning
-took 38 s and under 14 MB.
+took about 40 s and under 14 MB.
 
 ## How sure is it?
 
