@@ -1,3 +1,4 @@
+import random
 import ./fixtures { degrees, desk, launch, seconds }
 import ./units { joule }
 
@@ -133,7 +134,7 @@ test "skipping idle time gives the same state as running every tick" (
   rig = Rig { ..desk, lamp_power, capacity: 20 * joule, has_fans, has_friction }
   var fast = launch(rig, heading, spin, joules, drift), plain = copy fast
   fast.rest(ticks / 4, reserve * joule)
-  for _ in 0..ticks / 4 { plain.rest_one_tick(reserve * joule) }
+  plain.plain_rest(ticks / 4, reserve * joule)
   expect fast.craft == plain.craft
   expect fast.controller_state() == plain.controller_state()
 }
@@ -143,4 +144,101 @@ test "a century passes at once, at the lamp or flat in the dark" {
   var satellite = launch(heading: heading, joules: joules, drift: 1000)
   satellite.rest(units.longest_time, 0)
   expect satellite.craft.charge == final_joules * joule
+}
+
+// The plain versions of `photograph` and `rest`, which run every tick.
+fn Satellite.plain_photograph(edit self, job: Job) -> Attempt {
+  shot = job.shot
+  while @now < job.earliest or not @is_settled_on(shot.bearing) {
+    if @now == job.latest { return :unsettled }
+    _ = @tick(@steer_to(shot.bearing))
+  }
+
+  start = @now
+  var worst_error = @craft.heading.distance_to(shot.bearing)
+  for _ in 0..shot.exposure {
+    expect @tick(Command { ..@steer_to(shot.bearing), is_shooting: true })
+    worst_error = max(worst_error, @craft.heading.distance_to(shot.bearing))
+  }
+
+  taken = Exposure { start, worst_error }
+  if worst_error <= shot.tolerance { :picture(taken) } else { :strayed(taken) }
+}
+
+fn Satellite.plain_rest(edit self, until: Ticks, reserve: Energy) {
+  while @now < until {
+    if @has_lost_lamp() {
+      @believed_heading = @believed_heading.turned(-2 * sensor_reach)
+    }
+
+    @is_shedding = @wants_to_shed()
+    command = @steer_to(@craft.rig.charging_heading())
+    _ = @tick(Command { ..command, fans: @resting_fans(reserve) })
+  }
+}
+
+fn pick(edit rng: random.Rng, choices: [Int]) -> Int { choices[rng.below(choices.size)] }
+
+// Multiples of 30 degrees lie on the edges of the sun sensor's view, and of the panel's.
+fn random_bearing(edit rng: random.Rng) -> Angle {
+  if rng.below(3) == 0 {
+    degrees(30 * rng.below(12))
+  } else {
+    Angle { steps: u32(rng.below(full_turn)) }
+  }
+}
+
+fn random_satellite(edit rng: random.Rng) -> Satellite {
+  rig = Rig {
+    lamp: random_bearing(edit rng),
+    lamp_power: pick(edit rng, [1000, 1500, rng.below(900), rng.below(1_000_001)]),
+    capacity: pick(edit rng, [300, 1 + rng.below(60)]) * joule,
+    has_fans: rng.below(4) > 0,
+    has_friction: rng.below(4) > 0,
+  }
+
+  spin = pick(edit rng, [0, 0, 15, 100, 720]) * rng.between(-degree_per_second, degree_per_second)
+  charge = pick(edit rng, [rig.capacity, rng.below(rig.capacity + 1)])
+  drift = pick(edit rng, [0, 994, -994, top_drift, rng.between(-top_drift, top_drift)])
+  Satellite(Craft(rig, random_bearing(edit rng), spin, charge), drift)
+}
+
+fn random_job(edit rng: random.Rng, now: Ticks) -> Job {
+  shot = Shot {
+    bearing: random_bearing(edit rng),
+    tolerance: rng.below(300 * millidegree),
+    exposure: rng.below(pick(edit rng, [10, 300, 2000])),
+  }
+
+  earliest = now + rng.below(pick(edit rng, [1, 1200]))
+  Job { shot, earliest, latest: earliest + rng.below(pick(edit rng, [300, 1500, 1500])) }
+}
+
+// Gives a drawn craft a series of drawn orders, and compares its whole state after each.
+fn compare_with_every_tick(edit rng: random.Rng) {
+  var fast = random_satellite(edit rng), plain = copy fast
+  reserve = rng.below(fast.craft.rig.capacity)
+  for _ in 0..20 {
+    job = random_job(edit rng, fast.now)
+    if rng.below(3) > 0 and fast.craft.charge >= job.energy(fast.now) {
+      expect fast.photograph(job) == plain.plain_photograph(job)
+    } else {
+      until = fast.now + rng.below(pick(edit rng, [20, 600, 3000]))
+      fast.rest(until, reserve)
+      plain.plain_rest(until, reserve)
+    }
+
+    expect fast.craft == plain.craft
+    expect fast.controller_state() == plain.controller_state()
+  }
+}
+
+test "pictures and rests give the same state as running every tick" {
+  var rng = random.new(each(0..8))
+  for _ in 0..50 { compare_with_every_tick(edit rng) }
+}
+
+test "pictures and rests give the same state as running every tick, from any seed" (seed: u32) {
+  var rng = random.new(seed)
+  compare_with_every_tick(edit rng)
 }
