@@ -51,7 +51,8 @@ pub fn Angle.distance_to(self, other: Angle) -> Int {
 pub type Light = Int where 0 <= it <= full_light
 pub const full_light = 1 << 15
 
-const slice_bits = 22  // The table divides a turn into 1,024 slices.
+pub const slice_bits = 22  // The table divides a turn into 1,024 slices.
+pub const slice_size = 1 << slice_bits
 const cosines = cosine_table()
 
 fn cosine_table() -> [u16; 1024] {
@@ -64,8 +65,8 @@ fn cosine_table() -> [u16; 1024] {
   slices
 }
 
+// How far a lamp is past the start of the first slice, whose middle is straight ahead.
+pub fn Angle.slice_position(self, lamp: Angle) -> u32 { lamp.steps -% @steps +% (slice_size / 2) }
+
 // The light on a panel that faces this way.
-pub fn Angle.light_from(self, lamp: Angle) -> Light {
-  nearest_slice = (lamp.steps -% @steps +% (1 << (slice_bits - 1))) >> slice_bits
-  cosines[nearest_slice]
-}
+pub fn Angle.light_from(self, lamp: Angle) -> Light { cosines[@slice_position(lamp) >> slice_bits] }

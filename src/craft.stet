@@ -1,6 +1,6 @@
 // The hardware and its physics: a craft on a turntable, with a flywheel, fans and a battery. The
 // camera looks along the heading, and the solar panel is on the back.
-import ./angle { Angle, full_light }
+import ./angle { Angle, full_light, slice_size }
 import ./units { Energy, Milliwatts, Ticks, degree_per_second, ticks_per_second, wheel_rpm }
 
 pub const top_wheel = 3000 * wheel_rpm
@@ -33,6 +33,15 @@ pub data Rig {
 pub fn Rig.charging_heading(self) -> Angle { @lamp.opposite() }
 
 pub type Fans = off | clockwise | counterclockwise
+
+// The torque that the fans put on the craft.
+pub fn Rig.push(self, fans: Fans) -> Torque {
+  match if @has_fans { fans } else { Fans.off } {
+    :off => 0
+    :clockwise => -fan_torque
+    :counterclockwise => fan_torque
+  }
+}
 
 // What the controller asks for during one tick. The torque is on the craft.
 pub data Command { torque: Torque = 0, fans: Fans = :off, is_shooting: Bool = false }
@@ -67,6 +76,14 @@ fn motor_power(torque: Torque) -> Int {
   (torque.abs() * top_motor_power + top_torque - 1) / top_torque
 }
 
+// What a tick draws, apart from the electronics.
+fn power_demand(torque: Torque, push: Torque, is_shooting: Bool) -> Int {
+  var demand = motor_power(torque)
+  if push != 0 { demand += fan_power }
+  if is_shooting { demand += camera_power }
+  demand
+}
+
 // Rounds away from zero, so that a coasting craft comes to a stop.
 fn drag(rate: Int) -> Int {
   if rate > 0 { -(-rate >> friction_bits) } else { rate >> friction_bits }
@@ -86,15 +103,8 @@ pub inline fn Craft.tick(edit self, command: Command) -> Bool {
 
   // At its top speed, the flywheel can't take any more.
   torque = command.torque.clamp(@wheel - top_wheel, @wheel + top_wheel)
-  push = match if @rig.has_fans { command.fans } else { Fans.off } {
-    :off => 0
-    :clockwise => -fan_torque
-    :counterclockwise => fan_torque
-  }
-
-  var demand = motor_power(torque)
-  if push != 0 { demand += fan_power }
-  if command.is_shooting { demand += camera_power }
+  push = @rig.push(command.fans)
+  demand = power_demand(torque, push, command.is_shooting)
 
   var balance = @charge + @solar_power() - electronics_power
   is_powered = demand <= balance
@@ -108,6 +118,45 @@ pub inline fn Craft.tick(edit self, command: Command) -> Bool {
   if @rig.has_friction { @rate -= drag(@rate) }
   @heading = @heading.turned(@rate)
   is_powered
+}
+
+// Whether a powered tick would leave the rate as it is, if the flywheel has room.
+pub fn Craft.is_steady(self, command: Command) -> Bool {
+  change = command.torque + @rig.push(command.fans)
+  change == if @rig.has_friction { drag(@rate + change) } else { 0 }
+}
+
+// How many of these ticks can each take a step, and stay within `room` all told.
+pub inline fn steps_within(ticks: Ticks, step: Int, room: Int) -> Ticks {
+  require step >= 0, room >= 0
+  claim result <= ticks and result * step <= room
+
+  if ticks * step <= room { ticks } else { room / step }
+}
+
+// How many of these steady ticks have the same light, and room in the flywheel.
+pub inline fn Craft.glide_limit(self, torque: Torque, ticks: Ticks) -> Ticks {
+  claim result <= ticks
+
+  into_slice = Int(@rig.charging_heading().slice_position(@heading)) % slice_size
+  light_room = if @rate > 0 { slice_size - 1 - into_slice } else { into_slice }
+  wheel_room = top_wheel + if torque > 0 { @wheel } else { -@wheel }
+  steps_within(steps_within(ticks, @rate.abs(), light_room), torque.abs(), wheel_room)
+}
+
+// The same as this many steady ticks, if they're all powered and within `glide_limit`.
+pub inline fn Craft.glide(edit self, command: Command, ticks: Ticks) {
+  require @is_steady(command)
+  claim @rig == old @rig and @launch_momentum == old @launch_momentum
+  claim @heading == (old @heading).turned(ticks * @rate) and @rate == old @rate
+  claim if command.fans is :off {
+    @charge >= old @charge - ticks * peak_power(command.is_shooting)
+  }
+
+  demand = power_demand(command.torque, @rig.push(command.fans), command.is_shooting)
+  @charge = min(@charge + ticks * (@solar_power() - electronics_power - demand), @rig.capacity)
+  @wheel -= ticks * command.torque
+  @heading = @heading.turned(ticks * @rate)
 }
 
 // Whether the battery is flat, in too little light to run anything or to recover.

@@ -1,8 +1,8 @@
 // The craft with its sensors and its control loop. The controller steers by what it believes, which
 // comes from a gyro that drifts, and from a sun sensor whenever the lamp is in view.
-import ./angle { Angle, full_turn, gap, quarter_turn }
-import ./craft { Command, Craft, Fans, Rig, fan_power, fan_torque, peak_power }
-import ./steering
+import ./angle { Angle, full_turn, gap, half_turn, quarter_turn }
+import ./craft { Command, Craft, Fans, Rig, fan_power, fan_torque, peak_power, steps_within }
+import ./steering { dead_band }
 import ./units { Energy, Ticks, degree_per_second, wheel_rpm }
 
 // The sun sensor is beside the panel, and sees 60 degrees to each side.
@@ -74,17 +74,67 @@ pub fn Satellite.is_settled_on(self, bearing: Angle) -> Bool {
   steering.is_settled(@believed_heading.offset_to(bearing), @believed_rate)
 }
 
+// How far a shortcut may go: for how many ticks, and how far the momentum may fall or rise before
+// the last of them starts. Until then there's power for every tick, and the fans stay as they are.
+data Leeway { ticks: Ticks, fall: Size = unlimited, rise: Size = unlimited }
+
+const unlimited = 1 << 40
+
+// How far the craft can turn one way before the lamp comes into view, or goes out of it.
+inline fn Satellite.sensor_room(self, is_counterclockwise: Bool) -> Size {
+  offset = @craft.rig.charging_heading().offset_to(@craft.heading)
+  ahead = if is_counterclockwise { offset } else { -offset }
+  if @last_fix == @now {
+    sensor_reach - ahead
+  } else {
+    (-sensor_reach - 1 - ahead).floor_mod(full_turn)
+  }
+}
+
+// Runs many ticks at once if they'd all be alike, as they are while a bearing is held. Returns
+// false if it ran none.
+inline fn Satellite.hold(edit self, bearing: Angle, command: Command, leeway: Leeway) -> Bool {
+  // The command changes with the error, unless that stays in the dead band.
+  error = @believed_heading.offset_to(bearing)
+  if @believed_rate != 0 and error.abs() > dead_band { return false }
+  if @now == 0 or not @craft.is_steady(command) { return false }  // The first tick reads the gyro.
+
+  var ticks = @craft.glide_limit(command.torque, leeway.ticks)
+  if @believed_rate != 0 {
+    ticks = steps_within(ticks, @believed_rate.abs(), dead_band + @believed_rate.sign() * error)
+  }
+
+  // It stops short of pointing right away from the bearing, so the error is worst at one end.
+  heading_room = min(@sensor_room(@craft.rate > 0), half_turn - @craft.heading.distance_to(bearing))
+  ticks = steps_within(ticks, @craft.rate.abs(), heading_room)
+  momentum_room = if command.torque > 0 { leeway.fall } else { leeway.rise }
+  ticks = steps_within(ticks, command.torque.abs(), momentum_room)
+  if ticks == 0 { return false }
+
+  @track = proof_only(
+    @track + range_list(1, ticks + 1).map(done => @craft.heading.turned(done * @craft.rate)),
+  )
+  @craft.glide(command, ticks)
+  @believed_heading = @believed_heading.turned(ticks * @believed_rate)
+  if @last_fix == @now { @last_fix += ticks }
+  @now += ticks
+  true
+}
+
 // Turns to a bearing, and holds it until at least `earliest`. Returns false if the craft isn't
 // settled there by `latest`.
 fn Satellite.aim(edit self, bearing: Angle, earliest: Ticks, latest: Ticks) -> Bool {
   require @now <= latest, earliest <= latest
-  claim old @now <= @now <= latest
+  tested claim old @now <= @now <= latest
   claim if result { @now >= earliest }
-  claim @craft.charge >= old @craft.charge - (@now - old @now) * peak_power(false)
+  tested claim @craft.charge >= old @craft.charge - (@now - old @now) * peak_power(false)
 
   while @now < earliest or not @is_settled_on(bearing) {
     if @now == latest { return false }
-    _ = @tick(@steer_to(bearing))
+    command = @steer_to(bearing)
+    until = if @now < earliest { earliest } else { latest }
+    leeway = Leeway { ticks: min(until - @now, @craft.charge / peak_power(false)) }
+    if not @hold(bearing, command, leeway) { _ = @tick(command) }
   }
 
   true
@@ -112,29 +162,21 @@ pub fn Job.energy(self, now: Ticks) -> Int {
 // controller never sees.
 fn Satellite.expose(edit self, shot: Shot) -> Exposure {
   require @craft.charge >= shot.exposure * peak_power(true)
-  claim result.start == old @now and @now == old @now + shot.exposure
-  claim every t in old @now..=@now { gap(@track[t], shot.bearing) <= result.worst_error }
-  claim any t in old @now..=@now { gap(@track[t], shot.bearing) == result.worst_error }
-  claim @craft.charge >= old @craft.charge - shot.exposure * peak_power(true)
+  tested claim result.start == old @now and @now == old @now + shot.exposure
+  tested claim every t in old @now..=@now { gap(@track[t], shot.bearing) <= result.worst_error }
+  tested claim any t in old @now..=@now { gap(@track[t], shot.bearing) == result.worst_error }
+  tested claim @craft.charge >= old @craft.charge - shot.exposure * peak_power(true)
 
   start = @now
+  end = start + shot.exposure
   var worst_error = @craft.heading.distance_to(shot.bearing)
-  spec var worst_at = start
-  for done in 0..shot.exposure {
-    // No error so far is worse than `worst_error`, which really happened at the tick `worst_at`.
-    invariant every t in start..=@now { gap(@track[t], shot.bearing) <= worst_error }
-      and start <= worst_at <= @now
-      and gap(@track[worst_at], shot.bearing) == worst_error
-    invariant @craft.charge >= old @craft.charge - done * peak_power(true)
-
-    is_powered = @tick(Command { ..@steer_to(shot.bearing), is_shooting: true })
-    if not is_powered { panic("the battery held enough for the whole exposure") }
-
-    error = @craft.heading.distance_to(shot.bearing)
-    if error > worst_error {
-      worst_error = error
-      spec worst_at = @now
+  while @now < end {
+    command = Command { ..@steer_to(shot.bearing), is_shooting: true }
+    if not @hold(shot.bearing, command, Leeway { ticks: end - @now }) {
+      if not @tick(command) { panic("the battery held enough for the whole exposure") }
     }
+
+    worst_error = max(worst_error, @craft.heading.distance_to(shot.bearing))
   }
 
   Exposure { start, worst_error }
@@ -175,9 +217,12 @@ pub fn Satellite.wants_to_shed(self) -> Bool {
   @craft.rig.has_fans and @believed_momentum().abs() > threshold
 }
 
+// The most that a tick can draw with the fans on.
+const shedding_power = peak_power(false) + fan_power
+
 // The fans push against the momentum. The motor then has to slow the flywheel to hold the heading.
 fn Satellite.resting_fans(self, reserve: Energy) -> Fans {
-  if not @is_shedding or @craft.charge < reserve + peak_power(false) + fan_power { return :off }
+  if not @is_shedding or @craft.charge < reserve + shedding_power { return :off }
   if @believed_momentum() > 0 { :clockwise } else { :counterclockwise }
 }
 
@@ -186,15 +231,41 @@ fn Satellite.has_lost_lamp(self) -> Bool {
   @last_fix < @now and @is_settled_on(@craft.rig.charging_heading()) and not @craft.is_dead()
 }
 
-inline fn Satellite.rest_one_tick(edit self, reserve: Energy) {
+// How long `resting_fans` is sure to give the same answer.
+inline fn Satellite.resting_leeway(self, until: Ticks, reserve: Energy) -> Leeway {
+  momentum = @believed_momentum()
+  powered = min(until - @now, @craft.charge / peak_power(false))
+  if not @craft.rig.has_fans { return Leeway { ticks: powered } }
+  if not @is_shedding {
+    return Leeway {
+      ticks: powered,
+      fall: shedding_threshold + momentum,
+      rise: shedding_threshold - momentum,
+    }
+  }
+
+  spare = @craft.charge - reserve
+  ticks = if spare >= shedding_power {
+    min(powered, spare / shedding_power)
+  } else {
+    steps_within(powered, @craft.rig.lamp_power, shedding_power - spare)
+  }
+
+  left = momentum.abs() - fan_torque - 1
+  if momentum > 0 { Leeway { ticks, fall: left } } else { Leeway { ticks, rise: left } }
+}
+
+// Rests for at least one tick.
+inline fn Satellite.rest_a_while(edit self, until: Ticks, reserve: Energy) {
   // The next guess is one field of view away, so two more guesses cover the room.
   if @has_lost_lamp() {
     @believed_heading = @believed_heading.turned(-2 * sensor_reach)
   }
 
   @is_shedding = @wants_to_shed()
-  command = @steer_to(@craft.rig.charging_heading())
-  _ = @tick(Command { ..command, fans: @resting_fans(reserve) })
+  bearing = @craft.rig.charging_heading()
+  command = Command { ..@steer_to(bearing), fans: @resting_fans(reserve) }
+  if not @hold(bearing, command, @resting_leeway(until, reserve)) { _ = @tick(command) }
 }
 
 // Whether a resting craft will never move again. It's only asked after a tick has read the sensors.
@@ -206,7 +277,7 @@ fn Satellite.is_parked(self) -> Bool {
     and @steer_to(@craft.rig.charging_heading()).torque == 0
 }
 
-// Does the work of `rest_one_tick` for a parked craft, for any number of ticks at once.
+// Does the work of `rest_a_while` for a parked craft, for any number of ticks at once.
 fn Satellite.skip(edit self, ticks: Ticks) {
   @is_shedding = @wants_to_shed()
   @craft.stand_still(ticks)
@@ -223,11 +294,11 @@ fn Satellite.skip(edit self, ticks: Ticks) {
 // Turns the panel to the lamp, and sheds the flywheel's speed, until a given time.
 pub fn Satellite.rest(edit self, until: Ticks, reserve: Energy) {
   require @now <= until
-  claim @now == until
+  tested claim @now == until
   claim never allocates
 
   while @now < until {
-    @rest_one_tick(reserve)
+    @rest_a_while(until, reserve)
     if @now < until and @is_parked() { @skip(until - @now) }
   }
 }

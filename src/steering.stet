@@ -14,7 +14,7 @@ const easing = 8
 const easing_distance = 2 * braking * easing * easing
 
 // An error this small is left alone, so that the craft can come to a complete stop.
-const dead_band = 4096
+pub const dead_band = 4096
 
 const settled_error = full_turn / 360_000
 const settled_rate = top_torque / 4
