@@ -1,6 +1,6 @@
 // The hardware and its physics: a craft on a turntable, with a flywheel, fans and a battery. The
 // camera looks along the heading, and the solar panel is on the back.
-import ./angle { Angle, full_light, slice_size }
+import ./angle { Angle, Light, full_light, slice_size }
 import ./units { Energy, Milliwatts, Ticks, degree_per_second, ticks_per_second, wheel_rpm }
 
 pub const top_wheel = 3000 * wheel_rpm
@@ -31,6 +31,8 @@ pub data Rig {
 
 // The heading at which the panel faces the lamp.
 pub fn Rig.charging_heading(self) -> Angle { @lamp.opposite() }
+
+pub fn Rig.solar_power(self, light: Light) -> Milliwatts { @lamp_power * light / full_light }
 
 pub type Fans = off | clockwise | counterclockwise
 
@@ -68,11 +70,11 @@ pub fn Craft.new(rig: Rig, heading: Angle, rate: Int, charge: Energy) -> Craft {
 pub fn Craft.momentum(self) -> Int { @rate + @wheel }
 
 pub fn Craft.solar_power(self) -> Milliwatts {
-  @rig.lamp_power * @rig.charging_heading().light_from(@heading) / full_light
+  @rig.solar_power(@rig.charging_heading().light_from(@heading))
 }
 
 // Rounds up, so that no torque is free.
-fn motor_power(torque: Torque) -> Int {
+pub fn motor_power(torque: Torque) -> Int {
   (torque.abs() * top_motor_power + top_torque - 1) / top_torque
 }
 
@@ -85,7 +87,7 @@ fn power_demand(torque: Torque, push: Torque, is_shooting: Bool) -> Int {
 }
 
 // Rounds away from zero, so that a coasting craft comes to a stop.
-fn drag(rate: Int) -> Int {
+pub fn drag(rate: Int) -> Int {
   if rate > 0 { -(-rate >> friction_bits) } else { rate >> friction_bits }
 }
 
@@ -157,6 +159,22 @@ pub inline fn Craft.glide(edit self, command: Command, ticks: Ticks) {
   @charge = min(@charge + ticks * (@solar_power() - electronics_power - demand), @rig.capacity)
   @wheel -= ticks * command.torque
   @heading = @heading.turned(ticks * @rate)
+}
+
+// What came of several powered ticks: how far the craft went, its final rate and charge, and how
+// much momentum friction took.
+pub data Leg { ticks: Ticks, travel: Int, rate: Int, drag: Int, charge: Energy }
+
+// Whatever change of rate the fans and friction don't account for came from the flywheel.
+pub inline fn Craft.follow(edit self, leg: Leg, fans: Fans) {
+  require leg.charge <= @rig.capacity
+  claim @rig == old @rig and @launch_momentum == old @launch_momentum and @charge == leg.charge
+
+  from_room = leg.ticks * @rig.push(fans) - if @rig.has_friction { leg.drag } else { 0 }
+  @wheel += from_room - (leg.rate - @rate)
+  @rate = leg.rate
+  @heading = @heading.turned(leg.travel)
+  @charge = leg.charge
 }
 
 // Whether the battery is flat, in too little light to run anything or to recover.

@@ -1,8 +1,13 @@
 // The craft with its sensors and its control loop. The controller steers by what it believes, which
 // comes from a gyro that drifts, and from a sun sensor whenever the lamp is in view.
-import ./angle { Angle, full_turn, gap, half_turn, quarter_turn }
-import ./craft { Command, Craft, Fans, Rig, fan_power, fan_torque, peak_power, steps_within }
-import ./steering { dead_band }
+import ./angle { Angle, Offset, full_turn, gap, half_turn, quarter_turn, slice_size }
+import ./course { Course, Sunlight, top_rate }
+import ./craft {
+  Command, Craft, Fans, Leg, Rig, electronics_power, top_wheel, fan_power, fan_torque, peak_power,
+  steps_within,
+}
+import ./easing { ease, top_easing_rate }
+import ./steering { dead_band, easing_distance }
 import ./units { Energy, Ticks, degree_per_second, wheel_rpm }
 
 // The sun sensor is beside the panel, and sees 60 degrees to each side.
@@ -23,9 +28,11 @@ pub type Satellite {
   pub readonly believed_rate: Int,
   pub readonly last_fix: Ticks,  // when the heading was last known exactly
   is_shedding: Bool = false,
+  sunlight: Box<Sunlight>,
 
-  // The true heading at every tick so far. It takes no memory, and is only there for claims.
-  pub readonly track: ProofOnly<List<Angle>>,
+  // The true heading at every tick so far, or none where a shortcut passed over it. It takes no
+  // memory, and is only there for claims.
+  pub readonly track: ProofOnly<List<Angle?>>,
 }
   claim @track.size == @now + 1 and @track[@now] == @craft.heading
 
@@ -38,6 +45,7 @@ pub fn Satellite.new(craft: Craft, drift: Drift) -> Satellite {
     believed_heading: craft.heading,
     believed_rate: craft.rate,
     last_fix: 0,
+    sunlight: Box.of(course.sunlight(craft.rig)),
     track: proof_only([craft.heading]),
   }
 }
@@ -121,6 +129,85 @@ inline fn Satellite.hold(edit self, bearing: Angle, command: Command, leeway: Le
   true
 }
 
+// The course from here, mirrored if `forward` is -1. It leaves the flywheel room for any rate up to
+// `fastest`, and is none if there isn't that much.
+inline fn Satellite.course(
+  self,
+  forward: Sign,
+  error: Offset,
+  fans: Fans,
+  leeway: Leeway,
+  fastest: Size,
+) -> Course? {
+  rig = @craft.rig
+  momentum = forward * @craft.momentum()
+  room = top_wheel - fastest - 2 * fan_torque
+  if momentum.abs() > room or @craft.rate.abs() > fastest or error == -half_turn { return none }
+
+  // The slices aren't quite symmetric, since each includes one of its edges.
+  position = rig.charging_heading().slice_position(@craft.heading)
+  Course {
+    error: forward * error,
+    rate: forward * @craft.rate,
+    drift: if @last_fix == @now { 0 } else { forward * @drift },
+    push: forward * rig.push(fans),
+    has_friction: rig.has_friction,
+    slice_position: if forward > 0 { position } else { (slice_size - 1) -% position },
+    charge: @craft.charge,
+    capacity: rig.capacity,
+    base_power: electronics_power + if rig.push(fans) != 0 { fan_power } else { 0 },
+    ticks: leeway.ticks,
+    ahead: @sensor_room(forward > 0),
+    behind: @sensor_room(forward < 0),
+    fall: min(if forward > 0 { leeway.fall } else { leeway.rise }, room + momentum),
+    rise: min(if forward > 0 { leeway.rise } else { leeway.fall }, room - momentum),
+  }
+}
+
+type Sign = Int where -1 <= it <= 1
+
+// Takes the state from the end of a leg. The sun sensor can only have changed in its last tick.
+inline fn Satellite.follow(edit self, forward: Sign, leg: Leg, fans: Fans) {
+  was_in_view = @last_fix == @now
+  travel = forward * leg.travel
+  @craft.follow(Leg { ..leg, travel, rate: forward * leg.rate, drag: forward * leg.drag }, fans)
+  @now += leg.ticks
+  @track = proof_only(@track + List<Angle?>.filled(leg.ticks - 1, none) + [@craft.heading])
+
+  if sees_lamp(@craft.rig, @craft.heading) {
+    @believed_rate = @craft.rate
+    @believed_heading = @craft.heading
+    @last_fix = @now
+  } else {
+    @believed_rate = @craft.rate + @drift
+    @believed_heading =
+      @believed_heading.turned(travel + @drift * if was_in_view { 1 } else { leg.ticks })
+    if was_in_view { @last_fix = @now - 1 }
+  }
+}
+
+// Runs at least one tick toward a bearing, and as many more as a shortcut can.
+inline fn Satellite.steer(
+  edit self,
+  bearing: Angle,
+  fans: Fans,
+  leeway: Leeway,
+  stops_when_settled: Bool,
+) {
+  error = @believed_heading.offset_to(bearing)
+  forward = if error < 0 { -1 } else { 1 }
+  command = Command { ..@steer_to(bearing), fans }
+  if @hold(bearing, command, leeway) { return }
+  if error.abs() <= easing_distance
+      and @now > 0
+      and @course(forward, error, fans, leeway, top_easing_rate) is some(course)
+      and ease(course, @sunlight, stops_when_settled) is some(leg) {
+    return @follow(forward, leg, fans)
+  }
+
+  _ = @tick(command)
+}
+
 // Turns to a bearing, and holds it until at least `earliest`. Returns false if the craft isn't
 // settled there by `latest`.
 fn Satellite.aim(edit self, bearing: Angle, earliest: Ticks, latest: Ticks) -> Bool {
@@ -131,10 +218,9 @@ fn Satellite.aim(edit self, bearing: Angle, earliest: Ticks, latest: Ticks) -> B
 
   while @now < earliest or not @is_settled_on(bearing) {
     if @now == latest { return false }
-    command = @steer_to(bearing)
     until = if @now < earliest { earliest } else { latest }
     leeway = Leeway { ticks: min(until - @now, @craft.charge / peak_power(false)) }
-    if not @hold(bearing, command, leeway) { _ = @tick(command) }
+    @steer(bearing, :off, leeway, @now >= earliest)
   }
 
   true
@@ -158,13 +244,20 @@ pub fn Job.energy(self, now: Ticks) -> Int {
   (@latest - now) * peak_power(false) + @shot.exposure * peak_power(true)
 }
 
+spec fn is_within(heading: Angle?, bearing: Angle, distance: Int) -> Bool {
+  heading is some(known) and gap(known, bearing) <= distance
+}
+
 // Keeps the shutter open for a whole exposure. It's judged by the true heading, which the
 // controller never sees.
 fn Satellite.expose(edit self, shot: Shot) -> Exposure {
   require @craft.charge >= shot.exposure * peak_power(true)
   tested claim result.start == old @now and @now == old @now + shot.exposure
-  tested claim every t in old @now..=@now { gap(@track[t], shot.bearing) <= result.worst_error }
-  tested claim any t in old @now..=@now { gap(@track[t], shot.bearing) == result.worst_error }
+  tested claim every t in old @now..=@now { is_within(@track[t], shot.bearing, result.worst_error) }
+  tested claim any t in old @now..=@now {
+    @track[t] is some(heading) and gap(heading, shot.bearing) == result.worst_error
+  }
+
   tested claim @craft.charge >= old @craft.charge - shot.exposure * peak_power(true)
 
   start = @now
@@ -183,10 +276,10 @@ fn Satellite.expose(edit self, shot: Shot) -> Exposure {
 }
 
 // Whether the camera was on target at every tick of an exposure, including both of its ends.
-pub spec fn stayed_on_target(track: [Angle], shot: Shot, start: Int) -> Bool {
-  start >= 0
-    and start + shot.exposure < track.size
-    and every t in start..=start + shot.exposure { gap(track[t], shot.bearing) <= shot.tolerance }
+pub spec fn stayed_on_target(track: [Angle?], shot: Shot, start: Int) -> Bool {
+  start >= 0 and start + shot.exposure < track.size and every t in start..=start + shot.exposure {
+    is_within(track[t], shot.bearing, shot.tolerance)
+  }
 }
 
 // Turns to the target, and shoots as soon as the craft has settled and the job allows.
@@ -263,9 +356,10 @@ inline fn Satellite.rest_a_while(edit self, until: Ticks, reserve: Energy) {
   }
 
   @is_shedding = @wants_to_shed()
-  bearing = @craft.rig.charging_heading()
-  command = Command { ..@steer_to(bearing), fans: @resting_fans(reserve) }
-  if not @hold(bearing, command, @resting_leeway(until, reserve)) { _ = @tick(command) }
+
+  // In the dark, a craft that settles has lost the lamp.
+  leeway = @resting_leeway(until, reserve)
+  @steer(@craft.rig.charging_heading(), @resting_fans(reserve), leeway, @last_fix < @now)
 }
 
 // Whether a resting craft will never move again. It's only asked after a tick has read the sensors.

@@ -10,20 +10,24 @@ const braking = top_torque * 3 / 4
 const braking_distance = cruise_rate * cruise_rate / (2 * braking)
 
 // Close to its goal, the craft covers one part in this many of the rest in each tick.
-const easing = 8
-const easing_distance = 2 * braking * easing * easing
+pub const easing = 8
+pub const easing_distance = 2 * braking * easing * easing
 
 // An error this small is left alone, so that the craft can come to a complete stop.
 pub const dead_band = 4096
 
-const settled_error = full_turn / 360_000
+pub const settled_error = full_turn / 360_000
 const settled_rate = top_torque / 4
 const settling_ticks = ticks_per_second * 3 / 4
 
+// The rate that's wanted for an error within `easing_distance`.
+pub inline fn easing_rate(error: Int) -> Int {
+  if error.abs() <= dead_band { 0 } else { error / easing }
+}
+
 // The fastest that the craft should go with this far left.
 fn approach_rate(distance: Size) -> Int {
-  if distance <= dead_band { return 0 }
-  if distance <= easing_distance { return distance / easing }
+  if distance <= easing_distance { return easing_rate(distance) }
   if distance >= braking_distance { return cruise_rate }
 
   // The square is below 2^52, where this gives exactly what `isqrt` does, but sooner.
