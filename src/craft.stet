@@ -9,7 +9,7 @@ pub const fan_torque = 3 * degree_per_second / ticks_per_second
 
 // The turntable's friction takes one part in this many of the craft's rate in each tick.
 pub const friction_divisor = 1 << friction_bits
-const friction_bits = 11
+pub const friction_bits = 11
 
 // What each part draws, in milliwatts.
 pub const electronics_power = 100

@@ -7,6 +7,7 @@ import ./craft {
   steps_within,
 }
 import ./easing { ease, top_easing_rate }
+import ./path { Path, coasting_rate }
 import ./steering { dead_band, easing_distance }
 import ./units { Energy, Ticks, degree_per_second, wheel_rpm }
 
@@ -29,6 +30,7 @@ pub type Satellite {
   pub readonly last_fix: Ticks,  // when the heading was last known exactly
   is_shedding: Bool = false,
   sunlight: Box<Sunlight>,
+  path: Box<Path> = Box.of(Path.new()),
 
   // The true heading at every tick so far, or none where a shortcut passed over it. It takes no
   // memory, and is only there for claims.
@@ -130,7 +132,7 @@ inline fn Satellite.hold(edit self, bearing: Angle, command: Command, leeway: Le
 }
 
 // The course from here, mirrored if `forward` is -1. It leaves the flywheel room for any rate up to
-// `fastest`, and is none if there isn't that much.
+// `fastest` forward and `top_easing_rate` backward, and is none if there isn't that much.
 inline fn Satellite.course(
   self,
   forward: Sign,
@@ -141,8 +143,10 @@ inline fn Satellite.course(
 ) -> Course? {
   rig = @craft.rig
   momentum = forward * @craft.momentum()
-  room = top_wheel - fastest - 2 * fan_torque
-  if momentum.abs() > room or @craft.rate.abs() > fastest or error == -half_turn { return none }
+  room_to_fall = top_wheel - 2 * fan_torque - fastest + momentum
+  room_to_rise = top_wheel - 2 * fan_torque - top_easing_rate - momentum
+  if min(room_to_fall, room_to_rise) < 0 or @craft.rate.abs() > fastest { return none }
+  if @now == 0 or error == -half_turn { return none }  // The first tick reads the gyro.
 
   // The slices aren't quite symmetric, since each includes one of its edges.
   position = rig.charging_heading().slice_position(@craft.heading)
@@ -159,8 +163,8 @@ inline fn Satellite.course(
     ticks: leeway.ticks,
     ahead: @sensor_room(forward > 0),
     behind: @sensor_room(forward < 0),
-    fall: min(if forward > 0 { leeway.fall } else { leeway.rise }, room + momentum),
-    rise: min(if forward > 0 { leeway.rise } else { leeway.fall }, room - momentum),
+    fall: min(if forward > 0 { leeway.fall } else { leeway.rise }, room_to_fall),
+    rise: min(if forward > 0 { leeway.rise } else { leeway.fall }, room_to_rise),
   }
 }
 
@@ -195,17 +199,23 @@ inline fn Satellite.steer(
   stops_when_settled: Bool,
 ) {
   error = @believed_heading.offset_to(bearing)
-  forward = if error < 0 { -1 } else { 1 }
-  command = Command { ..@steer_to(bearing), fans }
-  if @hold(bearing, command, leeway) { return }
-  if error.abs() <= easing_distance
-      and @now > 0
-      and @course(forward, error, fans, leeway, top_easing_rate) is some(course)
-      and ease(course, @sunlight, stops_when_settled) is some(leg) {
-    return @follow(forward, leg, fans)
+  if error.abs() > easing_distance {
+    leading = if @craft.rate.abs() > coasting_rate { @craft.rate } else { error }
+    forward = if leading < 0 { -1 } else { 1 }
+    if @course(forward, error, fans, leeway, top_rate) is some(course)
+        and @path.turn(course, @sunlight) is some(leg) {
+      return @follow(forward, leg, fans)
+    }
+  } else {
+    if @hold(bearing, Command { ..@steer_to(bearing), fans }, leeway) { return }
+    forward = if error < 0 { -1 } else { 1 }
+    if @course(forward, error, fans, leeway, top_easing_rate) is some(course)
+        and ease(course, @sunlight, stops_when_settled) is some(leg) {
+      return @follow(forward, leg, fans)
+    }
   }
 
-  _ = @tick(command)
+  _ = @tick(Command { ..@steer_to(bearing), fans })
 }
 
 // Turns to a bearing, and holds it until at least `earliest`. Returns false if the craft isn't

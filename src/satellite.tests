@@ -242,3 +242,12 @@ test "pictures and rests give the same state as running every tick, from any see
   var rng = random.new(seed)
   compare_with_every_tick(edit rng)
 }
+
+test "a turn from right across the table goes the way that it would tick by tick" {
+  bearing = degrees(180).turned(each(-2000, -1, 0, 1, 2000) + half_turn)
+  craft = Craft(desk, degrees(180), each(-40_000, -22_000, 0, 22_000, 40_000), 300 * joule)
+  var fast = Satellite(craft, each(-top_drift, -994, 0, 994)), plain = copy fast
+  job = Job { shot: Shot { bearing, tolerance: 0, exposure: 1 }, earliest: 0, latest: seconds(20) }
+  expect fast.photograph(job) == plain.plain_photograph(job)
+  expect fast.craft == plain.craft
+}

@@ -1,0 +1,203 @@
+// The body of a turn. The motion comes first, since it doesn't depend on the battery while that
+// lasts. Each tick's place and motor power are written down, and then added up a row at a time.
+import ./angle { half_turn, slice_bits }
+import ./course { Course, Sunlight, row_size, top_rate }
+import ./craft {
+  Leg, drag, fan_torque, friction_bits, friction_divisor, motor_power, top_motor_power, top_torque,
+}
+import ./steering { braking, braking_distance, cruise_rate, easing_distance }
+import ./units { Energy }
+
+const longest_path = 1024
+type Count = Int where 0 <= it <= longest_path
+
+// Above this rate, no tick can stop the craft or reverse it.
+pub const coasting_rate = top_torque + fan_torque
+
+const top_drag = drag(top_rate)
+
+type MotorPower = i32 where 0 <= it <= top_motor_power
+type Gain = i32 where -2000 <= it <= 1_000_000
+
+// Scratch space, with room to write a whole row at the end.
+pub type Path {
+  positions: [u32; longest_path + row_size] = [0; longest_path + row_size],
+  motor: [MotorPower; longest_path + row_size] = [0; longest_path + row_size],
+  gains: [Gain; longest_path + row_size] = [0; longest_path + row_size],
+}
+
+pub fn Path.new() -> Path { Path {} }
+
+// How far a path has got. A tick may start if it's before `limit`, and not beyond `reach`.
+type Progress { limit: Count, reach: Int, ticks: Count, travel: Int, rate: Int, drag: Int }
+
+inline fn Progress.new(course: Course) -> Progress {
+  var limit = min(course.ticks, longest_path), reach = course.ahead
+  if course.push > 0 {
+    limit = min(limit, course.rise / fan_torque + 1)
+  } else if course.push < 0 {
+    limit = min(limit, course.fall / (fan_torque + top_drag) + 1)
+  } else if course.has_friction {
+    // Friction takes a share of the distance, and rounds up in each tick.
+    reach = min(reach, max(course.fall - 2 * longest_path, 0) * (friction_divisor - 1))
+    if reach == 0 { limit = min(limit, 1) }
+  }
+
+  Progress { limit, reach, ticks: 0, travel: 0, rate: course.rate, drag: 0 }
+}
+
+inline fn Progress.error(self, course: Course) -> Int {
+  course.error - @travel - @ticks * course.drift
+}
+
+inline fn Progress.is_over(self) -> Bool { @ticks >= @limit or @travel > @reach }
+
+// Runs at full torque, one way or the other, while `is_wanted(error, believed_rate)`.
+inline fn Path.ramp(
+  edit self,
+  course: Course,
+  edit progress: Progress,
+  torque: Int,
+  is_wanted: fn(Int, Int) -> Bool,
+) {
+  Progress { limit, reach, .. } = progress
+  change = torque + course.push
+  var ticks = progress.ticks
+  var travel = progress.travel
+  var rate = progress.rate
+  var error = progress.error(course)
+
+  // The next rate before friction, plus what makes its drag round up. Only this carries over from
+  // one tick's drag to the next, which keeps the chain short.
+  offset = change + friction_divisor - 1
+  shift = if course.has_friction { friction_bits } else { 63 }
+  var raised = rate + offset
+  while ticks < limit and travel <= reach and is_wanted(error, rate + course.drift) {
+    @positions[ticks] = course.slice_position +% u32.wrap(travel)
+    @motor[ticks] = top_motor_power
+    raised = (raised + change) - (raised >> shift)
+    rate = raised - offset
+    travel += rate
+    error -= rate + course.drift
+    ticks += 1
+  }
+
+  progress.drag += (ticks - progress.ticks) * change - (rate - progress.rate)
+  (progress.ticks, progress.travel, progress.rate) = (ticks, travel, rate)
+}
+
+inline fn Path.speed_up(edit self, course: Course, edit progress: Progress) {
+  // Unless the first tick goes forward, the error could grow until it wraps around.
+  if progress.rate + top_torque + course.push <= 2 * course.drift.abs() { return }
+  @ramp(course, edit progress, top_torque, (error, rate) => {
+    faster = rate + top_torque
+    faster <= cruise_rate and error > easing_distance and faster * faster <= 2 * braking * error
+  })
+}
+
+// The craft is going too fast to stop in time, or the wrong way.
+inline fn Path.slow_down(edit self, course: Course, edit progress: Progress) {
+  @ramp(course, edit progress, -top_torque, (error, rate) => {
+    slower = rate - top_torque
+    rate - course.drift > coasting_rate
+      and -half_turn < error < braking_distance
+      and error.abs() > easing_distance
+      and slower * slower > 2 * braking * error
+  })
+}
+
+inline fn Path.cruise(edit self, course: Course, edit progress: Progress) {
+  beyond_braking = progress.error(course) - braking_distance
+  first_torque = cruise_rate - course.drift - progress.rate
+  if progress.is_over() or beyond_braking < 0 or first_torque.abs() > top_torque { return }
+
+  driven = cruise_rate - course.drift + course.push
+  slowing = if course.has_friction { drag(driven) } else { 0 }
+  rate = driven - slowing
+  ticks = min(
+    min(beyond_braking / (rate + course.drift), (progress.reach - progress.travel) / rate) + 1,
+    progress.limit - progress.ticks,
+  )
+
+  power = i32(motor_power(slowing - course.push))
+  start = course.slice_position +% u32.wrap(progress.travel)
+  var places = [u32(0); row_size]
+  for k in 0..row_size { places[k] = start +% u32(k) *% u32.wrap(rate) }
+  for at in progress.ticks..progress.ticks + ticks by row_size {
+    for k in 0..row_size { @positions[at + k] = places[k] }
+    for k in 0..row_size { @motor[at + k] = power }
+    for k in 0..row_size { places[k] +%= u32.wrap(row_size * rate) }
+  }
+
+  @motor[progress.ticks] = i32(motor_power(first_torque))
+  progress.ticks += ticks
+  progress.travel += ticks * rate
+  progress.rate = rate
+  progress.drag += ticks * slowing
+}
+
+// Works out each tick's gain. Returns their total, and the total of those that are positive.
+inline fn Path.add_up_gains(
+  edit self,
+  course: Course,
+  sunlight: Sunlight,
+  ticks: Count,
+) -> (Int, Int) {
+  base_power = i32(course.base_power)
+  var totals = [i32(0); row_size], surpluses = [i32(0); row_size]
+  for at in 0..ticks by row_size {
+    // A row's ticks are all in the slices that follow its first, so one shuffle looks them up.
+    first = @positions[at] >> slice_bits
+    var nearby = [i32(0); row_size], gains = [i32(0); row_size]
+    for k in 0..row_size { nearby[k] = sunlight[Int(first) + k] }
+    left = i32(ticks - at)
+    for k in 0..row_size {
+      slice = ((@positions[at + k] >> slice_bits) -% first) % row_size
+      gain = nearby[slice] - base_power - @motor[at + k]
+      gains[k] = if i32(k) < left { gain } else { 0 }
+    }
+
+    for k in 0..row_size { @gains[at + k] = gains[k] }
+    for k in 0..row_size { totals[k] += gains[k] }
+    for k in 0..row_size { surpluses[k] += max(gains[k], 0) }
+  }
+
+  var total = i32(0), surplus = i32(0)
+  for k in 0..row_size { total += totals[k] }
+  for k in 0..row_size { surplus += surpluses[k] }
+  (total, surplus)
+}
+
+// A full battery wastes what's left over, so the order of the gains can matter.
+inline fn Path.final_charge(edit self, course: Course, sunlight: Sunlight, ticks: Count) -> Energy {
+  Course { charge, capacity, .. } = course
+  (total, surplus) = @add_up_gains(course, sunlight, ticks)
+  if charge + surplus <= capacity or surplus == total { return min(charge + total, capacity) }
+
+  // The lamp is usually being left behind or approached, so that the gains change sign only once.
+  var changes = 0
+  for at in 1..ticks { changes += Int((@gains[at - 1] ^ @gains[at]) < 0) }
+  if changes == 1 {
+    return if @gains[0] < 0 { min(charge + total, capacity) } else { capacity + total - surplus }
+  }
+
+  var level = charge, highest = capacity
+  for gain in @gains[..ticks] {
+    level += gain
+    highest = max(highest, level)
+  }
+
+  level - (highest - capacity)
+}
+
+// Runs as much of a turn as it can, short of `easing_distance`.
+pub simd fn Path.turn(edit self, course: Course, sunlight: Sunlight) -> Leg? {
+  var progress = Progress(course)
+  @slow_down(course, edit progress)
+  @speed_up(course, edit progress)
+  @cruise(course, edit progress)
+
+  Progress { ticks, travel, rate, .. } = progress
+  if ticks == 0 { return none }
+  Leg { ticks, travel, rate, drag: progress.drag, charge: @final_charge(course, sunlight, ticks) }
+}
