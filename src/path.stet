@@ -1,6 +1,7 @@
 // The body of a turn. The motion comes first, since it doesn't depend on the battery while that
 // lasts. Each tick's place and motor power are written down, and then added up a row at a time.
 import ./angle { half_turn, slice_bits }
+import ./braking as curve { Chart, Stop, is_near }
 import ./course { Course, Sunlight, row_size, top_rate }
 import ./craft {
   Leg, drag, fan_torque, friction_bits, friction_divisor, motor_power, top_motor_power, top_torque,
@@ -24,6 +25,10 @@ pub type Path {
   positions: [u32; longest_path + row_size] = [0; longest_path + row_size],
   motor: [MotorPower; longest_path + row_size] = [0; longest_path + row_size],
   gains: [Gain; longest_path + row_size] = [0; longest_path + row_size],
+  stop: Stop = Stop.new(),
+
+  // One for each direction of the drift and of the push, which is drawn when it's first needed.
+  charts: [Chart; 9] = [Chart.blank(); 9],
 }
 
 pub fn Path.new() -> Path { Path {} }
@@ -136,6 +141,78 @@ inline fn Path.cruise(edit self, course: Course, edit progress: Progress) {
   progress.drag += ticks * slowing
 }
 
+// This is `motor_power` in 32 bits.
+inline fn row_power(torque: i32) -> MotorPower {
+  i32((u32(torque.abs()) * top_motor_power + (top_torque - 1)) / top_torque)
+}
+
+inline fn Path.brake(edit self, course: Course, edit progress: Progress) {
+  error = progress.error(course)
+  if progress.is_over() or not easing_distance < error < braking_distance { return }
+
+  // The first tick has to be able to get onto the curve.
+  believed_rate = progress.rate + course.drift
+  slowest = max(believed_rate - top_torque, 0)
+  fastest = max(believed_rate + top_torque + 1, 0)
+  if not slowest * slowest <= 2 * braking * error < fastest * fastest { return }
+
+  edit chart = @charts[3 * course.drift.sign() + course.push.sign() + 4]
+  if chart.is_blank() { chart.draw(course) }
+
+  room = progress.reach - progress.travel
+  limit = progress.limit - progress.ticks
+  var ticks = @stop.trace(chart, course, error, believed_rate, error - room, limit)
+  while ticks > 0 {
+    last_error = Int(@stop.errors[ticks])
+    if last_error > easing_distance and error - last_error - (ticks - 1) * course.drift <= room {
+      break
+    }
+
+    ticks -= 1
+  }
+
+  if ticks == 0 { return }
+  var places = [u32(0); row_size], torques = [i32(0); row_size], faults = [i32(0); row_size]
+  goal = course.slice_position +% u32.wrap(progress.travel + error)
+  for k in 0..row_size { places[k] = goal -% u32(k) *% u32.wrap(course.drift) }
+  start = progress.ticks
+  for at in 0..ticks by row_size {
+    left = i32(ticks - at)
+    var counted = [i32(0); row_size], powers: [MotorPower; row_size] = [0; row_size]
+    for k in 0..row_size {
+      here = @stop.errors[at + k + 1]
+      guess = @stop.guesses[at + k]
+      threshold = @stop.thresholds[at + k]
+      root = if here < threshold { guess - 1 } else { guess }
+      torque = root - (@stop.errors[at + k] - here)
+      is_sound = is_near(here, guess, threshold) & (torque.abs() <= top_torque)
+      is_counted = i32(k) < left
+      counted[k] = if is_counted & is_sound { torque } else { 0 }
+      faults[k] = if is_counted & (not is_sound) { 1 } else { faults[k] }
+    }
+
+    for k in 0..row_size { powers[k] = row_power(counted[k]) }
+    for k in 0..row_size { torques[k] += counted[k] }
+    var positions = [u32(0); row_size]
+    for k in 0..row_size { positions[k] = places[k] -% u32(@stop.errors[at + k + 1]) }
+    for k in 0..row_size { @positions[start + at + k] = positions[k] }
+    for k in 0..row_size { @motor[start + at + k] = powers[k] }
+    for k in 0..row_size { places[k] -%= u32.wrap(row_size * course.drift) }
+  }
+
+  var any_fault = i32(0), total_torque = i32(0)
+  for k in 0..row_size { any_fault |= faults[k] }
+  for k in 0..row_size { total_torque += torques[k] }
+  if any_fault != 0 { return }
+
+  final_error = Int(@stop.errors[ticks + 1])
+  rate = @stop.errors[ticks] - final_error - course.drift
+  progress.ticks += ticks
+  progress.travel += error - final_error - ticks * course.drift
+  progress.drag += total_torque + ticks * course.push - (rate - progress.rate)
+  progress.rate = rate
+}
+
 // Works out each tick's gain. Returns their total, and the total of those that are positive.
 inline fn Path.add_up_gains(
   edit self,
@@ -196,6 +273,7 @@ pub simd fn Path.turn(edit self, course: Course, sunlight: Sunlight) -> Leg? {
   @slow_down(course, edit progress)
   @speed_up(course, edit progress)
   @cruise(course, edit progress)
+  @brake(course, edit progress)
 
   Progress { ticks, travel, rate, .. } = progress
   if ticks == 0 { return none }

@@ -6,7 +6,7 @@ import ./units { degree_per_second, ticks_per_second }
 pub const cruise_rate = 30 * degree_per_second
 
 // Braking is planned at less than full torque, which leaves some to correct with.
-pub const braking = top_torque * 3 / 4
+pub const braking: Int = top_torque * 3 / 4
 pub const braking_distance = cruise_rate * cruise_rate / (2 * braking)
 
 // Close to its goal, the craft covers one part in this many of the rest in each tick.

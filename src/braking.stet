@@ -1,0 +1,162 @@
+// The braking curve, on which the controller wants the square root of `2 * braking * error`.
+//
+// Each root depends on the one before, and is slow. But apart from rounding, every stop follows the
+// same curve, and only differs in where its ticks fall on it. So a chart predicts each root to
+// within one, in vectors, and all that's left to do in order is to choose between two whole
+// numbers.
+import ./course { Course, row_size }
+import ./craft { friction_divisor, friction_bits }
+import ./steering { braking, braking_distance, easing, easing_distance }
+
+// No stop from the cruising rate takes this many ticks on the curve.
+pub const longest_stop = 12 * row_size
+const padded = longest_stop + 2 * row_size
+
+// The root at `easing_distance`, where the curve ends.
+const last_root = 2 * braking * easing
+
+type Base = i32 where 0 <= it <= 3_900_000
+pub type Root = i32 where 0 <= it <= 4_000_000
+pub type Distance = i32 where 0 <= it <= 500_000_000
+
+// The curve is cut into bands that are one tick wide, from the fastest to the slowest. A stop is at
+// the same `phase` of each band, from 0 to 1, where its root is
+// `base + fraction + phase * (slope + phase * bend)`.
+pub type Chart {
+  base: [Base; padded] = [0; padded],
+  fraction: [F32; padded] = [0.0; padded],
+  slope: [F32; padded] = [0.0; padded],
+  bend: [F32; padded] = [0.0; padded],
+}
+
+pub fn Chart.blank() -> Chart { Chart {} }
+pub fn Chart.is_blank(self) -> Bool { @base[0] == 0 }
+
+// The root one tick before this one, with each rounding replaced by its average.
+fn earlier_root(course: Course, root: F64) -> F64 {
+  kept = if course.has_friction { 1.0 - 1.0 / F64(friction_divisor) } else { 1.0 }
+  rounding = if course.has_friction { kept / 2.0 } else { 0.0 }
+  extra_step = kept * (F64(course.push - course.drift) - 0.5) - rounding + F64(course.drift)
+  middle = F64(braking) * kept
+  middle + (middle * middle + root * root + F64(2 * braking) * extra_step).sqrt()
+}
+
+// A chart suits every course with the same drift, push and friction.
+pub fn Chart.draw(edit self, course: Course) {
+  var low = F64(last_root), middle = (low + earlier_root(course, low)) / 2.0
+  for band in reverse 0..longest_stop {
+    high = earlier_root(course, low)
+    bend = 2.0 * (high + low - 2.0 * middle)
+    @base[band] = i32(low.to_int() else panic("the root is finite"))
+    @fraction[band] = F32(low - low.floor())
+    @slope[band] = F32(high - low - bend)
+    @bend[band] = F32(bend)
+    (low, middle) = (high, earlier_root(course, middle))
+  }
+}
+
+// A band is a little more than `braking` wide, so dividing by that is at most three bands early.
+inline fn Chart.band_of(self, root: Int) -> Size {
+  require last_root <= root < last_root + longest_stop * braking
+
+  early = longest_stop - 1 - (root - last_root) / braking
+  early + Int(@base[early] > root) + Int(@base[early + 1] > root) + Int(@base[early + 2] > root)
+}
+
+inline fn Chart.phase_of(self, band: Size, root: F64) -> F32 {
+  beyond = F32(root - F64(@base[band])) - @fraction[band]
+  beyond / (@slope[band] + @bend[band] * (beyond / (@slope[band] + @bend[band])))
+}
+
+// The ticks of one stop. A tick's root is `guesses[n]` if its error is at least `thresholds[n]`,
+// and otherwise one less. That holds if `is_near` does, which the caller has to check.
+pub type Stop {
+  pub readonly guesses: [Root; padded] = [0; padded],
+  pub readonly thresholds: [Distance; padded] = [0; padded],
+
+  // The error as each tick starts is at `n + 1`, after the one that the craft came from.
+  pub readonly errors: [Distance; padded] = [0; padded],
+
+  // Below its pivot, a tick goes one step less far. From its pivot, it would end at its landing.
+  pivots: [i32; padded] = [0; padded],
+  landings: [i32; padded] = [0; padded],
+}
+
+pub fn Stop.new() -> Stop { Stop {} }
+
+// The least error whose root is at least this. The half keeps a float's rounding from mattering.
+inline fn threshold(root: Root) -> Distance {
+  scale = 1.0 / F64(2 * braking)
+  i32((F64(root) * F64(root)).mul_add(scale, 1.0 - scale / 2.0).to_int_clamped(0, 500_000_000))
+}
+
+// The thresholds to either side are about `guess / braking` away. This allows 95% of that.
+pub inline fn is_near(error: Distance, guess: Root, threshold: Distance) -> Bool {
+  (error - threshold).abs() < (guess - (guess >> 3)) >> 14
+}
+
+// Works out the errors of a stop, for at most `limit` ticks. Returns how many, which may be a few
+// too many: the last may start off the curve, and several may start below `least_error`.
+pub inline fn Stop.trace(
+  edit self,
+  chart: Chart,
+  course: Course,
+  error: Int,
+  believed_rate: Int,
+  least_error: Int,
+  limit: Size,
+) -> Size {
+  require easing_distance < error < braking_distance
+  claim result <= longest_stop
+
+  root = F64(2 * braking * error).sqrt()
+  whole_root = root.to_int() else panic("the root is finite")
+  band = chart.band_of(whole_root)
+  var ticks = min(longest_stop - band, limit)
+  if least_error > easing_distance {
+    least_root = F64(2 * braking * least_error).sqrt().to_int() else panic("the root is finite")
+    ticks = min(ticks, max(whole_root - least_root, 0) / braking + 1)
+  }
+
+  phase = chart.phase_of(band, root)
+  offset = i32(course.push - course.drift)
+  drift = i32(course.drift)
+  has_friction = course.has_friction
+  for at in 0..ticks + 1 by row_size {
+    from = band + at
+    var guesses: [Root; row_size] = [0; row_size], thresholds: [Distance; row_size] = [0; row_size]
+    var pivots = [i32(0); row_size], landings = [i32(0); row_size]
+    for k in 0..row_size {
+      slope = phase.mul_add(chart.bend[from + k], chart.slope[from + k])
+      beyond = phase.mul_add(slope, chart.fraction[from + k] + 0.5)
+      guesses[k] = chart.base[from + k] + i32(beyond.to_int_clamped(0, 2 * braking))
+    }
+
+    for k in 0..row_size { thresholds[k] = threshold(guesses[k]) }
+    for k in 0..row_size {
+      driven = guesses[k] + offset
+      slowing = if has_friction { (driven + (friction_divisor - 1)) >> friction_bits } else { 0 }
+
+      // Where one less would also have one less drag, both go equally far.
+      is_tie = has_friction & ((driven & (friction_divisor - 1)) == 1)
+      pivots[k] = if is_tie { thresholds[k] - 1000 } else { thresholds[k] }
+      landings[k] = pivots[k] - (driven - slowing + drift)
+    }
+
+    for k in 0..row_size { @guesses[at + k] = guesses[k] }
+    for k in 0..row_size { @thresholds[at + k] = thresholds[k] }
+    for k in 0..row_size { @pivots[at + k] = pivots[k] }
+    for k in 0..row_size { @landings[at + k] = landings[k] }
+  }
+
+  @errors[0] = i32(error + believed_rate)
+  @errors[1] = i32(error)
+  var excess = error - @pivots[0]
+  for n in 0..ticks {
+    next_pivot = Int(@pivots[n + 1])
+    excess = (excess + (@landings[n] - next_pivot)) - (excess >> 63)
+    @errors[n + 2] = i32(excess + next_pivot)
+  }
+
+  ticks
+}
