@@ -15,6 +15,12 @@ pub type Move = turn | visit_lamp(Errand) | give_way
 
 pub type Event = outcome(Window, Outcome) | move(Window, Move)
 
+pub inline fn Event.window(self) -> Window {
+  match self {
+    :outcome(window, _) | :move(window, _) => window
+  }
+}
+
 // Returns none if the craft didn't settle in time, and the window needs a new plan.
 fn attempt(edit satellite: Satellite, job: Job, window: Window, reserve: Energy) -> Outcome? {
   proved require is_allowed(job, satellite, window, reserve)

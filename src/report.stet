@@ -3,6 +3,7 @@ import ./angle { full_turn }
 import ./craft { Craft }
 import ./flight { Event, Move, Outcome }
 import ./mission { Mission }
+import ./page { Page, put, put_clock, put_number, put_spaces, put_thousandths }
 import ./planner { Window }
 import ./quantities { clock_text, thousandths_text }
 import ./satellite { Satellite }
@@ -40,8 +41,9 @@ table move_text(move: Move) -> Str {
 const widest_name_column = 24
 
 // Rounds up, so that an error is shown as more than its tolerance exactly when it is.
-fn degrees_text(steps: Size) -> Text {
-  "{thousandths_text((steps * 360_000).ceil_div(full_turn))}°"
+inline fn put_degrees(edit line: [u8], edit at: Size, steps: Size) {
+  put_thousandths(edit line, edit at, (steps * 360_000).ceil_div(full_turn))
+  put(edit line, edit at, "°")
 }
 
 // Rounds a cost up and what's spare down, so that the two never look equal.
@@ -54,21 +56,38 @@ fn shortfall_text(cost: Int, spare: Int) -> Text {
   "needs {thousandths_text(cost.ceil_div(millijoule))} J, {thousandths_text(spare / millijoule)} to spare"
 }
 
-fn outcome_text(window: Window, outcome: Outcome) -> Text {
-  reason = verdict(outcome).heading
-  loss = match outcome {
-    :picture(taken) =>
-      return "shot at {clock_text(taken.start)}, within {degrees_text(taken.worst_error)}"
-    :strayed(taken) => "{reason} ({degrees_text(taken.worst_error)} off)"
-    :skipped(:reserve(cost, spare)) => "{reason} ({shortfall_text(cost, spare)})"
-    :skipped(:no_time) | :skipped(:wheel_too_fast) => copy reason
+fn put_loss(edit line: [u8], edit at: Size, window: Window, outcome: Outcome) {
+  put_clock(edit line, edit at, window.opens)
+  put(edit line, edit at, " to ")
+  put_clock(edit line, edit at, window.closes)
+  put(edit line, edit at, ": ")
+  put(edit line, edit at, verdict(outcome).heading)
+  match outcome {
+    :strayed(taken) => {
+      put(edit line, edit at, " (")
+      put_degrees(edit line, edit at, taken.worst_error)
+      put(edit line, edit at, " off)")
+    }
+    :skipped(:reserve(cost, spare)) => put(edit line, edit at, " ({shortfall_text(cost, spare)})")
+    :picture(_) | :skipped(:no_time) | :skipped(:wheel_too_fast) => {}
   }
-
-  "{clock_text(window.opens)} to {clock_text(window.closes)}: {loss}"
 }
 
-fn battery_text(craft: Craft) -> Text { "{craft.charge * 100 / craft.rig.capacity}%" }
-fn wheel_text(craft: Craft) -> Text { "{craft.wheel / wheel_rpm} rpm" }
+inline fn put_details(edit line: [u8], edit at: Size, event: Event) {
+  match event {
+    :outcome(_, :picture(taken)) => {
+      put(edit line, edit at, "shot at ")
+      put_clock(edit line, edit at, taken.start)
+      put(edit line, edit at, ", within ")
+      put_degrees(edit line, edit at, taken.worst_error)
+    }
+    :outcome(window, outcome) => put_loss(edit line, edit at, window, outcome)
+    :move(_, move) => put(edit line, edit at, move_text(move))
+  }
+}
+
+fn battery_percent(craft: Craft) -> Int { craft.charge * 100 / craft.rig.capacity }
+fn wheel_speed(craft: Craft) -> Int { craft.wheel / wheel_rpm }
 
 type Columns { time_width: Size, name_width: Size }
 
@@ -81,34 +100,36 @@ fn Columns.new(mission: Mission) -> Columns {
   }
 }
 
-fn Columns.row(
-  self,
-  time: Str,
-  battery: Str,
-  wheel: Str,
-  kind: Str,
-  name: Str,
-  details: Str,
-) -> Text {
-  state = "{time.pad_start(@time_width)}  {battery.pad_start(7)}  {wheel.pad_start(9)}"
-  "{state}  {kind.pad_end(7)}  {name.pad_end(@name_width)}  {details}\n"
+fn Columns.heading(self) -> Text {
+  time = "time".pad_start(@time_width)
+  "{time}  battery   flywheel  event    {"target".pad_end(@name_width)}  details\n"
 }
 
-fn Columns.event_row(self, mission: Mission, event: Event, satellite: Satellite) -> Text {
-  (window, kind, details) = match event {
-    :move(window, move) => (window, "plan", Text(move_text(move)))
-    :outcome(window, outcome) => {
-      (
-        window,
-        if outcome is :picture(_) { "picture" } else { "LOST" },
-        outcome_text(window, outcome),
-      )
-    }
+// No row is longer than this, apart from its name.
+const longest_row = 256
+
+inline fn Columns.put_row(
+  self,
+  edit line: [u8],
+  edit at: Size,
+  event: Event,
+  name: Str,
+  satellite: Satellite,
+) {
+  put_clock(edit line, edit at, satellite.now, @time_width - ":00:00.00".size)
+  put_number(edit line, edit at, battery_percent(satellite.craft), 8)
+  put(edit line, edit at, "%")
+  put_number(edit line, edit at, wheel_speed(satellite.craft), 7)
+  match event {
+    :outcome(_, :picture(_)) => put(edit line, edit at, " rpm  picture  ")
+    :outcome(_, _) => put(edit line, edit at, " rpm  LOST     ")
+    :move(_, _) => put(edit line, edit at, " rpm  plan     ")
   }
 
-  craft = satellite.craft
-  name = mission.targets[window.target].name
-  @row(clock_text(satellite.now), battery_text(craft), wheel_text(craft), kind, name, details)
+  put(edit line, edit at, name)
+  put_spaces(edit line, edit at, max(@name_width - name.char_count(), 0) + 2)
+  put_details(edit line, edit at, event)
+  put(edit line, edit at, "\n")
 }
 
 // `counts` has the number of windows with each Verdict.
@@ -124,27 +145,31 @@ fn totals_text(counts: [Int], end: Satellite) -> Text {
     }
   }
 
-  text.add("At {clock_text(end.now)} the battery is at {battery_text(end.craft)}")
-  text.add(" and the flywheel at {wheel_text(end.craft)}.\n")
+  text.add("At {clock_text(end.now)} the battery is at {battery_percent(end.craft)}%")
+  text.add(" and the flywheel at {wheel_speed(end.craft)} rpm.\n")
   text
 }
 
-// Flies the mission, and passes on each line as it happens, so that a long run isn't kept in
+// Flies the mission, and passes on a page of lines at a time, so that a long run isn't kept in
 // memory.
 pub fn write<E>(mission: Mission, detail: Detail, add: fn([u8]) fails E) {
   columns = Columns(mission)
-  if detail != :totals {
-    add(columns.row("time", "battery", "flywheel", "event", "target", "details"))
-  }
+  if detail != :totals { add(columns.heading()) }
 
-  var counts = List.filled(Verdict.all.size, 0)
+  var counts = List.filled(Verdict.all.size, 0), page = Page.new()
   end = flight.fly(mission, (event, satellite) => {
     if event is :outcome(_, outcome) { counts[Int(verdict(outcome))] += 1 }
     if detail == :moves or (detail == :outcomes and event is :outcome(_, _)) {
-      add(columns.event_row(mission, event, satellite))
+      name = mission.targets[event.window().target].name
+      page.write(longest_row + name.size, (edit line, edit at) => {
+        columns.put_row(edit line, edit at, event, name, satellite)
+      })
+
+      if page.is_full() { page.flush(add) }
     }
   })
 
+  page.flush(add)
   if detail != :totals { add("\n") }
   add(totals_text(counts, end))
 }
