@@ -2,50 +2,77 @@
 // the run is, since a repeat is only added when the window before it is done.
 import ./mission { Mission }
 import ./planner { Window, longest_turn }
+import ./targets { TargetId }
 import ./units { Ticks }
 
 // A window is due this long before it opens, so that the craft can be pointing when it does.
 const lead = longest_turn
 
-pub type Agenda { upcoming: Heap<Window>, due: Heap<Window> }
+data Opening { time: Ticks, target: TargetId }
+data Due { window: Window, period: Ticks? }
+
+// Targets join `upcoming` in order, and only when they may be next, which keeps it small.
+pub type Agenda { joined: Size = 0, upcoming: Heap<Opening> = Heap(), due: Heap<Due> = Heap() }
 
 // Ties go to the target that's listed first.
-fn opens_first(a: Window, b: Window) -> Bool { (a.opens, a.target) < (b.opens, b.target) }
-fn closes_first(a: Window, b: Window) -> Bool { (a.closes, a.target) < (b.closes, b.target) }
+inline fn opens_first(a: Opening, b: Opening) -> Bool { a.time < b.time + Int(a.target < b.target) }
+
+inline fn closes_first(a: Due, b: Due) -> Bool {
+  a.window.closes < b.window.closes + Int(a.window.target < b.window.target)
+}
 
 pub fn Agenda.new(mission: Mission) -> Agenda {
-  var agenda = Agenda { upcoming: Heap(), due: Heap() }
-  for index, target in mission.targets { agenda.add(mission, index, target.opens) }
+  var agenda = Agenda {}
+  agenda.top_up(mission)
   agenda
 }
 
-// The end of the run cuts a window short, and one that would open later doesn't exist.
-fn Agenda.add(edit self, mission: Mission, index: Size, opens: Int) {
-  if opens >= mission.length { return }
-  target = mission.targets[index]
-  closes = min(opens + target.closes - target.opens, mission.length)
-  @upcoming.push(Window { target: index, shot: target.shot, opens, closes }, opens_first)
+// A window that would open after the run ends doesn't exist.
+inline fn Agenda.add(edit self, mission: Mission, target: TargetId, opens: Int) {
+  if opens < mission.length { @upcoming.push(Opening { time: opens, target }, opens_first) }
+}
+
+// Makes sure that the first of `upcoming` is the next window to open.
+inline fn Agenda.top_up(edit self, mission: Mission) {
+  targets = mission.targets
+  while @joined < targets.count() {
+    if @upcoming.peek() is some(next) and next.time < targets.earliest_opening(@joined) { return }
+    target = targets.id_at(@joined)
+    @add(mission, target, targets.opens(target))
+    @joined += 1
+  }
+}
+
+// The end of the run cuts a window short.
+inline fn Opening.due(self, mission: Mission) -> Due {
+  target = mission.targets.get(@target)
+  closes = min(@time + target.closes - target.opens, mission.length)
+  Due {
+    window: Window { target: @target, shot: target.shot, opens: @time, closes },
+    period: target.period,
+  }
 }
 
 // Brings the agenda up to date, and returns the due window that closes first.
-pub fn Agenda.most_urgent(edit self, now: Ticks) -> Window? {
-  while @upcoming.peek() is some(window) and window.opens - lead <= now {
-    @due.push(window, closes_first)
+pub fn Agenda.most_urgent(edit self, mission: Mission, now: Ticks) -> Window? {
+  while @upcoming.peek() is some(next) and next.time - lead <= now {
+    @due.push(next.due(mission), closes_first)
     @upcoming.pop(opens_first)
+    @top_up(mission)
   }
 
-  try @due.peek()
+  (try @due.peek()).window
 }
 
-pub fn Agenda.next_window(self) -> Window? { try @upcoming.peek() }
+pub fn Agenda.next_window(self, mission: Mission) -> Window? {
+  (try @upcoming.peek()).due(mission).window
+}
 
 // When the next window will become due.
-pub fn Agenda.next_due(self) -> Int? { (try @next_window()).opens - lead }
+pub fn Agenda.next_due(self) -> Int? { (try @upcoming.peek()).time - lead }
 
 // Removes the window that `most_urgent` returned, and adds its repeat.
 pub fn Agenda.finish_most_urgent(edit self, mission: Mission) {
-  window = @due.pop(closes_first) else panic("a window was due")
-  if mission.targets[window.target].period is some(period) {
-    @add(mission, window.target, window.opens + period)
-  }
+  Due { window, period } = @due.pop(closes_first) else panic("a window was due")
+  if period is some(ticks) { @add(mission, window.target, window.opens + ticks) }
 }

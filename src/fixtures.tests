@@ -1,7 +1,9 @@
 // What the tests of several modules start from.
 import ./angle { Angle }
 import ./craft { Craft, Rig }
+import ./mission { Mission }
 import ./satellite { Drift, Satellite }
+import ./targets { Targets }
 import ./units { Ticks, degree_per_second, joule, ticks_per_second }
 
 pub fn degrees(whole: Int) -> Angle { Angle.from_millidegrees(whole * 1000) }
@@ -25,4 +27,17 @@ pub fn launch(
   drift: Drift = 0,
 ) -> Satellite {
   Satellite(Craft(rig, degrees(heading), spin * degree_per_second, joules * joule), drift)
+}
+
+pub fn mission_with(length: Ticks, take targets: Targets) -> Mission {
+  Mission {
+    length,
+    rig: desk,
+    heading: degrees(0),
+    spin: 0,
+    drift: 0,
+    charge: 300 * joule,
+    reserve: 60 * joule,
+    targets,
+  }
 }

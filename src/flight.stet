@@ -56,7 +56,7 @@ pub fn fly<E>(mission: Mission, report: fn(Event, Satellite) fails E) -> Satelli
   craft = Craft(mission.rig, mission.heading, mission.spin, mission.charge)
   var satellite = Satellite(craft, mission.drift), agenda = Agenda(mission)
   loop {
-    window = agenda.most_urgent(satellite.now) else {
+    window = agenda.most_urgent(mission, satellite.now) else {
       satellite.rest(agenda.next_due() else break, mission.reserve)
       continue
     }
@@ -64,7 +64,7 @@ pub fn fly<E>(mission: Mission, report: fn(Event, Satellite) fails E) -> Satelli
     outcome: Outcome = match planner.decide(satellite, window, mission.reserve) {
       :skip(obstacle) => :skipped(obstacle)
       :shoot(job)
-          if agenda.next_window() is some(later) and should_give_way(job, window, later) => {
+          if agenda.next_window(mission) is some(later) and should_give_way(job, window, later) => {
         report(:move(window, :give_way), satellite)
         satellite.rest(agenda.next_due() else panic("there's a later window"), mission.reserve)
         continue

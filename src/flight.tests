@@ -1,9 +1,9 @@
 import random
 import ./angle
 import ./craft { Rig }
-import ./fixtures { degrees, desk, seconds }
-import ./mission { Target }
+import ./fixtures { degrees, desk, mission_with, seconds }
 import ./satellite { Shot, top_drift }
+import ./targets { Target, Targets }
 import ./units { degree_per_second, joule }
 
 // The times are in seconds, and the tolerance is one degree.
@@ -18,24 +18,17 @@ fn target(bearing: Int, opens: Int, closes: Int, exposure: Int = 2, period: Int?
   }
 }
 
-fn mission_of(length: Int, take targets: List<Target>) -> Mission {
-  Mission {
-    length: seconds(length),
-    rig: desk,
-    heading: degrees(0),
-    spin: 0,
-    drift: 0,
-    charge: 300 * joule,
-    reserve: 60 * joule,
-    targets,
-  }
+fn mission_of(length: Int, targets: [Target]) -> Mission {
+  mission_with(seconds(length), Targets.of(targets))
 }
 
 // Each outcome in order, as its target's position and whether it was a picture.
 fn results(mission: Mission) -> List<(Int, Bool)> {
   var seen = List<(Int, Bool)>()
+  ids = mission.targets.ids()
   _ = fly(mission, (event, _) => {
-    if event is :outcome(window, outcome) { seen.push((window.target, outcome is :picture(_))) }
+    :outcome(window, outcome) = event else return
+    seen.push((ids.find(window.target) else panic("it's a target"), outcome is :picture(_)))
   })
 
   seen
@@ -122,13 +115,14 @@ fn random_mission(edit rng: random.Rng) -> Mission {
   }
 }
 
-// Every window of a mission, as its target's position and its two times.
+// Every window of a mission, as its target's id and its two times.
 fn all_windows(mission: Mission) -> List<(Int, Int, Int)> {
   var windows = List<(Int, Int, Int)>()
-  for index, target in mission.targets {
+  for id in mission.targets.ids() {
+    target = mission.targets.get(id)
     var shift = 0
     while target.opens + shift < mission.length {
-      windows.push((index, target.opens + shift, min(target.closes + shift, mission.length)))
+      windows.push((id, target.opens + shift, min(target.closes + shift, mission.length)))
       shift += target.period else break
     }
   }
@@ -145,7 +139,7 @@ test "every window is reported once, and pictures keep to their windows and the 
       :outcome(window, outcome) = event else return
       reported.push((window.target, window.opens, window.closes))
       :picture(taken) = outcome else return
-      shot = mission.targets[window.target].shot
+      shot = mission.targets.get(window.target).shot
       expect taken.start >= max(window.opens, shutter_closed)
       shutter_closed = taken.start + shot.exposure
       expect shutter_closed <= window.closes

@@ -2,8 +2,9 @@
 import ./angle { Angle, steps_in }
 import ./craft { Rig }
 import ./fields { Fields, Mistake }
-import ./mission { Mission, Target }
+import ./mission { Mission }
 import ./satellite { Shot }
+import ./targets { Builder, Target, Targets }
 import ./units { Ticks, degree_per_second, joule, longest_time }
 
 // `line` counts from 1, and is none if the mistake is a missing line.
@@ -90,18 +91,31 @@ fn read_target(words: [Str]) -> Target {
 fn blank_mission() -> Mission {
   ahead = Angle { steps: 0 }
   rig = Rig { lamp: ahead, lamp_power: 0, capacity: 0, has_fans: false, has_friction: false }
-  Mission { length: 0, rig, heading: ahead, spin: 0, drift: 0, charge: 0, reserve: 0, targets: [] }
+  Mission {
+    length: 0,
+    rig,
+    heading: ahead,
+    spin: 0,
+    drift: 0,
+    charge: 0,
+    reserve: 0,
+    targets: Targets.of([]),
+  }
 }
 
 pub fn parse(text: Str) -> Mission fails Invalid {
-  var mission = blank_mission(), seen = List<Section>(), target_lines = List<Int>()
+  var mission = blank_mission()
+  var seen = List<Section>()
+  var targets = Builder.new()
+  var openings = List<(Ticks, Int)>()
   for index, line in text.trim_prefix("\u{feff}").lines() {
     words = line.cut('#').0.words().list()
     keyword = words.first() else continue
     {
       if keyword == "target" {
-        mission.targets.push(read_target(words[1..]))
-        target_lines.push(index + 1)
+        target = read_target(words[1..])
+        targets.add(target)
+        openings.push((target.opens, index + 1))
       } else {
         section = Section.from_name(keyword) else fail Mistake {
           message: "expected run, lamp, battery, craft or target, but found \"{keyword}\"",
@@ -125,9 +139,10 @@ pub fn parse(text: Str) -> Mission fails Invalid {
     read_section(edit mission, section, []) catch _ { panic("its settings all have defaults") }
   }
 
-  if mission.targets.find_where(target => target.opens >= mission.length) is some(late) {
-    fail Invalid { line: target_lines[late], message: "the window must open before the run ends" }
+  if openings.first_where(((opens, _)) => opens >= mission.length) is some((_, line)) {
+    fail Invalid { line, message: "the window must open before the run ends" }
   }
 
+  mission.targets = targets.finish()
   mission
 }

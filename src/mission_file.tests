@@ -12,7 +12,7 @@ test "settings that are left out have defaults" {
     drift: degree_per_second / 120,
     charge: 300 * joule,
     reserve: 60 * joule,
-    targets: [Target { name: "door", shot, opens: 0, closes: longest_time }],
+    targets: Targets.of([Target { name: "door", shot, opens: 0, closes: longest_time }]),
   }
 }
 
@@ -43,7 +43,7 @@ test "every setting is read, in any order, among comments and blank lines" {
     drift: -degree_per_second / 10,
     charge: 40 * joule,
     reserve: 10 * joule,
-    targets: [Target { name: "café", shot, opens: 3000, closes: 6000, period: 12_000 }],
+    targets: Targets.of([Target { name: "café", shot, opens: 3000, closes: 6000, period: 12_000 }]),
   }
 }
 

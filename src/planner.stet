@@ -4,10 +4,11 @@ import ./craft { electronics_power, fan_power, fan_torque, peak_power }
 import ./estimates { Motion, believed_motion, cost, doubt_at, return_energy, turn_ticks }
 import ./satellite { Job, Satellite, Shot, sees_lamp }
 import ./steering { cruise_rate, stopping_ticks, travel_ticks }
+import ./targets { TargetId }
 import ./units { Energy, Ticks, joule, wheel_rpm }
 
-// One chance to take a picture. `target` is a position in the mission's list.
-pub data Window { target: Size, shot: Shot, opens: Ticks, closes: Ticks }
+// One chance to take a picture.
+pub data Window { target: TargetId, shot: Shot, opens: Ticks, closes: Ticks }
 
 // Why a window can't be used right now.
 pub type Obstacle = wheel_too_fast | no_time | reserve(cost: Int, spare: Int)

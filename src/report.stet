@@ -7,6 +7,7 @@ import ./page { Page, put, put_clock, put_number, put_spaces, put_thousandths }
 import ./planner { Window }
 import ./quantities { clock_text, thousandths_text }
 import ./satellite { Satellite }
+import ./targets { char_count }
 import ./units { joule, wheel_rpm }
 
 // `outcomes` lists each window, and `moves` adds what the controller did about it.
@@ -92,11 +93,9 @@ fn wheel_speed(craft: Craft) -> Int { craft.wheel / wheel_rpm }
 type Columns { time_width: Size, name_width: Size }
 
 fn Columns.new(mission: Mission) -> Columns {
-  var name_width = "target".size
-  for target in mission.targets { name_width = max(name_width, target.name.char_count()) }
   Columns {
     time_width: clock_text(mission.length).size,
-    name_width: min(name_width, widest_name_column),
+    name_width: mission.targets.widest_name.clamp("target".size, widest_name_column),
   }
 }
 
@@ -113,7 +112,7 @@ inline fn Columns.put_row(
   edit line: [u8],
   edit at: Size,
   event: Event,
-  name: Str,
+  name: [u8],
   satellite: Satellite,
 ) {
   put_clock(edit line, edit at, satellite.now, @time_width - ":00:00.00".size)
@@ -127,7 +126,7 @@ inline fn Columns.put_row(
   }
 
   put(edit line, edit at, name)
-  put_spaces(edit line, edit at, max(@name_width - name.char_count(), 0) + 2)
+  put_spaces(edit line, edit at, max(@name_width - char_count(name), 0) + 2)
   put_details(edit line, edit at, event)
   put(edit line, edit at, "\n")
 }
@@ -160,7 +159,7 @@ pub fn write<E>(mission: Mission, detail: Detail, add: fn([u8]) fails E) {
   end = flight.fly(mission, (event, satellite) => {
     if event is :outcome(_, outcome) { counts[Int(verdict(outcome))] += 1 }
     if detail == :moves or (detail == :outcomes and event is :outcome(_, _)) {
-      name = mission.targets[event.window().target].name
+      name = mission.targets.name(event.window().target)
       page.write(longest_row + name.size, (edit line, edit at) => {
         columns.put_row(edit line, edit at, event, name, satellite)
       })

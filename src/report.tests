@@ -47,7 +47,7 @@ fn Columns.event_row(self, mission: Mission, event: Event, satellite: Satellite)
   }
 
   craft = satellite.craft
-  name = mission.targets[window.target].name
+  name = mission.targets.name(window.target).utf8_lossy()
   @row(clock_text(satellite.now), battery_text(craft), wheel_text(craft), kind, name, details)
 }
 

@@ -1,0 +1,22 @@
+test "targets come back as they were added" (drawn: List<(Text, Shot, Ticks, Ticks, Bool)>) {
+  var targets = List<Target>()
+  for (name, shot, one, other, repeats) in drawn {
+    if one == other { continue }
+    (opens, closes) = (min(one, other), max(one, other))
+    targets.push(Target { name, shot, opens, closes, period: if repeats { closes } else { none } })
+  }
+
+  packed = Targets.of(targets)
+  expect packed.ids().map(id => packed.get(id)) == targets
+  for id in packed.ids() { expect packed.name(id) == packed.get(id).name }
+  expect packed.widest_name
+    == (targets.map(target => target.name.utf8_lossy().char_count()).max() else 0)
+}
+
+test "a number of any size comes back" {
+  number = (1 << each(0..56)) - each(0, 1)
+  var bytes = [u8(0xff); word_size], end: Size = 0, at: Size = 0
+  put_number(edit bytes, edit end, number)
+  bytes[end..].fill(0xff)
+  expect read_number(bytes, edit at) == number and at == end
+}
