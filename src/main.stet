@@ -2,6 +2,7 @@
 import cli
 import io
 import system
+import ./mission { Mission }
 import ./mission_file
 import ./report { Detail }
 
@@ -19,16 +20,21 @@ fn report_error(exit_code: u8, message: Str) -> u8 {
   io.report(exit_code, "desksat: {system.unquoted_line(message)}")
 }
 
+fn read_mission(file: cli.File?) -> Mission {
+  var input = io.reader_or_stdin(file?.path())
+  mission_file.read_pieces(() => input.next())
+}
+
 fn main() -> u8 {
   options = cli.read<Options>("desksat") catch e { return cli.report(e) }
-  input = io.reader_or_stdin(options.mission?.path()).read_all() catch e {
-    return report_error(2, "{e}")
-  }
-
-  text = input.utf8() else return report_error(1, "the mission isn't UTF-8 text")
-  mission = mission_file.parse(text) catch e {
-    place = if e.line is some(line) { "line {line}: " } else { "" }
-    return report_error(1, place + e.message)
+  mission = read_mission(options.mission) catch e {
+    return match e {
+      io.Error(error) => report_error(2, "{error}")
+      mission_file.Invalid(invalid) => {
+        place = if invalid.line is some(line) { "line {line}: " } else { "" }
+        report_error(1, place + invalid.message)
+      }
+    }
   }
 
   io.with_stdout(add => report.write(mission, options.show, add)) catch e {

@@ -4,6 +4,7 @@ import ./craft { Rig }
 import ./fields { Fields, Mistake }
 import ./mission { Mission }
 import ./satellite { Shot }
+import ./target_scanner { scan_target }
 import ./targets { Builder, Target, Targets }
 import ./units { Ticks, degree_per_second, joule, longest_time }
 
@@ -103,33 +104,77 @@ fn blank_mission() -> Mission {
   }
 }
 
-pub fn parse(text: Str) -> Mission fails Invalid {
-  var mission = blank_mission()
-  var seen = List<Section>()
-  var targets = Builder.new()
-  var openings = List<(Ticks, Int)>()
-  for index, line in text.trim_prefix("\u{feff}").lines() {
-    words = line.cut('#').0.words().list()
-    keyword = words.first() else continue
-    {
-      if keyword == "target" {
-        target = read_target(words[1..])
-        targets.add(target)
-        openings.push((target.opens, index + 1))
-      } else {
-        section = Section.from_name(keyword) else fail Mistake {
-          message: "expected run, lamp, battery, craft or target, but found \"{keyword}\"",
-        }
+// A mission that's partly read.
+type Draft {
+  mission: Mission = blank_mission(),
+  seen: List<Section> = [],
+  targets: Builder = Builder.new(),
+  lines: Int = 0,
 
-        if seen.has(section) { fail Mistake { message: "there's already a {keyword} line" } }
-        seen.push(section)
-        read_section(edit mission, section, words[1..])
-      }
-    } catch mistake {
-      fail Invalid { line: index + 1, message: mistake.message }
-    }
+  // The opening time and the line of each target that may be the first to open after the run ends.
+  latecomers: List<(Ticks, Int)> = [],
+
+  // It's only reported at the end, since text that isn't UTF-8 is reported first, wherever it is.
+  mistake: Invalid? = none,
+}
+
+inline fn Draft.add_target(edit self, target: Target) {
+  @targets.add(target)
+  if target.opens < @mission.length { return }  // The length is 0 until it's known.
+  if @latecomers.last() is some((latest, _)) and target.opens <= latest { return }
+  @latecomers.push((target.opens, @lines))
+}
+
+fn Draft.read_line(edit self, line: Str) {
+  words = line.cut('#').0.words().list()
+  keyword = words.first() else return
+  if keyword == "target" { return @add_target(read_target(words[1..])) }
+  section = Section.from_name(keyword) else fail Mistake {
+    message: "expected run, lamp, battery, craft or target, but found \"{keyword}\"",
   }
 
+  if @seen.has(section) { fail Mistake { message: "there's already a {keyword} line" } }
+  @seen.push(section)
+  read_section(edit @mission, section, words[1..])
+}
+
+const byte_order_mark = "\u{feff}"
+
+fn Draft.read_lines(edit self, bytes: [u8]) {
+  whole = bytes.utf8() else {
+    @mistake = Invalid { line: none, message: "the mission isn't UTF-8 text" }
+    return
+  }
+
+  // A file that has been through two editors may start with two marks.
+  text = if @lines > 0 {
+    whole
+  } else {
+    whole.trim_prefix(byte_order_mark).trim_prefix(byte_order_mark)
+  }
+
+  var start: Size = 0
+  while start < text.size and @mistake is none {
+    @lines += 1
+    if scan_target(text, start) is some((target, end)) {
+      @add_target(target)
+      start = end + 1
+    } else {
+      line = text[start..].cut('\n').0
+      @read_line(line) catch mistake {
+        @mistake = Invalid { line: @lines, message: mistake.message }
+      }
+
+      start += line.size + 1
+    }
+  }
+}
+
+fn Draft.finish(take self) -> Mission fails Invalid {
+  Draft { mission: so_far, seen, targets, latecomers, mistake, .. } = take self
+  if mistake is some(invalid) { fail invalid }
+
+  var mission = so_far
   for section in Section.all {
     if seen.has(section) { continue }
     if section.is_required {
@@ -139,10 +184,37 @@ pub fn parse(text: Str) -> Mission fails Invalid {
     read_section(edit mission, section, []) catch _ { panic("its settings all have defaults") }
   }
 
-  if openings.first_where(((opens, _)) => opens >= mission.length) is some((_, line)) {
+  if latecomers.first_where(((opens, _)) => opens >= mission.length) is some((_, line)) {
     fail Invalid { line, message: "the window must open before the run ends" }
   }
 
   mission.targets = targets.finish()
   mission
+}
+
+// Reads a mission a piece at a time, so that its text is never all in memory.
+pub fn read_pieces<E>(next_piece: fn() -> List<u8>? fails E) -> Mission fails Invalid | E {
+  var draft = Draft {}, unfinished_line = List<u8>()
+  while next_piece() is some(piece) {
+    last_end = piece.find_last('\n') else {
+      unfinished_line.extend(piece)
+      continue
+    }
+
+    first_end = piece.find_or_end('\n')
+    unfinished_line.extend(piece[..first_end + 1])
+    draft.read_lines(unfinished_line)
+    draft.read_lines(piece[first_end + 1..last_end + 1])
+    unfinished_line.clear()
+    unfinished_line.extend(piece[last_end + 1..])
+  }
+
+  draft.read_lines(unfinished_line)
+  draft.finish()
+}
+
+pub fn parse(text: [u8]) -> Mission fails Invalid {
+  var draft = Draft {}
+  draft.read_lines(text)
+  draft.finish()
 }

@@ -1,3 +1,4 @@
+import sim
 import ./fixtures { degrees, desk, seconds }
 
 const head = "run for=10m\nlamp at=180\n"
@@ -78,3 +79,104 @@ test "a mistake is reported with its line" {
 
 expect parse("lamp at=0") fails Invalid { line: none, message: "a run line is needed" }
 expect parse("run for=1s") fails Invalid { line: none, message: "a lamp line is needed" }
+
+// The plain version, which has the whole text, and splits every line into words.
+fn plain_parse(bytes: [u8]) -> Mission fails Invalid {
+  text = bytes.utf8() else fail Invalid { line: none, message: "the mission isn't UTF-8 text" }
+  var mission = blank_mission()
+  var seen = List<Section>()
+  var targets = Builder.new()
+  var openings = List<(Ticks, Int)>()
+  for index, line in text.trim_prefix("\u{feff}").lines() {
+    words = line.cut('#').0.words().list()
+    keyword = words.first() else continue
+    {
+      if keyword == "target" {
+        target = read_target(words[1..])
+        targets.add(target)
+        openings.push((target.opens, index + 1))
+      } else {
+        section = Section.from_name(keyword) else fail Mistake {
+          message: "expected run, lamp, battery, craft or target, but found \"{keyword}\"",
+        }
+
+        if seen.has(section) { fail Mistake { message: "there's already a {keyword} line" } }
+        seen.push(section)
+        read_section(edit mission, section, words[1..])
+      }
+    } catch mistake {
+      fail Invalid { line: index + 1, message: mistake.message }
+    }
+  }
+
+  for section in Section.all {
+    if seen.has(section) { continue }
+    if section.is_required {
+      fail Invalid { line: none, message: "a {section.name} line is needed" }
+    }
+
+    read_section(edit mission, section, []) catch _ { panic("its settings all have defaults") }
+  }
+
+  if openings.first_where(((opens, _)) => opens >= mission.length) is some((_, line)) {
+    fail Invalid { line, message: "the window must open before the run ends" }
+  }
+
+  mission.targets = targets.finish()
+  mission
+}
+
+const good_settings = [
+  ["at=90", "at=-360", "at=359.999", "at=-0.5", "at=0007"],
+  ["", "from=0", "from=0s", "from=1.5m", "from=1m30.25s", "from=9m", "from=10m"],
+  ["", "", "to=10m", "to=1d2h3m4s", "to=2m", "to=36500d", "to=3000000000s"],
+  ["", "", "", "", "every=1d", "every=10m", "every=36500d"],
+  ["", "", "exposure=0.01s", "exposure=2s", "exposure=0.001h", "exposure=1d", "exposure=1m1s"],
+  ["", "", "tolerance=0.001", "tolerance=90", "tolerance=1.25", "#", "# at=3 é"],
+]
+
+fn any_target_line() -> List<u8> {
+  var words: List<Text> = []
+  for choices in good_settings { words.insert(Sim.below(words.size + 1), sim.one_of(choices)) }
+  name = sim.one_of(["a", "door-2", "café", "at"])
+  var line = concat(["target {name} {words.join(sim.one_of([" ", " \t"]))}"])
+  if Sim.below(4) == 0 {
+    // One byte is changed, added or dropped.
+    at = Sim.below(line.size)
+    if Sim.below(2) == 0 { _ = line.remove(at) }
+    if Sim.below(3) > 0 {
+      line.insert(at, sim.one_of(concat(["019.-=# \r\nsmhdx\u{c}\u{1}é"])))
+    }
+  }
+
+  line
+}
+
+type Reading = mission(Mission) | invalid(Invalid)
+
+test "a mission that comes in pieces is read as the plain version reads it" (_seed: u8) {
+  for _ in 0..30 {
+    var lines: List<List<u8>> = [concat(["run for=10m"]), concat(["lamp at=180"])]
+    for _ in 0..Sim.below(4) { lines.insert(Sim.below(lines.size + 1), any_target_line()) }
+    marks = byte_order_mark.repeat(sim.one_of([0, 0, 0, 0, 0, 1, 2, 3]))
+    text = concat([marks, lines.join(concat([sim.one_of(["\n", "\r\n", "\n\n"])]))])
+    trace(text.utf8_lossy())
+
+    var at = 0
+    fast = Reading.mission(read_pieces(() => {
+      if at == text.size { return none }
+      piece = text[at..].first_items(1 + Sim.below(100))
+      at += piece.size
+      copy piece
+    })) catch e {
+      :invalid(e)
+    }
+
+    expect fast == (Reading.mission(plain_parse(text)) catch e { :invalid(e) })
+  }
+}
+
+test "the scanner takes the usual lines itself" {
+  line = each("target a at=1\n", "target  b\tat=-1.5 from=0 to=1m5s every=1h tolerance=2 # c\n")
+  expect scan_target(line, 0) is some((_, end)) and end == line.size - 1
+}
