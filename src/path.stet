@@ -6,6 +6,7 @@ import ./course { Course, Sunlight, row_size, top_rate }
 import ./craft {
   Leg, drag, fan_torque, friction_bits, friction_divisor, motor_power, top_motor_power, top_torque,
 }
+import ./launch { Launch, is_speeding_up, longest_launch }
 import ./steering { braking, braking_distance, cruise_rate, easing_distance }
 import ./units { Energy }
 
@@ -27,11 +28,15 @@ pub type Path {
   gains: [Gain; longest_path + row_size] = [0; longest_path + row_size],
   stop: Stop = Stop.new(),
 
-  // One for each direction of the drift and of the push, which is drawn when it's first needed.
+  // These are drawn when they're first needed, and are indexed by `chart_index`.
   charts: [Chart; 9] = [Chart.blank(); 9],
+  launches: [Launch; 9] = [Launch.blank(); 9],
 }
 
 pub fn Path.new() -> Path { Path {} }
+
+// In one run, only the directions of the drift and of the push differ from course to course.
+inline fn chart_index(course: Course) -> Int { 3 * course.drift.sign() + course.push.sign() + 4 }
 
 // How far a path has got. A tick may start if it's before `limit`, and not beyond `reach`.
 type Progress { limit: Count, reach: Int, ticks: Count, travel: Int, rate: Int, drag: Int }
@@ -94,10 +99,35 @@ inline fn Path.ramp(
 inline fn Path.speed_up(edit self, course: Course, edit progress: Progress) {
   // Unless the first tick goes forward, the error could grow until it wraps around.
   if progress.rate + top_torque + course.push <= 2 * course.drift.abs() { return }
-  @ramp(course, edit progress, top_torque, (error, rate) => {
-    faster = rate + top_torque
-    faster <= cruise_rate and error > easing_distance and faster * faster <= 2 * braking * error
-  })
+  @ramp(course, edit progress, top_torque, is_speeding_up)
+}
+
+// The same as `speed_up`, for a path that starts from a held bearing.
+inline fn Path.launch(edit self, course: Course, edit progress: Progress) {
+  launch = @launches[chart_index(course)]
+  (error, reach) = (u32(course.error), u32(progress.reach))
+  var counts = [u32(0); row_size]
+  for at in 0..longest_launch by row_size {
+    var positions = [u32(0); row_size]
+    for k in 0..row_size {
+      positions[k] = course.slice_position +% launch.travels[at + k]
+    }
+
+    for k in 0..row_size {
+      is_run = (launch.least_errors[at + k] <= error) & (launch.travels[at + k] <= reach)
+      counts[k] = if is_run { u32(at + k + 1) } else { counts[k] }
+    }
+
+    for k in 0..row_size { @positions[at + k] = positions[k] }
+    for k in 0..row_size { @motor[at + k] = top_motor_power }
+  }
+
+  var count = u32(0)
+  for k in 0..row_size { count = max(count, counts[k]) }
+  ticks = min(Int(count), progress.limit)
+  (progress.ticks, progress.travel, progress.rate) =
+    (ticks, launch.travels[ticks], launch.rates[ticks])
+  progress.drag = ticks * (top_torque + course.push) - (progress.rate - course.rate)
 }
 
 // The craft is going too fast to stop in time, or the wrong way.
@@ -156,12 +186,10 @@ inline fn Path.brake(edit self, course: Course, edit progress: Progress) {
   fastest = max(believed_rate + top_torque + 1, 0)
   if not slowest * slowest <= 2 * braking * error < fastest * fastest { return }
 
-  edit chart = @charts[3 * course.drift.sign() + course.push.sign() + 4]
-  if chart.is_blank() { chart.draw(course) }
-
   room = progress.reach - progress.travel
   limit = progress.limit - progress.ticks
-  var ticks = @stop.trace(chart, course, error, believed_rate, error - room, limit)
+  var ticks =
+    @stop.trace(@charts[chart_index(course)], course, error, believed_rate, error - room, limit)
   while ticks > 0 {
     last_error = Int(@stop.errors[ticks])
     if last_error > easing_distance and error - last_error - (ticks - 1) * course.drift <= room {
@@ -269,9 +297,20 @@ inline fn Path.final_charge(edit self, course: Course, sunlight: Sunlight, ticks
 
 // Runs as much of a turn as it can, short of `easing_distance`.
 pub simd fn Path.turn(edit self, course: Course, sunlight: Sunlight) -> Leg? {
+  index = chart_index(course)
+  if @charts[index].is_blank() {
+    @charts[index].draw(course)
+    @launches[index].draw(course)
+  }
+
   var progress = Progress(course)
-  @slow_down(course, edit progress)
-  @speed_up(course, edit progress)
+  if course.rate == @launches[index].rates[0] and course.error > 0 {
+    @launch(course, edit progress)
+  } else {
+    @slow_down(course, edit progress)
+    @speed_up(course, edit progress)
+  }
+
   @cruise(course, edit progress)
   @brake(course, edit progress)
 
