@@ -1,5 +1,7 @@
 // The craft with its sensors and its control loop. The controller steers by what it believes, which
 // comes from a gyro that drifts, and from a sun sensor whenever the lamp is in view.
+part shortcuts
+
 import ./angle { Angle, Offset, full_turn, gap, half_turn, quarter_turn, slice_size }
 import ./course { Course, Sunlight, top_rate }
 import ./craft {
@@ -82,140 +84,6 @@ inline fn Satellite.steer_to(self, bearing: Angle) -> Command {
 
 pub fn Satellite.is_settled_on(self, bearing: Angle) -> Bool {
   steering.is_settled(@believed_heading.offset_to(bearing), @believed_rate)
-}
-
-// How far a shortcut may go: for how many ticks, and how far the momentum may fall or rise before
-// the last of them starts. Until then there's power for every tick, and the fans stay as they are.
-data Leeway { ticks: Ticks, fall: Size = unlimited, rise: Size = unlimited }
-
-const unlimited = 1 << 40
-
-// How far the craft can turn one way before the lamp comes into view, or goes out of it.
-inline fn Satellite.sensor_room(self, is_counterclockwise: Bool) -> Size {
-  offset = @craft.rig.charging_heading().offset_to(@craft.heading)
-  ahead = if is_counterclockwise { offset } else { -offset }
-  if @last_fix == @now {
-    sensor_reach - ahead
-  } else {
-    (-sensor_reach - 1 - ahead).floor_mod(full_turn)
-  }
-}
-
-// Runs many ticks at once if they'd all be alike, as they are while a bearing is held. Returns
-// false if it ran none.
-inline fn Satellite.hold(edit self, bearing: Angle, command: Command, leeway: Leeway) -> Bool {
-  // The command changes with the error, unless that stays in the dead band.
-  error = @believed_heading.offset_to(bearing)
-  if @believed_rate != 0 and error.abs() > dead_band { return false }
-  if @now == 0 or not @craft.is_steady(command) { return false }  // The first tick reads the gyro.
-
-  var ticks = @craft.glide_limit(command.torque, leeway.ticks)
-  if @believed_rate != 0 {
-    ticks = steps_within(ticks, @believed_rate.abs(), dead_band + @believed_rate.sign() * error)
-  }
-
-  // It stops short of pointing right away from the bearing, so the error is worst at one end.
-  heading_room = min(@sensor_room(@craft.rate > 0), half_turn - @craft.heading.distance_to(bearing))
-  ticks = steps_within(ticks, @craft.rate.abs(), heading_room)
-  momentum_room = if command.torque > 0 { leeway.fall } else { leeway.rise }
-  ticks = steps_within(ticks, command.torque.abs(), momentum_room)
-  if ticks == 0 { return false }
-
-  @track = proof_only(
-    @track + range_list(1, ticks + 1).map(done => @craft.heading.turned(done * @craft.rate)),
-  )
-  @craft.glide(command, ticks)
-  @believed_heading = @believed_heading.turned(ticks * @believed_rate)
-  if @last_fix == @now { @last_fix += ticks }
-  @now += ticks
-  true
-}
-
-// The course from here, mirrored if `forward` is -1. It leaves the flywheel room for any rate up to
-// `fastest` forward and `top_easing_rate` backward, and is none if there isn't that much.
-inline fn Satellite.course(
-  self,
-  forward: Sign,
-  error: Offset,
-  fans: Fans,
-  leeway: Leeway,
-  fastest: Size,
-) -> Course? {
-  rig = @craft.rig
-  momentum = forward * @craft.momentum()
-  room_to_fall = top_wheel - 2 * fan_torque - fastest + momentum
-  room_to_rise = top_wheel - 2 * fan_torque - top_easing_rate - momentum
-  if min(room_to_fall, room_to_rise) < 0 or @craft.rate.abs() > fastest { return none }
-  if @now == 0 or error == -half_turn { return none }  // The first tick reads the gyro.
-
-  // The slices aren't quite symmetric, since each includes one of its edges.
-  position = rig.charging_heading().slice_position(@craft.heading)
-  Course {
-    error: forward * error,
-    rate: forward * @craft.rate,
-    drift: if @last_fix == @now { 0 } else { forward * @drift },
-    push: forward * rig.push(fans),
-    has_friction: rig.has_friction,
-    slice_position: if forward > 0 { position } else { (slice_size - 1) -% position },
-    charge: @craft.charge,
-    capacity: rig.capacity,
-    base_power: electronics_power + if rig.push(fans) != 0 { fan_power } else { 0 },
-    ticks: leeway.ticks,
-    ahead: @sensor_room(forward > 0),
-    behind: @sensor_room(forward < 0),
-    fall: min(if forward > 0 { leeway.fall } else { leeway.rise }, room_to_fall),
-    rise: min(if forward > 0 { leeway.rise } else { leeway.fall }, room_to_rise),
-  }
-}
-
-type Sign = Int where -1 <= it <= 1
-
-// Takes the state from the end of a leg. The sun sensor can only have changed in its last tick.
-inline fn Satellite.follow(edit self, forward: Sign, leg: Leg, fans: Fans) {
-  was_in_view = @last_fix == @now
-  travel = forward * leg.travel
-  @craft.follow(Leg { ..leg, travel, rate: forward * leg.rate, drag: forward * leg.drag }, fans)
-  @now += leg.ticks
-  @track = proof_only(@track + List<Angle?>.filled(leg.ticks - 1, none) + [@craft.heading])
-
-  if sees_lamp(@craft.rig, @craft.heading) {
-    @believed_rate = @craft.rate
-    @believed_heading = @craft.heading
-    @last_fix = @now
-  } else {
-    @believed_rate = @craft.rate + @drift
-    @believed_heading =
-      @believed_heading.turned(travel + @drift * if was_in_view { 1 } else { leg.ticks })
-    if was_in_view { @last_fix = @now - 1 }
-  }
-}
-
-// Runs at least one tick toward a bearing, and as many more as a shortcut can.
-inline fn Satellite.steer(
-  edit self,
-  bearing: Angle,
-  fans: Fans,
-  leeway: Leeway,
-  stops_when_settled: Bool,
-) {
-  error = @believed_heading.offset_to(bearing)
-  if error.abs() > easing_distance {
-    leading = if @craft.rate.abs() > coasting_rate { @craft.rate } else { error }
-    forward = if leading < 0 { -1 } else { 1 }
-    if @course(forward, error, fans, leeway, top_rate) is some(course)
-        and @path.turn(course, @sunlight) is some(leg) {
-      return @follow(forward, leg, fans)
-    }
-  } else {
-    if @hold(bearing, Command { ..@steer_to(bearing), fans }, leeway) { return }
-    forward = if error < 0 { -1 } else { 1 }
-    if @course(forward, error, fans, leeway, top_easing_rate) is some(course)
-        and ease(course, @sunlight, stops_when_settled) is some(leg) {
-      return @follow(forward, leg, fans)
-    }
-  }
-
-  _ = @tick(Command { ..@steer_to(bearing), fans })
 }
 
 // Turns to a bearing, and holds it until at least `earliest`. Returns false if the craft isn't
