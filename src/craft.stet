@@ -177,6 +177,15 @@ pub inline fn Craft.follow(edit self, leg: Leg, fans: Fans) {
   @charge = leg.charge
 }
 
+// Only fans and friction can have changed the momentum.
+pub inline fn Craft.jump_to(edit self, heading: Angle, rate: Int, momentum: Int, charge: Energy) {
+  require charge <= @rig.capacity
+  claim @rig == old @rig and @launch_momentum == old @launch_momentum and @charge == charge
+
+  @wheel = (if @rig.has_fans or @rig.has_friction { momentum } else { @momentum() }) - rate
+  (@heading, @rate, @charge) = (heading, rate, charge)
+}
+
 // Whether the battery is flat, in too little light to run anything or to recover.
 pub fn Craft.is_dead(self) -> Bool { @charge == 0 and @solar_power() <= electronics_power }
 

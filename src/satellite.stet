@@ -1,12 +1,12 @@
 // The craft with its sensors and its control loop. The controller steers by what it believes, which
 // comes from a gyro that drifts, and from a sun sensor whenever the lamp is in view.
-part shortcuts
+part replay, shortcuts
 
 import ./angle { Angle, Offset, full_turn, gap, half_turn, quarter_turn, slice_size }
 import ./course { Course, Sunlight, top_rate }
 import ./craft {
-  Command, Craft, Fans, Leg, Rig, electronics_power, top_wheel, fan_power, fan_torque, peak_power,
-  steps_within,
+  Command, Craft, Fans, Leg, Rig, electronics_power, top_torque, top_wheel, fan_power, fan_torque,
+  peak_power, steps_within,
 }
 import ./easing { ease, top_easing_rate }
 import ./path { Path, coasting_rate }
@@ -32,6 +32,7 @@ pub type Satellite {
   pub readonly last_fix: Ticks,  // when the heading was last known exactly
   is_shedding: Bool = false,
   sunlight: Box<Sunlight>,
+  margins: Margins = widest_margins,
   path: Box<Path> = Box.of(Path.new()),
 
   // The true heading at every tick so far, or none where a shortcut passed over it. It takes no
@@ -65,6 +66,7 @@ inline fn Satellite.tick(edit self, command: Command) -> Bool {
   is_powered = @craft.tick(command)
   @now += 1
   @track = proof_only(@track + [@craft.heading])
+  @note_state()
 
   if sees_lamp(@craft.rig, @craft.heading) {
     @believed_rate = @craft.rate
@@ -202,28 +204,33 @@ fn Satellite.has_lost_lamp(self) -> Bool {
   @last_fix < @now and @is_settled_on(@craft.rig.charging_heading()) and not @craft.is_dead()
 }
 
-// How long `resting_fans` is sure to give the same answer.
-inline fn Satellite.resting_leeway(self, until: Ticks, reserve: Energy) -> Leeway {
+// How far the momentum may go before `wants_to_shed` or the fans' direction changes.
+inline fn Satellite.shedding_leeway(self) -> Leeway {
   momentum = @believed_momentum()
-  powered = min(until - @now, @craft.charge / peak_power(false))
-  if not @craft.rig.has_fans { return Leeway { ticks: powered } }
-  if not @is_shedding {
-    return Leeway {
-      ticks: powered,
-      fall: shedding_threshold + momentum,
-      rise: shedding_threshold - momentum,
-    }
-  }
-
-  spare = @craft.charge - reserve
-  ticks = if spare >= shedding_power {
-    min(powered, spare / shedding_power)
+  threshold = if @is_shedding { fan_torque } else { shedding_threshold }
+  if not @craft.rig.has_fans {
+    Leeway {}
+  } else if momentum > threshold {
+    Leeway { fall: momentum - threshold - 1 }
+  } else if momentum < -threshold {
+    Leeway { rise: -momentum - threshold - 1 }
   } else {
-    steps_within(powered, @craft.rig.lamp_power, shedding_power - spare)
+    Leeway { fall: threshold + momentum, rise: threshold - momentum }
   }
+}
 
-  left = momentum.abs() - fan_torque - 1
-  if momentum > 0 { Leeway { ticks, fall: left } } else { Leeway { ticks, rise: left } }
+inline fn Satellite.choose_shedding(edit self) {
+  @note_choice(@shedding_leeway())
+  @is_shedding = @wants_to_shed()
+}
+
+// How long the battery is sure to last, and to give `resting_fans` the same answer.
+inline fn Satellite.resting_ticks(self, until: Ticks, reserve: Energy) -> Ticks {
+  powered = min(until - @now, @craft.charge / peak_power(false))
+  spare = @craft.charge - reserve
+  if not @is_shedding { return powered }
+  if spare >= shedding_power { return min(powered, spare / shedding_power) }
+  steps_within(powered, @craft.rig.lamp_power, shedding_power - spare)
 }
 
 // Rests for at least one tick.
@@ -233,11 +240,19 @@ inline fn Satellite.rest_a_while(edit self, until: Ticks, reserve: Energy) {
     @believed_heading = @believed_heading.turned(-2 * sensor_reach)
   }
 
-  @is_shedding = @wants_to_shed()
+  @choose_shedding()
+  (start, momentum, spare) = (@now, @craft.momentum(), @craft.charge - reserve)
+  leeway = Leeway { ..@shedding_leeway(), ticks: @resting_ticks(until, reserve) }
 
   // In the dark, a craft that settles has lost the lamp.
-  leeway = @resting_leeway(until, reserve)
   @steer(@craft.rig.charging_heading(), @resting_fans(reserve), leeway, @last_fix < @now)
+
+  ticks = @now - start
+  if @is_shedding { @note_spare(spare, ticks) }
+  if ticks > 1 {
+    is_pushed = @is_shedding and spare >= shedding_power  // It then goes only one way.
+    @note_choice(leeway, @craft.momentum() - momentum, if is_pushed { 0 } else { momentum_wobble })
+  }
 }
 
 // Whether a resting craft will never move again. It's only asked after a tick has read the sensors.
@@ -251,8 +266,9 @@ fn Satellite.is_parked(self) -> Bool {
 
 // Does the work of `rest_a_while` for a parked craft, for any number of ticks at once.
 fn Satellite.skip(edit self, ticks: Ticks) {
-  @is_shedding = @wants_to_shed()
+  @choose_shedding()
   @craft.stand_still(ticks)
+  @note_state()
   @now += ticks
   @track = proof_only(@track + List.filled(ticks, @craft.heading))
 

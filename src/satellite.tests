@@ -251,3 +251,47 @@ test "a turn from right across the table goes the way that it would tick by tick
   expect fast.photograph(job) == plain.plain_photograph(job)
   expect fast.craft == plain.craft
 }
+
+fn Satellite.obey(edit self, job: Job?, until: Ticks, reserve: Energy) -> Attempt? {
+  if job is some(wanted) { return @photograph(wanted) }
+  @rest(until, reserve)
+  none
+}
+
+// A difference at the edge of a pair of margins, or one that's too large for them.
+fn random_difference(edit rng: random.Rng, below: Int, above: Int) -> Int {
+  pick(edit rng, [0, -below, above, rng.between(-3000, 3000)])
+}
+
+test "a replay leaves the state that obeying the order would" {
+  var rng = random.new(each(0..8)), replays = 0
+  for _ in 0..40 {
+    var first = random_satellite(edit rng)
+    reserve = rng.below(first.craft.rig.capacity)
+    for _ in 0..20 {
+      drawn = random_job(edit rng, first.now)
+      energy = drawn.energy(first.now)
+      job: Job? = if rng.below(2) == 0 and first.craft.charge >= energy { drawn } else { none }
+      until = first.now + rng.below(pick(edit rng, [20, 600, 3000]))
+      var second = copy first
+      (_, before) = (first.take_margins(), first.snapshot())
+      attempt = first.obey(job, until, reserve)
+      margins = first.take_margins()
+
+      momentum = before.momentum + random_difference(edit rng, margins.fall, margins.rise)
+      charge = before.charge + random_difference(edit rng, margins.drain, margins.fill)
+      least_charge = if job is none { 0 } else { energy }
+      if (momentum - before.rate).abs() > top_wheel { continue }
+      if not least_charge <= charge <= first.craft.rig.capacity { continue }
+      second.jump_to(Snapshot { ..before, momentum: i32(momentum), charge })
+
+      var obeyed = copy second
+      if not second.replay(before, first.snapshot(), margins) { continue }
+      expect obeyed.obey(job, until, reserve) == attempt
+      expect second.snapshot() == obeyed.snapshot()
+      replays += 1
+    }
+  }
+
+  expect replays > 200
+}

@@ -3,7 +3,7 @@ part of satellite
 
 // How far a shortcut may go: for how many ticks, and how far the momentum may fall or rise before
 // the last of them starts. Until then there's power for every tick, and the fans stay as they are.
-data Leeway { ticks: Ticks, fall: Size = unlimited, rise: Size = unlimited }
+data Leeway { ticks: Ticks = 0, fall: Size = unlimited, rise: Size = unlimited }
 
 const unlimited = 1 << 40
 
@@ -42,6 +42,7 @@ inline fn Satellite.hold(edit self, bearing: Angle, command: Command, leeway: Le
     @track + range_list(1, ticks + 1).map(done => @craft.heading.turned(done * @craft.rate)),
   )
   @craft.glide(command, ticks)
+  @note_state()
   @believed_heading = @believed_heading.turned(ticks * @believed_rate)
   if @last_fix == @now { @last_fix += ticks }
   @now += ticks
@@ -91,7 +92,15 @@ type Sign = Int where -1 <= it <= 1
 inline fn Satellite.follow(edit self, forward: Sign, leg: Leg, fans: Fans) {
   was_in_view = @last_fix == @now
   travel = forward * leg.travel
+  (momentum, charge) = (@craft.momentum(), @craft.charge)
   @craft.follow(Leg { ..leg, travel, rate: forward * leg.rate, drag: forward * leg.drag }, fans)
+  (most_drawn, most_made) = (leg.ticks * shedding_power, leg.ticks * @craft.rig.lamp_power)
+  @note_extremes(
+    max(momentum.abs(), @craft.momentum().abs()) + momentum_wobble + top_rate,
+    charge - most_drawn,
+    min(charge + most_made, leg.charge + most_drawn),
+  )
+
   @now += leg.ticks
   @track = proof_only(@track + List<Angle?>.filled(leg.ticks - 1, none) + [@craft.heading])
 
