@@ -76,3 +76,17 @@ pub fn Agenda.finish_most_urgent(edit self, mission: Mission) {
   Due { window, period } = @due.pop(closes_first) else panic("a window was due")
   if period is some(ticks) { @add(mission, window.target, window.opens + ticks) }
 }
+
+// Drops every window that's due, or that opens before `start`.
+pub fn Agenda.skip_to(edit self, mission: Mission, start: Ticks) {
+  while not @due.is_empty() { @finish_most_urgent(mission) }
+  while @upcoming.peek() is some(next) and next.time < start {
+    Opening { time, target } = next
+    @upcoming.pop(opens_first)
+    if mission.targets.get(target).period is some(period) {
+      @add(mission, target, time + (start - time).ceil_div(period) * period)
+    }
+
+    @top_up(mission)
+  }
+}

@@ -1,11 +1,11 @@
 // Flies a whole mission, and reports what happens as it goes.
 import ./agenda { Agenda }
 import ./craft { Craft }
-import ./estimates { cost }
 import ./mission { Mission }
 import ./planner { Errand, Obstacle, Window, is_allowed, should_give_way }
-import ./satellite { Attempt, Exposure, Job, Satellite, stayed_on_target }
-import ./units { Energy }
+import ./satellite { Attempt, Exposure, Job, Satellite, Snapshot, stayed_on_target }
+import ./tape { Tape }
+import ./units { Energy, Ticks }
 
 // Each window ends with exactly one of these.
 pub type Outcome = picture(Exposure) | strayed(Exposure) | skipped(Obstacle)
@@ -22,69 +22,145 @@ pub inline fn Event.window(self) -> Window {
 }
 
 // Returns none if the craft didn't settle in time, and the window needs a new plan.
-fn attempt(edit satellite: Satellite, job: Job, window: Window, reserve: Energy) -> Outcome? {
+inline fn attempt(
+  edit satellite: Satellite,
+  edit tape: Tape,
+  job: Job,
+  window: Window,
+  reserve: Energy,
+) -> Outcome? {
   proved require is_allowed(job, satellite, window, reserve)
 
   // A picture is of the window's target, and lies inside the window.
-  claim if result is some(:picture(taken)) {
+  tested claim if result is some(:picture(taken)) {
     stayed_on_target(satellite.track, window.shot, taken.start)
       and window.opens <= taken.start
       and taken.start + window.shot.exposure <= window.closes
   }
 
   // Whatever the estimate said, and however the attempt ends, the reserve is still there.
-  claim satellite.craft.charge >= reserve
+  tested claim satellite.craft.charge >= reserve
 
-  match satellite.photograph(job) {
+  match tape.photograph(edit satellite, job) {
     :picture(taken) => :picture(taken)
     :strayed(taken) => :strayed(taken)
     :unsettled => none
   }
 }
 
-// Returns the satellite as it is at the end. `report` also gets its state at each event.
-pub fn fly<E>(mission: Mission, report: fn(Event, Satellite) fails E) -> Satellite {
-  // No target is attempted if its estimated cost would use the reserve.
-  claim before Satellite.photograph(state, job) {
-    state.craft.charge - cost(state, job) >= mission.reserve
-  }
+pub type Flight {
+  pub readonly satellite: Satellite,
+  agenda: Agenda,
+  pub readonly is_over: Bool = false,
+}
 
-  claim if succeeds and not mission.rig.has_fans and not mission.rig.has_friction {
-    result.craft.rate + result.craft.wheel == mission.spin
-  }
-
+pub fn Flight.new(mission: Mission) -> Flight {
   craft = Craft(mission.rig, mission.heading, mission.spin, mission.charge)
-  var satellite = Satellite(craft, mission.drift), agenda = Agenda(mission)
-  loop {
-    window = agenda.most_urgent(mission, satellite.now) else {
-      satellite.rest(agenda.next_due() else break, mission.reserve)
-      continue
-    }
+  Flight { satellite: Satellite(craft, mission.drift), agenda: Agenda(mission) }
+}
 
-    outcome: Outcome = match planner.decide(satellite, window, mission.reserve) {
-      :skip(obstacle) => :skipped(obstacle)
+// Makes one decision, and carries it out. Returns false, with the craft left as it is, if that
+// could go on past `cutoff`, or there are no more windows.
+fn Flight.step<E>(
+  edit self,
+  mission: Mission,
+  edit tape: Tape,
+  cutoff: Int,
+  report: fn(Event, Satellite) fails E,
+) -> Bool {
+  var until = 0
+  if @agenda.most_urgent(mission, @satellite.now) is some(window) {
+    match planner.decide(@satellite, window, mission.reserve) {
+      :skip(obstacle) => return @finish(mission, window, :skipped(obstacle), report)
       :shoot(job)
-          if agenda.next_window(mission) is some(later) and should_give_way(job, window, later) => {
-        report(:move(window, :give_way), satellite)
-        satellite.rest(agenda.next_due() else panic("there's a later window"), mission.reserve)
-        continue
+          if @agenda.next_window(mission) is some(later)
+            and should_give_way(job, window, later) => {
+        report(:move(window, :give_way), @satellite)
+        until = @agenda.next_due() else panic("there's a later window")
       }
       :shoot(job) => {
-        report(:move(window, :turn), satellite)
-        attempt(edit satellite, job, window, mission.reserve) else continue
+        if job.latest + job.shot.exposure > cutoff { return false }
+        report(:move(window, :turn), @satellite)
+        outcome = attempt(edit @satellite, edit tape, job, window, mission.reserve) else return true
+        return @finish(mission, window, outcome, report)
       }
-      :visit_lamp(errand, until) => {
+      :visit_lamp(errand, departure) => {
         // The next window to become due may be more urgent, so the visit stops there.
-        report(:move(window, :visit_lamp(errand)), satellite)
-        satellite.rest(min(until, agenda.next_due() else until), mission.reserve)
-        continue
+        report(:move(window, :visit_lamp(errand)), @satellite)
+        until = min(departure, @agenda.next_due() else departure)
       }
     }
-
-    report(:outcome(window, outcome), satellite)
-    agenda.finish_most_urgent(mission)
+  } else {
+    until = @agenda.next_due() else return false
   }
 
+  if until > cutoff { return false }
+  tape.rest(edit @satellite, until, mission.reserve)
+  true
+}
+
+inline fn Flight.finish<E>(
+  edit self,
+  mission: Mission,
+  window: Window,
+  outcome: Outcome,
+  report: fn(Event, Satellite) fails E,
+) -> Bool {
+  report(:outcome(window, outcome), @satellite)
+  @agenda.finish_most_urgent(mission)
+  true
+}
+
+// Takes up to this many steps with no help. Returns how many orders it gave.
+pub fn Flight.fly_solo<E>(
+  edit self,
+  mission: Mission,
+  steps: Size,
+  report: fn(Event, Satellite) fails E,
+) -> Int {
+  var tape = Tape.blank(0)
+  for _ in 0..steps {
+    if @is_over { break }
+    @is_over = not @step(mission, edit tape, mission.length, report)
+  }
+
+  tape.orders
+}
+
+// Flies to the end of a tape.
+pub fn Flight.play<E>(
+  edit self,
+  mission: Mission,
+  edit tape: Tape,
+  report: fn(Event, Satellite) fails E,
+) {
+  tape.start_playing()
+  while not @is_over and @satellite.now < tape.end {
+    @is_over = not @step(mission, edit tape, mission.length, report)
+  }
+}
+
+// Has a scout start at a later time, in the state of its guess, without the windows that opened
+// before.
+pub fn Flight.skip_to(edit self, mission: Mission, guess: Snapshot, start: Ticks) {
+  @satellite.jump_to(Snapshot {
+    ..guess,
+    now: start,
+    last_fix: guess.last_fix + (start - guess.now),
+  })
+
+  @agenda.skip_to(mission, start)
+}
+
+// Has a scout fly as far as it can without passing `end`.
+pub fn Flight.record(edit self, mission: Mission, edit tape: Tape, end: Ticks, most_orders: Size) {
+  tape.start_recording(edit @satellite, end)
+  while tape.size() < most_orders and @step(mission, edit tape, end, (_, _) => {}) {}
+}
+
+// Rests until the end of the run.
+pub fn Flight.land(take self, mission: Mission) -> Satellite {
+  var satellite = take @satellite
   satellite.rest(mission.length, mission.reserve)
   satellite
 }

@@ -3,8 +3,13 @@ import ./angle
 import ./craft { Rig }
 import ./fixtures { degrees, desk, mission_with, seconds }
 import ./satellite { Shot, top_drift }
+import ./scouts { Crew }
 import ./targets { Target, Targets }
 import ./units { degree_per_second, joule }
+
+fn fly<E>(mission: Mission, report: nonblocking fn(Event, Satellite) fails E) -> Satellite {
+  scouts.fly(mission, Crew { scouts: 0 }, report)
+}
 
 // The times are in seconds, and the tolerance is one degree.
 fn target(bearing: Int, opens: Int, closes: Int, exposure: Int = 2, period: Int? = none) -> Target {

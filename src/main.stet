@@ -1,10 +1,12 @@
 // desksat [MISSION] [--show totals|outcomes|moves]
 import cli
+import cores
 import io
 import system
 import ./mission { Mission }
 import ./mission_file
 import ./report { Detail }
+import ./scouts { Crew, most_scouts }
 
 // Flies a desk satellite's mission, and lists the pictures taken and the opportunities lost.
 data Options {
@@ -25,6 +27,14 @@ fn read_mission(file: cli.File?) -> Mission {
   mission_file.read_pieces(() => input.next())
 }
 
+// Unlike the function that `with_stdout` gives, this can be called while other cores are working.
+fn print_bytes(bytes: [u8]) {
+  Stdout.write(bytes)
+  if Stdout.flush() is :failed(reason) and reason != :busy {
+    fail io.Error { path: "standard output", reason }
+  }
+}
+
 fn main() -> u8 {
   options = cli.read<Options>("desksat") catch e { return cli.report(e) }
   mission = read_mission(options.mission) catch e {
@@ -37,7 +47,8 @@ fn main() -> u8 {
     }
   }
 
-  io.with_stdout(add => report.write(mission, options.show, add)) catch e {
+  crew = Crew { scouts: min(cores.count() - 1, most_scouts) }
+  io.with_stdout(_ => report.write(mission, options.show, crew, print_bytes)) catch e {
     return report_error(3, "the output is incomplete: {e.text()}")
   }
 

@@ -72,5 +72,5 @@ test "a damaged mission is refused or flown, and never panics" (position: u16, n
   index = Int(position) % input.size
   if new_byte is some(byte) { input[index] = byte } else { input.truncate(index) }
   mission = mission_file.parse(input.utf8_lossy()) catch _ { return }
-  report.write(mission, :moves, _ => {})
+  report.write(mission, :moves, Crew { scouts: 0 }, _ => {})
 }

@@ -7,6 +7,7 @@ import ./page { Page, put, put_clock, put_number, put_spaces, put_thousandths }
 import ./planner { Window }
 import ./quantities { clock_text, thousandths_text }
 import ./satellite { Satellite }
+import ./scouts { Crew }
 import ./targets { char_count }
 import ./units { joule, wheel_rpm }
 
@@ -151,12 +152,12 @@ fn totals_text(counts: [Int], end: Satellite) -> Text {
 
 // Flies the mission, and passes on a page of lines at a time, so that a long run isn't kept in
 // memory.
-pub fn write<E>(mission: Mission, detail: Detail, add: fn([u8]) fails E) {
+pub fn write<E>(mission: Mission, detail: Detail, crew: Crew, add: nonblocking fn([u8]) fails E) {
   columns = Columns(mission)
   if detail != :totals { add(columns.heading()) }
 
   var counts = List.filled(Verdict.all.size, 0), page = Page.new()
-  end = flight.fly(mission, (event, satellite) => {
+  end = scouts.fly(mission, crew, (event, satellite) => {
     if event is :outcome(_, outcome) { counts[Int(verdict(outcome))] += 1 }
     if detail == :moves or (detail == :outcomes and event is :outcome(_, _)) {
       name = mission.targets.name(event.window().target)

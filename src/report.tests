@@ -54,8 +54,9 @@ fn Columns.event_row(self, mission: Mission, event: Event, satellite: Satellite)
 fn plain_rows(mission: Mission) -> Text {
   columns = Columns(mission)
   var text = columns.row("time", "battery", "flywheel", "event", "target", "details")
-  _ = flight.fly(
+  _ = scouts.fly(
     mission,
+    Crew { scouts: 0 },
     (event, satellite) => text.add(columns.event_row(mission, event, satellite)),
   )
   text + "\n"
@@ -78,6 +79,6 @@ test "the rows are those of the plain version, over several pages" {
     {List.filled_by(400, i => "target t{i} at={i * 7 % 360} from={10 + i / 4}m").join("\n")}
     """)
   var text = ""
-  write(mission, :moves, bytes => text.add(bytes.utf8_lossy()))
+  write(mission, :moves, Crew { scouts: 0 }, bytes => text.add(bytes.utf8_lossy()))
   expect text.size > 32 * 1024 and text.starts_with(plain_rows(mission))
 }

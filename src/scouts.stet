@@ -1,0 +1,109 @@
+// Flies a mission on several cores.
+//
+// A flight soon forgets most of its past, since every turn ends settled and the lamp corrects the
+// gyro. So scouts fly stretches that lie ahead, from a guessed state, and record them. The real
+// flight follows, and replays each order that starts near enough to where a scout's did. It checks
+// that for itself, so a bad guess only costs time.
+import parallel
+import ./flight { Event, Flight }
+import ./mission { Mission }
+import ./satellite { Satellite, Snapshot }
+import ./tape { Tape }
+
+// With more than this, the real flight couldn't keep up.
+pub const most_scouts = 4
+
+type Count = Size where it > 0
+
+// How the work is divided. Tests use smaller numbers.
+pub data Crew {
+  scouts: Size,
+  solo_steps: Count = 2000,  // before scouting starts, so that a small mission needs no threads
+  tape_size: Count = 500,    // the orders that a stretch is meant to have
+}
+
+// A scout may be wrong, and slow, for all of its stretch. This is about 12 hours.
+const longest_stretch = 1 << 22
+
+type Scout { flight: Flight, tape: Tape }
+
+fn Scout.fly(
+  edit self,
+  mission: Mission,
+  guess: Snapshot,
+  start: Int,
+  end: Int,
+  most_orders: Size,
+) {
+  if start >= mission.length {
+    @tape = Tape.blank(end)
+    return
+  }
+
+  @flight.skip_to(mission, guess, start)
+  @flight.record(mission, edit @tape, min(end, mission.length), most_orders)
+}
+
+// Flies with scouts until the mission is over, or they stop being useful. `pace` is a first guess
+// at the ticks between orders. Returns whether they were useful for some time.
+fn fly_behind<E>(
+  edit flight: Flight,
+  edit scouts: [Scout],
+  mission: Mission,
+  tape_size: Size,
+  first_pace: Int,
+  report: nonblocking fn(Event, Satellite) fails E,
+) -> Bool {
+  var tapes = List.filled(scouts.size, Tape.blank(0)), pace = first_pace, rounds = 0
+  var horizon = scouts.map(scout => scout.flight.satellite.now).max() else 0
+  while not flight.is_over and pace * tape_size <= 4 * longest_stretch {
+    guess = flight.satellite.snapshot()
+    start = max(horizon, guess.now)
+    stretch = min(pace * tape_size, longest_stretch)
+    horizon = start + scouts.size * stretch
+    _ = parallel.both_complete(
+      () => for edit tape in tapes { flight.play(mission, edit tape, report) },
+      () => scouts.parallel_each((index, edit scout) => {
+        from = start + index * stretch
+        scout.fly(mission, guess, from, from + stretch, tape_size + tape_size / 2)
+      }),
+    )
+
+    (orders, replays) = (tapes.sum(tape => tape.orders), tapes.sum(tape => tape.replays))
+    if rounds > 0 {
+      if 3 * replays <= orders { break }
+      pace = (flight.satellite.now - guess.now) / orders + 1
+    }
+
+    for index, edit scout in scouts { swap(edit tapes[index], edit scout.tape) }
+    rounds += 1
+  }
+
+  rounds > 4
+}
+
+// Returns the satellite as it is at the end. `report` also gets its state at each event.
+pub fn fly<E>(
+  mission: Mission,
+  crew: Crew,
+  report: nonblocking fn(Event, Satellite) fails E,
+) -> Satellite {
+  var flight = Flight(mission), scouts = List<Scout>(), solo_steps = crew.solo_steps
+  while not flight.is_over {
+    start = flight.satellite.now
+    orders = flight.fly_solo(mission, solo_steps, report)
+
+    // Until the first tick has read the sensors, the craft's state would be an impossible guess.
+    if flight.is_over or crew.scouts == 0 or flight.satellite.now == 0 { continue }
+
+    while scouts.size < crew.scouts {
+      scouts.push(Scout { flight: Flight(mission), tape: Tape.blank(0) })
+    }
+
+    pace = (flight.satellite.now - start) / max(orders, 1) + 1
+    was_useful = fly_behind(edit flight, edit scouts, mission, crew.tape_size, pace, report)
+    solo_steps = if was_useful { crew.solo_steps } else { 2 * solo_steps }
+  }
+
+  flight.land(mission)
+}

@@ -1,0 +1,116 @@
+import random
+import ./agenda { Agenda }
+import ./craft { Craft }
+import ./flight { Outcome }
+import ./mission_file
+import ./planner { should_give_way }
+
+// The plain version, with no scouts and no tape.
+fn plain_fly(mission: Mission, report: fn(Event, Satellite)) -> Satellite {
+  craft = Craft(mission.rig, mission.heading, mission.spin, mission.charge)
+  var satellite = Satellite(craft, mission.drift), agenda = Agenda(mission)
+  loop {
+    window = agenda.most_urgent(mission, satellite.now) else {
+      satellite.rest(agenda.next_due() else break, mission.reserve)
+      continue
+    }
+
+    outcome: Outcome = match planner.decide(satellite, window, mission.reserve) {
+      :skip(obstacle) => :skipped(obstacle)
+      :shoot(job)
+          if agenda.next_window(mission) is some(later) and should_give_way(job, window, later) => {
+        report(:move(window, :give_way), satellite)
+        satellite.rest(agenda.next_due() else panic("there's a later window"), mission.reserve)
+        continue
+      }
+      :shoot(job) => {
+        report(:move(window, :turn), satellite)
+        match satellite.photograph(job) {
+          :picture(taken) => :picture(taken)
+          :strayed(taken) => :strayed(taken)
+          :unsettled => continue
+        }
+      }
+      :visit_lamp(errand, until) => {
+        report(:move(window, :visit_lamp(errand)), satellite)
+        satellite.rest(min(until, agenda.next_due() else until), mission.reserve)
+        continue
+      }
+    }
+
+    report(:outcome(window, outcome), satellite)
+    agenda.finish_most_urgent(mission)
+  }
+
+  satellite.rest(mission.length, mission.reserve)
+  satellite
+}
+
+// Two hours of repeating and one-off targets, after the given lines.
+fn busy_mission(edit rng: random.Rng, setup: Str) -> Mission {
+  var text = "run for=2h\n{setup}\n"
+  for index in 0..60 {
+    (opens, repeat) = if index < 20 {
+      (rng.below(300), "every={200 + rng.below(900)}s")
+    } else {
+      (rng.below(7200), "")
+    }
+
+    text.add(
+      "target t at={rng.below(360)} from={opens}s to={opens + 15 + rng.below(165)}s {repeat}"
+    )
+    text.add(" exposure={1 + rng.below(9)}s tolerance=0.{1 + rng.below(9)}\n")
+  }
+
+  mission_file.parse(text) catch _ { panic("it's a valid mission") }
+}
+
+fn compare_with_plain(mission: Mission, crew: Crew) {
+  var events = List<(Event, Snapshot)>(), plain_events = List<(Event, Snapshot)>()
+  end = fly(mission, crew, (event, satellite) => events.push((event, satellite.snapshot())))
+  plain_end =
+    plain_fly(mission, (event, satellite) => plain_events.push((event, satellite.snapshot())))
+  expect events == plain_events
+  expect end.snapshot() == plain_end.snapshot()
+}
+
+const setups = [
+  "lamp at=180 watts=1.5",
+  "lamp at=30 watts=0.9\nbattery joules=100",
+  "lamp at=0 watts=3\ncraft fans=off drift=-10",
+  "lamp at=0 watts=3\ncraft fans=off friction=off spin=70",
+  "lamp at=0 watts=2\ncraft heading=20 spin=-500 friction=off",
+  "lamp at=0 watts=0.1",
+]
+
+test "scouts change no event and no state" (seed: u32) {
+  var rng = random.new(seed)
+  crew = Crew {
+    scouts: 1 + rng.below(3),
+    solo_steps: 1 + rng.below(20),
+    tape_size: 1 + rng.below(60),
+  }
+
+  compare_with_plain(busy_mission(edit rng, setups[rng.below(setups.size)]), crew)
+}
+
+test "windows that are lost before the first tick don't start the scouts" {
+  mission = mission_file.parse("""
+    run for=10m
+    lamp at=0
+    {"target short at=90 to=0.5s\n".repeat(5)}
+    target later at=90 from=1m to=2m every=1m
+    """)
+  compare_with_plain(mission, Crew { scouts: 2, solo_steps: 2, tape_size: 1000 })
+}
+
+// A tape that was never of use would only make the program slow, so no other test would notice it.
+test "most of a tape is replayed, though its scout guessed wrong" {
+  var rng = random.new(1)
+  mission = busy_mission(edit rng, "lamp at=180 watts=2")
+  var flight = Flight(mission), scout = Scout { flight: Flight(mission), tape: Tape.blank(0) }
+  _ = flight.fly_solo(mission, 10, (_, _) => {})
+  scout.fly(mission, flight.satellite.snapshot(), 60_000, mission.length, 10_000)
+  flight.play(mission, edit scout.tape, (_, _) => {})
+  expect scout.tape.orders > 300 and 3 * scout.tape.replays > 2 * scout.tape.orders
+}
