@@ -3,8 +3,8 @@ import ./agenda { Agenda }
 import ./craft { Craft }
 import ./mission { Mission }
 import ./planner { Errand, Obstacle, Window, is_allowed, should_give_way }
-import ./satellite { Attempt, Exposure, Job, Satellite, Snapshot, stayed_on_target }
-import ./tape { Tape }
+import ./satellite { Attempt, Exposure, Job, Satellite, stayed_on_target }
+import ./tape { Snapshot, Tape }
 import ./units { Energy, Ticks }
 
 // Each window ends with exactly one of these.
@@ -24,7 +24,6 @@ pub inline fn Event.window(self) -> Window {
 // Returns none if the craft didn't settle in time, and the window needs a new plan.
 inline fn attempt(
   edit satellite: Satellite,
-  edit tape: Tape,
   job: Job,
   window: Window,
   reserve: Energy,
@@ -41,18 +40,14 @@ inline fn attempt(
   // Whatever the estimate said, and however the attempt ends, the reserve is still there.
   tested claim satellite.craft.charge >= reserve
 
-  match tape.photograph(edit satellite, job) {
+  match satellite.photograph(job) {
     :picture(taken) => :picture(taken)
     :strayed(taken) => :strayed(taken)
     :unsettled => none
   }
 }
 
-pub type Flight {
-  pub readonly satellite: Satellite,
-  agenda: Agenda,
-  pub readonly is_over: Bool = false,
-}
+pub type Flight { pub satellite: Satellite, agenda: Agenda, pub readonly is_over: Bool = false }
 
 pub fn Flight.new(mission: Mission) -> Flight {
   craft = Craft(mission.rig, mission.heading, mission.spin, mission.charge)
@@ -64,7 +59,6 @@ pub fn Flight.new(mission: Mission) -> Flight {
 fn Flight.step<E>(
   edit self,
   mission: Mission,
-  edit tape: Tape,
   cutoff: Int,
   report: fn(Event, Satellite) fails E,
 ) -> Bool {
@@ -81,7 +75,7 @@ fn Flight.step<E>(
       :shoot(job) => {
         if job.latest + job.shot.exposure > cutoff { return false }
         report(:move(window, :turn), @satellite)
-        outcome = attempt(edit @satellite, edit tape, job, window, mission.reserve) else return true
+        outcome = attempt(edit @satellite, job, window, mission.reserve) else return true
         return @finish(mission, window, outcome, report)
       }
       :visit_lamp(errand, departure) => {
@@ -95,7 +89,7 @@ fn Flight.step<E>(
   }
 
   if until > cutoff { return false }
-  tape.rest(edit @satellite, until, mission.reserve)
+  @satellite.rest(until, mission.reserve)
   true
 }
 
@@ -111,33 +105,33 @@ inline fn Flight.finish<E>(
   true
 }
 
-// Takes up to this many steps with no help. Returns how many orders it gave.
-pub fn Flight.fly_solo<E>(
+pub fn Flight.fly_steps<E>(
   edit self,
   mission: Mission,
   steps: Size,
   report: fn(Event, Satellite) fails E,
-) -> Int {
-  var tape = Tape.blank(0)
+) {
   for _ in 0..steps {
     if @is_over { break }
-    @is_over = not @step(mission, edit tape, mission.length, report)
+    @is_over = not @step(mission, mission.length, report)
   }
-
-  tape.orders
 }
 
-// Flies to the end of a tape.
+// Flies at least until `end`, with a tape to help.
 pub fn Flight.play<E>(
   edit self,
   mission: Mission,
   edit tape: Tape,
+  end: Int,
   report: fn(Event, Satellite) fails E,
 ) {
   tape.start_playing()
-  while not @is_over and @satellite.now < tape.end {
-    @is_over = not @step(mission, edit tape, mission.length, report)
+  swap(edit tape, edit @satellite.tape)
+  while not @is_over and @satellite.now < end {
+    @is_over = not @step(mission, mission.length, report)
   }
+
+  swap(edit tape, edit @satellite.tape)
 }
 
 // Has a scout start at a later time, in the state of its guess, without the windows that opened
@@ -152,10 +146,10 @@ pub fn Flight.skip_to(edit self, mission: Mission, guess: Snapshot, start: Ticks
   @agenda.skip_to(mission, start)
 }
 
-// Has a scout fly as far as it can without passing `end`.
-pub fn Flight.record(edit self, mission: Mission, edit tape: Tape, end: Ticks, most_orders: Size) {
-  tape.start_recording(edit @satellite, end)
-  while tape.size() < most_orders and @step(mission, edit tape, end, (_, _) => {}) {}
+// Has a scout fly until its tape is full, or as far as it can without passing `end`.
+pub fn Flight.record(edit self, mission: Mission, end: Ticks, most_turns: Size) {
+  @satellite.tape.start_recording(most_turns, @satellite.snapshot())
+  while not @satellite.tape.is_full() and @step(mission, end, (_, _) => {}) {}
 }
 
 // Rests until the end of the run.

@@ -1,6 +1,6 @@
 // The craft with its sensors and its control loop. The controller steers by what it believes, which
 // comes from a gyro that drifts, and from a sun sensor whenever the lamp is in view.
-part replay, shortcuts
+part shortcuts, turns
 
 import ./angle { Angle, Offset, full_turn, gap, half_turn, quarter_turn, slice_size }
 import ./course { Course, Sunlight, top_rate }
@@ -11,6 +11,7 @@ import ./craft {
 import ./easing { ease, top_easing_rate }
 import ./path { Path, coasting_rate }
 import ./steering { dead_band, easing_distance }
+import ./tape { Margin, Order, Purpose, Snapshot, Tape, Turn }
 import ./units { Energy, Ticks, degree_per_second, wheel_rpm }
 
 // The sun sensor is beside the panel, and sees 60 degrees to each side.
@@ -32,7 +33,7 @@ pub type Satellite {
   pub readonly last_fix: Ticks,  // when the heading was last known exactly
   is_shedding: Bool = false,
   sunlight: Box<Sunlight>,
-  margins: Margins = widest_margins,
+  pub tape: Tape = Tape.blank(),
   path: Box<Path> = Box.of(Path.new()),
 
   // The true heading at every tick so far, or none where a shortcut passed over it. It takes no
@@ -66,7 +67,6 @@ inline fn Satellite.tick(edit self, command: Command) -> Bool {
   is_powered = @craft.tick(command)
   @now += 1
   @track = proof_only(@track + [@craft.heading])
-  @note_state()
 
   if sees_lamp(@craft.rig, @craft.heading) {
     @believed_rate = @craft.rate
@@ -98,9 +98,7 @@ fn Satellite.aim(edit self, bearing: Angle, earliest: Ticks, latest: Ticks) -> B
 
   while @now < earliest or not @is_settled_on(bearing) {
     if @now == latest { return false }
-    until = if @now < earliest { earliest } else { latest }
-    leeway = Leeway { ticks: min(until - @now, @craft.charge / peak_power(false)) }
-    @steer(bearing, :off, leeway, @now >= earliest)
+    @advance(Order { bearing, earliest, latest })
   }
 
   true
@@ -204,57 +202,6 @@ fn Satellite.has_lost_lamp(self) -> Bool {
   @last_fix < @now and @is_settled_on(@craft.rig.charging_heading()) and not @craft.is_dead()
 }
 
-// How far the momentum may go before `wants_to_shed` or the fans' direction changes.
-inline fn Satellite.shedding_leeway(self) -> Leeway {
-  momentum = @believed_momentum()
-  threshold = if @is_shedding { fan_torque } else { shedding_threshold }
-  if not @craft.rig.has_fans {
-    Leeway {}
-  } else if momentum > threshold {
-    Leeway { fall: momentum - threshold - 1 }
-  } else if momentum < -threshold {
-    Leeway { rise: -momentum - threshold - 1 }
-  } else {
-    Leeway { fall: threshold + momentum, rise: threshold - momentum }
-  }
-}
-
-inline fn Satellite.choose_shedding(edit self) {
-  @note_choice(@shedding_leeway())
-  @is_shedding = @wants_to_shed()
-}
-
-// How long the battery is sure to last, and to give `resting_fans` the same answer.
-inline fn Satellite.resting_ticks(self, until: Ticks, reserve: Energy) -> Ticks {
-  powered = min(until - @now, @craft.charge / peak_power(false))
-  spare = @craft.charge - reserve
-  if not @is_shedding { return powered }
-  if spare >= shedding_power { return min(powered, spare / shedding_power) }
-  steps_within(powered, @craft.rig.lamp_power, shedding_power - spare)
-}
-
-// Rests for at least one tick.
-inline fn Satellite.rest_a_while(edit self, until: Ticks, reserve: Energy) {
-  // The next guess is one field of view away, so two more guesses cover the room.
-  if @has_lost_lamp() {
-    @believed_heading = @believed_heading.turned(-2 * sensor_reach)
-  }
-
-  @choose_shedding()
-  (start, momentum, spare) = (@now, @craft.momentum(), @craft.charge - reserve)
-  leeway = Leeway { ..@shedding_leeway(), ticks: @resting_ticks(until, reserve) }
-
-  // In the dark, a craft that settles has lost the lamp.
-  @steer(@craft.rig.charging_heading(), @resting_fans(reserve), leeway, @last_fix < @now)
-
-  ticks = @now - start
-  if @is_shedding { @note_spare(spare, ticks) }
-  if ticks > 1 {
-    is_pushed = @is_shedding and spare >= shedding_power  // It then goes only one way.
-    @note_choice(leeway, @craft.momentum() - momentum, if is_pushed { 0 } else { momentum_wobble })
-  }
-}
-
 // Whether a resting craft will never move again. It's only asked after a tick has read the sensors.
 fn Satellite.is_parked(self) -> Bool {
   if @craft.rate != 0 { return false }
@@ -264,11 +211,10 @@ fn Satellite.is_parked(self) -> Bool {
     and @steer_to(@craft.rig.charging_heading()).torque == 0
 }
 
-// Does the work of `rest_a_while` for a parked craft, for any number of ticks at once.
+// Does the work of `step` for a parked craft, for any number of ticks at once.
 fn Satellite.skip(edit self, ticks: Ticks) {
-  @choose_shedding()
+  @is_shedding = @wants_to_shed()
   @craft.stand_still(ticks)
-  @note_state()
   @now += ticks
   @track = proof_only(@track + List.filled(ticks, @craft.heading))
 
@@ -285,8 +231,15 @@ pub fn Satellite.rest(edit self, until: Ticks, reserve: Energy) {
   tested claim @now == until
   claim never allocates
 
+  bearing = @craft.rig.charging_heading()
+  order = Order { bearing, earliest: until, latest: until, is_resting: true, reserve }
   while @now < until {
-    @rest_a_while(until, reserve)
+    // The next guess is one field of view away, so two more guesses cover the room.
+    if @has_lost_lamp() {
+      @believed_heading = @believed_heading.turned(-2 * sensor_reach)
+    }
+
+    @advance(order)
     if @now < until and @is_parked() { @skip(until - @now) }
   }
 }

@@ -258,40 +258,56 @@ fn Satellite.obey(edit self, job: Job?, until: Ticks, reserve: Energy) -> Attemp
   none
 }
 
-// A difference at the edge of a pair of margins, or one that's too large for them.
-fn random_difference(edit rng: random.Rng, below: Int, above: Int) -> Int {
-  pick(edit rng, [0, -below, above, rng.between(-3000, 3000)])
+// A difference at the edge of a margin, or one that may be too large for it.
+fn random_difference(edit rng: random.Rng, margin: Margin) -> Int {
+  pick(edit rng, [0, -margin.below, margin.above, rng.between(-3000, 3000)])
 }
 
-test "a replay leaves the state that obeying the order would" {
-  var rng = random.new(each(0..8)), replays = 0
-  for _ in 0..40 {
-    var first = random_satellite(edit rng)
-    reserve = rng.below(first.craft.rig.capacity)
-    for _ in 0..20 {
-      drawn = random_job(edit rng, first.now)
-      energy = drawn.energy(first.now)
-      job: Job? = if rng.below(2) == 0 and first.craft.charge >= energy { drawn } else { none }
-      until = first.now + rng.below(pick(edit rng, [20, 600, 3000]))
-      var second = copy first
-      (_, before) = (first.take_margins(), first.snapshot())
-      attempt = first.obey(job, until, reserve)
-      margins = first.take_margins()
+// One craft records an order. Another gets much the same order a little later, with a different
+// momentum and charge. Returns how many turns it replayed.
+fn compare_replay(edit rng: random.Rng, edit scout: Satellite, reserve: Energy) -> Int {
+  drawn = random_job(edit rng, scout.now)
+  is_shooting = rng.below(2) == 0 and scout.craft.charge >= drawn.energy(scout.now)
+  until = scout.now + rng.below(pick(edit rng, [20, 600, 3000]))
+  before = scout.snapshot()
+  var real = copy scout
+  scout.tape.start_recording(1, before)
+  _ = scout.obey(if is_shooting { drawn } else { none }, until, reserve)
+  turn = scout.tape.recorded().first() else return 0
 
-      momentum = before.momentum + random_difference(edit rng, margins.fall, margins.rise)
-      charge = before.charge + random_difference(edit rng, margins.drain, margins.fill)
-      least_charge = if job is none { 0 } else { energy }
-      if (momentum - before.rate).abs() > top_wheel { continue }
-      if not least_charge <= charge <= first.craft.rig.capacity { continue }
-      second.jump_to(Snapshot { ..before, momentum: i32(momentum), charge })
-
-      var obeyed = copy second
-      if not second.replay(before, first.snapshot(), margins) { continue }
-      expect obeyed.obey(job, until, reserve) == attempt
-      expect second.snapshot() == obeyed.snapshot()
-      replays += 1
-    }
+  delay = rng.below(100)
+  momentum = before.momentum + random_difference(edit rng, turn.momentum)
+  charge = before.charge + random_difference(edit rng, turn.charge)
+  job = Job {
+    ..drawn,
+    earliest: before.now + rng.below(drawn.latest - before.now + 1),
+    latest: drawn.latest + 100,
   }
 
-  expect replays > 200
+  least_charge = if is_shooting { job.energy(before.now) } else { 0 }
+  if (momentum - before.rate).abs() > top_wheel or before.now == 0 { return 0 }
+  if not least_charge <= charge <= scout.craft.rig.capacity { return 0 }
+  (now, last_fix) = (before.now + delay, before.last_fix + delay)
+  is_shedding = before.is_shedding != (rng.below(8) == 0)
+  real.jump_to(Snapshot { ..before, now, last_fix, momentum: i32(momentum), charge, is_shedding })
+
+  real.tape = Tape.blank()
+  var alone = copy real
+  real.tape = scout.tape
+  real.tape.start_playing()
+  order: Job? = if is_shooting { job } else { none }
+  expect real.obey(order, until + 100, reserve) == alone.obey(order, until + 100, reserve)
+  expect real.snapshot() == alone.snapshot()
+  real.tape.replays
+}
+
+test "a replayed turn leaves the state that flying it would" {
+  var rng = random.new(each(0..8)), replays = 0
+  for _ in 0..40 {
+    var scout = random_satellite(edit rng)
+    reserve = rng.below(scout.craft.rig.capacity)
+    for _ in 0..20 { replays += compare_replay(edit rng, edit scout, reserve) }
+  }
+
+  expect replays > 100
 }

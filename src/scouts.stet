@@ -2,13 +2,13 @@
 //
 // A flight soon forgets most of its past, since every turn ends settled and the lamp corrects the
 // gyro. So scouts fly stretches that lie ahead, from a guessed state, and record them. The real
-// flight follows, and replays each order that starts near enough to where a scout's did. It checks
+// flight follows, and replays each turn that starts near enough to where a scout's did. It checks
 // that for itself, so a bad guess only costs time.
 import parallel
 import ./flight { Event, Flight }
 import ./mission { Mission }
-import ./satellite { Satellite, Snapshot }
-import ./tape { Tape }
+import ./satellite { Satellite }
+import ./tape { Snapshot, Tape }
 
 // With more than this, the real flight couldn't keep up.
 pub const most_scouts = 4
@@ -19,63 +19,62 @@ type Count = Size where it > 0
 pub data Crew {
   scouts: Size,
   solo_steps: Count = 2000,  // before scouting starts, so that a small mission needs no threads
-  tape_size: Count = 500,    // the orders that a stretch is meant to have
+  tape_size: Count = 500,    // the turns that a stretch is meant to have
 }
 
 // A scout may be wrong, and slow, for all of its stretch. This is about 12 hours.
 const longest_stretch = 1 << 22
 
-type Scout { flight: Flight, tape: Tape }
-
-fn Scout.fly(
-  edit self,
+fn scout_stretch(
+  edit scout: Flight,
   mission: Mission,
   guess: Snapshot,
   start: Int,
   end: Int,
-  most_orders: Size,
+  most_turns: Size,
 ) {
-  if start >= mission.length {
-    @tape = Tape.blank(end)
-    return
-  }
-
-  @flight.skip_to(mission, guess, start)
-  @flight.record(mission, edit @tape, min(end, mission.length), most_orders)
+  scout.skip_to(mission, guess, min(start, mission.length))
+  scout.record(mission, min(end, mission.length), most_turns)
 }
 
-// Flies with scouts until the mission is over, or they stop being useful. `pace` is a first guess
-// at the ticks between orders. Returns whether they were useful for some time.
+// Flies with scouts until the mission is over, or they stop being useful. `first_pace` is a guess
+// at the ticks from one turn to the next. Returns whether they were useful for some time.
 fn fly_behind<E>(
   edit flight: Flight,
-  edit scouts: [Scout],
+  edit scouts: [Flight],
   mission: Mission,
   tape_size: Size,
   first_pace: Int,
   report: nonblocking fn(Event, Satellite) fails E,
 ) -> Bool {
-  var tapes = List.filled(scouts.size, Tape.blank(0)), pace = first_pace, rounds = 0
-  var horizon = scouts.map(scout => scout.flight.satellite.now).max() else 0
+  // The flight plays one round's tapes, each up to its end, while the scouts record the next.
+  var tapes = List.filled(scouts.size, (Tape.blank(), 0)), pace = first_pace, rounds = 0
+  var horizon = scouts.map(scout => scout.satellite.now).max() else 0
   while not flight.is_over and pace * tape_size <= 4 * longest_stretch {
     guess = flight.satellite.snapshot()
     start = max(horizon, guess.now)
     stretch = min(pace * tape_size, longest_stretch)
     horizon = start + scouts.size * stretch
     _ = parallel.both_complete(
-      () => for edit tape in tapes { flight.play(mission, edit tape, report) },
+      () => for edit entry in tapes { flight.play(mission, edit entry.0, entry.1, report) },
       () => scouts.parallel_each((index, edit scout) => {
         from = start + index * stretch
-        scout.fly(mission, guess, from, from + stretch, tape_size + tape_size / 2)
+        scout_stretch(edit scout, mission, guess, from, from + stretch, tape_size + tape_size / 4)
       }),
     )
 
-    (orders, replays) = (tapes.sum(tape => tape.orders), tapes.sum(tape => tape.replays))
+    (turns, replays) =
+      (tapes.sum(((tape, _)) => tape.searches), tapes.sum(((tape, _)) => tape.replays))
     if rounds > 0 {
-      if 3 * replays <= orders { break }
-      pace = (flight.satellite.now - guess.now) / orders + 1
+      if 3 * replays <= turns { break }
+      pace = (flight.satellite.now - guess.now) / turns + 1
     }
 
-    for index, edit scout in scouts { swap(edit tapes[index], edit scout.tape) }
+    for index, edit scout in scouts {
+      swap(edit tapes[index].0, edit scout.satellite.tape)
+      tapes[index].1 = start + (index + 1) * stretch
+    }
+
     rounds += 1
   }
 
@@ -88,19 +87,16 @@ pub fn fly<E>(
   crew: Crew,
   report: nonblocking fn(Event, Satellite) fails E,
 ) -> Satellite {
-  var flight = Flight(mission), scouts = List<Scout>(), solo_steps = crew.solo_steps
+  var flight = Flight(mission), scouts = List<Flight>(), solo_steps = crew.solo_steps
   while not flight.is_over {
     start = flight.satellite.now
-    orders = flight.fly_solo(mission, solo_steps, report)
+    flight.fly_steps(mission, solo_steps, report)
 
     // Until the first tick has read the sensors, the craft's state would be an impossible guess.
     if flight.is_over or crew.scouts == 0 or flight.satellite.now == 0 { continue }
 
-    while scouts.size < crew.scouts {
-      scouts.push(Scout { flight: Flight(mission), tape: Tape.blank(0) })
-    }
-
-    pace = (flight.satellite.now - start) / max(orders, 1) + 1
+    while scouts.size < crew.scouts { scouts.push(Flight(mission)) }
+    pace = (flight.satellite.now - start) / solo_steps + 1
     was_useful = fly_behind(edit flight, edit scouts, mission, crew.tape_size, pace, report)
     solo_steps = if was_useful { crew.solo_steps } else { 2 * solo_steps }
   }

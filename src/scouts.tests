@@ -108,9 +108,10 @@ test "windows that are lost before the first tick don't start the scouts" {
 test "most of a tape is replayed, though its scout guessed wrong" {
   var rng = random.new(1)
   mission = busy_mission(edit rng, "lamp at=180 watts=2")
-  var flight = Flight(mission), scout = Scout { flight: Flight(mission), tape: Tape.blank(0) }
-  _ = flight.fly_solo(mission, 10, (_, _) => {})
-  scout.fly(mission, flight.satellite.snapshot(), 60_000, mission.length, 10_000)
-  flight.play(mission, edit scout.tape, (_, _) => {})
-  expect scout.tape.orders > 300 and 3 * scout.tape.replays > 2 * scout.tape.orders
+  var flight = Flight(mission), scout = Flight(mission)
+  flight.fly_steps(mission, 10, (_, _) => {})
+  scout_stretch(edit scout, mission, flight.satellite.snapshot(), 60_000, mission.length, 1000)
+  edit tape = scout.satellite.tape
+  flight.play(mission, edit tape, mission.length, (_, _) => {})
+  expect tape.searches > 300 and 3 * tape.replays > 2 * tape.searches
 }

@@ -42,7 +42,6 @@ inline fn Satellite.hold(edit self, bearing: Angle, command: Command, leeway: Le
     @track + range_list(1, ticks + 1).map(done => @craft.heading.turned(done * @craft.rate)),
   )
   @craft.glide(command, ticks)
-  @note_state()
   @believed_heading = @believed_heading.turned(ticks * @believed_rate)
   if @last_fix == @now { @last_fix += ticks }
   @now += ticks
@@ -92,15 +91,7 @@ type Sign = Int where -1 <= it <= 1
 inline fn Satellite.follow(edit self, forward: Sign, leg: Leg, fans: Fans) {
   was_in_view = @last_fix == @now
   travel = forward * leg.travel
-  (momentum, charge) = (@craft.momentum(), @craft.charge)
   @craft.follow(Leg { ..leg, travel, rate: forward * leg.rate, drag: forward * leg.drag }, fans)
-  (most_drawn, most_made) = (leg.ticks * shedding_power, leg.ticks * @craft.rig.lamp_power)
-  @note_extremes(
-    max(momentum.abs(), @craft.momentum().abs()) + momentum_wobble + top_rate,
-    charge - most_drawn,
-    min(charge + most_made, leg.charge + most_drawn),
-  )
-
   @now += leg.ticks
   @track = proof_only(@track + List<Angle?>.filled(leg.ticks - 1, none) + [@craft.heading])
 
@@ -116,14 +107,47 @@ inline fn Satellite.follow(edit self, forward: Sign, leg: Leg, fans: Fans) {
   }
 }
 
-// Runs at least one tick toward a bearing, and as many more as a shortcut can.
-inline fn Satellite.steer(
-  edit self,
-  bearing: Angle,
-  fans: Fans,
-  leeway: Leeway,
-  stops_when_settled: Bool,
-) {
+// How far the believed momentum may go before `wants_to_shed` or the fans' direction changes.
+inline fn shedding_leeway(rig: Rig, is_shedding: Bool, momentum: Int) -> Leeway {
+  threshold = if is_shedding { fan_torque } else { shedding_threshold }
+  if not rig.has_fans {
+    Leeway {}
+  } else if momentum > threshold {
+    Leeway { fall: momentum - threshold - 1 }
+  } else if momentum < -threshold {
+    Leeway { rise: -momentum - threshold - 1 }
+  } else {
+    Leeway { fall: threshold + momentum, rise: threshold - momentum }
+  }
+}
+
+// How many of these ticks the battery is sure to give `resting_fans` the same answer for.
+inline fn Satellite.steady_fan_ticks(self, ticks: Ticks, reserve: Energy) -> Ticks {
+  spare = @craft.charge - reserve
+  if not @is_shedding { return ticks }
+  if spare >= shedding_power { return min(ticks, spare / shedding_power) }
+  steps_within(ticks, @craft.rig.lamp_power, shedding_power - spare)
+}
+
+inline fn Satellite.is_near(self, bearing: Angle) -> Bool {
+  @believed_heading.distance_to(bearing) <= easing_distance
+}
+
+// Works on an order for one tick, and as many more as a shortcut can.
+fn Satellite.step(edit self, order: Order) {
+  bearing = order.bearing
+  is_early = @now < order.earliest
+  until = if is_early and @is_near(bearing) { order.earliest } else { order.latest }
+  var leeway = Leeway { ticks: min(until - @now, @craft.charge / peak_power(false)) }
+  var fans = Fans.off, stops_when_settled = not is_early
+  if order.is_resting {
+    @is_shedding = @wants_to_shed()
+    fans = @resting_fans(order.reserve)
+    ticks = @steady_fan_ticks(leeway.ticks, order.reserve)
+    leeway = Leeway { ..shedding_leeway(@craft.rig, @is_shedding, @believed_momentum()), ticks }
+    stops_when_settled = @last_fix < @now  // It has then lost the lamp.
+  }
+
   error = @believed_heading.offset_to(bearing)
   if error.abs() > easing_distance {
     leading = if @craft.rate.abs() > coasting_rate { @craft.rate } else { error }

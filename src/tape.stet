@@ -1,75 +1,145 @@
-// Orders for the satellite go through a tape. A scout's tape records them and what came of them.
-// The real flight then plays it, and only works out for itself what the tape doesn't have.
-import ./satellite { Attempt, Job, Margins, Satellite, Snapshot }
-import ./units { Energy, Ticks }
+// Turns that a scout has flown, for the real flight to reuse.
+//
+// A turn doesn't depend on the time. Nor does it depend on the momentum or the charge, until one of
+// them meets a limit or switches the fans. So if all else is equal, and they differ by less than
+// that, two crafts move alike, and the difference stays as it was.
+import ./angle { Angle }
+import ./units { Energy, Ticks, ticks_per_second }
 
-type Order = photograph(Job) | rest(until: Ticks)
+// All that changes as a satellite flies.
+pub data Snapshot {
+  now: Ticks,
+  last_fix: Ticks,
+  charge: Energy,
+  heading: Angle,
+  believed_heading: Angle,
+  rate: i32,
+  believed_rate: i32,
+  momentum: i32,
+  is_shedding: Bool,
+}
 
-// An order starts from the state that the take before it ended in.
-data Take { order: Order, attempt: Attempt, margins: Margins, after: Snapshot }
+// How much less, and more, of something the craft could have had and still done the same. If
+// either is negative, it needed exactly what it had.
+pub data Margin { below: Int = 1 << 40, above: Int = 1 << 40 }
 
+pub inline fn Margin.narrow(edit self, below: Int, above: Int) {
+  (@below, @above) = (min(@below, below), min(@above, above))
+}
+
+inline fn Margin.allows(self, difference: Int) -> Bool {
+  difference == 0 or (min(@below, @above) >= 0 and -@below <= difference <= @above)
+}
+
+// A turn toward a picture ends once it has settled, unless it's too early to shoot.
+pub type Purpose = rest | shoot | wait_to_shoot
+
+pub data Turn {
+  bearing: Angle,
+  purpose: Purpose,
+  before: Snapshot,
+  after: Snapshot,
+  momentum: Margin,
+  charge: Margin,
+}
+
+// What the controller is to do: to rest until `latest`, or else to be settled on a bearing at some
+// time from `earliest` to `latest`.
+pub data Order {
+  bearing: Angle,
+  earliest: Ticks,
+  latest: Ticks,
+  is_resting: Bool = false,
+  reserve: Energy = 0,
+}
+
+// Whether this is how a craft in this state would start on an order. Every rest on one tape has to
+// have the same reserve.
+inline fn Turn.suits(self, state: Snapshot, order: Order) -> Bool {
+  deadline = if @purpose is :wait_to_shoot { order.earliest } else { order.latest }
+  @bearing == order.bearing
+    and (@purpose is :rest) == order.is_resting
+    and state.now + (@after.now - @before.now) <= deadline
+    and state.heading == @before.heading
+    and state.believed_heading == @before.believed_heading
+    and state.rate == @before.rate
+    and state.believed_rate == @before.believed_rate
+    and (state.is_shedding == @before.is_shedding or not order.is_resting)
+    and @momentum.allows(state.momentum - @before.momentum)
+    and @charge.allows(state.charge - @before.charge)
+}
+
+inline fn Turn.end_from(self, state: Snapshot) -> Snapshot {
+  delay = state.now - @before.now
+  Snapshot {
+    ..@after,
+    now: @after.now + delay,
+    last_fix: if @after.last_fix > @before.now { @after.last_fix + delay } else { state.last_fix },
+    charge: @after.charge + (state.charge - @before.charge),
+    momentum: @after.momentum + (state.momentum - @before.momentum),
+    is_shedding: if @purpose is :rest { @after.is_shedding } else { state.is_shedding },
+  }
+}
+
+// `turns` keeps its size, so that recording allocates nothing. The first `size` are in use.
 pub type Tape {
-  takes: List<Take> = [],
-  is_recording: Bool = false,
+  turns: List<Turn> = [],
+  size: Size = 0,
   position: Size = 0,
-  pub readonly end: Int = 0,     // the time that it's meant to reach
-  pub readonly orders: Int = 0,  // since it started to play
+  pub readonly is_recording: Bool = false,
+  pub readonly searches: Int = 0,  // since it started to play
   pub readonly replays: Int = 0,
 }
 
-pub fn Tape.blank(end: Int) -> Tape { Tape { end } }
+pub fn Tape.blank() -> Tape { Tape {} }
 
-pub fn Tape.size(self) -> Size { @takes.size }
+pub fn Tape.start_recording(edit self, most_turns: Size, filler: Snapshot) {
+  blank = Turn {
+    bearing: filler.heading,
+    purpose: :rest,
+    before: filler,
+    after: filler,
+    momentum: Margin {},
+    charge: Margin {},
+  }
 
-pub fn Tape.start_recording(edit self, edit satellite: Satellite, end: Int) {
-  @takes.clear()
-  (@is_recording, @end) = (true, end)
-  @record(edit satellite, :rest(satellite.now), :unsettled)
+  @turns.grow_to(most_turns, blank)
+  (@is_recording, @size) = (true, 0)
+}
+
+pub fn Tape.recorded(self) -> [Turn] { @turns[..@size] }
+pub fn Tape.is_full(self) -> Bool { @size >= @turns.size }
+
+pub inline fn Tape.record(edit self, turn: Turn) {
+  if @is_full() { return }
+  @turns[@size] = turn
+  @size += 1
 }
 
 pub fn Tape.start_playing(edit self) {
-  (@is_recording, @position, @orders, @replays) = (false, 0, 0, 0)
+  (@is_recording, @position, @searches, @replays) = (false, 0, 0, 0)
 }
 
-inline fn Tape.record(edit self, edit satellite: Satellite, order: Order, attempt: Attempt) {
-  @takes.push(Take {
-    order,
-    attempt,
-    margins: satellite.take_margins(),
-    after: satellite.snapshot(),
-  })
-}
+// A scout that has a different charge may be this much earlier or later.
+const search_ticks = 5 * ticks_per_second
 
-// Returns false, with the satellite unchanged, unless the tape has this order from this state.
-inline fn Tape.replay(edit self, edit satellite: Satellite, order: Order) -> Bool {
-  @orders += 1
-  while @position + 1 < @takes.size and @takes[@position].after.now < satellite.now {
+// The state after the order's first turn, if that's on the tape.
+pub inline fn Tape.replay(edit self, state: Snapshot, order: Order) -> Snapshot? {
+  @searches += 1
+  turns = @turns[..@size]
+  while @position < turns.size and turns[@position].before.now < state.now - search_ticks {
     @position += 1
   }
 
-  if @position + 1 >= @takes.size { return false }
-
-  next = @takes[@position + 1]
-  if next.order != order { return false }
-  if not satellite.replay(@takes[@position].after, next.after, next.margins) { return false }
-  @position += 1
-  @replays += 1
-  true
-}
-
-pub inline fn Tape.photograph(edit self, edit satellite: Satellite, job: Job) -> Attempt {
-  if not @is_recording and @replay(edit satellite, :photograph(job)) {
-    return @takes[@position].attempt
+  for index in @position..turns.size {
+    turn = turns[index]
+    if turn.before.now > state.now + search_ticks { break }
+    if turn.suits(state, order) {
+      @position = index + 1
+      @replays += 1
+      return turn.end_from(state)
+    }
   }
 
-  attempt = satellite.photograph(job)
-  if @is_recording { @record(edit satellite, :photograph(job), attempt) }
-  attempt
-}
-
-// Every rest on one tape has to have the same reserve.
-pub inline fn Tape.rest(edit self, edit satellite: Satellite, until: Ticks, reserve: Energy) {
-  if not @is_recording and @replay(edit satellite, :rest(until)) { return }
-  satellite.rest(until, reserve)
-  if @is_recording { @record(edit satellite, :rest(until), :unsettled) }
+  none
 }
