@@ -6,6 +6,7 @@
 // numbers.
 import ./course { Course, row_size }
 import ./craft { friction_divisor, friction_bits }
+import ./satellite { Drift }
 import ./steering { braking, braking_distance, easing, easing_distance }
 
 // No stop from the cruising rate takes this many ticks on the curve.
@@ -17,7 +18,6 @@ const last_root = 2 * braking * easing
 
 type Base = i32 where 0 <= it <= 3_900_000
 pub type Root = i32 where 0 <= it <= 4_000_000
-pub type Distance = i32 where 0 <= it <= 500_000_000
 
 // The curve is cut into bands that are one tick wide, from the fastest to the slowest. A stop is at
 // the same `phase` of each band, from 0 to 1, where its root is
@@ -68,95 +68,104 @@ inline fn Chart.phase_of(self, band: Size, root: F64) -> F32 {
   beyond / (@slope[band] + @bend[band] * (beyond / (@slope[band] + @bend[band])))
 }
 
-// The ticks of one stop. A tick's root is `guesses[n]` if its error is at least `thresholds[n]`,
-// and otherwise one less. That holds if `is_near` does, which the caller has to check.
-pub type Stop {
-  pub readonly guesses: [Root; padded] = [0; padded],
-  pub readonly thresholds: [Distance; padded] = [0; padded],
+// Where a stop is on a chart, and what's added to each root to make the craft's next rate.
+pub data Entry { band: Band, phase: F32, offset: Offset, drift: Drift, has_friction: Bool }
 
-  // The error as each tick starts is at `n + 1`, after the one that the craft came from.
-  pub readonly errors: [Distance; padded] = [0; padded],
+type Band = Int where 0 <= it < longest_stop
+type Offset = Int where -30_000 <= it <= 30_000
 
-  // Below its pivot, a tick goes one step less far. From its pivot, it would end at its landing.
-  pivots: [i32; padded] = [0; padded],
-  landings: [i32; padded] = [0; padded],
-}
-
-pub fn Stop.new() -> Stop { Stop {} }
-
-// The least error whose root is at least this. The half keeps a float's rounding from mattering.
-inline fn threshold(root: Root) -> Distance {
-  scale = 1.0 / F64(2 * braking)
-  i32((F64(root) * F64(root)).mul_add(scale, 1.0 - scale / 2.0).to_int_clamped(0, 500_000_000))
-}
-
-// The thresholds to either side are about `guess / braking` away. This allows 95% of that.
-pub inline fn is_near(error: Distance, guess: Root, threshold: Distance) -> Bool {
-  (error - threshold).abs() < (guess - (guess >> 3)) >> 14
-}
-
-// Works out the errors of a stop, for at most `limit` ticks. Returns how many, which may be a few
-// too many: the last may start off the curve, and several may start below `least_error`.
-pub inline fn Stop.trace(
-  edit self,
-  chart: Chart,
-  course: Course,
-  error: Int,
-  believed_rate: Int,
-  least_error: Int,
-  limit: Size,
-) -> Size {
+// Finds the stop that starts with this error. Also returns how many ticks it takes to get down to
+// `least_error` or the end of the curve, which may be a few too many.
+pub inline fn Chart.enter(self, course: Course, error: Int, least_error: Int) -> (Entry, Size) {
   require easing_distance < error < braking_distance
-  claim result <= longest_stop
+  claim result.0.band + result.1 <= longest_stop
 
   root = F64(2 * braking * error).sqrt()
   whole_root = root.to_int() else panic("the root is finite")
-  band = chart.band_of(whole_root)
-  var ticks = min(longest_stop - band, limit)
+  band = @band_of(whole_root)
+  var ticks = longest_stop - band
   if least_error > easing_distance {
     least_root = F64(2 * braking * least_error).sqrt().to_int() else panic("the root is finite")
     ticks = min(ticks, max(whole_root - least_root, 0) / braking + 1)
   }
 
-  phase = chart.phase_of(band, root)
-  offset = i32(course.push - course.drift)
-  drift = i32(course.drift)
-  has_friction = course.has_friction
-  for at in 0..ticks + 1 by row_size {
-    from = band + at
-    var guesses: [Root; row_size] = [0; row_size], thresholds: [Distance; row_size] = [0; row_size]
-    var pivots = [i32(0); row_size], landings = [i32(0); row_size]
-    for k in 0..row_size {
-      slope = phase.mul_add(chart.bend[from + k], chart.slope[from + k])
-      beyond = phase.mul_add(slope, chart.fraction[from + k] + 0.5)
-      guesses[k] = chart.base[from + k] + i32(beyond.to_int_clamped(0, 2 * braking))
-    }
+  Course { push, drift, has_friction, .. } = course
+  (Entry { band, phase: @phase_of(band, root), offset: push - drift, drift, has_friction }, ticks)
+}
 
-    for k in 0..row_size { thresholds[k] = threshold(guesses[k]) }
-    for k in 0..row_size {
-      driven = guesses[k] + offset
-      slowing = if has_friction { (driven + (friction_divisor - 1)) >> friction_bits } else { 0 }
+// The ticks of one stop. A tick's root is `guesses[n]` if its error is at least `thresholds[n]`,
+// and otherwise one less. That holds if it's within `nearness`, which the caller has to check.
+// Errors and thresholds are angles, and so they wrap.
+pub type Stop {
+  pub readonly guesses: [Root; padded] = [0; padded],
+  pub readonly thresholds: [u32; padded] = [0; padded],
 
-      // Where one less would also have one less drag, both go equally far.
-      is_tie = has_friction & ((driven & (friction_divisor - 1)) == 1)
-      pivots[k] = if is_tie { thresholds[k] - 1000 } else { thresholds[k] }
-      landings[k] = pivots[k] - (driven - slowing + drift)
-    }
+  // The error as each tick starts is at `n + 1`, after the one that the craft came from.
+  pub readonly errors: [u32; padded] = [0; padded],
 
-    for k in 0..row_size { @guesses[at + k] = guesses[k] }
-    for k in 0..row_size { @thresholds[at + k] = thresholds[k] }
-    for k in 0..row_size { @pivots[at + k] = pivots[k] }
-    for k in 0..row_size { @landings[at + k] = landings[k] }
+  // Below its pivot, a tick goes one step less far. From its pivot, it would end at its landing.
+  pivots: [u32; padded] = [0; padded],
+  landings: [u32; padded] = [0; padded],
+}
+
+pub fn Stop.new() -> Stop { Stop {} }
+
+// The least error whose root is at least this. The half keeps a float's rounding from mattering.
+inline fn threshold(root: Root) -> u32 {
+  scale = 1.0 / F64(2 * braking)
+  u32((F64(root) * F64(root)).mul_add(scale, 1.0 - scale / 2.0).to_int_clamped(0, 1 << 30))
+}
+
+// How far above its threshold an error may be, or one more below it. The thresholds to either side
+// are about `guess / braking` away, and this is 95% of that.
+pub inline fn nearness(guess: Root) -> i32 { ((guess - (guess >> 3)) >> 14) - 1 }
+
+// Predicts the row of ticks that starts at `at`.
+pub inline fn Stop.predict(edit self, chart: Chart, entry: Entry, at: Size) {
+  require entry.band + at + row_size <= padded
+
+  Entry { band, phase, has_friction, .. } = entry
+  (offset, drift) = (i32(entry.offset), i32(entry.drift))
+  friction_mask = if has_friction { i32(-1) } else { i32(0) }
+  var guesses: [Root; row_size] = [0; row_size], thresholds = [u32(0); row_size]
+  var pivots = [u32(0); row_size], landings = [u32(0); row_size]
+  for k in 0..row_size {
+    slope = phase.mul_add(chart.bend[band + at + k], chart.slope[band + at + k])
+    beyond = phase.mul_add(slope, chart.fraction[band + at + k] + 0.5)
+    guesses[k] = chart.base[band + at + k] + i32(beyond.to_int_clamped(0, 2 * braking))
   }
 
-  @errors[0] = i32(error + believed_rate)
-  @errors[1] = i32(error)
-  var excess = error - @pivots[0]
-  for n in 0..ticks {
-    next_pivot = Int(@pivots[n + 1])
-    excess = (excess + (@landings[n] - next_pivot)) - (excess >> 63)
-    @errors[n + 2] = i32(excess + next_pivot)
+  for k in 0..row_size { thresholds[k] = threshold(guesses[k]) }
+  for k in 0..row_size {
+    driven = guesses[k] + offset
+    raised = (driven + (friction_divisor - 1)) & friction_mask
+    step = driven - (raised >> friction_bits) + drift
+
+    // Where one less would also have one less drag, both go equally far.
+    is_tie = ((raised | ~friction_mask) & (friction_divisor - 1)) == 0
+    pivots[k] = if is_tie { thresholds[k] -% 1000 } else { thresholds[k] }
+    landings[k] = pivots[k] -% u32.wrap(step)
   }
 
-  ticks
+  for k in 0..row_size { @guesses[at + k] = guesses[k] }
+  for k in 0..row_size { @thresholds[at + k] = thresholds[k] }
+  for k in 0..row_size { @pivots[at + k] = pivots[k] }
+  for k in 0..row_size { @landings[at + k] = landings[k] }
+}
+
+// Call this once the first row is predicted. Returns how far the error is above the first pivot.
+pub inline fn Stop.start(edit self, error: Int, believed_rate: Int) -> u32 {
+  (@errors[0], @errors[1]) = (u32.wrap(error + believed_rate), u32.wrap(error))
+  @errors[1] -% @pivots[0]
+}
+
+// Works out a row's errors, once the next row is predicted. Each takes two cycles after the last.
+pub inline fn Stop.follow(edit self, at: Size, edit excess: u32) {
+  require at + row_size + 2 <= padded
+
+  for k in 0..row_size {
+    next_pivot = @pivots[at + k + 1]
+    excess = (excess +% (@landings[at + k] -% next_pivot)) +% (excess >> 31)
+    @errors[at + k + 2] = excess +% next_pivot
+  }
 }

@@ -12,9 +12,8 @@ test "a threshold is the least error with its root, and what's near it has that 
     least = Int(threshold(i32(root)))
     expect root_of(least) >= root and root_of(least - 1) < root
 
-    reach = (root * 7 / 8 + 1) >> 14
-    expect not is_near(i32(least + reach), i32(root), i32(least))
-    expect root_of(least + reach - 1) == root and root_of(least - reach + 1) == root - 1
+    reach = Int(nearness(i32(root)))
+    expect root_of(least + reach) == root and root_of(least - reach - 1) == root - 1
   }
 }
 

@@ -4,7 +4,7 @@ import ./angle { Angle, Light, full_light, slice_size }
 import ./units { Energy, Milliwatts, Ticks, degree_per_second, ticks_per_second, wheel_rpm }
 
 pub const top_wheel = 3000 * wheel_rpm
-pub const top_torque = 20 * degree_per_second / ticks_per_second
+pub const top_torque: Int = 20 * degree_per_second / ticks_per_second
 pub const fan_torque = 3 * degree_per_second / ticks_per_second
 
 // The turntable's friction takes one part in this many of the craft's rate in each tick.

@@ -1,7 +1,7 @@
 // The body of a turn. The motion comes first, since it doesn't depend on the battery while that
 // lasts. Each tick's place and motor power are written down, and then added up a row at a time.
 import ./angle { half_turn, slice_bits }
-import ./braking as curve { Chart, Stop, is_near }
+import ./braking as curve { Chart, Stop, longest_stop, nearness }
 import ./course { Course, Sunlight, row_size, top_rate }
 import ./craft {
   Leg, drag, fan_torque, friction_bits, friction_divisor, motor_power, top_motor_power, top_torque,
@@ -18,7 +18,7 @@ pub const coasting_rate = top_torque + fan_torque
 
 const top_drag = drag(top_rate)
 
-type MotorPower = i32 where 0 <= it <= top_motor_power
+type MotorPower = i32 where 0 <= it <= top_motor_power + 1
 type Gain = i32 where -2000 <= it <= 1_000_000
 
 // Scratch space, with room to write a whole row at the end.
@@ -171,9 +171,65 @@ inline fn Path.cruise(edit self, course: Course, edit progress: Progress) {
   progress.drag += ticks * slowing
 }
 
-// This is `motor_power` in 32 bits.
+// This is `motor_power` for vectors, and is over the top if the torque is. A float is precise
+// enough, since a power that isn't whole is at least 1 / 1,193 away from it.
 inline fn row_power(torque: i32) -> MotorPower {
-  i32((u32(torque.abs()) * top_motor_power + (top_torque - 1)) / top_torque)
+  share = F32(top_motor_power) / F32(top_torque)
+  i32(F32(torque).abs().mul_add(share, 0.9996).to_int_clamped(0, top_motor_power + 1))
+}
+
+// What's known of a stop so far, in each lane of the rows that have been checked.
+type Tally {
+  numbers: [i32; row_size],  // of the next row's ticks
+  drifted: [u32; row_size],  // what their errors would be if the craft hadn't moved
+  counts: [i32; row_size] = [0; row_size],
+  torques: [i32; row_size] = [0; row_size],
+  faults: [i32; row_size] = [0; row_size],
+}
+
+// Checks a row of the stop, and adds it to the path. Ticks count if they're before `end`, on the
+// curve and within reach.
+inline fn Path.add_braking_row(
+  edit self,
+  course: Course,
+  progress: Progress,
+  edit tally: Tally,
+  at: Size,
+  end: i32,
+) {
+  require at + row_size <= longest_stop
+
+  reach = u32.wrap(progress.reach - progress.travel)
+  var travels = [u32(0); row_size], torques = [i32(0); row_size], misses = [i32(0); row_size]
+  var ends = [i32(0); row_size], powers: [MotorPower; row_size] = [0; row_size]
+  for k in 0..row_size {
+    error = @stop.errors[at + k + 1]
+    guess = @stop.guesses[at + k]
+    above = i32.wrap(error -% @stop.thresholds[at + k])
+    travels[k] = tally.drifted[k] -% error
+    torques[k] = (guess + (above >> 31)) -% i32.wrap(@stop.errors[at + k] -% error)
+    misses[k] = max(above, ~above) -% nearness(guess)
+    ends[k] = if error > easing_distance { end } else { 0 }
+  }
+
+  for k in 0..row_size {
+    ends[k] = if travels[k] <= reach { ends[k] } else { 0 }
+  }
+
+  for k in 0..row_size { powers[k] = row_power(torques[k]) }
+  for k in 0..row_size {
+    if tally.numbers[k] < ends[k] {
+      tally.counts[k] = tally.numbers[k] + 1
+      tally.torques[k] +%= torques[k]
+      tally.faults[k] = max(tally.faults[k], max(misses[k], powers[k] - top_motor_power))
+    }
+  }
+
+  start = course.slice_position +% u32.wrap(progress.travel)
+  for k in 0..row_size { @positions[progress.ticks + at + k] = start +% travels[k] }
+  for k in 0..row_size { @motor[progress.ticks + at + k] = powers[k] }
+  for k in 0..row_size { tally.drifted[k] -%= u32.wrap(row_size * course.drift) }
+  for k in 0..row_size { tally.numbers[k] +%= row_size }
 }
 
 inline fn Path.brake(edit self, course: Course, edit progress: Progress) {
@@ -187,54 +243,42 @@ inline fn Path.brake(edit self, course: Course, edit progress: Progress) {
   if not slowest * slowest <= 2 * braking * error < fastest * fastest { return }
 
   room = progress.reach - progress.travel
-  limit = progress.limit - progress.ticks
-  var ticks =
-    @stop.trace(@charts[chart_index(course)], course, error, believed_rate, error - room, limit)
-  while ticks > 0 {
-    last_error = Int(@stop.errors[ticks])
-    if last_error > easing_distance and error - last_error - (ticks - 1) * course.drift <= room {
-      break
-    }
-
-    ticks -= 1
+  chart = @charts[chart_index(course)]
+  (entry, to_go) = chart.enter(course, error, error - room)
+  most_ticks = min(to_go, progress.limit - progress.ticks)
+  var tally = Tally { numbers: [0; row_size], drifted: [0; row_size] }
+  for k in 0..row_size {
+    tally.drifted[k] = u32(error) -% u32(k) *% u32.wrap(course.drift)
   }
 
-  if ticks == 0 { return }
-  var places = [u32(0); row_size], torques = [i32(0); row_size], faults = [i32(0); row_size]
-  goal = course.slice_position +% u32.wrap(progress.travel + error)
-  for k in 0..row_size { places[k] = goal -% u32(k) *% u32.wrap(course.drift) }
-  start = progress.ticks
-  for at in 0..ticks by row_size {
-    left = i32(ticks - at)
-    var counted = [i32(0); row_size], powers: [MotorPower; row_size] = [0; row_size]
-    for k in 0..row_size {
-      here = @stop.errors[at + k + 1]
-      guess = @stop.guesses[at + k]
-      threshold = @stop.thresholds[at + k]
-      root = if here < threshold { guess - 1 } else { guess }
-      torque = root - (@stop.errors[at + k] - here)
-      is_sound = is_near(here, guess, threshold) & (torque.abs() <= top_torque)
-      is_counted = i32(k) < left
-      counted[k] = if is_counted & is_sound { torque } else { 0 }
-      faults[k] = if is_counted & (not is_sound) { 1 } else { faults[k] }
+  for k in 0..row_size { tally.numbers[k] = i32(k) }
+
+  // Three rows are worked on at once, so that the vectors are busy while each error waits for the
+  // last.
+  @stop.predict(chart, entry, 0)
+  @stop.predict(chart, entry, row_size)
+  var excess = @stop.start(error, believed_rate), at: Size = 0
+  loop {
+    @stop.follow(at, edit excess)
+    if at > 0 {
+      @add_braking_row(course, progress, edit tally, at - row_size, i32(most_ticks))
     }
 
-    for k in 0..row_size { powers[k] = row_power(counted[k]) }
-    for k in 0..row_size { torques[k] += counted[k] }
-    var positions = [u32(0); row_size]
-    for k in 0..row_size { positions[k] = places[k] -% u32(@stop.errors[at + k + 1]) }
-    for k in 0..row_size { @positions[start + at + k] = positions[k] }
-    for k in 0..row_size { @motor[start + at + k] = powers[k] }
-    for k in 0..row_size { places[k] -%= u32.wrap(row_size * course.drift) }
+    if at + row_size >= most_ticks { break }
+    at += row_size
+    @stop.predict(chart, entry, at + row_size)
   }
 
-  var any_fault = i32(0), total_torque = i32(0)
-  for k in 0..row_size { any_fault |= faults[k] }
-  for k in 0..row_size { total_torque += torques[k] }
-  if any_fault != 0 { return }
+  @add_braking_row(course, progress, edit tally, at, i32(most_ticks))
+  var fault = i32(0), total_torque = i32(0), count = i32(0)
+  for k in 0..row_size { fault = max(fault, tally.faults[k]) }
+  for k in 0..row_size { total_torque +%= tally.torques[k] }
+  for k in 0..row_size { count = max(count, tally.counts[k]) }
+  if fault > 0 or count == 0 { return }
 
+  ticks = Int(count)
   final_error = Int(@stop.errors[ticks + 1])
-  rate = @stop.errors[ticks] - final_error - course.drift
+  rate = Int(@stop.errors[ticks]) - final_error - course.drift
   progress.ticks += ticks
   progress.travel += error - final_error - ticks * course.drift
   progress.drag += total_torque + ticks * course.push - (rate - progress.rate)
