@@ -75,7 +75,7 @@ pub fn Craft.solar_power(self) -> Milliwatts {
 
 // Rounds up, so that no torque is free.
 pub fn motor_power(torque: Torque) -> Int {
-  (torque.abs() * top_motor_power + top_torque - 1) / top_torque
+  (u32(torque.abs()) * top_motor_power + (top_torque - 1)) / top_torque
 }
 
 // What a tick draws, apart from the electronics.
@@ -136,12 +136,17 @@ pub inline fn steps_within(ticks: Ticks, step: Int, room: Int) -> Ticks {
   if ticks * step <= room { ticks } else { room / step }
 }
 
+// How far the craft can turn one way in the same slice of light.
+pub inline fn Craft.light_room(self, is_counterclockwise: Bool) -> Size {
+  into_slice = Int(@rig.charging_heading().slice_position(@heading)) % slice_size
+  if is_counterclockwise { slice_size - 1 - into_slice } else { into_slice }
+}
+
 // How many of these steady ticks have the same light, and room in the flywheel.
 pub inline fn Craft.glide_limit(self, torque: Torque, ticks: Ticks) -> Ticks {
   claim result <= ticks
 
-  into_slice = Int(@rig.charging_heading().slice_position(@heading)) % slice_size
-  light_room = if @rate > 0 { slice_size - 1 - into_slice } else { into_slice }
+  light_room = @light_room(@rate > 0)
   wheel_room = top_wheel + if torque > 0 { @wheel } else { -@wheel }
   steps_within(steps_within(ticks, @rate.abs(), light_room), torque.abs(), wheel_room)
 }

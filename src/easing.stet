@@ -2,17 +2,68 @@
 // loop.
 import ./angle { slice_bits }
 import ./course { Course, Sunlight }
-import ./craft { Leg, drag, motor_power, top_torque }
-import ./steering { easing, easing_distance, easing_rate, is_settled, settled_error }
+import ./craft { Leg, Torque, drag, friction_bits, friction_divisor, motor_power, top_torque }
+import ./steering {
+  dead_band, easing, easing_bits, easing_distance, easing_rate, is_settled, settled_error,
+}
 
 // These bound how far the craft can go, so that the loop needn't watch the course's limits.
 const longest_leg = 256
 pub const top_easing_rate = 1 << 19
 const top_drag = drag(top_easing_rate + 2 * top_torque)
 
+// `step` is the believed rate, and `left` is how many more ticks may run.
+type State { error: Int, step: Int, position: u32, charge: Int, left: Int, total_torque: Int = 0 }
+
+// `driven` is the believed rate once the torque has acted, and before the fans and friction have.
+inline fn State.tick(
+  edit self,
+  course: Course,
+  sunlight: Sunlight,
+  torque: Torque,
+  driven: Int,
+  slowing: Int,
+) {
+  gain = Int(sunlight[@position >> slice_bits]) - course.base_power - motor_power(torque)
+  @charge = min(@charge + gain, course.capacity)
+  @total_torque += torque
+  @step = driven + course.push - slowing
+  @error = (@error - course.push - driven) + slowing
+  @position +%= u32.wrap(@step - course.drift)
+  @left -= 1
+}
+
+// The drag on a craft that's going forward.
+inline fn forward_drag(course: Course, driven: Int) -> Int {
+  shift = if course.has_friction { friction_bits } else { 63 }
+  (driven + (course.push - course.drift + friction_divisor - 1)) >> shift
+}
+
+// The craft comes off the braking curve too fast for the torque to keep up.
+inline fn State.slow_down(edit self, course: Course, sunlight: Sunlight, least_error: Size) {
+  while @left > 0 and least_error < @error <= easing_distance {
+    driven = @step - top_torque
+    if driven <= @error / easing or driven + course.push <= course.drift { return }
+    @tick(course, sunlight, -top_torque, driven, forward_drag(course, driven))
+  }
+}
+
+// Runs while the error is in a range outside the dead band, the craft goes forward and the
+// controller gets the rate that it wants. It leaves the last of a slow approach to `ease`.
+inline fn State.glide(edit self, course: Course, sunlight: Sunlight, least: Int, most: Int) {
+  lowest = max(least, easing * (max(course.drift, 0) - course.push + 16))
+  rounding = if most < 0 { easing - 1 } else { 0 }
+  while @left > 0 and lowest <= @error <= most {
+    wanted = (@error + rounding) >> easing_bits
+    torque = wanted - @step
+    if not -top_torque <= torque <= top_torque { return }
+    @tick(course, sunlight, torque, wanted, forward_drag(course, wanted))
+  }
+}
+
 // Runs until the craft is steady or leaves this zone, or has settled if `stops_when_settled`.
 pub fn ease(course: Course, sunlight: Sunlight, stops_when_settled: Bool) -> Leg? {
-  Course { drift, push, has_friction, capacity, base_power, .. } = course
+  Course { drift, push, .. } = course
   furthest = 2 * easing_distance + longest_leg * drift.abs()
   if min(course.ahead, course.behind) < furthest or course.rate.abs() > top_easing_rate {
     return none
@@ -22,39 +73,40 @@ pub fn ease(course: Course, sunlight: Sunlight, stops_when_settled: Bool) -> Leg
   limit = min(limit, course.fall / (top_drag + max(-push, 0)) + 1)
   limit = min(limit, course.rise / (top_drag + max(push, 0)) + 1)
 
-  var error: Int = course.error, rate: Int = course.rate, position = course.slice_position
-  var ticks = 0, dragged = 0, charge: Int = course.charge
-  while ticks < limit {
-    believed_rate = rate + drift
-    wanted = if settled_error < error <= easing_distance {
-      error / easing
-    } else {
-      if error.abs() > easing_distance { break }
-      if stops_when_settled and is_settled(error, believed_rate) { break }
-      easing_rate(error)
-    }
-
-    // As branches, these let the next tick start before this one's torque is known.
-    var torque = wanted - believed_rate, next = wanted + (push - drift)
-    if torque < -top_torque {
-      (torque, next) = (-top_torque, rate + push - top_torque)
-    } else if torque > top_torque {
-      (torque, next) = (top_torque, rate + push + top_torque)
-    }
-
-    slowing = if has_friction { drag(next) } else { 0 }
-    next -= slowing
-    if next == rate and (believed_rate == 0 or wanted == 0) { break }
-
-    gain = Int(sunlight[position >> slice_bits]) - base_power - motor_power(torque)
-    charge = min(charge + gain, capacity)
-    rate = next
-    dragged += slowing
-    error -= rate + drift
-    position +%= u32.wrap(rate)
-    ticks += 1
+  var state = State {
+    error: course.error,
+    step: course.rate + drift,
+    position: course.slice_position,
+    charge: course.charge,
+    left: limit,
   }
 
+  // The usual ticks have loops of their own, in which nothing but the end depends on a comparison.
+  least_error = if stops_when_settled { settled_error } else { dead_band }
+  state.slow_down(course, sunlight, least_error)
+  loop {
+    state.glide(course, sunlight, least_error + 1, easing_distance)
+    if push > 0 {
+      state.glide(course, sunlight, -easing_distance, -least_error - 1)
+    }
+
+    State { error, step, left, .. } = state
+    if left == 0 or not -easing_distance <= error <= easing_distance { break }
+    if stops_when_settled and is_settled(error, step) { break }
+    wanted = easing_rate(error)
+    torque = (wanted - step).clamp(-top_torque, top_torque)
+    slowing = if course.has_friction { drag(step + torque + push - drift) } else { 0 }
+    if torque + push == slowing and (step == 0 or wanted == 0) { break }
+    state.tick(course, sunlight, torque, step + torque, slowing)
+  }
+
+  (ticks, rate) = (limit - state.left, state.step - drift)
   if ticks == 0 { return none }
-  Leg { ticks, travel: course.error - error - ticks * drift, rate, drag: dragged, charge }
+  Leg {
+    ticks,
+    travel: course.error - state.error - ticks * drift,
+    rate,
+    drag: state.total_torque + ticks * push - (rate - course.rate),
+    charge: state.charge,
+  }
 }

@@ -1,16 +1,16 @@
 // The craft with its sensors and its control loop. The controller steers by what it believes, which
 // comes from a gyro that drifts, and from a sun sensor whenever the lamp is in view.
-part shortcuts, turns
+part dwelling, shortcuts, turns
 
 import ./angle { Angle, Offset, full_turn, gap, half_turn, quarter_turn, slice_size }
 import ./course { Course, Sunlight, top_rate }
 import ./craft {
-  Command, Craft, Fans, Leg, Rig, electronics_power, top_torque, top_wheel, fan_power, fan_torque,
-  peak_power, steps_within,
+  Command, Craft, Fans, Leg, Rig, camera_power, drag, motor_power, electronics_power, top_torque,
+  top_wheel, fan_power, fan_torque, peak_power, steps_within,
 }
 import ./easing { ease, top_easing_rate }
 import ./path { Path, coasting_rate }
-import ./steering { dead_band, easing_distance }
+import ./steering { dead_band, easing_distance, easing_rate }
 import ./tape { Margin, Order, Purpose, Snapshot, Tape, Turn }
 import ./units { Energy, Ticks, degree_per_second, wheel_rpm }
 
@@ -142,11 +142,11 @@ fn Satellite.expose(edit self, shot: Shot) -> Exposure {
   end = start + shot.exposure
   var worst_error = @craft.heading.distance_to(shot.bearing)
   while @now < end {
-    command = Command { ..@steer_to(shot.bearing), is_shooting: true }
-    if not @hold(shot.bearing, command, Leeway { ticks: end - @now }) {
-      if not @tick(command) { panic("the battery held enough for the whole exposure") }
-    }
+    worst_error = max(worst_error, @dwell(shot.bearing, end - @now))
+    if @now == end { break }
 
+    is_powered = @tick(Command { ..@steer_to(shot.bearing), is_shooting: true })
+    if not is_powered { panic("the battery held enough for the whole exposure") }
     worst_error = max(worst_error, @craft.heading.distance_to(shot.bearing))
   }
 

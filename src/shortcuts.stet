@@ -31,17 +31,13 @@ inline fn Satellite.hold(edit self, bearing: Angle, command: Command, leeway: Le
     ticks = steps_within(ticks, @believed_rate.abs(), dead_band + @believed_rate.sign() * error)
   }
 
-  // It stops short of pointing right away from the bearing, so the error is worst at one end.
-  heading_room = min(@sensor_room(@craft.rate > 0), half_turn - @craft.heading.distance_to(bearing))
-  ticks = steps_within(ticks, @craft.rate.abs(), heading_room)
+  ticks = steps_within(ticks, @craft.rate.abs(), @sensor_room(@craft.rate > 0))
   momentum_room = if command.torque > 0 { leeway.fall } else { leeway.rise }
   ticks = steps_within(ticks, command.torque.abs(), momentum_room)
   if ticks == 0 { return false }
 
-  @track = proof_only(
-    @track + range_list(1, ticks + 1).map(done => @craft.heading.turned(done * @craft.rate)),
-  )
   @craft.glide(command, ticks)
+  @track = proof_only(@track + List<Angle?>.filled(ticks - 1, none) + [@craft.heading])
   @believed_heading = @believed_heading.turned(ticks * @believed_rate)
   if @last_fix == @now { @last_fix += ticks }
   @now += ticks

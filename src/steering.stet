@@ -10,7 +10,8 @@ pub const braking: Int = top_torque * 3 / 4
 pub const braking_distance = cruise_rate * cruise_rate / (2 * braking)
 
 // Close to its goal, the craft covers one part in this many of the rest in each tick.
-pub const easing = 8
+pub const easing = 1 << easing_bits
+pub const easing_bits = 3
 pub const easing_distance = 2 * braking * easing * easing
 
 // An error this small is left alone, so that the craft can come to a complete stop.
@@ -19,6 +20,13 @@ pub const dead_band = 4096
 pub const settled_error = full_turn / 360_000
 const settled_rate = top_torque / 4
 const settling_ticks = ticks_per_second * 3 / 4
+
+// Below 2^52, this gives exactly what `isqrt` does, but sooner.
+inline fn whole_root(square: Int) -> Size {
+  require 0 <= square < 1 << 52
+
+  F64(square).sqrt().to_int(0, 1 << 26) else panic("the root is finite")
+}
 
 // The rate that's wanted for an error within `easing_distance`.
 pub inline fn easing_rate(error: Int) -> Int {
@@ -29,9 +37,7 @@ pub inline fn easing_rate(error: Int) -> Int {
 fn approach_rate(distance: Size) -> Int {
   if distance <= easing_distance { return easing_rate(distance) }
   if distance >= braking_distance { return cruise_rate }
-
-  // The square is below 2^52, where this gives exactly what `isqrt` does, but sooner.
-  F64(2 * braking * distance).sqrt().to_int() else panic("the root is finite")
+  whole_root(2 * braking * distance)
 }
 
 // `error` is the turn that's left to make.
@@ -50,11 +56,11 @@ pub fn stopping_distance(rate: Int) -> Size { rate * rate / (2 * braking) }
 pub fn stopping_ticks(rate: Int) -> Size { rate.abs().ceil_div(braking) }
 
 // A generous time to turn this far and settle, from rest, and at no more than `top_rate`.
-pub fn travel_ticks(distance: Size, top_rate: Int) -> Size {
+pub inline fn travel_ticks(distance: Size, top_rate: Int) -> Size {
   require 0 < top_rate <= cruise_rate
 
   moving_ticks = if distance < 2 * stopping_distance(top_rate) {
-    2 * ((distance / braking).isqrt() + 1)  // It has to brake before it reaches that rate.
+    2 * (whole_root(distance / braking) + 1)  // It has to brake before it reaches that rate.
   } else {
     distance.ceil_div(top_rate) + stopping_ticks(top_rate)
   }

@@ -1,0 +1,55 @@
+// The ticks of an exposure, in a tight loop.
+part of satellite
+
+// Shoots for up to this many ticks, while the torque, the light and the sun sensor stay simple.
+// Returns the furthest that the camera was from the bearing, including at the start.
+inline fn Satellite.dwell(edit self, bearing: Angle, most_ticks: Ticks) -> Size {
+  require @craft.charge >= most_ticks * peak_power(true)
+
+  first_offset = bearing.offset_to(@craft.heading)
+  if @now == 0 { return first_offset.abs() }  // The first tick reads the gyro.
+
+  // The true heading stays within these offsets from the bearing, so it doesn't wrap.
+  highest = min(first_offset + min(@craft.light_room(true), @sensor_room(true)), half_turn)
+  lowest = max(first_offset - min(@craft.light_room(false), @sensor_room(false)), -half_turn)
+  is_in_view = @last_fix == @now
+  drift = if is_in_view { 0 } else { @drift }
+  gain = @craft.solar_power() - electronics_power - camera_power
+
+  var error: Int = @believed_heading.offset_to(bearing), offset: Int = first_offset
+  var rate = @craft.rate, wheel: Int = @craft.wheel, charge: Int = @craft.charge
+  var left = most_ticks, worst_error = first_offset.abs()
+  while left > 0 and error.abs() <= easing_distance {
+    wanted = easing_rate(error)
+    torque = wanted - drift - rate
+    if torque.abs() > top_torque { break }
+    next = wanted - drift - if @craft.rig.has_friction { drag(wanted - drift) } else { 0 }
+    step = next + drift
+
+    // Once the rate is steady, the ticks are alike until the error leaves the dead band.
+    var ticks = 1
+    if next == rate and wanted == 0 {
+      ticks =
+        steps_within(left - 1, step.abs(), dead_band + if step > 0 { error } else { -error }) + 1
+      ticks =
+        steps_within(ticks, next.abs(), if next > 0 { highest - offset } else { offset - lowest })
+    }
+
+    (next_offset, next_wheel) = (offset + ticks * next, wheel - ticks * torque)
+    if ticks == 0 or not lowest <= next_offset <= highest or next_wheel.abs() > top_wheel { break }
+    (offset, wheel, rate) = (next_offset, next_wheel, next)
+    worst_error = max(worst_error, offset.abs())
+    charge = min(charge + ticks * (gain - motor_power(torque)), @craft.rig.capacity)
+    error -= ticks * step
+    left -= ticks
+  }
+
+  ticks = most_ticks - left
+  dragged = @craft.momentum() - (rate + wheel)
+  @craft.follow(Leg { ticks, travel: offset - first_offset, rate, drag: dragged, charge }, :off)
+  @now += ticks
+  @track = proof_only(@track + List.filled(ticks, @craft.heading))
+  (@believed_heading, @believed_rate) = (bearing.turned(-error), rate + drift)
+  if is_in_view { @last_fix = @now }
+  worst_error
+}
