@@ -22,7 +22,10 @@ inline fn closes_first(a: Due, b: Due) -> Bool {
 }
 
 pub fn Agenda.new(mission: Mission) -> Agenda {
+  // With room to spare, the busy ends of two scouts' heaps don't share a cache line.
   var agenda = Agenda {}
+  agenda.upcoming.reserve(128)
+  agenda.due.reserve(32)
   agenda.top_up(mission)
   agenda
 }

@@ -47,7 +47,12 @@ inline fn attempt(
   }
 }
 
-pub type Flight { pub satellite: Satellite, agenda: Agenda, pub readonly is_over: Bool = false }
+pub type Flight {
+  pub satellite: Satellite,
+  agenda: Agenda,
+  pub readonly is_over: Bool = false,
+  padding: [u8; 128] = [0; 128],  // Scouts are side by side, and mustn't share a cache line.
+}
 
 pub fn Flight.new(mission: Mission) -> Flight {
   craft = Craft(mission.rig, mission.heading, mission.spin, mission.charge)

@@ -11,7 +11,7 @@ import ./craft {
 import ./easing { ease, top_easing_rate }
 import ./path { Path, coasting_rate }
 import ./steering { dead_band, easing_distance, easing_rate }
-import ./tape { Margin, Order, Purpose, Snapshot, Tape, Turn }
+import ./tape { Order, Snapshot, Tape, Terms }
 import ./units { Energy, Ticks, degree_per_second, wheel_rpm }
 
 // The sun sensor is beside the panel, and sees 60 degrees to each side.

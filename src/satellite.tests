@@ -1,5 +1,6 @@
 import random
 import ./fixtures { degrees, desk, launch, seconds }
+import ./tape { Margin }
 import ./units { joule }
 
 const millidegree = full_turn / 360_000
@@ -273,11 +274,11 @@ fn compare_replay(edit rng: random.Rng, edit scout: Satellite, reserve: Energy) 
   var real = copy scout
   scout.tape.start_recording(1, before)
   _ = scout.obey(if is_shooting { drawn } else { none }, until, reserve)
-  turn = scout.tape.recorded().first() else return 0
+  terms = scout.tape.first_terms() else return 0
 
   delay = rng.below(100)
-  momentum = before.momentum + random_difference(edit rng, turn.momentum)
-  charge = before.charge + random_difference(edit rng, turn.charge)
+  momentum = before.momentum + random_difference(edit rng, terms.momentum)
+  charge = before.charge + random_difference(edit rng, terms.charge)
   job = Job {
     ..drawn,
     earliest: before.now + rng.below(drawn.latest - before.now + 1),

@@ -19,7 +19,7 @@ type Count = Size where it > 0
 pub data Crew {
   scouts: Size,
   solo_steps: Count = 2000,  // before scouting starts, so that a small mission needs no threads
-  tape_size: Count = 500,    // the turns that a stretch is meant to have
+  tape_size: Count = 1000,   // the turns that a stretch is meant to have
 }
 
 // A scout may be wrong, and slow, for all of its stretch. This is about 12 hours.
@@ -42,13 +42,14 @@ fn scout_stretch(
 fn fly_behind<E>(
   edit flight: Flight,
   edit scouts: [Flight],
+  edit tapes: [Tape],
   mission: Mission,
   tape_size: Size,
   first_pace: Int,
   report: nonblocking fn(Event, Satellite) fails E,
 ) -> Bool {
   // The flight plays one round's tapes, each up to its end, while the scouts record the next.
-  var tapes = List.filled(scouts.size, (Tape.blank(), 0)), pace = first_pace, rounds = 0
+  var ends = List.filled(scouts.size, 0), pace = first_pace, rounds = 0
   var horizon = scouts.map(scout => scout.satellite.now).max() else 0
   while not flight.is_over and pace * tape_size <= 4 * longest_stretch {
     guess = flight.satellite.snapshot()
@@ -56,23 +57,22 @@ fn fly_behind<E>(
     stretch = min(pace * tape_size, longest_stretch)
     horizon = start + scouts.size * stretch
     _ = parallel.both_complete(
-      () => for edit entry in tapes { flight.play(mission, edit entry.0, entry.1, report) },
+      () => for index, edit tape in tapes { flight.play(mission, edit tape, ends[index], report) },
       () => scouts.parallel_each((index, edit scout) => {
         from = start + index * stretch
         scout_stretch(edit scout, mission, guess, from, from + stretch, tape_size + tape_size / 4)
       }),
     )
 
-    (turns, replays) =
-      (tapes.sum(((tape, _)) => tape.searches), tapes.sum(((tape, _)) => tape.replays))
+    (turns, replays) = (tapes.sum(tape => tape.searches), tapes.sum(tape => tape.replays))
     if rounds > 0 {
       if 3 * replays <= turns { break }
       pace = (flight.satellite.now - guess.now) / turns + 1
     }
 
     for index, edit scout in scouts {
-      swap(edit tapes[index].0, edit scout.satellite.tape)
-      tapes[index].1 = start + (index + 1) * stretch
+      swap(edit tapes[index], edit scout.satellite.tape)
+      ends[index] = start + (index + 1) * stretch
     }
 
     rounds += 1
@@ -88,6 +88,7 @@ pub fn fly<E>(
   report: nonblocking fn(Event, Satellite) fails E,
 ) -> Satellite {
   var flight = Flight(mission), scouts = List<Flight>(), solo_steps = crew.solo_steps
+  var tapes = List.filled(crew.scouts, Tape.blank())
   while not flight.is_over {
     start = flight.satellite.now
     flight.fly_steps(mission, solo_steps, report)
@@ -97,7 +98,8 @@ pub fn fly<E>(
 
     while scouts.size < crew.scouts { scouts.push(Flight(mission)) }
     pace = (flight.satellite.now - start) / solo_steps + 1
-    was_useful = fly_behind(edit flight, edit scouts, mission, crew.tape_size, pace, report)
+    was_useful =
+      fly_behind(edit flight, edit scouts, edit tapes, mission, crew.tape_size, pace, report)
     solo_steps = if was_useful { crew.solo_steps } else { 2 * solo_steps }
   }
 

@@ -21,10 +21,10 @@ pub data Snapshot {
 
 // How much less, and more, of something the craft could have had and still done the same. If
 // either is negative, it needed exactly what it had.
-pub data Margin { below: Int = 1 << 40, above: Int = 1 << 40 }
+pub data Margin { below: i32 = i32.max_value(), above: i32 = i32.max_value() }
 
 pub inline fn Margin.narrow(edit self, below: Int, above: Int) {
-  (@below, @above) = (min(@below, below), min(@above, above))
+  (@below, @above) = (i32(max(min(@below, below), -1)), i32(max(min(@above, above), -1)))
 }
 
 inline fn Margin.allows(self, difference: Int) -> Bool {
@@ -34,13 +34,55 @@ inline fn Margin.allows(self, difference: Int) -> Bool {
 // A turn toward a picture ends once it has settled, unless it's too early to shoot.
 pub type Purpose = rest | shoot | wait_to_shoot
 
-pub data Turn {
+// The believed rate isn't kept, since it follows from the rate and the heading.
+data Pose { heading: Angle, believed_heading: Angle, rate: i32 }
+
+inline fn Snapshot.pose(self) -> Pose {
+  Pose { heading: @heading, believed_heading: @believed_heading, rate: @rate }
+}
+
+// A turn's margins, and what it's for.
+pub data Terms {
   bearing: Angle,
   purpose: Purpose,
-  before: Snapshot,
-  after: Snapshot,
-  momentum: Margin,
-  charge: Margin,
+  momentum: Margin = Margin {},
+  charge: Margin = Margin {},
+}
+
+// Tapes take most of a run's memory, so this is kept small.
+data Turn {
+  start: Ticks,
+  charge: Energy,
+  momentum: i32,
+  before: Pose,
+  after: Pose,
+  charge_gain: i32,
+  momentum_gain: i32,
+  terms: Terms,
+  ticks: u16,
+  ticks_to_fix: u16,  // until the lamp was last seen, or 0 if it wasn't
+  drift: i16,         // in the believed rate at the end
+  was_shedding: Bool,
+  is_shedding: Bool,
+}
+
+// It's none for a turn that's too long to be worth keeping.
+inline fn Turn.between(before: Snapshot, after: Snapshot, terms: Terms) -> Turn? {
+  Turn {
+    start: before.now,
+    charge: before.charge,
+    momentum: before.momentum,
+    before: before.pose(),
+    after: after.pose(),
+    charge_gain: try i32.of(after.charge - before.charge),
+    momentum_gain: after.momentum - before.momentum,
+    terms,
+    ticks: try u16.of(after.now - before.now),
+    ticks_to_fix: u16(max(after.last_fix - before.now, 0)),
+    drift: i16(after.believed_rate - after.rate),
+    was_shedding: before.is_shedding,
+    is_shedding: after.is_shedding,
+  }
 }
 
 // What the controller is to do: to rest until `latest`, or else to be settled on a bearing at some
@@ -56,28 +98,27 @@ pub data Order {
 // Whether this is how a craft in this state would start on an order. Every rest on one tape has to
 // have the same reserve.
 inline fn Turn.suits(self, state: Snapshot, order: Order) -> Bool {
-  deadline = if @purpose is :wait_to_shoot { order.earliest } else { order.latest }
-  @bearing == order.bearing
-    and (@purpose is :rest) == order.is_resting
-    and state.now + (@after.now - @before.now) <= deadline
-    and state.heading == @before.heading
-    and state.believed_heading == @before.believed_heading
-    and state.rate == @before.rate
-    and state.believed_rate == @before.believed_rate
-    and (state.is_shedding == @before.is_shedding or not order.is_resting)
-    and @momentum.allows(state.momentum - @before.momentum)
-    and @charge.allows(state.charge - @before.charge)
+  deadline = if @terms.purpose is :wait_to_shoot { order.earliest } else { order.latest }
+  @terms.bearing == order.bearing
+    and (@terms.purpose is :rest) == order.is_resting
+    and state.now + @ticks <= deadline
+    and state.pose() == @before
+    and (state.is_shedding == @was_shedding or not order.is_resting)
+    and @terms.momentum.allows(Int(state.momentum) - @momentum)
+    and @terms.charge.allows(state.charge - @charge)
 }
 
 inline fn Turn.end_from(self, state: Snapshot) -> Snapshot {
-  delay = state.now - @before.now
   Snapshot {
-    ..@after,
-    now: @after.now + delay,
-    last_fix: if @after.last_fix > @before.now { @after.last_fix + delay } else { state.last_fix },
-    charge: @after.charge + (state.charge - @before.charge),
-    momentum: @after.momentum + (state.momentum - @before.momentum),
-    is_shedding: if @purpose is :rest { @after.is_shedding } else { state.is_shedding },
+    now: state.now + @ticks,
+    last_fix: if @ticks_to_fix > 0 { state.now + @ticks_to_fix } else { state.last_fix },
+    charge: state.charge + @charge_gain,
+    heading: @after.heading,
+    believed_heading: @after.believed_heading,
+    rate: @after.rate,
+    believed_rate: @after.rate + @drift,
+    momentum: state.momentum + @momentum_gain,
+    is_shedding: if @terms.purpose is :rest { @is_shedding } else { state.is_shedding },
   }
 }
 
@@ -93,26 +134,19 @@ pub type Tape {
 
 pub fn Tape.blank() -> Tape { Tape {} }
 
+// `filler` can be any state.
 pub fn Tape.start_recording(edit self, most_turns: Size, filler: Snapshot) {
-  blank = Turn {
-    bearing: filler.heading,
-    purpose: :rest,
-    before: filler,
-    after: filler,
-    momentum: Margin {},
-    charge: Margin {},
-  }
-
-  @turns.grow_to(most_turns, blank)
+  terms = Terms { bearing: filler.heading, purpose: :rest }
+  @turns.grow_to(most_turns, Turn.between(filler, filler, terms) else panic("it takes no time"))
   (@is_recording, @size) = (true, 0)
 }
 
-pub fn Tape.recorded(self) -> [Turn] { @turns[..@size] }
+pub fn Tape.first_terms(self) -> Terms? { (try @turns[..@size].first()).terms }
 pub fn Tape.is_full(self) -> Bool { @size >= @turns.size }
 
-pub inline fn Tape.record(edit self, turn: Turn) {
+pub inline fn Tape.record(edit self, before: Snapshot, after: Snapshot, terms: Terms) {
   if @is_full() { return }
-  @turns[@size] = turn
+  @turns[@size] = Turn.between(before, after, terms) else return
   @size += 1
 }
 
@@ -127,13 +161,13 @@ const search_ticks = 5 * ticks_per_second
 pub inline fn Tape.replay(edit self, state: Snapshot, order: Order) -> Snapshot? {
   @searches += 1
   turns = @turns[..@size]
-  while @position < turns.size and turns[@position].before.now < state.now - search_ticks {
+  while @position < turns.size and turns[@position].start < state.now - search_ticks {
     @position += 1
   }
 
   for index in @position..turns.size {
     turn = turns[index]
-    if turn.before.now > state.now + search_ticks { break }
+    if turn.start > state.now + search_ticks { break }
     if turn.suits(state, order) {
       @position = index + 1
       @replays += 1

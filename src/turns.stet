@@ -31,7 +31,7 @@ pub inline fn Satellite.jump_to(edit self, state: Snapshot) {
 const momentum_wobble = 8192
 
 // Narrows a turn's margins, to keep one of its steps clear of the hardware's limits.
-inline fn note_limits(edit turn: Turn, rig: Rig, before: Snapshot, after: Snapshot) {
+inline fn note_limits(edit terms: Terms, rig: Rig, before: Snapshot, after: Snapshot) {
   ticks = after.now - before.now
   fastest_wheel = if ticks == 1 {
     (Int(before.momentum) - before.rate).abs()
@@ -40,33 +40,39 @@ inline fn note_limits(edit turn: Turn, rig: Rig, before: Snapshot, after: Snapsh
   }
 
   wheel_room = top_wheel - top_torque - fastest_wheel
-  turn.momentum.narrow(wheel_room, wheel_room)
+  terms.momentum.narrow(wheel_room, wheel_room)
 
   most_drawn = ticks * shedding_power
   highest_charge = min(before.charge + ticks * rig.lamp_power, after.charge + most_drawn)
-  turn.charge.narrow(before.charge - most_drawn, rig.capacity - 1 - highest_charge)
+  terms.charge.narrow(before.charge - most_drawn, rig.capacity - 1 - highest_charge)
 }
 
 // Narrows a turn's margins, so that the fans would have done the same in one step of a rest.
-inline fn note_fans(edit turn: Turn, rig: Rig, reserve: Energy, before: Snapshot, after: Snapshot) {
+inline fn note_fans(
+  edit terms: Terms,
+  rig: Rig,
+  reserve: Energy,
+  before: Snapshot,
+  after: Snapshot,
+) {
   ticks = after.now - before.now
   spare = before.charge - reserve
   is_pushed = after.is_shedding and spare >= shedding_power
   if is_pushed {
-    turn.charge.narrow(spare - ticks * shedding_power, unlimited)
+    terms.charge.narrow(spare - ticks * shedding_power, unlimited)
   } else if after.is_shedding {
-    turn.charge.narrow(unlimited, shedding_power - 1 - spare - (ticks - 1) * rig.lamp_power)
+    terms.charge.narrow(unlimited, shedding_power - 1 - spare - (ticks - 1) * rig.lamp_power)
   }
 
   believed_momentum = Int(before.momentum) + before.believed_rate - before.rate
   first = shedding_leeway(rig, before.is_shedding, believed_momentum)
-  turn.momentum.narrow(first.fall, first.rise)
+  terms.momentum.narrow(first.fall, first.rise)
   if ticks == 1 { return }
 
   later = shedding_leeway(rig, after.is_shedding, believed_momentum)
   change = Int(after.momentum) - before.momentum
   wobble = if is_pushed { 0 } else { momentum_wobble }  // The fans outweigh friction.
-  turn.momentum.narrow(later.fall + min(change, 0) - wobble, later.rise - max(change, 0) - wobble)
+  terms.momentum.narrow(later.fall + min(change, 0) - wobble, later.rise - max(change, 0) - wobble)
 }
 
 // Whether a turn should stop here, for the order's own loop to look at the craft.
@@ -77,32 +83,26 @@ inline fn Satellite.should_pause(self, order: Order) -> Bool {
 // Steers until the craft has taken one step within `easing_distance`, or has to pause.
 fn Satellite.record_turn(edit self, order: Order) {
   start = @snapshot()
-  purpose: Purpose = if order.is_resting { :rest } else { :shoot }
-  var turn = Turn {
+  var terms = Terms {
     bearing: order.bearing,
-    purpose,
-    before: start,
-    after: start,
-    momentum: Margin {},
-    charge: Margin {},
+    purpose: if order.is_resting { :rest } else { :shoot },
   }
 
+  var before = start
   loop {
     is_last = @is_near(order.bearing)
-    if is_last and not order.is_resting and @now < order.earliest { turn.purpose = :wait_to_shoot }
+    if is_last and not order.is_resting and @now < order.earliest { terms.purpose = :wait_to_shoot }
     @step(order)
 
     after = @snapshot()
-    note_limits(edit turn, @craft.rig, turn.after, after)
+    note_limits(edit terms, @craft.rig, before, after)
     if order.is_resting {
-      note_fans(edit turn, @craft.rig, order.reserve, turn.after, after)
+      note_fans(edit terms, @craft.rig, order.reserve, before, after)
     }
 
-    turn.after = after
-    if is_last or @should_pause(order) { break }
+    if is_last or @should_pause(order) { return @tape.record(start, after, terms) }
+    before = after
   }
-
-  @tape.record(turn)
 }
 
 // Works on an order for at least one tick.
