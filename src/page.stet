@@ -1,4 +1,4 @@
-// Gathers lines of output. Numbers go straight into it, eight digits at a time.
+// Gathers lines of output. Numbers go straight into it, with no branch on their length.
 import ./units { Ticks, ticks_per_second }
 
 const full_size = 32 * 1024
@@ -8,7 +8,7 @@ const word_size = 8
 const spaces: u64 = 0x2020_2020_2020_2020
 const zeros: u64 = 0x3030_3030_3030_3030
 
-pub type Number = Int where 0 <= it < 100_000_000
+pub type Number = Int where 0 <= it < 1_000_000
 
 pub type Page { bytes: List<u8> = [], size: Size = 0 }
 
@@ -43,44 +43,48 @@ pub inline fn put_spaces(edit line: [u8], edit at: Size, count: Size) {
   at += count
 }
 
-// A byte for each of eight digits, with the first one lowest. Each step splits every part in two.
-inline fn digits_of(number: Number) -> u64 {
-  halves = u64(number / 10_000) | (u64(number % 10_000) << 32)
-  hundreds = ((halves * 5243) >> 19) & 0x7f_0000_007f
-  split_pairs(hundreds | ((halves - hundreds * 100) << 16))
+// The digits of each number below 1,000, with the first one in the lowest byte.
+const triples = triple_table()
+
+fn triple_table() -> [u32; 1000] {
+  var words = [u32(0); 1000]
+  for n in 0..1000 {
+    words[n] = u32((n / 100) | ((n / 10 % 10) << 8) | ((n % 10) << 16))
+  }
+
+  words
 }
 
-// Splits four numbers below 100, of 16 bits each, into their digits.
-inline fn split_pairs(pairs: u64) -> u64 {
-  tens = ((pairs * 103) >> 10) & 0x000f_000f_000f_000f
-  tens | ((pairs - tens * 10) << 8)
-}
+inline fn triple(number: Int) -> u64 { triples[number] & 0xff_ffff }
+
+// A byte for each of six digits, with the first one lowest.
+inline fn digits_of(number: Number) -> u64 { triple(number / 1000) | (triple(number % 1000) << 24) }
 
 // Puts spaces and then a minus sign before the number, as they're needed to fill `width`.
 pub inline fn put_number(edit line: [u8], edit at: Size, number: Int, width: Size = 0) {
   require width <= word_size
 
   digits = digits_of(number.abs())
-  unused = (digits | (1 << 56)).trailing_zeros() / 8
+  unused = (digits | (1 << 40)).trailing_zeros() / 8
   sign_size = Int(number < 0)
   if width > 0 {
     line.store_le64(at, spaces)
-    at += max(width - (word_size - unused) - sign_size, 0)
+    at += max(width - (6 - unused) - sign_size, 0)
   }
 
   line[at] = '-'
   at += sign_size
   line.store_le64(at, (digits | zeros) >> (8 * unused))
-  at += word_size - unused
+  at += 6 - unused
 }
 
 // The same as `thousandths_text`.
 pub inline fn put_thousandths(edit line: [u8], edit at: Size, number: Number) {
   digits = digits_of(number)
-  unused = (digits | (1 << 32)).trailing_zeros() / 8
+  unused = (digits | (1 << 16)).trailing_zeros() / 8
   line.store_le64(at, (digits | zeros) >> (8 * unused))
-  at += 5 - unused
-  line.store_le64(at, (((digits | zeros) >> 40) << 8) | '.')
+  at += 3 - unused
+  line.store_le64(at, (((digits | zeros) >> 24) << 8) | '.')
   at += 4
 }
 
@@ -91,9 +95,10 @@ pub inline fn put_clock(edit line: [u8], edit at: Size, time: Ticks, hours_width
 
   seconds = time % hour / ticks_per_second
   hundredths = time % ticks_per_second * 100 / ticks_per_second
-  digits = split_pairs(u64((seconds / 60) | ((seconds % 60) << 16) | (hundredths << 32)))
+  spread = (triple(seconds / 60) >> 8)
+    | ((triple(seconds % 60) >> 8) << 24)
+    | ((triple(hundredths) >> 8) << 48)
   line[at] = ':'
-  spread = (digits & 0xffff) | ((digits & 0xffff_0000) << 8) | ((digits & 0xffff_0000_0000) << 16)
   line.store_le64(at + 1, spread | "00:00.00".bytes.load_le64(0))
   at += 9
 }

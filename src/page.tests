@@ -18,8 +18,8 @@ test "a number is written as it would be in a string" (size: Number, width: Widt
 }
 
 test "every half of a number has the right digits" {
-  for half in 0..10_000 {
-    expect (digits_of(half * 10_001) | zeros).le_bytes()[..] == half.zero_pad(4).repeat(2).bytes
+  for half in 0..1000 {
+    expect (digits_of(half * 1001) | zeros).le_bytes()[..6] == half.zero_pad(3).repeat(2).bytes
   }
 }
 
