@@ -68,7 +68,11 @@ fn cosine_table() -> [u16; 1024] {
 // How far a lamp is past the start of the first slice, whose middle is straight ahead.
 pub fn Angle.slice_position(self, lamp: Angle) -> u32 { lamp.steps -% @steps +% (slice_size / 2) }
 
-pub fn light_in(slice: Size) -> Light { cosines[slice] }
+pub fn light_in(slice: Size) -> Light {
+  require slice < 1024
+
+  cosines[slice]
+}
 
 // The light on a panel that faces this way.
 pub fn Angle.light_from(self, lamp: Angle) -> Light { cosines[@slice_position(lamp) >> slice_bits] }

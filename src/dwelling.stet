@@ -5,6 +5,10 @@ part of satellite
 // Returns the furthest that the camera was from the bearing, including at the start.
 inline fn Satellite.dwell(edit self, bearing: Angle, most_ticks: Ticks) -> Size {
   require @craft.charge >= most_ticks * peak_power(true)
+  claim old @now <= @now <= old @now + most_ticks
+  claim every t in 0..=old @now { @track[t] == (old @track)[t] }
+  claim is_worst_error(@track, old @now, bearing, result)
+  claim @craft.charge >= old @craft.charge - (@now - old @now) * peak_power(true)
 
   first_offset = bearing.offset_to(@craft.heading)
   if @now == 0 { return first_offset.abs() }  // The first tick reads the gyro.
@@ -19,7 +23,15 @@ inline fn Satellite.dwell(edit self, bearing: Angle, most_ticks: Ticks) -> Size 
   var error: Int = @believed_heading.offset_to(bearing), offset: Int = first_offset
   var rate = @craft.rate, wheel: Int = @craft.wheel, charge: Int = @craft.charge
   var left = most_ticks, worst_error = first_offset.abs()
+  spec var track = @track
   while left > 0 and error.abs() <= easing_distance {
+    invariant 0 <= left <= most_ticks and track.size == @now + 1 + most_ticks - left
+    invariant every t in 0..=@now { track[t] == @track[t] }
+    invariant offset.abs() <= half_turn and offset.abs() <= worst_error
+    invariant track[track.size - 1] == bearing.turned(offset)
+    invariant is_worst_error(track, @now, bearing, worst_error)
+    invariant charge >= @craft.charge - (most_ticks - left) * peak_power(true)
+
     wanted = easing_rate(error)
     torque = wanted - drift - rate
     if torque.abs() > top_torque { break }
@@ -37,6 +49,8 @@ inline fn Satellite.dwell(edit self, bearing: Angle, most_ticks: Ticks) -> Size 
 
     (next_offset, next_wheel) = (offset + ticks * next, wheel - ticks * torque)
     if ticks == 0 or not lowest <= next_offset <= highest or next_wheel.abs() > top_wheel { break }
+    proof glide_is_worst_at_an_end(track, @now, bearing, worst_error, offset, next, ticks)
+    spec track = track + glide_track(bearing, offset, next, ticks)
     (offset, wheel, rate) = (next_offset, next_wheel, next)
     worst_error = max(worst_error, offset.abs())
     charge = min(charge + ticks * (gain - motor_power(torque)), @craft.rig.capacity)
@@ -48,8 +62,34 @@ inline fn Satellite.dwell(edit self, bearing: Angle, most_ticks: Ticks) -> Size 
   dragged = @craft.momentum() - (rate + wheel)
   @craft.follow(Leg { ticks, travel: offset - first_offset, rate, drag: dragged, charge }, :off)
   @now += ticks
-  @track = proof_only(@track + List.filled(ticks, @craft.heading))
+  @track = proof_only(track)
   (@believed_heading, @believed_rate) = (bearing.turned(-error), rate + drift)
   if is_in_view { @last_fix = @now }
   worst_error
+}
+
+// The headings of some ticks at a steady rate, from an offset from the bearing.
+spec fn glide_track(bearing: Angle, offset: Int, rate: Int, ticks: Int) -> [Angle?] {
+  range_list(1, ticks + 1).map(done => some(bearing.turned(offset + done * rate)))
+}
+
+proof fn glide_is_worst_at_an_end(
+  track: [Angle?],
+  start: Int,
+  bearing: Angle,
+  worst: Int,
+  offset: Int,
+  rate: Int,
+  ticks: Int,
+) {
+  require is_worst_error(track, start, bearing, worst), ticks >= 1
+  require offset.abs() <= worst,
+    offset.abs() <= half_turn,
+    (offset + ticks * rate).abs() <= half_turn
+  claim is_worst_error(
+    track + glide_track(bearing, offset, rate, ticks),
+    start,
+    bearing,
+    max(worst, (offset + ticks * rate).abs()),
+  )
 }

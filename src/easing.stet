@@ -63,6 +63,8 @@ inline fn State.glide(edit self, course: Course, sunlight: Sunlight, least: Int,
 
 // Runs until the craft is steady or leaves this zone, or has settled if `stops_when_settled`.
 pub fn ease(course: Course, sunlight: Sunlight, stops_when_settled: Bool) -> Leg? {
+  claim if result is some(leg) { 0 < leg.ticks <= course.ticks }
+
   Course { drift, push, .. } = course
   furthest = 2 * easing_distance + longest_leg * drift.abs()
   if min(course.ahead, course.behind) < furthest or course.rate.abs() > top_easing_rate {

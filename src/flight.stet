@@ -1,6 +1,7 @@
 // Flies a whole mission, and reports what happens as it goes.
 import ./agenda { Agenda }
 import ./craft { Craft }
+import ./estimates { cost }
 import ./mission { Mission }
 import ./planner { Errand, Obstacle, Window, is_allowed, should_give_way }
 import ./satellite { Attempt, Exposure, Job, Satellite, stayed_on_target }
@@ -22,23 +23,18 @@ pub inline fn Event.window(self) -> Window {
 }
 
 // Returns none if the craft didn't settle in time, and the window needs a new plan.
-inline fn attempt(
-  edit satellite: Satellite,
-  job: Job,
-  window: Window,
-  reserve: Energy,
-) -> Outcome? {
+fn attempt(edit satellite: Satellite, job: Job, window: Window, reserve: Energy) -> Outcome? {
   proved require is_allowed(job, satellite, window, reserve)
 
   // A picture is of the window's target, and lies inside the window.
-  tested claim if result is some(:picture(taken)) {
+  claim if result is some(:picture(taken)) {
     stayed_on_target(satellite.track, window.shot, taken.start)
       and window.opens <= taken.start
       and taken.start + window.shot.exposure <= window.closes
   }
 
   // Whatever the estimate said, and however the attempt ends, the reserve is still there.
-  tested claim satellite.craft.charge >= reserve
+  claim satellite.craft.charge >= reserve
 
   match satellite.photograph(job) {
     :picture(taken) => :picture(taken)
@@ -67,6 +63,11 @@ fn Flight.step<E>(
   cutoff: Int,
   report: fn(Event, Satellite) fails E,
 ) -> Bool {
+  // No target is attempted if its estimated cost would use the reserve.
+  claim before Satellite.photograph(state, job) {
+    state.craft.charge - cost(state, job) >= mission.reserve
+  }
+
   var until = 0
   if @agenda.most_urgent(mission, @satellite.now) is some(window) {
     match planner.decide(@satellite, window, mission.reserve) {

@@ -274,7 +274,7 @@ inline fn Path.brake(edit self, course: Course, edit progress: Progress) {
   for k in 0..row_size { fault = max(fault, tally.faults[k]) }
   for k in 0..row_size { total_torque +%= tally.torques[k] }
   for k in 0..row_size { count = max(count, tally.counts[k]) }
-  if fault > 0 or count == 0 { return }
+  if fault > 0 or not 0 < count <= most_ticks { return }
 
   ticks = Int(count)
   final_error = Int(@stop.errors[ticks + 1])
@@ -341,6 +341,8 @@ inline fn Path.final_charge(edit self, course: Course, sunlight: Sunlight, ticks
 
 // Runs as much of a turn as it can, short of `easing_distance`.
 pub simd fn Path.turn(edit self, course: Course, sunlight: Sunlight) -> Leg? {
+  claim if result is some(leg) { 0 < leg.ticks <= course.ticks }
+
   index = chart_index(course)
   if @charts[index].is_blank() {
     @charts[index].draw(course)

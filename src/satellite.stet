@@ -92,13 +92,17 @@ pub fn Satellite.is_settled_on(self, bearing: Angle) -> Bool {
 // settled there by `latest`.
 fn Satellite.aim(edit self, bearing: Angle, earliest: Ticks, latest: Ticks) -> Bool {
   require @now <= latest, earliest <= latest
-  tested claim old @now <= @now <= latest
+  claim old @now <= @now <= latest
   claim if result { @now >= earliest }
-  tested claim @craft.charge >= old @craft.charge - (@now - old @now) * peak_power(false)
+  claim @craft.charge >= old @craft.charge - (@now - old @now) * peak_power(false)
 
   while @now < earliest or not @is_settled_on(bearing) {
     if @now == latest { return false }
+    (start, charge) = (@now, @craft.charge)
     @advance(Order { bearing, earliest, latest })
+    if @craft.charge < charge - (@now - start) * peak_power(false) {
+      panic("no shortcut draws more than full torque does")
+    }
   }
 
   true
@@ -126,22 +130,28 @@ spec fn is_within(heading: Angle?, bearing: Angle, distance: Int) -> Bool {
   heading is some(known) and gap(known, bearing) <= distance
 }
 
+// Whether every heading from `start` on is known and within this error, and one of them reaches it.
+spec fn is_worst_error(track: [Angle?], start: Int, bearing: Angle, error: Int) -> Bool {
+  start >= 0
+    and (every t in start..track.size { is_within(track[t], bearing, error) })
+    and any t in start..track.size { track[t] is some(heading) and gap(heading, bearing) == error }
+}
+
 // Keeps the shutter open for a whole exposure. It's judged by the true heading, which the
 // controller never sees.
 fn Satellite.expose(edit self, shot: Shot) -> Exposure {
   require @craft.charge >= shot.exposure * peak_power(true)
-  tested claim result.start == old @now and @now == old @now + shot.exposure
-  tested claim every t in old @now..=@now { is_within(@track[t], shot.bearing, result.worst_error) }
-  tested claim any t in old @now..=@now {
-    @track[t] is some(heading) and gap(heading, shot.bearing) == result.worst_error
-  }
-
-  tested claim @craft.charge >= old @craft.charge - shot.exposure * peak_power(true)
+  claim result.start == old @now and @now == old @now + shot.exposure
+  claim is_worst_error(@track, old @now, shot.bearing, result.worst_error)
+  claim @craft.charge >= old @craft.charge - shot.exposure * peak_power(true)
 
   start = @now
   end = start + shot.exposure
   var worst_error = @craft.heading.distance_to(shot.bearing)
   while @now < end {
+    invariant start <= @now <= end and is_worst_error(@track, start, shot.bearing, worst_error)
+    invariant @craft.charge >= old @craft.charge - (@now - start) * peak_power(true)
+
     worst_error = max(worst_error, @dwell(shot.bearing, end - @now))
     if @now == end { break }
 
@@ -228,7 +238,7 @@ fn Satellite.skip(edit self, ticks: Ticks) {
 // Turns the panel to the lamp, and sheds the flywheel's speed, until a given time.
 pub fn Satellite.rest(edit self, until: Ticks, reserve: Energy) {
   require @now <= until
-  tested claim @now == until
+  claim @now == until
   claim never allocates
 
   bearing = @craft.rig.charging_heading()

@@ -87,6 +87,10 @@ pub fn fly<E>(
   crew: Crew,
   report: nonblocking fn(Event, Satellite) fails E,
 ) -> Satellite {
+  claim if succeeds and not mission.rig.has_fans and not mission.rig.has_friction {
+    result.craft.rate + result.craft.wheel == mission.spin
+  }
+
   var flight = Flight(mission), scouts = List<Flight>(), solo_steps = crew.solo_steps
   var tapes = List.filled(crew.scouts, Tape.blank())
   while not flight.is_over {

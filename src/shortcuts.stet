@@ -85,6 +85,8 @@ type Sign = Int where -1 <= it <= 1
 
 // Takes the state from the end of a leg. The sun sensor can only have changed in its last tick.
 inline fn Satellite.follow(edit self, forward: Sign, leg: Leg, fans: Fans) {
+  proved require leg.ticks > 0
+
   was_in_view = @last_fix == @now
   travel = forward * leg.travel
   @craft.follow(Leg { ..leg, travel, rate: forward * leg.rate, drag: forward * leg.drag }, fans)
@@ -131,6 +133,10 @@ inline fn Satellite.is_near(self, bearing: Angle) -> Bool {
 
 // Works on an order for one tick, and as many more as a shortcut can.
 fn Satellite.step(edit self, order: Order) {
+  require @now < order.latest, order.earliest <= order.latest
+  claim old @now <= @now <= order.latest
+  claim @craft.rig == old @craft.rig and @craft.launch_momentum == old @craft.launch_momentum
+
   bearing = order.bearing
   is_early = @now < order.earliest
   until = if is_early and @is_near(bearing) { order.earliest } else { order.latest }

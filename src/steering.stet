@@ -21,13 +21,6 @@ pub const settled_error = full_turn / 360_000
 const settled_rate = top_torque / 4
 const settling_ticks = ticks_per_second * 3 / 4
 
-// Below 2^52, this gives exactly what `isqrt` does, but sooner.
-inline fn whole_root(square: Int) -> Size {
-  require 0 <= square < 1 << 52
-
-  F64(square).sqrt().to_int(0, 1 << 26) else panic("the root is finite")
-}
-
 // The rate that's wanted for an error within `easing_distance`.
 pub inline fn easing_rate(error: Int) -> Int {
   if error.abs() <= dead_band { 0 } else { error / easing }
@@ -37,7 +30,9 @@ pub inline fn easing_rate(error: Int) -> Int {
 fn approach_rate(distance: Size) -> Int {
   if distance <= easing_distance { return easing_rate(distance) }
   if distance >= braking_distance { return cruise_rate }
-  whole_root(2 * braking * distance)
+
+  // The square is below 2^52, where this gives exactly what `isqrt` does, but sooner.
+  F64(2 * braking * distance).sqrt().to_int() else panic("the root is finite")
 }
 
 // `error` is the turn that's left to make.
@@ -60,7 +55,7 @@ pub inline fn travel_ticks(distance: Size, top_rate: Int) -> Size {
   require 0 < top_rate <= cruise_rate
 
   moving_ticks = if distance < 2 * stopping_distance(top_rate) {
-    2 * (whole_root(distance / braking) + 1)  // It has to brake before it reaches that rate.
+    2 * ((distance / braking).isqrt() + 1)  // It has to brake before it reaches that rate.
   } else {
     distance.ceil_div(top_rate) + stopping_ticks(top_rate)
   }

@@ -159,6 +159,9 @@ const search_ticks = 5 * ticks_per_second
 
 // The state after the order's first turn, if that's on the tape.
 pub inline fn Tape.replay(edit self, state: Snapshot, order: Order) -> Snapshot? {
+  require order.earliest <= order.latest
+  claim if result is some(end) { state.now <= end.now <= order.latest }
+
   @searches += 1
   turns = @turns[..@size]
   while @position < turns.size and turns[@position].start < state.now - search_ticks {

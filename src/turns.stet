@@ -82,6 +82,10 @@ inline fn Satellite.should_pause(self, order: Order) -> Bool {
 
 // Steers until the craft has taken one step within `easing_distance`, or has to pause.
 fn Satellite.record_turn(edit self, order: Order) {
+  require @now < order.latest, order.earliest <= order.latest
+  claim old @now <= @now <= order.latest
+  claim @craft.rig == old @craft.rig and @craft.launch_momentum == old @craft.launch_momentum
+
   start = @snapshot()
   var terms = Terms {
     bearing: order.bearing,
@@ -107,6 +111,10 @@ fn Satellite.record_turn(edit self, order: Order) {
 
 // Works on an order for at least one tick.
 inline fn Satellite.advance(edit self, order: Order) {
+  require @now < order.latest, order.earliest <= order.latest
+  claim old @now <= @now <= order.latest
+  claim @craft.rig == old @craft.rig and @craft.launch_momentum == old @craft.launch_momentum
+
   // Until the first tick has read the sensors, the state is unlike any other.
   if @now == 0 or @is_near(order.bearing) or @craft.charge < peak_power(false) {
     return @step(order)
