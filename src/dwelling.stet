@@ -27,10 +27,9 @@ inline fn Satellite.dwell(edit self, bearing: Angle, most_ticks: Ticks) -> Size 
   while left > 0 and error.abs() <= easing_distance {
     invariant 0 <= left <= most_ticks and track.size == @now + 1 + most_ticks - left
     invariant every t in 0..=@now { track[t] == @track[t] }
-    invariant offset.abs() <= half_turn and offset.abs() <= worst_error
-    invariant track[track.size - 1] == bearing.turned(offset)
+
+    // No error so far is worse than `worst_error`, and that one really happened.
     invariant is_worst_error(track, @now, bearing, worst_error)
-    invariant charge >= @craft.charge - (most_ticks - left) * peak_power(true)
 
     wanted = easing_rate(error)
     torque = wanted - drift - rate

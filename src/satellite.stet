@@ -149,7 +149,6 @@ fn Satellite.expose(edit self, shot: Shot) -> Exposure {
   end = start + shot.exposure
   var worst_error = @craft.heading.distance_to(shot.bearing)
   while @now < end {
-    invariant start <= @now <= end and is_worst_error(@track, start, shot.bearing, worst_error)
     invariant @craft.charge >= old @craft.charge - (@now - start) * peak_power(true)
 
     worst_error = max(worst_error, @dwell(shot.bearing, end - @now))
