@@ -111,14 +111,15 @@ pub type Stop {
 pub fn Stop.new() -> Stop { Stop {} }
 
 // The least error whose root is at least this. The half keeps a float's rounding from mattering.
+// No Root comes near the clamp, which is only how a vector of floats is converted.
 inline fn threshold(root: Root) -> u32 {
   scale = 1.0 / F64(2 * braking)
   u32((F64(root) * F64(root)).mul_add(scale, 1.0 - scale / 2.0).to_int_clamped(0, 1 << 30))
 }
 
-// How far above its threshold an error may be, or one more below it. The thresholds to either side
+// An error may be this far below its threshold, or one less above it. The thresholds to either side
 // are about `guess / braking` away, and this is 95% of that.
-pub inline fn nearness(guess: Root) -> i32 { ((guess - (guess >> 3)) >> 14) - 1 }
+pub inline fn nearness(guess: Root) -> i32 { (guess - (guess >> 3)) >> 14 }
 
 // Predicts the row of ticks that starts at `at`.
 pub inline fn Stop.predict(edit self, chart: Chart, entry: Entry, at: Size) {

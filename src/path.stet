@@ -180,11 +180,10 @@ inline fn row_power(torque: i32) -> MotorPower {
 
 // What's known of a stop so far, in each lane of the rows that have been checked.
 type Tally {
-  numbers: [i32; row_size],  // of the next row's ticks
-  drifted: [u32; row_size],  // what their errors would be if the craft hadn't moved
+  drifted: [u32; row_size],  // what the next row's errors would be if the craft hadn't moved
   counts: [i32; row_size] = [0; row_size],
   torques: [i32; row_size] = [0; row_size],
-  faults: [i32; row_size] = [0; row_size],
+  faults: [i32; row_size] = [-1; row_size],  // negative while every tick has passed
 }
 
 // Checks a row of the stop, and adds it to the path. Ticks count if they're before `end`, on the
@@ -199,7 +198,7 @@ inline fn Path.add_braking_row(
 ) {
   require at + row_size <= longest_stop
 
-  reach = u32.wrap(progress.reach - progress.travel)
+  reach = u32(progress.reach - progress.travel)
   var travels = [u32(0); row_size], torques = [i32(0); row_size], misses = [i32(0); row_size]
   var ends = [i32(0); row_size], powers: [MotorPower; row_size] = [0; row_size]
   for k in 0..row_size {
@@ -208,7 +207,7 @@ inline fn Path.add_braking_row(
     above = i32.wrap(error -% @stop.thresholds[at + k])
     travels[k] = tally.drifted[k] -% error
     torques[k] = (guess + (above >> 31)) -% i32.wrap(@stop.errors[at + k] -% error)
-    misses[k] = max(above, ~above) -% nearness(guess)
+    misses[k] = max(above, ~above) - nearness(guess)
     ends[k] = if error > easing_distance { end } else { 0 }
   }
 
@@ -218,10 +217,10 @@ inline fn Path.add_braking_row(
 
   for k in 0..row_size { powers[k] = row_power(torques[k]) }
   for k in 0..row_size {
-    if tally.numbers[k] < ends[k] {
-      tally.counts[k] = tally.numbers[k] + 1
-      tally.torques[k] +%= torques[k]
-      tally.faults[k] = max(tally.faults[k], max(misses[k], powers[k] - top_motor_power))
+    if i32(at) + i32(k) < ends[k] {
+      tally.counts[k] = i32(at) + i32(k + 1)
+      tally.torques[k] += torques[k]
+      tally.faults[k] = max(tally.faults[k], max(misses[k], powers[k] - (top_motor_power + 1)))
     }
   }
 
@@ -229,9 +228,9 @@ inline fn Path.add_braking_row(
   for k in 0..row_size { @positions[progress.ticks + at + k] = start +% travels[k] }
   for k in 0..row_size { @motor[progress.ticks + at + k] = powers[k] }
   for k in 0..row_size { tally.drifted[k] -%= u32.wrap(row_size * course.drift) }
-  for k in 0..row_size { tally.numbers[k] +%= row_size }
 }
 
+// Follows the braking curve. It leaves `progress` alone if any tick fails its check.
 inline fn Path.brake(edit self, course: Course, edit progress: Progress) {
   error = progress.error(course)
   if progress.is_over() or not easing_distance < error < braking_distance { return }
@@ -246,12 +245,10 @@ inline fn Path.brake(edit self, course: Course, edit progress: Progress) {
   chart = @charts[chart_index(course)]
   (entry, to_go) = chart.enter(course, error, error - room)
   most_ticks = min(to_go, progress.limit - progress.ticks)
-  var tally = Tally { numbers: [0; row_size], drifted: [0; row_size] }
+  var tally = Tally { drifted: [0; row_size] }
   for k in 0..row_size {
     tally.drifted[k] = u32(error) -% u32(k) *% u32.wrap(course.drift)
   }
-
-  for k in 0..row_size { tally.numbers[k] = i32(k) }
 
   // Three rows are worked on at once, so that the vectors are busy while each error waits for the
   // last.
@@ -270,11 +267,11 @@ inline fn Path.brake(edit self, course: Course, edit progress: Progress) {
   }
 
   @add_braking_row(course, progress, edit tally, at, i32(most_ticks))
-  var fault = i32(0), total_torque = i32(0), count = i32(0)
+  var fault = i32(-1), total_torque = i32(0), count = i32(0)
   for k in 0..row_size { fault = max(fault, tally.faults[k]) }
-  for k in 0..row_size { total_torque +%= tally.torques[k] }
+  for k in 0..row_size { total_torque += tally.torques[k] }
   for k in 0..row_size { count = max(count, tally.counts[k]) }
-  if fault > 0 or not 0 < count <= most_ticks { return }
+  if fault >= 0 or not 0 < count <= most_ticks { return }
 
   ticks = Int(count)
   final_error = Int(@stop.errors[ticks + 1])
