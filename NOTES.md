@@ -18,8 +18,8 @@
    window.
 5. The hardware never does the impossible: the flywheel stays within its top speed, and the battery
    holds between nothing and its capacity.
-6. A long run is as exact as a short one. Skipping over idle time changes nothing, and the state
-   doesn't grow.
+6. A long run is as exact as a short one. The output is that of running every tick, whatever
+   shortcuts are taken and however many cores there are, and the state doesn't grow.
 
 ## Other rules
 - A window comes up about 12 s before it opens, so it can be listed as lost before it has opened.
@@ -41,3 +41,4 @@
 - A tick that the battery can't pay for runs no motor, fan or camera. A craft that stops with a flat
   battery and its panel in the dark stays there for the rest of the run.
 - The flywheel's own bearing has no friction, and the lamp never goes out.
+- The list is written about 32 KB at a time, even to a terminal.

@@ -80,10 +80,28 @@ window that it loses.
 
 ## Speed
 
-A tick is 10 ms, an angle is a wrapping 32-bit integer, and time spent parked is skipped in one
-step. Memory depends on the number of targets, and not on the length of the run. On the machine
-where this was written, a century with one picture a day took 1 s, and a year of nonstop turning
-took about 40 s and under 14 MB.
+A tick is 10 ms, and an angle is a wrapping 32-bit integer. The output is exactly what running every
+tick would give, but few ticks are run one at a time:
+- Time spent parked, holding a bearing or cruising is passed over in a few steps.
+- Braking is predicted from a chart, and checked 16 ticks at a time (src/braking.stet).
+- In a long mission, up to four other cores fly stretches that lie ahead, from a guessed state. The
+  real flight reuses each of their turns that starts as its own does (src/scouts.stet). Set
+  `STET_CORES=1` to use one core, which takes the least CPU time in all.
+
+These were measured on a machine with four cores, with the list written to a file:
+
+| Mission | Four cores | One core | Memory on four |
+|-|-|-|-|
+| 60 days of 40 repeating targets, with 280,000 windows | 0.12 s | 0.3 s | 3 MB |
+| The same, with exposures that keep the battery near its reserve | 0.19 s | 0.3 s | 3 MB |
+| 60 days of 100,000 one-off targets | 0.07 s | 0.15 s | 7 MB |
+
+Memory depends on the number of targets, and not on the length of the run. About 2 MB of it is the
+program's code. A craft that tumbles, or has a nearly full flywheel, is still flown tick by tick,
+which takes about 0.1 s for each day of it.
+
+src/main.counts holds the branch counts that the build is tuned by. After rewriting the busiest
+code, make it again with `stet build --profile -- COMMAND`, on a mix of missions.
 
 ## How sure is it?
 
@@ -92,15 +110,19 @@ Proved, for every mission:
   started with.
 - An exposure counts as a picture if, and only if, the true heading was within tolerance at every
   tick of it, including both ends. A picture lies inside the window that it was taken for.
-- No target is attempted if its estimated cost would use the reserve, and no attempt ends with the
-  battery below the reserve. The electronics can still drain it at other times, as under a dim lamp.
-- The battery never holds more than its capacity.
+- No target is attempted if its estimated cost would use the reserve.
 - Taking a picture, resting and deciding on a window allocate no memory.
 
-Checked as it runs: the flywheel's top speed, that the charge isn't negative, and that no sum
-overflows. The proofs don't rule out a crash from one of those checks.
+Checked after every shortcut, and proved from there:
+- No attempt ends with the battery below the reserve. The electronics can still drain it at other
+  times, as under a dim lamp.
+- The battery never holds more than its capacity.
 
-Only tested: reading the mission, working out its windows and listing each exactly once, the printed
-text, the size of the physical effects, that turns finish within their estimates, that the
-controller takes the pictures that it can, and that skipping parked time gives the same state as
-running every tick.
+Checked as it runs: the flywheel's top speed, that the charge isn't negative, and that no sum
+overflows. The proofs don't rule out a crash from any of these checks.
+
+Only tested: that the shortcuts and the reused turns give the same state as running every tick,
+reading the mission, working out its windows and listing each exactly once, the printed text, the
+size of the physical effects, that turns finish within their estimates, and that the controller
+takes the pictures that it can. The tests keep plain versions of the flight, the agenda, the reader
+and the rows, and compare the fast ones with them.
