@@ -1,6 +1,7 @@
 import random
 import ./angle
 import ./craft { Rig }
+import ./every_tick { all_windows }
 import ./fixtures { degrees, desk, mission_with, seconds }
 import ./satellite { Shot, top_drift }
 import ./scouts { Crew }
@@ -120,29 +121,14 @@ fn random_mission(edit rng: random.Rng) -> Mission {
   }
 }
 
-// Every window of a mission, as its target's id and its two times.
-fn all_windows(mission: Mission) -> List<(Int, Int, Int)> {
-  var windows = List<(Int, Int, Int)>()
-  for id in mission.targets.ids() {
-    target = mission.targets.get(id)
-    var shift = 0
-    while target.opens + shift < mission.length {
-      windows.push((id, target.opens + shift, min(target.closes + shift, mission.length)))
-      shift += target.period else break
-    }
-  }
-
-  windows
-}
-
 test "every window is reported once, and pictures keep to their windows and the reserve" {
   var rng = random.new(each(0..4)), pictures = 0
   for _ in 0..50 {
     mission = random_mission(edit rng)
-    var reported = List<(Int, Int, Int)>(), shutter_closed = 0
+    var reported = List<Window>(), shutter_closed = 0
     end = fly(mission, (event, satellite) => {
       :outcome(window, outcome) = event else return
-      reported.push((window.target, window.opens, window.closes))
+      reported.push(window)
       :picture(taken) = outcome else return
       shot = mission.targets.get(window.target).shot
       expect taken.start >= max(window.opens, shutter_closed)
@@ -153,7 +139,7 @@ test "every window is reported once, and pictures keep to their windows and the 
       pictures += 1
     })
 
-    expect reported.sorted() == all_windows(mission)
+    expect reported.sorted_by(window => (window.target, window.opens)) == all_windows(mission)
     expect end.now == mission.length
   }
 
