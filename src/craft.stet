@@ -166,17 +166,16 @@ pub inline fn Craft.glide(edit self, command: Command, ticks: Ticks) {
   @heading = @heading.turned(ticks * @rate)
 }
 
-// What came of several powered ticks: how far the craft went, its final rate and charge, and how
-// much momentum friction took.
-pub data Leg { ticks: Ticks, travel: Int, rate: Int, drag: Int, charge: Energy }
+// What came of several powered ticks: how far the craft went, its final rate and charge, and all of
+// the motor's torques added up.
+pub data Leg { ticks: Ticks, travel: Int, rate: Int, torque: Int, charge: Energy }
 
-// Whatever change of rate the fans and friction don't account for came from the flywheel.
-pub inline fn Craft.follow(edit self, leg: Leg, fans: Fans) {
+pub inline fn Craft.follow(edit self, leg: Leg) {
   require leg.charge <= @rig.capacity
+  require @rig.has_fans or @rig.has_friction or leg.rate == @rate + leg.torque
   claim @rig == old @rig and @launch_momentum == old @launch_momentum and @charge == leg.charge
 
-  from_room = leg.ticks * @rig.push(fans) - if @rig.has_friction { leg.drag } else { 0 }
-  @wheel += from_room - (leg.rate - @rate)
+  @wheel -= leg.torque
   @rate = leg.rate
   @heading = @heading.turned(leg.travel)
   @charge = leg.charge

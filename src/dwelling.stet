@@ -58,8 +58,14 @@ inline fn Satellite.dwell(edit self, bearing: Angle, most_ticks: Ticks) -> Size 
   }
 
   ticks = most_ticks - left
-  dragged = @craft.momentum() - (rate + wheel)
-  @craft.follow(Leg { ticks, travel: offset - first_offset, rate, drag: dragged, charge }, :off)
+  @craft.follow(Leg {
+    ticks,
+    travel: offset - first_offset,
+    rate,
+    torque: @craft.wheel - wheel,
+    charge,
+  })
+
   @now += ticks
   @track = proof_only(track)
   (@believed_heading, @believed_rate) = (bearing.turned(-error), rate + drift)

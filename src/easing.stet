@@ -108,7 +108,7 @@ pub fn ease(course: Course, sunlight: Sunlight, stops_when_settled: Bool) -> Leg
     ticks,
     travel: course.error - state.error - ticks * drift,
     rate,
-    drag: state.total_torque + ticks * push - (rate - course.rate),
+    torque: state.total_torque,
     charge: state.charge,
   }
 }

@@ -1,10 +1,10 @@
 // The body of a turn. The motion comes first, since it doesn't depend on the battery while that
-// lasts. Each tick's place and motor power are written down, and then added up a row at a time.
+// lasts. Each tick's place and torque are written down, and then added up a row at a time.
 import ./angle { half_turn, slice_bits }
 import ./braking as curve { Chart, Stop, longest_stop, nearness }
 import ./course { Course, Sunlight, row_size, top_rate }
 import ./craft {
-  Leg, drag, fan_torque, friction_bits, friction_divisor, motor_power, top_motor_power, top_torque,
+  Leg, drag, fan_torque, friction_bits, friction_divisor, top_motor_power, top_torque,
 }
 import ./launch { Launch, is_speeding_up, longest_launch }
 import ./steering { braking, braking_distance, cruise_rate, easing_distance }
@@ -18,13 +18,14 @@ pub const coasting_rate = top_torque + fan_torque
 
 const top_drag = drag(top_rate)
 
-type MotorPower = i32 where 0 <= it <= top_motor_power + 1
+type RowTorque = i32 where -top_torque <= it <= top_torque
+type MotorPower = i32 where 0 <= it <= top_motor_power
 type Gain = i32 where -2000 <= it <= 1_000_000
 
 // Scratch space, with room to write a whole row at the end.
 pub type Path {
   positions: [u32; longest_path + row_size] = [0; longest_path + row_size],
-  motor: [MotorPower; longest_path + row_size] = [0; longest_path + row_size],
+  torques: [RowTorque; longest_path + row_size] = [0; longest_path + row_size],
   gains: [Gain; longest_path + row_size] = [0; longest_path + row_size],
   stop: Stop = Stop.new(),
 
@@ -39,7 +40,7 @@ pub fn Path.new() -> Path { Path {} }
 inline fn chart_index(course: Course) -> Int { 3 * course.drift.sign() + course.push.sign() + 4 }
 
 // How far a path has got. A tick may start if it's before `limit`, and not beyond `reach`.
-type Progress { limit: Count, reach: Int, ticks: Count, travel: Int, rate: Int, drag: Int }
+type Progress { limit: Count, reach: Int, ticks: Count, travel: Int, rate: Int }
 
 inline fn Progress.new(course: Course) -> Progress {
   var limit = min(course.ticks, longest_path), reach = course.ahead
@@ -53,7 +54,7 @@ inline fn Progress.new(course: Course) -> Progress {
     if reach == 0 { limit = min(limit, 1) }
   }
 
-  Progress { limit, reach, ticks: 0, travel: 0, rate: course.rate, drag: 0 }
+  Progress { limit, reach, ticks: 0, travel: 0, rate: course.rate }
 }
 
 inline fn Progress.error(self, course: Course) -> Int {
@@ -84,7 +85,7 @@ inline fn Path.ramp(
   var raised = rate + offset
   while ticks < limit and travel <= reach and is_wanted(error, rate + course.drift) {
     @positions[ticks] = course.slice_position +% u32.wrap(travel)
-    @motor[ticks] = top_motor_power
+    @torques[ticks] = i32(torque)
     raised = (raised + change) - (raised >> shift)
     rate = raised - offset
     travel += rate
@@ -92,7 +93,6 @@ inline fn Path.ramp(
     ticks += 1
   }
 
-  progress.drag += (ticks - progress.ticks) * change - (rate - progress.rate)
   (progress.ticks, progress.travel, progress.rate) = (ticks, travel, rate)
 }
 
@@ -106,7 +106,7 @@ inline fn Path.speed_up(edit self, course: Course, edit progress: Progress) {
 inline fn Path.launch(edit self, course: Course, edit progress: Progress) {
   launch = @launches[chart_index(course)]
   (error, reach) = (u32(course.error), u32(progress.reach))
-  var counts = [u32(0); row_size]
+  var counts = [u32(longest_launch - 1); row_size]
   for at in 0..longest_launch by row_size {
     var positions = [u32(0); row_size]
     for k in 0..row_size {
@@ -115,19 +115,18 @@ inline fn Path.launch(edit self, course: Course, edit progress: Progress) {
 
     for k in 0..row_size {
       is_run = (launch.least_errors[at + k] <= error) & (launch.travels[at + k] <= reach)
-      counts[k] = if is_run { u32(at + k + 1) } else { counts[k] }
+      counts[k] = min(counts[k], if is_run { u32.max_value() } else { u32(at + k) })
     }
 
     for k in 0..row_size { @positions[at + k] = positions[k] }
-    for k in 0..row_size { @motor[at + k] = top_motor_power }
+    for k in 0..row_size { @torques[at + k] = i32(top_torque) }
   }
 
-  var count = u32(0)
-  for k in 0..row_size { count = max(count, counts[k]) }
+  var count = u32.max_value()
+  for k in 0..row_size { count = min(count, counts[k]) }
   ticks = min(Int(count), progress.limit)
   (progress.ticks, progress.travel, progress.rate) =
     (ticks, launch.travels[ticks], launch.rates[ticks])
-  progress.drag = ticks * (top_torque + course.push) - (progress.rate - course.rate)
 }
 
 // The craft is going too fast to stop in time, or the wrong way.
@@ -154,83 +153,72 @@ inline fn Path.cruise(edit self, course: Course, edit progress: Progress) {
     progress.limit - progress.ticks,
   )
 
-  power = i32(motor_power(slowing - course.push))
+  torque = i32(slowing - course.push)
   start = course.slice_position +% u32.wrap(progress.travel)
   var places = [u32(0); row_size]
   for k in 0..row_size { places[k] = start +% u32(k) *% u32.wrap(rate) }
   for at in progress.ticks..progress.ticks + ticks by row_size {
     for k in 0..row_size { @positions[at + k] = places[k] }
-    for k in 0..row_size { @motor[at + k] = power }
+    for k in 0..row_size { @torques[at + k] = torque }
     for k in 0..row_size { places[k] +%= u32.wrap(row_size * rate) }
   }
 
-  @motor[progress.ticks] = i32(motor_power(first_torque))
+  @torques[progress.ticks] = i32(first_torque)
   progress.ticks += ticks
   progress.travel += ticks * rate
   progress.rate = rate
-  progress.drag += ticks * slowing
 }
 
-// This is `motor_power` for vectors, and is over the top if the torque is. A float is precise
-// enough, since a power that isn't whole is at least 1 / 1,193 away from it.
-inline fn row_power(torque: i32) -> MotorPower {
+// This is `motor_power` for vectors. A float is precise enough, since a power that isn't whole is
+// at least 1 / 1,193 away from it.
+inline fn row_power(torque: RowTorque) -> MotorPower {
   share = F32(top_motor_power) / F32(top_torque)
-  i32(F32(torque).abs().mul_add(share, 0.9996).to_int_clamped(0, top_motor_power + 1))
+  i32(F32(torque).abs().mul_add(share, 0.9996).to_int_clamped(0, top_motor_power))
 }
 
 // What's known of a stop so far, in each lane of the rows that have been checked.
 type Tally {
   drifted: [u32; row_size],  // what the next row's errors would be if the craft hadn't moved
-  counts: [i32; row_size] = [0; row_size],
-  torques: [i32; row_size] = [0; row_size],
-  faults: [i32; row_size] = [-1; row_size],  // negative while every tick has passed
+  ends: [i32; row_size],     // the first tick that failed its check
 }
 
-// Checks a row of the stop, and adds it to the path. Ticks count if they're before `end`, on the
-// curve and within reach.
+// Checks a row of the stop, and adds it to the path. A tick passes if it's on the curve and within
+// reach, its guess was near enough, and the motor has the torque for it.
 inline fn Path.add_braking_row(
   edit self,
   course: Course,
   progress: Progress,
   edit tally: Tally,
   at: Size,
-  end: i32,
 ) {
   require at + row_size <= longest_stop
 
   reach = u32(progress.reach - progress.travel)
-  var travels = [u32(0); row_size], torques = [i32(0); row_size], misses = [i32(0); row_size]
-  var ends = [i32(0); row_size], powers: [MotorPower; row_size] = [0; row_size]
+  var travels = [u32(0); row_size], wanted = [i32(0); row_size], ends = [i32(0); row_size]
+  var torques: [RowTorque; row_size] = [0; row_size]
   for k in 0..row_size {
     error = @stop.errors[at + k + 1]
     guess = @stop.guesses[at + k]
     above = i32.wrap(error -% @stop.thresholds[at + k])
     travels[k] = tally.drifted[k] -% error
-    torques[k] = (guess + (above >> 31)) -% i32.wrap(@stop.errors[at + k] -% error)
-    misses[k] = max(above, ~above) - nearness(guess)
-    ends[k] = if error > easing_distance { end } else { 0 }
+    wanted[k] = (guess + (above >> 31)) -% i32.wrap(@stop.errors[at + k] -% error)
+    is_on_curve = (error > easing_distance) & (max(above, ~above) < nearness(guess))
+    ends[k] = if is_on_curve { tally.ends[k] } else { i32(at) + i32(k) }
   }
 
   for k in 0..row_size {
-    ends[k] = if travels[k] <= reach { ends[k] } else { 0 }
-  }
-
-  for k in 0..row_size { powers[k] = row_power(torques[k]) }
-  for k in 0..row_size {
-    if i32(at) + i32(k) < ends[k] {
-      tally.counts[k] = i32(at) + i32(k + 1)
-      tally.torques[k] += torques[k]
-      tally.faults[k] = max(tally.faults[k], max(misses[k], powers[k] - (top_motor_power + 1)))
-    }
+    torques[k] = wanted[k].clamp(i32(-top_torque), i32(top_torque))
+    is_allowed = (travels[k] <= reach) & (torques[k] == wanted[k])
+    tally.ends[k] = min(tally.ends[k], if is_allowed { ends[k] } else { i32(at) + i32(k) })
   }
 
   start = course.slice_position +% u32.wrap(progress.travel)
   for k in 0..row_size { @positions[progress.ticks + at + k] = start +% travels[k] }
-  for k in 0..row_size { @motor[progress.ticks + at + k] = powers[k] }
+  for k in 0..row_size { @torques[progress.ticks + at + k] = torques[k] }
   for k in 0..row_size { tally.drifted[k] -%= u32.wrap(row_size * course.drift) }
 }
 
-// Follows the braking curve. It leaves `progress` alone if any tick fails its check.
+// Follows the braking curve, up to the first tick that fails its check.
 inline fn Path.brake(edit self, course: Course, edit progress: Progress) {
   error = progress.error(course)
   if progress.is_over() or not easing_distance < error < braking_distance { return }
@@ -245,7 +233,7 @@ inline fn Path.brake(edit self, course: Course, edit progress: Progress) {
   chart = @charts[chart_index(course)]
   (entry, to_go) = chart.enter(course, error, error - room)
   most_ticks = min(to_go, progress.limit - progress.ticks)
-  var tally = Tally { drifted: [0; row_size] }
+  var tally = Tally { drifted: [0; row_size], ends: [i32(most_ticks); row_size] }
   for k in 0..row_size {
     tally.drifted[k] = u32(error) -% u32(k) *% u32.wrap(course.drift)
   }
@@ -258,7 +246,7 @@ inline fn Path.brake(edit self, course: Course, edit progress: Progress) {
   loop {
     @stop.follow(at, edit excess)
     if at > 0 {
-      @add_braking_row(course, progress, edit tally, at - row_size, i32(most_ticks))
+      @add_braking_row(course, progress, edit tally, at - row_size)
     }
 
     if at + row_size >= most_ticks { break }
@@ -266,32 +254,32 @@ inline fn Path.brake(edit self, course: Course, edit progress: Progress) {
     @stop.predict(chart, entry, at + row_size)
   }
 
-  @add_braking_row(course, progress, edit tally, at, i32(most_ticks))
-  var fault = i32(-1), total_torque = i32(0), count = i32(0)
-  for k in 0..row_size { fault = max(fault, tally.faults[k]) }
-  for k in 0..row_size { total_torque += tally.torques[k] }
-  for k in 0..row_size { count = max(count, tally.counts[k]) }
-  if fault >= 0 or not 0 < count <= most_ticks { return }
+  @add_braking_row(course, progress, edit tally, at)
+  var count = i32(most_ticks)
+  for k in 0..row_size { count = min(count, tally.ends[k]) }
+  if count <= 0 { return }
 
   ticks = Int(count)
   final_error = Int(@stop.errors[ticks + 1])
   rate = Int(@stop.errors[ticks]) - final_error - course.drift
   progress.ticks += ticks
   progress.travel += error - final_error - ticks * course.drift
-  progress.drag += total_torque + ticks * course.push - (rate - progress.rate)
   progress.rate = rate
 }
 
-// Works out each tick's gain. Returns their total, and the total of those that are positive.
-inline fn Path.add_up_gains(
-  edit self,
-  course: Course,
-  sunlight: Sunlight,
-  ticks: Count,
-) -> (Int, Int) {
+// `surplus` is the total of the gains that are positive.
+type Totals { torque: Int, gain: Int, surplus: Int }
+
+// Works out each tick's gain, and adds up the path.
+inline fn Path.add_up(edit self, course: Course, sunlight: Sunlight, ticks: Count) -> Totals {
   base_power = i32(course.base_power)
-  var totals = [i32(0); row_size], surpluses = [i32(0); row_size]
+  var torques = [i32(0); row_size], totals = [i32(0); row_size], surpluses = [i32(0); row_size]
   for at in 0..ticks by row_size {
+    // These keep guards out of the loop.
+    invariant every k in 0..row_size { -2000 * at <= torques[k] <= 2000 * at }
+    invariant every k in 0..row_size { -200 * at <= totals[k] <= 70_000 * at }
+    invariant every k in 0..row_size { 0 <= surpluses[k] <= 70_000 * at }
+
     // A row's ticks are all in the slices that follow its first, so one shuffle looks them up.
     first = @positions[at] >> slice_bits
     var nearby = [i32(0); row_size], gains = [i32(0); row_size]
@@ -299,25 +287,30 @@ inline fn Path.add_up_gains(
     left = i32(ticks - at)
     for k in 0..row_size {
       slice = ((@positions[at + k] >> slice_bits) -% first) % row_size
-      gain = nearby[slice] - base_power - @motor[at + k]
+      gain = nearby[slice] - base_power - row_power(@torques[at + k])
       gains[k] = if i32(k) < left { gain } else { 0 }
     }
 
     for k in 0..row_size { @gains[at + k] = gains[k] }
+    for k in 0..row_size {
+      torques[k] += if i32(k) < left { @torques[at + k] } else { 0 }
+    }
+
     for k in 0..row_size { totals[k] += gains[k] }
     for k in 0..row_size { surpluses[k] += max(gains[k], 0) }
   }
 
-  var total = i32(0), surplus = i32(0)
+  var torque = i32(0), total = i32(0), surplus = i32(0)
+  for k in 0..row_size { torque += torques[k] }
   for k in 0..row_size { total += totals[k] }
   for k in 0..row_size { surplus += surpluses[k] }
-  (total, surplus)
+  Totals { torque, gain: total, surplus }
 }
 
 // A full battery wastes what's left over, so the order of the gains can matter.
-inline fn Path.final_charge(edit self, course: Course, sunlight: Sunlight, ticks: Count) -> Energy {
+inline fn Path.final_charge(self, course: Course, ticks: Count, totals: Totals) -> Energy {
   Course { charge, capacity, .. } = course
-  (total, surplus) = @add_up_gains(course, sunlight, ticks)
+  Totals { gain: total, surplus, .. } = totals
   if charge + surplus <= capacity or surplus == total { return min(charge + total, capacity) }
 
   // The lamp is usually being left behind or approached, so that the gains change sign only once.
@@ -359,5 +352,6 @@ pub simd fn Path.turn(edit self, course: Course, sunlight: Sunlight) -> Leg? {
 
   Progress { ticks, travel, rate, .. } = progress
   if ticks == 0 { return none }
-  Leg { ticks, travel, rate, drag: progress.drag, charge: @final_charge(course, sunlight, ticks) }
+  totals = @add_up(course, sunlight, ticks)
+  Leg { ticks, travel, rate, torque: totals.torque, charge: @final_charge(course, ticks, totals) }
 }

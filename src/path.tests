@@ -1,10 +1,10 @@
 import random
 import ./angle { quarter_turn }
+import ./craft { motor_power }
 import ./satellite { top_drift }
 
-test "a row's motor power is exact for every torque, and shows one that's too large" {
+test "a row's motor power is exact for every torque" {
   for torque in -top_torque..=top_torque { expect row_power(i32(torque)) == motor_power(torque) }
-  expect row_power(i32(top_torque + 1)) > top_motor_power
 }
 
 const darkness: Sunlight = [0; 1024 + row_size]
@@ -41,11 +41,11 @@ test "a turn gets to the end of the curve in one leg, however it's pushed" {
   }
 }
 
-test "a stop that strays from its chart isn't used" {
+test "a stop ends where it strays from its chart" {
   course = open_course(braking_distance - 1, cruise_rate, 0, 0, true)
   var path = Path.new()
   expect path.turn(course, darkness) is some(leg) and leg.ticks > 180
 
   path.charts[chart_index(course)].draw(Course { ..course, has_friction: false })
-  expect path.turn(course, darkness) is none
+  expect path.turn(course, darkness) is some(short) and short.ticks == 1
 }

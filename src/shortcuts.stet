@@ -84,12 +84,12 @@ inline fn Satellite.course(
 type Sign = Int where -1 <= it <= 1
 
 // Takes the state from the end of a leg. The sun sensor can only have changed in its last tick.
-inline fn Satellite.follow(edit self, forward: Sign, leg: Leg, fans: Fans) {
+inline fn Satellite.follow(edit self, forward: Sign, leg: Leg) {
   proved require leg.ticks > 0
 
   was_in_view = @last_fix == @now
   travel = forward * leg.travel
-  @craft.follow(Leg { ..leg, travel, rate: forward * leg.rate, drag: forward * leg.drag }, fans)
+  @craft.follow(Leg { ..leg, travel, rate: forward * leg.rate, torque: forward * leg.torque })
   @now += leg.ticks
   @track = proof_only(@track + List<Angle?>.filled(leg.ticks - 1, none) + [@craft.heading])
 
@@ -156,14 +156,14 @@ fn Satellite.step(edit self, order: Order) {
     forward = if leading < 0 { -1 } else { 1 }
     if @course(forward, error, fans, leeway, top_rate) is some(course)
         and @path.turn(course, @sunlight) is some(leg) {
-      return @follow(forward, leg, fans)
+      return @follow(forward, leg)
     }
   } else {
     if @hold(bearing, Command { ..@steer_to(bearing), fans }, leeway) { return }
     forward = if error < 0 { -1 } else { 1 }
     if @course(forward, error, fans, leeway, top_easing_rate) is some(course)
         and ease(course, @sunlight, stops_when_settled) is some(leg) {
-      return @follow(forward, leg, fans)
+      return @follow(forward, leg)
     }
   }
 
