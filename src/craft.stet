@@ -73,8 +73,14 @@ pub fn Craft.solar_power(self) -> Milliwatts {
   @rig.solar_power(@rig.charging_heading().light_from(@heading))
 }
 
-// Rounds up, so that no torque is free.
+// What the motor draws. It rounds up, so that no torque is free.
+pub spec fn power_for(torque: Int) -> Int {
+  (torque.abs() * top_motor_power + top_torque - 1) / top_torque
+}
+
 pub fn motor_power(torque: Torque) -> Int {
+  claim result == power_for(torque)
+
   (u32(torque.abs()) * top_motor_power + (top_torque - 1)) / top_torque
 }
 
@@ -88,7 +94,15 @@ fn power_demand(torque: Torque, push: Torque, is_shooting: Bool) -> Int {
 
 // Rounds away from zero, so that a coasting craft comes to a stop.
 pub fn drag(rate: Int) -> Int {
+  claim rate - result == after_friction(rate, true)
+
   if rate > 0 { -(-rate >> friction_bits) } else { rate >> friction_bits }
+}
+
+// What's left of a rate after one tick of friction, if there is any.
+pub spec fn after_friction(rate: Int, has_friction: Bool) -> Int {
+  lost = (rate.abs() + friction_divisor - 1) / friction_divisor
+  if not has_friction { rate } else if rate > 0 { rate - lost } else { rate + lost }
 }
 
 // The most that a tick can draw with the fans off.

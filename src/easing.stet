@@ -1,19 +1,43 @@
 // The last fifth of a degree of a turn, where the controller's rule is simple enough for a tight
 // loop.
 import ./angle { slice_bits }
-import ./course { Course, Sunlight }
-import ./craft { Leg, Torque, drag, friction_bits, friction_divisor, motor_power, top_torque }
+import ./course { Course, Sunlight, top_easing_rate }
+import ./craft {
+  Leg, Torque, after_friction, drag, friction_bits, friction_divisor, motor_power, top_torque,
+}
 import ./steering {
   dead_band, easing, easing_bits, easing_distance, easing_rate, is_settled, settled_error,
+  wanted_torque,
 }
 
 // These bound how far the craft can go, so that the loop needn't watch the course's limits.
 const longest_leg = 256
-pub const top_easing_rate = 1 << 19
 const top_drag = drag(top_easing_rate + 2 * top_torque)
 
 // `step` is the believed rate, and `left` is how many more ticks may run.
-type State { error: Int, step: Int, position: u32, charge: Int, left: Int, total_torque: Int = 0 }
+type State {
+  error: Int,
+  step: Int,
+  position: u32,
+  charge: Int,
+  left: Int,
+  total_torque: Int = 0,
+  limit: ProofOnly<Int>,  // what `left` started as
+}
+
+spec fn State.ticks(self) -> Int { @limit - @left }
+
+// Whether this is the state that the course has after its ticks, which all started in this zone.
+spec fn State.is_on(self, course: Course, sunlight: Sunlight) -> Bool {
+  point = course.after(@ticks())
+  0 <= @left <= @limit
+    and @error == point.error
+    and @step == point.rate + course.drift
+    and @total_torque == point.torque
+    and @position == course.position_after(@ticks())
+    and @charge == course.charge_after(sunlight, @ticks())
+    and every tick in 0..@ticks() { course.after(tick).error.abs() <= easing_distance }
+}
 
 // `driven` is the believed rate once the torque has acted, and before the fans and friction have.
 inline fn State.tick(
@@ -24,6 +48,12 @@ inline fn State.tick(
   driven: Int,
   slowing: Int,
 ) {
+  spec pushed = driven + course.push - course.drift
+  proved require @is_on(course, sunlight), @left > 0, @error.abs() <= easing_distance
+  proved require torque == wanted_torque(@error, @step), driven == @step + torque
+  proved require pushed - slowing == after_friction(pushed, course.has_friction)
+  claim @is_on(course, sunlight) and @limit == old @limit and @left == old @left - 1
+
   gain = Int(sunlight[@position >> slice_bits]) - course.base_power - motor_power(torque)
   @charge = min(@charge + gain, course.capacity)
   @total_torque += torque
@@ -41,7 +71,15 @@ inline fn forward_drag(course: Course, driven: Int) -> Int {
 
 // The craft comes off the braking curve too fast for the torque to keep up.
 inline fn State.slow_down(edit self, course: Course, sunlight: Sunlight, least_error: Size) {
+  spec must_be_unsettled = least_error >= settled_error
+  proved require @is_on(course, sunlight), least_error >= dead_band, @ticks() == 0
+  claim @is_on(course, sunlight) and @limit == old @limit
+  claim if must_be_unsettled { course.is_unsettled_for(@ticks()) }
+
   while @left > 0 and least_error < @error <= easing_distance {
+    invariant @is_on(course, sunlight) and @limit == old @limit
+    invariant if must_be_unsettled { course.is_unsettled_for(@ticks()) }
+
     driven = @step - top_torque
     if driven <= @error / easing or driven + course.push <= course.drift { return }
     @tick(course, sunlight, -top_torque, driven, forward_drag(course, driven))
@@ -51,9 +89,19 @@ inline fn State.slow_down(edit self, course: Course, sunlight: Sunlight, least_e
 // Runs while the error is in a range outside the dead band, the craft goes forward and the
 // controller gets the rate that it wants. It leaves the last of a slow approach to `ease`.
 inline fn State.glide(edit self, course: Course, sunlight: Sunlight, least: Int, most: Int) {
+  spec stays_unsettled =
+    (least > settled_error or most < -settled_error) and course.is_unsettled_for((old self).ticks())
+  proved require @is_on(course, sunlight), -easing_distance <= least, most <= easing_distance
+  proved require least > dead_band or most < -dead_band
+  claim @is_on(course, sunlight) and @limit == old @limit
+  claim if stays_unsettled { course.is_unsettled_for(@ticks()) }
+
   lowest = max(least, easing * (max(course.drift, 0) - course.push + 16))
   rounding = if most < 0 { easing - 1 } else { 0 }
   while @left > 0 and lowest <= @error <= most {
+    invariant @is_on(course, sunlight) and @limit == old @limit
+    invariant if stays_unsettled { course.is_unsettled_for(@ticks()) }
+
     wanted = (@error + rounding) >> easing_bits
     torque = wanted - @step
     if not -top_torque <= torque <= top_torque { return }
@@ -63,7 +111,11 @@ inline fn State.glide(edit self, course: Course, sunlight: Sunlight, least: Int,
 
 // Runs until the craft is steady or leaves this zone, or has settled if `stops_when_settled`.
 pub fn ease(course: Course, sunlight: Sunlight, stops_when_settled: Bool) -> Leg? {
-  claim if result is some(leg) { 0 < leg.ticks <= course.ticks }
+  claim if course.is_valid() and result is some(leg) {
+    course.has_leg(sunlight, leg, top_easing_rate)
+  }
+
+  claim if stops_when_settled and result is some(leg) { course.is_unsettled_for(leg.ticks) }
 
   Course { drift, push, .. } = course
   furthest = 2 * easing_distance + longest_leg * drift.abs()
@@ -81,12 +133,16 @@ pub fn ease(course: Course, sunlight: Sunlight, stops_when_settled: Bool) -> Leg
     position: course.slice_position,
     charge: course.charge,
     left: limit,
+    limit: proof_only(limit),
   }
 
   // The usual ticks have loops of their own, in which nothing but the end depends on a comparison.
   least_error = if stops_when_settled { settled_error } else { dead_band }
   state.slow_down(course, sunlight, least_error)
   loop {
+    invariant state.is_on(course, sunlight) and state.limit == limit
+    invariant if stops_when_settled { course.is_unsettled_for(state.ticks()) }
+
     state.glide(course, sunlight, least_error + 1, easing_distance)
     if push > 0 {
       state.glide(course, sunlight, -easing_distance, -least_error - 1)
@@ -104,6 +160,17 @@ pub fn ease(course: Course, sunlight: Sunlight, stops_when_settled: Bool) -> Leg
 
   (ticks, rate) = (limit - state.left, state.step - drift)
   if ticks == 0 { return none }
+  prove if course.is_valid() {
+    every tick in 0..ticks { course.allows(tick, top_easing_rate) }
+  } by {
+    prove every tick in 0..ticks { course.allows(tick, top_easing_rate) } by {
+      stays_slow(course, tick)
+      prove tick * (top_drag + max(-push, 0)) <= course.fall
+      prove tick * (top_drag + max(push, 0)) <= course.rise
+      prove (tick * drift).abs() <= longest_leg * drift.abs()
+    }
+  }
+
   Leg {
     ticks,
     travel: course.error - state.error - ticks * drift,
@@ -111,4 +178,18 @@ pub fn ease(course: Course, sunlight: Sunlight, stops_when_settled: Bool) -> Leg
     torque: state.total_torque,
     charge: state.charge,
   }
+}
+
+// In this zone the craft stays slow, and so its momentum can only change slowly.
+proof fn stays_slow(course: Course, ticks: Int) {
+  spec point = course.after(ticks)
+  spec momentum = point.rate - course.rate - point.torque
+
+  require course.is_valid(), course.rate.abs() <= top_easing_rate, ticks >= 0
+  require every tick in 0..ticks { course.after(tick).error.abs() <= easing_distance }
+
+  claim point.rate.abs() <= top_easing_rate
+  claim ticks * (course.push - top_drag) <= momentum <= ticks * (course.push + top_drag)
+
+  if ticks > 0 { stays_slow(course, ticks - 1) }
 }

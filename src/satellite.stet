@@ -3,12 +3,12 @@
 part dwelling, shortcuts, turns
 
 import ./angle { Angle, Offset, full_turn, gap, half_turn, quarter_turn, slice_size }
-import ./course { Course, Sunlight, top_rate }
+import ./course { Course, Sunlight, top_easing_rate, top_rate }
 import ./craft {
   Command, Craft, Fans, Leg, Rig, camera_power, drag, motor_power, electronics_power, top_torque,
   top_wheel, fan_power, fan_torque, peak_power, steps_within,
 }
-import ./easing { ease, top_easing_rate }
+import ./easing { ease }
 import ./path { Path, coasting_rate }
 import ./steering { dead_band, easing_distance, easing_rate }
 import ./tape { Order, Snapshot, Tape, Terms }

@@ -26,22 +26,60 @@ pub inline fn easing_rate(error: Int) -> Int {
   if error.abs() <= dead_band { 0 } else { error / easing }
 }
 
+// The rate from which `braking` would just stop the craft in this distance.
+pub spec fn curve_rate(distance: Int) -> Int {
+  opaque
+
+  claim if 0 <= distance <= braking_distance {
+    result >= 0 and result * result <= 2 * braking * distance < (result + 1) * (result + 1)
+  }
+
+  (2 * braking * distance.clamp(0, braking_distance)).isqrt()
+}
+
+// The steering rule: the rate that the controller wants, with this much of a turn left.
+pub spec fn wanted_rate(error: Int) -> Int {
+  size = if error.abs() <= dead_band {
+    0
+  } else if error.abs() <= easing_distance {
+    error.abs() / easing
+  } else if error.abs() < braking_distance {
+    curve_rate(error.abs())
+  } else {
+    cruise_rate
+  }
+
+  if error < 0 { -size } else { size }
+}
+
+pub spec fn wanted_torque(error: Int, rate: Int) -> Int {
+  max(min(wanted_rate(error) - rate, top_torque), -top_torque)
+}
+
 // The fastest that the craft should go with this far left.
 fn approach_rate(distance: Size) -> Int {
+  claim result == wanted_rate(distance)
+
   if distance <= easing_distance { return easing_rate(distance) }
   if distance >= braking_distance { return cruise_rate }
-
-  // The square is below 2^52, where this gives exactly what `isqrt` does, but sooner.
-  F64(2 * braking * distance).sqrt().to_int() else panic("the root is finite")
+  (2 * braking * distance).isqrt()
 }
 
 // `error` is the turn that's left to make.
 pub fn torque(error: Offset, rate: Int) -> Torque {
-  wanted_rate = if error < 0 { -approach_rate(-error) } else { approach_rate(error) }
-  (wanted_rate - rate).clamp(-top_torque, top_torque)
+  claim result == wanted_torque(error, rate)
+
+  wanted = if error < 0 { -approach_rate(-error) } else { approach_rate(error) }
+  (wanted - rate).clamp(-top_torque, top_torque)
+}
+
+pub spec fn counts_as_settled(error: Int, rate: Int) -> Bool {
+  -settled_error <= error <= settled_error and -settled_rate <= rate <= settled_rate
 }
 
 pub fn is_settled(error: Offset, rate: Int) -> Bool {
+  claim result == counts_as_settled(error, rate)
+
   error.abs() <= settled_error and rate.abs() <= settled_rate
 }
 
