@@ -30,7 +30,6 @@ pub type Chart {
 }
 
 pub fn Chart.blank() -> Chart { Chart {} }
-pub fn Chart.is_blank(self) -> Bool { @base[0] == 0 }
 
 // The root one tick before this one, with each rounding replaced by its average.
 fn earlier_root(course: Course, root: F64) -> F64 {

@@ -5,7 +5,7 @@ import ./craft {
   Leg, Rig, Torque, after_friction, electronics_power, fan_power, fan_torque, power_for, top_torque,
 }
 import ./satellite { Drift }
-import ./steering { counts_as_settled, wanted_torque }
+import ./steering { counts_as_settled, easing_distance, wanted_torque }
 import ./units { Energy, Ticks }
 
 // A course lasts while the fans and the sun sensor stay as they are. It gives limits that ensure
@@ -126,4 +126,11 @@ pub spec fn Course.has_leg(self, sunlight: Sunlight, leg: Leg, fastest: Int) -> 
 
 pub spec fn Course.is_unsettled_for(self, ticks: Int) -> Bool {
   every tick in 0..ticks { not @is_settled_after(tick) }
+}
+
+// Whether a tick is in the body of a turn, and goes forward.
+pub spec fn Course.is_turning_in(self, tick: Int) -> Bool {
+  point = @after(tick)
+  driven = point.rate + @torque_in(tick) + @push
+  easing_distance < point.error.abs() < half_turn and 0 <= driven <= top_rate - fan_torque
 }

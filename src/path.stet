@@ -1,13 +1,16 @@
 // The body of a turn. The motion comes first, since it doesn't depend on the battery while that
 // lasts. Each tick's place and torque are written down, and then added up a row at a time.
-import ./angle { half_turn, slice_bits }
+part proofs/path
+
+import ./angle { full_turn, half_turn, slice_bits }
 import ./braking as curve { Chart, Stop, longest_stop, nearness }
 import ./course { Course, Sunlight, row_size, top_rate }
 import ./craft {
-  Leg, drag, fan_torque, friction_bits, friction_divisor, top_motor_power, top_torque,
+  Leg, after_friction, drag, fan_torque, friction_bits, friction_divisor, top_motor_power,
+  top_torque,
 }
-import ./launch { Launch, is_speeding_up, longest_launch }
-import ./steering { braking, braking_distance, cruise_rate, easing_distance }
+import ./launch { Launch, can_speed_up, follows_launch, gets_full_torque, longest_launch }
+import ./steering { braking, braking_distance, cruise_rate, easing_distance, wanted_torque }
 import ./units { Energy }
 
 const longest_path = 1024
@@ -63,14 +66,31 @@ inline fn Progress.error(self, course: Course) -> Int {
 
 inline fn Progress.is_over(self) -> Bool { @ticks >= @limit or @travel > @reach }
 
-// Runs at full torque, one way or the other, while `is_wanted(error, believed_rate)`.
-inline fn Path.ramp(
-  edit self,
-  course: Course,
-  edit progress: Progress,
-  torque: Int,
-  is_wanted: fn(Int, Int) -> Bool,
-) {
+// Whether the craft is going too fast to stop in time, or the wrong way.
+inline fn must_slow_down(course: Course, error: Int, believed_rate: Int) -> Bool {
+  claim if result { wanted_torque(error, believed_rate) == -top_torque }
+
+  slower = believed_rate - top_torque
+  believed_rate - course.drift > coasting_rate
+    and -half_turn < error < braking_distance
+    and error.abs() > easing_distance
+    and slower * slower > 2 * braking * error
+}
+
+inline fn wants_torque(course: Course, torque: Int, error: Int, believed_rate: Int) -> Bool {
+  if torque > 0 {
+    can_speed_up(error, believed_rate)
+  } else {
+    must_slow_down(course, error, believed_rate)
+  }
+}
+
+// Runs at full torque, one way or the other, for as long as the controller wants that.
+inline fn Path.ramp(edit self, course: Course, edit progress: Progress, torque: Int) {
+  proved require @is_at(course, progress), torque.abs() == top_torque
+  proved require torque < 0 or progress.rate + top_torque + course.push > 2 * course.drift.abs()
+  claim @is_at(course, progress) and progress.has_limits_of(old progress)
+
   Progress { limit, reach, .. } = progress
   change = torque + course.push
   var ticks = progress.ticks
@@ -83,7 +103,15 @@ inline fn Path.ramp(
   offset = change + friction_divisor - 1
   shift = if course.has_friction { friction_bits } else { 63 }
   var raised = rate + offset
-  while ticks < limit and travel <= reach and is_wanted(error, rate + course.drift) {
+  while ticks < limit
+      and travel <= reach
+      and wants_torque(course, torque, error, rate + course.drift) {
+    invariant @is_at(course, Progress { limit, reach, ticks, travel, rate })
+    invariant error == course.after(ticks).error and raised == rate + offset
+    invariant torque < 0 or rate + change > 2 * course.drift.abs()
+
+    proof if torque > 0 { gets_full_torque(error, rate + course.drift) }
+    prove course.torque_in(ticks) == torque
     @positions[ticks] = course.slice_position +% u32.wrap(travel)
     @torques[ticks] = i32(torque)
     raised = (raised + change) - (raised >> shift)
@@ -97,50 +125,88 @@ inline fn Path.ramp(
 }
 
 inline fn Path.speed_up(edit self, course: Course, edit progress: Progress) {
+  proved require @is_at(course, progress)
+  claim @is_at(course, progress) and progress.has_limits_of(old progress)
+
   // Unless the first tick goes forward, the error could grow until it wraps around.
   if progress.rate + top_torque + course.push <= 2 * course.drift.abs() { return }
-  @ramp(course, edit progress, top_torque, is_speeding_up)
+  @ramp(course, edit progress, top_torque)
+}
+
+inline fn is_run(launch: Launch, error: u32, reach: u32, tick: Size) -> Bool {
+  require tick < longest_launch
+
+  (launch.least_errors[tick] <= error) & (launch.travels[tick] <= reach)
 }
 
 // The same as `speed_up`, for a path that starts from a held bearing.
 inline fn Path.launch(edit self, course: Course, edit progress: Progress) {
+  spec chosen = (old @launches)[chart_index(course)]
+  proved require chosen.suits(course), course.rate == chosen.rates[0], progress.ticks == 0
+  proved require @is_at(course, progress)
+  claim @is_at(course, progress) and progress.has_limits_of(old progress)
+
   launch = @launches[chart_index(course)]
   (error, reach) = (u32(course.error), u32(progress.reach))
   var counts = [u32(longest_launch - 1); row_size]
   for at in 0..longest_launch by row_size {
+    invariant every k in 0..row_size { counts[k] < longest_launch }
+    invariant every tick in 0..at {
+      @positions[tick] == course.slice_position +% launch.travels[tick]
+        and @torques[tick] == top_torque
+    }
+
+    invariant every tick in 0..at {
+      is_run(launch, error, reach, tick) or has_end_by(counts, tick)
+    }
+
     var positions = [u32(0); row_size]
     for k in 0..row_size {
       positions[k] = course.slice_position +% launch.travels[at + k]
     }
 
     for k in 0..row_size {
-      is_run = (launch.least_errors[at + k] <= error) & (launch.travels[at + k] <= reach)
-      counts[k] = min(counts[k], if is_run { u32.max_value() } else { u32(at + k) })
+      counts[k] = min(
+        counts[k],
+        if is_run(launch, error, reach, at + k) { u32.max_value() } else { u32(at + k) },
+      )
+    }
+
+    prove every tick in at..at + row_size {
+      is_run(launch, error, reach, tick) or counts[tick - at] <= tick
     }
 
     for k in 0..row_size { @positions[at + k] = positions[k] }
     for k in 0..row_size { @torques[at + k] = i32(top_torque) }
   }
 
+  prove every tick in 0..longest_launch {
+    @positions[tick] == course.slice_position +% launch.travels[tick]
+      and @torques[tick] == top_torque
+  }
+
   var count = u32.max_value()
   for k in 0..row_size { count = min(count, counts[k]) }
   ticks = min(Int(count), progress.limit)
+  prove every tick in 0..ticks { is_run(launch, error, reach, tick) }
+  prove every tick in 0..ticks { @has_tick(course, progress.reach, tick) } by {
+    follows_launch(course, launch, tick)
+    prove is_run(launch, error, reach, tick)
+    prove course.torque_in(tick) == top_torque
+    prove course.after(tick).travel == launch.travels[tick]
+    prove @torques[tick] == top_torque
+    prove @positions[tick] == course.slice_position +% launch.travels[tick]
+  }
+
+  proof follows_launch(course, launch, ticks)
   (progress.ticks, progress.travel, progress.rate) =
     (ticks, launch.travels[ticks], launch.rates[ticks])
 }
 
-// The craft is going too fast to stop in time, or the wrong way.
-inline fn Path.slow_down(edit self, course: Course, edit progress: Progress) {
-  @ramp(course, edit progress, -top_torque, (error, rate) => {
-    slower = rate - top_torque
-    rate - course.drift > coasting_rate
-      and -half_turn < error < braking_distance
-      and error.abs() > easing_distance
-      and slower * slower > 2 * braking * error
-  })
-}
-
 inline fn Path.cruise(edit self, course: Course, edit progress: Progress) {
+  proved require @is_at(course, progress)
+  claim @is_at(course, progress) and progress.has_limits_of(old progress)
+
   beyond_braking = progress.error(course) - braking_distance
   first_torque = cruise_rate - course.drift - progress.rate
   if progress.is_over() or beyond_braking < 0 or first_torque.abs() > top_torque { return }
@@ -158,12 +224,25 @@ inline fn Path.cruise(edit self, course: Course, edit progress: Progress) {
   var places = [u32(0); row_size]
   for k in 0..row_size { places[k] = start +% u32(k) *% u32.wrap(rate) }
   for at in progress.ticks..progress.ticks + ticks by row_size {
+    invariant every k in 0..row_size {
+      places[k] == (start + (at - progress.ticks + k) * rate).floor_mod(full_turn)
+    }
+
+    invariant every tick in 0..progress.ticks { @has_tick(course, progress.reach, tick) }
+    invariant every tick in progress.ticks..at {
+      @positions[tick] == (start + (tick - progress.ticks) * rate).floor_mod(full_turn)
+        and @torques[tick] == torque
+    }
+
     for k in 0..row_size { @positions[at + k] = places[k] }
     for k in 0..row_size { @torques[at + k] = torque }
     for k in 0..row_size { places[k] +%= u32.wrap(row_size * rate) }
   }
 
   @torques[progress.ticks] = i32(first_torque)
+  prove (ticks - 1) * (rate + course.drift) <= beyond_braking
+  prove (ticks - 1) * rate <= progress.reach - progress.travel
+  proof cruises(course, progress.ticks, ticks, rate)
   progress.ticks += ticks
   progress.travel += ticks * rate
   progress.rate = rate
@@ -331,19 +410,20 @@ inline fn Path.final_charge(self, course: Course, ticks: Count, totals: Totals) 
 
 // Runs as much of a turn as it can, short of `easing_distance`.
 pub simd fn Path.turn(edit self, course: Course, sunlight: Sunlight) -> Leg? {
+  proved require course.is_valid()
   claim if result is some(leg) { 0 < leg.ticks <= course.ticks }
 
   index = chart_index(course)
-  if @charts[index].is_blank() {
+  if not @launches[index].suits(course) {
     @charts[index].draw(course)
-    @launches[index].draw(course)
+    @launches[index] = Launch(course)
   }
 
   var progress = Progress(course)
   if course.rate == @launches[index].rates[0] and course.error > 0 {
     @launch(course, edit progress)
   } else {
-    @slow_down(course, edit progress)
+    @ramp(course, edit progress, -top_torque)
     @speed_up(course, edit progress)
   }
 
