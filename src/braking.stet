@@ -3,11 +3,14 @@
 // Each root depends on the one before, and is slow. But apart from rounding, every stop follows the
 // same curve, and only differs in where its ticks fall on it. So a chart predicts each root to
 // within one, in vectors, and all that's left to do in order is to choose between two whole
-// numbers.
+// numbers. Nothing is proved about the chart, so a wrong one can only cut a stop short.
+part proofs/braking
+
+import ./angle { full_turn }
 import ./course { Course, row_size }
-import ./craft { friction_divisor, friction_bits }
+import ./craft { after_friction, friction_divisor, friction_bits }
 import ./satellite { Drift }
-import ./steering { braking, braking_distance, easing, easing_distance }
+import ./steering { braking, braking_distance, curve_rate, easing, easing_distance }
 
 // No stop from the cruising rate takes this many ticks on the curve.
 pub const longest_stop = 12 * row_size
@@ -73,11 +76,17 @@ pub data Entry { band: Band, phase: F32, offset: Offset, drift: Drift, has_frict
 type Band = Int where 0 <= it < longest_stop
 type Offset = Int where -30_000 <= it <= 30_000
 
+pub spec fn Entry.suits(self, course: Course) -> Bool {
+  @offset == course.push - course.drift
+    and @drift == course.drift
+    and @has_friction == course.has_friction
+}
+
 // Finds the stop that starts with this error. Also returns how many ticks it takes to get down to
 // `least_error` or the end of the curve, which may be a few too many.
 pub inline fn Chart.enter(self, course: Course, error: Int, least_error: Int) -> (Entry, Size) {
   require easing_distance < error < braking_distance
-  claim result.0.band + result.1 <= longest_stop
+  claim result.0.band + result.1 <= longest_stop and result.0.suits(course)
 
   root = F64(2 * braking * error).sqrt()
   whole_root = root.to_int() else panic("the root is finite")
@@ -112,6 +121,8 @@ pub fn Stop.new() -> Stop { Stop {} }
 // The least error whose root is at least this. The half keeps a float's rounding from mattering.
 // No Root comes near the clamp, which is only how a vector of floats is converted.
 inline fn threshold(root: Root) -> u32 {
+  claim is_threshold(root, result)
+
   scale = 1.0 / F64(2 * braking)
   u32((F64(root) * F64(root)).mul_add(scale, 1.0 - scale / 2.0).to_int_clamped(0, 1 << 30))
 }
@@ -123,6 +134,9 @@ pub inline fn nearness(guess: Root) -> i32 { (guess - (guess >> 3)) >> 14 }
 // Predicts the row of ticks that starts at `at`.
 pub inline fn Stop.predict(edit self, chart: Chart, entry: Entry, at: Size) {
   require entry.band + at + row_size <= padded
+  proved require @is_predicted(entry, at)
+  claim @is_predicted(entry, at + row_size) and @errors == old @errors
+  claim every n in 0..at { @has_prediction_of(old self, n) }
 
   Entry { band, phase, has_friction, .. } = entry
   (offset, drift) = (i32(entry.offset), i32(entry.drift))
@@ -147,6 +161,10 @@ pub inline fn Stop.predict(edit self, chart: Chart, entry: Entry, at: Size) {
     landings[k] = pivots[k] -% u32.wrap(step)
   }
 
+  prove every k in 0..row_size {
+    is_prediction(entry, guesses[k], thresholds[k], pivots[k], landings[k])
+  }
+
   for k in 0..row_size { @guesses[at + k] = guesses[k] }
   for k in 0..row_size { @thresholds[at + k] = thresholds[k] }
   for k in 0..row_size { @pivots[at + k] = pivots[k] }
@@ -155,6 +173,9 @@ pub inline fn Stop.predict(edit self, chart: Chart, entry: Entry, at: Size) {
 
 // Call this once the first row is predicted. Returns how far the error is above the first pivot.
 pub inline fn Stop.start(edit self, error: Int, believed_rate: Int) -> u32 {
+  claim @is_followed(0, result) and @has_predictions_of(old self)
+  claim @errors[0] == u32.wrap(error + believed_rate) and @errors[1] == u32.wrap(error)
+
   (@errors[0], @errors[1]) = (u32.wrap(error + believed_rate), u32.wrap(error))
   @errors[1] -% @pivots[0]
 }
@@ -162,8 +183,14 @@ pub inline fn Stop.start(edit self, error: Int, believed_rate: Int) -> u32 {
 // Works out a row's errors, once the next row is predicted. Each takes two cycles after the last.
 pub inline fn Stop.follow(edit self, at: Size, edit excess: u32) {
   require at + row_size + 2 <= padded
+  proved require @is_followed(at, excess)
+  claim @is_followed(at + row_size, excess) and @has_predictions_of(old self)
+  claim every n in 0..at + 2 { @errors[n] == (old @errors)[n] }
 
   for k in 0..row_size {
+    invariant @is_followed(at + k, excess) and @has_predictions_of(old self)
+    invariant every n in 0..at + 2 { @errors[n] == (old @errors)[n] }
+
     next_pivot = @pivots[at + k + 1]
     excess = (excess +% (@landings[at + k] -% next_pivot)) +% (excess >> 31)
     @errors[at + k + 2] = excess +% next_pivot

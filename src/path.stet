@@ -3,14 +3,16 @@
 part proofs/path
 
 import ./angle { full_turn, half_turn, slice_bits }
-import ./braking as curve { Chart, Stop, longest_stop, nearness }
+import ./braking as curve { Chart, Entry, Stop, longest_stop, nearness }
 import ./course { Course, Sunlight, row_size, top_rate }
 import ./craft {
   Leg, after_friction, drag, fan_torque, friction_bits, friction_divisor, top_motor_power,
   top_torque,
 }
 import ./launch { Launch, can_speed_up, follows_launch, gets_full_torque, longest_launch }
-import ./steering { braking, braking_distance, cruise_rate, easing_distance, wanted_torque }
+import ./steering {
+  braking, braking_distance, cruise_rate, curve_rate, easing_distance, wanted_torque,
+}
 import ./units { Energy }
 
 const longest_path = 1024
@@ -271,6 +273,8 @@ inline fn Path.add_braking_row(
   at: Size,
 ) {
   require at + row_size <= longest_stop
+  proved require @has_stop(course, progress, tally, at)
+  claim @has_stop(course, progress, tally, at + row_size) and @stop == old @stop
 
   reach = u32(progress.reach - progress.travel)
   var travels = [u32(0); row_size], wanted = [i32(0); row_size], ends = [i32(0); row_size]
@@ -291,14 +295,35 @@ inline fn Path.add_braking_row(
     tally.ends[k] = min(tally.ends[k], if is_allowed { ends[k] } else { i32(at) + i32(k) })
   }
 
+  prove every k in 0..row_size { travels[k] == travel_in(@stop, course, progress, at + k) }
+  prove every k in 0..row_size { tally.ends[k] <= (old tally).ends[k] }
+  prove every k in 0..row_size {
+    tally.ends[k] <= at + k or passes_check(@stop, course, progress, at + k, torques[k])
+  }
+
   start = course.slice_position +% u32.wrap(progress.travel)
   for k in 0..row_size { @positions[progress.ticks + at + k] = start +% travels[k] }
   for k in 0..row_size { @torques[progress.ticks + at + k] = torques[k] }
   for k in 0..row_size { tally.drifted[k] -%= u32.wrap(row_size * course.drift) }
+  prove every n in at..at + row_size {
+    tally.ends[n - at] <= n or @has_checked(course, progress, n)
+  } by {
+    prove @torques[progress.ticks + n] == torques[n - at]
+    prove @positions[progress.ticks + n] == start +% travels[n - at]
+    prove travels[n - at] == travel_in(@stop, course, progress, n)
+    prove tally.ends[n - at] <= n or passes_check(@stop, course, progress, n, torques[n - at])
+  }
+
+  prove every n in 0..at {
+    has_end_by(tally.ends, n) or @has_checked(course, progress, n)
+  }
 }
 
 // Follows the braking curve, up to the first tick that fails its check.
 inline fn Path.brake(edit self, course: Course, edit progress: Progress) {
+  proved require @is_at(course, progress)
+  claim @is_at(course, progress) and progress.has_limits_of(old progress)
+
   error = progress.error(course)
   if progress.is_over() or not easing_distance < error < braking_distance { return }
 
@@ -323,6 +348,10 @@ inline fn Path.brake(edit self, course: Course, edit progress: Progress) {
   @stop.predict(chart, entry, row_size)
   var excess = @stop.start(error, believed_rate), at: Size = 0
   loop {
+    invariant at % row_size == 0 and at <= most_ticks
+    invariant @stop.is_predicted(entry, at + 2 * row_size) and @stop.is_followed(at, excess)
+    invariant @has_stop(course, progress, tally, max(at - row_size, 0))
+
     @stop.follow(at, edit excess)
     if at > 0 {
       @add_braking_row(course, progress, edit tally, at - row_size)
@@ -339,8 +368,16 @@ inline fn Path.brake(edit self, course: Course, edit progress: Progress) {
   if count <= 0 { return }
 
   ticks = Int(count)
+  prove ticks <= at + row_size and every k in 0..row_size { ticks <= tally.ends[k] }
+  prove every n in 0..ticks { @has_checked(course, progress, n) } by {
+    prove not has_end_by(tally.ends, n)
+  }
+
+  proof brakes(self, course, progress, entry, at + row_size, excess, ticks)
   final_error = Int(@stop.errors[ticks + 1])
   rate = Int(@stop.errors[ticks]) - final_error - course.drift
+  prove rate == course.after(progress.ticks + ticks).rate
+  prove every tick in 0..progress.ticks + ticks { @has_tick(course, progress.reach, tick) }
   progress.ticks += ticks
   progress.travel += error - final_error - ticks * course.drift
   progress.rate = rate
