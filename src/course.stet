@@ -41,7 +41,18 @@ pub const row_size = 16
 pub type Sunlight = [Power; 1024 + row_size]
 pub type Power = i32 where 0 <= it <= 1_000_000
 
+pub spec fn wraps_around(sunlight: Sunlight) -> Bool {
+  every slice in 1024..1024 + row_size { sunlight[slice] == sunlight[slice - 1024] }
+}
+
+pub spec fn is_sunlight_of(sunlight: Sunlight, rig: Rig) -> Bool {
+  wraps_around(sunlight)
+    and every slice in 0..1024 { sunlight[slice] == rig.solar_power(light_in(slice)) }
+}
+
 pub fn sunlight(rig: Rig) -> Sunlight {
+  claim is_sunlight_of(result, rig)
+
   var powers: Sunlight = [0; 1024 + row_size]
   for slice in 0..powers.size { powers[slice] = i32(rig.solar_power(light_in(slice % 1024))) }
   powers

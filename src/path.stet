@@ -2,18 +2,17 @@
 // lasts. Each tick's place and torque are written down, and then added up a row at a time.
 part proofs/path
 
-import ./angle { full_turn, half_turn, slice_bits }
+import ./angle { full_turn, half_turn, slice_bits, slice_size }
 import ./braking as curve { Chart, Entry, Stop, longest_stop, nearness }
-import ./course { Course, Sunlight, row_size, top_rate }
+import ./course { Course, Sunlight, row_size, top_rate, wraps_around }
 import ./craft {
-  Leg, after_friction, drag, fan_torque, friction_bits, friction_divisor, top_motor_power,
-  top_torque,
+  Leg, after_friction, drag, fan_torque, friction_bits, friction_divisor, power_for,
+  top_motor_power, top_torque,
 }
 import ./launch { Launch, can_speed_up, follows_launch, gets_full_torque, longest_launch }
 import ./steering {
   braking, braking_distance, cruise_rate, curve_rate, easing_distance, wanted_torque,
 }
-import ./units { Energy }
 
 const longest_path = 1024
 type Count = Int where 0 <= it <= longest_path
@@ -48,6 +47,11 @@ inline fn chart_index(course: Course) -> Int { 3 * course.drift.sign() + course.
 type Progress { limit: Count, reach: Int, ticks: Count, travel: Int, rate: Int }
 
 inline fn Progress.new(course: Course) -> Progress {
+  claim result.keeps_to(course)
+    and result.ticks == 0
+    and result.travel == 0
+    and result.rate == course.rate
+
   var limit = min(course.ticks, longest_path), reach = course.ahead
   if course.push > 0 {
     limit = min(limit, course.rise / fan_torque + 1)
@@ -253,6 +257,8 @@ inline fn Path.cruise(edit self, course: Course, edit progress: Progress) {
 // This is `motor_power` for vectors. A float is precise enough, since a power that isn't whole is
 // at least 1 / 1,193 away from it.
 inline fn row_power(torque: RowTorque) -> MotorPower {
+  claim result == power_for(torque)
+
   share = F32(top_motor_power) / F32(top_torque)
   i32(F32(torque).abs().mul_add(share, 0.9996).to_int_clamped(0, top_motor_power))
 }
@@ -383,14 +389,38 @@ inline fn Path.brake(edit self, course: Course, edit progress: Progress) {
   progress.rate = rate
 }
 
+inline fn lane_sum(lanes: [i32; row_size]) -> Int {
+  claim result == lanes.sum()
+
+  var total = 0
+  for k in 0..row_size {
+    invariant total == lanes[..k].sum()
+
+    total += lanes[k]
+  }
+
+  total
+}
+
 // `surplus` is the total of the gains that are positive.
 type Totals { torque: Int, gain: Int, surplus: Int }
 
 // Works out each tick's gain, and adds up the path.
 inline fn Path.add_up(edit self, course: Course, sunlight: Sunlight, ticks: Count) -> Totals {
+  proved require wraps_around(sunlight), @has_ticks(course, ticks)
+  claim result.torque == course.after(ticks).torque
+  claim result.gain == total_gain(course, sunlight, ticks)
+  claim result.surplus == total_surplus(course, sunlight, ticks)
+  claim every tick in 0..ticks { @gains[tick] == course.gain_in(sunlight, tick) }
+
   base_power = i32(course.base_power)
   var torques = [i32(0); row_size], totals = [i32(0); row_size], surpluses = [i32(0); row_size]
   for at in 0..ticks by row_size {
+    invariant every tick in 0..min(at, ticks) { @gains[tick] == course.gain_in(sunlight, tick) }
+    invariant torques.sum() == course.after(min(at, ticks)).torque
+    invariant totals.sum() == total_gain(course, sunlight, min(at, ticks))
+    invariant surpluses.sum() == total_surplus(course, sunlight, min(at, ticks))
+
     // These keep guards out of the loop.
     invariant every k in 0..row_size { -2000 * at <= torques[k] <= 2000 * at }
     invariant every k in 0..row_size { -200 * at <= totals[k] <= 70_000 * at }
@@ -407,37 +437,70 @@ inline fn Path.add_up(edit self, course: Course, sunlight: Sunlight, ticks: Coun
       gains[k] = if i32(k) < left { gain } else { 0 }
     }
 
+    prove every k in 0..row_size {
+      gains[k] == if at + k < ticks { course.gain_in(sunlight, at + k) } else { 0 }
+    } by {
+      if at + k < ticks { looks_up_light(self, course, sunlight, ticks, at, k) }
+    }
+
     for k in 0..row_size { @gains[at + k] = gains[k] }
     for k in 0..row_size {
+      invariant torques.sum() == course.after(min(at + k, ticks)).torque
+
       torques[k] += if i32(k) < left { @torques[at + k] } else { 0 }
     }
 
-    for k in 0..row_size { totals[k] += gains[k] }
-    for k in 0..row_size { surpluses[k] += max(gains[k], 0) }
+    for k in 0..row_size {
+      invariant totals.sum() == total_gain(course, sunlight, min(at + k, ticks))
+
+      totals[k] += gains[k]
+    }
+
+    for k in 0..row_size {
+      invariant surpluses.sum() == total_surplus(course, sunlight, min(at + k, ticks))
+
+      surpluses[k] += max(gains[k], 0)
+    }
   }
 
-  var torque = i32(0), total = i32(0), surplus = i32(0)
-  for k in 0..row_size { torque += torques[k] }
-  for k in 0..row_size { total += totals[k] }
-  for k in 0..row_size { surplus += surpluses[k] }
-  Totals { torque, gain: total, surplus }
+  Totals { torque: lane_sum(torques), gain: lane_sum(totals), surplus: lane_sum(surpluses) }
 }
 
 // A full battery wastes what's left over, so the order of the gains can matter.
-inline fn Path.final_charge(self, course: Course, ticks: Count, totals: Totals) -> Energy {
+inline fn Path.final_charge(
+  self,
+  course: Course,
+  sunlight: Sunlight,
+  ticks: Count,
+  totals: Totals,
+) -> Int {
+  proved require course.is_valid(), ticks > 0
+  proved require totals.gain == total_gain(course, sunlight, ticks)
+  proved require totals.surplus == total_surplus(course, sunlight, ticks)
+  proved require every tick in 0..ticks { @gains[tick] == course.gain_in(sunlight, tick) }
+  claim result == course.charge_after(sunlight, ticks)
+
+  proof charge_from_totals(course, sunlight, ticks)
   Course { charge, capacity, .. } = course
   Totals { gain: total, surplus, .. } = totals
   if charge + surplus <= capacity or surplus == total { return min(charge + total, capacity) }
 
   // The lamp is usually being left behind or approached, so that the gains change sign only once.
   var changes = 0
-  for at in 1..ticks { changes += Int((@gains[at - 1] ^ @gains[at]) < 0) }
+  for at in 1..ticks {
+    invariant changes == sign_changes(course, sunlight, at)
+
+    changes += Int((@gains[at - 1] < 0) != (@gains[at] < 0))
+  }
+
   if changes == 1 {
     return if @gains[0] < 0 { min(charge + total, capacity) } else { capacity + total - surplus }
   }
 
   var level = charge, highest = capacity
-  for gain in @gains[..ticks] {
+  for tick, gain in @gains[..ticks] {
+    invariant level - (highest - capacity) == course.charge_after(sunlight, tick)
+
     level += gain
     highest = max(highest, level)
   }
@@ -447,8 +510,11 @@ inline fn Path.final_charge(self, course: Course, ticks: Count, totals: Totals) 
 
 // Runs as much of a turn as it can, short of `easing_distance`.
 pub simd fn Path.turn(edit self, course: Course, sunlight: Sunlight) -> Leg? {
-  proved require course.is_valid()
+  proved require course.is_valid(), wraps_around(sunlight)
   claim if result is some(leg) { 0 < leg.ticks <= course.ticks }
+  claim if result is some(leg) {
+    course.has_leg(sunlight, leg, top_rate) and course.is_unsettled_for(leg.ticks)
+  }
 
   index = chart_index(course)
   if not @launches[index].suits(course) {
@@ -469,6 +535,17 @@ pub simd fn Path.turn(edit self, course: Course, sunlight: Sunlight) -> Leg? {
 
   Progress { ticks, travel, rate, .. } = progress
   if ticks == 0 { return none }
+  prove every tick in 0..ticks { course.allows(tick, top_rate) } by {
+    prove @has_tick(course, progress.reach, tick)
+    keeps_to_limits(course, progress, tick)
+  }
+
   totals = @add_up(course, sunlight, ticks)
-  Leg { ticks, travel, rate, torque: totals.torque, charge: @final_charge(course, ticks, totals) }
+  Leg {
+    ticks,
+    travel,
+    rate,
+    torque: totals.torque,
+    charge: @final_charge(course, sunlight, ticks, totals),
+  }
 }

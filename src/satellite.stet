@@ -40,6 +40,7 @@ pub type Satellite {
   // memory, and is only there for claims.
   pub readonly track: ProofOnly<List<Angle?>>,
 }
+  claim course.is_sunlight_of(@sunlight, @craft.rig)
   claim @track.size == @now + 1 and @track[@now] == @craft.heading
 
 // The controller is told where the craft was set down.

@@ -145,3 +145,128 @@ proof fn brakes(
     prove path.has_tick(course, progress.reach, progress.ticks + n)
   }
 }
+
+spec fn Path.has_ticks(self, course: Course, ticks: Int) -> Bool {
+  ticks <= longest_path and every tick in 0..ticks {
+    @positions[tick] == course.position_after(tick)
+      and @torques[tick] == course.torque_in(tick)
+      and course.is_turning_in(tick)
+  }
+}
+
+// Friction takes at most `top_drag` in a tick, and about one part in `friction_divisor` of the
+// distance.
+proof fn friction_is_bounded(course: Course, ticks: Int) {
+  spec point = course.after(ticks)
+  spec lost = ticks * course.push - (point.rate - course.rate - point.torque)
+
+  require course.is_valid(), ticks >= 0, every tick in 0..ticks { course.is_turning_in(tick) }
+
+  claim point.travel >= 0 and 0 <= lost <= ticks * top_drag
+  claim (lost - ticks) * (friction_divisor - 1) <= point.travel
+  claim course.has_friction or lost == 0
+
+  if ticks > 0 { friction_is_bounded(course, ticks - 1) }
+}
+
+// Whether these limits are enough to keep the momentum within the course's.
+spec fn Progress.keeps_to(self, course: Course) -> Bool {
+  last = @limit - 1
+  @limit <= course.ticks
+    and @reach <= course.ahead
+    and if course.push > 0 {
+      last * fan_torque <= course.rise
+    } else if course.push < 0 {
+      last * (fan_torque + top_drag) <= course.fall
+    } else {
+      not course.has_friction
+        or last <= 0
+        or @reach <= (course.fall - longest_path) * (friction_divisor - 1)
+    }
+}
+
+proof fn keeps_to_limits(course: Course, progress: Progress, tick: Int) {
+  require course.is_valid(), progress.keeps_to(course), 0 <= tick < progress.limit
+  require course.after(tick).travel <= progress.reach
+  require every earlier in 0..=tick { course.is_turning_in(earlier) }
+  claim course.allows(tick, top_rate)
+
+  friction_is_bounded(course, tick)
+}
+
+// A tick crosses at most one slice of light.
+proof fn crosses_few_slices(course: Course, start: Int, ticks: Int) {
+  require start >= 0, ticks >= 0, every tick in start..start + ticks { course.is_turning_in(tick) }
+  claim 0 <= course.after(start + ticks).travel - course.after(start).travel <= ticks * slice_size
+
+  if ticks > 0 { crosses_few_slices(course, start, ticks - 1) }
+}
+
+proof fn looks_up_light(
+  path: Path,
+  course: Course,
+  sunlight: Sunlight,
+  ticks: Int,
+  at: Int,
+  k: Int,
+) {
+  require wraps_around(sunlight), path.has_ticks(course, ticks)
+  require at >= 0, 0 <= k < row_size, at + k < ticks
+
+  spec first = path.positions[at] >> slice_bits
+  spec slice = ((path.positions[at + k] >> slice_bits) -% first) % row_size
+  claim sunlight[first + slice] == sunlight[course.position_after(at + k) / slice_size]
+
+  crosses_few_slices(course, at, k)
+  travel = course.after(at + k).travel - course.after(at).travel
+  prove path.positions[at + k] == (path.positions[at] + travel).floor_mod(full_turn)
+  prove first + slice == (path.positions[at] + travel) / slice_size
+}
+
+spec fn total_gain(course: Course, sunlight: Sunlight, ticks: Int) -> Int {
+  if ticks <= 0 { return 0 }
+  total_gain(course, sunlight, ticks - 1) + course.gain_in(sunlight, ticks - 1)
+}
+
+spec fn total_surplus(course: Course, sunlight: Sunlight, ticks: Int) -> Int {
+  if ticks <= 0 { return 0 }
+  total_surplus(course, sunlight, ticks - 1) + max(course.gain_in(sunlight, ticks - 1), 0)
+}
+
+spec fn sign_changes(course: Course, sunlight: Sunlight, ticks: Int) -> Int {
+  claim result >= 0
+
+  if ticks <= 1 { return 0 }
+  is_change = (course.gain_in(sunlight, ticks - 2) < 0) != (course.gain_in(sunlight, ticks - 1) < 0)
+  sign_changes(course, sunlight, ticks - 1) + Int(is_change)
+}
+
+// The cases in which the totals are enough to give the final charge.
+proof fn charge_from_totals(course: Course, sunlight: Sunlight, ticks: Int) {
+  spec total = total_gain(course, sunlight, ticks)
+  spec surplus = total_surplus(course, sunlight, ticks)
+  spec changes = sign_changes(course, sunlight, ticks)
+  spec charge = course.charge_after(sunlight, ticks)
+  spec starts_down = course.gain_in(sunlight, 0) < 0
+  spec ends_down = course.gain_in(sunlight, ticks - 1) < 0
+
+  require course.charge <= course.capacity, ticks > 0
+
+  claim surplus >= max(total, 0)
+  claim if course.charge + surplus <= course.capacity
+      or surplus == total
+      or (changes == 1 and starts_down) {
+    charge == min(course.charge + total, course.capacity)
+  }
+
+  claim if changes == 0 {
+    starts_down == ends_down and surplus == if starts_down { 0 } else { total }
+  }
+
+  claim if changes == 1 { starts_down != ends_down }
+  claim if changes == 1 and ends_down {
+    charge == min(course.charge + surplus, course.capacity) + total - surplus
+  }
+
+  if ticks > 1 { charge_from_totals(course, sunlight, ticks - 1) }
+}
