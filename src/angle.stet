@@ -21,8 +21,13 @@ pub fn Angle.from_millidegrees(millidegrees: Millidegrees) -> Angle {
   Angle { steps: u32.wrap(steps_in(millidegrees)) }
 }
 
+// `turned`, for a proof's numbers, which have no limit.
+pub spec fn Angle.plus(self, steps: Int) -> Angle {
+  Angle { steps: u32((@steps + steps).floor_mod(full_turn)) }
+}
+
 pub fn Angle.turned(self, steps: Int) -> Angle {
-  claim result.steps == (@steps + steps).floor_mod(full_turn)
+  claim result == @plus(steps)
 
   Angle { steps: @steps +% u32.wrap(steps) }
 }

@@ -46,8 +46,7 @@ pub spec fn wraps_around(sunlight: Sunlight) -> Bool {
 }
 
 pub spec fn is_sunlight_of(sunlight: Sunlight, rig: Rig) -> Bool {
-  wraps_around(sunlight)
-    and every slice in 0..1024 { sunlight[slice] == rig.solar_power(light_in(slice)) }
+  wraps_around(sunlight) and every slice in 0..1024 { sunlight[slice] == rig.power_in(slice) }
 }
 
 pub fn sunlight(rig: Rig) -> Sunlight {

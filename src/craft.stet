@@ -1,6 +1,6 @@
 // The hardware and its physics: a craft on a turntable, with a flywheel, fans and a battery. The
 // camera looks along the heading, and the solar panel is on the back.
-import ./angle { Angle, Light, full_light, slice_size }
+import ./angle { Angle, Light, full_light, light_in, slice_bits, slice_size }
 import ./units { Energy, Milliwatts, Ticks, degree_per_second, ticks_per_second, wheel_rpm }
 
 pub const top_wheel = 3000 * wheel_rpm
@@ -33,6 +33,21 @@ pub data Rig {
 pub fn Rig.charging_heading(self) -> Angle { @lamp.opposite() }
 
 pub fn Rig.solar_power(self, light: Light) -> Milliwatts { @lamp_power * light / full_light }
+
+pub spec fn Rig.slice_at(self, heading: Angle) -> Int {
+  @charging_heading().slice_position(heading) >> slice_bits
+}
+
+// What the panel makes in a slice of the turn.
+pub spec fn Rig.power_in(self, slice: Int) -> Int {
+  opaque
+
+  claim 0 <= result <= @lamp_power
+
+  @solar_power(light_in(slice.floor_mod(1024)))
+}
+
+pub spec fn Rig.power_at(self, heading: Angle) -> Int { @power_in(@slice_at(heading)) }
 
 pub type Fans = off | clockwise | counterclockwise
 
@@ -70,6 +85,8 @@ pub fn Craft.new(rig: Rig, heading: Angle, rate: Int, charge: Energy) -> Craft {
 pub fn Craft.momentum(self) -> Int { @rate + @wheel }
 
 pub fn Craft.solar_power(self) -> Milliwatts {
+  claim result == @rig.power_at(@heading)
+
   @rig.solar_power(@rig.charging_heading().light_from(@heading))
 }
 
@@ -158,11 +175,18 @@ pub inline fn Craft.light_room(self, is_counterclockwise: Bool) -> Size {
 
 // How many of these steady ticks have the same light, and room in the flywheel.
 pub inline fn Craft.glide_limit(self, torque: Torque, ticks: Ticks) -> Ticks {
-  claim result <= ticks
+  claim result <= ticks and result * @rate.abs() <= @light_room(@rate > 0)
+  claim (@wheel - result * torque).abs() <= top_wheel
 
   light_room = @light_room(@rate > 0)
   wheel_room = top_wheel + if torque > 0 { @wheel } else { -@wheel }
   steps_within(steps_within(ticks, @rate.abs(), light_room), torque.abs(), wheel_room)
+}
+
+// What a powered tick adds to the battery, if that and the flywheel have room.
+pub inline fn Craft.gain(self, command: Command) -> Int {
+  demand = power_demand(command.torque, @rig.push(command.fans), command.is_shooting)
+  @solar_power() - electronics_power - demand
 }
 
 // The same as this many steady ticks, if they're all powered and within `glide_limit`.
@@ -170,12 +194,10 @@ pub inline fn Craft.glide(edit self, command: Command, ticks: Ticks) {
   require @is_steady(command)
   claim @rig == old @rig and @launch_momentum == old @launch_momentum
   claim @heading == (old @heading).turned(ticks * @rate) and @rate == old @rate
-  claim if command.fans is :off {
-    @charge >= old @charge - ticks * peak_power(command.is_shooting)
-  }
+  claim @wheel == old @wheel - ticks * command.torque
+  claim @charge == min(old @charge + ticks * (old self).gain(command), @rig.capacity)
 
-  demand = power_demand(command.torque, @rig.push(command.fans), command.is_shooting)
-  @charge = min(@charge + ticks * (@solar_power() - electronics_power - demand), @rig.capacity)
+  @charge = min(@charge + ticks * @gain(command), @rig.capacity)
   @wheel -= ticks * command.torque
   @heading = @heading.turned(ticks * @rate)
 }

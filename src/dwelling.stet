@@ -6,9 +6,9 @@ part of satellite
 inline fn Satellite.dwell(edit self, bearing: Angle, most_ticks: Ticks) -> Size {
   require @craft.charge >= most_ticks * peak_power(true)
   claim old @now <= @now <= old @now + most_ticks
-  claim every t in 0..=old @now { @track[t] == (old @track)[t] }
-  claim is_worst_error(@track, old @now, bearing, result)
-  claim @craft.charge >= old @craft.charge - (@now - old @now) * peak_power(true)
+  claim @state() == (old @state()).shoot(bearing, @now - old @now)
+  claim result == (old @state()).worst_error(bearing, @now - old @now)
+  claim @craft.launch_momentum == old @craft.launch_momentum
 
   first_offset = bearing.offset_to(@craft.heading)
   if @now == 0 { return first_offset.abs() }  // The first tick reads the gyro.
@@ -23,13 +23,15 @@ inline fn Satellite.dwell(edit self, bearing: Angle, most_ticks: Ticks) -> Size 
   var error: Int = @believed_heading.offset_to(bearing), offset: Int = first_offset
   var rate = @craft.rate, wheel: Int = @craft.wheel, charge: Int = @craft.charge
   var left = most_ticks, worst_error = first_offset.abs()
-  spec var track = @track
+  spec start = @state()
+  spec var dwell = Dwell { ticks: 0, offset, error, rate, wheel, charge, worst: worst_error }
+  prove dwell.is_right(start, bearing) by { unfold dwell.is_right(start, bearing) }
   while left > 0 and error.abs() <= easing_distance {
-    invariant 0 <= left <= most_ticks and track.size == @now + 1 + most_ticks - left
-    invariant every t in 0..=@now { track[t] == @track[t] }
-
-    // No error so far is worse than `worst_error`, and that one really happened.
-    invariant is_worst_error(track, @now, bearing, worst_error)
+    invariant 0 <= left <= most_ticks
+      and lowest <= offset <= highest
+      and dwell.is_right(start, bearing)
+    invariant dwell
+      == Dwell { ticks: most_ticks - left, offset, error, rate, wheel, charge, worst: worst_error }
 
     wanted = easing_rate(error)
     torque = wanted - drift - rate
@@ -48,13 +50,29 @@ inline fn Satellite.dwell(edit self, bearing: Angle, most_ticks: Ticks) -> Size 
 
     (next_offset, next_wheel) = (offset + ticks * next, wheel - ticks * torque)
     if ticks == 0 or not lowest <= next_offset <= highest or next_wheel.abs() > top_wheel { break }
-    proof glide_is_worst_at_an_end(track, @now, bearing, worst_error, offset, next, ticks)
-    spec track = track + glide_track(bearing, offset, next, ticks)
     (offset, wheel, rate) = (next_offset, next_wheel, next)
     worst_error = max(worst_error, offset.abs())
     charge = min(charge + ticks * (gain - motor_power(torque)), @craft.rig.capacity)
     error -= ticks * step
     left -= ticks
+
+    spec last = dwell
+    spec dwell = Dwell {
+      ticks: most_ticks - left,
+      offset,
+      error,
+      rate,
+      wheel,
+      charge,
+      worst: worst_error,
+    }
+
+    proof dwells(start, bearing, last, dwell)
+  }
+
+  proof {
+    unfold dwell.is_right(start, bearing)
+    model.runs_keep_the_rules(start, Task { bearing, is_shooting: true }, dwell.ticks)
   }
 
   ticks = most_ticks - left
@@ -67,34 +85,7 @@ inline fn Satellite.dwell(edit self, bearing: Angle, most_ticks: Ticks) -> Size 
   })
 
   @now += ticks
-  @track = proof_only(track)
   (@believed_heading, @believed_rate) = (bearing.turned(-error), rate + drift)
   if is_in_view { @last_fix = @now }
   worst_error
-}
-
-// The headings of some ticks at a steady rate, from an offset from the bearing.
-spec fn glide_track(bearing: Angle, offset: Int, rate: Int, ticks: Int) -> [Angle?] {
-  range_list(1, ticks + 1).map(done => some(bearing.turned(offset + done * rate)))
-}
-
-proof fn glide_is_worst_at_an_end(
-  track: [Angle?],
-  start: Int,
-  bearing: Angle,
-  worst: Int,
-  offset: Int,
-  rate: Int,
-  ticks: Int,
-) {
-  require is_worst_error(track, start, bearing, worst), ticks >= 1
-  require offset.abs() <= worst,
-    offset.abs() <= half_turn,
-    (offset + ticks * rate).abs() <= half_turn
-  claim is_worst_error(
-    track + glide_track(bearing, offset, rate, ticks),
-    start,
-    bearing,
-    max(worst, (offset + ticks * rate).abs()),
-  )
 }

@@ -4,7 +4,7 @@ import ./craft { Craft }
 import ./estimates { cost }
 import ./mission { Mission }
 import ./planner { Errand, Obstacle, Window, is_allowed, should_give_way }
-import ./satellite { Attempt, Exposure, Job, Satellite, stayed_on_target }
+import ./satellite { Attempt, Exposure, Job, Satellite }
 import ./tape { Snapshot, Tape }
 import ./units { Energy, Ticks }
 
@@ -28,7 +28,8 @@ fn attempt(edit satellite: Satellite, job: Job, window: Window, reserve: Energy)
 
   // A picture is of the window's target, and lies inside the window.
   claim if result is some(:picture(taken)) {
-    stayed_on_target(satellite.track, window.shot, taken.start)
+    satellite.has_exposed(window.shot, taken)
+      and satellite.stayed_on_target(window.shot)
       and window.opens <= taken.start
       and taken.start + window.shot.exposure <= window.closes
   }
@@ -132,12 +133,12 @@ pub fn Flight.play<E>(
   report: fn(Event, Satellite) fails E,
 ) {
   tape.start_playing()
-  swap(edit tape, edit @satellite.tape)
+  @satellite.swap_tape(edit tape)
   while not @is_over and @satellite.now < end {
     @is_over = not @step(mission, mission.length, report)
   }
 
-  swap(edit tape, edit @satellite.tape)
+  @satellite.swap_tape(edit tape)
 }
 
 // Has a scout start at a later time, in the state of its guess, without the windows that opened
@@ -154,7 +155,7 @@ pub fn Flight.skip_to(edit self, mission: Mission, guess: Snapshot, start: Ticks
 
 // Has a scout fly until its tape is full, or as far as it can without passing `end`.
 pub fn Flight.record(edit self, mission: Mission, end: Ticks, most_turns: Size) {
-  @satellite.tape.start_recording(most_turns, @satellite.snapshot())
+  @satellite.start_recording(most_turns)
   while not @satellite.tape.is_full() and @step(mission, end, (_, _) => {}) {}
 }
 

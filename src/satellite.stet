@@ -1,16 +1,18 @@
 // The craft with its sensors and its control loop. The controller steers by what it believes, which
 // comes from a gyro that drifts, and from a sun sensor whenever the lamp is in view.
-part dwelling, shortcuts, turns
+part dwelling, shortcuts, turns, proofs/dwelling, proofs/holding
 
 import ./angle { Angle, Offset, full_turn, gap, half_turn, quarter_turn, slice_size }
 import ./course { Course, Sunlight, top_easing_rate, top_rate }
 import ./craft {
   Command, Craft, Fans, Leg, Rig, camera_power, drag, motor_power, electronics_power, top_torque,
-  top_wheel, fan_power, fan_torque, peak_power, steps_within,
+  top_wheel, fan_power, fan_torque, after_friction, power_for, top_motor_power, peak_power,
+  steps_within,
 }
 import ./easing { ease }
+import ./model { State, Task }
 import ./path { Path, coasting_rate }
-import ./steering { dead_band, easing_distance, easing_rate }
+import ./steering { dead_band, easing_distance, easing_rate, wanted_rate }
 import ./tape { Order, Snapshot, Tape, Terms }
 import ./units { Energy, Ticks, degree_per_second, wheel_rpm }
 
@@ -33,15 +35,30 @@ pub type Satellite {
   pub readonly last_fix: Ticks,  // when the heading was last known exactly
   is_shedding: Bool = false,
   sunlight: Box<Sunlight>,
-  pub tape: Tape = Tape.blank(),
+  pub readonly tape: Tape = Tape.blank(),
   path: Box<Path> = Box.of(Path.new()),
 
-  // The true heading at every tick so far, or none where a shortcut passed over it. It takes no
-  // memory, and is only there for claims.
-  pub readonly track: ProofOnly<List<Angle?>>,
+  // The state in which the shutter last opened. It takes no memory, and is only there for claims.
+  pub readonly opening: ProofOnly<State?> = proof_only(none),
 }
+  claim @state().matches_sensors()
   claim course.is_sunlight_of(@sunlight, @craft.rig)
-  claim @track.size == @now + 1 and @track[@now] == @craft.heading
+
+pub spec fn Satellite.state(self) -> State {
+  State {
+    rig: @craft.rig,
+    drift: @drift,
+    now: @now,
+    heading: @craft.heading,
+    rate: @craft.rate,
+    wheel: @craft.wheel,
+    charge: @craft.charge,
+    believed_heading: @believed_heading,
+    believed_rate: @believed_rate,
+    last_fix: @last_fix,
+    is_shedding: @is_shedding,
+  }
+}
 
 // The controller is told where the craft was set down.
 pub fn Satellite.new(craft: Craft, drift: Drift) -> Satellite {
@@ -53,7 +70,6 @@ pub fn Satellite.new(craft: Craft, drift: Drift) -> Satellite {
     believed_rate: craft.rate,
     last_fix: 0,
     sunlight: Box.of(course.sunlight(craft.rig)),
-    track: proof_only([craft.heading]),
   }
 }
 
@@ -63,11 +79,18 @@ pub fn sees_lamp(rig: Rig, heading: Angle) -> Bool {
 
 // Runs one tick, and reads the sensors. Returns false if there wasn't power for the command.
 inline fn Satellite.tick(edit self, command: Command) -> Bool {
-  claim @track == old @track + [@craft.heading]
+  claim every bearing: Angle {
+    if command.torque == (old @state()).wanted_torque(bearing) {
+      @state() == (old @state()).tick(Task {
+        bearing,
+        fans: command.fans,
+        is_shooting: command.is_shooting,
+      })
+    }
+  }
 
   is_powered = @craft.tick(command)
   @now += 1
-  @track = proof_only(@track + [@craft.heading])
 
   if sees_lamp(@craft.rig, @craft.heading) {
     @believed_rate = @craft.rate
@@ -127,15 +150,17 @@ pub fn Job.energy(self, now: Ticks) -> Int {
   (@latest - now) * peak_power(false) + @shot.exposure * peak_power(true)
 }
 
-spec fn is_within(heading: Angle?, bearing: Angle, distance: Int) -> Bool {
-  heading is some(known) and gap(known, bearing) <= distance
+// Whether the satellite has just ended this exposure, as it would have by running every tick.
+pub spec fn Satellite.has_exposed(self, shot: Shot, taken: Exposure) -> Bool {
+  @opening is some(opening)
+    and opening.now == taken.start
+    and @state() == opening.shoot(shot.bearing, shot.exposure)
+    and taken.worst_error == opening.worst_error(shot.bearing, shot.exposure)
 }
 
-// Whether every heading from `start` on is known and within this error, and one of them reaches it.
-spec fn is_worst_error(track: [Angle?], start: Int, bearing: Angle, error: Int) -> Bool {
-  start >= 0
-    and (every t in start..track.size { is_within(track[t], bearing, error) })
-    and any t in start..track.size { track[t] is some(heading) and gap(heading, bearing) == error }
+// Whether the camera was on target at every tick of the last exposure.
+pub spec fn Satellite.stayed_on_target(self, shot: Shot) -> Bool {
+  @opening is some(opening) and opening.stays_on_target(shot)
 }
 
 // Keeps the shutter open for a whole exposure. It's judged by the true heading, which the
@@ -143,40 +168,44 @@ spec fn is_worst_error(track: [Angle?], start: Int, bearing: Angle, error: Int) 
 fn Satellite.expose(edit self, shot: Shot) -> Exposure {
   require @craft.charge >= shot.exposure * peak_power(true)
   claim result.start == old @now and @now == old @now + shot.exposure
-  claim is_worst_error(@track, old @now, shot.bearing, result.worst_error)
+  claim @has_exposed(shot, result) and @opening == old @state()
   claim @craft.charge >= old @craft.charge - shot.exposure * peak_power(true)
 
   start = @now
   end = start + shot.exposure
+  spec opening = @state()
+  spec task = Task { bearing: shot.bearing, is_shooting: true }
   var worst_error = @craft.heading.distance_to(shot.bearing)
   while @now < end {
-    invariant @craft.charge >= old @craft.charge - (@now - start) * peak_power(true)
+    invariant start <= @now <= end and @state() == opening.shoot(shot.bearing, @now - start)
+    invariant worst_error == opening.worst_error(shot.bearing, @now - start)
 
+    spec done = @now - start
+    proof model.runs_keep_the_rules(opening, task, done)
     worst_error = max(worst_error, @dwell(shot.bearing, end - @now))
+    proof worst_errors_add_up(opening, shot.bearing, done, @now - start - done)
     if @now == end { break }
 
-    is_powered = @tick(Command { ..@steer_to(shot.bearing), is_shooting: true })
-    if not is_powered { panic("the battery held enough for the whole exposure") }
+    proof model.runs_keep_the_rules(opening, task, @now - start)
+    _is_powered = @tick(Command { ..@steer_to(shot.bearing), is_shooting: true })
+    prove _is_powered  // The battery held enough for the whole exposure.
     worst_error = max(worst_error, @craft.heading.distance_to(shot.bearing))
   }
 
+  proof model.runs_keep_the_rules(opening, task, shot.exposure)
+  @opening = proof_only(opening)
   Exposure { start, worst_error }
-}
-
-// Whether the camera was on target at every tick of an exposure, including both of its ends.
-pub spec fn stayed_on_target(track: [Angle?], shot: Shot, start: Int) -> Bool {
-  start >= 0 and start + shot.exposure < track.size and every t in start..=start + shot.exposure {
-    is_within(track[t], shot.bearing, shot.tolerance)
-  }
 }
 
 // Turns to the target, and shoots as soon as the craft has settled and the job allows.
 pub fn Satellite.photograph(edit self, job: Job) -> Attempt {
   require @now <= job.latest, @craft.charge >= job.energy(@now)
 
+  claim if result is :picture(taken) | :strayed(taken) { @has_exposed(job.shot, taken) }
+
   // An exposure counts as a picture if it stayed within tolerance throughout, and only then.
-  claim if result is :picture(taken) { stayed_on_target(@track, job.shot, taken.start) }
-  claim if result is :strayed(taken) { not stayed_on_target(@track, job.shot, taken.start) }
+  claim if result is :picture(_) { @stayed_on_target(job.shot) }
+  claim if result is :strayed(_) { not @stayed_on_target(job.shot) }
   claim if result is :picture(taken) {
     job.earliest <= taken.start <= job.latest and @now == taken.start + job.shot.exposure
   }
@@ -186,6 +215,7 @@ pub fn Satellite.photograph(edit self, job: Job) -> Attempt {
   claim never allocates
 
   if not @aim(job.shot.bearing, job.earliest, job.latest) { return :unsettled }
+  proof model.worst_error_decides(@state(), job.shot, job.shot.exposure)
   taken = @expose(job.shot)
   if taken.worst_error <= job.shot.tolerance { :picture(taken) } else { :strayed(taken) }
 }
@@ -223,10 +253,11 @@ fn Satellite.is_parked(self) -> Bool {
 
 // Does the work of `step` for a parked craft, for any number of ticks at once.
 fn Satellite.skip(edit self, ticks: Ticks) {
+  proved require @now > 0, ticks > 0
+
   @is_shedding = @wants_to_shed()
   @craft.stand_still(ticks)
   @now += ticks
-  @track = proof_only(@track + List.filled(ticks, @craft.heading))
 
   if sees_lamp(@craft.rig, @craft.heading) {
     @last_fix = @now

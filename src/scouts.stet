@@ -71,7 +71,7 @@ fn fly_behind<E>(
     }
 
     for index, edit scout in scouts {
-      swap(edit tapes[index], edit scout.satellite.tape)
+      scout.satellite.swap_tape(edit tapes[index])
       ends[index] = start + (index + 1) * stretch
     }
 

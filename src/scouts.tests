@@ -112,7 +112,7 @@ test "most of a tape is replayed, though its scout guessed wrong" {
   var flight = Flight(mission), scout = Flight(mission)
   flight.fly_steps(mission, 10, (_, _) => {})
   scout_stretch(edit scout, mission, flight.satellite.snapshot(), 60_000, mission.length, 1000)
-  edit tape = scout.satellite.tape
+  var tape = copy scout.satellite.tape
   flight.play(mission, edit tape, mission.length, (_, _) => {})
   expect tape.searches > 300 and 3 * tape.replays > 2 * tape.searches
 }

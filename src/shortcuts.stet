@@ -9,6 +9,8 @@ const unlimited = 1 << 40
 
 // How far the craft can turn one way before the lamp comes into view, or goes out of it.
 inline fn Satellite.sensor_room(self, is_counterclockwise: Bool) -> Size {
+  claim @now == 0 or keeps_view(@state(), if is_counterclockwise { result } else { -result })
+
   offset = @craft.rig.charging_heading().offset_to(@craft.heading)
   ahead = if is_counterclockwise { offset } else { -offset }
   if @last_fix == @now {
@@ -20,7 +22,19 @@ inline fn Satellite.sensor_room(self, is_counterclockwise: Bool) -> Size {
 
 // Runs many ticks at once if they'd all be alike, as they are while a bearing is held. Returns
 // false if it ran none.
-inline fn Satellite.hold(edit self, bearing: Angle, command: Command, leeway: Leeway) -> Bool {
+inline fn Satellite.hold(edit self, bearing: Angle, fans: Fans, leeway: Leeway) -> Bool {
+  spec start = old @state()
+  spec task = Task { bearing, fans }
+  proved require start.charge >= leeway.ticks * task.most_power(start.rig)
+  claim if result {
+    0 < @now - old @now <= leeway.ticks and can_glide(start, task, @now - old @now)
+  }
+
+  claim @state() == if result { start.run(task, @now - old @now) } else { start }
+  claim @craft.launch_momentum == old @craft.launch_momentum
+
+  command = Command { ..@steer_to(bearing), fans }
+
   // The command changes with the error, unless that stays in the dead band.
   error = @believed_heading.offset_to(bearing)
   if @believed_rate != 0 and error.abs() > dead_band { return false }
@@ -36,8 +50,20 @@ inline fn Satellite.hold(edit self, bearing: Angle, command: Command, leeway: Le
   ticks = steps_within(ticks, command.torque.abs(), momentum_room)
   if ticks == 0 { return false }
 
+  prove can_glide(start, task, ticks) by {
+    prove command.torque == start.wanted_torque(bearing)
+    prove keeps_light(start, ticks * start.rate)
+    prove keeps_view(start, ticks * start.rate)
+    prove (start.wheel - ticks * command.torque).abs() <= top_wheel
+    part_is_between(ticks, leeway.ticks, task.most_power(start.rig))
+  }
+
+  proof glides(start, task, ticks)
+  proof model.runs_keep_the_rules(start, task, ticks)
+  prove command.torque == start.wanted_torque(bearing)
+  prove @craft.gain(command)
+    == start.rig.power_at(start.heading) - task.base_power(start.rig) - power_for(command.torque)
   @craft.glide(command, ticks)
-  @track = proof_only(@track + List<Angle?>.filled(ticks - 1, none) + [@craft.heading])
   @believed_heading = @believed_heading.turned(ticks * @believed_rate)
   if @last_fix == @now { @last_fix += ticks }
   @now += ticks
@@ -91,7 +117,6 @@ inline fn Satellite.follow(edit self, forward: Sign, leg: Leg) {
   travel = forward * leg.travel
   @craft.follow(Leg { ..leg, travel, rate: forward * leg.rate, torque: forward * leg.torque })
   @now += leg.ticks
-  @track = proof_only(@track + List<Angle?>.filled(leg.ticks - 1, none) + [@craft.heading])
 
   if sees_lamp(@craft.rig, @craft.heading) {
     @believed_rate = @craft.rate
@@ -159,7 +184,7 @@ fn Satellite.step(edit self, order: Order) {
       return @follow(forward, leg)
     }
   } else {
-    if @hold(bearing, Command { ..@steer_to(bearing), fans }, leeway) { return }
+    if @hold(bearing, fans, leeway) { return }
     forward = if error < 0 { -1 } else { 1 }
     if @course(forward, error, fans, leeway, top_easing_rate) is some(course)
         and ease(course, @sunlight, stops_when_settled) is some(leg) {

@@ -4,6 +4,8 @@
 // them meets a limit or switches the fans. So if all else is equal, and they differ by less than
 // that, two crafts move alike, and the difference stays as it was.
 import ./angle { Angle }
+import ./craft { Rig }
+import ./satellite { sees_lamp }
 import ./units { Energy, Ticks, ticks_per_second }
 
 // All that changes as a satellite flies.
@@ -17,6 +19,15 @@ pub data Snapshot {
   believed_rate: i32,
   momentum: i32,
   is_shedding: Bool,
+}
+
+pub fn Snapshot.matches_sensors(self, rig: Rig, drift: Int) -> Bool {
+  if @now == 0 { return @last_fix == 0 }
+  if sees_lamp(rig, @heading) {
+    @last_fix == @now and @believed_rate == @rate and @believed_heading == @heading
+  } else {
+    @last_fix < @now and @believed_rate == Int(@rate) + drift
+  }
 }
 
 // How much less, and more, of something the craft could have had and still done the same. If

@@ -15,14 +15,17 @@ pub inline fn Satellite.snapshot(self) -> Snapshot {
   }
 }
 
+pub inline fn Satellite.swap_tape(edit self, edit tape: Tape) { swap(edit tape, edit @tape) }
+
+pub fn Satellite.start_recording(edit self, most_turns: Size) {
+  @tape.start_recording(most_turns, @snapshot())
+}
+
 // Takes on the state of a craft with the same rig and the same launch, at this time or a later one.
 pub inline fn Satellite.jump_to(edit self, state: Snapshot) {
-  require state.now >= @now
+  require state.matches_sensors(@craft.rig, @drift)
 
   @craft.jump_to(state.heading, state.rate, state.momentum, state.charge)
-  @track = proof_only(
-    (@track + List<Angle?>.filled(state.now - @now, none))[..state.now] + [@craft.heading],
-  )
   (@now, @last_fix, @is_shedding) = (state.now, state.last_fix, state.is_shedding)
   (@believed_heading, @believed_rate) = (state.believed_heading, state.believed_rate)
 }

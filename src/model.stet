@@ -1,0 +1,149 @@
+// What a satellite does, one tick at a time. None of this is compiled. It's what the flight's
+// shortcuts are proved against, and `Satellite.tick` is proved to be one tick of it.
+import ./angle { Angle, gap }
+import ./craft {
+  Fans, Rig, after_friction, camera_power, electronics_power, fan_power, power_for, top_motor_power,
+  top_wheel,
+}
+import ./satellite { Drift, Shot, sees_lamp }
+import ./steering { wanted_torque }
+
+pub spec data State {
+  rig: Rig,
+  drift: Drift,
+  now: Int,
+  heading: Angle,
+  rate: Int,
+  wheel: Int,
+  charge: Int,
+  believed_heading: Angle,
+  believed_rate: Int,
+  last_fix: Int,
+  is_shedding: Bool,
+}
+
+pub spec fn State.momentum(self) -> Int { @rate + @wheel }
+pub spec fn State.sees_lamp(self) -> Bool { sees_lamp(@rig, @heading) }
+pub spec fn State.error(self, bearing: Angle) -> Int { @believed_heading.offset_to(bearing) }
+
+// What the believed rate is off by, once the sensors have been read.
+pub spec fn State.gyro_error(self) -> Int {
+  if @sees_lamp() { 0 } else { @drift }
+}
+
+pub spec fn State.is_within_limits(self) -> Bool {
+  -top_wheel <= @wheel <= top_wheel and 0 <= @charge <= @rig.capacity
+}
+
+// Whether the controller believes what its sensors say. The first tick is the first to read them.
+pub spec fn State.matches_sensors(self) -> Bool {
+  0 <= @last_fix <= @now
+    and (@now == 0
+      or ((@last_fix == @now) == @sees_lamp()
+        and @believed_rate == @rate + @gyro_error()
+        and (not @sees_lamp() or @believed_heading == @heading)))
+}
+
+pub spec fn State.is_sound(self) -> Bool { @is_within_limits() and @matches_sensors() }
+
+// What a tick is asked to do.
+pub spec data Task { bearing: Angle, fans: Fans = :off, is_shooting: Bool = false }
+
+// What a tick draws, apart from the motor.
+pub spec fn Task.base_power(self, rig: Rig) -> Int {
+  electronics_power
+    + (if rig.push(@fans) != 0 { fan_power } else { 0 })
+    + (if @is_shooting { camera_power } else { 0 })
+}
+
+pub spec fn Task.most_power(self, rig: Rig) -> Int { @base_power(rig) + top_motor_power }
+
+pub spec fn State.wanted_torque(self, bearing: Angle) -> Int {
+  wanted_torque(@error(bearing), @believed_rate)
+}
+
+// One tick of the hardware, and then of the sensors.
+pub spec fn State.tick(self, task: Task) -> State {
+  torque = max(min(@wanted_torque(task.bearing), @wheel + top_wheel), @wheel - top_wheel)
+  supply = @charge + @rig.power_at(@heading)
+  balance = supply - task.base_power(@rig) - power_for(torque)
+  (wheel, driven, left) = if balance >= 0 {
+    (@wheel - torque, @rate + torque + @rig.push(task.fans), balance)
+  } else {
+    (@wheel, @rate, max(supply - electronics_power, 0))
+  }
+
+  rate = after_friction(driven, @rig.has_friction)
+  heading = @heading.plus(rate)
+  is_in_view = sees_lamp(@rig, heading)
+  State {
+    ..self,
+    now: @now + 1,
+    heading,
+    rate,
+    wheel,
+    charge: min(left, @rig.capacity),
+    believed_heading: if is_in_view { heading } else { @believed_heading.plus(rate + @drift) },
+    believed_rate: if is_in_view { rate } else { rate + @drift },
+    last_fix: if is_in_view { @now + 1 } else { @last_fix },
+  }
+}
+
+// This many ticks of one task.
+pub spec fn State.run(self, task: Task, ticks: Int) -> State {
+  claim result.rig == @rig and result.drift == @drift and result.is_shedding == @is_shedding
+  claim result.now == @now + max(ticks, 0)
+
+  if ticks <= 0 { self } else { @run(task, ticks - 1).tick(task) }
+}
+
+// This many ticks with the shutter open.
+pub spec fn State.shoot(self, bearing: Angle, ticks: Int) -> State {
+  @run(Task { bearing, is_shooting: true }, ticks)
+}
+
+// The furthest that the camera really is from its bearing in these ticks, including at the start.
+pub spec fn State.worst_error(self, bearing: Angle, ticks: Int) -> Int {
+  error = gap(@shoot(bearing, ticks).heading, bearing)
+  if ticks <= 0 { error } else { max(@worst_error(bearing, ticks - 1), error) }
+}
+
+// Whether the camera would be on target at every tick of an exposure, including both of its ends.
+pub spec fn State.stays_on_target(self, shot: Shot) -> Bool {
+  every tick in 0..=shot.exposure {
+    gap(@shoot(shot.bearing, tick).heading, shot.bearing) <= shot.tolerance
+  }
+}
+
+pub proof fn worst_error_decides(state: State, shot: Shot, ticks: Int) {
+  require ticks >= 0
+  claim (state.worst_error(shot.bearing, ticks) <= shot.tolerance) == every tick in 0..=ticks {
+    gap(state.shoot(shot.bearing, tick).heading, shot.bearing) <= shot.tolerance
+  }
+
+  if ticks > 0 { worst_error_decides(state, shot, ticks - 1) }
+}
+
+pub proof fn runs_add_up(state: State, task: Task, first: Int, more: Int) {
+  require first >= 0, more >= 0
+  claim state.run(task, first).run(task, more) == state.run(task, first + more)
+
+  if more > 0 { runs_add_up(state, task, first, more - 1) }
+}
+
+// The rules of the hardware hold however many ticks are run.
+pub proof fn runs_keep_the_rules(state: State, task: Task, ticks: Int) {
+  spec end = state.run(task, ticks)
+
+  require state.is_sound(), ticks >= 0
+
+  claim end.is_sound()
+  claim -ticks * task.most_power(state.rig)
+    <= end.charge - state.charge
+    <= ticks * state.rig.lamp_power
+  claim if not state.rig.has_fans and not state.rig.has_friction {
+    end.momentum() == state.momentum()
+  }
+
+  if ticks > 0 { runs_keep_the_rules(state, task, ticks - 1) }
+}

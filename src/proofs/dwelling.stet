@@ -1,0 +1,136 @@
+// Why an exposure's worst error can be worked out from a few of its ticks.
+part of satellite
+
+proof fn worst_errors_add_up(state: State, bearing: Angle, first: Int, more: Int) {
+  spec later = state.shoot(bearing, first)
+
+  require first >= 0, more >= 0
+
+  claim later.shoot(bearing, more) == state.shoot(bearing, first + more)
+  claim state.worst_error(bearing, first + more)
+    == max(state.worst_error(bearing, first), later.worst_error(bearing, more))
+
+  model.runs_add_up(state, Task { bearing, is_shooting: true }, first, more)
+  if more > 0 { worst_errors_add_up(state, bearing, first, more - 1) }
+}
+
+// At a steady rate, the camera is furthest off at one end or the other.
+proof fn glide_is_worst_at_an_end(state: State, bearing: Angle, offset: Int, ticks: Int) {
+  spec task = Task { bearing, is_shooting: true }
+  spec last_offset = offset + ticks * state.rate
+
+  require ticks == 0 or (ticks > 0 and can_glide(state, task, ticks))
+  require state.is_sound(), state.now > 0, state.heading == bearing.plus(offset)
+  require offset.abs() <= half_turn, last_offset.abs() <= half_turn
+
+  claim state.worst_error(bearing, ticks) == max(offset.abs(), last_offset.abs())
+
+  glides(state, task, ticks)
+  prove state.shoot(bearing, ticks).heading == bearing.plus(last_offset)
+  prove gap(bearing.plus(last_offset), bearing) == last_offset.abs()
+  if ticks > 0 {
+    if ticks > 1 { can_glide_less(state, task, ticks, ticks - 1) }
+    part_is_between(ticks - 1, ticks, state.rate)
+    glide_is_worst_at_an_end(state, bearing, offset, ticks - 1)
+  }
+}
+
+// The variables of `dwell`'s loop. The offset and the error are from the bearing.
+spec data Dwell {
+  ticks: Int,
+  offset: Int,
+  error: Int,
+  rate: Int,
+  wheel: Int,
+  charge: Int,
+  worst: Int,
+}
+
+spec fn Dwell.state(self, start: State, bearing: Angle) -> State {
+  State {
+    ..start,
+    now: start.now + @ticks,
+    heading: bearing.plus(@offset),
+    rate: @rate,
+    wheel: @wheel,
+    charge: @charge,
+    believed_heading: bearing.plus(-@error),
+    believed_rate: @rate + start.gyro_error(),
+    last_fix: if start.sees_lamp() { start.now + @ticks } else { start.last_fix },
+  }
+}
+
+// Whether the loop is where running every tick would be, in the same light and view as it began.
+spec fn Dwell.is_right(self, start: State, bearing: Angle) -> Bool {
+  opaque
+  travel = @offset - bearing.offset_to(start.heading)
+  @ticks >= 0
+    and @state(start, bearing) == start.shoot(bearing, @ticks)
+    and @worst == start.worst_error(bearing, @ticks)
+    and @offset.abs() <= min(@worst, half_turn)
+    and keeps_light(start, travel)
+    and keeps_view(start, travel)
+}
+
+// One pass of the loop, which is a single tick or a glide.
+proof fn dwells(start: State, bearing: Angle, last: Dwell, next: Dwell) {
+  spec ticks = next.ticks - last.ticks
+  spec drift = start.gyro_error()
+  spec wanted = wanted_rate(last.error)
+  spec torque = wanted - drift - last.rate
+  spec travel = next.offset - bearing.offset_to(start.heading)
+  spec gain =
+    start.rig.power_at(start.heading) - electronics_power - camera_power - power_for(torque)
+
+  require start.is_sound(), start.now > 0, last.is_right(start, bearing)
+  require last.error.abs() <= easing_distance, torque.abs() <= top_torque
+  require start.charge >= next.ticks * peak_power(true)
+  require next.rate == after_friction(wanted - drift, start.rig.has_friction)
+  require ticks == 1
+    or (ticks > 1
+      and next.rate == last.rate
+      and last.error.abs() <= dead_band
+      and (last.error - (ticks - 1) * (next.rate + drift)).abs() <= dead_band)
+  require next.offset == last.offset + ticks * next.rate, next.offset.abs() <= half_turn
+  require keeps_light(start, travel), keeps_view(start, travel)
+  require next.error == last.error - ticks * (next.rate + drift)
+  require next.wheel == last.wheel - ticks * torque, next.wheel.abs() <= top_wheel
+  require next.charge == min(last.charge + ticks * gain, start.rig.capacity)
+  require next.worst == max(last.worst, next.offset.abs())
+
+  claim next.is_right(start, bearing)
+
+  task = Task { bearing, is_shooting: true }
+  state = last.state(start, bearing)
+  gone = last.offset - bearing.offset_to(start.heading)
+  unfold last.is_right(start, bearing)
+  model.runs_keep_the_rules(start, task, last.ticks)
+  worst_errors_add_up(start, bearing, last.ticks, ticks)
+  prove state.heading == start.heading.plus(gone)
+  prove bearing.plus(next.offset) == start.heading.plus(travel)
+  prove bearing.plus(next.offset) == state.heading.plus(ticks * next.rate)
+  prove bearing.plus(-next.error) == state.believed_heading.plus(ticks * (next.rate + drift))
+  light_is_kept(start, gone)
+  view_is_kept(start, gone)
+  view_is_kept(start, travel)
+  prove state.error(bearing) == last.error
+  prove state.wanted_torque(bearing) == torque
+  prove state.charge >= ticks * task.most_power(start.rig)
+  prove gap(bearing.plus(last.offset), bearing) == last.offset.abs()
+  prove gap(bearing.plus(next.offset), bearing) == next.offset.abs()
+  if ticks == 1 {
+    ticks_with_power(state, task)
+    prove state.tick(task) == next.state(start, bearing)
+    prove state.shoot(bearing, 1) == state.tick(task)
+    prove state.worst_error(bearing, 1) == max(last.offset.abs(), next.offset.abs())
+  } else {
+    prove keeps_light(state, ticks * state.rate)
+    prove keeps_view(state, ticks * state.rate)
+    prove can_glide(state, task, ticks)
+    glides(state, task, ticks)
+    glide_is_worst_at_an_end(state, bearing, last.offset, ticks)
+    prove after_glide(state, task, ticks) == next.state(start, bearing)
+  }
+
+  unfold next.is_right(start, bearing)
+}
