@@ -79,5 +79,10 @@ pub fn light_in(slice: Size) -> Light {
   cosines[slice]
 }
 
+pub proof fn light_is_symmetric(slice: Int) {
+  require 0 <= slice < 1024
+  claim light_in(slice) == light_in((1024 - slice) % 1024)
+}
+
 // The light on a panel that faces this way.
 pub fn Angle.light_from(self, lamp: Angle) -> Light { cosines[@slice_position(lamp) >> slice_bits] }

@@ -109,12 +109,27 @@ pub spec fn Course.charge_after(self, sunlight: Sunlight, ticks: Int) -> Int {
   min(@charge_after(sunlight, ticks - 1) + @gain_in(sunlight, ticks - 1), @capacity)
 }
 
+pub spec fn Course.momentum_gain(self, ticks: Int) -> Int {
+  @after(ticks).rate - @rate - @after(ticks).torque
+}
+
+// Friction can move the momentum this far beyond where it is at either end of a leg.
+pub const momentum_wobble = 8192
+
+pub spec fn Course.is_smooth_at(self, tick: Int, ticks: Int) -> Bool {
+  wobble = if @push != 0 { 0 } else { momentum_wobble }  // The fans outweigh friction.
+  min(@momentum_gain(ticks), 0) - wobble
+    <= @momentum_gain(tick)
+    <= max(@momentum_gain(ticks), 0) + wobble
+}
+
 // Whether a tick starts within the course's limits, and the motor leaves the craft's rate between
 // `top_easing_rate` backward and `fastest` forward.
 pub spec fn Course.allows(self, tick: Int, fastest: Int) -> Bool {
   point = @after(tick)
   -@behind <= point.travel <= @ahead
-    and -@fall <= point.rate - @rate - point.torque <= @rise
+    and -@fall <= @momentum_gain(tick) <= @rise
+    and point.rate.abs() <= top_rate
     and -half_turn < point.error < half_turn
     and -top_easing_rate <= point.rate + @torque_in(tick) <= fastest
 }
@@ -131,7 +146,7 @@ pub spec fn Course.has_leg(self, sunlight: Sunlight, leg: Leg, fastest: Int) -> 
     and leg.rate == end.rate
     and leg.torque == end.torque
     and leg.charge == @charge_after(sunlight, leg.ticks)
-    and every tick in 0..leg.ticks { @allows(tick, fastest) }
+    and every tick in 0..leg.ticks { @allows(tick, fastest) and @is_smooth_at(tick, leg.ticks) }
 }
 
 pub spec fn Course.is_unsettled_for(self, ticks: Int) -> Bool {
@@ -143,4 +158,18 @@ pub spec fn Course.is_turning_in(self, tick: Int) -> Bool {
   point = @after(tick)
   driven = point.rate + @torque_in(tick) + @push
   easing_distance < point.error.abs() < half_turn and 0 <= driven <= top_rate - fan_torque
+}
+
+// The momentum only goes one way while the fans push, or the craft keeps going forward.
+pub proof fn momentum_goes_one_way(course: Course, start: Int, end: Int) {
+  spec gain = course.momentum_gain(end) - course.momentum_gain(start)
+
+  require course.is_valid(), 0 <= start <= end
+  require every tick in start..end {
+    course.allows(tick, top_rate) and (course.push != 0 or course.is_turning_in(tick))
+  }
+
+  claim if course.push > 0 { gain >= 0 } else { gain <= 0 }
+
+  if end > start { momentum_goes_one_way(course, start, end - 1) }
 }

@@ -207,8 +207,8 @@ pub inline fn Craft.glide(edit self, command: Command, ticks: Ticks) {
 pub data Leg { ticks: Ticks, travel: Int, rate: Int, torque: Int, charge: Energy }
 
 pub inline fn Craft.follow(edit self, leg: Leg) {
-  require leg.charge <= @rig.capacity
-  require @rig.has_fans or @rig.has_friction or leg.rate == @rate + leg.torque
+  proved require leg.charge <= @rig.capacity
+  proved require @rig.has_fans or @rig.has_friction or leg.rate == @rate + leg.torque
   claim @rig == old @rig and @launch_momentum == old @launch_momentum and @charge == leg.charge
 
   @wheel -= leg.torque

@@ -1,7 +1,7 @@
 // The last fifth of a degree of a turn, where the controller's rule is simple enough for a tight
 // loop.
 import ./angle { slice_bits }
-import ./course { Course, Sunlight, top_easing_rate }
+import ./course { Course, Sunlight, momentum_goes_one_way, top_easing_rate }
 import ./craft {
   Leg, Torque, after_friction, drag, friction_bits, friction_divisor, motor_power, top_torque,
 }
@@ -160,14 +160,23 @@ pub fn ease(course: Course, sunlight: Sunlight, stops_when_settled: Bool) -> Leg
 
   (ticks, rate) = (limit - state.left, state.step - drift)
   if ticks == 0 { return none }
-  prove if course.is_valid() {
-    every tick in 0..ticks { course.allows(tick, top_easing_rate) }
-  } by {
+  proof if course.is_valid() {
     prove every tick in 0..ticks { course.allows(tick, top_easing_rate) } by {
       stays_slow(course, tick)
       prove tick * (top_drag + max(-push, 0)) <= course.fall
       prove tick * (top_drag + max(push, 0)) <= course.rise
       prove (tick * drift).abs() <= longest_leg * drift.abs()
+    }
+
+    prove every tick in 0..ticks { course.is_smooth_at(tick, ticks) } by {
+      if push == 0 {
+        stays_slow(course, tick)
+        prove (tick * drift).abs() <= longest_leg * drift.abs()
+        prove course.after(0).error.abs() <= easing_distance
+      } else {
+        momentum_goes_one_way(course, 0, tick)
+        momentum_goes_one_way(course, tick, ticks)
+      }
     }
   }
 
@@ -183,13 +192,20 @@ pub fn ease(course: Course, sunlight: Sunlight, stops_when_settled: Bool) -> Leg
 // In this zone the craft stays slow, and so its momentum can only change slowly.
 proof fn stays_slow(course: Course, ticks: Int) {
   spec point = course.after(ticks)
-  spec momentum = point.rate - course.rate - point.torque
+  spec momentum = course.momentum_gain(ticks)
 
   require course.is_valid(), course.rate.abs() <= top_easing_rate, ticks >= 0
   require every tick in 0..ticks { course.after(tick).error.abs() <= easing_distance }
 
   claim point.rate.abs() <= top_easing_rate
   claim ticks * (course.push - top_drag) <= momentum <= ticks * (course.push + top_drag)
+  claim if course.push == 0 {
+    if course.has_friction {
+      (momentum * (friction_divisor - 1) + point.travel).abs() <= ticks * (friction_divisor - 1)
+    } else {
+      momentum == 0
+    }
+  }
 
   if ticks > 0 { stays_slow(course, ticks - 1) }
 }

@@ -2,11 +2,12 @@
 // shortcuts are proved against, and `Satellite.tick` is proved to be one tick of it.
 import ./angle { Angle, gap }
 import ./craft {
-  Fans, Rig, after_friction, camera_power, electronics_power, fan_power, power_for, top_motor_power,
-  top_wheel,
+  Fans, Rig, after_friction, camera_power, electronics_power, fan_power, fan_torque, power_for,
+  top_motor_power, top_wheel,
 }
-import ./satellite { Drift, Shot, sees_lamp }
-import ./steering { wanted_torque }
+import ./satellite { Drift, Shot, sees_lamp, shedding_power, shedding_threshold }
+import ./steering { counts_as_settled, wanted_torque }
+import ./tape { Order }
 
 pub spec data State {
   rig: Rig,
@@ -113,6 +114,58 @@ pub spec fn State.stays_on_target(self, shot: Shot) -> Bool {
   every tick in 0..=shot.exposure {
     gap(@shoot(shot.bearing, tick).heading, shot.bearing) <= shot.tolerance
   }
+}
+
+pub spec fn State.believed_momentum(self) -> Int { @believed_rate + @wheel }
+
+pub spec fn State.is_settled_on(self, bearing: Angle) -> Bool {
+  counts_as_settled(@error(bearing), @believed_rate)
+}
+
+// Before each tick of a rest, the controller decides whether it's shedding the flywheel's speed.
+pub spec fn State.prepared_for(self, order: Order) -> State {
+  threshold = if @is_shedding { fan_torque } else { shedding_threshold }
+  is_shedding = @rig.has_fans and @believed_momentum().abs() > threshold
+  if order.is_resting { State { ..self, is_shedding } } else { self }
+}
+
+// The fans only run in a rest, and only above the reserve.
+pub spec fn State.task_for(self, order: Order) -> Task {
+  has_power = @charge >= order.reserve + shedding_power
+  fans = if not (order.is_resting and @prepared_for(order).is_shedding and has_power) {
+    Fans.off
+  } else if @believed_momentum() > 0 {
+    Fans.clockwise
+  } else {
+    Fans.counterclockwise
+  }
+
+  Task { bearing: order.bearing, fans }
+}
+
+pub spec fn State.work_on(self, order: Order) -> State {
+  @prepared_for(order).tick(@task_for(order))
+}
+
+// This many ticks of work on an order.
+pub spec fn State.obey(self, order: Order, ticks: Int) -> State {
+  claim result.rig == @rig and result.drift == @drift and result.now == @now + max(ticks, 0)
+
+  if ticks <= 0 { self } else { @obey(order, ticks - 1).work_on(order) }
+}
+
+// Whether the craft has settled, unless that's at the lamp in a rest.
+pub spec fn State.may_stop(self, order: Order) -> Bool {
+  @is_settled_on(order.bearing) and (not order.is_resting or @last_fix < @now)
+}
+
+pub spec fn State.is_dead(self) -> Bool {
+  @charge == 0 and @rig.power_at(@heading) <= electronics_power
+}
+
+// Whether it's time to shoot, or in a rest, to look for the lamp somewhere else.
+pub spec fn State.must_stop(self, order: Order) -> Bool {
+  @may_stop(order) and if order.is_resting { not @is_dead() } else { @now >= order.earliest }
 }
 
 pub proof fn worst_error_decides(state: State, shot: Shot, ticks: Int) {

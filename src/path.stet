@@ -4,7 +4,7 @@ part proofs/path
 
 import ./angle { full_turn, half_turn, slice_bits, slice_size }
 import ./braking as curve { Chart, Entry, Stop, longest_stop, nearness }
-import ./course { Course, Sunlight, row_size, top_rate, wraps_around }
+import ./course { Course, Sunlight, momentum_goes_one_way, row_size, top_rate, wraps_around }
 import ./craft {
   Leg, after_friction, drag, fan_torque, friction_bits, friction_divisor, power_for,
   top_motor_power, top_torque,
@@ -538,6 +538,11 @@ pub simd fn Path.turn(edit self, course: Course, sunlight: Sunlight) -> Leg? {
   prove every tick in 0..ticks { course.allows(tick, top_rate) } by {
     prove @has_tick(course, progress.reach, tick)
     keeps_to_limits(course, progress, tick)
+  }
+
+  prove every tick in 0..ticks { course.is_smooth_at(tick, ticks) } by {
+    momentum_goes_one_way(course, 0, tick)
+    momentum_goes_one_way(course, tick, ticks)
   }
 
   totals = @add_up(course, sunlight, ticks)

@@ -1,9 +1,11 @@
 // The craft with its sensors and its control loop. The controller steers by what it believes, which
 // comes from a gyro that drifts, and from a sun sensor whenever the lamp is in view.
-part dwelling, shortcuts, turns, proofs/dwelling, proofs/holding
+part dwelling, shortcuts, turns, proofs/courses, proofs/dwelling, proofs/holding, proofs/steps
 
 import ./angle { Angle, Offset, full_turn, gap, half_turn, quarter_turn, slice_size }
-import ./course { Course, Sunlight, top_easing_rate, top_rate }
+import ./course {
+  Course, Point, Sunlight, is_sunlight_of, momentum_wobble, top_easing_rate, top_rate,
+}
 import ./craft {
   Command, Craft, Fans, Leg, Rig, camera_power, drag, motor_power, electronics_power, top_torque,
   top_wheel, fan_power, fan_torque, after_friction, power_for, top_motor_power, peak_power,
@@ -42,7 +44,7 @@ pub type Satellite {
   pub readonly opening: ProofOnly<State?> = proof_only(none),
 }
   claim @state().matches_sensors()
-  claim course.is_sunlight_of(@sunlight, @craft.rig)
+  claim is_sunlight_of(@sunlight, @craft.rig)
 
 pub spec fn Satellite.state(self) -> State {
   State {
@@ -229,7 +231,7 @@ pub fn Satellite.wants_to_shed(self) -> Bool {
 }
 
 // The most that a tick can draw with the fans on.
-const shedding_power = peak_power(false) + fan_power
+pub const shedding_power = peak_power(false) + fan_power
 
 // The fans push against the momentum. The motor then has to slow the flywheel to hold the heading.
 fn Satellite.resting_fans(self, reserve: Energy) -> Fans {

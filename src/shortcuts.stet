@@ -26,8 +26,9 @@ inline fn Satellite.hold(edit self, bearing: Angle, fans: Fans, leeway: Leeway) 
   spec start = old @state()
   spec task = Task { bearing, fans }
   proved require start.charge >= leeway.ticks * task.most_power(start.rig)
-  claim if result {
-    0 < @now - old @now <= leeway.ticks and can_glide(start, task, @now - old @now)
+  claim if result { is_shortcut(start, task, leeway, @now - old @now) }
+  claim if result and not start.is_settled_on(bearing) {
+    stays_unsettled(start, task, @now - old @now)
   }
 
   claim @state() == if result { start.run(task, @now - old @now) } else { start }
@@ -59,6 +60,7 @@ inline fn Satellite.hold(edit self, bearing: Angle, fans: Fans, leeway: Leeway) 
   }
 
   proof glides(start, task, ticks)
+  proof glide_is_a_shortcut(start, task, leeway, ticks)
   proof model.runs_keep_the_rules(start, task, ticks)
   prove command.torque == start.wanted_torque(bearing)
   prove @craft.gain(command)
@@ -75,11 +77,17 @@ inline fn Satellite.hold(edit self, bearing: Angle, fans: Fans, leeway: Leeway) 
 inline fn Satellite.course(
   self,
   forward: Sign,
-  error: Offset,
+  bearing: Angle,
   fans: Fans,
   leeway: Leeway,
   fastest: Size,
 ) -> Course? {
+  proved require forward != 0
+  claim if result is some(course) {
+    is_course_of(course, @state(), Task { bearing, fans }, forward, leeway, fastest)
+  }
+
+  error = @believed_heading.offset_to(bearing)
   rig = @craft.rig
   momentum = forward * @craft.momentum()
   room_to_fall = top_wheel - 2 * fan_torque - fastest + momentum
@@ -111,7 +119,18 @@ type Sign = Int where -1 <= it <= 1
 
 // Takes the state from the end of a leg. The sun sensor can only have changed in its last tick.
 inline fn Satellite.follow(edit self, forward: Sign, leg: Leg) {
-  proved require leg.ticks > 0
+  spec start = old @state()
+  spec end = after_leg(
+    start,
+    leg.ticks,
+    mirrored(forward, leg.travel),
+    mirrored(forward, leg.rate),
+    mirrored(forward, leg.torque),
+    leg.charge,
+  )
+  proved require leg.ticks > 0, forward != 0, @now > 0, end.is_sound()
+  proved require start.rig.has_fans or start.rig.has_friction or end.momentum() == start.momentum()
+  claim @state() == end and @craft.launch_momentum == old @craft.launch_momentum
 
   was_in_view = @last_fix == @now
   travel = forward * leg.travel
@@ -159,9 +178,11 @@ inline fn Satellite.is_near(self, bearing: Angle) -> Bool {
 // Works on an order for one tick, and as many more as a shortcut can.
 fn Satellite.step(edit self, order: Order) {
   require @now < order.latest, order.earliest <= order.latest
+  claim if not (old @state()).must_stop(order) { is_step(old @state(), order, @state()) }
   claim old @now <= @now <= order.latest
   claim @craft.rig == old @craft.rig and @craft.launch_momentum == old @craft.launch_momentum
 
+  spec start = @state()
   bearing = order.bearing
   is_early = @now < order.earliest
   until = if is_early and @is_near(bearing) { order.earliest } else { order.latest }
@@ -175,22 +196,52 @@ fn Satellite.step(edit self, order: Order) {
     stops_when_settled = @last_fix < @now  // It has then lost the lamp.
   }
 
+  spec state = @state()
+  spec task = Task { bearing, fans }
+  prove state == start.prepared_for(order) and task == start.task_for(order)
+  prove is_leeway_of(leeway, start, order)
+  prove leeway.ticks == 0
+    or start.must_stop(order)
+    or is_waiting(start, order)
+    or not start.may_stop(order)
+  prove @now + leeway.ticks <= if is_waiting(start, order) { order.earliest } else { order.latest }
+
   error = @believed_heading.offset_to(bearing)
   if error.abs() > easing_distance {
     leading = if @craft.rate.abs() > coasting_rate { @craft.rate } else { error }
     forward = if leading < 0 { -1 } else { 1 }
-    if @course(forward, error, fans, leeway, top_rate) is some(course)
+    if @course(forward, bearing, fans, leeway, top_rate) is some(course)
         and @path.turn(course, @sunlight) is some(leg) {
+      proof {
+        leg_is_a_shortcut(state, task, course, forward, leeway, top_rate, @sunlight, leg)
+        model.runs_keep_the_rules(state, task, leg.ticks)
+        shortcut_is_a_step(start, order, leeway, leg.ticks)
+      }
+
       return @follow(forward, leg)
     }
   } else {
-    if @hold(bearing, fans, leeway) { return }
+    if @hold(bearing, fans, leeway) {
+      proof if not start.must_stop(order) {
+        shortcut_is_a_step(start, order, leeway, @now - start.now)
+      }
+
+      return
+    }
+
     forward = if error < 0 { -1 } else { 1 }
-    if @course(forward, error, fans, leeway, top_easing_rate) is some(course)
+    if @course(forward, bearing, fans, leeway, top_easing_rate) is some(course)
         and ease(course, @sunlight, stops_when_settled) is some(leg) {
+      proof {
+        leg_is_a_shortcut(state, task, course, forward, leeway, top_easing_rate, @sunlight, leg)
+        model.runs_keep_the_rules(state, task, leg.ticks)
+        shortcut_is_a_step(start, order, leeway, leg.ticks)
+      }
+
       return @follow(forward, leg)
     }
   }
 
+  proof tick_is_a_step(start, order)
   _ = @tick(Command { ..@steer_to(bearing), fans })
 }

@@ -30,9 +30,6 @@ pub inline fn Satellite.jump_to(edit self, state: Snapshot) {
   (@believed_heading, @believed_rate) = (state.believed_heading, state.believed_rate)
 }
 
-// Friction can move the momentum this far beyond where it is at either end of a step.
-const momentum_wobble = 8192
-
 // Narrows a turn's margins, to keep one of its steps clear of the hardware's limits.
 inline fn note_limits(edit terms: Terms, rig: Rig, before: Snapshot, after: Snapshot) {
   ticks = after.now - before.now

@@ -158,13 +158,14 @@ spec fn Path.has_ticks(self, course: Course, ticks: Int) -> Bool {
 // distance.
 proof fn friction_is_bounded(course: Course, ticks: Int) {
   spec point = course.after(ticks)
-  spec lost = ticks * course.push - (point.rate - course.rate - point.torque)
+  spec lost = ticks * course.push - course.momentum_gain(ticks)
 
   require course.is_valid(), ticks >= 0, every tick in 0..ticks { course.is_turning_in(tick) }
 
   claim point.travel >= 0 and 0 <= lost <= ticks * top_drag
   claim (lost - ticks) * (friction_divisor - 1) <= point.travel
   claim course.has_friction or lost == 0
+  claim point.rate.abs() <= top_rate
 
   if ticks > 0 { friction_is_bounded(course, ticks - 1) }
 }
