@@ -217,13 +217,11 @@ pub inline fn Craft.follow(edit self, leg: Leg) {
   @charge = leg.charge
 }
 
-// Only fans and friction can have changed the momentum.
-pub inline fn Craft.jump_to(edit self, heading: Angle, rate: Int, momentum: Int, charge: Energy) {
-  require charge <= @rig.capacity
-  claim @rig == old @rig and @launch_momentum == old @launch_momentum and @charge == charge
+pub inline fn Craft.jump_to(edit self, heading: Angle, rate: Int, momentum: Int, charge: Int) {
+  proved require 0 <= charge <= @rig.capacity, (momentum - rate).abs() <= top_wheel
+  proved require @rig.has_fans or @rig.has_friction or momentum == @launch_momentum
 
-  @wheel = (if @rig.has_fans or @rig.has_friction { momentum } else { @momentum() }) - rate
-  (@heading, @rate, @charge) = (heading, rate, charge)
+  (@heading, @rate, @wheel, @charge) = (heading, rate, momentum - rate, charge)
 }
 
 // Whether the battery is flat, in too little light to run anything or to recover.

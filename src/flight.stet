@@ -51,7 +51,15 @@ pub type Flight {
   padding: [u8; 128] = [0; 128],  // Scouts are side by side, and mustn't share a cache line.
 }
 
+pub spec fn Flight.is_flying(self, mission: Mission) -> Bool {
+  @satellite.craft.rig == mission.rig
+    and @satellite.drift == mission.drift
+    and @satellite.craft.launch_momentum == mission.spin
+}
+
 pub fn Flight.new(mission: Mission) -> Flight {
+  claim result.is_flying(mission)
+
   craft = Craft(mission.rig, mission.heading, mission.spin, mission.charge)
   Flight { satellite: Satellite(craft, mission.drift), agenda: Agenda(mission) }
 }
@@ -64,6 +72,9 @@ fn Flight.step<E>(
   cutoff: Int,
   report: fn(Event, Satellite) fails E,
 ) -> Bool {
+  proved require @is_flying(mission)
+  claim @is_flying(mission) and @satellite.now >= old @satellite.now
+
   // No target is attempted if its estimated cost would use the reserve.
   claim before Satellite.photograph(state, job) {
     state.craft.charge - cost(state, job) >= mission.reserve
@@ -118,6 +129,9 @@ pub fn Flight.fly_steps<E>(
   steps: Size,
   report: fn(Event, Satellite) fails E,
 ) {
+  proved require @is_flying(mission)
+  claim @is_flying(mission) and @satellite.now >= old @satellite.now
+
   for _ in 0..steps {
     if @is_over { break }
     @is_over = not @step(mission, mission.length, report)
@@ -132,6 +146,9 @@ pub fn Flight.play<E>(
   end: Int,
   report: fn(Event, Satellite) fails E,
 ) {
+  proved require @is_flying(mission)
+  claim @is_flying(mission) and @satellite.now >= old @satellite.now
+
   tape.start_playing()
   @satellite.swap_tape(edit tape)
   while not @is_over and @satellite.now < end {
@@ -141,9 +158,19 @@ pub fn Flight.play<E>(
   @satellite.swap_tape(edit tape)
 }
 
+// Whether a mission's craft could be in this state, once it has read its sensors.
+pub spec fn is_possible(guess: Snapshot, mission: Mission) -> Bool {
+  guess.now > 0
+    and guess.state(mission.rig, mission.drift).is_sound()
+    and (mission.rig.has_fans or mission.rig.has_friction or guess.momentum == mission.spin)
+}
+
 // Has a scout start at a later time, in the state of its guess, without the windows that opened
 // before.
 pub fn Flight.skip_to(edit self, mission: Mission, guess: Snapshot, start: Ticks) {
+  proved require @is_flying(mission), is_possible(guess, mission)
+  claim @is_flying(mission)
+
   @satellite.jump_to(Snapshot {
     ..guess,
     now: start,
@@ -155,7 +182,10 @@ pub fn Flight.skip_to(edit self, mission: Mission, guess: Snapshot, start: Ticks
 
 // Has a scout fly until its tape is full, or as far as it can without passing `end`.
 pub fn Flight.record(edit self, mission: Mission, end: Ticks, most_turns: Size) {
-  @satellite.start_recording(most_turns)
+  proved require @is_flying(mission)
+  claim @is_flying(mission) and @satellite.now >= old @satellite.now
+
+  @satellite.start_recording(mission.reserve, most_turns)
   while not @satellite.tape.is_full() and @step(mission, end, (_, _) => {}) {}
 }
 

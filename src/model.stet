@@ -2,8 +2,8 @@
 // shortcuts are proved against, and `Satellite.tick` is proved to be one tick of it.
 import ./angle { Angle, gap }
 import ./craft {
-  Fans, Rig, after_friction, camera_power, electronics_power, fan_power, fan_torque, power_for,
-  top_motor_power, top_wheel,
+  Fans, Rig, after_friction, camera_power, electronics_power, fan_power, fan_torque, peak_power,
+  power_for, top_motor_power, top_wheel,
 }
 import ./satellite { Drift, Shot, sees_lamp, shedding_power, shedding_threshold }
 import ./steering { counts_as_settled, wanted_torque }
@@ -166,6 +166,59 @@ pub spec fn State.is_dead(self) -> Bool {
 // Whether it's time to shoot, or in a rest, to look for the lamp somewhere else.
 pub spec fn State.must_stop(self, order: Order) -> Bool {
   @may_stop(order) and if order.is_resting { not @is_dead() } else { @now >= order.earliest }
+}
+
+// Whether working on an order leads to this state, with no reason to stop on the way.
+pub spec fn State.reaches(self, order: Order, end: State) -> Bool {
+  opaque
+
+  claim if result { end.now > @now }
+
+  end.now > @now
+    and end == @obey(order, end.now - @now)
+    and every tick in 1..end.now - @now { not @obey(order, tick).must_stop(order) }
+}
+
+pub proof fn reaches_further(start: State, order: Order, middle: State, end: State) {
+  require start.reaches(order, middle), not middle.must_stop(order), middle.reaches(order, end)
+  claim start.reaches(order, end)
+
+  ticks = middle.now - start.now
+  unfold start.reaches(order, middle)
+  unfold middle.reaches(order, end)
+  orders_add_up(start, order, ticks, end.now - middle.now)
+  prove every tick in 1..end.now - start.now { not start.obey(order, tick).must_stop(order) } by {
+    if tick > ticks { orders_add_up(start, order, ticks, tick - ticks) }
+  }
+
+  unfold start.reaches(order, end)
+}
+
+pub proof fn orders_add_up(state: State, order: Order, first: Int, more: Int) {
+  require first >= 0, more >= 0
+  claim state.obey(order, first).obey(order, more) == state.obey(order, first + more)
+
+  if more > 0 { orders_add_up(state, order, first, more - 1) }
+}
+
+pub proof fn orders_keep_the_rules(state: State, order: Order, ticks: Int) {
+  spec end = state.obey(order, ticks)
+  spec most_power = if order.is_resting { shedding_power } else { peak_power(false) }
+
+  require state.is_sound(), ticks >= 0
+
+  claim end.is_sound()
+  claim -ticks * most_power <= end.charge - state.charge <= ticks * state.rig.lamp_power
+  claim if not state.rig.has_fans and not state.rig.has_friction {
+    end.momentum() == state.momentum()
+  }
+
+  if ticks > 0 {
+    orders_keep_the_rules(state, order, ticks - 1)
+    last = state.obey(order, ticks - 1)
+    runs_keep_the_rules(last.prepared_for(order), last.task_for(order), 1)
+    prove end == last.prepared_for(order).run(last.task_for(order), 1)
+  }
 }
 
 pub proof fn worst_error_decides(state: State, shot: Shot, ticks: Int) {

@@ -1,6 +1,13 @@
 // The craft with its sensors and its control loop. The controller steers by what it believes, which
 // comes from a gyro that drifts, and from a sun sensor whenever the lamp is in view.
-part dwelling, shortcuts, turns, proofs/courses, proofs/dwelling, proofs/holding, proofs/steps
+part dwelling
+part shortcuts
+part turns
+part proofs/courses
+part proofs/dwelling
+part proofs/holding
+part proofs/steps
+part proofs/turns
 
 import ./angle { Angle, Offset, full_turn, gap, half_turn, quarter_turn, slice_size }
 import ./course {
@@ -15,7 +22,7 @@ import ./easing { ease }
 import ./model { State, Task }
 import ./path { Path, coasting_rate }
 import ./steering { dead_band, easing_distance, easing_rate, wanted_rate }
-import ./tape { Order, Snapshot, Tape, Terms }
+import ./tape { Order, Origin, Setup, Shift, Snapshot, Tape, Terms, keeps_fans, keeps_off_limits }
 import ./units { Energy, Ticks, degree_per_second, wheel_rpm }
 
 // The sun sensor is beside the panel, and sees 60 degrees to each side.

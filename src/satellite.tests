@@ -272,7 +272,7 @@ fn compare_replay(edit rng: random.Rng, edit scout: Satellite, reserve: Energy) 
   until = scout.now + rng.below(pick(edit rng, [20, 600, 3000]))
   before = scout.snapshot()
   var real = copy scout
-  scout.start_recording(1)
+  scout.start_recording(reserve, 1)
   _ = scout.obey(if is_shooting { drawn } else { none }, until, reserve)
   terms = scout.tape.first_terms() else return 0
 

@@ -5,7 +5,7 @@
 // flight follows, and replays each turn that starts near enough to where a scout's did. It checks
 // that for itself, so a bad guess only costs time.
 import parallel
-import ./flight { Event, Flight }
+import ./flight { Event, Flight, is_possible }
 import ./mission { Mission }
 import ./satellite { Satellite }
 import ./tape { Snapshot, Tape }
@@ -33,8 +33,15 @@ fn scout_stretch(
   end: Int,
   most_turns: Size,
 ) {
+  proved require scout.is_flying(mission), is_possible(guess, mission)
+  claim scout.is_flying(mission)
+
   scout.skip_to(mission, guess, min(start, mission.length))
   scout.record(mission, min(end, mission.length), most_turns)
+}
+
+spec fn are_flying(scouts: [Flight], mission: Mission) -> Bool {
+  every index in 0..scouts.size { scouts[index].is_flying(mission) }
 }
 
 // Flies with scouts until the mission is over, or they stop being useful. `first_pace` is a guess
@@ -48,17 +55,25 @@ fn fly_behind<E>(
   first_pace: Int,
   report: nonblocking fn(Event, Satellite) fails E,
 ) -> Bool {
+  proved require flight.is_flying(mission), flight.satellite.now > 0, are_flying(scouts, mission)
+  claim flight.is_flying(mission) and are_flying(scouts, mission)
+
   // The flight plays one round's tapes, each up to its end, while the scouts record the next.
   var ends = List.filled(scouts.size, 0), pace = first_pace, rounds = 0
   var horizon = scouts.map(scout => scout.satellite.now).max() else 0
   while not flight.is_over and pace * tape_size <= 4 * longest_stretch {
+    invariant flight.is_flying(mission) and flight.satellite.now > 0 and are_flying(scouts, mission)
+
     guess = flight.satellite.snapshot()
+    prove is_possible(guess, mission)
     start = max(horizon, guess.now)
     stretch = min(pace * tape_size, longest_stretch)
     horizon = start + scouts.size * stretch
     _ = parallel.both_complete(
       () => for index, edit tape in tapes { flight.play(mission, edit tape, ends[index], report) },
       () => scouts.parallel_each((index, edit scout) => {
+        invariant are_flying(scouts, mission)
+
         from = start + index * stretch
         scout_stretch(edit scout, mission, guess, from, from + stretch, tape_size + tape_size / 4)
       }),
@@ -71,6 +86,8 @@ fn fly_behind<E>(
     }
 
     for index, edit scout in scouts {
+      invariant are_flying(scouts, mission)
+
       scout.satellite.swap_tape(edit tapes[index])
       ends[index] = start + (index + 1) * stretch
     }
@@ -94,6 +111,8 @@ pub fn fly<E>(
   var flight = Flight(mission), scouts = List<Flight>(), solo_steps = crew.solo_steps
   var tapes = List.filled(crew.scouts, Tape.blank())
   while not flight.is_over {
+    invariant flight.is_flying(mission) and are_flying(scouts, mission)
+
     start = flight.satellite.now
     flight.fly_steps(mission, solo_steps, report)
 

@@ -178,7 +178,8 @@ inline fn Satellite.is_near(self, bearing: Angle) -> Bool {
 // Works on an order for one tick, and as many more as a shortcut can.
 fn Satellite.step(edit self, order: Order) {
   require @now < order.latest, order.earliest <= order.latest
-  claim if not (old @state()).must_stop(order) { is_step(old @state(), order, @state()) }
+  proved require not @state().must_stop(order)
+  claim is_step(old @state(), order, @state())
   claim old @now <= @now <= order.latest
   claim @craft.rig == old @craft.rig and @craft.launch_momentum == old @craft.launch_momentum
 
@@ -200,10 +201,7 @@ fn Satellite.step(edit self, order: Order) {
   spec task = Task { bearing, fans }
   prove state == start.prepared_for(order) and task == start.task_for(order)
   prove is_leeway_of(leeway, start, order)
-  prove leeway.ticks == 0
-    or start.must_stop(order)
-    or is_waiting(start, order)
-    or not start.may_stop(order)
+  prove leeway.ticks == 0 or is_waiting(start, order) or not start.may_stop(order)
   prove @now + leeway.ticks <= if is_waiting(start, order) { order.earliest } else { order.latest }
 
   error = @believed_heading.offset_to(bearing)
@@ -222,10 +220,7 @@ fn Satellite.step(edit self, order: Order) {
     }
   } else {
     if @hold(bearing, fans, leeway) {
-      proof if not start.must_stop(order) {
-        shortcut_is_a_step(start, order, leeway, @now - start.now)
-      }
-
+      proof shortcut_is_a_step(start, order, leeway, @now - start.now)
       return
     }
 

@@ -3,16 +3,19 @@
 // A turn doesn't depend on the time. Nor does it depend on the momentum or the charge, until one of
 // them meets a limit or switches the fans. So if all else is equal, and they differ by less than
 // that, two crafts move alike, and the difference stays as it was.
+part proofs/tape
+
 import ./angle { Angle }
-import ./craft { Rig }
-import ./satellite { sees_lamp }
+import ./craft { Rig, top_torque, top_wheel }
+import ./model { State, Task }
+import ./satellite { Drift, shedding_power }
 import ./units { Energy, Ticks, ticks_per_second }
 
 // All that changes as a satellite flies.
 pub data Snapshot {
   now: Ticks,
   last_fix: Ticks,
-  charge: Energy,
+  charge: Int,
   heading: Angle,
   believed_heading: Angle,
   rate: i32,
@@ -21,12 +24,19 @@ pub data Snapshot {
   is_shedding: Bool,
 }
 
-pub fn Snapshot.matches_sensors(self, rig: Rig, drift: Int) -> Bool {
-  if @now == 0 { return @last_fix == 0 }
-  if sees_lamp(rig, @heading) {
-    @last_fix == @now and @believed_rate == @rate and @believed_heading == @heading
-  } else {
-    @last_fix < @now and @believed_rate == Int(@rate) + drift
+pub spec fn Snapshot.state(self, rig: Rig, drift: Drift) -> State {
+  State {
+    rig,
+    drift,
+    now: @now,
+    heading: @heading,
+    rate: @rate,
+    wheel: @momentum - @rate,
+    charge: @charge,
+    believed_heading: @believed_heading,
+    believed_rate: @believed_rate,
+    last_fix: @last_fix,
+    is_shedding: @is_shedding,
   }
 }
 
@@ -63,7 +73,7 @@ pub data Terms {
 // Tapes take most of a run's memory, so this is kept small.
 data Turn {
   start: Ticks,
-  charge: Energy,
+  charge: Int,
   momentum: i32,
   before: Pose,
   after: Pose,
@@ -75,10 +85,16 @@ data Turn {
   drift: i16,         // in the believed rate at the end
   was_shedding: Bool,
   is_shedding: Bool,
+  origin: ProofOnly<Origin>,
 }
 
 // It's none for a turn that's too long to be worth keeping.
-inline fn Turn.between(before: Snapshot, after: Snapshot, terms: Terms) -> Turn? {
+inline fn Turn.between(
+  before: Snapshot,
+  after: Snapshot,
+  terms: Terms,
+  origin: ProofOnly<Origin>,
+) -> Turn? {
   Turn {
     start: before.now,
     charge: before.charge,
@@ -93,6 +109,7 @@ inline fn Turn.between(before: Snapshot, after: Snapshot, terms: Terms) -> Turn?
     drift: i16(after.believed_rate - after.rate),
     was_shedding: before.is_shedding,
     is_shedding: after.is_shedding,
+    origin,
   }
 }
 
@@ -106,8 +123,14 @@ pub data Order {
   reserve: Energy = 0,
 }
 
-// Whether this is how a craft in this state would start on an order. Every rest on one tape has to
-// have the same reserve.
+// What all of a tape's turns have in common.
+pub data Setup { rig: Rig, drift: Drift, reserve: Energy }
+
+inline fn Setup.suits(self, rig: Rig, drift: Drift, order: Order) -> Bool {
+  @rig == rig and @drift == drift and (@reserve == order.reserve or not order.is_resting)
+}
+
+// Whether this is how a craft in this state would start on an order, given the same setup.
 inline fn Turn.suits(self, state: Snapshot, order: Order) -> Bool {
   deadline = if @terms.purpose is :wait_to_shoot { order.earliest } else { order.latest }
   @terms.bearing == order.bearing
@@ -135,6 +158,7 @@ inline fn Turn.end_from(self, state: Snapshot) -> Snapshot {
 
 // `turns` keeps its size, so that recording allocates nothing. The first `size` are in use.
 pub type Tape {
+  setup: Setup? = none,
   turns: List<Turn> = [],
   size: Size = 0,
   position: Size = 0,
@@ -142,22 +166,47 @@ pub type Tape {
   pub readonly searches: Int = 0,  // since it started to play
   pub readonly replays: Int = 0,
 }
+  claim @size <= @turns.size
+  claim if @setup is some(setup) {
+    every index in 0..@size { @turns[index].is_faithful(setup) }
+  }
 
 pub fn Tape.blank() -> Tape { Tape {} }
 
 // `filler` can be any state.
-pub fn Tape.start_recording(edit self, most_turns: Size, filler: Snapshot) {
+pub fn Tape.start_recording(edit self, setup: Setup, most_turns: Size, filler: Snapshot) {
   terms = Terms { bearing: filler.heading, purpose: :rest }
-  @turns.grow_to(most_turns, Turn.between(filler, filler, terms) else panic("it takes no time"))
-  (@is_recording, @size) = (true, 0)
+  spec order = Order { bearing: filler.heading, earliest: 0, latest: 0 }
+  origin: ProofOnly<Origin> =
+    proof_only(Origin { state: filler.state(setup.rig, setup.drift), order })
+  @turns.grow_to(
+    most_turns,
+    Turn.between(filler, filler, terms, origin) else panic("it takes no time"),
+  )
+  (@setup, @is_recording, @size) = (setup, true, 0)
 }
 
 pub fn Tape.first_terms(self) -> Terms? { (try @turns[..@size].first()).terms }
 pub fn Tape.is_full(self) -> Bool { @size >= @turns.size }
 
-pub inline fn Tape.record(edit self, before: Snapshot, after: Snapshot, terms: Terms) {
-  if @is_full() { return }
-  @turns[@size] = Turn.between(before, after, terms) else return
+pub inline fn Tape.record(
+  edit self,
+  rig: Rig,
+  drift: Drift,
+  order: Order,
+  before: Snapshot,
+  after: Snapshot,
+  terms: Terms,
+) {
+  spec origin = Origin { state: before.state(rig, drift), order }
+  proved require before.now < after.now, terms.holds_for(origin, after.now - before.now)
+  proved require after.state(rig, drift) == origin.after(after.now - before.now)
+
+  setup = @setup else return
+  if @is_full() or not setup.suits(rig, drift, order) { return }
+  turn = Turn.between(before, after, terms, proof_only(origin)) else return
+  prove turn.is_faithful(setup) by { unfold turn.is_faithful(setup) }
+  @turns[@size] = turn
   @size += 1
 }
 
@@ -169,11 +218,23 @@ pub fn Tape.start_playing(edit self) {
 const search_ticks = 5 * ticks_per_second
 
 // The state after the order's first turn, if that's on the tape.
-pub inline fn Tape.replay(edit self, state: Snapshot, order: Order) -> Snapshot? {
+pub inline fn Tape.replay(
+  edit self,
+  rig: Rig,
+  drift: Drift,
+  state: Snapshot,
+  order: Order,
+) -> Snapshot? {
   require order.earliest <= order.latest
+  proved require state.state(rig, drift).is_sound(), state.now > 0
   claim if result is some(end) { state.now <= end.now <= order.latest }
+  claim if result is some(end) {
+    state.state(rig, drift).reaches(order, end.state(rig, drift))
+  }
 
   @searches += 1
+  setup = try @setup
+  if not setup.suits(rig, drift, order) { return none }
   turns = @turns[..@size]
   while @position < turns.size and turns[@position].start < state.now - search_ticks {
     @position += 1
@@ -185,7 +246,9 @@ pub inline fn Tape.replay(edit self, state: Snapshot, order: Order) -> Snapshot?
     if turn.suits(state, order) {
       @position = index + 1
       @replays += 1
-      return turn.end_from(state)
+      end = turn.end_from(state)
+      proof replay_is_exact(turn, setup, state, order, end)
+      return end
     }
   }
 
