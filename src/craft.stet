@@ -17,7 +17,6 @@ pub const top_motor_power = 400
 pub const fan_power = 600
 pub const camera_power = 1500
 
-pub type Wheel = Int where -top_wheel <= it <= top_wheel
 pub type Torque = Int where -top_torque <= it <= top_torque
 
 // What stays the same for a whole run.
@@ -67,13 +66,15 @@ pub type Craft {
   pub readonly rig: Rig,
   pub readonly heading: Angle,
   pub readonly rate: Int,
-  pub readonly wheel: Wheel,  // angular momentum, as seen from the room
-  pub readonly charge: Energy,
+  pub readonly wheel: Int,  // angular momentum, as seen from the room
+  pub readonly charge: Int,
   pub readonly launch_momentum: Int,
 }
   // With fans and friction off, nothing changes the combined angular momentum.
   claim if not @rig.has_fans and not @rig.has_friction { @rate + @wheel == @launch_momentum }
-  claim @charge <= @rig.capacity
+  // The flywheel stays within its top speed, and the battery between nothing and its capacity.
+  claim -top_wheel <= @wheel <= top_wheel
+  claim 0 <= @charge <= @rig.capacity
 
 // The flywheel starts at rest.
 pub fn Craft.new(rig: Rig, heading: Angle, rate: Int, charge: Energy) -> Craft {
@@ -192,6 +193,8 @@ pub inline fn Craft.gain(self, command: Command) -> Int {
 // The same as this many steady ticks, if they're all powered and within `glide_limit`.
 pub inline fn Craft.glide(edit self, command: Command, ticks: Ticks) {
   require @is_steady(command)
+  proved require (@wheel - ticks * command.torque).abs() <= top_wheel
+  proved require @charge + ticks * @gain(command) >= 0
   claim @rig == old @rig and @launch_momentum == old @launch_momentum
   claim @heading == (old @heading).turned(ticks * @rate) and @rate == old @rate
   claim @wheel == old @wheel - ticks * command.torque
@@ -204,10 +207,10 @@ pub inline fn Craft.glide(edit self, command: Command, ticks: Ticks) {
 
 // What came of several powered ticks: how far the craft went, its final rate and charge, and all of
 // the motor's torques added up.
-pub data Leg { ticks: Ticks, travel: Int, rate: Int, torque: Int, charge: Energy }
+pub data Leg { ticks: Ticks, travel: Int, rate: Int, torque: Int, charge: Int }
 
 pub inline fn Craft.follow(edit self, leg: Leg) {
-  proved require leg.charge <= @rig.capacity
+  proved require 0 <= leg.charge <= @rig.capacity, (@wheel - leg.torque).abs() <= top_wheel
   proved require @rig.has_fans or @rig.has_friction or leg.rate == @rate + leg.torque
   claim @rig == old @rig and @launch_momentum == old @launch_momentum and @charge == leg.charge
 

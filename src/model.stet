@@ -5,7 +5,7 @@ import ./craft {
   Fans, Rig, after_friction, camera_power, electronics_power, fan_power, fan_torque, peak_power,
   power_for, top_motor_power, top_wheel,
 }
-import ./satellite { Drift, Shot, sees_lamp, shedding_power, shedding_threshold }
+import ./satellite { Drift, Shot, sees_lamp, sensor_reach, shedding_power, shedding_threshold }
 import ./steering { counts_as_settled, wanted_torque }
 import ./tape { Order }
 
@@ -177,6 +177,40 @@ pub spec fn State.reaches(self, order: Order, end: State) -> Bool {
   end.now > @now
     and end == @obey(order, end.now - @now)
     and every tick in 1..end.now - @now { not @obey(order, tick).must_stop(order) }
+}
+
+// The same, but it may take no ticks, and it has no reason to stop at the start either.
+pub spec fn State.leads_to(self, order: Order, end: State) -> Bool {
+  end == self or (not @must_stop(order) and @reaches(order, end))
+}
+
+// If the lamp isn't where it should be, the controller's next guess is one field of view away.
+pub spec fn State.searched(self, order: Order) -> State {
+  if not @must_stop(order) { return self }
+  State { ..self, believed_heading: @believed_heading.plus(-2 * sensor_reach) }
+}
+
+// This many ticks of an order to rest.
+pub spec fn State.rest(self, order: Order, ticks: Int) -> State {
+  if ticks <= 0 { self } else { @rest(order, ticks - 1).searched(order).work_on(order) }
+}
+
+pub proof fn rests_add_up(state: State, order: Order, first: Int, more: Int) {
+  require first >= 0, more >= 0
+  claim state.rest(order, first).rest(order, more) == state.rest(order, first + more)
+
+  if more > 0 { rests_add_up(state, order, first, more - 1) }
+}
+
+// Between two searches, a rest is just work on its order.
+pub proof fn rests_without_searching(state: State, order: Order, ticks: Int) {
+  spec start = state.searched(order)
+
+  require ticks > 0, every tick in 1..ticks { not start.obey(order, tick).must_stop(order) }
+
+  claim state.rest(order, ticks) == start.obey(order, ticks)
+
+  if ticks > 1 { rests_without_searching(state, order, ticks - 1) }
 }
 
 pub proof fn reaches_further(start: State, order: Order, middle: State, end: State) {

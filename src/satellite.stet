@@ -125,16 +125,24 @@ pub fn Satellite.is_settled_on(self, bearing: Angle) -> Bool {
 // settled there by `latest`.
 fn Satellite.aim(edit self, bearing: Angle, earliest: Ticks, latest: Ticks) -> Bool {
   require @now <= latest, earliest <= latest
+  spec order = Order { bearing, earliest, latest }
   claim old @now <= @now <= latest
-  claim if result { @now >= earliest }
+  claim if result { @now >= earliest } else { @now == latest }
+  claim (old @state()).leads_to(order, @state()) and result == @state().must_stop(order)
   claim @craft.charge >= old @craft.charge - (@now - old @now) * peak_power(false)
 
+  spec start = @state()
   while @now < earliest or not @is_settled_on(bearing) {
+    invariant start.now <= @now <= latest and start.leads_to(order, @state())
+    invariant @craft.charge >= start.charge - (@now - start.now) * peak_power(false)
+
     if @now == latest { return false }
-    (start, charge) = (@now, @craft.charge)
+    spec middle = @state()
     @advance(Order { bearing, earliest, latest })
-    if @craft.charge < charge - (@now - start) * peak_power(false) {
-      panic("no shortcut draws more than full torque does")
+    proof {
+      if middle != start { model.reaches_further(start, order, middle, @state()) }
+      unfold middle.reaches(order, @state())
+      model.orders_keep_the_rules(middle, order, @now - middle.now)
     }
   }
 
@@ -148,6 +156,10 @@ pub data Shot { bearing: Angle, tolerance: Tolerance, exposure: Ticks }
 
 // A shot, with the times between which its shutter may open.
 pub data Job { shot: Shot, earliest: Ticks, latest: Ticks } where earliest <= latest
+
+pub spec fn Job.order(self) -> Order {
+  Order { bearing: @shot.bearing, earliest: @earliest, latest: @latest }
+}
 
 // `worst_error` is the furthest that the camera really was from its target, in steps.
 pub data Exposure { start: Ticks, worst_error: Size }
@@ -197,6 +209,7 @@ fn Satellite.expose(edit self, shot: Shot) -> Exposure {
 
     proof model.runs_keep_the_rules(opening, task, @now - start)
     _is_powered = @tick(Command { ..@steer_to(shot.bearing), is_shooting: true })
+    prove @state() == opening.shoot(shot.bearing, @now - start)
     prove _is_powered  // The battery held enough for the whole exposure.
     worst_error = max(worst_error, @craft.heading.distance_to(shot.bearing))
   }
@@ -210,7 +223,17 @@ fn Satellite.expose(edit self, shot: Shot) -> Exposure {
 pub fn Satellite.photograph(edit self, job: Job) -> Attempt {
   require @now <= job.latest, @craft.charge >= job.energy(@now)
 
-  claim if result is :picture(taken) | :strayed(taken) { @has_exposed(job.shot, taken) }
+  // Tick by tick, the shutter opens as soon as it may, or else the time runs out.
+  claim if result is :picture(taken) | :strayed(taken) {
+    @opening is some(opening)
+      and (old @state()).leads_to(job.order(), opening)
+      and opening.must_stop(job.order())
+      and @has_exposed(job.shot, taken)
+  } else {
+    @now == job.latest
+      and (old @state()).leads_to(job.order(), @state())
+      and not @state().must_stop(job.order())
+  }
 
   // An exposure counts as a picture if it stayed within tolerance throughout, and only then.
   claim if result is :picture(_) { @stayed_on_target(job.shot) }
@@ -260,10 +283,13 @@ fn Satellite.is_parked(self) -> Bool {
     and @steer_to(@craft.rig.charging_heading()).torque == 0
 }
 
-// Does the work of `step` for a parked craft, for any number of ticks at once.
-fn Satellite.skip(edit self, ticks: Ticks) {
-  proved require @now > 0, ticks > 0
+// Does the work of `step` for a parked craft, for all that's left of a rest at once.
+fn Satellite.skip(edit self, order: Order) {
+  proved require is_parked_in(@state(), order), @now < order.latest
+  claim @now == order.latest and @state() == (old @state()).rest(order, @now - old @now)
 
+  ticks = order.latest - @now
+  proof stays_parked(@state(), order, ticks)
   @is_shedding = @wants_to_shed()
   @craft.stand_still(ticks)
   @now += ticks
@@ -275,21 +301,43 @@ fn Satellite.skip(edit self, ticks: Ticks) {
   }
 }
 
+pub inline fn resting_order(rig: Rig, until: Ticks, reserve: Energy) -> Order {
+  Order {
+    bearing: rig.charging_heading(),
+    earliest: until,
+    latest: until,
+    is_resting: true,
+    reserve,
+  }
+}
+
 // Turns the panel to the lamp, and sheds the flywheel's speed, until a given time.
 pub fn Satellite.rest(edit self, until: Ticks, reserve: Energy) {
   require @now <= until
   claim @now == until
+  claim @state() == (old @state()).rest(resting_order(@craft.rig, until, reserve), until - old @now)
   claim never allocates
 
-  bearing = @craft.rig.charging_heading()
-  order = Order { bearing, earliest: until, latest: until, is_resting: true, reserve }
+  order = resting_order(@craft.rig, until, reserve)
+  spec start = @state()
   while @now < until {
+    invariant start.now <= @now <= until and @state() == start.rest(order, @now - start.now)
+
     // The next guess is one field of view away, so two more guesses cover the room.
+    spec middle = @state()
     if @has_lost_lamp() {
       @believed_heading = @believed_heading.turned(-2 * sensor_reach)
     }
 
+    prove @state() == middle.searched(order)
     @advance(order)
-    if @now < until and @is_parked() { @skip(until - @now) }
+    proof {
+      unfold middle.searched(order).reaches(order, @state())
+      model.rests_without_searching(middle, order, @now - middle.now)
+      model.rests_add_up(start, order, middle.now - start.now, @now - middle.now)
+      model.rests_add_up(start, order, @now - start.now, until - @now)
+    }
+
+    if @now < until and @is_parked() { @skip(order) }
   }
 }

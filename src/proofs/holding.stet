@@ -121,3 +121,39 @@ proof fn ticks_with_power(state: State, task: Task) {
     state.rig.capacity,
   )
 }
+
+// A parked craft is either flat in the dark, or at the lamp with nothing to correct.
+spec fn is_parked_in(state: State, order: Order) -> Bool {
+  state.is_sound()
+    and state.now > 0
+    and state.rate == 0
+    and order.is_resting
+    and (state.is_dead()
+      or (state.sees_lamp()
+        and not state.prepared_for(order).is_shedding
+        and state.wanted_torque(order.bearing) == 0))
+}
+
+spec fn after_parking(state: State, order: Order, ticks: Int) -> State {
+  charge = state.charge + ticks * (state.rig.power_at(state.heading) - electronics_power)
+  State {
+    ..state.prepared_for(order),
+    now: state.now + ticks,
+    charge: max(min(charge, state.rig.capacity), 0),
+    believed_heading: state.believed_heading.plus(ticks * state.gyro_error()),
+    last_fix: if state.sees_lamp() { state.now + ticks } else { state.last_fix },
+  }
+}
+
+proof fn stays_parked(state: State, order: Order, ticks: Int) {
+  require is_parked_in(state, order), ticks > 0
+  claim state.rest(order, ticks) == after_parking(state, order, ticks)
+
+  last = if ticks > 1 { after_parking(state, order, ticks - 1) } else { state }
+  if ticks > 1 { stays_parked(state, order, ticks - 1) }
+  part_is_between(ticks - 1, ticks, state.rig.power_at(state.heading) - electronics_power)
+  prove is_parked_in(last, order)
+  prove last.searched(order) == last and last.task_for(order).fans is :off
+  prove last.work_on(order) == after_parking(last, order, 1)
+  prove after_parking(last, order, 1).charge == after_parking(state, order, ticks).charge
+}
