@@ -1,4 +1,6 @@
 // A mission's targets, packed into about 20 bytes each, and their names.
+part proofs/targets
+
 import sorted/numbers
 import ./angle { Angle }
 import ./satellite { Shot }
@@ -11,18 +13,56 @@ pub data Target { name: [u8], shot: Shot, opens: Ticks, closes: Ticks, period: T
 // Where a target's bytes start, so a target that's listed earlier has a smaller id.
 pub type TargetId = Size
 
+// A target as it's packed, for claims. Its period is 0 if it has none, and `end` is where its bytes
+// end.
+pub spec data Entry {
+  name: List<u8>,
+  bearing: Int,
+  tolerance: Int,
+  exposure: Int,
+  opens: Int,
+  span: Int,
+  period: Int,
+  end: Int,
+}
+
+pub spec fn Entry.has_shot(self, shot: Shot) -> Bool {
+  @bearing == shot.bearing.steps and @tolerance == shot.tolerance and @exposure == shot.exposure
+}
+
+pub spec fn Entry.describes(self, target: Target) -> Bool {
+  @name == target.name
+    and @has_shot(target.shot)
+    and @opens == target.opens
+    and @span == target.closes - target.opens
+    and @period == (target.period else 0)
+}
+
 // A number is read and written as a whole word, so the last one is followed by spare bytes.
 const word_size = 8
 
 // Its lowest three bits say how many more bytes it takes, so reading it needs no branch.
 inline fn put_number(edit bytes: [u8], edit at: Size, number: Size) {
+  claim bytes.size == (old bytes).size and agree(old bytes, bytes, old at)
+  claim has_number(bytes, old at, number, at)
+
   extra = (u64(number).bit_width() + 2) / 8
-  bytes.store_le64(at, u64((number << 3) | extra))
+  word = u64((number << 3) | extra)
+  prove word & 7 == extra and (word & (u64.max_value() >> (56 - 8 * extra))) >> 3 == number by {
+    cases extra
+  }
+
+  bytes.store_le64(at, word)
+  prove bytes.load_le64(at) == word
+  proof number_in_word(bytes, at)
   at += extra + 1
 }
 
 inline fn read_number(bytes: [u8], edit at: Size) -> Int {
+  claim has_number(bytes, old at, result, at)
+
   word = bytes.load_le64(at)
+  proof number_in_word(bytes, at)
   extra = Int(word & 7)
   at += extra + 1
   Int((word & (u64.max_value() >> (56 - 8 * extra))) >> 3)
@@ -36,26 +76,74 @@ pub type Builder {
   last_opening: Ticks = 0,
   widest_name: Size = 0,
 }
+  claim @size <= @bytes.size
+  claim every id in @ids {
+    0 <= id < @size and entry_at(@bytes, id).end <= @size and @ids.count_of(id) == 1
+  }
+
+pub spec fn Builder.id_list(self) -> [Int] { @ids }
+pub spec fn Builder.entry(self, id: Int) -> Entry { entry_at(@bytes, id) }
 
 pub fn Builder.new() -> Builder { Builder {} }
 
-pub fn Builder.add(edit self, target: Target) {
+// Writes a target at `at`, and moves that past it.
+inline fn put_target(edit bytes: [u8], edit at: Size, target: Target) {
+  claim bytes.size == (old bytes).size and agree(old bytes, bytes, old at)
+  claim old at < at <= bytes.size
+  claim entry_at(bytes, old at).describes(target) and entry_at(bytes, old at).end == at
+
   Target { name, shot, opens, closes, period } = target
+  spec id = at
+  put_number(edit bytes, edit at, opens)
+  spec (with_opens, size_at) = (bytes, at)
+  put_number(edit bytes, edit at, name.size)
+  spec (with_size, name_at) = (bytes, at)
+  bytes[at..at + name.size].copy_from(name)
+  at += name.size
+  bytes.store_le32(at, shot.bearing.steps)
+  proof loads_32(bytes, at)
+  spec (with_bearing, bearing_at) = (bytes, at)
+  prove part_of(bytes, name_at, at) == name
+  prove little_endian(part_of(bytes, at, at + 4)) == shot.bearing.steps
+  prove agree(with_size, bytes, name_at)
+  at += 4
+  put_number(edit bytes, edit at, shot.tolerance)
+  spec (with_tolerance, exposure_at) = (bytes, at)
+  put_number(edit bytes, edit at, shot.exposure)
+  spec (with_exposure, span_at) = (bytes, at)
+  put_number(edit bytes, edit at, closes - opens)
+  spec with_span = bytes
+  put_number(edit bytes, edit at, period else 0)
+  proof {
+    number_is_kept(with_span, bytes, span_at)
+    number_is_kept(with_exposure, bytes, exposure_at)
+    number_is_kept(with_tolerance, bytes, bearing_at + 4)
+    prove agree(with_bearing, bytes, bearing_at + 4)
+    part_is_kept(with_bearing, bytes, bearing_at, bearing_at + 4)
+    part_is_kept(with_bearing, bytes, name_at, bearing_at)
+    number_is_kept(with_size, bytes, size_at)
+    number_is_kept(with_opens, bytes, id)
+    unfold entry_at(bytes, id)
+  }
+}
+
+pub fn Builder.add(edit self, target: Target) {
+  // It gets an id of its own, and the other targets stay as they were.
+  claim @id_list() == (old self).id_list() + [old @size] and @entry(old @size).describes(target)
+  claim every id in (old self).id_list() { @entry(id) == (old self).entry(id) }
+
+  name = target.name
   @ids.push(@size)
-  @last_opening = max(@last_opening, opens)
+  @last_opening = max(@last_opening, target.opens)
   if name.size > @widest_name { @widest_name = max(@widest_name, char_count(name)) }
 
   needed = @size + name.size + 8 * word_size
   if needed > @bytes.size { @bytes.grow_to(needed + 4096, 0) }
   var at = @size
-  put_number(edit @bytes, edit at, opens)
-  put_number(edit @bytes, edit at, name.size)
-  @bytes[at..at + name.size].copy_from(name)
-  at += name.size
-  @bytes.store_le32(at, shot.bearing.steps)
-  at += 4
-  for number in [shot.tolerance, shot.exposure, closes - opens, period else 0] {
-    put_number(edit @bytes, edit at, number)
+  put_target(edit @bytes, edit at, target)
+  prove agree(old @bytes, @bytes, @size)
+  prove every id in old @ids { entry_at(@bytes, id) == entry_at(old @bytes, id) } by {
+    entry_is_kept(old @bytes, @bytes, id)
   }
 
   @size = at
@@ -74,21 +162,41 @@ pub type Targets {
   id_bits: Bits,
   lost_bits: Bits,
 }
+  // No two targets have the same id.
+  claim every id in ids_in(@keys, @id_bits) { ids_in(@keys, @id_bits).count_of(id) == 1 }
+
+spec fn ids_in(keys: [Int], id_bits: Bits) -> [Int] { keys.map(key => key.floor_mod(1 << id_bits)) }
+
+// The targets' ids, by rank.
+pub spec fn Targets.id_list(self) -> [Int] { ids_in(@keys, @id_bits) }
+pub spec fn Targets.entry(self, id: Int) -> Entry { entry_at(@bytes, id) }
 
 type Bits = Int where 0 <= it < 63
 
 // Tests pass fewer `key_bits`, since it takes millions of targets to run out of them.
 pub fn Builder.finish(take self, key_bits: Int = 63) -> Targets {
+  claim is_permutation(result.id_list(), @id_list())
+  claim every id in @id_list() { result.entry(id) == @entry(id) }
+
   id_bits = u64(@size).bit_width()
   lost_bits = max(u64(@last_opening).bit_width() + id_bits - key_bits, 0)
+  spec listed = @ids
+  prove every id in listed { 0 <= id < 1 << id_bits }
   Builder { bytes, ids, widest_name, .. } = take self
   var keys = ids
-  for edit key in keys {
+  for index, edit key in keys {
+    invariant keys.size == listed.size
+    invariant every done in 0..index { keys[done].floor_mod(1 << id_bits) == listed[done] }
+    invariant every later in index..keys.size { keys[later] == listed[later] }
+
     var at: Size = key
-    key |= (read_number(bytes, edit at) >> lost_bits) << id_bits
+    key += (read_number(bytes, edit at) >> lost_bits) << id_bits
   }
 
+  spec unsorted = keys
+  prove ids_in(keys, id_bits) == listed
   numbers.sort_ints(edit keys)
+  prove is_permutation(ids_in(keys, id_bits), ids_in(unsorted, id_bits))
   Targets { bytes, widest_name, keys, id_bits, lost_bits }
 }
 
@@ -101,7 +209,11 @@ pub fn Targets.of(targets: [Target]) -> Targets {
 pub fn Targets.count(self) -> Size { @keys.size }
 
 // Going by `rank`, the targets come in the order of `earliest_opening`.
-pub inline fn Targets.id_at(self, rank: Size) -> TargetId { @keys[rank] & ((1 << @id_bits) - 1) }
+pub inline fn Targets.id_at(self, rank: Size) -> TargetId {
+  claim rank < @count() and result == @id_list()[rank]
+
+  @keys[rank] & ((1 << @id_bits) - 1)
+}
 
 // This is nearly always just when its first window opens, and is never later.
 pub inline fn Targets.earliest_opening(self, rank: Size) -> Int {
@@ -109,11 +221,17 @@ pub inline fn Targets.earliest_opening(self, rank: Size) -> Int {
 }
 
 pub inline fn Targets.opens(self, id: TargetId) -> Ticks {
+  claim result == @entry(id).opens
+
+  proof unfold entry_at(@bytes, id)
   var at = id
   read_number(@bytes, edit at)
 }
 
 pub inline fn Targets.name(self, id: TargetId) -> [u8] {
+  claim result == @entry(id).name
+
+  proof unfold entry_at(@bytes, id)
   var at = id
   _ = read_number(@bytes, edit at)
   size = read_number(@bytes, edit at)
@@ -121,11 +239,15 @@ pub inline fn Targets.name(self, id: TargetId) -> [u8] {
 }
 
 pub inline fn Targets.get(self, id: TargetId) -> Target {
+  claim @entry(id).describes(result)
+
+  proof unfold entry_at(@bytes, id)
   var at = id
   opens = read_number(@bytes, edit at)
   name_size = read_number(@bytes, edit at)
   name = @bytes[at..at + name_size]
   bearing = Angle { steps: @bytes.load_le32(at + name_size) }
+  proof loads_32(@bytes, at + name_size)
   at += name_size + 4
   tolerance = read_number(@bytes, edit at)
   exposure = read_number(@bytes, edit at)
