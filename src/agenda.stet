@@ -1,5 +1,7 @@
 // The windows that are still to be dealt with. It holds at most one for each target, however long
 // the run is, since a repeat is only added when the window before it is done.
+part proofs/agenda
+
 import ./mission { Mission }
 import ./planner { Window, longest_turn }
 import ./targets { TargetId }
@@ -12,7 +14,36 @@ data Opening { time: Ticks, target: TargetId }
 data Due { window: Window, period: Ticks? }
 
 // Targets join `upcoming` in order, and only when they may be next, which keeps it small.
-pub type Agenda { joined: Size = 0, upcoming: Heap<Opening> = Heap(), due: Heap<Due> = Heap() }
+pub type Agenda {
+  joined: Size = 0,
+  upcoming: Heap<Opening> = Heap(),
+  due: Heap<Due> = Heap(),
+
+  // The windows that have been dealt with. It takes no memory, and is only there for claims.
+  pub readonly finished: ProofOnly<List<Window>> = proof_only([]),
+}
+
+// Whether each of the mission's windows is either finished or still to come, just once, and there
+// are no others. That's true of any agenda but a scout's, which skips some.
+pub spec fn Agenda.accounts_for(self, mission: Mission) -> Bool {
+  opaque
+
+  @is_balanced(mission) and (@upcoming.size > 0 or @joined >= mission.targets.count())
+}
+
+// The window that `finish_most_urgent` would remove.
+pub spec fn Agenda.is_most_urgent(self, window: Window) -> Bool {
+  @due.size > 0 and @due.items()[0].window == window
+}
+
+pub spec fn Agenda.is_empty(self) -> Bool { @due.size == 0 and @upcoming.size == 0 }
+
+pub proof fn finishes_every_window(agenda: Agenda, mission: Mission) {
+  require agenda.accounts_for(mission), agenda.is_empty()
+  claim mission.is_listed_in(agenda.finished)
+
+  unfold agenda.accounts_for(mission)
+}
 
 // Ties go to the target that's listed first.
 inline fn opens_first(a: Opening, b: Opening) -> Bool { a.time < b.time + Int(a.target < b.target) }
@@ -22,32 +53,63 @@ inline fn closes_first(a: Due, b: Due) -> Bool {
 }
 
 pub fn Agenda.new(mission: Mission) -> Agenda {
+  claim result.accounts_for(mission) and result.finished == []
+
   // With room to spare, the busy ends of two scouts' heaps don't share a cache line.
   var agenda = Agenda {}
   agenda.upcoming.reserve(128)
   agenda.due.reserve(32)
+  prove agenda.is_balanced(mission)
   agenda.top_up(mission)
+  proof unfold agenda.accounts_for(mission)
   agenda
 }
 
 // A window that would open after the run ends doesn't exist.
 inline fn Agenda.add(edit self, mission: Mission, target: TargetId, opens: Int) {
+  claim @joined == old @joined and @finished == old @finished and identical(@due, old @due)
+  claim @upcoming.size >= old @upcoming.size
+  claim every opening in @upcoming.items() {
+    (old @upcoming).items().has(opening)
+      or (opening.target == target and opening.time == opens and opens < mission.length)
+  }
+
+  claim every window: Window {
+    openings_for(@upcoming.items(), window)
+      == openings_for((old @upcoming).items(), window)
+        + Int(opens < mission.length and leads_to(target, opens, window))
+  }
+
   if opens < mission.length { @upcoming.push(Opening { time: opens, target }, opens_first) }
 }
 
 // Makes sure that the first of `upcoming` is the next window to open.
 inline fn Agenda.top_up(edit self, mission: Mission) {
+  claim if (old self).is_balanced(mission) { @is_balanced(mission) }
+  claim (@upcoming.size > 0 or @joined >= mission.targets.count()) and @finished == old @finished
+
   targets = mission.targets
   while @joined < targets.count() {
+    invariant if (old self).is_balanced(mission) { @is_balanced(mission) }
+
     if @upcoming.peek() is some(next) and next.time < targets.earliest_opening(@joined) { return }
     target = targets.id_at(@joined)
+    spec before = self
     @add(mission, target, targets.opens(target))
     @joined += 1
+    prove every window: Window {
+      if mission.has_window(window) { @times(mission, window) == before.times(mission, window) }
+    } by {
+      prove targets.id_list()[@joined - 1..] == [target] + targets.id_list()[@joined..]
+    }
   }
 }
 
 // The end of the run cuts a window short.
 inline fn Opening.due(self, mission: Mission) -> Due {
+  claim result.window.target == @target and result.window.opens == @time
+  claim if mission.has_opening(@target, @time) { result.is_of(mission) }
+
   target = mission.targets.get(@target)
   closes = min(@time + target.closes - target.opens, mission.length)
   Due {
@@ -58,12 +120,30 @@ inline fn Opening.due(self, mission: Mission) -> Due {
 
 // Brings the agenda up to date, and returns the due window that closes first.
 pub fn Agenda.most_urgent(edit self, mission: Mission, now: Ticks) -> Window? {
-  while @upcoming.peek() is some(next) and next.time - lead <= now {
-    @due.push(next.due(mission), closes_first)
-    @upcoming.pop(opens_first)
-    @top_up(mission)
+  claim if result is some(window) { @is_most_urgent(window) } else { @due.size == 0 }
+  claim @finished == old @finished
+  claim if (old self).accounts_for(mission) {
+    @accounts_for(mission)
+      and (result is none or (result is some(window) and mission.has_window(window)))
   }
 
+  while @upcoming.peek() is some(next) and next.time - lead <= now {
+    invariant if (old self).accounts_for(mission) { @accounts_for(mission) }
+
+    spec before = self
+    @due.push(next.due(mission), closes_first)
+    @upcoming.pop(opens_first)
+    proof if before.accounts_for(mission) {
+      unfold before.accounts_for(mission)
+      prove every window: Window { @times(mission, window) == before.times(mission, window) }
+      prove @is_balanced(mission)
+    }
+
+    @top_up(mission)
+    proof unfold @accounts_for(mission)
+  }
+
+  proof unfold @accounts_for(mission)
   (try @due.peek()).window
 }
 
@@ -74,10 +154,41 @@ pub fn Agenda.next_window(self, mission: Mission) -> Window? {
 // When the next window will become due.
 pub fn Agenda.next_due(self) -> Int? { (try @upcoming.peek()).time - lead }
 
+pub proof fn is_due_before_the_end(agenda: Agenda, mission: Mission) {
+  require agenda.accounts_for(mission)
+  claim if agenda.next_due() is some(time) { time < mission.length }
+
+  unfold agenda.accounts_for(mission)
+}
+
 // Removes the window that `most_urgent` returned, and adds its repeat.
 pub fn Agenda.finish_most_urgent(edit self, mission: Mission) {
+  claim every window: Window {
+    if (old self).is_most_urgent(window) { @finished == old @finished + [window] }
+  }
+
+  claim if (old self).accounts_for(mission) { @accounts_for(mission) }
+
   Due { window, period } = @due.pop(closes_first) else panic("a window was due")
+  @finished = proof_only(@finished + [window])
   if period is some(ticks) { @add(mission, window.target, window.opens + ticks) }
+  proof if (old self).accounts_for(mission) {
+    unfold (old self).accounts_for(mission)
+    prove Due { window, period }.is_of(mission)
+    if period is some(ticks) and window.opens + ticks < mission.length {
+      repeat_is_an_opening(mission, window.target, window.opens)
+    }
+
+    prove every other: Window {
+      if mission.has_window(other) { @times(mission, other) == (old self).times(mission, other) }
+    } by {
+      prove dues_for((old @due).items(), other)
+        == dues_for(@due.items(), other) + Int(leads_to(window.target, window.opens, other))
+      if leads_to(window.target, window.opens, other) { repeats_are_apart(mission, window, other) }
+    }
+
+    unfold @accounts_for(mission)
+  }
 }
 
 // Drops every window that's due, or that opens before `start`.

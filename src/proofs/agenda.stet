@@ -1,0 +1,64 @@
+// Why each of a mission's windows is either finished or still to come, and never both.
+part of agenda
+
+// Whether the agenda's entry for one opening will lead to this window, sooner or later.
+spec fn leads_to(target: Int, opens: Int, window: Window) -> Bool {
+  target == window.target and opens <= window.opens
+}
+
+spec fn openings_for(upcoming: [Opening], window: Window) -> Int {
+  upcoming.count(opening => leads_to(opening.target, opening.time, window))
+}
+
+spec fn dues_for(due: [Due], window: Window) -> Int {
+  due.count(entry => leads_to(entry.window.target, entry.window.opens, window))
+}
+
+// How many times a window has been finished, or is yet to be.
+spec fn Agenda.times(self, mission: Mission, window: Window) -> Int {
+  ids = mission.targets.id_list()
+  @finished.count_of(window)
+    + dues_for(@due.items(), window)
+    + openings_for(@upcoming.items(), window)
+    + ids[min(@joined, ids.size)..].count_of(window.target)
+}
+
+spec fn Due.is_of(self, mission: Mission) -> Bool {
+  mission.has_window(@window)
+    and (@period else 0) == mission.targets.entry(@window.target).period
+    and @period != 0
+}
+
+// Whether the agenda only has the mission's windows, and has each of them just once.
+spec fn Agenda.is_balanced(self, mission: Mission) -> Bool {
+  (every window in @finished { mission.has_window(window) })
+    and (every entry in @due.items() { entry.is_of(mission) })
+    and (every opening in @upcoming.items() { mission.has_opening(opening.target, opening.time) })
+    and every window: Window {
+      if mission.has_window(window) { @times(mission, window) == 1 }
+    }
+}
+
+// After one of a target's openings, the next is a whole period later.
+proof fn repeats_are_apart(mission: Mission, first: Window, window: Window) {
+  spec period = mission.targets.entry(first.target).period
+
+  require mission.has_window(first),
+    mission.has_window(window),
+    leads_to(first.target, first.opens, window)
+
+  claim window == first or (period > 0 and window.opens >= first.opens + period)
+
+  opens = mission.targets.entry(first.target).opens
+  if period > 0 and window.opens > first.opens {
+    prove (window.opens - opens) / period > (first.opens - opens) / period
+  }
+}
+
+proof fn repeat_is_an_opening(mission: Mission, target: Int, opens: Int) {
+  spec period = mission.targets.entry(target).period
+
+  require mission.has_opening(target, opens), period > 0, opens + period < mission.length
+
+  claim mission.has_opening(target, opens + period)
+}
