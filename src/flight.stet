@@ -1,5 +1,5 @@
 // Flies a whole mission, and reports what happens as it goes.
-import ./agenda { Agenda }
+import ./agenda { Agenda, finishes_every_window, is_due_before_the_end }
 import ./craft { Craft }
 import ./estimates { cost }
 import ./mission { Mission }
@@ -22,16 +22,40 @@ pub inline fn Event.window(self) -> Window {
   }
 }
 
+// Whether an exposure of the window's target has just ended, and lay inside the window.
+spec fn is_exposure_for(window: Window, taken: Exposure, satellite: Satellite) -> Bool {
+  satellite.has_exposed(window.shot, taken)
+    and window.opens <= taken.start
+    and taken.start + window.shot.exposure <= window.closes
+}
+
+// Whether an exposure counts as a picture just if it stayed on target, going by the satellite's
+// state when the outcome is reported.
+pub spec fn Outcome.is_true(self, window: Window, satellite: Satellite) -> Bool {
+  if self is :picture(taken) | :strayed(taken) {
+    is_exposure_for(window, taken, satellite)
+      and satellite.stayed_on_target(window.shot) == (self is :picture(_))
+  } else {
+    true
+  }
+}
+
+// Whether an exposure left the reserve, and a window that was lost to it would have used it.
+spec fn Outcome.heeds_reserve(self, satellite: Satellite, reserve: Energy) -> Bool {
+  match self {
+    :picture(_) | :strayed(_) => satellite.craft.charge >= reserve
+    :skipped(:reserve(needed, spare)) =>
+      spare == satellite.craft.charge - reserve and needed > spare
+    :skipped(:no_time) | :skipped(:wheel_too_fast) => true
+  }
+}
+
 // Returns none if the craft didn't settle in time, and the window needs a new plan.
 fn attempt(edit satellite: Satellite, job: Job, window: Window, reserve: Energy) -> Outcome? {
   proved require is_allowed(job, satellite, window, reserve)
 
-  // A picture is of the window's target, and lies inside the window.
-  claim if result is some(:picture(taken)) {
-    satellite.has_exposed(window.shot, taken)
-      and satellite.stayed_on_target(window.shot)
-      and window.opens <= taken.start
-      and taken.start + window.shot.exposure <= window.closes
+  claim if result is some(outcome) {
+    outcome.is_true(window, satellite) and outcome is not :skipped(_)
   }
 
   // Whatever the estimate said, and however the attempt ends, the reserve is still there.
@@ -57,8 +81,24 @@ pub spec fn Flight.is_flying(self, mission: Mission) -> Bool {
     and @satellite.craft.launch_momentum == mission.spin
 }
 
+// Whether each window has been listed or is still to come, and none is to come once it's over.
+// That's true of the real flight, and not of a scout.
+pub spec fn Flight.keeps_account(self, mission: Mission) -> Bool {
+  @agenda.accounts_for(mission) and (not @is_over or @agenda.is_empty())
+}
+
+// The windows whose outcomes have been reported.
+pub spec fn Flight.listed(self) -> [Window] { @agenda.finished }
+
+pub proof fn lists_every_window(flight: Flight, mission: Mission) {
+  require flight.keeps_account(mission), flight.is_over
+  claim mission.is_listed_in(flight.listed())
+
+  finishes_every_window(flight.agenda, mission)
+}
+
 pub fn Flight.new(mission: Mission) -> Flight {
-  claim result.is_flying(mission)
+  claim result.is_flying(mission) and result.keeps_account(mission)
 
   craft = Craft(mission.rig, mission.heading, mission.spin, mission.charge)
   Flight { satellite: Satellite(craft, mission.drift), agenda: Agenda(mission) }
@@ -74,6 +114,11 @@ fn Flight.step<E>(
 ) -> Bool {
   proved require @is_flying(mission)
   claim @is_flying(mission) and @satellite.now >= old @satellite.now
+
+  claim @is_over == old @is_over
+  claim if succeeds and (old @agenda).accounts_for(mission) {
+    @agenda.accounts_for(mission) and (result or cutoff < mission.length or @agenda.is_empty())
+  }
 
   // No target is attempted if its estimated cost would use the reserve.
   claim before Satellite.photograph(state, job) {
@@ -106,11 +151,13 @@ fn Flight.step<E>(
     until = @agenda.next_due() else return false
   }
 
+  proof if (old @agenda).accounts_for(mission) { is_due_before_the_end(@agenda, mission) }
   if until > cutoff { return false }
   @satellite.rest(until, mission.reserve)
   true
 }
 
+// Every outcome is reported here, and its window is then off the agenda.
 inline fn Flight.finish<E>(
   edit self,
   mission: Mission,
@@ -118,6 +165,12 @@ inline fn Flight.finish<E>(
   outcome: Outcome,
   report: fn(Event, Satellite) fails E,
 ) -> Bool {
+  proved require outcome.is_true(window, @satellite),
+    outcome.heeds_reserve(@satellite, mission.reserve)
+  proved require @agenda.is_most_urgent(window)
+  proved require if @agenda.accounts_for(mission) { mission.has_window(window) }
+  claim if succeeds { @listed() == (old self).listed() + [window] }
+
   report(:outcome(window, outcome), @satellite)
   @agenda.finish_most_urgent(mission)
   true
@@ -130,9 +183,13 @@ pub fn Flight.fly_steps<E>(
   report: fn(Event, Satellite) fails E,
 ) {
   proved require @is_flying(mission)
+  proved require @keeps_account(mission)
   claim @is_flying(mission) and @satellite.now >= old @satellite.now
+  claim if succeeds { @keeps_account(mission) }
 
   for _ in 0..steps {
+    invariant @keeps_account(mission)
+
     if @is_over { break }
     @is_over = not @step(mission, mission.length, report)
   }
@@ -147,11 +204,15 @@ pub fn Flight.play<E>(
   report: fn(Event, Satellite) fails E,
 ) {
   proved require @is_flying(mission)
+  proved require @keeps_account(mission)
   claim @is_flying(mission) and @satellite.now >= old @satellite.now
+  claim if succeeds { @keeps_account(mission) }
 
   tape.start_playing()
   @satellite.swap_tape(edit tape)
   while not @is_over and @satellite.now < end {
+    invariant @keeps_account(mission)
+
     @is_over = not @step(mission, mission.length, report)
   }
 

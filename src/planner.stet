@@ -87,6 +87,9 @@ pub spec fn is_allowed(job: Job, satellite: Satellite, window: Window, reserve: 
 // The job that goes straight to the target, or what's in its way.
 fn direct_job(satellite: Satellite, window: Window, reserve: Energy) -> Job fails Obstacle {
   claim if succeeds { is_allowed(result, satellite, window, reserve) }
+  claim if fails :reserve(needed, spare) {
+    spare == satellite.craft.charge - reserve and needed > spare
+  }
 
   turn = turn_ticks(satellite.craft.rig, believed_motion(satellite), window.shot.bearing)
     else fail Obstacle.wheel_too_fast
@@ -115,6 +118,10 @@ fn after_errand(
 pub fn decide(satellite: Satellite, window: Window, reserve: Energy) -> Decision {
   claim if result is :shoot(job) { is_allowed(job, satellite, window, reserve) }
   claim if result is :visit_lamp(_, until) { satellite.now < until <= window.closes }
+  claim if result is :skip(:reserve(needed, spare)) {
+    spare == satellite.craft.charge - reserve and needed > spare
+  }
+
   claim never allocates
 
   job = direct_job(satellite, window, reserve) catch obstacle {

@@ -150,6 +150,14 @@ fn totals_text(counts: [Int], end: Satellite) -> Text {
   text
 }
 
+// Each event comes here before it's listed.
+inline fn tally(edit counts: [Int], event: Event, _satellite: Satellite) {
+  // A picture stayed on target inside its window, and an exposure that strayed didn't.
+  proved require if event is :outcome(window, outcome) { outcome.is_true(window, _satellite) }
+
+  if event is :outcome(_, outcome) { counts[Int(verdict(outcome))] += 1 }
+}
+
 // Flies the mission, and passes on a page of lines at a time, so that a long run isn't kept in
 // memory.
 pub fn write<E>(mission: Mission, detail: Detail, crew: Crew, add: nonblocking fn([u8]) fails E) {
@@ -158,7 +166,7 @@ pub fn write<E>(mission: Mission, detail: Detail, crew: Crew, add: nonblocking f
 
   var counts = List.filled(Verdict.all.size, 0), page = Page.new()
   end = scouts.fly(mission, crew, (event, satellite) => {
-    if event is :outcome(_, outcome) { counts[Int(verdict(outcome))] += 1 }
+    tally(edit counts, event, satellite)
     if detail == :moves or (detail == :outcomes and event is :outcome(_, _)) {
       name = mission.targets.name(event.window().target)
       page.write(longest_row + name.size, (edit line, edit at) => {

@@ -5,7 +5,8 @@
 // flight follows, and replays each turn that starts near enough to where a scout's did. It checks
 // that for itself, so a bad guess only costs time.
 import parallel
-import ./flight { Event, Flight, is_possible }
+import ./agenda
+import ./flight { Event, Flight, is_possible, lists_every_window }
 import ./mission { Mission }
 import ./satellite { Satellite }
 import ./tape { Snapshot, Tape }
@@ -56,13 +57,16 @@ fn fly_behind<E>(
   report: nonblocking fn(Event, Satellite) fails E,
 ) -> Bool {
   proved require flight.is_flying(mission), flight.satellite.now > 0, are_flying(scouts, mission)
+  proved require flight.keeps_account(mission)
   claim flight.is_flying(mission) and are_flying(scouts, mission)
+  claim if succeeds { flight.keeps_account(mission) }
 
   // The flight plays one round's tapes, each up to its end, while the scouts record the next.
   var ends = List.filled(scouts.size, 0), pace = first_pace, rounds = 0
   var horizon = scouts.map(scout => scout.satellite.now).max() else 0
   while not flight.is_over and pace * tape_size <= 4 * longest_stretch {
     invariant flight.is_flying(mission) and flight.satellite.now > 0 and are_flying(scouts, mission)
+    invariant flight.keeps_account(mission)
 
     guess = flight.satellite.snapshot()
     prove is_possible(guess, mission)
@@ -108,10 +112,18 @@ pub fn fly<E>(
     result.craft.rate + result.craft.wheel == mission.spin
   }
 
+  // By the end, each of the mission's windows has been listed exactly once, and nothing else has. A
+  // window only leaves the agenda when its outcome is reported, or when a scout skips it.
+  claim if succeeds { Flight.land called }
+  claim before Flight.land(flight, _) { mission.is_listed_in(flight.listed()) }
+  claim never uses agenda.Agenda.finish_most_urgent except [Flight.finish, Flight.skip_to]
+
   var flight = Flight(mission), scouts = List<Flight>(), solo_steps = crew.solo_steps
   var tapes = List.filled(crew.scouts, Tape.blank())
   while not flight.is_over {
-    invariant flight.is_flying(mission) and are_flying(scouts, mission)
+    invariant flight.is_flying(mission)
+      and flight.keeps_account(mission)
+      and are_flying(scouts, mission)
 
     start = flight.satellite.now
     flight.fly_steps(mission, solo_steps, report)
@@ -126,5 +138,6 @@ pub fn fly<E>(
     solo_steps = if was_useful { crew.solo_steps } else { 2 * solo_steps }
   }
 
+  proof lists_every_window(flight, mission)
   flight.land(mission)
 }
