@@ -187,7 +187,7 @@ pub spec fn Satellite.stayed_on_target(self, shot: Shot) -> Bool {
 // Keeps the shutter open for a whole exposure. It's judged by the true heading, which the
 // controller never sees.
 fn Satellite.expose(edit self, shot: Shot) -> Exposure {
-  require @craft.charge >= shot.exposure * peak_power(true)
+  proved require @craft.charge >= shot.exposure * peak_power(true)
   claim result.start == old @now and @now == old @now + shot.exposure
   claim @has_exposed(shot, result) and @opening == old @state()
   claim @craft.charge >= old @craft.charge - shot.exposure * peak_power(true)
@@ -221,7 +221,7 @@ fn Satellite.expose(edit self, shot: Shot) -> Exposure {
 
 // Turns to the target, and shoots as soon as the craft has settled and the job allows.
 pub fn Satellite.photograph(edit self, job: Job) -> Attempt {
-  require @now <= job.latest, @craft.charge >= job.energy(@now)
+  proved require @now <= job.latest, @craft.charge >= job.energy(@now)
 
   // Tick by tick, the shutter opens as soon as it may, or else the time runs out.
   claim if result is :picture(taken) | :strayed(taken) {
