@@ -4,7 +4,7 @@ part proofs/path
 
 import ./angle { full_turn, half_turn, slice_bits, slice_size }
 import ./braking as curve { Chart, Entry, Stop, longest_stop, nearness }
-import ./course { Course, Sunlight, momentum_goes_one_way, row_size, top_rate, wraps_around }
+import ./course { Course, Power, Sunlight, momentum_goes_one_way, row_size, top_rate, wraps_around }
 import ./craft {
   Leg, after_friction, drag, fan_torque, friction_bits, friction_divisor, power_for,
   top_motor_power, top_torque,
@@ -428,9 +428,14 @@ inline fn Path.add_up(edit self, course: Course, sunlight: Sunlight, ticks: Coun
 
     // A row's ticks are all in the slices that follow its first, so one shuffle looks them up.
     first = @positions[at] >> slice_bits
-    var nearby = [i32(0); row_size], gains = [i32(0); row_size]
+    var nearby: [Power; row_size] = [0; row_size], gains: [Gain; row_size] = [0; row_size]
     for k in 0..row_size { nearby[k] = sunlight[Int(first) + k] }
     left = i32(ticks - at)
+    var row: [RowTorque; row_size] = [0; row_size]
+    for k in 0..row_size {
+      row[k] = if i32(k) < left { @torques[at + k] } else { 0 }
+    }
+
     for k in 0..row_size {
       slice = ((@positions[at + k] >> slice_bits) -% first) % row_size
       gain = nearby[slice] - base_power - row_power(@torques[at + k])
@@ -447,7 +452,7 @@ inline fn Path.add_up(edit self, course: Course, sunlight: Sunlight, ticks: Coun
     for k in 0..row_size {
       invariant torques.sum() == course.after(min(at + k, ticks)).torque
 
-      torques[k] += if i32(k) < left { @torques[at + k] } else { 0 }
+      torques[k] += row[k]
     }
 
     for k in 0..row_size {
