@@ -312,3 +312,23 @@ test "a replayed turn leaves the state that flying it would" {
 
   expect replays > 100
 }
+
+test "a tape is only replayed with the rig, the drift and the reserve that it was made with" {
+  (rig, drift, reserve, replays) = each(
+    (desk, 0, 0, 1),
+    (Rig { ..desk, has_friction: false }, 0, 0, 0),
+    (desk, 1, 0, 0),
+    (desk, 0, 1, 0),
+  )
+  var scout = launch(heading: 50, joules: 100), real = launch(rig, 50, joules: 100, drift: drift)
+  expect scout.aim(degrees(50), 1, 1) and real.aim(degrees(50), 1, 1)  // They read their sensors.
+  scout.start_recording(0, 1)
+  scout.rest(seconds(20), 0)
+
+  var alone = copy real
+  real.tape = scout.tape
+  real.tape.start_playing()
+  real.rest(seconds(20), reserve)
+  alone.rest(seconds(20), reserve)
+  expect real.tape.replays == replays and real.snapshot() == alone.snapshot()
+}

@@ -16,6 +16,17 @@ target door at=100 from=1m to=2m every=1d
 END
 expect_totals '36,500 pictures taken, 0 opportunities lost'
 
+# Nearly the longest exposure that the largest battery can pay for, and then days of one in the
+# dark, where the gyro's drift spoils it.
+cat > mission <<END
+run for=36500d
+lamp at=180 watts=1000
+battery joules=1000000000 reserve=0
+target lit at=20 exposure=5700d
+target dark at=180 exposure=5d tolerance=90 from=6000d
+END
+expect_totals '1 picture taken, 1 opportunity lost'
+
 # A week of circling the room without a break.
 cat > mission <<END
 run for=7d
