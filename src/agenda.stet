@@ -41,8 +41,6 @@ pub spec fn Agenda.is_empty(self) -> Bool { @due.size == 0 and @upcoming.size ==
 pub proof fn finishes_every_window(agenda: Agenda, mission: Mission) {
   require agenda.accounts_for(mission), agenda.is_empty()
   claim mission.is_listed_in(agenda.finished)
-
-  unfold agenda.accounts_for(mission)
 }
 
 // Ties go to the target that's listed first.
@@ -59,9 +57,7 @@ pub fn Agenda.new(mission: Mission) -> Agenda {
   var agenda = Agenda {}
   agenda.upcoming.reserve(128)
   agenda.due.reserve(32)
-  prove agenda.is_balanced(mission)
   agenda.top_up(mission)
-  proof unfold agenda.accounts_for(mission)
   agenda
 }
 
@@ -94,14 +90,8 @@ inline fn Agenda.top_up(edit self, mission: Mission) {
 
     if @upcoming.peek() is some(next) and next.time < targets.earliest_opening(@joined) { return }
     target = targets.id_at(@joined)
-    spec before = self
     @add(mission, target, targets.opens(target))
     @joined += 1
-    prove every window: Window {
-      if mission.has_window(window) { @times(mission, window) == before.times(mission, window) }
-    } by {
-      prove targets.id_list()[@joined - 1..] == [target] + targets.id_list()[@joined..]
-    }
   }
 }
 
@@ -157,8 +147,6 @@ pub fn Agenda.next_due(self) -> Int? { (try @upcoming.peek()).time - lead }
 pub proof fn is_due_before_the_end(agenda: Agenda, mission: Mission) {
   require agenda.accounts_for(mission)
   claim if agenda.next_due() is some(time) { time < mission.length }
-
-  unfold agenda.accounts_for(mission)
 }
 
 // Removes the window that `most_urgent` returned, and adds its repeat.
@@ -173,21 +161,13 @@ pub fn Agenda.finish_most_urgent(edit self, mission: Mission) {
   @finished = proof_only(@finished + [window])
   if period is some(ticks) { @add(mission, window.target, window.opens + ticks) }
   proof if (old self).accounts_for(mission) {
-    unfold (old self).accounts_for(mission)
     prove Due { window, period }.is_of(mission)
-    if period is some(ticks) and window.opens + ticks < mission.length {
-      repeat_is_an_opening(mission, window.target, window.opens)
-    }
 
     prove every other: Window {
       if mission.has_window(other) { @times(mission, other) == (old self).times(mission, other) }
     } by {
-      prove dues_for((old @due).items(), other)
-        == dues_for(@due.items(), other) + Int(leads_to(window.target, window.opens, other))
       if leads_to(window.target, window.opens, other) { repeats_are_apart(mission, window, other) }
     }
-
-    unfold @accounts_for(mission)
   }
 }
 

@@ -188,9 +188,6 @@ pub inline fn Stop.follow(edit self, at: Size, edit excess: u32) {
   claim every n in 0..at + 2 { @errors[n] == (old @errors)[n] }
 
   for k in 0..row_size {
-    invariant @is_followed(at + k, excess) and @has_predictions_of(old self)
-    invariant every n in 0..at + 2 { @errors[n] == (old @errors)[n] }
-
     next_pivot = @pivots[at + k + 1]
     excess = (excess +% (@landings[at + k] -% next_pivot)) +% (excess >> 31)
     @errors[at + k + 2] = excess +% next_pivot

@@ -25,7 +25,6 @@ inline fn Satellite.dwell(edit self, bearing: Angle, most_ticks: Ticks) -> Size 
   var left = most_ticks, worst_error = first_offset.abs()
   spec start = @state()
   spec var dwell = Dwell { ticks: 0, offset, error, rate, wheel, charge, worst: worst_error }
-  prove dwell.is_right(start, bearing) by { unfold dwell.is_right(start, bearing) }
   while left > 0 and error.abs() <= easing_distance {
     invariant 0 <= left <= most_ticks
       and lowest <= offset <= highest
@@ -68,11 +67,6 @@ inline fn Satellite.dwell(edit self, bearing: Angle, most_ticks: Ticks) -> Size 
     }
 
     proof dwells(start, bearing, last, dwell)
-  }
-
-  proof {
-    unfold dwell.is_right(start, bearing)
-    model.runs_keep_the_rules(start, Task { bearing, is_shooting: true }, dwell.ticks)
   }
 
   ticks = most_ticks - left

@@ -77,9 +77,6 @@ inline fn State.slow_down(edit self, course: Course, sunlight: Sunlight, least_e
   claim if must_be_unsettled { course.is_unsettled_for(@ticks()) }
 
   while @left > 0 and least_error < @error <= easing_distance {
-    invariant @is_on(course, sunlight) and @limit == old @limit
-    invariant if must_be_unsettled { course.is_unsettled_for(@ticks()) }
-
     driven = @step - top_torque
     if driven <= @error / easing or driven + course.push <= course.drift { return }
     @tick(course, sunlight, -top_torque, driven, forward_drag(course, driven))
@@ -99,9 +96,6 @@ inline fn State.glide(edit self, course: Course, sunlight: Sunlight, least: Int,
   lowest = max(least, easing * (max(course.drift, 0) - course.push + 16))
   rounding = if most < 0 { easing - 1 } else { 0 }
   while @left > 0 and lowest <= @error <= most {
-    invariant @is_on(course, sunlight) and @limit == old @limit
-    invariant if stays_unsettled { course.is_unsettled_for(@ticks()) }
-
     wanted = (@error + rounding) >> easing_bits
     torque = wanted - @step
     if not -top_torque <= torque <= top_torque { return }
@@ -140,6 +134,7 @@ pub fn ease(course: Course, sunlight: Sunlight, stops_when_settled: Bool) -> Leg
   least_error = if stops_when_settled { settled_error } else { dead_band }
   state.slow_down(course, sunlight, least_error)
   loop {
+    // The state is what the ticks so far would have given, one at a time.
     invariant state.is_on(course, sunlight) and state.limit == limit
     invariant if stops_when_settled { course.is_unsettled_for(state.ticks()) }
 
@@ -172,9 +167,7 @@ pub fn ease(course: Course, sunlight: Sunlight, stops_when_settled: Bool) -> Leg
       if push == 0 {
         stays_slow(course, tick)
         prove (tick * drift).abs() <= longest_leg * drift.abs()
-        prove course.after(0).error.abs() <= easing_distance
       } else {
-        momentum_goes_one_way(course, 0, tick)
         momentum_goes_one_way(course, tick, ticks)
       }
     }

@@ -93,8 +93,6 @@ pub spec fn Flight.listed(self) -> [Window] { @agenda.finished }
 pub proof fn lists_every_window(flight: Flight, mission: Mission) {
   require flight.keeps_account(mission), flight.is_over
   claim mission.is_listed_in(flight.listed())
-
-  finishes_every_window(flight.agenda, mission)
 }
 
 pub fn Flight.new(mission: Mission) -> Flight {
@@ -188,8 +186,6 @@ pub fn Flight.fly_steps<E>(
   claim if succeeds { @keeps_account(mission) }
 
   for _ in 0..steps {
-    invariant @keeps_account(mission)
-
     if @is_over { break }
     @is_over = not @step(mission, mission.length, report)
   }
@@ -211,8 +207,6 @@ pub fn Flight.play<E>(
   tape.start_playing()
   @satellite.swap_tape(edit tape)
   while not @is_over and @satellite.now < end {
-    invariant @keeps_account(mission)
-
     @is_over = not @step(mission, mission.length, report)
   }
 

@@ -65,10 +65,6 @@ pub fn Launch.new(course: Course) -> Launch {
   var rate = -course.drift - if course.has_friction { drag(-course.drift) } else { 0 }
   var travel = 0
   for tick in 0..longest_launch {
-    invariant every done in 0..tick {
-      is_row(conditions_of(course), rates, travels, least_errors, done)
-    }
-
     invariant if tick == 0 {
       rate == after_friction(-course.drift, course.has_friction) and travel == 0
     } else {

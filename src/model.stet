@@ -218,14 +218,10 @@ pub proof fn reaches_further(start: State, order: Order, middle: State, end: Sta
   claim start.reaches(order, end)
 
   ticks = middle.now - start.now
-  unfold start.reaches(order, middle)
-  unfold middle.reaches(order, end)
   orders_add_up(start, order, ticks, end.now - middle.now)
   prove every tick in 1..end.now - start.now { not start.obey(order, tick).must_stop(order) } by {
     if tick > ticks { orders_add_up(start, order, ticks, tick - ticks) }
   }
-
-  unfold start.reaches(order, end)
 }
 
 pub proof fn orders_add_up(state: State, order: Order, first: Int, more: Int) {
@@ -247,12 +243,7 @@ pub proof fn orders_keep_the_rules(state: State, order: Order, ticks: Int) {
     end.momentum() == state.momentum()
   }
 
-  if ticks > 0 {
-    orders_keep_the_rules(state, order, ticks - 1)
-    last = state.obey(order, ticks - 1)
-    runs_keep_the_rules(last.prepared_for(order), last.task_for(order), 1)
-    prove end == last.prepared_for(order).run(last.task_for(order), 1)
-  }
+  if ticks > 0 { orders_keep_the_rules(state, order, ticks - 1) }
 }
 
 pub proof fn worst_error_decides(state: State, shot: Shot, ticks: Int) {

@@ -157,10 +157,6 @@ inline fn Path.launch(edit self, course: Course, edit progress: Progress) {
   var counts = [u32(longest_launch - 1); row_size]
   for at in 0..longest_launch by row_size {
     invariant every k in 0..row_size { counts[k] < longest_launch }
-    invariant every tick in 0..at {
-      @positions[tick] == course.slice_position +% launch.travels[tick]
-        and @torques[tick] == top_torque
-    }
 
     invariant every tick in 0..at {
       is_run(launch, error, reach, tick) or has_end_by(counts, tick)
@@ -186,11 +182,6 @@ inline fn Path.launch(edit self, course: Course, edit progress: Progress) {
     for k in 0..row_size { @torques[at + k] = i32(top_torque) }
   }
 
-  prove every tick in 0..longest_launch {
-    @positions[tick] == course.slice_position +% launch.travels[tick]
-      and @torques[tick] == top_torque
-  }
-
   var count = u32.max_value()
   for k in 0..row_size { count = min(count, counts[k]) }
   ticks = min(Int(count), progress.limit)
@@ -198,8 +189,6 @@ inline fn Path.launch(edit self, course: Course, edit progress: Progress) {
   prove every tick in 0..ticks { @has_tick(course, progress.reach, tick) } by {
     follows_launch(course, launch, tick)
     prove is_run(launch, error, reach, tick)
-    prove course.torque_in(tick) == top_torque
-    prove course.after(tick).travel == launch.travels[tick]
     prove @torques[tick] == top_torque
     prove @positions[tick] == course.slice_position +% launch.travels[tick]
   }
@@ -302,10 +291,6 @@ inline fn Path.add_braking_row(
   }
 
   prove every k in 0..row_size { travels[k] == travel_in(@stop, course, progress, at + k) }
-  prove every k in 0..row_size { tally.ends[k] <= (old tally).ends[k] }
-  prove every k in 0..row_size {
-    tally.ends[k] <= at + k or passes_check(@stop, course, progress, at + k, torques[k])
-  }
 
   start = course.slice_position +% u32.wrap(progress.travel)
   for k in 0..row_size { @positions[progress.ticks + at + k] = start +% travels[k] }
@@ -315,13 +300,6 @@ inline fn Path.add_braking_row(
     tally.ends[n - at] <= n or @has_checked(course, progress, n)
   } by {
     prove @torques[progress.ticks + n] == torques[n - at]
-    prove @positions[progress.ticks + n] == start +% travels[n - at]
-    prove travels[n - at] == travel_in(@stop, course, progress, n)
-    prove tally.ends[n - at] <= n or passes_check(@stop, course, progress, n, torques[n - at])
-  }
-
-  prove every n in 0..at {
-    has_end_by(tally.ends, n) or @has_checked(course, progress, n)
   }
 }
 
@@ -354,7 +332,7 @@ inline fn Path.brake(edit self, course: Course, edit progress: Progress) {
   @stop.predict(chart, entry, row_size)
   var excess = @stop.start(error, believed_rate), at: Size = 0
   loop {
-    invariant at % row_size == 0 and at <= most_ticks
+    // The predictions are two rows ahead of the errors, and the checks are one row behind.
     invariant @stop.is_predicted(entry, at + 2 * row_size) and @stop.is_followed(at, excess)
     invariant @has_stop(course, progress, tally, max(at - row_size, 0))
 
@@ -375,15 +353,10 @@ inline fn Path.brake(edit self, course: Course, edit progress: Progress) {
 
   ticks = Int(count)
   prove ticks <= at + row_size and every k in 0..row_size { ticks <= tally.ends[k] }
-  prove every n in 0..ticks { @has_checked(course, progress, n) } by {
-    prove not has_end_by(tally.ends, n)
-  }
 
   proof brakes(self, course, progress, entry, at + row_size, excess, ticks)
   final_error = Int(@stop.errors[ticks + 1])
   rate = Int(@stop.errors[ticks]) - final_error - course.drift
-  prove rate == course.after(progress.ticks + ticks).rate
-  prove every tick in 0..progress.ticks + ticks { @has_tick(course, progress.reach, tick) }
   progress.ticks += ticks
   progress.travel += error - final_error - ticks * course.drift
   progress.rate = rate
@@ -393,12 +366,7 @@ inline fn lane_sum(lanes: [i32; row_size]) -> Int {
   claim result == lanes.sum()
 
   var total = 0
-  for k in 0..row_size {
-    invariant total == lanes[..k].sum()
-
-    total += lanes[k]
-  }
-
+  for k in 0..row_size { total += lanes[k] }
   total
 }
 
@@ -421,10 +389,8 @@ inline fn Path.add_up(edit self, course: Course, sunlight: Sunlight, ticks: Coun
     invariant totals.sum() == total_gain(course, sunlight, min(at, ticks))
     invariant surpluses.sum() == total_surplus(course, sunlight, min(at, ticks))
 
-    // These keep guards out of the loop.
+    // This keeps a guard out of the loop.
     invariant every k in 0..row_size { -2000 * at <= torques[k] <= 2000 * at }
-    invariant every k in 0..row_size { -200 * at <= totals[k] <= 70_000 * at }
-    invariant every k in 0..row_size { 0 <= surpluses[k] <= 70_000 * at }
 
     // A row's ticks are all in the slices that follow its first, so one shuffle looks them up.
     first = @positions[at] >> slice_bits
@@ -541,7 +507,6 @@ pub simd fn Path.turn(edit self, course: Course, sunlight: Sunlight) -> Leg? {
   Progress { ticks, travel, rate, .. } = progress
   if ticks == 0 { return none }
   prove every tick in 0..ticks { course.allows(tick, top_rate) } by {
-    prove @has_tick(course, progress.reach, tick)
     keeps_to_limits(course, progress, tick)
   }
 

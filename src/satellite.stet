@@ -134,14 +134,12 @@ fn Satellite.aim(edit self, bearing: Angle, earliest: Ticks, latest: Ticks) -> B
   spec start = @state()
   while @now < earliest or not @is_settled_on(bearing) {
     invariant start.now <= @now <= latest and start.leads_to(order, @state())
-    invariant @craft.charge >= start.charge - (@now - start.now) * peak_power(false)
 
     if @now == latest { return false }
     spec middle = @state()
     @advance(Order { bearing, earliest, latest })
     proof {
       if middle != start { model.reaches_further(start, order, middle, @state()) }
-      unfold middle.reaches(order, @state())
       model.orders_keep_the_rules(middle, order, @now - middle.now)
     }
   }
@@ -202,7 +200,6 @@ fn Satellite.expose(edit self, shot: Shot) -> Exposure {
     invariant worst_error == opening.worst_error(shot.bearing, @now - start)
 
     spec done = @now - start
-    proof model.runs_keep_the_rules(opening, task, done)
     worst_error = max(worst_error, @dwell(shot.bearing, end - @now))
     proof worst_errors_add_up(opening, shot.bearing, done, @now - start - done)
     if @now == end { break }

@@ -69,15 +69,12 @@ fn fly_behind<E>(
     invariant flight.keeps_account(mission)
 
     guess = flight.satellite.snapshot()
-    prove is_possible(guess, mission)
     start = max(horizon, guess.now)
     stretch = min(pace * tape_size, longest_stretch)
     horizon = start + scouts.size * stretch
     _ = parallel.both_complete(
       () => for index, edit tape in tapes { flight.play(mission, edit tape, ends[index], report) },
       () => scouts.parallel_each((index, edit scout) => {
-        invariant are_flying(scouts, mission)
-
         from = start + index * stretch
         scout_stretch(edit scout, mission, guess, from, from + stretch, tape_size + tape_size / 4)
       }),
@@ -90,8 +87,6 @@ fn fly_behind<E>(
     }
 
     for index, edit scout in scouts {
-      invariant are_flying(scouts, mission)
-
       scout.satellite.swap_tape(edit tapes[index])
       ends[index] = start + (index + 1) * stretch
     }
@@ -121,10 +116,6 @@ pub fn fly<E>(
   var flight = Flight(mission), scouts = List<Flight>(), solo_steps = crew.solo_steps
   var tapes = List.filled(crew.scouts, Tape.blank())
   while not flight.is_over {
-    invariant flight.is_flying(mission)
-      and flight.keeps_account(mission)
-      and are_flying(scouts, mission)
-
     start = flight.satellite.now
     flight.fly_steps(mission, solo_steps, report)
 

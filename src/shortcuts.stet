@@ -201,8 +201,6 @@ fn Satellite.step(edit self, order: Order) {
   spec task = Task { bearing, fans }
   prove state == start.prepared_for(order) and task == start.task_for(order)
   prove is_leeway_of(leeway, start, order)
-  prove leeway.ticks == 0 or is_waiting(start, order) or not start.may_stop(order)
-  prove @now + leeway.ticks <= if is_waiting(start, order) { order.earliest } else { order.latest }
 
   error = @believed_heading.offset_to(bearing)
   if error.abs() > easing_distance {

@@ -205,7 +205,6 @@ pub inline fn Tape.record(
   setup = @setup else return
   if @is_full() or not setup.suits(rig, drift, order) { return }
   turn = Turn.between(before, after, terms, proof_only(origin)) else return
-  prove turn.is_faithful(setup) by { unfold turn.is_faithful(setup) }
   @turns[@size] = turn
   @size += 1
 }

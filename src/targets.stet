@@ -48,13 +48,10 @@ inline fn put_number(edit bytes: [u8], edit at: Size, number: Size) {
 
   extra = (u64(number).bit_width() + 2) / 8
   word = u64((number << 3) | extra)
-  prove word & 7 == extra and (word & (u64.max_value() >> (56 - 8 * extra))) >> 3 == number by {
-    cases extra
-  }
+  prove word & 7 == extra and (word & (u64.max_value() >> (56 - 8 * extra))) >> 3 == number
 
   bytes.store_le64(at, word)
   prove bytes.load_le64(at) == word
-  proof number_in_word(bytes, at)
   at += extra + 1
 }
 
@@ -103,9 +100,6 @@ inline fn put_target(edit bytes: [u8], edit at: Size, target: Target) {
   bytes.store_le32(at, shot.bearing.steps)
   proof loads_32(bytes, at)
   spec (with_bearing, bearing_at) = (bytes, at)
-  prove part_of(bytes, name_at, at) == name
-  prove little_endian(part_of(bytes, at, at + 4)) == shot.bearing.steps
-  prove agree(with_size, bytes, name_at)
   at += 4
   put_number(edit bytes, edit at, shot.tolerance)
   spec (with_tolerance, exposure_at) = (bytes, at)
@@ -119,11 +113,8 @@ inline fn put_target(edit bytes: [u8], edit at: Size, target: Target) {
     number_is_kept(with_exposure, bytes, exposure_at)
     number_is_kept(with_tolerance, bytes, bearing_at + 4)
     prove agree(with_bearing, bytes, bearing_at + 4)
-    part_is_kept(with_bearing, bytes, bearing_at, bearing_at + 4)
-    part_is_kept(with_bearing, bytes, name_at, bearing_at)
     number_is_kept(with_size, bytes, size_at)
     number_is_kept(with_opens, bytes, id)
-    unfold entry_at(bytes, id)
   }
 }
 
@@ -141,7 +132,6 @@ pub fn Builder.add(edit self, target: Target) {
   if needed > @bytes.size { @bytes.grow_to(needed + 4096, 0) }
   var at = @size
   put_target(edit @bytes, edit at, target)
-  prove agree(old @bytes, @bytes, @size)
   prove every id in old @ids { entry_at(@bytes, id) == entry_at(old @bytes, id) } by {
     entry_is_kept(old @bytes, @bytes, id)
   }
@@ -181,14 +171,9 @@ pub fn Builder.finish(take self, key_bits: Int = 63) -> Targets {
   id_bits = u64(@size).bit_width()
   lost_bits = max(u64(@last_opening).bit_width() + id_bits - key_bits, 0)
   spec listed = @ids
-  prove every id in listed { 0 <= id < 1 << id_bits }
   Builder { bytes, ids, widest_name, .. } = take self
   var keys = ids
-  for index, edit key in keys {
-    invariant keys.size == listed.size
-    invariant every done in 0..index { keys[done].floor_mod(1 << id_bits) == listed[done] }
-    invariant every later in index..keys.size { keys[later] == listed[later] }
-
+  for edit key in keys {
     var at: Size = key
     key += (read_number(bytes, edit at) >> lost_bits) << id_bits
   }
@@ -223,7 +208,6 @@ pub inline fn Targets.earliest_opening(self, rank: Size) -> Int {
 pub inline fn Targets.opens(self, id: TargetId) -> Ticks {
   claim result == @entry(id).opens
 
-  proof unfold entry_at(@bytes, id)
   var at = id
   read_number(@bytes, edit at)
 }
@@ -247,7 +231,6 @@ pub inline fn Targets.get(self, id: TargetId) -> Target {
   name_size = read_number(@bytes, edit at)
   name = @bytes[at..at + name_size]
   bearing = Angle { steps: @bytes.load_le32(at + name_size) }
-  proof loads_32(@bytes, at + name_size)
   at += name_size + 4
   tolerance = read_number(@bytes, edit at)
   exposure = read_number(@bytes, edit at)

@@ -126,11 +126,6 @@ inline fn note_fans(
   } by {
     prove every tick in 0..ticks { keeps_fans(step.after(tick), step.order, shift) } by {
       step_is_bounded(step, after.state(rig, step.state.drift), tick)
-      state = step.after(tick)
-      prove state.believed_momentum() == believed_momentum + state.momentum() - before.momentum
-      prove not after.is_shedding
-        or (state.charge + shift.charge >= reserve + shedding_power) == is_pushed
-      prove not after.is_shedding or (state.charge >= reserve + shedding_power) == is_pushed
       prove (rig.push(step.state.task_for(step.order).fans) != 0) == is_pushed
     }
   }
@@ -155,7 +150,6 @@ fn Satellite.record_turn(edit self, order: Order) {
   }
 
   spec origin = Origin { state: @state(), order }
-  prove terms.holds_for(origin, 0) by { unfold terms.holds_for(origin, 0) }
   var before = start
   loop {
     invariant start.now <= @now < order.latest and before.state(@craft.rig, @drift) == @state()
@@ -204,21 +198,14 @@ inline fn Satellite.advance(edit self, order: Order) {
 
   if @tape.is_recording { return @record_turn(order) }
   if @tape.replay(@craft.rig, @drift, @snapshot(), order) is some(state) {
-    proof {
-      unfold start.reaches(order, state.state(@craft.rig, @drift))
-      model.orders_keep_the_rules(start, order, state.now - @now)
-    }
-
+    proof model.orders_keep_the_rules(start, order, state.now - @now)
     return @jump_to(state)
   }
 
   loop {
-    invariant start.now <= @now < order.latest and not @state().must_stop(order)
     invariant @state() == start or start.reaches(order, @state())
 
-    spec middle = @state()
     @step(order)
-    proof step_goes_on(start, order, middle, @state())
     if @is_near(order.bearing) or @should_pause(order) { return }
   }
 }

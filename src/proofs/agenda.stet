@@ -48,17 +48,4 @@ proof fn repeats_are_apart(mission: Mission, first: Window, window: Window) {
     leads_to(first.target, first.opens, window)
 
   claim window == first or (period > 0 and window.opens >= first.opens + period)
-
-  opens = mission.targets.entry(first.target).opens
-  if period > 0 and window.opens > first.opens {
-    prove (window.opens - opens) / period > (first.opens - opens) / period
-  }
-}
-
-proof fn repeat_is_an_opening(mission: Mission, target: Int, opens: Int) {
-  spec period = mission.targets.entry(target).period
-
-  require mission.has_opening(target, opens), period > 0, opens + period < mission.length
-
-  claim mission.has_opening(target, opens + period)
 }

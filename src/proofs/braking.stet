@@ -70,11 +70,8 @@ proof fn chooses_root(error: u32, guess: Root, least: u32) {
   claim i32.wrap(error -% least) == error - least
   claim last_root <= curve_rate(error) <= error / easing
 
-  prove least <= 1 << 30
-  prove i32.wrap(error -% least) == error - least
-  prove 2 * braking * nearness(guess) <= 2 * guess - 1
+  // An error that's near the threshold can't reach the next one, either way.
   prove (guess - 1) * (guess - 1) <= 2 * braking * error < (guess + 1) * (guess + 1)
-  prove 2 * braking * error * easing * easing <= error * error
 }
 
 pub proof fn follows_curve(stop: Stop, entry: Entry, ticks: Int, excess: u32, n: Int) {

@@ -104,13 +104,9 @@ proof fn finds_light(state: State, forward: Sign, start: u32, travel: Int) {
     == state.rig.power_at(state.heading.plus(mirrored(forward, travel)))
 
   real = state.rig.slice_at(state.heading.plus(mirrored(forward, travel)))
-  if forward > 0 {
-    prove real == slice
-  } else {
+  if forward <= 0 {
     prove real == (1024 - slice) % 1024
     angle.light_is_symmetric(slice)
-    unfold state.rig.power_in(slice)
-    unfold state.rig.power_in(real)
   }
 }
 
@@ -186,18 +182,12 @@ proof fn leg_is_a_shortcut(
   claim is_shortcut(state, task, leeway, leg.ticks)
   claim if course.is_unsettled_for(leg.ticks) { stays_unsettled(state, task, leg.ticks) }
 
-  part_is_between(leg.ticks, leeway.ticks, task.most_power(state.rig))
   follows_course(state, task, course, forward, leeway, fastest, sunlight, leg.ticks)
   end = state.run(task, leg.ticks)
   prove every tick in 0..leg.ticks {
     is_calm(state, state.run(task, tick), end, task, leeway)
       and state.run(task, tick).is_settled_on(task.bearing) == course.is_settled_after(tick)
   } by {
-    part_is_between(tick, leeway.ticks, task.most_power(state.rig))
     follows_course(state, task, course, forward, leeway, fastest, sunlight, tick)
-    prove course.allows(tick, fastest) and course.is_smooth_at(tick, leg.ticks)
-    prove state.run(task, tick).momentum()
-      == state.momentum() + mirrored(forward, course.momentum_gain(tick))
-    prove end.momentum() == state.momentum() + mirrored(forward, course.momentum_gain(leg.ticks))
   }
 }

@@ -10,7 +10,6 @@ proof fn worst_errors_add_up(state: State, bearing: Angle, first: Int, more: Int
   claim state.worst_error(bearing, first + more)
     == max(state.worst_error(bearing, first), later.worst_error(bearing, more))
 
-  model.runs_add_up(state, Task { bearing, is_shooting: true }, first, more)
   if more > 0 { worst_errors_add_up(state, bearing, first, more - 1) }
 }
 
@@ -26,7 +25,6 @@ proof fn glide_is_worst_at_an_end(state: State, bearing: Angle, offset: Int, tic
   claim state.worst_error(bearing, ticks) == max(offset.abs(), last_offset.abs())
 
   glides(state, task, ticks)
-  prove state.shoot(bearing, ticks).heading == bearing.plus(last_offset)
   prove gap(bearing.plus(last_offset), bearing) == last_offset.abs()
   if ticks > 0 {
     if ticks > 1 { can_glide_less(state, task, ticks, ticks - 1) }

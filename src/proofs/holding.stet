@@ -20,8 +20,6 @@ spec fn keeps_view(state: State, travel: Int) -> Bool {
 proof fn light_is_kept(state: State, travel: Int) {
   require keeps_light(state, travel)
   claim state.rig.power_at(state.heading.plus(travel)) == state.rig.power_at(state.heading)
-
-  prove state.rig.slice_at(state.heading.plus(travel)) == state.rig.slice_at(state.heading)
 }
 
 proof fn view_is_kept(state: State, travel: Int) {
@@ -66,8 +64,6 @@ proof fn can_glide_less(state: State, task: Task, ticks: Int, fewer: Int) {
 
   part_is_between(fewer, ticks, state.rate)
   part_is_between(fewer, ticks, state.wanted_torque(task.bearing))
-  part_is_between(fewer, ticks, task.most_power(state.rig))
-  part_is_between(fewer - 1, ticks - 1, state.believed_rate)
 }
 
 proof fn part_is_between(fewer: Int, ticks: Int, step: Int) {
@@ -155,5 +151,4 @@ proof fn stays_parked(state: State, order: Order, ticks: Int) {
   prove is_parked_in(last, order)
   prove last.searched(order) == last and last.task_for(order).fans is :off
   prove last.work_on(order) == after_parking(last, order, 1)
-  prove after_parking(last, order, 1).charge == after_parking(state, order, ticks).charge
 }

@@ -137,12 +137,9 @@ proof fn brakes(
     prove path.has_checked(course, progress, n)
     curve.follows_curve(path.stop, entry, followed, excess, n)
     root = curve_rate(last.error)
-    prove root <= cruise_rate
     prove path.torques[progress.ticks + n] == root - last.rate - course.drift
     prove course.torque_in(progress.ticks + n) == root - last.rate - course.drift
     prove point.rate + course.drift == entry.step_at(root)
-    prove travel_in(path.stop, course, progress, n) == last.travel - first.travel
-    prove path.has_tick(course, progress.reach, progress.ticks + n)
   }
 }
 
@@ -219,9 +216,6 @@ proof fn looks_up_light(
   claim sunlight[first + slice] == sunlight[course.position_after(at + k) / slice_size]
 
   crosses_few_slices(course, at, k)
-  travel = course.after(at + k).travel - course.after(at).travel
-  prove path.positions[at + k] == (path.positions[at] + travel).floor_mod(full_turn)
-  prove first + slice == (path.positions[at] + travel) / slice_size
 }
 
 spec fn total_gain(course: Course, sunlight: Sunlight, ticks: Int) -> Int {

@@ -100,8 +100,6 @@ proof fn keeps_its_task(start: State, order: Order, leeway: Leeway, ticks: Int, 
     now = state.run(task, done)
     prove is_calm(state, now, state.run(task, ticks), task, leeway)
     prove now.believed_momentum() - state.believed_momentum() == now.momentum() - state.momentum()
-    part_is_between(done, leeway.ticks - 1, state.rig.lamp_power)
-    prove now.prepared_for(order) == now
   }
 }
 
@@ -153,15 +151,9 @@ proof fn shortcut_is_a_step(start: State, order: Order, leeway: Leeway, ticks: I
   prove is_calm(state, state.run(task, 0), end, task, leeway)
   prove every tick in 1..ticks { is_inside_step(start, start.obey(order, tick), end, order) } by {
     keeps_its_task(start, order, leeway, ticks, tick)
-    model.runs_keep_the_rules(state, task, tick)
-    prove is_calm(state, state.run(task, tick), end, task, leeway)
   }
-
-  unfold is_step(start, order, end)
 }
 
 proof fn tick_is_a_step(start: State, order: Order) {
   claim is_step(start, order, start.work_on(order))
-
-  unfold is_step(start, order, start.work_on(order))
 }

@@ -97,36 +97,10 @@ spec fn is_same_work(order: Order, other: Order) -> Bool {
     and (not order.is_resting or order.reserve == other.reserve)
 }
 
-proof fn tick_is_alike(state: State, other: State, order: Order, task: Task, shift: Shift) {
-  require is_alike(state, other, order, shift), state.is_sound()
-  require shift.momentum == 0 or max(state.wheel.abs(), other.wheel.abs()) <= top_wheel - top_torque
-  require shift.charge == 0
-    or (min(state.charge, other.charge) >= task.most_power(state.rig)
-      and state.tick(task).charge + max(shift.charge, 0) < state.rig.capacity)
-  claim is_alike(state.tick(task), other.tick(task), order, shift)
-
-  (next, other_next) = (state.tick(task), other.tick(task))
-  prove other.wanted_torque(task.bearing) == state.wanted_torque(task.bearing)
-  prove other_next.wheel == next.wheel + shift.momentum by {
-    cases shift.momentum == 0, shift.charge == 0
-  }
-
-  prove other_next.rate == next.rate by { cases shift.momentum == 0, shift.charge == 0 }
-  prove other_next.charge == next.charge + shift.charge by {
-    cases shift.momentum == 0, shift.charge == 0
-  }
-}
-
 proof fn works_alike(state: State, order: Order, other: State, other_order: Order, shift: Shift) {
   require is_alike(state, other, order, shift), is_same_work(order, other_order), state.is_sound()
   require keeps_off_limits(state, order, shift), keeps_fans(state, order, shift)
   claim is_alike(state.work_on(order), other.work_on(other_order), order, shift)
-
-  task = state.task_for(order)
-  prove other.task_for(other_order) == task
-  prove is_alike(state.prepared_for(order), other.prepared_for(other_order), order, shift)
-  prove task.most_power(state.rig) <= shedding_power
-  tick_is_alike(state.prepared_for(order), other.prepared_for(other_order), order, task, shift)
 }
 
 proof fn moves_alike(origin: Origin, other: Origin, shift: Shift, ticks: Int) {
@@ -181,18 +155,8 @@ proof fn replay_is_exact(
     charge: snapshot.charge - turn.charge,
   }
 
-  unfold turn.is_faithful(setup)
-  unfold turn.terms.holds_for(origin, turn.ticks)
-  prove turn.terms.covers(shift)
-  prove is_alike(origin.state, state, origin.order, shift)
   moves_alike(origin, other, shift, turn.ticks)
-  prove end.state(setup.rig, setup.drift) == other.after(turn.ticks)
   prove every tick in 1..turn.ticks { not state.obey(order, tick).must_stop(order) } by {
     moves_alike(origin, other, shift, tick)
-    model.orders_keep_the_rules(origin.state, origin.order, tick)
-    model.orders_keep_the_rules(state, order, tick)
-    prove other.after(tick).may_stop(order) == origin.after(tick).may_stop(origin.order)
   }
-
-  unfold state.reaches(order, end.state(setup.rig, setup.drift))
 }

@@ -36,12 +36,6 @@ proof fn number_is_kept(bytes: [u8], other: [u8], at: Int) {
   require agree(bytes, other, number_end(bytes, at))
   claim number_end(other, at) == number_end(bytes, at)
     and number_at(other, at) == number_at(bytes, at)
-
-  unfold number_end(bytes, at)
-  unfold number_end(other, at)
-  part_is_kept(bytes, other, at, number_end(bytes, at))
-  unfold number_at(bytes, at)
-  unfold number_at(other, at)
 }
 
 // A number is the low bytes of the word that starts where it does.
@@ -54,11 +48,6 @@ proof fn number_in_word(bytes: [u8], at: Int) {
   claim number_at(bytes, at) == (word & (u64.max_value() >> (56 - 8 * extra))) >> 3
 
   loads_64(bytes, at)
-  unfold little_endian(bytes[at..at + word_size]) 9
-  unfold number_end(bytes, at)
-  prove extra == bytes[at] % 8
-  unfold number_at(bytes, at)
-  unfold little_endian(bytes[at..at + extra + 1]) 9
   prove little_endian(bytes[at..at + extra + 1])
       == word & (u64.max_value() >> (56 - 8 * extra)) by {
     cases extra
@@ -90,7 +79,6 @@ proof fn entry_is_kept(bytes: [u8], other: [u8], id: Int) {
   require agree(bytes, other, entry_at(bytes, id).end)
   claim entry_at(other, id) == entry_at(bytes, id)
 
-  unfold entry_at(bytes, id)
   size_at = number_end(bytes, id)
   name_at = number_end(bytes, size_at)
   bearing_at = name_at + number_at(bytes, size_at)
@@ -100,12 +88,8 @@ proof fn entry_is_kept(bytes: [u8], other: [u8], id: Int) {
   number_is_kept(bytes, other, id)
   number_is_kept(bytes, other, size_at)
   part_is_kept(bytes, other, name_at, bearing_at)
-  part_is_kept(bytes, other, bearing_at, bearing_at + 4)
-  number_is_kept(bytes, other, bearing_at + 4)
-  number_is_kept(bytes, other, exposure_at)
   number_is_kept(bytes, other, span_at)
   number_is_kept(bytes, other, period_at)
-  unfold entry_at(other, id)
 }
 
 // Whether a number is written from `at` to `end`, whatever is later written after it.

@@ -35,11 +35,7 @@ proof fn step_is_bounded(origin: Origin, end: State, tick: Int) {
   model.orders_keep_the_rules(start, origin.order, tick + 1)
   model.orders_add_up(start, origin.order, tick + 1, ticks - tick - 1)
   model.orders_keep_the_rules(next, origin.order, ticks - tick - 1)
-  part_is_between(tick, ticks - 1, start.rig.lamp_power)
   prove end == origin.after(ticks - 1).work_on(origin.order)
-  if ticks > 1 {
-    prove is_inside_step(start, origin.after(ticks - 1), end, origin.order)
-  }
 }
 
 // A step's margins, added to those of the turn so far, are right for the longer turn.
@@ -65,40 +61,10 @@ proof fn terms_still_hold(origin: Origin, ticks: Int, earlier: Terms, end: State
   claim end == origin.after(end.now - origin.state.now)
 
   total = end.now - origin.state.now
-  unfold earlier.holds_for(origin, ticks)
-  unfold is_step(step.state, order, end)
-  prove every tick in ticks..=total { origin.after(tick) == step.after(tick - ticks) } by {
-    model.orders_add_up(origin.state, order, ticks, tick - ticks)
-  }
+  prove every tick in ticks..=total { origin.after(tick) == step.after(tick - ticks) }
 
   prove terms.purpose is :wait_to_shoot
-      or every tick in 1..total { not origin.after(tick).may_stop(order) } by {
-    if terms.purpose is not :wait_to_shoot {
-      prove every tick in 1..total { not origin.after(tick).may_stop(order) } by {
-        if tick > ticks {
-          prove is_inside_step(step.state, step.after(tick - ticks), end, order)
-        }
-      }
-    }
-  }
-
-  prove every shift: Shift {
-    if terms.covers(shift) {
-      every tick in 0..total {
-        keeps_off_limits(origin.after(tick), order, shift)
-          and keeps_fans(origin.after(tick), order, shift)
-      }
-    }
-  } by {
-    prove every tick in 0..total {
-      keeps_off_limits(origin.after(tick), order, shift)
-        and keeps_fans(origin.after(tick), order, shift)
-    } by {
-      if tick >= ticks { prove origin.after(tick) == step.after(tick - ticks) }
-    }
-  }
-
-  unfold terms.holds_for(origin, total)
+    or every tick in 1..total { not origin.after(tick).may_stop(order) }
 }
 
 // A step takes a craft further on its way, as long as it didn't have to stop first.
@@ -107,11 +73,5 @@ proof fn step_goes_on(start: State, order: Order, middle: State, end: State) {
   require is_step(middle, order, end)
   claim start.reaches(order, end)
 
-  unfold is_step(middle, order, end)
-  prove every tick in 1..end.now - middle.now { not middle.obey(order, tick).must_stop(order) } by {
-    prove is_inside_step(middle, middle.obey(order, tick), end, order)
-  }
-
-  unfold middle.reaches(order, end)
   if middle != start { model.reaches_further(start, order, middle, end) }
 }
