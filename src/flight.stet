@@ -75,6 +75,7 @@ pub type Flight {
   padding: [u8; 128] = [0; 128],  // Scouts are side by side, and mustn't share a cache line.
 }
 
+// Whether this is the mission's own craft.
 pub spec fn Flight.is_flying(self, mission: Mission) -> Bool {
   @satellite.craft.rig == mission.rig
     and @satellite.drift == mission.drift
@@ -112,7 +113,6 @@ fn Flight.step<E>(
 ) -> Bool {
   proved require @is_flying(mission)
   claim @is_flying(mission) and @satellite.now >= old @satellite.now
-
   claim @is_over == old @is_over
   claim if succeeds and (old @agenda).accounts_for(mission) {
     @agenda.accounts_for(mission) and (result or cutoff < mission.length or @agenda.is_empty())

@@ -320,8 +320,9 @@ pub fn Satellite.rest(edit self, until: Ticks, reserve: Energy) {
   while @now < until {
     invariant start.now <= @now <= until and @state() == start.rest(order, @now - start.now)
 
-    // The next guess is one field of view away, so two more guesses cover the room.
     spec middle = @state()
+
+    // The next guess is one field of view away, so two more guesses cover the room.
     if @has_lost_lamp() {
       @believed_heading = @believed_heading.turned(-2 * sensor_reach)
     }

@@ -51,8 +51,8 @@ inline fn Satellite.hold(edit self, bearing: Angle, fans: Fans, leeway: Leeway) 
   ticks = steps_within(ticks, command.torque.abs(), momentum_room)
   if ticks == 0 { return false }
 
+  prove command.torque == start.wanted_torque(bearing)
   prove can_glide(start, task, ticks) by {
-    prove command.torque == start.wanted_torque(bearing)
     prove keeps_light(start, ticks * start.rate)
     prove keeps_view(start, ticks * start.rate)
     prove (start.wheel - ticks * command.torque).abs() <= top_wheel
@@ -62,7 +62,6 @@ inline fn Satellite.hold(edit self, bearing: Angle, fans: Fans, leeway: Leeway) 
   proof glides(start, task, ticks)
   proof glide_is_a_shortcut(start, task, leeway, ticks)
   proof model.runs_keep_the_rules(start, task, ticks)
-  prove command.torque == start.wanted_torque(bearing)
   prove @craft.gain(command)
     == start.rig.power_at(start.heading) - task.base_power(start.rig) - power_for(command.torque)
   @craft.glide(command, ticks)
