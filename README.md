@@ -105,24 +105,41 @@ code, make it again with `stet build --profile -- COMMAND`, on a mix of missions
 
 ## How sure is it?
 
-Proved, for every mission:
+Proved, for every mission and any number of cores:
+- **Each picture and each rest leaves just the state that running every tick would.** That covers
+  every shortcut and every reused turn. src/model.stet says what a tick does, and `Satellite.tick`
+  is proved to do the same.
 - With fans and friction off, the craft and the flywheel keep exactly the angular momentum that they
-  started with.
-- An exposure counts as a picture if, and only if, the true heading was within tolerance at every
-  tick of it, including both ends. A picture lies inside the window that it was taken for.
-- No target is attempted if its estimated cost would use the reserve.
+  started with. The flywheel only changes by the motor's torques, in a shortcut too.
+- An exposure is reported as a picture if, and only if, the true heading was within tolerance at
+  every tick of it, including both ends. It lies inside the window that it's reported for, and the
+  error that's reported is the worst of those ticks.
+- Each of the mission's windows gets exactly one outcome, and nothing else gets one. A target reads
+  back as it was when it was added to the mission.
+- No target is attempted if its estimated cost would use the reserve, and no attempt ends with the
+  battery below the reserve. The electronics can still drain it at other times, as under a dim lamp.
+- The flywheel stays within its top speed, and the battery between nothing and its capacity.
 - Taking a picture, resting and deciding on a window allocate no memory.
 
-Checked after every shortcut, and proved from there:
-- No attempt ends with the battery below the reserve. The electronics can still drain it at other
-  times, as under a dim lamp.
-- The battery never holds more than its capacity.
+Where the proofs stop:
+- They start from a mission that has been read, and end at the events that the report is given.
+  "Exactly one outcome" counts the calls of `Flight.finish`. That it passes each one on once, and
+  that nothing else does, is only tested.
+- They don't say that a window is used if it could be. A controller that lost every window for lack
+  of time would pass them.
+- They don't rule out a crash, or a run that never ends. That no number overflows, that every index
+  is in range, and that times stay in order and within the run are checked as the program runs.
+- The braking chart isn't proved. Each tick that it predicts is checked as it runs, and one that
+  fails is worked out again. The check is proved, so a wrong chart can only make a run slower, or
+  stop it on one of the range checks above. Likewise a scout's bad guess only wastes its work.
 
-Checked as it runs: the flywheel's top speed, that the charge isn't negative, and that no sum
-overflows. The proofs don't rule out a crash from any of these checks.
+Only tested:
+- reading the mission, and the printed text and totals
+- the size of the physical effects, and of the estimates, and that turns finish within those
+- the order in which windows come up, and that the controller takes the pictures that it can
+- that a whole flight has the events of a plain one, which runs every tick (src/every_tick.tests).
+  That's tried on drawn missions of up to six hours, and on exposures and rests of two and three
+  days.
 
-Only tested: that the shortcuts and the reused turns give the same state as running every tick,
-reading the mission, working out its windows and listing each exactly once, the printed text, the
-size of the physical effects, that turns finish within their estimates, and that the controller
-takes the pictures that it can. The tests keep plain versions of the flight, the agenda, the reader
-and the rows, and compare the fast ones with them.
+The tests also keep plain versions of the agenda, the reader and the rows, and compare the fast ones
+with them. The longer proofs are in src/proofs/.

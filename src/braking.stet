@@ -3,7 +3,7 @@
 // Each root depends on the one before, and is slow. But apart from rounding, every stop follows the
 // same curve, and only differs in where its ticks fall on it. So a chart predicts each root to
 // within one, in vectors, and all that's left to do in order is to choose between two whole
-// numbers. Nothing is proved about the chart, so a wrong one can only cut a stop short.
+// numbers. Nothing is proved about the chart, since each tick that it predicts is checked.
 part proofs/braking
 
 import ./angle { full_turn }
