@@ -138,7 +138,7 @@ Only tested:
 - the size of the physical effects, and of the estimates, and that turns finish within those
 - the order in which windows come up, and that the controller takes the pictures that it can
 - that a whole flight has the events of a plain one, which runs every tick (src/every_tick.tests).
-  That's tried on drawn missions of up to six hours, and on exposures and rests of two and three
+  That's tried on drawn missions of several hours, and on exposures and rests of two and three
   days.
 
 The tests also keep plain versions of the agenda, the reader and the rows, and compare the fast ones
