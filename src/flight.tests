@@ -66,6 +66,13 @@ test "a long exposure doesn't give way if that would lose it" {
   expect results(mission_of(300, targets)) == [(0, true), (1, false)]
 }
 
+test "nothing waits for a window that's shorter than its exposure" {
+  hopeless = target(20, 3300, 3420, exposure: 3600)
+  targets = [hopeless] + List.filled(4, target(90, 0, 3600, exposure: 60))
+  expect results(mission_of(3600, targets))
+    == [(1, true), (2, true), (3, true), (4, true), (0, false)]
+}
+
 test "a stream of short windows doesn't hold up the others for good" {
   targets = [target(90, 0, 600, exposure: 40), target(20, 0, 600), target(0, 20, 25, period: 30)]
   expect results(mission_of(600, targets)).has((0, true))
