@@ -137,6 +137,9 @@ pub fn decide(satellite: Satellite, window: Window, reserve: Energy) -> Decision
 // done after that one. It only gives way in the first half of its own window, so that a stream of
 // short windows can't hold it up for good, along with everything that's queued behind it.
 pub fn should_give_way(job: Job, window: Window, later: Window) -> Bool {
+  // No job waits for a window that it would be done with, and could turn to, before that opens.
+  claim if result { later.opens < job.latest + job.shot.exposure + longest_turn }
+
   job.latest + job.shot.exposure + longest_turn + later.shot.exposure > later.closes
     and later.closes + longest_turn + job.shot.exposure <= window.closes
     and job.latest - window.opens < window.closes - job.latest
