@@ -102,6 +102,17 @@ test "circling the room fills the flywheel, unless there are fans" {
   expect (lost_to_the_wheel == 0) == has_fans
 }
 
+test "a craft that's set down spinning stops, and then takes its picture" {
+  (spin, has_fans, closes) = each((80, false, 600), (120, false, 600), (100, true, 40))
+  mission = Mission {
+    ..mission_of(600, [target(90, 0, closes)]),
+    rig: Rig { ..desk, has_fans },
+    spin: spin * degree_per_second,
+  }
+
+  expect results(mission) == [(0, true)]
+}
+
 fn random_mission(edit rng: random.Rng) -> Mission {
   var targets = List<Target>()
   for _ in 0..rng.below(8) {
