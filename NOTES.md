@@ -27,8 +27,8 @@
 - In the first half of its window, a job gives way to the next window to open, if it could cost that
   one its picture and could still be done afterward. The controller looks no further ahead.
 - The end of the run cuts a window short. A target whose first window opens at or after the end is a
-  mistake in the mission. A window that's shorter than its exposure is just lost, and no job gives
-  way to it.
+  mistake in the mission. A window that's shorter than its exposure is just lost. A job only
+  gives way to such a window if it would run into its opening.
 - A target's repeats can't overlap. Several targets may have the same name.
 - A picture that strayed isn't taken again, since the controller can't tell. A turn that didn't
   settle in time is planned again.

@@ -66,11 +66,16 @@ test "a long exposure doesn't give way if that would lose it" {
   expect results(mission_of(300, targets)) == [(0, true), (1, false)]
 }
 
-test "nothing waits for a window that's shorter than its exposure" {
+test "nothing waits for a far-off window that's shorter than its exposure" {
   hopeless = target(20, 3300, 3420, exposure: 3600)
   targets = [hopeless] + List.filled(4, target(90, 0, 3600, exposure: 60))
   expect results(mission_of(3600, targets))
     == [(1, true), (2, true), (3, true), (4, true), (0, false)]
+}
+
+test "such a window doesn't hide a short one that's just behind it" {
+  targets = [target(90, 0, 300, exposure: 40), target(20, 30, 31), target(270, 32, 37)]
+  expect results(mission_of(300, targets)) == [(1, false), (2, true), (0, true)]
 }
 
 test "a stream of short windows doesn't hold up the others for good" {

@@ -140,8 +140,9 @@ pub fn should_give_way(job: Job, window: Window, later: Window) -> Bool {
   // No job waits for a window that it would be done with, and could turn to, before that opens.
   claim if result { later.opens < job.latest + job.shot.exposure + longest_turn }
 
-  later.opens + later.shot.exposure <= later.closes  // Otherwise it has no picture to lose.
-    and job.latest + job.shot.exposure + longest_turn + later.shot.exposure > later.closes
+  // A window that's too short for its exposure still counts, since it may hide one that isn't.
+  last_start = max(later.closes - later.shot.exposure, later.opens)
+  job.latest + job.shot.exposure + longest_turn > last_start
     and later.closes + longest_turn + job.shot.exposure <= window.closes
     and job.latest - window.opens < window.closes - job.latest
 }
