@@ -1,6 +1,6 @@
 import random
 import ./angle
-import ./craft { Rig }
+import ./craft { Rig, top_wheel }
 import ./every_tick { all_windows }
 import ./fixtures { degrees, desk, mission_with, seconds }
 import ./satellite { Shot, top_drift }
@@ -116,6 +116,36 @@ test "a craft that's set down spinning stops, and then takes its picture" {
   }
 
   expect results(mission) == [(0, true)]
+}
+
+// Flies a mission with one window. Returns its outcome, and the craft as it was then.
+fn only_outcome(base: Mission, only: Target) -> (Outcome, Craft) {
+  var seen = List<(Outcome, Craft)>()
+  _ = fly(Mission { ..base, targets: Targets.of([only]) }, (event, satellite) => {
+    if event is :outcome(_, outcome) { seen.push((outcome, satellite.craft)) }
+  })
+
+  seen[0]
+}
+
+test "opening a window earlier doesn't lose it, unless the flywheel is really at its top speed" {
+  var rng = random.new(each(0..4)), pictures = 0
+  for _ in 0..50 {
+    base = Mission {
+      ..mission_of(300, []),
+      rig: Rig { ..desk, has_fans: rng.below(2) == 0, has_friction: rng.below(4) > 0 },
+      heading: degrees(rng.below(360)),
+      spin: rng.between(-150, 150) * degree_per_second,
+    }
+
+    (bearing, opens) = (rng.below(360), 30 + rng.below(200))
+    if only_outcome(base, target(bearing, opens, 300)).0 is not :picture(_) { continue }
+    (outcome, craft) = only_outcome(base, target(bearing, 0, 300))
+    expect outcome is :picture(_) or craft.wheel.abs() == top_wheel
+    pictures += 1
+  }
+
+  expect pictures > 25
 }
 
 fn random_mission(edit rng: random.Rng) -> Mission {
