@@ -36,7 +36,10 @@
 - A visit to the lamp charges only enough for the picture that it's for.
 - The fans run only while the craft rests, and only above the reserve. They start above 500 rpm, and
   above 1500 rpm the craft sheds before its next picture if there's time.
-- Without fans, a window is lost at once if the flywheel is too fast to turn the short way to it.
+- A window isn't given up while the craft still spins faster than 31° a second, or for the
+  flywheel's sake while it turns faster than 1° a second, if it can slow down and there's time.
+- Otherwise, without fans, a window is lost at once if the flywheel is too fast to turn the short way
+  to it.
 - The controller knows its first heading, and how large the gyro's drift is, but not its direction.
   If the lamp isn't where it expects, it searches the room.
 - A tick that the battery can't pay for runs no motor, fan or camera. A craft that stops with a flat

@@ -1,11 +1,11 @@
 // Decides what to do about one window: shoot now, visit the lamp first, or skip it.
 import ./angle { half_turn }
-import ./craft { electronics_power, fan_power, fan_torque, peak_power }
+import ./craft { Rig, electronics_power, fan_power, fan_torque, peak_power, top_wheel }
 import ./estimates { Motion, believed_motion, cost, doubt_at, return_energy, turn_ticks }
 import ./satellite { Job, Satellite, Shot, sees_lamp }
 import ./steering { cruise_rate, stopping_ticks, travel_ticks }
 import ./targets { TargetId }
-import ./units { Energy, Ticks, joule, wheel_rpm }
+import ./units { Energy, Ticks, degree_per_second, joule, ticks_per_second, wheel_rpm }
 
 // One chance to take a picture.
 pub data Window { target: TargetId, shot: Shot, opens: Ticks, closes: Ticks }
@@ -14,7 +14,7 @@ pub data Window { target: TargetId, shot: Shot, opens: Ticks, closes: Ticks }
 pub type Obstacle = wheel_too_fast | no_time | reserve(cost: Int, spare: Int)
 
 // Why the craft goes to the lamp first.
-pub type Errand = recharge | shed | fix_heading
+pub type Errand = recharge | shed | fix_heading | slow_down
 
 pub type Decision = shoot(Job) | visit_lamp(Errand, until: Ticks) | skip(Obstacle)
 
@@ -102,6 +102,25 @@ fn direct_job(satellite: Satellite, window: Window, reserve: Energy) -> Job fail
   job
 }
 
+// Whether an obstacle may be gone once the craft has slowed down. An estimate has to allow for a
+// skid in either direction, and for momentum that friction or the fans will soon have taken.
+fn may_pass(satellite: Satellite, obstacle: Obstacle) -> Bool {
+  Rig { has_fans, has_friction, .. } = satellite.craft.rig
+  can_stop = has_fans or has_friction or satellite.believed_momentum().abs() <= top_wheel
+
+  // Only the first spin is faster than cruising.
+  harmless_rate = if obstacle is :wheel_too_fast { 0 } else { cruise_rate }
+  can_stop and satellite.believed_rate.abs() > harmless_rate + degree_per_second
+}
+
+// Gives up on a window, unless there's a reason and time to slow down and look at it again.
+fn skip_or_wait(satellite: Satellite, window: Window, obstacle: Obstacle) -> Decision {
+  until = satellite.now + stopping_ticks(satellite.believed_rate) + ticks_per_second
+  has_time = max(until, window.opens) + window.shot.exposure <= window.closes
+  if not has_time or not may_pass(satellite, obstacle) { return :skip(obstacle) }
+  :visit_lamp(:slow_down, until)
+}
+
 // Goes to the lamp if there's a reason to and there's time, and otherwise does `fallback`.
 fn after_errand(
   satellite: Satellite,
@@ -126,7 +145,13 @@ pub fn decide(satellite: Satellite, window: Window, reserve: Energy) -> Decision
 
   job = direct_job(satellite, window, reserve) catch obstacle {
     errand: Errand? = if obstacle is :reserve(_, _) { :recharge } else { none }
-    return after_errand(satellite, window, reserve, errand, :skip(obstacle))
+    return after_errand(
+      satellite,
+      window,
+      reserve,
+      errand,
+      skip_or_wait(satellite, window, obstacle),
+    )
   }
 
   errand: Errand? = if needs_fix(satellite, job) { :fix_heading } else { none }

@@ -44,12 +44,16 @@ test "a target is skipped at once if waiting could never pay for it" {
   expect decide(satellite, window_at(90, 0, 10_000), reserve) is :skip(:reserve(_, _))
 }
 
-test "a tumble is stopped first, which takes fans and time" {
+test "a tumble is stopped first, which takes time, and fans or friction" {
   expect decide(launch(spin: 120), window_at(90, 0, 100), reserve) is :visit_lamp(:shed, _)
-  expect decide(launch(spin: 120), window_at(90, 0, 30), reserve) == :skip(:wheel_too_fast)
+  expect decide(launch(spin: 120), window_at(90, 0, 30), reserve) is :visit_lamp(:slow_down, _)
+  expect decide(launch(spin: 120), window_at(90, 0, 10), reserve) == :skip(:wheel_too_fast)
 
   fanless = launch(Rig { ..desk, has_fans: false }, spin: 120)
-  expect decide(fanless, window_at(90, 0, 100), reserve) == :skip(:wheel_too_fast)
+  expect decide(fanless, window_at(90, 0, 100), reserve) is :visit_lamp(:slow_down, _)
+
+  unstoppable = launch(Rig { ..desk, has_fans: false, has_friction: false }, spin: 120)
+  expect decide(unstoppable, window_at(90, 0, 100), reserve) == :skip(:wheel_too_fast)
 }
 
 test "after a long time in the dark, the craft looks at the lamp first if it has time" {

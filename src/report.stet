@@ -37,6 +37,7 @@ table move_text(move: Move) -> Str {
   :visit_lamp(:recharge)    => "recharging first"
   :visit_lamp(:shed)        => "shedding the flywheel's speed first"
   :visit_lamp(:fix_heading) => "finding the lamp first, to correct the gyro"
+  :visit_lamp(:slow_down)   => "slowing its spin first"
 }
 
 // A longer name pushes the rest of its own line along, and doesn't widen every line.

@@ -45,7 +45,7 @@ expect_totals '45,360 pictures taken, 0 opportunities lost'
 expect_totals '100,000 pictures taken, 0 opportunities lost'
 
 # Checks every line that the file `mission` lists, on one core and on several. The sums come from
-# the program as it was before it was tuned, when it ran every tick.
+# the program as it was before it was tuned, when it ran every tick, with today's decisions put in.
 expect_sum() {
   for cores in 1 4; do
     STET_CORES=$cores "$PROGRAM" mission --show moves > out
@@ -73,7 +73,7 @@ repeating() {
 repeating 'lamp at=180 watts=1.5' > mission
 expect_sum '4122566918 43722505'
 repeating 'lamp at=30 watts=0.9\ncraft drift=-3 spin=200' > mission
-expect_sum '3766101629 51966912'
+expect_sum '3180970550 51967212'
 
 # 60 days of 100,000 one-off targets.
 {
