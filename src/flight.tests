@@ -3,6 +3,7 @@ import ./angle
 import ./craft { Rig, top_wheel }
 import ./every_tick { all_windows }
 import ./fixtures { degrees, desk, mission_with, seconds }
+import ./mission_file
 import ./satellite { Shot, top_drift }
 import ./scouts { Crew }
 import ./targets { Target, Targets }
@@ -146,6 +147,17 @@ test "opening a window earlier doesn't lose it, unless the flywheel is really at
   }
 
   expect pictures > 25
+}
+
+test "a target just outside the sun sensor's view is shot, and doesn't hold up the rest" {
+  mission = mission_file.parse("""
+    run for=1h
+    lamp at=180
+    craft drift=3
+    target door at=60.002
+    target shelf at=10
+    """)
+  expect results(mission) == [(0, true), (1, true)]
 }
 
 fn random_mission(edit rng: random.Rng) -> Mission {
