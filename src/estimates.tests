@@ -53,6 +53,18 @@ test "no turn takes longer than its estimate" {
   }
 }
 
+test "nor does one that ends near the edge of the sun sensor's view, where the two sensors disagree" {
+  var rng = random.new(each(0..4))
+  for _ in 0..250 {
+    rig = Rig { ..desk, has_friction: rng.below(2) == 0 }
+    var craft = launch(rig, rng.below(360), drift: rng.between(-top_drift, top_drift))
+    beyond = rng.between(-500, 500) / 4.pow(rng.below(4))
+    bearing = Angle.from_millidegrees([-1, 1][rng.below(2)] * (60_000 + beyond))
+    first = [bearing, degrees(rng.below(360))][rng.below(2)]
+    check_estimate(edit craft, first, rng.below(seconds(20)), bearing)
+  }
+}
+
 test "turns with a nearly full flywheel, which an earlier estimate got wrong" {
   (has_friction, heading, spin, drift, first, ticks, second) = each(
     (false, 2, 90, -1333, 20, 341, 0),
