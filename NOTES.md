@@ -30,8 +30,8 @@
   mistake in the mission. A window that's shorter than its exposure is just lost. A job only
   gives way to such a window if it would run into its opening.
 - A target's repeats can't overlap. Several targets may have the same name.
-- A picture that strayed isn't taken again, since the controller can't tell. A turn that didn't
-  settle in time is planned again.
+- A picture that strayed isn't taken again, since the controller can't tell. If a turn hasn't settled
+  in time, the shutter opens anyway within a fifth of a degree. Otherwise it's planned again.
 - Estimates of turns are about a second too long, so a window that could barely be met may be lost.
 - A visit to the lamp charges only enough for the picture that it's for.
 - The fans run only while the craft rests, and only above the reserve. They start above 500 rpm, and

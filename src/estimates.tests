@@ -30,10 +30,17 @@ fn instant_job(bearing: Angle, earliest: Ticks, latest: Ticks) -> Job {
 }
 
 // Leaves the craft in the middle of a turn to `first`, or holding it, and then turns to `second`.
-fn check_estimate(edit satellite: Satellite, first: Angle, ticks: Ticks, second: Angle) {
+fn check_estimate(
+  edit satellite: Satellite,
+  first: Angle,
+  ticks: Ticks,
+  second: Angle,
+  must_settle: Bool = true,
+) {
   _ = satellite.photograph(instant_job(first, ticks, ticks))
   if turn_ticks(satellite.craft.rig, believed_motion(satellite), second) is some(allowed) {
     expect satellite.photograph(instant_job(second, ticks, ticks + allowed)) != :unsettled
+    expect satellite.is_settled_on(second) or not must_settle
   }
 }
 
@@ -61,7 +68,7 @@ test "nor does one that ends near the edge of the sun sensor's view, where the t
     beyond = rng.between(-500, 500) / 4.pow(rng.below(4))
     bearing = Angle.from_millidegrees([-1, 1][rng.below(2)] * (60_000 + beyond))
     first = [bearing, degrees(rng.below(360))][rng.below(2)]
-    check_estimate(edit craft, first, rng.below(seconds(20)), bearing)
+    check_estimate(edit craft, first, rng.below(seconds(20)), bearing, must_settle: false)
   }
 }
 

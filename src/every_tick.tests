@@ -55,7 +55,11 @@ fn PlainFlight.is_settled_on(self, bearing: Angle) -> Bool {
 fn PlainFlight.photograph(edit self, job: Job) -> Outcome? {
   shot = job.shot
   while @now < job.earliest or not @is_settled_on(shot.bearing) {
-    if @now == job.latest { return none }
+    if @now == job.latest {
+      if @believed_heading.distance_to(shot.bearing) <= steering.easing_distance { break }
+      return none
+    }
+
     @tick(shot.bearing, :off, false)
   }
 

@@ -8,7 +8,7 @@ import ./craft {
   power_for, top_motor_power, top_wheel,
 }
 import ./satellite { Drift, Shot, sees_lamp, sensor_reach, shedding_power, shedding_threshold }
-import ./steering { counts_as_settled, wanted_torque }
+import ./steering { counts_as_settled, easing_distance, wanted_torque }
 import ./tape { Order }
 
 pub spec data State {
@@ -168,6 +168,11 @@ pub spec fn State.is_dead(self) -> Bool {
 // Whether it's time to shoot, or in a rest, to look for the lamp somewhere else.
 pub spec fn State.must_stop(self, order: Order) -> Bool {
   @may_stop(order) and if order.is_resting { not @is_dead() } else { @now >= order.earliest }
+}
+
+// Whether the craft has settled for a picture, or is at least near it when the time runs out.
+pub spec fn State.opens_shutter(self, order: Order) -> Bool {
+  @must_stop(order) or (@now == order.latest and @error(order.bearing).abs() <= easing_distance)
 }
 
 // Whether working on an order leads to this state, with no reason to stop on the way.

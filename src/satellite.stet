@@ -216,7 +216,9 @@ fn Satellite.expose(edit self, shot: Shot) -> Exposure {
   Exposure { start, worst_error }
 }
 
-// Turns to the target, and shoots as soon as the craft has settled and the job allows.
+// Turns to the target, and shoots as soon as the craft has settled and the job allows. If the time
+// runs out, it's enough to be near. Just outside the sun sensor's view a craft may never settle, as
+// the gyro keeps carrying it in and the sensor keeps sending it out.
 pub fn Satellite.photograph(edit self, job: Job) -> Attempt {
   proved require @now <= job.latest, @craft.charge >= job.energy(@now)
 
@@ -224,12 +226,12 @@ pub fn Satellite.photograph(edit self, job: Job) -> Attempt {
   claim if result is :picture(taken) | :strayed(taken) {
     @opening is some(opening)
       and (old @state()).leads_to(job.order(), opening)
-      and opening.must_stop(job.order())
+      and opening.opens_shutter(job.order())
       and @has_exposed(job.shot, taken)
   } else {
     @now == job.latest
       and (old @state()).leads_to(job.order(), @state())
-      and not @state().must_stop(job.order())
+      and not @state().opens_shutter(job.order())
   }
 
   // An exposure counts as a picture if it stayed within tolerance throughout, and only then.
@@ -243,7 +245,8 @@ pub fn Satellite.photograph(edit self, job: Job) -> Attempt {
   claim @craft.charge >= old @craft.charge - job.energy(old @now)
   claim never allocates
 
-  if not @aim(job.shot.bearing, job.earliest, job.latest) { return :unsettled }
+  is_settled = @aim(job.shot.bearing, job.earliest, job.latest)
+  if not is_settled and not @is_near(job.shot.bearing) { return :unsettled }
   proof model.worst_error_decides(@state(), job.shot, job.shot.exposure)
   taken = @expose(job.shot)
   if taken.worst_error <= job.shot.tolerance { :picture(taken) } else { :strayed(taken) }

@@ -151,7 +151,11 @@ test "a century passes at once, at the lamp or flat in the dark" {
 fn Satellite.plain_photograph(edit self, job: Job) -> Attempt {
   shot = job.shot
   while @now < job.earliest or not @is_settled_on(shot.bearing) {
-    if @now == job.latest { return :unsettled }
+    if @now == job.latest {
+      if @believed_heading.distance_to(shot.bearing) <= easing_distance { break }
+      return :unsettled
+    }
+
     _ = @tick(@steer_to(shot.bearing))
   }
 

@@ -73,7 +73,7 @@ repeating() {
 repeating 'lamp at=180 watts=1.5' > mission
 expect_sum '4122566918 43722505'
 repeating 'lamp at=30 watts=0.9\ncraft drift=-3 spin=200' > mission
-expect_sum '3180970550 51967212'
+expect_sum '4084305905 51632139'
 
 # 60 days of 100,000 one-off targets.
 {
