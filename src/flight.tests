@@ -160,6 +160,18 @@ test "a target just outside the sun sensor's view is shot, and doesn't hold up t
   expect results(mission) == [(0, true), (1, true)]
 }
 
+test "after a long exposure in the dark, the gyro is corrected for a target that's barely in view" {
+  mission = mission_file.parse("""
+    run for=1h
+    lamp at=180
+    battery joules=1000
+    craft drift=-0.5
+    target dark at=170 exposure=3m tolerance=5
+    target door at=60
+    """)
+  expect results(mission) == [(0, true), (1, true)]
+}
+
 fn random_mission(edit rng: random.Rng) -> Mission {
   var targets = List<Target>()
   for _ in 0..rng.below(8) {
