@@ -172,6 +172,21 @@ test "after a long exposure in the dark, the gyro is corrected for a target that
   expect results(mission) == [(0, true), (1, true)]
 }
 
+test "with time to spare, no drift spoils a picture that's in the sun sensor's view" {
+  var rng = random.new(each(0..4))
+  for _ in 0..25 {
+    dark = target(rng.between(90, 270), 0, 400, exposure: 1 + rng.below(300))
+    mission = Mission {
+      ..mission_of(600, [dark, target(rng.between(-60, 60), 0, 600)]),
+      rig: Rig { ..desk, capacity: 1000 * joule },
+      charge: 1000 * joule,
+      drift: rng.between(-top_drift, top_drift),
+    }
+
+    expect results(mission).last() == (1, true)
+  }
+}
+
 fn random_mission(edit rng: random.Rng) -> Mission {
   var targets = List<Target>()
   for _ in 0..rng.below(8) {
