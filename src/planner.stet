@@ -2,7 +2,7 @@
 import ./angle { half_turn }
 import ./craft { Rig, electronics_power, fan_power, fan_torque, peak_power, top_wheel }
 import ./estimates { Motion, believed_motion, cost, doubt_at, return_energy, turn_ticks }
-import ./satellite { Job, Satellite, Shot, sees_lamp }
+import ./satellite { Job, Satellite, Shot, sensor_reach }
 import ./steering { cruise_rate, stopping_ticks, travel_ticks }
 import ./targets { TargetId }
 import ./units { Energy, Ticks, degree_per_second, joule, ticks_per_second, wheel_rpm }
@@ -32,10 +32,16 @@ fn is_wheel_crowded(satellite: Satellite) -> Bool {
   satellite.craft.rig.has_fans and satellite.believed_momentum().abs() > crowded_wheel
 }
 
+// Whether the lamp will be in view at the end of a job's turn, however the gyro has drifted.
+fn is_sure_to_see_lamp(satellite: Satellite, job: Job) -> Bool {
+  from_lamp = job.shot.bearing.distance_to(satellite.craft.rig.charging_heading())
+  from_lamp + doubt_at(satellite, job.latest) <= sensor_reach
+}
+
 // Whether the gyro could spoil this picture, unless the sun sensor corrects it first.
 fn needs_fix(satellite: Satellite, job: Job) -> Bool {
   satellite.last_fix < satellite.now
-    and not sees_lamp(satellite.craft.rig, job.shot.bearing)
+    and not is_sure_to_see_lamp(satellite, job)
     and doubt_at(satellite, job.latest + job.shot.exposure) > job.shot.tolerance
 }
 
