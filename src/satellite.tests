@@ -147,6 +147,13 @@ test "a century passes at once, at the lamp or flat in the dark" {
   expect satellite.craft.charge == final_joules * joule
 }
 
+test "so does one in which the fans wait for a charge that never comes" {
+  (lamp_power, reserve) = each((1000, 300), (100, 290))
+  var satellite = launch(Rig { ..desk, lamp_power }, spin: 30)
+  satellite.rest(units.longest_time, reserve * joule)
+  expect satellite.wants_to_shed()
+}
+
 // The plain versions of `photograph` and `rest`, which run every tick.
 fn Satellite.plain_photograph(edit self, job: Job) -> Attempt {
   shot = job.shot
