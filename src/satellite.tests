@@ -154,6 +154,23 @@ test "so does one in which the fans wait for a charge that never comes" {
   expect satellite.wants_to_shed()
 }
 
+test "a craft that has stopped passes a century at once, whatever its lamp, battery and flywheel" {
+  var rng = random.new(each(0..4))
+  for _ in 0..50 {
+    rig = Rig {
+      ..desk,
+      lamp_power: pick(edit rng, [99, 100, 101, rng.below(3000)]),
+      has_fans: rng.below(4) > 0,
+    }
+
+    joules = rng.between(20, 300)
+    reserve = pick(edit rng, [0, joules - 10, joules, 300]) * joule
+    var satellite = launch(rig, rng.below(360), rng.between(-60, 60), joules, drift: 1000)
+    satellite.rest(units.longest_time, reserve)
+    expect satellite.craft.rate == 0
+  }
+}
+
 // The plain versions of `photograph` and `rest`, which run every tick.
 fn Satellite.plain_photograph(edit self, job: Job) -> Attempt {
   shot = job.shot
