@@ -274,12 +274,19 @@ fn Satellite.has_lost_lamp(self) -> Bool {
   @last_fix < @now and @is_settled_on(@craft.rig.charging_heading()) and not @craft.is_dead()
 }
 
+// Whether a craft that stays where it is will never have the charge to run its fans.
+fn Satellite.cannot_afford_fans(self, reserve: Energy) -> Bool {
+  is_charging = @craft.solar_power() > electronics_power
+  highest_charge = if is_charging { @craft.rig.capacity } else { @craft.charge }
+  highest_charge < reserve + shedding_power
+}
+
 // Whether a resting craft will never move again. It's only asked after a tick has read the sensors.
-fn Satellite.is_parked(self) -> Bool {
+fn Satellite.is_parked(self, reserve: Energy) -> Bool {
   if @craft.rate != 0 { return false }
   if @craft.is_dead() { return true }
   @last_fix == @now
-    and not @wants_to_shed()
+    and (not @wants_to_shed() or @cannot_afford_fans(reserve))
     and @steer_to(@craft.rig.charging_heading()).torque == 0
 }
 
@@ -339,6 +346,6 @@ pub fn Satellite.rest(edit self, until: Ticks, reserve: Energy) {
       model.rests_add_up(start, order, @now - start.now, until - @now)
     }
 
-    if @now < until and @is_parked() { @skip(order) }
+    if @now < until and @is_parked(reserve) { @skip(order) }
   }
 }

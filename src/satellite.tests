@@ -148,7 +148,7 @@ test "a century passes at once, at the lamp or flat in the dark" {
 }
 
 test "so does one in which the fans wait for a charge that never comes" {
-  (lamp_power, reserve) = each((1000, 300), (100, 290))
+  (lamp_power, reserve) = each((1000, 300), (100, 297))
   var satellite = launch(Rig { ..desk, lamp_power }, spin: 30)
   satellite.rest(units.longest_time, reserve * joule)
   expect satellite.wants_to_shed()

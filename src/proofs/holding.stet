@@ -118,15 +118,19 @@ proof fn ticks_with_power(state: State, task: Task) {
   )
 }
 
-// A parked craft is either flat in the dark, or at the lamp with nothing to correct.
+// A parked craft is either flat in the dark, or at the lamp with nothing to correct and no use of
+// its fans to come.
 spec fn is_parked_in(state: State, order: Order) -> Bool {
+  is_charging = state.rig.power_at(state.heading) > electronics_power
+  highest_charge = if is_charging { state.rig.capacity } else { state.charge }
   state.is_sound()
     and state.now > 0
     and state.rate == 0
     and order.is_resting
     and (state.is_dead()
       or (state.sees_lamp()
-        and not state.prepared_for(order).is_shedding
+        and (not state.prepared_for(order).is_shedding
+          or highest_charge < order.reserve + shedding_power)
         and state.wanted_torque(order.bearing) == 0))
 }
 
