@@ -6,6 +6,13 @@
   the window as lost if it isn't.
 - SPEC.md gives no sizes, speeds or file format. Those in README.md were chosen to suit a desk toy,
   and weren't measured on a real one.
+- Should a craft whose flywheel is full take the long way round? Here it never does. Without fans,
+  `spin=200` can leave it stuck with its panel in the dark, where it goes flat and loses every later
+  window. It also gives up on a window at once, though it might have been free to turn later.
+- Should a job give way if the battery may not pay for both pictures? Here only the time is checked,
+  so under a dim lamp the job that waited can then be lost to the reserve.
+- SPEC.md wants long runs to be fast. Does that include a craft that can never stop, such as one
+  with `spin=120 fans=off friction=off`? Here that runs every tick, so a year takes about a minute.
 
 ## Rules that must always hold
 1. With fans and friction off, the craft and the flywheel together keep exactly the angular momentum
@@ -30,16 +37,18 @@
   mistake in the mission. A window that's shorter than its exposure is just lost. A job only
   gives way to such a window if it would run into its opening.
 - A target's repeats can't overlap. Several targets may have the same name.
-- A picture that strayed isn't taken again, since the controller can't tell. If a turn hasn't settled
-  in time, the shutter opens anyway within a fifth of a degree. Otherwise it's planned again.
+- A picture that strayed isn't taken again, since the controller can't tell.
+- If a turn hasn't settled in time, the shutter still opens if the controller believes that it's
+  within a fifth of a degree. Otherwise the turn is planned again.
 - Estimates of turns are about a second too long, so a window that could barely be met may be lost.
 - A visit to the lamp charges only enough for the picture that it's for.
 - The fans run only while the craft rests, and only above the reserve. They start above 500 rpm, and
   above 1500 rpm the craft sheds before its next picture if there's time.
 - A window isn't given up while the craft still spins faster than 31° a second, or for the
-  flywheel's sake while it turns faster than 1° a second, if it can slow down and there's time.
-- Otherwise, without fans, a window is lost at once if the flywheel is too fast to turn the short way
-  to it.
+  flywheel's sake while it turns faster than 1° a second, if there's time to slow down and the
+  flywheel, the fans or friction could stop it. That holds even if the battery can't pay for them.
+- Otherwise, without fans, a window is lost at once if the flywheel is too fast to turn the short
+  way to it.
 - The controller knows its first heading, and how large the gyro's drift is, but not its direction.
   If the lamp isn't where it expects, it searches the room.
 - A tick that the battery can't pay for runs no motor, fan or camera. A craft that stops with a flat

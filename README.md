@@ -65,7 +65,7 @@ degrees counterclockwise, from -360 to 360. Numbers have up to three places. Tim
 
 - The camera is on the front. The solar panel and the sun sensor are on the back.
 - It turns at up to 30° a second, and a half turn takes about 8 s. The flywheel has 1/200 of the
-  craft's inertia, so its top speed of 3000 rpm can absorb a spin of 90° a second.
+  craft's inertia, so its top speed of 3000 rpm can absorb a spin of just under 90° a second.
 - The turntable's friction leaves about 590 rpm in the flywheel for each lap in one direction. The
   fans shed 100 rpm a second.
 - The sun sensor gives the exact heading within 60° of the lamp. Elsewhere the craft steers by its
@@ -74,9 +74,9 @@ degrees counterclockwise, from -360 to 360. Numbers have up to three places. Tim
 
 The controller takes the window that closes first. Its estimate of the cost covers the turn, the
 exposure and the way back to the lamp, at full motor power and with no light. If there's time, it
-first goes to the lamp to recharge, to shed speed or to correct the gyro. It also rests there
-whenever it has nothing to do. It plans one picture at a time, so a better mission can often save a
-window that it loses.
+first goes to the lamp to recharge, to shed speed, to slow its own spin or to correct the gyro. It
+also rests there whenever it has nothing to do. It plans one picture at a time, so a better mission
+can often save a window that it loses.
 
 ## Speed
 
@@ -97,8 +97,8 @@ These were measured on a machine with four cores, with the list written to a fil
 | 60 days of 100,000 one-off targets | 0.07 s | 0.15 s | 7 MB |
 
 Memory depends on the number of targets, and not on the length of the run. About 2 MB of it is the
-program's code. A craft that tumbles, or has a nearly full flywheel, is still flown tick by tick,
-which takes about 0.1 s for each day of it.
+program's code. A craft that tumbles, has a nearly full flywheel, or is trying to move on an all but
+flat battery is still flown tick by tick. That takes 0.1 to 0.9 s for each day of it.
 
 src/main.counts holds the branch counts that the build is tuned by. After rewriting the busiest
 code, make it again with `stet build --profile -- COMMAND`, on a mix of missions.
@@ -119,6 +119,7 @@ Proved, for every mission and any number of cores:
 - No target is attempted if its estimated cost would use the reserve, and no attempt ends with the
   battery below the reserve. The electronics can still drain it at other times, as under a dim lamp.
 - The flywheel stays within its top speed, and the battery between nothing and its capacity.
+- A job never gives way to a window that opens more than 12 s after the job's planned end.
 - Taking a picture, resting and deciding on a window allocate no memory.
 
 Where the proofs stop:
@@ -134,7 +135,7 @@ Where the proofs stop:
   stop it on one of the range checks above. Likewise a scout's bad guess only wastes its work.
 
 Only tested:
-- reading the mission, and the printed text and totals
+- reading the mission, starting from its heading and charge, and the printed text and totals
 - the size of the physical effects, and of the estimates, and that turns finish within those
 - the order in which windows come up, and that the controller takes the pictures that it can
 - that a whole flight has the events of a plain one, which runs every tick (src/every_tick.tests).
