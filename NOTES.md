@@ -1,18 +1,7 @@
 # Notes
 
 ## Open questions
-- SPEC.md says that a target is skipped when its estimated cost would use the reserve. Is that for
-  good? Here the controller recharges and comes back if the window is long enough, and only reports
-  the window as lost if it isn't.
-- SPEC.md gives no sizes, speeds or file format. Those in README.md were chosen to suit a desk toy,
-  and weren't measured on a real one.
-- Should a craft whose flywheel is full take the long way round? Here it never does. Without fans,
-  `spin=200` can leave it stuck with its panel in the dark, where it goes flat and loses every later
-  window. It also gives up on a window at once, though it might have been free to turn later.
-- Should a job give way if the battery may not pay for both pictures? Here only the time is checked,
-  so under a dim lamp the job that waited can then be lost to the reserve.
-- SPEC.md wants long runs to be fast. Does that include a craft that can never stop, such as one
-  with `spin=120 fans=off friction=off`? Here that runs every tick, so a year takes about a minute.
+None.
 
 ## Rules that must always hold
 1. With fans and friction off, the craft and the flywheel together keep exactly the angular momentum
@@ -25,14 +14,20 @@
    window.
 5. The hardware never does the impossible: the flywheel stays within its top speed, and the battery
    holds between nothing and its capacity.
-6. A long run is as exact as a short one. The output is that of running every tick, whatever
-   shortcuts are taken and however many cores there are, and the state doesn't grow.
+6. A long run is as exact as a short one. The output is that of running every tick, with or without
+   eclipses, whatever shortcuts are taken and however many cores there are. The state doesn't grow.
+7. While the lamp is out, the battery never gains charge and the gyro is never corrected.
+8. An exposure that ends in an eclipse leaves the reserve, plus enough to run the electronics until
+   that eclipse ends.
 
 ## Other rules
+- A target whose cost would use the reserve is only lost if its window is too short to recharge in.
+- The sizes and speeds in README.md were chosen to suit a desk toy, and weren't measured on one.
 - A window comes up about 12 s before it opens, so it can be listed as lost before it has opened.
 - Of two windows that close together, the target that's listed first goes first.
 - In the first half of its window, a job gives way to the next window to open, if it could cost that
-  one its picture and could still be done afterward. The controller looks no further ahead.
+  one its picture and could still be done afterward. The controller looks no further ahead, and
+  only checks the time, so the job that waited can then be lost to the reserve.
 - The end of the run cuts a window short. A target whose first window opens at or after the end is a
   mistake in the mission. A window that's shorter than its exposure is just lost. A job only
   gives way to such a window if it would run into its opening.
@@ -48,10 +43,28 @@
   flywheel's sake while it turns faster than 1° a second, if there's time to slow down and the
   flywheel, the fans or friction could stop it. That holds even if the battery can't pay for them.
 - Otherwise, without fans, a window is lost at once if the flywheel is too fast to turn the short
-  way to it.
+  way to it. The craft never takes the long way round, even if that leaves it stuck in the dark.
+- A craft that can never stop, as with `spin=120 fans=off friction=off`, needn't be fast to fly.
 - The controller knows its first heading, and how large the gyro's drift is, but not its direction.
-  If the lamp isn't where it expects, it searches the room.
+  If the lamp isn't where it expects, it searches the room, but never in an eclipse.
 - A tick that the battery can't pay for runs no motor, fan or camera. A craft that stops with a flat
-  battery and its panel in the dark stays there for the rest of the run.
-- The flywheel's own bearing has no friction, and the lamp never goes out.
+  battery and its panel turned from the lamp stays there for the rest of the run. One that's only
+  flat because of an eclipse revives, if the returning lamp gives its panel more than 0.1 W.
+- The flywheel's own bearing has no friction.
 - The list is written about 32 KB at a time, even to a terminal.
+
+## Other rules for eclipses
+- A tick has the light of the moment that it starts, and the sun sensor is read as it ends. So the
+  last correction is 0.01 s before `from`, and the next can be at `to`.
+- A picture's cost has a part for the eclipse that its exposure is planned to end in, or else for
+  the next one. An eclipse that the run cuts short only counts up to the run's end, in the totals too.
+- In an eclipse, the fans leave the reserve and what the electronics need for the rest of it.
+- A picture that needs a recharge or a correction waits through as many eclipses as it takes, if its
+  window is long enough. Windows that close sooner go ahead of it, and the others wait behind it.
+- A craft that's waiting plans again whenever the lamp goes out or comes back, so `--show moves` has
+  a line for each.
+- A picture in the sun sensor's view also waits if it would run far enough into an eclipse for the
+  drift to spoil it.
+- No picture waits through an eclipse for a correction if it's out of the sun sensor's view, and the
+  drift in its exposure alone is more than its tolerance.
+- The totals compare the exact charges at the ends of eclipses, and not the rounded percentages.
