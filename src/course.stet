@@ -45,12 +45,16 @@ pub spec fn wraps_around(sunlight: Sunlight) -> Bool {
   every slice in 1024..1024 + row_size { sunlight[slice] == sunlight[slice - 1024] }
 }
 
-pub spec fn is_sunlight_of(sunlight: Sunlight, rig: Rig) -> Bool {
-  wraps_around(sunlight) and every slice in 0..1024 { sunlight[slice] == rig.power_in(slice) }
+pub spec fn is_sunlight_of(sunlight: Sunlight, rig: Rig, is_lit: Bool) -> Bool {
+  wraps_around(sunlight) and every slice in 0..1024 {
+    sunlight[slice] == if is_lit { rig.power_in(slice) } else { 0 }
+  }
 }
 
+pub const darkness: Sunlight = [0; 1024 + row_size]
+
 pub fn sunlight(rig: Rig) -> Sunlight {
-  claim is_sunlight_of(result, rig)
+  claim is_sunlight_of(result, rig, true)
 
   var powers: Sunlight = [0; 1024 + row_size]
   for slice in 0..powers.size { powers[slice] = i32(rig.solar_power(light_in(slice % 1024))) }

@@ -1,6 +1,7 @@
 // The hardware and its physics: a craft on a turntable, with a flywheel, fans and a battery. The
 // camera looks along the heading, and the solar panel is on the back.
 import ./angle { Angle, Light, full_light, light_in, slice_bits, slice_size }
+import ./eclipses { Schedule, Spell, no_eclipses }
 import ./units { Energy, Milliwatts, Ticks, degree_per_second, ticks_per_second, wheel_rpm }
 
 pub const top_wheel = 3000 * wheel_rpm
@@ -26,6 +27,7 @@ pub data Rig {
   capacity: Energy,
   has_fans: Bool,
   has_friction: Bool,
+  eclipses: Schedule = no_eclipses,
 }
 
 // The heading at which the panel faces the lamp.
@@ -69,6 +71,7 @@ pub type Craft {
   pub readonly wheel: Int,  // angular momentum, as seen from the room
   pub readonly charge: Int,
   pub readonly launch_momentum: Int,
+  pub spell: Spell,  // A craft has no clock, so whoever runs its ticks keeps this up to date.
 }
   // With fans and friction off, nothing changes the combined angular momentum.
   claim if not @rig.has_fans and not @rig.has_friction { @rate + @wheel == @launch_momentum }
@@ -80,14 +83,23 @@ pub type Craft {
 pub fn Craft.new(rig: Rig, heading: Angle, rate: Int, charge: Energy) -> Craft {
   require charge <= rig.capacity
 
-  Craft { rig, heading, rate, wheel: 0, charge, launch_momentum: rate }
+  Craft {
+    rig,
+    heading,
+    rate,
+    wheel: 0,
+    charge,
+    launch_momentum: rate,
+    spell: rig.eclipses.spell_at(0),
+  }
 }
 
 pub fn Craft.momentum(self) -> Int { @rate + @wheel }
 
 pub fn Craft.solar_power(self) -> Milliwatts {
-  claim result == @rig.power_at(@heading)
+  claim result == if @spell.is_lit { @rig.power_at(@heading) } else { 0 }
 
+  if not @spell.is_lit { return 0 }
   @rig.solar_power(@rig.charging_heading().light_from(@heading))
 }
 
@@ -131,7 +143,7 @@ pub fn peak_power(is_shooting: Bool) -> Milliwatts {
 // Runs one tick. Returns false if there wasn't enough power, in which case the motor, the fans and
 // the camera all stay off.
 pub inline fn Craft.tick(edit self, command: Command) -> Bool {
-  claim @rig == old @rig and @launch_momentum == old @launch_momentum
+  claim @rig == old @rig and @spell == old @spell and @launch_momentum == old @launch_momentum
   claim @heading == (old @heading).turned(@rate)
   claim if command.fans is :off { @charge >= old @charge - peak_power(command.is_shooting) }
 
@@ -195,7 +207,7 @@ pub inline fn Craft.glide(edit self, command: Command, ticks: Ticks) {
   require @is_steady(command)
   proved require (@wheel - ticks * command.torque).abs() <= top_wheel
   proved require @charge + ticks * @gain(command) >= 0
-  claim @rig == old @rig and @launch_momentum == old @launch_momentum
+  claim @rig == old @rig and @spell == old @spell and @launch_momentum == old @launch_momentum
   claim @heading == (old @heading).turned(ticks * @rate) and @rate == old @rate
   claim @wheel == old @wheel - ticks * command.torque
   claim @charge == min(old @charge + ticks * (old self).gain(command), @rig.capacity)
@@ -212,7 +224,10 @@ pub data Leg { ticks: Ticks, travel: Int, rate: Int, torque: Int, charge: Int }
 pub inline fn Craft.follow(edit self, leg: Leg) {
   proved require 0 <= leg.charge <= @rig.capacity, (@wheel - leg.torque).abs() <= top_wheel
   proved require @rig.has_fans or @rig.has_friction or leg.rate == @rate + leg.torque
-  claim @rig == old @rig and @launch_momentum == old @launch_momentum and @charge == leg.charge
+  claim @rig == old @rig
+    and @spell == old @spell
+    and @launch_momentum == old @launch_momentum
+    and @charge == leg.charge
 
   @wheel -= leg.torque
   @rate = leg.rate

@@ -22,6 +22,9 @@ pub spec fn Spell.has(self, time: Int) -> Bool {
   @start <= time and if @end is some(end) { time < end } else { true }
 }
 
+// Whether the lamp will never go out again.
+pub inline fn Spell.is_endless(self) -> Bool { @end is none }
+
 // Whether the lamp is as the spell says for all of it, and changes at its end.
 pub spec fn Schedule.has_spell(self, spell: Spell) -> Bool {
   opaque

@@ -2,6 +2,7 @@
 // steering rule and the planner with the real one, and has no shortcuts, agenda, tape or scouts.
 import ./angle { Angle, full_turn }
 import ./craft { Command, Craft, Fans, fan_power, fan_torque, peak_power }
+import ./eclipses { Schedule }
 import ./flight { Event, Outcome }
 import ./mission { Mission }
 import ./planner { Window, longest_turn, should_give_way }
@@ -25,6 +26,7 @@ type PlainFlight {
 fn PlainFlight.snapshot(self) -> Snapshot {
   Snapshot {
     now: @now,
+    spell: @craft.rig.eclipses.spell_at(@now),
     last_fix: @last_fix,
     charge: @craft.charge,
     heading: @craft.heading,
@@ -36,11 +38,18 @@ fn PlainFlight.snapshot(self) -> Snapshot {
   }
 }
 
+fn PlainFlight.is_lamp_out(self) -> Bool {
+  Schedule { start, duration, period, cutoff } = @craft.rig.eclipses
+  start <= @now < cutoff and (@now - start) % period < duration
+}
+
 fn PlainFlight.tick(edit self, bearing: Angle, fans: Fans, is_shooting: Bool) {
   torque = steering.torque(@believed_heading.offset_to(bearing), @believed_rate)
   _ = @craft.tick(Command { torque, fans, is_shooting })
   @now += 1
-  if @craft.heading.opposite().distance_to(@craft.rig.lamp) <= full_turn / 6 {
+  is_lit = not @is_lamp_out()
+  if is_lit != @craft.spell.is_lit { @craft.spell = @craft.rig.eclipses.spell_at(@now) }
+  if is_lit and @craft.heading.opposite().distance_to(@craft.rig.lamp) <= full_turn / 6 {
     (@believed_heading, @believed_rate, @last_fix) = (@craft.heading, @craft.rate, @now)
   } else {
     @believed_rate = @craft.rate + @drift
@@ -75,7 +84,10 @@ fn PlainFlight.photograph(edit self, job: Job) -> Outcome? {
 fn PlainFlight.rest(edit self, until: Int) {
   bearing = @craft.rig.lamp.opposite()
   while @now < until {
-    if @last_fix < @now and @is_settled_on(bearing) and not @craft.is_dead() {
+    if @last_fix < @now
+        and @is_settled_on(bearing)
+        and not @craft.is_dead()
+        and not @is_lamp_out() {
       @believed_heading = @believed_heading.turned(-2 * (full_turn / 6))
     }
 

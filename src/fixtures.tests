@@ -1,10 +1,11 @@
 // What the tests of several modules start from.
 import ./angle { Angle }
 import ./craft { Craft, Rig }
+import ./eclipses { Schedule, only_once }
 import ./mission { Mission }
 import ./satellite { Drift, Satellite }
 import ./targets { Targets }
-import ./units { Ticks, degree_per_second, joule, ticks_per_second }
+import ./units { Ticks, degree_per_second, joule, longest_time, ticks_per_second }
 
 pub fn degrees(whole: Int) -> Angle { Angle.from_millidegrees(whole * 1000) }
 pub fn seconds(whole: Int) -> Ticks { whole * ticks_per_second }
@@ -16,6 +17,18 @@ pub const desk = Rig {
   capacity: 300 * joule,
   has_fans: true,
   has_friction: true,
+}
+
+// The desk, with the lamp out between two times. They're in seconds.
+pub fn eclipsed(from: Int, to: Int, period: Int? = none, run_end: Int? = none) -> Rig {
+  eclipses = Schedule {
+    start: seconds(from),
+    duration: seconds(to - from),
+    period: period.map(whole => seconds(whole)) else only_once,
+    cutoff: run_end.map(whole => seconds(whole)) else longest_time,
+  }
+
+  Rig { ..desk, eclipses }
 }
 
 // `heading` is in degrees, and `spin` in degrees a second.

@@ -7,7 +7,8 @@ import ./craft {
   Fans, Rig, after_friction, camera_power, electronics_power, fan_power, fan_torque, peak_power,
   power_for, top_motor_power, top_wheel,
 }
-import ./satellite { Drift, Shot, sees_lamp, sensor_reach, shedding_power, shedding_threshold }
+import ./eclipses { Spell }
+import ./satellite { Drift, Shot, faces_lamp, sensor_reach, shedding_power, shedding_threshold }
 import ./steering { counts_as_settled, easing_distance, wanted_torque }
 import ./tape { Order }
 
@@ -15,6 +16,7 @@ pub spec data State {
   rig: Rig,
   drift: Drift,
   now: Int,
+  spell: Spell,
   heading: Angle,
   rate: Int,
   wheel: Int,
@@ -26,8 +28,22 @@ pub spec data State {
 }
 
 pub spec fn State.momentum(self) -> Int { @rate + @wheel }
-pub spec fn State.sees_lamp(self) -> Bool { sees_lamp(@rig, @heading) }
+pub spec fn State.sees_lamp(self) -> Bool { @spell.is_lit and faces_lamp(@rig, @heading) }
 pub spec fn State.error(self, bearing: Angle) -> Int { @believed_heading.offset_to(bearing) }
+
+pub spec fn State.solar_power(self) -> Int {
+  if @spell.is_lit { @rig.power_at(@heading) } else { 0 }
+}
+
+// Whether the lamp is as the schedule says.
+pub spec fn State.keeps_schedule(self) -> Bool {
+  @spell.has(@now) and @rig.eclipses.has_spell(@spell)
+}
+
+// Whether the lamp neither goes out nor comes back in this many ticks, or as the last one ends.
+pub spec fn State.keeps_spell(self, ticks: Int) -> Bool {
+  if @spell.end is some(end) { @now + ticks < end } else { true }
+}
 
 // What the believed rate is off by, once the sensors have been read.
 pub spec fn State.gyro_error(self) -> Int {
@@ -47,7 +63,9 @@ pub spec fn State.matches_sensors(self) -> Bool {
         and (not @sees_lamp() or @believed_heading == @heading)))
 }
 
-pub spec fn State.is_sound(self) -> Bool { @is_within_limits() and @matches_sensors() }
+pub spec fn State.is_sound(self) -> Bool {
+  @is_within_limits() and @matches_sensors() and @keeps_schedule()
+}
 
 // What a tick is asked to do.
 pub spec data Task { bearing: Angle, fans: Fans = :off, is_shooting: Bool = false }
@@ -65,10 +83,10 @@ pub spec fn State.wanted_torque(self, bearing: Angle) -> Int {
   wanted_torque(@error(bearing), @believed_rate)
 }
 
-// One tick of the hardware, and then of the sensors.
+// One tick of the hardware, and then of the lamp and the sensors.
 pub spec fn State.tick(self, task: Task) -> State {
   torque = max(min(@wanted_torque(task.bearing), @wheel + top_wheel), @wheel - top_wheel)
-  supply = @charge + @rig.power_at(@heading)
+  supply = @charge + @solar_power()
   balance = supply - task.base_power(@rig) - power_for(torque)
   (wheel, driven, left) = if balance >= 0 {
     (@wheel - torque, @rate + torque + @rig.push(task.fans), balance)
@@ -78,10 +96,17 @@ pub spec fn State.tick(self, task: Task) -> State {
 
   rate = after_friction(driven, @rig.has_friction)
   heading = @heading.plus(rate)
-  is_in_view = sees_lamp(@rig, heading)
+  spell = if @spell.end is some(end) and end == @now + 1 {
+    @rig.eclipses.spell_at(end)
+  } else {
+    @spell
+  }
+
+  is_in_view = spell.is_lit and faces_lamp(@rig, heading)
   State {
     ..self,
     now: @now + 1,
+    spell,
     heading,
     rate,
     wheel,
@@ -156,14 +181,12 @@ pub spec fn State.obey(self, order: Order, ticks: Int) -> State {
   if ticks <= 0 { self } else { @obey(order, ticks - 1).work_on(order) }
 }
 
-// Whether the craft has settled, unless that's at the lamp in a rest.
+// Whether the craft has settled, unless it's resting and either sees the lamp or knows it's out.
 pub spec fn State.may_stop(self, order: Order) -> Bool {
-  @is_settled_on(order.bearing) and (not order.is_resting or @last_fix < @now)
+  @is_settled_on(order.bearing) and (not order.is_resting or (@last_fix < @now and @spell.is_lit))
 }
 
-pub spec fn State.is_dead(self) -> Bool {
-  @charge == 0 and @rig.power_at(@heading) <= electronics_power
-}
+pub spec fn State.is_dead(self) -> Bool { @charge == 0 and @solar_power() <= electronics_power }
 
 // Whether it's time to shoot, or in a rest, to look for the lamp somewhere else.
 pub spec fn State.must_stop(self, order: Order) -> Bool {

@@ -1,13 +1,12 @@
 import random
 import ./angle { quarter_turn }
+import ./course { darkness }
 import ./craft { motor_power }
 import ./satellite { top_drift }
 
 test "a row's motor power is exact for every torque" {
   for torque in -top_torque..=top_torque { expect row_power(i32(torque)) == motor_power(torque) }
 }
-
-const darkness: Sunlight = [0; 1024 + row_size]
 
 fn open_course(error: Int, rate: Int, drift: Int, push: Int, has_friction: Bool) -> Course {
   Course {

@@ -19,6 +19,7 @@ import ./craft {
   steps_within,
 }
 import ./easing { ease }
+import ./eclipses { Spell }
 import ./model { State, Task }
 import ./path { Path, coasting_rate }
 import ./steering { dead_band, easing_distance, easing_rate, wanted_rate }
@@ -43,21 +44,23 @@ pub type Satellite {
   pub readonly believed_rate: Int,
   pub readonly last_fix: Ticks,  // when the heading was last known exactly
   is_shedding: Bool = false,
-  sunlight: Box<Sunlight>,
+  sunlights: Box<[Sunlight; 2]>,  // in an eclipse, and in the light
   pub readonly tape: Tape = Tape.blank(),
   path: Box<Path> = Box.of(Path.new()),
 
   // The state in which the shutter last opened. It takes no memory, and is only there for claims.
   pub readonly opening: ProofOnly<State?> = proof_only(none),
 }
-  claim @state().matches_sensors()
-  claim is_sunlight_of(@sunlight, @craft.rig)
+  claim @state().matches_sensors() and @state().keeps_schedule()
+  claim is_sunlight_of(@sunlights[0], @craft.rig, false)
+  claim is_sunlight_of(@sunlights[1], @craft.rig, true)
 
 pub spec fn Satellite.state(self) -> State {
   State {
     rig: @craft.rig,
     drift: @drift,
     now: @now,
+    spell: @craft.spell,
     heading: @craft.heading,
     rate: @craft.rate,
     wheel: @craft.wheel,
@@ -71,6 +74,8 @@ pub spec fn Satellite.state(self) -> State {
 
 // The controller is told where the craft was set down.
 pub fn Satellite.new(craft: Craft, drift: Drift) -> Satellite {
+  require craft.spell == craft.rig.eclipses.spell_at(0)
+
   Satellite {
     craft,
     drift,
@@ -78,12 +83,22 @@ pub fn Satellite.new(craft: Craft, drift: Drift) -> Satellite {
     believed_heading: craft.heading,
     believed_rate: craft.rate,
     last_fix: 0,
-    sunlight: Box.of(course.sunlight(craft.rig)),
+    sunlights: Box.of([course.darkness, course.sunlight(craft.rig)]),
   }
 }
 
-pub fn sees_lamp(rig: Rig, heading: Angle) -> Bool {
+pub fn faces_lamp(rig: Rig, heading: Angle) -> Bool {
   heading.distance_to(rig.charging_heading()) <= sensor_reach
+}
+
+inline fn sees_lamp(craft: Craft) -> Bool {
+  craft.spell.is_lit and faces_lamp(craft.rig, craft.heading)
+}
+
+// How many ticks a shortcut may run, on the way to `until`. The tick that ends as the lamp goes out
+// or comes back is always run by itself.
+inline fn Satellite.steady_lamp_ticks(self, until: Ticks) -> Ticks {
+  if @craft.spell.end is some(end) { min(until, end - 1) - @now } else { until - @now }
 }
 
 // Runs one tick, and reads the sensors. Returns false if there wasn't power for the command.
@@ -100,8 +115,9 @@ inline fn Satellite.tick(edit self, command: Command) -> Bool {
 
   is_powered = @craft.tick(command)
   @now += 1
+  if @craft.spell.end == @now { @craft.spell = @craft.rig.eclipses.spell_at(@now) }
 
-  if sees_lamp(@craft.rig, @craft.heading) {
+  if sees_lamp(@craft) {
     @believed_rate = @craft.rate
     @believed_heading = @craft.heading
     @last_fix = @now
@@ -200,7 +216,7 @@ fn Satellite.expose(edit self, shot: Shot) -> Exposure {
     invariant worst_error == opening.worst_error(shot.bearing, @now - start)
 
     spec done = @now - start
-    worst_error = max(worst_error, @dwell(shot.bearing, end - @now))
+    worst_error = max(worst_error, @dwell(shot.bearing, @steady_lamp_ticks(end)))
     proof worst_errors_add_up(opening, shot.bearing, done, @now - start - done)
     if @now == end { break }
 
@@ -269,9 +285,12 @@ fn Satellite.resting_fans(self, reserve: Energy) -> Fans {
   if @believed_momentum() > 0 { :clockwise } else { :counterclockwise }
 }
 
+// Whether the lamp is lit, and the sun sensor doesn't see it.
+inline fn Satellite.misses_lamp(self) -> Bool { @last_fix < @now and @craft.spell.is_lit }
+
 // Whether the gyro has drifted so far that the lamp isn't in view where it should be.
 fn Satellite.has_lost_lamp(self) -> Bool {
-  @last_fix < @now and @is_settled_on(@craft.rig.charging_heading()) and not @craft.is_dead()
+  @misses_lamp() and @is_settled_on(@craft.rig.charging_heading()) and not @craft.is_dead()
 }
 
 // Whether a craft that stays where it is will never have the charge to run its fans.
@@ -281,7 +300,8 @@ fn Satellite.cannot_afford_fans(self, reserve: Energy) -> Bool {
   highest_charge < reserve + shedding_power
 }
 
-// Whether a resting craft will never move again. It's only asked after a tick has read the sensors.
+// Whether a resting craft won't move again until the lamp changes. It's only asked after a tick has
+// read the sensors.
 fn Satellite.is_parked(self, reserve: Energy) -> Bool {
   if @craft.rate != 0 { return false }
   if @craft.is_dead() { return true }
@@ -290,18 +310,19 @@ fn Satellite.is_parked(self, reserve: Energy) -> Bool {
     and @steer_to(@craft.rig.charging_heading()).torque == 0
 }
 
-// Does the work of `step` for a parked craft, for all that's left of a rest at once.
+// Does the work of `step` for a parked craft, for as much of a rest as the lamp allows.
 fn Satellite.skip(edit self, order: Order) {
   proved require is_parked_in(@state(), order), @now < order.latest
-  claim @now == order.latest and @state() == (old @state()).rest(order, @now - old @now)
+  claim old @now <= @now <= order.latest and @state() == (old @state()).rest(order, @now - old @now)
 
-  ticks = order.latest - @now
+  ticks = @steady_lamp_ticks(order.latest)
+  if ticks == 0 { return }
   proof stays_parked(@state(), order, ticks)
   @is_shedding = @wants_to_shed()
   @craft.stand_still(ticks)
   @now += ticks
 
-  if sees_lamp(@craft.rig, @craft.heading) {
+  if sees_lamp(@craft) {
     @last_fix = @now
   } else {
     @believed_heading = @believed_heading.turned(ticks * @drift)

@@ -1,5 +1,6 @@
 import random
-import ./fixtures { degrees, desk, launch, seconds }
+import ./eclipses { Schedule, no_eclipses }
+import ./fixtures { degrees, desk, eclipsed, launch, seconds }
 import ./tape { Margin }
 import ./units { joule }
 
@@ -113,6 +114,46 @@ test "the fans wait until the battery is above its reserve" {
   expect satellite.craft.wheel.abs() <= wheel_rpm
 }
 
+test "in an eclipse the panel makes nothing, and the gyro drifts though it faces the lamp" {
+  var satellite =
+    launch(Rig { ..eclipsed(60, 120), has_friction: false }, drift: degree_per_second / 60)
+  satellite.rest(seconds(60), 0)
+  expect satellite.craft.charge == 300 * joule and satellite.last_fix == seconds(60) - 1
+
+  satellite.rest(seconds(120) - 1, 0)
+  expect 293 * joule < satellite.craft.charge <= 294 * joule + electronics_power
+  expect satellite.craft.heading.distance_to(degrees(-1)) <= 2 * millidegree
+  expect satellite.last_fix == seconds(60) - 1
+
+  satellite.rest(seconds(120), 0)
+  expect satellite.last_fix == seconds(120)
+    and satellite.believed_heading == satellite.craft.heading
+}
+
+test "a craft doesn't search for a lamp that's out, and does once it's back" {
+  var satellite = launch(eclipsed(0, 600), drift: top_drift)
+  satellite.rest(seconds(600) - 1, 0)
+  expect satellite.craft.heading.distance_to(degrees(-100)) < 100 * millidegree
+  satellite.rest(seconds(625), 0)
+  expect satellite.craft.heading.distance_to(degrees(0)) <= millidegree
+}
+
+test "a flat craft revives if the returning lamp lights its panel enough" {
+  (heading, revives) = each((0, true), (80, true), (85, false), (180, false))
+  var satellite = launch(eclipsed(0, 100), heading, joules: 0, drift: 1000)
+  satellite.rest(seconds(100), 0)
+  expect satellite.craft.charge == 0
+  satellite.rest(seconds(900), 0)
+  expect satellite.craft.charge == if revives { 300 * joule } else { 0 }
+}
+
+test "an exposure may run across either edge of an eclipse" {
+  // The shutter is open from 20 to 30 seconds, and the gyro drifts by a sixth of a degree in each.
+  (from, to, is_picture) = each((25, 99, true), (23, 99, false), (17, 22, true), (15, 22, false))
+  var satellite = launch(eclipsed(from, to), drift: top_drift)
+  expect (satellite.photograph(job_at(0)) is :picture(_)) == is_picture
+}
+
 fn Satellite.controller_state(self) -> (Ticks, Angle, Int, Ticks, Bool) {
   (@now, @believed_heading, @believed_rate, @last_fix, @is_shedding)
 }
@@ -217,13 +258,22 @@ fn random_bearing(edit rng: random.Rng) -> Angle {
   }
 }
 
-fn random_satellite(edit rng: random.Rng) -> Satellite {
+// From a flicker to a minute or so.
+fn random_eclipses(edit rng: random.Rng) -> Schedule {
+  scale = pick(edit rng, [3, 300, 6000])
+  duration = 1 + rng.below(scale)
+  period = duration + 1 + rng.below(scale)
+  Schedule { start: rng.below(scale), duration, period, cutoff: rng.below(40_000) }
+}
+
+fn random_satellite(edit rng: random.Rng, eclipses: Schedule = no_eclipses) -> Satellite {
   rig = Rig {
     lamp: random_bearing(edit rng),
     lamp_power: pick(edit rng, [1000, 1500, rng.below(900), rng.below(1_000_001)]),
     capacity: pick(edit rng, [300, 1 + rng.below(60)]) * joule,
     has_fans: rng.below(4) > 0,
     has_friction: rng.below(4) > 0,
+    eclipses,
   }
 
   spin = pick(edit rng, [0, 0, 15, 100, 720]) * rng.between(-degree_per_second, degree_per_second)
@@ -244,8 +294,8 @@ fn random_job(edit rng: random.Rng, now: Ticks) -> Job {
 }
 
 // Gives a drawn craft a series of drawn orders, and compares its whole state after each.
-fn compare_with_every_tick(edit rng: random.Rng) {
-  var fast = random_satellite(edit rng), plain = copy fast
+fn compare_with_every_tick(edit rng: random.Rng, eclipses: Schedule = no_eclipses) {
+  var fast = random_satellite(edit rng, eclipses), plain = copy fast
   reserve = rng.below(fast.craft.rig.capacity)
   for _ in 0..20 {
     job = random_job(edit rng, fast.now)
@@ -270,6 +320,14 @@ test "pictures and rests give the same state as running every tick" {
 test "pictures and rests give the same state as running every tick, from any seed" (seed: u32) {
   var rng = random.new(seed)
   compare_with_every_tick(edit rng)
+}
+
+test "they do across the edges of eclipses too" {
+  var rng = random.new(each(0..8))
+  for _ in 0..50 {
+    eclipses = random_eclipses(edit rng)
+    compare_with_every_tick(edit rng, eclipses)
+  }
 }
 
 test "a turn from right across the table goes the way that it would tick by tick" {

@@ -136,7 +136,7 @@ inline fn Satellite.follow(edit self, forward: Sign, leg: Leg) {
   @craft.follow(Leg { ..leg, travel, rate: forward * leg.rate, torque: forward * leg.torque })
   @now += leg.ticks
 
-  if sees_lamp(@craft.rig, @craft.heading) {
+  if sees_lamp(@craft) {
     @believed_rate = @craft.rate
     @believed_heading = @craft.heading
     @last_fix = @now
@@ -186,14 +186,14 @@ fn Satellite.step(edit self, order: Order) {
   bearing = order.bearing
   is_early = @now < order.earliest
   until = if is_early and @is_near(bearing) { order.earliest } else { order.latest }
-  var leeway = Leeway { ticks: min(until - @now, @craft.charge / peak_power(false)) }
+  var leeway = Leeway { ticks: min(@steady_lamp_ticks(until), @craft.charge / peak_power(false)) }
   var fans = Fans.off, stops_when_settled = not is_early
   if order.is_resting {
     @is_shedding = @wants_to_shed()
     fans = @resting_fans(order.reserve)
     ticks = @steady_fan_ticks(leeway.ticks, order.reserve)
     leeway = Leeway { ..shedding_leeway(@craft.rig, @is_shedding, @believed_momentum()), ticks }
-    stops_when_settled = @last_fix < @now  // It has then lost the lamp.
+    stops_when_settled = @misses_lamp()  // It has then lost the lamp.
   }
 
   spec state = @state()
@@ -201,14 +201,15 @@ fn Satellite.step(edit self, order: Order) {
   prove state == start.prepared_for(order) and task == start.task_for(order)
   prove is_leeway_of(leeway, start, order)
 
+  sunlight = @sunlights[Int(@craft.spell.is_lit)]
   error = @believed_heading.offset_to(bearing)
   if error.abs() > easing_distance {
     leading = if @craft.rate.abs() > coasting_rate { @craft.rate } else { error }
     forward = if leading < 0 { -1 } else { 1 }
     if @course(forward, bearing, fans, leeway, top_rate) is some(course)
-        and @path.turn(course, @sunlight) is some(leg) {
+        and @path.turn(course, sunlight) is some(leg) {
       proof {
-        leg_is_a_shortcut(state, task, course, forward, leeway, top_rate, @sunlight, leg)
+        leg_is_a_shortcut(state, task, course, forward, leeway, top_rate, sunlight, leg)
         model.runs_keep_the_rules(state, task, leg.ticks)
         shortcut_is_a_step(start, order, leeway, leg.ticks)
       }
@@ -223,9 +224,9 @@ fn Satellite.step(edit self, order: Order) {
 
     forward = if error < 0 { -1 } else { 1 }
     if @course(forward, bearing, fans, leeway, top_easing_rate) is some(course)
-        and ease(course, @sunlight, stops_when_settled) is some(leg) {
+        and ease(course, sunlight, stops_when_settled) is some(leg) {
       proof {
-        leg_is_a_shortcut(state, task, course, forward, leeway, top_easing_rate, @sunlight, leg)
+        leg_is_a_shortcut(state, task, course, forward, leeway, top_easing_rate, sunlight, leg)
         model.runs_keep_the_rules(state, task, leg.ticks)
         shortcut_is_a_step(start, order, leeway, leg.ticks)
       }

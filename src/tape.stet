@@ -2,11 +2,13 @@
 //
 // A turn doesn't depend on the time. Nor does it depend on the momentum or the charge, until one of
 // them meets a limit or switches the fans. So if all else is equal, and they differ by less than
-// that, two crafts move alike, and the difference stays as it was.
+// that, two crafts move alike, and the difference stays as it was. Eclipses do depend on the
+// time, so a tape is only used once there are none to come.
 part proofs/tape
 
 import ./angle { Angle }
 import ./craft { Rig, top_torque, top_wheel }
+import ./eclipses { Spell }
 import ./model { State, Task }
 import ./satellite { Drift, shedding_power }
 import ./units { Energy, Ticks, ticks_per_second }
@@ -14,6 +16,7 @@ import ./units { Energy, Ticks, ticks_per_second }
 // All that changes as a satellite flies.
 pub data Snapshot {
   now: Ticks,
+  spell: Spell,
   last_fix: Ticks,
   charge: Int,
   heading: Angle,
@@ -29,6 +32,7 @@ pub spec fn Snapshot.state(self, rig: Rig, drift: Drift) -> State {
     rig,
     drift,
     now: @now,
+    spell: @spell,
     heading: @heading,
     rate: @rate,
     wheel: @momentum - @rate,
@@ -145,6 +149,7 @@ inline fn Turn.suits(self, state: Snapshot, order: Order) -> Bool {
 inline fn Turn.end_from(self, state: Snapshot) -> Snapshot {
   Snapshot {
     now: state.now + @ticks,
+    spell: state.spell,
     last_fix: if @ticks_to_fix > 0 { state.now + @ticks_to_fix } else { state.last_fix },
     charge: state.charge + @charge_gain,
     heading: @after.heading,
@@ -225,7 +230,7 @@ pub inline fn Tape.replay(
   order: Order,
 ) -> Snapshot? {
   require order.earliest <= order.latest
-  proved require state.state(rig, drift).is_sound(), state.now > 0
+  proved require state.state(rig, drift).is_sound(), state.now > 0, state.spell.is_endless()
   claim if result is some(end) { state.now <= end.now <= order.latest }
   claim if result is some(end) {
     state.state(rig, drift).reaches(order, end.state(rig, drift))

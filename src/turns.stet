@@ -6,6 +6,7 @@ pub inline fn Satellite.snapshot(self) -> Snapshot {
 
   Snapshot {
     now: @now,
+    spell: @craft.spell,
     last_fix: @last_fix,
     charge: @craft.charge,
     heading: @craft.heading,
@@ -33,6 +34,7 @@ pub inline fn Satellite.jump_to(edit self, state: Snapshot) {
   claim @craft.launch_momentum == old @craft.launch_momentum
 
   @craft.jump_to(state.heading, state.rate, state.momentum, state.charge)
+  @craft.spell = state.spell
   (@now, @last_fix, @is_shedding) = (state.now, state.last_fix, state.is_shedding)
   (@believed_heading, @believed_rate) = (state.believed_heading, state.believed_rate)
 }
@@ -139,7 +141,7 @@ inline fn Satellite.should_pause(self, order: Order) -> Bool {
 // Steers until the craft has taken one step within `easing_distance`, or has to pause.
 fn Satellite.record_turn(edit self, order: Order) {
   require @now < order.latest, order.earliest <= order.latest
-  proved require not @state().must_stop(order), @now > 0
+  proved require not @state().must_stop(order), @now > 0, @craft.spell.is_endless()
   claim old @now <= @now <= order.latest and (old @state()).reaches(order, @state())
   claim @craft.rig == old @craft.rig and @craft.launch_momentum == old @craft.launch_momentum
 
@@ -196,10 +198,12 @@ inline fn Satellite.advance(edit self, order: Order) {
     return
   }
 
-  if @tape.is_recording { return @record_turn(order) }
-  if @tape.replay(@craft.rig, @drift, @snapshot(), order) is some(state) {
-    proof model.orders_keep_the_rules(start, order, state.now - @now)
-    return @jump_to(state)
+  if @craft.spell.is_endless() {
+    if @tape.is_recording { return @record_turn(order) }
+    if @tape.replay(@craft.rig, @drift, @snapshot(), order) is some(state) {
+      proof model.orders_keep_the_rules(start, order, state.now - @now)
+      return @jump_to(state)
+    }
   }
 
   loop {

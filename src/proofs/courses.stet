@@ -49,7 +49,7 @@ spec fn after_leg(
   charge: Int,
 ) -> State {
   heading = state.heading.plus(travel)
-  is_in_view = sees_lamp(state.rig, heading)
+  is_in_view = state.spell.is_lit and faces_lamp(state.rig, heading)
   drifted = if state.sees_lamp() { state.drift } else { ticks * state.drift }
   State {
     ..state,
@@ -121,7 +121,7 @@ proof fn follows_course(
   ticks: Int,
 ) {
   require is_course_of(course, state, task, forward, leeway, fastest),
-    is_sunlight_of(sunlight, state.rig)
+    is_sunlight_of(sunlight, state.rig, state.spell.is_lit)
   require ticks >= 0, state.charge >= ticks * task.most_power(state.rig)
   require every tick in 0..ticks { course.allows(tick, fastest) }
   claim state.run(task, ticks) == on_course(state, course, forward, sunlight, ticks)
@@ -168,7 +168,7 @@ proof fn leg_is_a_shortcut(
   leg: Leg,
 ) {
   require is_course_of(course, state, task, forward, leeway, fastest),
-    is_sunlight_of(sunlight, state.rig)
+    is_sunlight_of(sunlight, state.rig, state.spell.is_lit)
   require state.charge >= leeway.ticks * task.most_power(state.rig),
     course.has_leg(sunlight, leg, fastest)
   claim state.run(task, leg.ticks) == after_leg(

@@ -24,7 +24,8 @@ proof fn light_is_kept(state: State, travel: Int) {
 
 proof fn view_is_kept(state: State, travel: Int) {
   require keeps_view(state, travel)
-  claim sees_lamp(state.rig, state.heading.plus(travel)) == state.sees_lamp()
+  claim (state.spell.is_lit and faces_lamp(state.rig, state.heading.plus(travel)))
+    == state.sees_lamp()
 }
 
 // Whether these ticks would all have the same torque, rate and light, and the power for them.
