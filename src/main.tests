@@ -52,6 +52,12 @@ test "each kind of failure has its message and its exit code" with scenarios {
       == CommandResult { exit_code: 1, stderr: "desksat: line 2: at= is missing\n" }
     expect run_command("", input: "")
       == CommandResult { exit_code: 1, stderr: "desksat: a run line is needed\n" }
+    expect run_command("", input: "run for=1h\nlamp at=180\neclipse from=10m to=20m every=10m\n")
+      == CommandResult {
+        exit_code: 1,
+        stderr: "desksat: line 3: every= must be longer than the eclipse\n",
+      }
+
     expect run_command("x")
       == CommandResult { exit_code: 2, stderr: "desksat: \"x\": no such file or folder\n" }
     expect run_command("--show all").exit_code == 2

@@ -1,6 +1,7 @@
 // Reads a mission from text. README.md describes the format.
 import ./angle { Angle, steps_in }
 import ./craft { Rig }
+import ./eclipses { Schedule, only_once }
 import ./fields { Fields, Mistake }
 import ./mission { Mission }
 import ./satellite { Shot }
@@ -12,12 +13,15 @@ import ./units { Ticks, degree_per_second, joule, longest_time }
 pub data Invalid { line: Int?, message: Text }
 
 // The lines that may each appear once.
-table Section | is_required: Bool {
-  run         | true
-  lamp        | true
-  battery     | false
-  craft       | false
+table Section | if_missing: Missing | article: Str {
+  run         | :mistake            | "a"
+  lamp        | :mistake            | "a"
+  battery     | :defaults           | "a"
+  craft       | :defaults           | "a"
+  eclipse     | :nothing            | "an"
 }
+
+type Missing = mistake | defaults | nothing
 
 fn take_angle(edit fields: Fields, key: Str, default: Str? = none) -> Angle {
   Angle.from_millidegrees(fields.number(key, "-360", "360", default))
@@ -27,6 +31,22 @@ fn take_duration(edit fields: Fields, key: Str, default: Str? = none) -> Ticks {
   ticks = fields.time(key, default)
   if ticks == 0 { fail Mistake { message: "{key}= must be more than 0" } }
   ticks
+}
+
+// The schedule is cut off later, since the run's length may not be known yet.
+fn take_eclipses(edit fields: Fields) -> Schedule {
+  start = fields.time("from", "0")
+  duration = fields.time("to") - start
+  period = if fields.has("every") { fields.time("every") } else { only_once }
+  if duration <= 0 {
+    fail Mistake { message: "the eclipse must end after it begins" }
+  }
+
+  if period <= duration {
+    fail Mistake { message: "every= must be longer than the eclipse" }
+  }
+
+  Schedule { start, duration, period, cutoff: longest_time }
 }
 
 fn read_section(edit mission: Mission, section: Section, words: [Str]) {
@@ -50,6 +70,7 @@ fn read_section(edit mission: Mission, section: Section, words: [Str]) {
       mission.rig.has_fans = fields.switch("fans")
       mission.rig.has_friction = fields.switch("friction")
     }
+    :eclipse => mission.rig.eclipses = take_eclipses(edit fields)
   }
 
   fields.finish()
@@ -110,6 +131,7 @@ type Draft {
   seen: List<Section> = [],
   targets: Builder = Builder.new(),
   lines: Int = 0,
+  eclipse_line: Int? = none,
 
   // The opening time and the line of each target that may be the first to open after the run ends.
   latecomers: List<(Ticks, Int)> = [],
@@ -130,11 +152,15 @@ fn Draft.read_line(edit self, line: Str) {
   keyword = words.first() else return
   if keyword == "target" { return @add_target(read_target(words[1..])) }
   section = Section.from_name(keyword) else fail Mistake {
-    message: "expected run, lamp, battery, craft or target, but found \"{keyword}\"",
+    message: "expected run, lamp, battery, craft, eclipse or target, but found \"{keyword}\"",
   }
 
-  if @seen.has(section) { fail Mistake { message: "there's already a {keyword} line" } }
+  if @seen.has(section) {
+    fail Mistake { message: "there's already {section.article} {keyword} line" }
+  }
+
   @seen.push(section)
+  if section is :eclipse { @eclipse_line = @lines }
   read_section(edit @mission, section, words[1..])
 }
 
@@ -171,17 +197,27 @@ fn Draft.read_lines(edit self, bytes: [u8]) {
 }
 
 fn Draft.finish(take self) -> Mission fails Invalid {
-  Draft { mission: so_far, seen, targets, latecomers, mistake, .. } = take self
+  Draft { mission: so_far, seen, targets, eclipse_line, latecomers, mistake, .. } = take self
   if mistake is some(invalid) { fail invalid }
 
   var mission = so_far
   for section in Section.all {
     if seen.has(section) { continue }
-    if section.is_required {
-      fail Invalid { line: none, message: "a {section.name} line is needed" }
+    match section.if_missing {
+      :mistake => fail Invalid { line: none, message: "a {section.name} line is needed" }
+      :defaults => read_section(edit mission, section, []) catch _ {
+        panic("its settings all have defaults")
+      }
+      :nothing => {}
+    }
+  }
+
+  if eclipse_line is some(line) {
+    if mission.rig.eclipses.start >= mission.length {
+      fail Invalid { line, message: "the eclipse must begin before the run ends" }
     }
 
-    read_section(edit mission, section, []) catch _ { panic("its settings all have defaults") }
+    mission.rig.eclipses.cutoff = mission.length
   }
 
   if latecomers.first_where(((opens, _)) => opens >= mission.length) is some((_, line)) {

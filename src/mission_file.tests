@@ -1,5 +1,5 @@
 import sim
-import ./fixtures { degrees, desk, seconds }
+import ./fixtures { degrees, desk, eclipsed, seconds }
 
 const head = "run for=10m\nlamp at=180\n"
 
@@ -50,7 +50,7 @@ test "every setting is read, in any order, among comments and blank lines" {
 
 test "a mistake is reported with its line" {
   (line, start) = each(
-    ("moon at=3", "expected run, lamp, battery, craft or target"),
+    ("moon at=3", "expected run, lamp, battery, craft, eclipse or target"),
     ("lamp at=0", "there's already a lamp line"),
     ("craft fans", "expected KEY=VALUE"),
     ("craft fans=no", "fans= must be on or off"),
@@ -68,6 +68,14 @@ test "a mistake is reported with its line" {
     ("target a at=3 every=1m", "to= is missing"),
     ("target a at=3 to=5s every=4s", "every= must be at least"),
     ("target a at=3 from=10m", "the window must open before the run ends"),
+    ("eclipse from=1m", "to= is missing"),
+    ("eclipse to=0", "the eclipse must end after it begins"),
+    ("eclipse from=2m to=1m", "the eclipse must end after it begins"),
+    ("eclipse from=1m to=2m every=1m", "every= must be longer than the eclipse"),
+    ("eclipse from=1m to=2m every=0", "every= must be longer than the eclipse"),
+    ("eclipse from=9m to=20m every=10m", "every= must be longer than the eclipse"),
+    ("eclipse from=10m to=11m", "the eclipse must begin before the run ends"),
+    ("eclipse to=1m at=3", "at= isn't a setting"),
   )
   _ = parse(head + line) catch e {
     expect e.line == 3 and e.message.starts_with(start)
@@ -80,13 +88,29 @@ test "a mistake is reported with its line" {
 expect parse("lamp at=0") fails Invalid { line: none, message: "a run line is needed" }
 expect parse("run for=1s") fails Invalid { line: none, message: "a lamp line is needed" }
 
+expect parse("{head}eclipse to=1m\neclipse from=2m to=3m") fails Invalid {
+  line: 4,
+  message: "there's already an eclipse line",
+}
+
+expect parse("eclipse from=10m to=11m\n{head}") fails Invalid { line: 1, .. }
+
+test "an eclipse is cut off at the run's end, wherever its line is" {
+  (line, rig) = each(
+    ("eclipse to=1m", eclipsed(0, 60, run_end: 600)),
+    ("eclipse from=9m to=36500d", eclipsed(540, 36_500 * 86_400, run_end: 600)),
+    ("eclipse every=61s to=3m from=2m", eclipsed(120, 180, period: 61, run_end: 600)),
+  )
+  expect parse(each("{head}{line}", "{line}\n{head}")).rig == rig
+}
+
 // The plain version, which has the whole text, and splits every line into words.
 fn plain_parse(bytes: [u8]) -> Mission fails Invalid {
   text = bytes.utf8() else fail Invalid { line: none, message: "the mission isn't UTF-8 text" }
   var mission = blank_mission()
   var seen = List<Section>()
   var targets = Builder.new()
-  var openings = List<(Ticks, Int)>()
+  var openings = List<(Ticks, Int)>(), eclipse_line = 0
   for index, line in text.trim_prefix("\u{feff}").lines() {
     words = line.cut('#').0.words().list()
     keyword = words.first() else continue
@@ -97,11 +121,15 @@ fn plain_parse(bytes: [u8]) -> Mission fails Invalid {
         openings.push((target.opens, index + 1))
       } else {
         section = Section.from_name(keyword) else fail Mistake {
-          message: "expected run, lamp, battery, craft or target, but found \"{keyword}\"",
+          message: "expected run, lamp, battery, craft, eclipse or target, but found \"{keyword}\"",
         }
 
-        if seen.has(section) { fail Mistake { message: "there's already a {keyword} line" } }
+        if seen.has(section) {
+          fail Mistake { message: "there's already {section.article} {keyword} line" }
+        }
+
         seen.push(section)
+        if keyword == "eclipse" { eclipse_line = index + 1 }
         read_section(edit mission, section, words[1..])
       }
     } catch mistake {
@@ -110,12 +138,19 @@ fn plain_parse(bytes: [u8]) -> Mission fails Invalid {
   }
 
   for section in Section.all {
-    if seen.has(section) { continue }
-    if section.is_required {
+    if seen.has(section) or section is :eclipse { continue }
+    if section is :run | :lamp {
       fail Invalid { line: none, message: "a {section.name} line is needed" }
     }
 
     read_section(edit mission, section, []) catch _ { panic("its settings all have defaults") }
+  }
+
+  if eclipse_line > 0 {
+    mission.rig.eclipses.cutoff = mission.length
+    if mission.rig.eclipses.count() == 0 {
+      fail Invalid { line: eclipse_line, message: "the eclipse must begin before the run ends" }
+    }
   }
 
   if openings.first_where(((opens, _)) => opens >= mission.length) is some((_, line)) {
@@ -158,6 +193,11 @@ test "a mission that comes in pieces is read as the plain version reads it" (_se
   for _ in 0..30 {
     var lines: List<List<u8>> = [concat(["run for=10m"]), concat(["lamp at=180"])]
     for _ in 0..Sim.below(4) { lines.insert(Sim.below(lines.size + 1), any_target_line()) }
+    for _ in 0..sim.one_of([0, 0, 1, 1, 2]) {
+      eclipse = concat(["eclipse from={8 + Sim.below(3)}m to=11m every={2 + Sim.below(5)}m"])
+      lines.insert(Sim.below(lines.size + 1), eclipse)
+    }
+
     marks = byte_order_mark.repeat(sim.one_of([0, 0, 0, 0, 0, 1, 2, 3]))
     text = concat([marks, lines.join(concat([sim.one_of(["\n", "\r\n", "\n\n"])]))])
     trace(text.utf8_lossy())
