@@ -1,5 +1,5 @@
 // When the lamp is out.
-import ./units { Ticks, longest_time }
+import ./units { Energy, Ticks, longest_time }
 
 // The period of an eclipse that doesn't repeat, since no run lasts this long.
 pub const only_once = longest_time + 1
@@ -34,6 +34,9 @@ pub spec fn Schedule.has_spell(self, spell: Spell) -> Bool {
   }) and if spell.end is some(end) { @is_out_at(end) == spell.is_lit } else { true }
 }
 
+// The end of an eclipse, and what the battery held then.
+pub data Dawn { time: Ticks, charge: Energy }
+
 // How many eclipses begin before the run ends.
 pub fn Schedule.count(self) -> Size { max(@cutoff - @start, 0).ceil_div(@period) }
 
@@ -45,10 +48,10 @@ fn Schedule.light(self, start: Ticks, next_eclipse: Int) -> Spell {
 pub fn Schedule.spell_at(self, time: Ticks) -> Spell {
   claim result.has(time) and @has_spell(result)
 
-  if time >= @cutoff { return Spell { is_lit: true, start: @cutoff, end: none } }
-  if time < @start { return @light(0, @start) }
+  in_run = min(time, @cutoff - 1)
+  if in_run < @start { return @light(0, @start) }
 
-  dusk = time - (time - @start) % @period
+  dusk = in_run - (in_run - @start) % @period
   dawn = min(dusk + @duration, @cutoff)
   if time < dawn { return Spell { is_lit: false, start: dusk, end: dawn } }
   @light(dawn, dusk + @period)

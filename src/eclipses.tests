@@ -36,4 +36,6 @@ test "the spells of each small schedule take turns, and fill the run" {
   }
 
   expect schedule.count() == eclipses
+  expect schedule.spell_at(cutoff)
+    == if spell.is_lit { spell } else { Spell { is_lit: true, start: cutoff, end: none } }
 }

@@ -2,7 +2,7 @@
 // steering rule and the planner with the real one, and has no shortcuts, agenda, tape or scouts.
 import ./angle { Angle, full_turn }
 import ./craft { Command, Craft, Fans, fan_power, fan_torque, peak_power }
-import ./eclipses { Schedule }
+import ./eclipses { Dawn, Schedule }
 import ./flight { Event, Outcome }
 import ./mission { Mission }
 import ./planner { Window, longest_turn, should_give_way }
@@ -21,6 +21,7 @@ type PlainFlight {
   now: Int = 0,
   last_fix: Int = 0,
   is_shedding: Bool = false,
+  dawns: List<Dawn> = [],
 }
 
 fn PlainFlight.snapshot(self) -> Snapshot {
@@ -35,6 +36,7 @@ fn PlainFlight.snapshot(self) -> Snapshot {
     believed_rate: i32(@believed_rate),
     momentum: i32(@craft.rate + @craft.wheel),
     is_shedding: @is_shedding,
+    lowest_dawn: @dawns.min_by(dawn => (dawn.charge, dawn.time)),
   }
 }
 
@@ -48,6 +50,7 @@ fn PlainFlight.tick(edit self, bearing: Angle, fans: Fans, is_shooting: Bool) {
   _ = @craft.tick(Command { torque, fans, is_shooting })
   @now += 1
   is_lit = not @is_lamp_out()
+  if is_lit and not @craft.spell.is_lit { @dawns.push(Dawn { time: @now, charge: @craft.charge }) }
   if is_lit != @craft.spell.is_lit { @craft.spell = @craft.rig.eclipses.spell_at(@now) }
   if is_lit and @craft.heading.opposite().distance_to(@craft.rig.lamp) <= full_turn / 6 {
     (@believed_heading, @believed_rate, @last_fix) = (@craft.heading, @craft.rate, @now)

@@ -46,6 +46,37 @@ test "with fans and friction off, the flywheel ends up with all of the first spi
   })
 }
 
+// Expects these totals of a mission whose lamp is at 180 degrees.
+fn expect_totals(lines: [Str], totals: [Str]) {
+  with_tool(() => {
+    expect run_command("--show totals", input: "lamp at=180\n" + lines.join("\n"))
+      == CommandResult { stdout: totals.join("\n") + "\n" }
+  })
+}
+
+test "the totals give the lowest end of an eclipse, and the earliest wins a tie" with scenarios {
+  expect_totals(
+    ["run for=3h1m", "eclipse from=55m to=90m every=90m", "craft drift=0"],
+    [
+      "0 pictures taken, 0 opportunities lost",
+      "2 eclipses, with the battery down to 30% at 1:30:00.00",
+      "At 3:01:00.00 the battery is at 48% and the flywheel at 0 rpm.",
+    ],
+  )
+}
+
+test "an eclipse that the run cuts short counts, and ends with the run" with scenarios {
+  // The first takes 60 J, the minute of light gives back 54 J, and the second takes 57 J.
+  expect_totals(
+    ["run for=20m30s", "eclipse to=10m every=11m", "craft drift=0"],
+    [
+      "0 pictures taken, 0 opportunities lost",
+      "2 eclipses, with the battery down to 79% at 0:20:30.00",
+      "At 0:20:30.00 the battery is at 79% and the flywheel at 0 rpm.",
+    ],
+  )
+}
+
 test "each kind of failure has its message and its exit code" with scenarios {
   with_tool(() => {
     expect run_command("", input: "run for=1m\nlamp\n")

@@ -7,10 +7,11 @@ import ./craft {
   Fans, Rig, after_friction, camera_power, electronics_power, fan_power, fan_torque, peak_power,
   power_for, top_motor_power, top_wheel,
 }
-import ./eclipses { Spell }
+import ./eclipses { Dawn, Spell }
 import ./satellite { Drift, Shot, faces_lamp, sensor_reach, shedding_power, shedding_threshold }
 import ./steering { counts_as_settled, easing_distance, wanted_torque }
 import ./tape { Order }
+import ./units { Energy }
 
 pub spec data State {
   rig: Rig,
@@ -25,6 +26,7 @@ pub spec data State {
   believed_rate: Int,
   last_fix: Int,
   is_shedding: Bool,
+  lowest_dawn: Dawn?,
 }
 
 pub spec fn State.momentum(self) -> Int { @rate + @wheel }
@@ -83,6 +85,17 @@ pub spec fn State.wanted_torque(self, bearing: Angle) -> Int {
   wanted_torque(@error(bearing), @believed_rate)
 }
 
+// The lowest end of any eclipse, after a tick that leaves this charge. The earliest wins a tie.
+spec fn State.next_lowest_dawn(self, charge: Energy) -> Dawn? {
+  time = @spell.end else return @lowest_dawn
+  is_lowest = if @lowest_dawn is some(lowest) { charge < lowest.charge } else { true }
+  if time == @now + 1 and not @spell.is_lit and is_lowest {
+    Dawn { time, charge }
+  } else {
+    @lowest_dawn
+  }
+}
+
 // One tick of the hardware, and then of the lamp and the sensors.
 pub spec fn State.tick(self, task: Task) -> State {
   torque = max(min(@wanted_torque(task.bearing), @wheel + top_wheel), @wheel - top_wheel)
@@ -114,6 +127,7 @@ pub spec fn State.tick(self, task: Task) -> State {
     believed_heading: if is_in_view { heading } else { @believed_heading.plus(rate + @drift) },
     believed_rate: if is_in_view { rate } else { rate + @drift },
     last_fix: if is_in_view { @now + 1 } else { @last_fix },
+    lowest_dawn: @next_lowest_dawn(min(left, @rig.capacity)),
   }
 }
 

@@ -1,6 +1,6 @@
 // The text of a run: a line for each event, and then the totals.
 import ./angle { full_turn }
-import ./craft { Craft }
+import ./craft { Craft, Rig }
 import ./flight { Event, Move, Outcome }
 import ./mission { Mission }
 import ./page { Page, put, put_clock, put_number, put_spaces, put_thousandths }
@@ -89,7 +89,8 @@ inline fn put_details(edit line: [u8], edit at: Size, event: Event) {
   }
 }
 
-fn battery_percent(craft: Craft) -> Int { craft.charge * 100 / craft.rig.capacity }
+fn percent_of(rig: Rig, charge: Int) -> Int { charge * 100 / rig.capacity }
+fn battery_percent(craft: Craft) -> Int { percent_of(craft.rig, craft.charge) }
 fn wheel_speed(craft: Craft) -> Int { craft.wheel / wheel_rpm }
 
 type Columns { time_width: Size, name_width: Size }
@@ -144,6 +145,12 @@ fn totals_text(counts: [Int], end: Satellite) -> Text {
     if verdict != :picture and count > 0 {
       text.add("  {count.with_commas()}: {verdict.heading}\n")
     }
+  }
+
+  if end.lowest_dawn is some(dawn) {
+    rig = end.craft.rig
+    text.add("{rig.eclipses.count().with_noun("eclipse")}, with the battery down to ")
+    text.add("{percent_of(rig, dawn.charge)}% at {clock_text(dawn.time)}\n")
   }
 
   text.add("At {clock_text(end.now)} the battery is at {battery_percent(end.craft)}%")

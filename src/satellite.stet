@@ -19,7 +19,7 @@ import ./craft {
   steps_within,
 }
 import ./easing { ease }
-import ./eclipses { Spell }
+import ./eclipses { Dawn, Spell }
 import ./model { State, Task }
 import ./path { Path, coasting_rate }
 import ./steering { dead_band, easing_distance, easing_rate, wanted_rate }
@@ -44,7 +44,8 @@ pub type Satellite {
   pub readonly believed_rate: Int,
   pub readonly last_fix: Ticks,  // when the heading was last known exactly
   is_shedding: Bool = false,
-  sunlights: Box<[Sunlight; 2]>,  // in an eclipse, and in the light
+  pub readonly lowest_dawn: Dawn? = none,  // the first of those with the least charge
+  sunlights: Box<[Sunlight; 2]>,           // in an eclipse, and in the light
   pub readonly tape: Tape = Tape.blank(),
   path: Box<Path> = Box.of(Path.new()),
 
@@ -69,6 +70,7 @@ pub spec fn Satellite.state(self) -> State {
     believed_rate: @believed_rate,
     last_fix: @last_fix,
     is_shedding: @is_shedding,
+    lowest_dawn: @lowest_dawn,
   }
 }
 
@@ -101,6 +103,10 @@ inline fn Satellite.steady_lamp_ticks(self, until: Ticks) -> Ticks {
   if @craft.spell.end is some(end) { min(until, end - 1) - @now } else { until - @now }
 }
 
+fn lower(earlier: Dawn?, dawn: Dawn) -> Dawn {
+  if earlier is some(lowest) and lowest.charge <= dawn.charge { lowest } else { dawn }
+}
+
 // Runs one tick, and reads the sensors. Returns false if there wasn't power for the command.
 inline fn Satellite.tick(edit self, command: Command) -> Bool {
   claim every bearing: Angle {
@@ -115,7 +121,13 @@ inline fn Satellite.tick(edit self, command: Command) -> Bool {
 
   is_powered = @craft.tick(command)
   @now += 1
-  if @craft.spell.end == @now { @craft.spell = @craft.rig.eclipses.spell_at(@now) }
+  if @craft.spell.end == @now {
+    if not @craft.spell.is_lit {
+      @lowest_dawn = lower(@lowest_dawn, Dawn { time: @now, charge: @craft.charge })
+    }
+
+    @craft.spell = @craft.rig.eclipses.spell_at(@now)
+  }
 
   if sees_lamp(@craft) {
     @believed_rate = @craft.rate

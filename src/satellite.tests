@@ -154,8 +154,8 @@ test "an exposure may run across either edge of an eclipse" {
   expect (satellite.photograph(job_at(0)) is :picture(_)) == is_picture
 }
 
-fn Satellite.controller_state(self) -> (Ticks, Angle, Int, Ticks, Bool) {
-  (@now, @believed_heading, @believed_rate, @last_fix, @is_shedding)
+fn Satellite.controller_state(self) -> (Ticks, Angle, Int, Ticks, Bool, Dawn?) {
+  (@now, @believed_heading, @believed_rate, @last_fix, @is_shedding, @lowest_dawn)
 }
 
 type Spin = Int where -150 <= it <= 150

@@ -82,6 +82,7 @@ const setups = [
   "lamp at=0 watts=3\ncraft fans=off friction=off spin=70",
   "lamp at=0 watts=2\ncraft heading=20 spin=-500 friction=off",
   "lamp at=0 watts=0.1",
+  "lamp at=180 watts=2\neclipse from=5m to=20m",
 ]
 
 test "scouts change no event and no state" (seed: u32) {
@@ -129,7 +130,7 @@ fn random_degrees(edit rng: random.Rng) -> Text {
 }
 
 // Every setting is drawn. `scale` stretches the times and the battery, and is 1 for 20 minutes.
-fn random_mission(edit rng: random.Rng, scale: Int) -> Mission {
+fn random_mission(edit rng: random.Rng, scale: Int, eclipse: Str = "") -> Mission {
   watts = pick(edit rng, ["1", "2.2", "5", "0.{1 + rng.below(999)}", "{1 + rng.below(1000)}"])
   joules = scale * [300, 300, 1 + rng.below(100)][rng.below(3)]
   spin = pick(edit rng, ["0", "0", "0", "{rng.between(-95, 95)}", "{rng.between(-720, 720)}"])
@@ -152,7 +153,30 @@ fn random_mission(edit rng: random.Rng, scale: Int) -> Mission {
     }
   }
 
-  mission_file.parse(text) catch _ { panic("it's a valid mission") }
+  mission_file.parse("{text}\n{eclipse}") catch _ { panic("it's a valid mission") }
+}
+
+// From a flicker to a few minutes, at a scale of 1.
+fn random_eclipse(edit rng: random.Rng, scale: Int) -> Text {
+  longest = scale * [1, 30, 200, 200][rng.below(4)]
+  (from, duration) = (rng.below(2 * longest), 1 + rng.below(longest))
+  line = "eclipse from={from}s to={from + duration}s"
+  if rng.below(4) == 0 { line } else { "{line} every={duration + rng.below(2 * longest)}.01s" }
+}
+
+test "a drawn mission with eclipses is flown as it would be tick by tick" (seed: u32) {
+  var rng = random.new(seed)
+  (eclipse, crew) = (random_eclipse(edit rng, 1), random_crew(edit rng))
+  _ = compare_with_every_tick(random_mission(edit rng, 1, eclipse), crew)
+}
+
+test "so are some of several hours" {
+  set_time_limit(120s)
+  var rng = random.new(each(0..3))
+  for _ in 0..6 {
+    (eclipse, crew) = (random_eclipse(edit rng, 20), random_crew(edit rng))
+    _ = compare_with_every_tick(random_mission(edit rng, 20, eclipse), crew)
+  }
 }
 
 test "a drawn mission is flown as it would be tick by tick" (seed: u32) {

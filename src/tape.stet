@@ -8,7 +8,7 @@ part proofs/tape
 
 import ./angle { Angle }
 import ./craft { Rig, top_torque, top_wheel }
-import ./eclipses { Spell }
+import ./eclipses { Dawn, Spell }
 import ./model { State, Task }
 import ./satellite { Drift, shedding_power }
 import ./units { Energy, Ticks, ticks_per_second }
@@ -25,6 +25,7 @@ pub data Snapshot {
   believed_rate: i32,
   momentum: i32,
   is_shedding: Bool,
+  lowest_dawn: Dawn?,
 }
 
 pub spec fn Snapshot.state(self, rig: Rig, drift: Drift) -> State {
@@ -41,6 +42,7 @@ pub spec fn Snapshot.state(self, rig: Rig, drift: Drift) -> State {
     believed_rate: @believed_rate,
     last_fix: @last_fix,
     is_shedding: @is_shedding,
+    lowest_dawn: @lowest_dawn,
   }
 }
 
@@ -158,6 +160,7 @@ inline fn Turn.end_from(self, state: Snapshot) -> Snapshot {
     believed_rate: @after.rate + @drift,
     momentum: state.momentum + @momentum_gain,
     is_shedding: if @terms.purpose is :rest { @is_shedding } else { state.is_shedding },
+    lowest_dawn: state.lowest_dawn,
   }
 }
 

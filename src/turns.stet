@@ -15,6 +15,7 @@ pub inline fn Satellite.snapshot(self) -> Snapshot {
     believed_rate: i32(@believed_rate),
     momentum: i32(@craft.momentum()),
     is_shedding: @is_shedding,
+    lowest_dawn: @lowest_dawn,
   }
 }
 
@@ -34,7 +35,7 @@ pub inline fn Satellite.jump_to(edit self, state: Snapshot) {
   claim @craft.launch_momentum == old @craft.launch_momentum
 
   @craft.jump_to(state.heading, state.rate, state.momentum, state.charge)
-  @craft.spell = state.spell
+  (@craft.spell, @lowest_dawn) = (state.spell, state.lowest_dawn)
   (@now, @last_fix, @is_shedding) = (state.now, state.last_fix, state.is_shedding)
   (@believed_heading, @believed_rate) = (state.believed_heading, state.believed_rate)
 }
