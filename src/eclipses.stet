@@ -25,6 +25,11 @@ pub spec fn Spell.has(self, time: Int) -> Bool {
 // Whether the lamp will never go out again.
 pub inline fn Spell.is_endless(self) -> Bool { @end is none }
 
+// What's left of an eclipse from a time in it. It's 0 in the light.
+pub inline fn Spell.darkness_left(self, time: Ticks) -> Int {
+  if not @is_lit and @end is some(end) { end - time } else { 0 }
+}
+
 // Whether the lamp is as the spell says for all of it, and changes at its end.
 pub spec fn Schedule.has_spell(self, spell: Spell) -> Bool {
   opaque

@@ -1,6 +1,6 @@
 // How long the controller expects things to take, and what it expects them to cost.
 import ./angle { Angle, half_turn }
-import ./craft { Rig, friction_divisor, peak_power, top_wheel }
+import ./craft { Rig, electronics_power, friction_divisor, peak_power, top_wheel }
 import ./satellite { Job, Satellite, top_drift }
 import ./steering { cruise_rate, stopping_distance, stopping_ticks, travel_ticks }
 import ./units { Ticks, degree_per_second }
@@ -52,12 +52,37 @@ pub fn turn_ticks(rig: Rig, from: Motion, bearing: Angle) -> Size? {
   stopping_ticks(from.rate) + travel_ticks(distance, top_rate) + correction
 }
 
-// What it takes to turn back to the lamp from a bearing.
-pub fn return_energy(rig: Rig, bearing: Angle) -> Size {
-  travel_ticks(bearing.distance_to(rig.charging_heading()), cruise_rate) * peak_power(false)
+fn return_ticks(rig: Rig, bearing: Angle) -> Size {
+  travel_ticks(bearing.distance_to(rig.charging_heading()), cruise_rate)
 }
 
-// A job's estimated cost: the turn, any wait, the exposure, and the way back to the lamp.
+// What it takes to turn back to the lamp from a bearing.
+pub fn return_energy(rig: Rig, bearing: Angle) -> Size {
+  return_ticks(rig, bearing) * peak_power(false)
+}
+
+// What an exposure that ends at this time must leave for the electronics: enough for the rest of
+// its eclipse, or else for the next one, less what the craft would gain at the lamp before then.
+pub fn eclipse_energy(rig: Rig, bearing: Angle, end: Ticks) -> Size {
+  spell = rig.eclipses.spell_at(end)
+  if not spell.is_lit { return spell.darkness_left(end) * electronics_power }
+
+  dusk = spell.end else return 0
+  charging = max(dusk - end - return_ticks(rig, bearing), 0)
+  gain = charging * max(rig.lamp_power - electronics_power, 0)
+  max(rig.eclipses.spell_at(dusk).darkness_left(dusk) * electronics_power - gain, 0)
+}
+
+// The part of a job's cost that's for an eclipse.
+pub inline fn eclipse_cost(satellite: Satellite, job: Job) -> Size {
+  if satellite.craft.spell.is_endless() { return 0 }
+  eclipse_energy(satellite.craft.rig, job.shot.bearing, job.latest + job.shot.exposure)
+}
+
+// A job's estimated cost: the turn, any wait, the exposure, the way back to the lamp, and an
+// eclipse.
 pub fn cost(satellite: Satellite, job: Job) -> Int {
-  job.energy(satellite.now) + return_energy(satellite.craft.rig, job.shot.bearing)
+  job.energy(satellite.now)
+    + return_energy(satellite.craft.rig, job.shot.bearing)
+    + eclipse_cost(satellite, job)
 }

@@ -1,5 +1,5 @@
 import random
-import ./fixtures { degrees, desk, launch, seconds }
+import ./fixtures { degrees, desk, eclipsed, launch, seconds }
 import ./satellite { Shot, top_drift }
 import ./units { joule, wheel_rpm }
 
@@ -23,6 +23,29 @@ test "the cost includes the way back to the lamp" {
 
   // That's 3 J to turn, 4 J to shoot, and about 5.75 s at 0.5 W to return.
   expect cost(launch(), job) * 10 / joule == 98
+}
+
+test "the cost has a part for the eclipse that the exposure ends in, or else for the next" {
+  // The turn back takes 0.77 s. The run ends 100 s into the second eclipse.
+  (end, lamp_power, millijoules) = each(
+    (1000, 1000, 50_000),  // It ends as the eclipse begins.
+    (1499, 1000, 100),
+    (980, 1000, 32_693),  // It gains 0.9 W for 19.23 s.
+    (900, 1000, 0),
+    (900, 100, 50_000),
+    (900, 50, 50_000),    // What a dim lamp loses doesn't count.
+    (1500, 100, 10_000),  // It ends as the lamp comes back.
+    (3040, 1000, 6000),
+    (3100, 100, 0),
+  )
+  rig = Rig { ..eclipsed(1000, 1500, period: 2000, run_end: 3100), lamp_power }
+  shot = Shot { bearing: degrees(0), tolerance: 0, exposure: seconds(2) }
+  job = Job { shot, earliest: 0, latest: seconds(end - 2) }
+  expect cost(launch(rig), job) - cost(launch(), job) == millijoules * joule / 1000
+}
+
+test "a craft that's only back at the lamp after dusk gains nothing" {
+  expect eclipse_energy(eclipsed(100, 200), degrees(180), seconds(95)) == 10 * joule
 }
 
 fn instant_job(bearing: Angle, earliest: Ticks, latest: Ticks) -> Job {

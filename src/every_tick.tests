@@ -1,7 +1,7 @@
 // A plain version of a whole flight, which runs every tick. It shares only `Craft.tick`, the
 // steering rule and the planner with the real one, and has no shortcuts, agenda, tape or scouts.
 import ./angle { Angle, full_turn }
-import ./craft { Command, Craft, Fans, fan_power, fan_torque, peak_power }
+import ./craft { Command, Craft, Fans, electronics_power, fan_power, fan_torque, peak_power }
 import ./eclipses { Dawn, Schedule }
 import ./flight { Event, Outcome }
 import ./mission { Mission }
@@ -45,6 +45,12 @@ fn PlainFlight.is_lamp_out(self) -> Bool {
   start <= @now < cutoff and (@now - start) % period < duration
 }
 
+// It's only asked in an eclipse.
+fn PlainFlight.next_dawn(self) -> Int {
+  Schedule { start, duration, period, cutoff } = @craft.rig.eclipses
+  min(start + (@now - start) / period * period + duration, cutoff)
+}
+
 fn PlainFlight.tick(edit self, bearing: Angle, fans: Fans, is_shooting: Bool) {
   torque = steering.torque(@believed_heading.offset_to(bearing), @believed_rate)
   _ = @craft.tick(Command { torque, fans, is_shooting })
@@ -81,6 +87,10 @@ fn PlainFlight.photograph(edit self, job: Job) -> Outcome? {
     taken.worst_error = max(taken.worst_error, @craft.heading.distance_to(shot.bearing))
   }
 
+  if @is_lamp_out() {
+    expect @craft.charge >= @reserve + (@next_dawn() - @now) * electronics_power
+  }
+
   if taken.worst_error <= shot.tolerance { :picture(taken) } else { :strayed(taken) }
 }
 
@@ -98,7 +108,8 @@ fn PlainFlight.rest(edit self, until: Int) {
     @is_shedding = @craft.rig.has_fans
       and momentum.abs() > if @is_shedding { fan_torque } else { 500 * wheel_rpm }
     var fans = Fans.off
-    if @is_shedding and @craft.charge >= @reserve + peak_power(false) + fan_power {
+    kept = @reserve + if @is_lamp_out() { (@next_dawn() - @now) * electronics_power } else { 0 }
+    if @is_shedding and @craft.charge >= kept + peak_power(false) + fan_power {
       fans = if momentum > 0 { :clockwise } else { :counterclockwise }
     }
 

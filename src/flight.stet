@@ -40,11 +40,12 @@ pub spec fn Outcome.is_true(self, window: Window, satellite: Satellite) -> Bool 
   }
 }
 
-// Whether an exposure left the reserve, and a window that was lost to it would have used it.
+// Whether an exposure left the reserve, and enough for the rest of any eclipse that it ended in,
+// and a window that was lost to the reserve would have used it.
 spec fn Outcome.heeds_reserve(self, satellite: Satellite, reserve: Energy) -> Bool {
   match self {
-    :picture(_) | :strayed(_) => satellite.craft.charge >= reserve
-    :skipped(:reserve(needed, spare)) =>
+    :picture(_) | :strayed(_) => satellite.craft.charge >= satellite.state().least_charge(reserve)
+    :skipped(:reserve(needed, _, spare)) =>
       spare == satellite.craft.charge - reserve and needed > spare
     :skipped(:no_time) | :skipped(:wheel_too_fast) => true
   }
@@ -58,8 +59,9 @@ fn attempt(edit satellite: Satellite, job: Job, window: Window, reserve: Energy)
     outcome.is_true(window, satellite) and outcome is not :skipped(_)
   }
 
-  // Whatever the estimate said, and however the attempt ends, the reserve is still there.
-  claim satellite.craft.charge >= reserve
+  // Whatever the estimate said, and however the attempt ends, the reserve is still there. So is
+  // what the electronics need until the lamp is back.
+  claim satellite.craft.charge >= satellite.state().least_charge(reserve)
 
   match satellite.photograph(job) {
     :picture(taken) => :picture(taken)

@@ -77,6 +77,25 @@ test "an eclipse that the run cuts short counts, and ends with the run" with sce
   )
 }
 
+const one_orbit = "run for=2h\neclipse from=55m to=90m"
+
+test "a picture that's just before an eclipse has to leave enough for it" with scenarios {
+  expect_totals(
+    [
+      one_orbit,
+      "craft drift=0",
+      "target early at=0 from=40m to=45m exposure=50s",
+      "target late at=180 from=54m to=55m exposure=50s",
+    ],
+    [
+      "1 picture taken, 1 opportunity lost",
+      "  1: would use the reserve",
+      "1 eclipse, with the battery down to 30% at 1:30:00.00",
+      "At 2:00:00.00 the battery is at 100% and the flywheel at 0 rpm.",
+    ],
+  )
+}
+
 test "each kind of failure has its message and its exit code" with scenarios {
   with_tool(() => {
     expect run_command("", input: "run for=1m\nlamp\n")

@@ -170,9 +170,19 @@ pub spec fn State.prepared_for(self, order: Order) -> State {
   if order.is_resting { State { ..self, is_shedding } } else { self }
 }
 
-// The fans only run in a rest, and only above the reserve.
+// The reserve, and in an eclipse, what the electronics need for the rest of it.
+pub spec fn State.least_charge(self, reserve: Int) -> Int {
+  reserve
+    + if not @spell.is_lit and @spell.end is some(end) {
+      (end - @now) * electronics_power
+    } else {
+      0
+    }
+}
+
+// The fans only run in a rest, and only above the least charge.
 pub spec fn State.task_for(self, order: Order) -> Task {
-  has_power = @charge >= order.reserve + shedding_power
+  has_power = @charge >= @least_charge(order.reserve) + shedding_power
   fans = if not (order.is_resting and @prepared_for(order).is_shedding and has_power) {
     Fans.off
   } else if @believed_momentum() > 0 {

@@ -1,7 +1,9 @@
 // Decides what to do about one window: shoot now, visit the lamp first, or skip it.
 import ./angle { half_turn }
 import ./craft { Rig, electronics_power, fan_power, fan_torque, peak_power, top_wheel }
-import ./estimates { Motion, believed_motion, cost, doubt_at, return_energy, turn_ticks }
+import ./estimates {
+  Motion, believed_motion, cost, doubt_at, eclipse_cost, return_energy, turn_ticks,
+}
 import ./satellite { Job, Satellite, Shot, sensor_reach }
 import ./steering { cruise_rate, stopping_ticks, travel_ticks }
 import ./targets { TargetId }
@@ -11,7 +13,7 @@ import ./units { Energy, Ticks, degree_per_second, joule, ticks_per_second, whee
 pub data Window { target: TargetId, shot: Shot, opens: Ticks, closes: Ticks }
 
 // Why a window can't be used right now.
-pub type Obstacle = wheel_too_fast | no_time | reserve(cost: Int, spare: Int)
+pub type Obstacle = wheel_too_fast | no_time | reserve(cost: Int, for_eclipse: Size, spare: Int)
 
 // Why the craft goes to the lamp first.
 pub type Errand = recharge | shed | fix_heading | slow_down
@@ -93,7 +95,7 @@ pub spec fn is_allowed(job: Job, satellite: Satellite, window: Window, reserve: 
 // The job that goes straight to the target, or what's in its way.
 fn direct_job(satellite: Satellite, window: Window, reserve: Energy) -> Job fails Obstacle {
   claim if succeeds { is_allowed(result, satellite, window, reserve) }
-  claim if fails :reserve(needed, spare) {
+  claim if fails :reserve(needed, _, spare) {
     spare == satellite.craft.charge - reserve and needed > spare
   }
 
@@ -104,7 +106,10 @@ fn direct_job(satellite: Satellite, window: Window, reserve: Energy) -> Job fail
 
   job = Job { shot: window.shot, earliest: window.opens, latest }
   spare = satellite.craft.charge - reserve
-  if cost(satellite, job) > spare { fail Obstacle.reserve(cost(satellite, job), spare) }
+  if cost(satellite, job) > spare {
+    fail Obstacle.reserve(cost(satellite, job), eclipse_cost(satellite, job), spare)
+  }
+
   job
 }
 
@@ -143,14 +148,14 @@ fn after_errand(
 pub fn decide(satellite: Satellite, window: Window, reserve: Energy) -> Decision {
   claim if result is :shoot(job) { is_allowed(job, satellite, window, reserve) }
   claim if result is :visit_lamp(_, until) { satellite.now < until <= window.closes }
-  claim if result is :skip(:reserve(needed, spare)) {
+  claim if result is :skip(:reserve(needed, _, spare)) {
     spare == satellite.craft.charge - reserve and needed > spare
   }
 
   claim never allocates
 
   job = direct_job(satellite, window, reserve) catch obstacle {
-    errand: Errand? = if obstacle is :reserve(_, _) { :recharge } else { none }
+    errand: Errand? = if obstacle is :reserve(_, _, _) { :recharge } else { none }
     return after_errand(
       satellite,
       window,

@@ -24,7 +24,7 @@ test "a cost may use everything above the reserve, and nothing more" {
   price = cost(launch(), job)
   with_charge = Satellite(Craft(desk, degrees(0), 0, reserve + price), 0)
   expect decide(with_charge, window, reserve) == :shoot(job)
-  expect decide(with_charge, window, reserve + 1) == :skip(:reserve(price, price - 1))
+  expect decide(with_charge, window, reserve + 1) == :skip(:reserve(price, 0, price - 1))
 }
 
 test "one visit to the lamp charges enough, if the window is long enough for it" {
@@ -41,7 +41,7 @@ test "a target is skipped at once if waiting could never pay for it" {
     launch(Rig { ..desk, lamp_power: 100 }, joules: 60),       // The lamp is too dim.
     launch(heading: 180, joules: 0),                           // It can't turn to the lamp.
   )
-  expect decide(satellite, window_at(90, 0, 10_000), reserve) is :skip(:reserve(_, _))
+  expect decide(satellite, window_at(90, 0, 10_000), reserve) is :skip(:reserve(_, _, _))
 }
 
 test "a tumble is stopped first, which takes time, and fans or friction" {

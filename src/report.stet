@@ -24,11 +24,11 @@ table Verdict | heading: Str {
 }
 
 table verdict(outcome: Outcome) -> Verdict {
-  :picture(_)               => :picture
-  :strayed(_)               => :strayed
-  :skipped(:no_time)        => :no_time
-  :skipped(:reserve(_, _))  => :reserve
-  :skipped(:wheel_too_fast) => :wheel
+  :picture(_)                 => :picture
+  :strayed(_)                 => :strayed
+  :skipped(:no_time)          => :no_time
+  :skipped(:reserve(_, _, _)) => :reserve
+  :skipped(:wheel_too_fast)   => :wheel
 }
 
 table move_text(move: Move) -> Str {
@@ -50,13 +50,17 @@ inline fn put_degrees(edit line: [u8], edit at: Size, steps: Size) {
 }
 
 // Rounds a cost up and what's spare down, so that the two never look equal.
-fn shortfall_text(cost: Int, spare: Int) -> Text {
+fn shortfall_text(cost: Int, for_eclipse: Size, spare: Int) -> Text {
   millijoule = joule / 1000
-  if spare <= 0 {
-    return "needs {thousandths_text(cost.ceil_div(millijoule))} J, none to spare"
+  var text = "needs {thousandths_text(cost.ceil_div(millijoule))} J"
+  if for_eclipse > 0 {
+    text.add(" with {thousandths_text(for_eclipse.ceil_div(millijoule))} for the eclipse")
   }
 
-  "needs {thousandths_text(cost.ceil_div(millijoule))} J, {thousandths_text(spare / millijoule)} to spare"
+  text.add(
+    if spare <= 0 { ", none to spare" } else { ", {thousandths_text(spare / millijoule)} to spare" }
+  )
+  text
 }
 
 fn put_loss(edit line: [u8], edit at: Size, window: Window, outcome: Outcome) {
@@ -71,7 +75,8 @@ fn put_loss(edit line: [u8], edit at: Size, window: Window, outcome: Outcome) {
       put_degrees(edit line, edit at, taken.worst_error)
       put(edit line, edit at, " off)")
     }
-    :skipped(:reserve(cost, spare)) => put(edit line, edit at, " ({shortfall_text(cost, spare)})")
+    :skipped(:reserve(cost, for_eclipse, spare)) =>
+      put(edit line, edit at, " ({shortfall_text(cost, for_eclipse, spare)})")
     :picture(_) | :skipped(:no_time) | :skipped(:wheel_too_fast) => {}
   }
 }

@@ -11,7 +11,8 @@ fn outcome_text(window: Window, outcome: Outcome) -> Text {
     :picture(taken) =>
       return "shot at {clock_text(taken.start)}, within {degrees_text(taken.worst_error)}"
     :strayed(taken) => "{reason} ({degrees_text(taken.worst_error)} off)"
-    :skipped(:reserve(cost, spare)) => "{reason} ({shortfall_text(cost, spare)})"
+    :skipped(:reserve(cost, for_eclipse, spare)) =>
+      "{reason} ({shortfall_text(cost, for_eclipse, spare)})"
     :skipped(:no_time) | :skipped(:wheel_too_fast) => copy reason
   }
 
@@ -61,6 +62,10 @@ fn plain_rows(mission: Mission) -> Text {
   )
   text + "\n"
 }
+
+expect shortfall_text(201, 101, 199) == "needs 0.003 J with 0.002 for the eclipse, 0.001 to spare"
+expect shortfall_text(200, 1, 0) == "needs 0.002 J with 0.001 for the eclipse, none to spare"
+expect shortfall_text(200, 0, -1) == "needs 0.002 J, none to spare"
 
 test "the rows are those of the plain version, over several pages" {
   craft = each("spin=60", "spin=-89 fans=off friction=off")

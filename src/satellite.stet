@@ -291,9 +291,14 @@ pub fn Satellite.wants_to_shed(self) -> Bool {
 // The most that a tick can draw with the fans on.
 pub const shedding_power = peak_power(false) + fan_power
 
+// What the fans may use. They leave the reserve, and what the rest of an eclipse needs.
+inline fn Satellite.spare_for_fans(self, reserve: Energy) -> Int {
+  @craft.charge - reserve - @craft.spell.darkness_left(@now) * electronics_power
+}
+
 // The fans push against the momentum. The motor then has to slow the flywheel to hold the heading.
 fn Satellite.resting_fans(self, reserve: Energy) -> Fans {
-  if not @is_shedding or @craft.charge < reserve + shedding_power { return :off }
+  if not @is_shedding or @spare_for_fans(reserve) < shedding_power { return :off }
   if @believed_momentum() > 0 { :clockwise } else { :counterclockwise }
 }
 

@@ -154,6 +154,16 @@ test "an exposure may run across either edge of an eclipse" {
   expect (satellite.photograph(job_at(0)) is :picture(_)) == is_picture
 }
 
+test "in an eclipse, the fans leave what the rest of it needs too" {
+  // Shedding it all takes 7 J, and the eclipse takes 30 J.
+  (joules, is_shed) = each((90, false), (93, false), (100, true))
+  var satellite = launch(Rig { ..eclipsed(0, 300), has_friction: false }, spin: 30, joules: joules)
+  satellite.rest(seconds(300), 60 * joule)
+  expect (satellite.craft.wheel.abs() <= wheel_rpm) == is_shed
+  expect (satellite.craft.momentum() == 30 * degree_per_second) == (joules == 90)
+  expect satellite.craft.charge > 58 * joule  // The motor may still use a little.
+}
+
 fn Satellite.controller_state(self) -> (Ticks, Angle, Int, Ticks, Bool, Dawn?) {
   (@now, @believed_heading, @believed_rate, @last_fix, @is_shedding, @lowest_dawn)
 }

@@ -194,7 +194,7 @@ test "drawn missions of several hours are too, and have every kind of outcome" {
   expect outcomes.any(outcome => outcome is :picture(_))
   expect outcomes.any(outcome => outcome is :strayed(_))
   expect outcomes.any(outcome => outcome is :skipped(:no_time))
-  expect outcomes.any(outcome => outcome is :skipped(:reserve(_, _)))
+  expect outcomes.any(outcome => outcome is :skipped(:reserve(_, _, _)))
   expect outcomes.any(outcome => outcome is :skipped(:wheel_too_fast))
 }
 

@@ -164,9 +164,10 @@ inline fn shedding_leeway(rig: Rig, is_shedding: Bool, momentum: Int) -> Leeway 
 
 // How many of these ticks the battery is sure to give `resting_fans` the same answer for.
 inline fn Satellite.steady_fan_ticks(self, ticks: Ticks, reserve: Energy) -> Ticks {
-  spare = @craft.charge - reserve
   if not @is_shedding { return ticks }
+  spare = @spare_for_fans(reserve)
   if spare >= shedding_power { return min(ticks, spare / shedding_power) }
+  if not @craft.spell.is_lit { return ticks }  // The charge falls as fast as the need for it.
   steps_within(ticks, @craft.rig.lamp_power, shedding_power - spare)
 }
 
