@@ -245,6 +245,13 @@ pub inline fn Craft.jump_to(edit self, heading: Angle, rate: Int, momentum: Int,
 // Whether the battery is flat, in too little light to run anything or to recover.
 pub fn Craft.is_dead(self) -> Bool { @charge == 0 and @solar_power() <= electronics_power }
 
+// Whether it has stopped with a flat battery, where even a lamp that's lit can't revive it.
+pub fn Craft.is_stranded(self) -> Bool {
+  @charge == 0
+    and @rate == 0
+    and @rig.solar_power(@rig.charging_heading().light_from(@heading)) <= electronics_power
+}
+
 // The same as this many ticks with an empty command.
 pub fn Craft.stand_still(edit self, ticks: Ticks) {
   require @rate == 0

@@ -2,7 +2,7 @@ import random
 import ./angle
 import ./craft { Rig, top_wheel }
 import ./every_tick { all_windows }
-import ./fixtures { degrees, desk, mission_with, seconds }
+import ./fixtures { degrees, desk, eclipsed, mission_with, seconds }
 import ./mission_file
 import ./satellite { Shot, top_drift }
 import ./scouts { Crew }
@@ -185,6 +185,51 @@ test "with time to spare, no drift spoils a picture that's in the sun sensor's v
 
     expect results(mission).last() == (1, true)
   }
+}
+
+// The one outcome of a mission whose lamp is at 180 degrees, and the minute when it's reported.
+fn outcome_of(lamp: Str, lines: Str) -> (Outcome, Int) {
+  mission = mission_file.parse("lamp at=180 {lamp}\n{lines}") catch _ { panic("it's valid") }
+  var seen = List<(Outcome, Int)>()
+  _ = fly(mission, (event, satellite) => {
+    if event is :outcome(_, outcome) { seen.push((outcome, satellite.now / seconds(60))) }
+  })
+
+  expect seen.size == 1
+  seen[0]
+}
+
+const orbits = "eclipse from=55m to=90m every=90m"
+
+test "a picture waits through as many eclipses as it takes, if its window is long enough" {
+  // Each orbit gains about 118 J, and 1,000 J are needed.
+  setup =
+    "run for=2d\n{orbits}\nbattery joules=2000 charge=1\ntarget far at=90 exposure=5m tolerance=5"
+  expect outcome_of("watts=0.2", "{setup} to=13h") is (:picture(_), 720..=750)
+  expect outcome_of("watts=0.2", "{setup} to=12h") is (:skipped(:reserve(_, _, _)), 0)
+}
+
+test "one that no eclipse leaves enough for waits until the last is over" {
+  setup = "{orbits}\nbattery joules=200\ntarget door at=0 from=61m"
+  expect outcome_of("watts=0.12", "run for=9h50m\n{setup}") is (:picture(_), 540..=590)
+  expect outcome_of("watts=0.12", "run for=9h\n{setup}") is (:skipped(:reserve(_, _, _)), 60)
+}
+
+test "a window is lost at once if waiting can't pay for it" {
+  (lamp, setup) = each(
+    ("watts=1", "battery joules=10"),                    // The battery is too small.
+    ("watts=0.1", "battery charge=50"),                  // The lamp is too dim.
+    ("watts=0.164", "battery joules=1000 charge=10"),    // The motor takes all that an orbit gains.
+    ("watts=1", "battery charge=0\ncraft heading=180"),  // The panel faces away.
+  )
+  lines = "run for=360d\n{orbits}\n{setup}\ntarget door at=0 from=61m to=350d exposure=2m"
+  expect outcome_of(lamp, lines) is (:skipped(:reserve(_, _, _)), 60)
+}
+
+test "a flickering lamp still charges the battery for a picture" {
+  flicker = each("to=0.01s every=0.02s", "to=1s every=2s", "to=10s every=20s")
+  lines = "run for=4m\neclipse {flicker}\nbattery charge=0\ntarget door at=90"
+  expect outcome_of("watts=1", lines).0 is :picture(_)
 }
 
 fn random_mission(edit rng: random.Rng) -> Mission {

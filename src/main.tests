@@ -77,6 +77,33 @@ test "an eclipse that the run cuts short counts, and ends with the run" with sce
   )
 }
 
+test "a picture has to leave enough for the rest of its eclipse" with scenarios {
+  mission = """
+    run for=91m
+    lamp at=180
+    eclipse from=55m to=90m
+    craft drift=0
+    target small at=0 from=60m to=61m exposure=2s
+    target big at=0 from=70m to=71m exposure=20s
+    target dawn at=0 from=89m55s to=90m5s exposure=10s
+    """
+  lines = [
+    "      time  battery   flywheel  event    target  details",
+    "1:00:02.00      88%      0 rpm  picture  small   shot at 1:00:00.00, within 0.000°",
+    "1:09:48.22      69%      0 rpm  LOST     big     1:10:00.00 to 1:11:00.00: would use the reserve"
+      + " (needs 164.275 J with 118.000 for the eclipse, 148.178 to spare)",
+    "1:30:05.00      25%      0 rpm  picture  dawn    shot at 1:29:55.00, within 0.000°",
+    "",
+    "2 pictures taken, 1 opportunity lost",
+    "  1: would use the reserve",
+    "1 eclipse, with the battery down to 26% at 1:30:00.00",
+    "At 1:31:00.00 the battery is at 42% and the flywheel at 0 rpm.\n",
+  ]
+  with_tool(() => {
+    expect run_command("", input: mission) == CommandResult { stdout: lines.join("\n") }
+  })
+}
+
 const one_orbit = "run for=2h\neclipse from=55m to=90m"
 
 test "a picture that's just before an eclipse has to leave enough for it" with scenarios {
@@ -94,6 +121,44 @@ test "a picture that's just before an eclipse has to leave enough for it" with s
       "At 2:00:00.00 the battery is at 100% and the flywheel at 0 rpm.",
     ],
   )
+}
+
+test "a picture waits for a recharge, and a more urgent one goes first" with scenarios {
+  expect_totals(
+    [
+      one_orbit,
+      "craft drift=0",
+      "target big at=0 from=80m to=100m exposure=20s",
+      "target quick at=0 from=85m to=86m exposure=4s",
+    ],
+    [
+      "2 pictures taken, 0 opportunities lost",
+      "1 eclipse, with the battery down to 28% at 1:30:00.00",
+      "At 2:00:00.00 the battery is at 100% and the flywheel at 0 rpm.",
+    ],
+  )
+}
+
+test "it waits even with a flat battery, and says so" with scenarios {
+  lines = [one_orbit, "battery joules=100", "craft drift=0", "target door at=0 from=80m to=100m"]
+  expect_totals(lines, [
+    "1 picture taken, 0 opportunities lost",
+    "1 eclipse, with the battery down to 0% at 1:30:00.00",
+    "At 2:00:00.00 the battery is at 100% and the flywheel at 0 rpm.",
+  ])
+}
+
+test "the moves say when it's the lamp that a picture waits for" with scenarios {
+  mission = "{one_orbit}\nlamp at=180\nbattery joules=100\ntarget door at=0 from=54m"
+  with_tool(() => {
+    moves = run_command("--show moves", input: mission).stdout.lines()[1..5]
+    expect moves.map(line => line[..10] + (line.cut_text("door   ").1 else "")) == [
+      "0:53:48.22 recharging first",
+      "0:55:00.00 waiting for the lamp to come back",
+      "1:30:00.00 recharging first",
+      "1:30:28.49 turning to it",
+    ]
+  })
 }
 
 test "each kind of failure has its message and its exit code" with scenarios {

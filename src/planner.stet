@@ -4,6 +4,7 @@ import ./craft { Rig, electronics_power, fan_power, fan_torque, peak_power, top_
 import ./estimates {
   Motion, believed_motion, cost, doubt_at, eclipse_cost, return_energy, turn_ticks,
 }
+import ./forecast { Forecast }
 import ./satellite { Job, Satellite, Shot, sensor_reach }
 import ./steering { cruise_rate, stopping_ticks, travel_ticks }
 import ./targets { TargetId }
@@ -16,7 +17,7 @@ pub data Window { target: TargetId, shot: Shot, opens: Ticks, closes: Ticks }
 pub type Obstacle = wheel_too_fast | no_time | reserve(cost: Int, for_eclipse: Size, spare: Int)
 
 // Why the craft goes to the lamp first.
-pub type Errand = recharge | shed | fix_heading | slow_down
+pub type Errand = recharge | shed | fix_heading | slow_down | wait_for_lamp
 
 pub type Decision = shoot(Job) | visit_lamp(Errand, until: Ticks) | skip(Obstacle)
 
@@ -48,12 +49,13 @@ fn needs_fix(satellite: Satellite, job: Job) -> Bool {
 }
 
 // When to leave the lamp, after going there now to get ready for a window. It's none if the craft
-// couldn't be ready in time.
+// couldn't be ready in time. If the lamp changes first, it's that time, when the plan is made
+// again.
 fn departure_from_lamp(satellite: Satellite, window: Window, reserve: Energy) -> Ticks? {
   claim if result is some(departure) { satellite.now < departure <= window.closes }
 
   rig = satellite.craft.rig
-  if satellite.craft.is_dead() and satellite.craft.rate == 0 { return none }
+  if satellite.craft.is_stranded() { return none }
 
   motion = believed_motion(satellite)
   will_shed = satellite.wants_to_shed()
@@ -74,6 +76,24 @@ fn departure_from_lamp(satellite: Satellite, window: Window, reserve: Energy) ->
     + window.shot.exposure * peak_power(true)
     + return_energy(rig, window.shot.bearing)
   on_arrival = satellite.craft.charge - to_lamp * peak_power(false) - shedding * fan_power
+  if satellite.craft.spell.end is some(change) {
+    arrival = satellite.now + to_lamp
+    duration = from_lamp + window.shot.exposure
+    forecast = Forecast {
+      rig,
+      drift: satellite.drift,
+      arrival,
+      on_arrival,
+      shot: window.shot,
+      duration,
+      needed,
+      earliest: max(max(arrival, satellite.now + 1), window.opens - from_lamp),
+      latest: window.closes - duration,
+    }
+
+    return min(try forecast.departure(), change)
+  }
+
   gain = rig.lamp_power - electronics_power
   if needed > on_arrival and (needed > rig.capacity or gain <= 0) { return none }
   charging = if needed > on_arrival { (needed - on_arrival).ceil_div(gain) } else { 0 }
@@ -142,7 +162,11 @@ fn after_errand(
 ) -> Decision {
   errand = if is_wheel_crowded(satellite) { Errand.shed } else { other_errand else return fallback }
   until = departure_from_lamp(satellite, window, reserve) else return fallback
-  :visit_lamp(errand, until)
+
+  // The fans are all that can make a craft ready in an eclipse.
+  spell = satellite.craft.spell
+  is_waiting = not spell.is_lit and (errand != :shed or spell.end == until)
+  :visit_lamp(if is_waiting { :wait_for_lamp } else { errand }, until)
 }
 
 pub fn decide(satellite: Satellite, window: Window, reserve: Energy) -> Decision {

@@ -32,12 +32,13 @@ table verdict(outcome: Outcome) -> Verdict {
 }
 
 table move_text(move: Move) -> Str {
-  :turn                     => "turning to it"
-  :give_way                 => "waiting for a more urgent window to pass"
-  :visit_lamp(:recharge)    => "recharging first"
-  :visit_lamp(:shed)        => "shedding the flywheel's speed first"
-  :visit_lamp(:fix_heading) => "finding the lamp first, to correct the gyro"
-  :visit_lamp(:slow_down)   => "slowing its spin first"
+  :turn                       => "turning to it"
+  :give_way                   => "waiting for a more urgent window to pass"
+  :visit_lamp(:recharge)      => "recharging first"
+  :visit_lamp(:shed)          => "shedding the flywheel's speed first"
+  :visit_lamp(:fix_heading)   => "finding the lamp first, to correct the gyro"
+  :visit_lamp(:slow_down)     => "slowing its spin first"
+  :visit_lamp(:wait_for_lamp) => "waiting for the lamp to come back"
 }
 
 // A longer name pushes the rest of its own line along, and doesn't widen every line.
