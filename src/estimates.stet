@@ -1,7 +1,7 @@
 // How long the controller expects things to take, and what it expects them to cost.
 import ./angle { Angle, half_turn }
 import ./craft { Rig, electronics_power, friction_divisor, peak_power, top_wheel }
-import ./satellite { Job, Satellite, top_drift }
+import ./satellite { Job, Drift, Satellite, Shot, faces_lamp, top_drift }
 import ./steering { cruise_rate, stopping_distance, stopping_ticks, travel_ticks }
 import ./units { Ticks, degree_per_second }
 
@@ -14,6 +14,17 @@ pub data Motion { heading: Angle, rate: Int = 0, momentum: Int, doubt: Size = 0 
 // How far the gyro may have drifted by a given time, if the lamp isn't seen before then.
 pub fn doubt_at(satellite: Satellite, time: Ticks) -> Size {
   min((time - satellite.last_fix) * satellite.drift.abs(), half_turn)
+}
+
+// For a shot in the sun sensor's view, the last time that it can end before the drift in an eclipse
+// spoils it. That's the first eclipse that isn't over by `start`. It's none if that can't spoil it.
+pub fn last_safe_end(rig: Rig, drift: Drift, shot: Shot, start: Ticks) -> Int? {
+  if drift == 0 or not faces_lamp(rig, shot.bearing) { return none }
+  spell = rig.eclipses.spell_at(start)
+  eclipse = if spell.is_lit { rig.eclipses.spell_at(try spell.end) } else { spell }
+  last_fix = eclipse.start - 1
+  safe_end = last_fix + shot.tolerance / drift.abs()
+  if safe_end < try eclipse.end { safe_end } else { none }
 }
 
 pub fn believed_motion(satellite: Satellite) -> Motion {

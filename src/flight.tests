@@ -2,7 +2,7 @@ import random
 import ./angle
 import ./craft { Rig, top_wheel }
 import ./every_tick { all_windows }
-import ./fixtures { degrees, desk, eclipsed, mission_with, seconds }
+import ./fixtures { degrees, desk, mission_with, seconds }
 import ./mission_file
 import ./satellite { Shot, top_drift }
 import ./scouts { Crew }
@@ -222,7 +222,7 @@ test "a window is lost at once if waiting can't pay for it" {
     ("watts=0.164", "battery joules=1000 charge=10"),    // The motor takes all that an orbit gains.
     ("watts=1", "battery charge=0\ncraft heading=180"),  // The panel faces away.
   )
-  lines = "run for=360d\n{orbits}\n{setup}\ntarget door at=0 from=61m to=350d exposure=2m"
+  lines = "run for=61d\n{orbits}\n{setup}\ntarget door at=0 from=61m to=60d exposure=2m"
   expect outcome_of(lamp, lines) is (:skipped(:reserve(_, _, _)), 60)
 }
 
@@ -230,6 +230,51 @@ test "a flickering lamp still charges the battery for a picture" {
   flicker = each("to=0.01s every=0.02s", "to=1s every=2s", "to=10s every=20s")
   lines = "run for=4m\neclipse {flicker}\nbattery charge=0\ntarget door at=90"
   expect outcome_of("watts=1", lines).0 is :picture(_)
+}
+
+test "a picture only waits for the lamp if the drift may spoil it, and waiting would help" {
+  // The gyro drifts half a degree a minute.
+  (settings, is_picture, minute) = each(
+    ("at=0 from=56m", true, 56),
+    ("at=0 from=58m", true, 90),
+    ("at=180 from=58m", true, 90),
+    ("at=0 from=58m tolerance=2", true, 58),
+    ("at=0 from=58m to=90m", false, 58),         // The lamp is back too late.
+    ("at=180 from=58m exposure=3m", false, 61),  // It would stray after a fix too.
+    ("at=0 from=54m exposure=2m", true, 56),
+    ("at=0 from=54m exposure=4m", true, 94),     // It would run too far into the dark.
+    ("at=0 from=54m exposure=60m", false, 114),  // No light lasts long enough.
+  )
+  lines = "run for=6h\n{orbits}\nbattery joules=100000\ntarget t {settings}"
+  (outcome, reported) = outcome_of("watts=1", lines)
+  expect outcome is :picture(_) | :strayed(_) and (outcome is :picture(_)) == is_picture
+  expect reported == minute
+}
+
+test "a craft that has drifted right away from the lamp finds it again for a picture" {
+  setup = "craft drift={each(-10, -3, 2, 5)}\nbattery joules=1000"
+  lines = "run for=2h\n{orbits}\n{setup}\ntarget t at={each(0, 120)} from=80m"
+  expect outcome_of("watts=1", lines) is (:picture(_), 90)
+}
+
+test "with eclipses too, opening a window earlier doesn't lose it" {
+  var rng = random.new(each(0..4)), pictures = 0
+  for _ in 0..50 {
+    (dark, light) = (1 + rng.below(35), 2 + rng.below(55))
+    lamp = "watts=0.{rng.between(150, 999)}"
+    lines = """
+      run for=12h
+      eclipse from={light}m to={light + dark}m every={light + dark}m
+      battery joules={rng.between(50, 600)} charge={rng.below(101)}
+      target t at={rng.below(360)} exposure={1 + rng.below(90)}s to=10h
+      """
+    opens = rng.below(300)
+    if outcome_of(lamp, "{lines} from={opens + rng.below(300)}m").0 is not :picture(_) { continue }
+    expect outcome_of(lamp, "{lines} from={opens}m").0 is :picture(_)
+    pictures += 1
+  }
+
+  expect pictures > 20
 }
 
 fn random_mission(edit rng: random.Rng) -> Mission {

@@ -3,7 +3,7 @@
 import ./angle { half_turn }
 import ./craft { Rig, electronics_power, peak_power }
 import ./eclipses { Spell }
-import ./estimates { eclipse_energy }
+import ./estimates { eclipse_energy, last_safe_end }
 import ./satellite { Drift, Shot }
 import ./steering { cruise_rate, settled_error, travel_ticks }
 
@@ -17,6 +17,7 @@ pub data Forecast {
   needed: Int,     // the charge to leave with, apart from what an eclipse needs
   earliest: Int,   // when it may leave
   latest: Int,
+  needs_fix: Bool = false,  // whether it must leave with its gyro just corrected
 } where arrival <= earliest
 
 // What the battery gains in a tick at the lamp.
@@ -91,7 +92,8 @@ fn first_time(first: Int, last: Int, passes: fn(Int) -> Bool) -> Int? {
 fn Forecast.departure_in(self, spell: Spell) -> Int? {
   claim if result is some(time) { @earliest <= time <= @latest }
 
-  end = spell.end else @latest
+  if @needs_fix and not spell.is_lit { return none }
+  end = spell.end.map(edge => edge - Int(@needs_fix)) else @latest
   start = max(spell.start, @arrival)
 
   // After an eclipse the craft turns back to the lamp, which is reckoned as any other turn is.
@@ -99,7 +101,11 @@ fn Forecast.departure_in(self, spell: Spell) -> Int? {
   turn_back = if is_after_eclipse { @turn_back_ticks(@rig.eclipses.duration) } else { 0 }
   ready = min(start + turn_back, end)
   var from = max(ready, @earliest)
-  last = min(end, @latest)
+  var last = min(end, @latest)
+  if @needs_fix and last_safe_end(@rig, @drift, @shot, spell.start) is some(safe_end) {
+    last = min(last, safe_end - @duration)
+  }
+
   if from > last { return none }
 
   when_ready = @charge_at(start) - (ready - start) * peak_power(false)

@@ -161,6 +161,25 @@ test "the moves say when it's the lamp that a picture waits for" with scenarios 
   })
 }
 
+test "a picture waits for the gyro to be corrected if it can, or else is tried anyway"
+    with scenarios {
+  expect_totals(
+    [
+      one_orbit,
+      "battery joules=1000",
+      "craft friction=off",
+      "target short at=0 from=70m to=71m",
+      "target long at=0 from=80m to=100m",
+    ],
+    [
+      "1 picture taken, 1 opportunity lost",
+      "  1: strayed out of tolerance",
+      "1 eclipse, with the battery down to 78% at 1:30:00.00",
+      "At 2:00:00.00 the battery is at 100% and the flywheel at 0 rpm.",
+    ],
+  )
+}
+
 test "each kind of failure has its message and its exit code" with scenarios {
   with_tool(() => {
     expect run_command("", input: "run for=1m\nlamp\n")

@@ -2,10 +2,10 @@
 import ./angle { half_turn }
 import ./craft { Rig, electronics_power, fan_power, fan_torque, peak_power, top_wheel }
 import ./estimates {
-  Motion, believed_motion, cost, doubt_at, eclipse_cost, return_energy, turn_ticks,
+  Motion, believed_motion, cost, doubt_at, eclipse_cost, last_safe_end, return_energy, turn_ticks,
 }
 import ./forecast { Forecast }
-import ./satellite { Job, Satellite, Shot, sensor_reach }
+import ./satellite { Job, Satellite, Shot, faces_lamp, sensor_reach }
 import ./steering { cruise_rate, stopping_ticks, travel_ticks }
 import ./targets { TargetId }
 import ./units { Energy, Ticks, degree_per_second, joule, ticks_per_second, wheel_rpm }
@@ -35,14 +35,36 @@ fn is_wheel_crowded(satellite: Satellite) -> Bool {
   satellite.craft.rig.has_fans and satellite.believed_momentum().abs() > crowded_wheel
 }
 
+// Whether the lamp is lit whenever a job's shutter may open.
+fn starts_in_light(satellite: Satellite, job: Job) -> Bool {
+  if satellite.craft.spell.is_endless() { return true }
+  spell = satellite.craft.rig.eclipses.spell_at(max(satellite.now, job.earliest))
+  spell.is_lit and (spell.end is not some(dusk) or job.latest < dusk)
+}
+
 // Whether the lamp will be in view at the end of a job's turn, however the gyro has drifted.
 fn is_sure_to_see_lamp(satellite: Satellite, job: Job) -> Bool {
   from_lamp = job.shot.bearing.distance_to(satellite.craft.rig.charging_heading())
-  from_lamp + doubt_at(satellite, job.latest) <= sensor_reach
+  from_lamp + doubt_at(satellite, job.latest) <= sensor_reach and starts_in_light(satellite, job)
+}
+
+// Whether a job that counts on the sun sensor would run too far into an eclipse.
+fn outlasts_light(satellite: Satellite, job: Job) -> Bool {
+  start = max(satellite.now, job.earliest)
+  not satellite.craft.spell.is_endless()
+    and last_safe_end(satellite.craft.rig, satellite.drift, job.shot, start) is some(safe_end)
+    and job.latest + job.shot.exposure > safe_end
+}
+
+// Whether the gyro would spoil a shot even if it had just been corrected.
+fn is_beyond_fixing(satellite: Satellite, shot: Shot) -> Bool {
+  not faces_lamp(satellite.craft.rig, shot.bearing)
+    and shot.exposure * satellite.drift.abs() > shot.tolerance
 }
 
 // Whether the gyro could spoil this picture, unless the sun sensor corrects it first.
 fn needs_fix(satellite: Satellite, job: Job) -> Bool {
+  if outlasts_light(satellite, job) { return true }
   satellite.last_fix < satellite.now
     and not is_sure_to_see_lamp(satellite, job)
     and doubt_at(satellite, job.latest + job.shot.exposure) > job.shot.tolerance
@@ -51,7 +73,12 @@ fn needs_fix(satellite: Satellite, job: Job) -> Bool {
 // When to leave the lamp, after going there now to get ready for a window. It's none if the craft
 // couldn't be ready in time. If the lamp changes first, it's that time, when the plan is made
 // again.
-fn departure_from_lamp(satellite: Satellite, window: Window, reserve: Energy) -> Ticks? {
+fn departure_from_lamp(
+  satellite: Satellite,
+  window: Window,
+  errand: Errand,
+  reserve: Energy,
+) -> Ticks? {
   claim if result is some(departure) { satellite.now < departure <= window.closes }
 
   rig = satellite.craft.rig
@@ -79,6 +106,11 @@ fn departure_from_lamp(satellite: Satellite, window: Window, reserve: Energy) ->
   if satellite.craft.spell.end is some(change) {
     arrival = satellite.now + to_lamp
     duration = from_lamp + window.shot.exposure
+    var latest = window.closes - duration
+    if errand is :fix_heading and is_beyond_fixing(satellite, window.shot) {
+      latest = min(latest, change - 1)  // It isn't worth waiting through an eclipse.
+    }
+
     forecast = Forecast {
       rig,
       drift: satellite.drift,
@@ -88,7 +120,8 @@ fn departure_from_lamp(satellite: Satellite, window: Window, reserve: Energy) ->
       duration,
       needed,
       earliest: max(max(arrival, satellite.now + 1), window.opens - from_lamp),
-      latest: window.closes - duration,
+      latest,
+      needs_fix: errand is :fix_heading,
     }
 
     return min(try forecast.departure(), change)
@@ -161,7 +194,7 @@ fn after_errand(
   fallback: Decision,
 ) -> Decision {
   errand = if is_wheel_crowded(satellite) { Errand.shed } else { other_errand else return fallback }
-  until = departure_from_lamp(satellite, window, reserve) else return fallback
+  until = departure_from_lamp(satellite, window, errand, reserve) else return fallback
 
   // The fans are all that can make a craft ready in an eclipse.
   spell = satellite.craft.spell
