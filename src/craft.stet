@@ -252,9 +252,10 @@ pub fn Craft.is_stranded(self) -> Bool {
     and @rig.solar_power(@rig.charging_heading().light_from(@heading)) <= electronics_power
 }
 
-// The same as this many ticks with an empty command.
-pub fn Craft.stand_still(edit self, ticks: Ticks) {
-  require @rate == 0
+// The same as this many ticks with an empty command, if the light on the panel stays the same.
+pub fn Craft.coast(edit self, ticks: Ticks) {
+  require @rate == 0 or not @rig.has_friction
 
   @charge = (@charge + ticks * (@solar_power() - electronics_power)).clamp(0, @rig.capacity)
+  @heading = @heading.turned(ticks * @rate)
 }

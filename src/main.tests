@@ -180,6 +180,23 @@ test "a picture waits for the gyro to be corrected if it can, or else is tried a
   )
 }
 
+test "a year of orbits passes quickly, though the battery goes flat in each" with scenarios {
+  expect_totals(
+    [
+      "run for=365d30m",
+      "eclipse from=55m to=90m every=90m",
+      "battery joules=100",
+      "craft friction=off",
+      "target door at=90 from=20m to=25m every=1d",
+    ],
+    [
+      "366 pictures taken, 0 opportunities lost",
+      "5,840 eclipses, with the battery down to 0% at 1:30:00.00",
+      "At 8760:30:00.00 the battery is at 100% and the flywheel at 0 rpm.",
+    ],
+  )
+}
+
 test "each kind of failure has its message and its exit code" with scenarios {
   with_tool(() => {
     expect run_command("", input: "run for=1m\nlamp\n")

@@ -317,33 +317,54 @@ fn Satellite.cannot_afford_fans(self, reserve: Energy) -> Bool {
   highest_charge < reserve + shedding_power
 }
 
-// Whether a resting craft won't move again until the lamp changes. It's only asked after a tick has
-// read the sensors.
-fn Satellite.is_parked(self, reserve: Energy) -> Bool {
-  if @craft.rate != 0 { return false }
-  if @craft.is_dead() { return true }
-  @last_fix == @now
-    and (not @wants_to_shed() or @cannot_afford_fans(reserve))
-    and @steer_to(@craft.rig.charging_heading()).torque == 0
+// A craft that's faster than this leaves its slice of light too soon for a shortcut to pay.
+const top_coasting_rate = slice_size / 8
+
+// With a larger error than this, the motor is asked to turn toward the bearing whatever the drift.
+const stalling_error = steering.easing * top_drift
+
+// For how many of these ticks of a rest the craft is parked: neither the motor nor the fans will
+// run, and its rate stays as it is. It's only asked after a tick has read the sensors.
+inline fn Satellite.parked_ticks(self, ticks: Ticks, reserve: Energy) -> Ticks {
+  rate = @craft.rate
+  if rate != 0 {
+    // Without friction, a craft that goes flat in an eclipse keeps the rate that its drift gave it.
+    if @craft.rig.has_friction or rate.abs() > top_coasting_rate or not @craft.is_dead() {
+      return 0
+    }
+
+    return steps_within(ticks, rate.abs(), min(@craft.light_room(rate > 0), @sensor_room(rate > 0)))
+  }
+
+  if @craft.is_dead() { return ticks }
+  if @wants_to_shed() and not @cannot_afford_fans(reserve) { return 0 }
+  bearing = @craft.rig.charging_heading()
+  if @last_fix == @now and @steer_to(bearing).torque == 0 { return ticks }
+
+  // Holding a bearing through many eclipses can fill the flywheel, which then stalls the motor.
+  if @craft.wheel.abs() < top_wheel { return 0 }
+  blocked_turn = -@craft.wheel.sign() * @believed_heading.offset_to(bearing)
+  if @last_fix == @now {
+    return if blocked_turn > 0 { ticks } else { 0 }
+  }
+
+  room = min(blocked_turn - stalling_error, half_turn - 1 - blocked_turn)
+  if room < 0 { 0 } else { steps_within(ticks, @drift.abs(), room) }
 }
 
-// Does the work of `step` for a parked craft, for as much of a rest as the lamp allows.
-fn Satellite.skip(edit self, order: Order) {
-  proved require is_parked_in(@state(), order), @now < order.latest
+// Does the work of `step` for as long as the craft is parked, all at once.
+inline fn Satellite.skip(edit self, order: Order) {
+  proved require order.is_resting, 0 < @now <= order.latest
   claim old @now <= @now <= order.latest and @state() == (old @state()).rest(order, @now - old @now)
 
-  ticks = @steady_lamp_ticks(order.latest)
+  ticks = @parked_ticks(@steady_lamp_ticks(order.latest), order.reserve)
   if ticks == 0 { return }
   proof stays_parked(@state(), order, ticks)
   @is_shedding = @wants_to_shed()
-  @craft.stand_still(ticks)
+  @craft.coast(ticks)
   @now += ticks
-
-  if sees_lamp(@craft) {
-    @last_fix = @now
-  } else {
-    @believed_heading = @believed_heading.turned(ticks * @drift)
-  }
+  @believed_heading = @believed_heading.turned(ticks * @believed_rate)
+  if sees_lamp(@craft) { @last_fix = @now }
 }
 
 pub inline fn resting_order(rig: Rig, until: Ticks, reserve: Energy) -> Order {
@@ -384,6 +405,6 @@ pub fn Satellite.rest(edit self, until: Ticks, reserve: Energy) {
       model.rests_add_up(start, order, @now - start.now, until - @now)
     }
 
-    if @now < until and @is_parked(reserve) { @skip(order) }
+    @skip(order)
   }
 }

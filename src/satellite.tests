@@ -222,6 +222,45 @@ test "a craft that has stopped passes a century at once, whatever its lamp, batt
   }
 }
 
+test "so does a century of eclipse, for a craft that coasts with a flat battery or has stalled" {
+  (rig, spin, joules) =
+    each((Rig { ..desk, has_friction: false }, 0, 1), (Rig { ..desk, has_fans: false }, 89, 300))
+  eclipses = eclipsed(0, 36_500 * 86_400).eclipses
+  var satellite = launch(Rig { ..rig, eclipses }, spin: spin, joules: joules, drift: 100)
+  satellite.rest(units.longest_time, 0)
+  expect satellite.lowest_dawn == Dawn { time: units.longest_time, charge: 0 }
+}
+
+test "coasting with a flat battery gives the same state as running every tick" {
+  // It drifts out of the light and the sun sensor's view, or into them.
+  rig = Rig {
+    ..eclipsed(0, 200, period: 500),
+    lamp_power: each(90, 150, 1000),
+    has_friction: false,
+  }
+
+  var fast = launch(rig, joules: 5, drift: each(994, -top_drift, top_drift)), plain = copy fast
+  for minute in 1..=40 {
+    fast.rest(seconds(60 * minute), 0)
+    plain.plain_rest(seconds(60 * minute), 0)
+    expect fast.snapshot() == plain.snapshot()
+  }
+}
+
+test "so does stalling with a full flywheel, in the light or in an eclipse" {
+  // With the larger drifts, the believed heading goes right round, and the motor is free again.
+  (sign, heading, drift) = (each(-1, 1), each(0, 30, 150), each(0, 994, -top_drift, top_drift))
+  rig = Rig { ..eclipsed(100, 1400), capacity: 1000 * joule, has_fans: each(false, true) }
+  var fast = launch(rig, sign * heading, joules: 1000, drift: drift)
+  fast.jump_to(Snapshot { ..fast.snapshot(), momentum: i32(sign * top_wheel) })
+  var plain = copy fast
+  for minute in 1..=25 {
+    fast.rest(seconds(60 * minute), 1000 * joule)
+    plain.plain_rest(seconds(60 * minute), 1000 * joule)
+    expect fast.snapshot() == plain.snapshot()
+  }
+}
+
 // The plain versions of `photograph` and `rest`, which run every tick.
 fn Satellite.plain_photograph(edit self, job: Job) -> Attempt {
   shot = job.shot

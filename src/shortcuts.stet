@@ -202,22 +202,25 @@ fn Satellite.step(edit self, order: Order) {
   prove state == start.prepared_for(order) and task == start.task_for(order)
   prove is_leeway_of(leeway, start, order)
 
-  sunlight = @sunlights[Int(@craft.spell.is_lit)]
+  light = Int(@craft.spell.is_lit)
   error = @believed_heading.offset_to(bearing)
-  if error.abs() > easing_distance {
+
+  // It has none on an all but flat battery, which may last for hours.
+  has_leeway = leeway.ticks > 0
+  if has_leeway and error.abs() > easing_distance {
     leading = if @craft.rate.abs() > coasting_rate { @craft.rate } else { error }
     forward = if leading < 0 { -1 } else { 1 }
     if @course(forward, bearing, fans, leeway, top_rate) is some(course)
-        and @path.turn(course, sunlight) is some(leg) {
+        and @path.turn(course, @sunlights[light]) is some(leg) {
       proof {
-        leg_is_a_shortcut(state, task, course, forward, leeway, top_rate, sunlight, leg)
+        leg_is_a_shortcut(state, task, course, forward, leeway, top_rate, @sunlights[light], leg)
         model.runs_keep_the_rules(state, task, leg.ticks)
         shortcut_is_a_step(start, order, leeway, leg.ticks)
       }
 
       return @follow(forward, leg)
     }
-  } else {
+  } else if has_leeway {
     if @hold(bearing, fans, leeway) {
       proof shortcut_is_a_step(start, order, leeway, @now - start.now)
       return
@@ -225,9 +228,18 @@ fn Satellite.step(edit self, order: Order) {
 
     forward = if error < 0 { -1 } else { 1 }
     if @course(forward, bearing, fans, leeway, top_easing_rate) is some(course)
-        and ease(course, sunlight, stops_when_settled) is some(leg) {
+        and ease(course, @sunlights[light], stops_when_settled) is some(leg) {
       proof {
-        leg_is_a_shortcut(state, task, course, forward, leeway, top_easing_rate, sunlight, leg)
+        leg_is_a_shortcut(
+          state,
+          task,
+          course,
+          forward,
+          leeway,
+          top_easing_rate,
+          @sunlights[light],
+          leg,
+        )
         model.runs_keep_the_rules(state, task, leg.ticks)
         shortcut_is_a_step(start, order, leeway, leg.ticks)
       }

@@ -134,9 +134,13 @@ inline fn note_fans(
   }
 }
 
-// Whether a turn should stop here, for the order's own loop to look at the craft.
+// Whether a turn should stop here, for the order's own loop to look at the craft. One that
+// isn't moving may have stalled.
 inline fn Satellite.should_pause(self, order: Order) -> Bool {
-  @now == order.latest or @is_settled_on(order.bearing) or @craft.charge < peak_power(false)
+  @now == order.latest
+    or @is_settled_on(order.bearing)
+    or @craft.charge < peak_power(false)
+    or @craft.rate == 0
 }
 
 // Steers until the craft has taken one step within `easing_distance`, or has to pause.

@@ -44,6 +44,26 @@ expect_totals '45,360 pictures taken, 0 opportunities lost'
 } > mission
 expect_totals '100,000 pictures taken, 0 opportunities lost'
 
+# A year of orbits, with the given lines. Each would take a minute if its eclipses ran every tick.
+expect_quick_year() {
+  printf 'run for=365d\neclipse from=55m to=90m every=90m\n%b\n' "$1" > mission
+  cat >> mission <<END
+target door at=90 from=20m to=25m every=1d
+target shelf at=200 from=70m to=4h every=1d exposure=5s
+target plant at=10 from=10h to=11h every=1d
+END
+  start=$(date +%s)
+  expect_totals "$2"
+  [ $(($(date +%s) - start)) -le 10 ] || { echo "a year was slow with: $1"; exit 1; }
+}
+
+all='1,095 pictures taken, 0 opportunities lost'
+expect_quick_year 'lamp at=180' "$all"
+expect_quick_year 'lamp at=180\nbattery joules=100' "$all"
+expect_quick_year 'lamp at=180\nbattery joules=100\ncraft friction=off' "$all"
+expect_quick_year 'lamp at=180\ncraft fans=off' '383 pictures taken, 712 opportunities lost'
+expect_quick_year 'lamp at=180 watts=0.05\ncraft friction=off' '0 pictures taken, 1,095 opportunities lost'
+
 # Checks every line that the file `mission` lists, on one core and on several. The sums come from
 # the program as it was before it was tuned, when it ran every tick, with today's decisions put in.
 expect_sum() {
