@@ -4,7 +4,7 @@ part of satellite
 // Shoots for up to this many ticks, while the torque, the light and the sun sensor stay simple.
 // Returns the furthest that the camera was from the bearing, including at the start.
 inline fn Satellite.dwell(edit self, bearing: Angle, most_ticks: Ticks) -> Size {
-  proved require @craft.charge >= most_ticks * peak_power(true)
+  proved require @craft.charge >= most_ticks * peak_power(true), @state().keeps_spell(most_ticks)
   claim old @now <= @now <= old @now + most_ticks
   claim @state() == (old @state()).shoot(bearing, @now - old @now)
   claim result == (old @state()).worst_error(bearing, @now - old @now)

@@ -225,6 +225,7 @@ pub spec fn is_possible(guess: Snapshot, mission: Mission) -> Bool {
 // Has a scout start at a later time, in the state of its guess, without the windows that opened
 // before.
 pub fn Flight.skip_to(edit self, mission: Mission, guess: Snapshot, start: Ticks) {
+  require start >= guess.now, guess.spell.is_endless()
   proved require @is_flying(mission), is_possible(guess, mission)
   claim @is_flying(mission)
 

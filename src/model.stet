@@ -248,3 +248,22 @@ pub spec fn State.searched(self, order: Order) -> State {
 pub spec fn State.rest(self, order: Order, ticks: Int) -> State {
   if ticks <= 0 { self } else { @rest(order, ticks - 1).searched(order).work_on(order) }
 }
+
+// While the schedule has the lamp out, the battery never gains charge, and the controller's heading
+// only follows the gyro.
+pub proof fn eclipse_gives_nothing(state: State, task: Task, order: Order) {
+  spec schedule = state.rig.eclipses
+  spec next = state.tick(task)
+
+  require state.is_sound()
+
+  claim if schedule.is_out_at(state.now) { next.charge <= state.charge }
+  claim if schedule.is_out_at(state.now) and order.is_resting { state.searched(order) == state }
+  claim if schedule.is_out_at(next.now) {
+    next.last_fix == state.last_fix
+      and next.believed_heading == state.believed_heading.plus(next.rate + state.drift)
+  }
+
+  unfold schedule.has_spell(state.spell)
+  unfold schedule.has_spell(next.spell)
+}

@@ -100,6 +100,8 @@ inline fn sees_lamp(craft: Craft) -> Bool {
 // How many ticks a shortcut may run, on the way to `until`. The tick that ends as the lamp goes out
 // or comes back is always run by itself.
 inline fn Satellite.steady_lamp_ticks(self, until: Ticks) -> Ticks {
+  claim result <= until - @now and @state().keeps_spell(result)
+
   if @craft.spell.end is some(end) { min(until, end - 1) - @now } else { until - @now }
 }
 
@@ -326,6 +328,10 @@ const stalling_error = steering.easing * top_drift
 // For how many of these ticks of a rest the craft is parked: neither the motor nor the fans will
 // run, and its rate stays as it is. It's only asked after a tick has read the sensors.
 inline fn Satellite.parked_ticks(self, ticks: Ticks, reserve: Energy) -> Ticks {
+  proved require @now > 0, @state().keeps_spell(ticks)
+  claim result <= ticks
+  claim result == 0 or is_parked_for(@state(), resting_order(@craft.rig, @now, reserve), result)
+
   rate = @craft.rate
   if rate != 0 {
     // Without friction, a craft that goes flat in an eclipse keeps the rate that its drift gave it.
@@ -354,7 +360,8 @@ inline fn Satellite.parked_ticks(self, ticks: Ticks, reserve: Energy) -> Ticks {
 
 // Does the work of `step` for as long as the craft is parked, all at once.
 inline fn Satellite.skip(edit self, order: Order) {
-  proved require order.is_resting, 0 < @now <= order.latest
+  proved require order == resting_order(@craft.rig, order.latest, order.reserve),
+    0 < @now <= order.latest
   claim old @now <= @now <= order.latest and @state() == (old @state()).rest(order, @now - old @now)
 
   ticks = @parked_ticks(@steady_lamp_ticks(order.latest), order.reserve)
@@ -402,9 +409,10 @@ pub fn Satellite.rest(edit self, until: Ticks, reserve: Energy) {
       unfold middle.searched(order).reaches(order, @state())
       model.rests_without_searching(middle, order, @now - middle.now)
       model.rests_add_up(start, order, middle.now - start.now, @now - middle.now)
-      model.rests_add_up(start, order, @now - start.now, until - @now)
     }
 
+    spec stepped = @now
     @skip(order)
+    proof model.rests_add_up(start, order, stepped - start.now, @now - stepped)
   }
 }

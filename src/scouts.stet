@@ -122,7 +122,8 @@ pub fn fly<E>(
     // Until the first tick has read the sensors, the craft's state would be an impossible guess.
     if flight.is_over or crew.scouts == 0 or flight.satellite.now == 0 { continue }
 
-    if not flight.satellite.craft.spell.is_endless() { continue }  // A tape would be of no use yet.
+    // No tape is of use until the last eclipse is over.
+    if not flight.satellite.craft.spell.is_endless() { continue }
 
     while scouts.size < crew.scouts { scouts.push(Flight(mission)) }
     pace = (flight.satellite.now - start) / solo_steps + 1

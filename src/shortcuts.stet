@@ -25,7 +25,8 @@ inline fn Satellite.sensor_room(self, is_counterclockwise: Bool) -> Size {
 inline fn Satellite.hold(edit self, bearing: Angle, fans: Fans, leeway: Leeway) -> Bool {
   spec start = old @state()
   spec task = Task { bearing, fans }
-  proved require start.charge >= leeway.ticks * task.most_power(start.rig)
+  proved require start.charge >= leeway.ticks * task.most_power(start.rig),
+    start.keeps_spell(leeway.ticks)
   claim if result { is_shortcut(start, task, leeway, @now - old @now) }
   claim if result and not start.is_settled_on(bearing) {
     stays_unsettled(start, task, @now - old @now)
@@ -63,7 +64,7 @@ inline fn Satellite.hold(edit self, bearing: Angle, fans: Fans, leeway: Leeway) 
   proof glide_is_a_shortcut(start, task, leeway, ticks)
   proof model.runs_keep_the_rules(start, task, ticks)
   prove @craft.gain(command)
-    == start.rig.power_at(start.heading) - task.base_power(start.rig) - power_for(command.torque)
+    == start.solar_power() - task.base_power(start.rig) - power_for(command.torque)
   @craft.glide(command, ticks)
   @believed_heading = @believed_heading.turned(ticks * @believed_rate)
   if @last_fix == @now { @last_fix += ticks }

@@ -160,7 +160,7 @@ fn Satellite.record_turn(edit self, order: Order) {
   var before = start
   loop {
     invariant start.now <= @now < order.latest and before.state(@craft.rig, @drift) == @state()
-    invariant @state() == origin.after(@now - start.now)
+    invariant @state() == origin.after(@now - start.now) and @craft.spell.is_endless()
     invariant terms.holds_for(origin, @now - start.now) and terms.purpose is not :wait_to_shoot
     invariant @state() == origin.state
       or (origin.state.reaches(order, @state()) and not @state().may_stop(order))

@@ -122,7 +122,7 @@ proof fn follows_course(
 ) {
   require is_course_of(course, state, task, forward, leeway, fastest),
     is_sunlight_of(sunlight, state.rig, state.spell.is_lit)
-  require ticks >= 0, state.charge >= ticks * task.most_power(state.rig)
+  require ticks >= 0, state.charge >= ticks * task.most_power(state.rig), state.keeps_spell(ticks)
   require every tick in 0..ticks { course.allows(tick, fastest) }
   claim state.run(task, ticks) == on_course(state, course, forward, sunlight, ticks)
   claim if course.allows(ticks, fastest) {
@@ -170,6 +170,7 @@ proof fn leg_is_a_shortcut(
   require is_course_of(course, state, task, forward, leeway, fastest),
     is_sunlight_of(sunlight, state.rig, state.spell.is_lit)
   require state.charge >= leeway.ticks * task.most_power(state.rig),
+    state.keeps_spell(leeway.ticks),
     course.has_leg(sunlight, leg, fastest)
   claim state.run(task, leg.ticks) == after_leg(
     state,

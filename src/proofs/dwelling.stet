@@ -70,6 +70,16 @@ spec fn Dwell.is_right(self, start: State, bearing: Angle) -> Bool {
     and keeps_view(start, travel)
 }
 
+// The light and the view are kept from part of the way through a turn, if they are for all of it.
+proof fn keeps_the_rest(start: State, state: State, gone: Int, more: Int) {
+  require state.rig == start.rig,
+    state.spell == start.spell,
+    state.heading == start.heading.plus(gone)
+  require keeps_light(start, gone), keeps_light(start, gone + more)
+  require keeps_view(start, gone), keeps_view(start, gone + more)
+  claim keeps_light(state, more) and keeps_view(state, more)
+}
+
 // One pass of the loop, which is a single tick or a glide.
 proof fn dwells(start: State, bearing: Angle, last: Dwell, next: Dwell) {
   spec ticks = next.ticks - last.ticks
@@ -77,12 +87,11 @@ proof fn dwells(start: State, bearing: Angle, last: Dwell, next: Dwell) {
   spec wanted = wanted_rate(last.error)
   spec torque = wanted - drift - last.rate
   spec travel = next.offset - bearing.offset_to(start.heading)
-  spec gain =
-    start.rig.power_at(start.heading) - electronics_power - camera_power - power_for(torque)
+  spec gain = start.solar_power() - electronics_power - camera_power - power_for(torque)
 
   require start.is_sound(), start.now > 0, last.is_right(start, bearing)
   require last.error.abs() <= easing_distance, torque.abs() <= top_torque
-  require start.charge >= next.ticks * peak_power(true)
+  require start.charge >= next.ticks * peak_power(true), start.keeps_spell(next.ticks)
   require next.rate == after_friction(wanted - drift, start.rig.has_friction)
   require ticks == 1
     or (ticks > 1
@@ -118,12 +127,16 @@ proof fn dwells(start: State, bearing: Angle, last: Dwell, next: Dwell) {
   prove gap(bearing.plus(next.offset), bearing) == next.offset.abs()
   if ticks == 1 {
     ticks_with_power(state, task)
+    prove state.tick(task).spell == start.spell
+      and state.tick(task).lowest_dawn == start.lowest_dawn
+    prove state.tick(task).heading == bearing.plus(next.offset)
+    prove state.tick(task).sees_lamp() == start.sees_lamp()
+    prove state.tick(task).charge == next.charge
     prove state.tick(task) == next.state(start, bearing)
     prove state.shoot(bearing, 1) == state.tick(task)
     prove state.worst_error(bearing, 1) == max(last.offset.abs(), next.offset.abs())
   } else {
-    prove keeps_light(state, ticks * state.rate)
-    prove keeps_view(state, ticks * state.rate)
+    keeps_the_rest(start, state, gone, ticks * state.rate)
     prove can_glide(state, task, ticks)
     glides(state, task, ticks)
     glide_is_worst_at_an_end(state, bearing, last.offset, ticks)

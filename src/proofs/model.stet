@@ -49,6 +49,10 @@ pub proof fn orders_keep_the_rules(state: State, order: Order, ticks: Int) {
     end.momentum() == state.momentum()
   }
 
+  claim if state.keeps_spell(ticks) {
+    end.spell == state.spell and end.lowest_dawn == state.lowest_dawn
+  }
+
   if ticks > 0 { orders_keep_the_rules(state, order, ticks - 1) }
 }
 
@@ -80,6 +84,11 @@ pub proof fn runs_keep_the_rules(state: State, task: Task, ticks: Int) {
     <= ticks * state.rig.lamp_power
   claim if not state.rig.has_fans and not state.rig.has_friction {
     end.momentum() == state.momentum()
+  }
+
+  claim if state.keeps_spell(ticks) { end.spell == state.spell }
+  claim if state.keeps_spell(ticks) and not state.spell.is_lit {
+    end.charge <= max(state.charge - ticks * electronics_power, 0)
   }
 
   if ticks > 0 { runs_keep_the_rules(state, task, ticks - 1) }

@@ -64,8 +64,9 @@ spec fn keeps_shedding(is_shedding: Bool, momentum: Int, leeway: Leeway) -> Bool
 // Whether a leeway has power for all of its ticks, and the fans stay as they start.
 spec fn is_leeway_of(leeway: Leeway, start: State, order: Order) -> Bool {
   state = start.prepared_for(order)
-  spare = state.charge - order.reserve
+  spare = state.charge - state.least_charge(order.reserve)
   state.charge >= leeway.ticks * start.task_for(order).most_power(state.rig)
+    and state.keeps_spell(leeway.ticks)
     and (not order.is_resting
       or not state.rig.has_fans
       or keeps_shedding(state.is_shedding, state.believed_momentum(), leeway))
@@ -74,7 +75,7 @@ spec fn is_leeway_of(leeway: Leeway, start: State, order: Order) -> Bool {
       or if spare >= shedding_power {
         leeway.ticks * shedding_power <= spare
       } else {
-        (leeway.ticks - 1) * state.rig.lamp_power < shedding_power - spare
+        not state.spell.is_lit or (leeway.ticks - 1) * state.rig.lamp_power < shedding_power - spare
       })
 }
 
@@ -116,6 +117,7 @@ spec fn is_inside_step(start: State, state: State, end: State, order: Order) -> 
     and state.is_shedding == start.prepared_for(order).is_shedding
     and state.task_for(order) == start.task_for(order)
     and state.sees_lamp() == start.sees_lamp()
+    and state.spell == start.spell
     and is_smooth(start, state, end, start.task_for(order))
     and (is_waiting(start, order) or not state.may_stop(order))
 }
@@ -141,7 +143,8 @@ proof fn shortcut_is_a_step(start: State, order: Order, leeway: Leeway, ticks: I
   require if is_waiting(start, order) {
     start.now + ticks <= order.earliest
   } else {
-    (order.is_resting and start.sees_lamp()) or stays_unsettled(state, task, ticks)
+    (order.is_resting and (start.sees_lamp() or not start.spell.is_lit))
+      or stays_unsettled(state, task, ticks)
   }
 
   claim is_step(start, order, state.run(task, ticks))
@@ -151,6 +154,7 @@ proof fn shortcut_is_a_step(start: State, order: Order, leeway: Leeway, ticks: I
   prove is_calm(state, state.run(task, 0), end, task, leeway)
   prove every tick in 1..ticks { is_inside_step(start, start.obey(order, tick), end, order) } by {
     keeps_its_task(start, order, leeway, ticks, tick)
+    model.runs_keep_the_rules(state, task, tick)
   }
 }
 

@@ -43,6 +43,7 @@ pub spec fn Terms.holds_for(self, origin: Origin, ticks: Int) -> Bool {
   Origin { state, order } = origin
   state.is_sound()
     and state.now > 0
+    and state.spell.is_endless()
     and @bearing == order.bearing
     and (@purpose is :rest) == order.is_resting
     and (@purpose is :wait_to_shoot
@@ -81,14 +82,19 @@ spec fn Pose.is_pose_of(self, state: State) -> Bool {
   @heading == state.heading and @believed_heading == state.believed_heading and @rate == state.rate
 }
 
-// Whether two crafts only differ by a shift, by their times, and in what the order doesn't read.
+// Whether two crafts have no eclipse to come, and only differ by a shift, by their times, and in
+// what the order doesn't read.
 spec fn is_alike(state: State, other: State, order: Order, shift: Shift) -> Bool {
-  other == State {
-    ..shifted(state, shift),
-    now: other.now,
-    last_fix: other.last_fix,
-    is_shedding: if order.is_resting { state.is_shedding } else { other.is_shedding },
-  }
+  state.spell.is_endless()
+    and other.spell.is_endless()
+    and other == State {
+      ..shifted(state, shift),
+      now: other.now,
+      spell: other.spell,
+      last_fix: other.last_fix,
+      lowest_dawn: other.lowest_dawn,
+      is_shedding: if order.is_resting { state.is_shedding } else { other.is_shedding },
+    }
 }
 
 spec fn is_same_work(order: Order, other: Order) -> Bool {
@@ -117,6 +123,7 @@ proof fn moves_alike(origin: Origin, other: Origin, shift: Shift, ticks: Int) {
 
   claim is_alike(end, other_end, origin.order, shift)
   claim origin.order.is_resting or other_end.is_shedding == other.state.is_shedding
+  claim other_end.spell == other.state.spell and other_end.lowest_dawn == other.state.lowest_dawn
   claim other_end.last_fix
     == if end.last_fix > origin.state.now {
       other.state.now + end.last_fix - origin.state.now
@@ -143,6 +150,7 @@ proof fn replay_is_exact(
   require turn.is_faithful(setup), setup.suits(setup.rig, setup.drift, order)
   require state.is_sound(),
     state.now > 0,
+    state.spell.is_endless(),
     turn.suits(snapshot, order),
     end == turn.end_from(snapshot)
 

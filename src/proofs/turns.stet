@@ -6,6 +6,7 @@ spec fn is_step_between(origin: Origin, before: Snapshot, after: Snapshot) -> Bo
   Origin { state, order } = origin
   state.is_sound()
     and state.now > 0
+    and state.spell.is_endless()
     and state == before.state(state.rig, state.drift)
     and is_step(state, order, after.state(state.rig, state.drift))
 }
