@@ -263,7 +263,4 @@ pub proof fn eclipse_gives_nothing(state: State, task: Task, order: Order) {
     next.last_fix == state.last_fix
       and next.believed_heading == state.believed_heading.plus(next.rate + state.drift)
   }
-
-  unfold schedule.has_spell(state.spell)
-  unfold schedule.has_spell(next.spell)
 }

@@ -110,7 +110,6 @@ proof fn dwells(start: State, bearing: Angle, last: Dwell, next: Dwell) {
   task = Task { bearing, is_shooting: true }
   state = last.state(start, bearing)
   gone = last.offset - bearing.offset_to(start.heading)
-  unfold last.is_right(start, bearing)
   model.runs_keep_the_rules(start, task, last.ticks)
   worst_errors_add_up(start, bearing, last.ticks, ticks)
   prove state.heading == start.heading.plus(gone)
@@ -122,8 +121,6 @@ proof fn dwells(start: State, bearing: Angle, last: Dwell, next: Dwell) {
   view_is_kept(start, travel)
   prove state.error(bearing) == last.error
   prove state.wanted_torque(bearing) == torque
-  prove state.charge >= ticks * task.most_power(start.rig)
-  prove gap(bearing.plus(last.offset), bearing) == last.offset.abs()
   prove gap(bearing.plus(next.offset), bearing) == next.offset.abs()
   if ticks == 1 {
     ticks_with_power(state, task)
@@ -133,8 +130,6 @@ proof fn dwells(start: State, bearing: Angle, last: Dwell, next: Dwell) {
     prove state.tick(task).sees_lamp() == start.sees_lamp()
     prove state.tick(task).charge == next.charge
     prove state.tick(task) == next.state(start, bearing)
-    prove state.shoot(bearing, 1) == state.tick(task)
-    prove state.worst_error(bearing, 1) == max(last.offset.abs(), next.offset.abs())
   } else {
     keeps_the_rest(start, state, gone, ticks * state.rate)
     prove can_glide(state, task, ticks)

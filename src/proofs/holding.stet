@@ -66,7 +66,6 @@ proof fn can_glide_less(state: State, task: Task, ticks: Int, fewer: Int) {
   require can_glide(state, task, ticks), 0 < fewer <= ticks
   claim can_glide(state, task, fewer)
 
-  part_is_between(fewer, ticks, state.rate)
   part_is_between(fewer, ticks, state.wanted_torque(task.bearing))
 }
 
@@ -85,7 +84,6 @@ proof fn glides(state: State, task: Task, ticks: Int) {
   claim state.run(task, ticks) == after_glide(state, task, ticks)
 
   if ticks > 0 {
-    if ticks > 1 { can_glide_less(state, task, ticks, ticks - 1) }
     glides(state, task, ticks - 1)
     last = after_glide(state, task, ticks - 1)
     torque = state.wanted_torque(task.bearing)

@@ -154,7 +154,6 @@ proof fn shortcut_is_a_step(start: State, order: Order, leeway: Leeway, ticks: I
   prove is_calm(state, state.run(task, 0), end, task, leeway)
   prove every tick in 1..ticks { is_inside_step(start, start.obey(order, tick), end, order) } by {
     keeps_its_task(start, order, leeway, ticks, tick)
-    model.runs_keep_the_rules(state, task, tick)
   }
 }
 
