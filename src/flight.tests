@@ -226,6 +226,26 @@ test "a window is lost at once if waiting can't pay for it" {
   expect outcome_of(lamp, lines) is (:skipped(:reserve(_, _, _)), 60)
 }
 
+test "a craft that's just short of charge in an eclipse doesn't wait a tick at a time" {
+  // The smallest of these batteries can't pay for the picture, and the largest can.
+  closes = each("30m", "40m")
+  for joules in 2850..3050 {
+    mission = mission_file.parse("""
+      run for=2h
+      lamp at=180
+      eclipse from=0 to=35m
+      battery joules={joules / 10}.{joules % 10} reserve=25
+      target door at=90 from=20m to={closes} tolerance=20
+      """)
+    var waits = 0
+    _ = fly(mission, (event, _) => {
+      if event is :move(_, :visit_lamp(:wait_for_lamp)) { waits += 1 }
+    })
+
+    expect waits <= 2
+  }
+}
+
 test "a flickering lamp still charges the battery for a picture" {
   flicker = each("to=0.01s every=0.02s", "to=1s every=2s", "to=10s every=20s")
   lines = "run for=4m\neclipse {flicker}\nbattery charge=0\ntarget door at=90"

@@ -89,7 +89,7 @@ fn first_time(first: Int, last: Int, passes: fn(Int) -> Bool) -> Int? {
 }
 
 // The first time in a spell when the craft could leave, which may be just as the spell ends.
-fn Forecast.departure_in(self, spell: Spell) -> Int? {
+pub fn Forecast.departure_in(self, spell: Spell) -> Int? {
   claim if result is some(time) { @earliest <= time <= @latest }
 
   if @needs_fix and not spell.is_lit { return none }

@@ -70,9 +70,71 @@ fn needs_fix(satellite: Satellite, job: Job) -> Bool {
     and doubt_at(satellite, job.latest + job.shot.exposure) > job.shot.tolerance
 }
 
+// This leaves out what an eclipse needs.
+fn charge_to_leave_with(rig: Rig, shot: Shot, from_lamp: Size, reserve: Energy) -> Int {
+  reserve
+    + charging_margin
+    + from_lamp * peak_power(false)
+    + shot.exposure * peak_power(true)
+    + return_energy(rig, shot.bearing)
+}
+
+// How long it takes to get to the lamp, the craft's state then, and the charge that it must keep.
+data Visit { to_lamp: Size, on_arrival: Int, at_lamp: Motion, reserve: Energy }
+
+// `doubt` is how far the gyro will have drifted when the craft leaves.
+fn Visit.forecast(self, satellite: Satellite, window: Window, doubt: Size) -> Forecast? {
+  rig = satellite.craft.rig
+  from_lamp = try turn_ticks(rig, Motion { ..@at_lamp, doubt }, window.shot.bearing)
+  duration = from_lamp + window.shot.exposure
+  Forecast {
+    rig,
+    drift: satellite.drift,
+    arrival: satellite.now + @to_lamp,
+    on_arrival: @on_arrival,
+    shot: window.shot,
+    duration,
+    needed: charge_to_leave_with(rig, window.shot, from_lamp, @reserve),
+    earliest: max(satellite.now + max(@to_lamp, 1), window.opens - from_lamp),
+    latest: window.closes - duration,
+  }
+}
+
+// If the lamp changes before the craft can leave, this is that time, when the plan is made again.
+fn departure_among_eclipses(
+  satellite: Satellite,
+  window: Window,
+  errand: Errand,
+  visit: Visit,
+) -> Ticks? {
+  claim if result is some(departure) { satellite.now < departure <= window.closes }
+
+  spell = satellite.craft.spell
+  change = spell.end else panic("an eclipse is left")
+  var forecast = try visit.forecast(satellite, window, 0)
+  if errand is :fix_heading {
+    forecast.needs_fix = true
+
+    // It isn't worth waiting through an eclipse for a picture that would stray anyway.
+    if is_beyond_fixing(satellite, window.shot) {
+      forecast.latest = min(forecast.latest, change - 1)
+    }
+  } else if not spell.is_lit {
+    // A turn that starts before the lamp is back has to allow for the drift.
+    doubt = doubt_at(satellite, min(forecast.earliest, change))
+    if visit.forecast(satellite, window, doubt) is some(blind)
+        and blind.departure_in(spell) is some(departure) {
+      return departure
+    }
+
+    forecast.earliest = max(forecast.earliest, change)
+  }
+
+  min(try forecast.departure(), change)
+}
+
 // When to leave the lamp, after going there now to get ready for a window. It's none if the craft
-// couldn't be ready in time. If the lamp changes first, it's that time, when the plan is made
-// again.
+// couldn't be ready in time.
 fn departure_from_lamp(
   satellite: Satellite,
   window: Window,
@@ -95,38 +157,14 @@ fn departure_from_lamp(
 
   momentum = if will_shed { 0 } else { motion.momentum }
   at_lamp = Motion { heading: rig.charging_heading(), momentum }
-  from_lamp = try turn_ticks(rig, at_lamp, window.shot.bearing)
-
-  needed = reserve
-    + charging_margin
-    + from_lamp * peak_power(false)
-    + window.shot.exposure * peak_power(true)
-    + return_energy(rig, window.shot.bearing)
   on_arrival = satellite.craft.charge - to_lamp * peak_power(false) - shedding * fan_power
-  if satellite.craft.spell.end is some(change) {
-    arrival = satellite.now + to_lamp
-    duration = from_lamp + window.shot.exposure
-    var latest = window.closes - duration
-    if errand is :fix_heading and is_beyond_fixing(satellite, window.shot) {
-      latest = min(latest, change - 1)  // It isn't worth waiting through an eclipse.
-    }
-
-    forecast = Forecast {
-      rig,
-      drift: satellite.drift,
-      arrival,
-      on_arrival,
-      shot: window.shot,
-      duration,
-      needed,
-      earliest: max(max(arrival, satellite.now + 1), window.opens - from_lamp),
-      latest,
-      needs_fix: errand is :fix_heading,
-    }
-
-    return min(try forecast.departure(), change)
+  if not satellite.craft.spell.is_endless() {
+    visit = Visit { to_lamp, on_arrival, at_lamp, reserve }
+    return departure_among_eclipses(satellite, window, errand, visit)
   }
 
+  from_lamp = try turn_ticks(rig, at_lamp, window.shot.bearing)
+  needed = charge_to_leave_with(rig, window.shot, from_lamp, reserve)
   gain = rig.lamp_power - electronics_power
   if needed > on_arrival and (needed > rig.capacity or gain <= 0) { return none }
   charging = if needed > on_arrival { (needed - on_arrival).ceil_div(gain) } else { 0 }
