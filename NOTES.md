@@ -63,6 +63,7 @@ None.
   window is long enough. Windows that close sooner go ahead of it, and the others wait behind it.
 - A craft that's waiting plans again whenever the lamp goes out or comes back, so `--show moves` has
   a line for each.
+- Whether waiting can help is an estimate, which is a few seconds and a joule or two on the safe side.
 - A picture in the sun sensor's view also waits if it would run far enough into an eclipse for the
   drift to spoil it.
 - No picture waits through an eclipse for a correction if it's out of the sun sensor's view, and the

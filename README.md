@@ -39,9 +39,9 @@ wrong option or an unreadable file, and 3 if output was lost.
 ## Missions
 
 A mission has a `run` line, a `lamp` line, any number of `target NAME` lines, and optionally a
-`battery` and a `craft` line. Settings are written `key=value`, and `#` starts a comment. Angles are
-degrees counterclockwise, from -360 to 360. Numbers have up to three places. Times look like `0`,
-`2.5s`, `1h30m` or `7d`, in steps of 0.01 s and up to `36500d`.
+`battery`, a `craft` and an `eclipse` line. Settings are written `key=value`, and `#` starts a
+comment. Angles are degrees counterclockwise, from -360 to 360. Numbers have up to three places.
+Times look like `0`, `2.5s`, `1h30m` or `7d`, in steps of 0.01 s and up to `36500d`.
 
 | Line | Setting | Default | Meaning |
 |-|-|-|-|
@@ -55,6 +55,9 @@ degrees counterclockwise, from -360 to 360. Numbers have up to three places. Tim
 | | `spin` | 0 | degrees a second at the start, -720 to 720 |
 | | `drift` | 0.5 | the gyro's error in degrees a minute, -10 to 10 |
 | | `fans`, `friction` | on | `on` or `off` |
+| `eclipse` | `from` | 0 | when the lamp goes out, which must be before the run ends |
+| | `to` | needed | when it comes back, which must be after `from` |
+| | `every` | never | repeats the eclipse until the run ends, and must be longer than it |
 | `target NAME` | `at` | needed | its direction |
 | | `from`, `to` | the whole run | the window, which must hold the whole exposure |
 | | `every` | never | repeats the window until the run ends, and needs `to` |
@@ -78,6 +81,38 @@ first goes to the lamp to recharge, to shed speed, to slow its own spin or to co
 also rests there whenever it has nothing to do. It plans one picture at a time, so a better mission
 can often save a window that it loses.
 
+## Eclipses
+
+`eclipse from=55m to=90m every=90m` puts the lamp out for the last 35 minutes of each 90-minute
+orbit. The run's end cuts an eclipse short. missions/orbits.txt has three orbits to practice on:
+
+    tmp/desksat missions/orbits.txt --show moves
+
+In an eclipse the panel makes nothing, and the electronics take 6 J a minute. The controller knows
+the schedule. It rests where it believes it would charge, and doesn't search for the lamp. Turns and
+exposures may run across either edge, and a flat craft revives if the returning lamp lights its
+panel enough.
+
+**Drift spoils pictures quickly.** The sun sensor sees nothing, so the gyro drifts at every heading.
+At the default 0.5° a minute, a picture with the default tolerance of 1° strays if it ends more than
+two minutes into an eclipse, and after 35 minutes the craft is 17.5° off. In general, the minutes
+that you have are the tolerance divided by the drift.
+
+**A picture has to leave enough for the electronics,** as well as the reserve. If it's planned to
+end in an eclipse, its cost includes 0.1 W for the rest of that one. Otherwise it includes 0.1 W for
+all of the next, less what the craft would gain at the lamp before then. A loss shows that part, as
+in `(needs 186.775 J with 117.000 for the eclipse, 180.571 to spare)`. The fans also leave what the
+rest of an eclipse needs.
+
+**The craft waits for the lamp** if a picture needs a recharge or a gyro correction, and its window
+lasts long enough. It waits through as many eclipses as it takes, even with a flat battery, and more
+urgent windows get their turn meanwhile. In an eclipse, `--show moves` gives that as `waiting for
+the lamp to come back`. If waiting can't help, a window that can't be paid for is lost, and a
+picture that the drift may spoil is tried anyway.
+
+The totals count the eclipses that began, and give the lowest charge at the end of any, as in
+`3 eclipses, with the battery down to 34% at 1:30:00.00`.
+
 ## Speed
 
 A tick is 10 ms, and an angle is a wrapping 32-bit integer. The output is exactly what running every
@@ -86,7 +121,8 @@ tick would give, but few ticks are run one at a time:
 - Braking is predicted from a chart, and checked 16 ticks at a time (src/braking.stet).
 - In a long mission, up to four other cores fly stretches that lie ahead, from a guessed state. The
   real flight reuses each of their turns that starts as its own does (src/scouts.stet). Set
-  `STET_CORES=1` to use one core, which takes the least CPU time in all.
+  `STET_CORES=1` to use one core, which takes the least CPU time in all. The other cores only start
+  once no eclipse is left.
 
 These were measured on a machine with four cores, with the list written to a file:
 
@@ -95,10 +131,13 @@ These were measured on a machine with four cores, with the list written to a fil
 | 60 days of 40 repeating targets, with 280,000 windows | 0.12 s | 0.3 s | 3 MB |
 | The same, with exposures that keep the battery near its reserve | 0.19 s | 0.3 s | 3 MB |
 | 60 days of 100,000 one-off targets | 0.07 s | 0.15 s | 7 MB |
+| A year of 90-minute orbits, with three daily targets | 0.3 s | 0.3 s | 3 MB |
 
 Memory depends on the number of targets, and not on the length of the run. About 2 MB of it is the
-program's code. A craft that tumbles, has a nearly full flywheel, or is trying to move on an all but
-flat battery is still flown tick by tick. That takes 0.1 to 0.9 s for each day of it.
+program's code. A craft that tumbles, turns with a nearly full flywheel, or is trying to move on an
+all but flat battery is still flown tick by tick. That takes 0.1 to 0.9 s for each day of it. Under
+a lamp of 0.1 to 0.13 W, a craft that goes flat does the last of those after each eclipse, so a year
+of orbits can take from 5 s to a minute. Eclipses also take longer with a larger drift.
 
 src/main.counts holds the branch counts that the build is tuned by. After rewriting the busiest
 code, make it again with `stet build --profile -- COMMAND`, on a mix of missions.
@@ -118,6 +157,10 @@ Proved, for every mission and any number of cores:
   back as it was when it was added to the mission.
 - No target is attempted if its estimated cost would use the reserve, and no attempt ends with the
   battery below the reserve. The electronics can still drain it at other times, as under a dim lamp.
+- An exposure that ends in an eclipse leaves the reserve, plus enough to run the electronics until
+  that eclipse ends.
+- While the schedule has the lamp out, the battery never gains charge and the gyro is never
+  corrected. The lowest charge at an eclipse's end is the one that running every tick would give.
 - The flywheel stays within its top speed, and the battery between nothing and its capacity.
 - A job never gives way to a window that opens more than 12 s after the job's planned end.
 - Taking a picture, resting and deciding on a window allocate no memory.
@@ -138,9 +181,11 @@ Only tested:
 - reading the mission, starting from its heading and charge, and the printed text and totals
 - the size of the physical effects, and of the estimates, and that turns finish within those
 - the order in which windows come up, and that the controller takes the pictures that it can
+- the size of a cost's part for an eclipse, when the craft waits for the lamp, and the number of
+  eclipses in the totals
 - that a whole flight has the events of a plain one, which runs every tick (src/every_tick.tests).
-  That's tried on drawn missions of several hours, and on exposures and rests of two and three
-  days.
+  That's tried on drawn missions of several hours, with and without eclipses, and on exposures and
+  rests of two and three days.
 
-The tests also keep plain versions of the agenda, the reader and the rows, and compare the fast ones
-with them. The longer proofs are in src/proofs/.
+The tests also keep plain versions of the agenda, the reader, the rows and the forecast of charge, and
+compare the fast ones with them. The longer proofs are in src/proofs/.

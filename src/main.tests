@@ -3,6 +3,8 @@ import server/scenarios { CommandResult, run_command, start_command }
 
 const office: [u8] = embed "../missions/office.txt"
 const office_output: [u8] = embed "../test/office.out"
+const orbits: [u8] = embed "../missions/orbits.txt"
+const orbits_output: [u8] = embed "../test/orbits.out"
 
 fn with_tool(scene: fn()) {
   scenarios.run(main, autostart: false, files: [("office.txt", office.utf8_lossy())], scene)
@@ -13,6 +15,13 @@ test "the sample mission, from a file or from standard input" with scenarios {
     expected = CommandResult { stdout: office_output.utf8_lossy() }
     expect run_command("office.txt") == expected
     expect run_command("", input: office.utf8_lossy()) == expected
+  })
+}
+
+test "the sample mission with eclipses" with scenarios {
+  with_tool(() => {
+    expect run_command("", input: orbits.utf8_lossy())
+      == CommandResult { stdout: orbits_output.utf8_lossy() }
   })
 }
 
