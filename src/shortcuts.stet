@@ -206,9 +206,9 @@ fn Satellite.step(edit self, order: Order) {
   light = Int(@craft.spell.is_lit)
   error = @believed_heading.offset_to(bearing)
 
-  // It has none on an all but flat battery, which may last for hours.
-  has_leeway = leeway.ticks > 0
-  if has_leeway and error.abs() > easing_distance {
+  // An all but flat battery or a tumble may last for hours, so those are ruled out first.
+  may_shortcut = leeway.ticks > 0 and @craft.rate.abs() <= top_rate
+  if may_shortcut and error.abs() > easing_distance {
     leading = if @craft.rate.abs() > coasting_rate { @craft.rate } else { error }
     forward = if leading < 0 { -1 } else { 1 }
     if @course(forward, bearing, fans, leeway, top_rate) is some(course)
@@ -221,7 +221,7 @@ fn Satellite.step(edit self, order: Order) {
 
       return @follow(forward, leg)
     }
-  } else if has_leeway {
+  } else if may_shortcut {
     if @hold(bearing, fans, leeway) {
       proof shortcut_is_a_step(start, order, leeway, @now - start.now)
       return
