@@ -57,13 +57,15 @@ None.
 - A tick has the light of the moment that it starts, and the sun sensor is read as it ends. So the
   last correction is 0.01 s before `from`, and the next can be at `to`.
 - A picture's cost has a part for the eclipse that its exposure is planned to end in, or else for
-  the next one. An eclipse that the run cuts short only counts up to the run's end, in the totals too.
+  the next one. An eclipse that the run cuts short only counts up to the run's end, in the totals
+  too.
 - In an eclipse, the fans leave the reserve and what the electronics need for the rest of it.
 - A picture that needs a recharge or a correction waits through as many eclipses as it takes, if its
   window is long enough. Windows that close sooner go ahead of it, and the others wait behind it.
 - A craft that's waiting plans again whenever the lamp goes out or comes back, so `--show moves` has
   a line for each.
-- Whether waiting can help is an estimate, which is a few seconds and a joule or two on the safe side.
+- Whether waiting can help is an estimate, which is a few seconds and a joule or two on the safe
+  side.
 - A picture in the sun sensor's view also waits if it would run far enough into an eclipse for the
   drift to spoil it.
 - No picture waits through an eclipse for a correction if it's out of the sun sensor's view, and the
