@@ -1,7 +1,9 @@
 # Notes
 
 ## Open questions
-None.
+- Should a must-have be allowed to use the reserve? Its ticket says that one is shot whenever the
+  craft can get to it in time, but SPEC.md and rules 3 and 8 keep the reserve from every target. The
+  rules win for now: a must-have that can't be paid for, even by a recharge, is lost to the reserve.
 
 ## Rules that must always hold
 1. With fans and friction off, the craft and the flywheel together keep exactly the angular momentum
@@ -19,15 +21,18 @@ None.
 7. While the lamp is out, the battery never gains charge and the gyro is never corrected.
 8. An exposure that ends in an eclipse leaves the reserve, plus enough to run the electronics until
    that eclipse ends.
+9. The craft never sets out for an ordinary picture while a must-have has come up and isn't settled.
+10. A mission without a must-have has the output and the speed that it had before there were any.
 
 ## Other rules
 - A target whose cost would use the reserve is only lost if its window is too short to recharge in.
 - The sizes and speeds in README.md were chosen to suit a desk toy, and weren't measured on one.
 - A window comes up about 12 s before it opens, so it can be listed as lost before it has opened.
-- Of two windows that close together, the target that's listed first goes first.
+- Of two windows of one kind that close together, the target that's listed first goes first.
 - In the first half of its window, a job gives way to the next window to open, if it could cost that
-  one its picture and could still be done afterward. The controller looks no further ahead, and
-  only checks the time, so the job that waited can then be lost to the reserve.
+  one its picture and could still be done afterward. For a must-have, that's the next must-have to
+  open. The controller looks no further ahead, and only checks the time, so the job that waited can
+  then be lost to the reserve.
 - The end of the run cuts a window short. A target whose first window opens at or after the end is a
   mistake in the mission. A window that's shorter than its exposure is just lost. A job only
   gives way to such a window if it would run into its opening.
@@ -61,7 +66,7 @@ None.
   too.
 - In an eclipse, the fans leave the reserve and what the electronics need for the rest of it.
 - A picture that needs a recharge or a correction waits through as many eclipses as it takes, if its
-  window is long enough. Windows that close sooner go ahead of it, and the others wait behind it.
+  window is long enough. More urgent windows go ahead of it, and the others wait behind it.
 - A craft that's waiting plans again whenever the lamp goes out or comes back, so `--show moves` has
   a line for each.
 - Whether waiting can help is an estimate, which is a few seconds and a joule or two on the safe
@@ -71,3 +76,12 @@ None.
 - No picture waits through an eclipse for a correction if it's out of the sun sensor's view, and the
   drift in its exposure alone is more than its tolerance.
 - The totals compare the exact charges at the ends of eclipses, and not the rounded percentages.
+
+## Other rules for must-haves
+- Of two must-haves that open together, the next is the one that's listed first.
+- A must-have's last possible start is its close less its exposure, or its opening if the window is
+  too short for that. The end of the run counts as a close.
+- An ordinary window that waits for a must-have gets one line in `--show moves` for that wait.
+  Ordinary windows that close sooner go ahead of it if they fit, and the others wait behind it.
+- Once a must-have has come up, ordinary windows that come up don't make the craft plan again.
+- Whether the craft can get to a must-have in time goes by the same estimates as for any window.
