@@ -43,9 +43,8 @@ pub fn Fields.time(edit self, key: Str, default: Str? = none) -> Ticks {
   }
 }
 
-// A switch is on unless the line turns it off.
-pub fn Fields.switch(edit self, key: Str) -> Bool {
-  match @remove(key, "on") {
+pub fn Fields.switch(edit self, key: Str, default: Str) -> Bool {
+  match @remove(key, default) {
     "on" => true
     "off" => false
     else => fail Mistake { message: "{key}= must be on or off" }

@@ -218,6 +218,11 @@ test "each kind of failure has its message and its exit code" with scenarios {
         stderr: "desksat: line 3: every= must be longer than the eclipse\n",
       }
 
+    expect run_command(
+      "",
+      input: "run for=5m\nlamp at=180\ncraft drift=0\ntarget comet at=0 must=yes\n",
+    ) == CommandResult { exit_code: 1, stderr: "desksat: line 4: must= must be on or off\n" }
+
     expect run_command("x")
       == CommandResult { exit_code: 2, stderr: "desksat: \"x\": no such file or folder\n" }
     expect run_command("--show all").exit_code == 2

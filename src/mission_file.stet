@@ -67,8 +67,8 @@ fn read_section(edit mission: Mission, section: Section, words: [Str]) {
       mission.heading = take_angle(edit fields, "heading", "0")
       mission.spin = fields.number("spin", "-720", "720", "0") * degree_per_second / 1000
       mission.drift = fields.number("drift", "-10", "10", "0.5") * degree_per_second / 60_000
-      mission.rig.has_fans = fields.switch("fans")
-      mission.rig.has_friction = fields.switch("friction")
+      mission.rig.has_fans = fields.switch("fans", "on")
+      mission.rig.has_friction = fields.switch("friction", "on")
     }
     :eclipse => mission.rig.eclipses = take_eclipses(edit fields)
   }
@@ -96,6 +96,7 @@ fn read_target(words: [Str]) -> Target {
   opens = fields.time("from", "0")
   closes = if fields.has("to") or fields.has("every") { fields.time("to") } else { longest_time }
   period: Ticks? = if fields.has("every") { fields.time("every") } else { none }
+  is_must = fields.switch("must", "off")
   fields.finish()
 
   if closes <= opens {
@@ -106,7 +107,7 @@ fn read_target(words: [Str]) -> Target {
     fail Mistake { message: "every= must be at least as long as the window" }
   }
 
-  Target { name, shot, opens, closes, period }
+  Target { name, shot, opens, closes, period, is_must }
 }
 
 // Every field of this is replaced by a section, or by that section's defaults.

@@ -17,12 +17,14 @@ test "settings that are left out have defaults" {
   }
 }
 
+expect parse("{head}target door at=90 must=off") == parse("{head}target door at=90")
+
 const full_degree = angle.full_turn / 360
 
 test "every setting is read, in any order, among comments and blank lines" {
   text = """
     # A comment.
-    target café every=2m to=1m from=30s tolerance=2 exposure=0.25s at=-90  # Another.
+    target café every=2m to=1m from=30s tolerance=2 exposure=0.25s must=on at=-90  # Another.
 
     craft friction=off fans=off drift=-6 spin=-2 heading=45
     battery reserve=12.5 charge=50 joules=80
@@ -44,7 +46,9 @@ test "every setting is read, in any order, among comments and blank lines" {
     drift: -degree_per_second / 10,
     charge: 40 * joule,
     reserve: 10 * joule,
-    targets: Targets.of([Target { name: "café", shot, opens: 3000, closes: 6000, period: 12_000 }]),
+    targets: Targets.of([
+      Target { name: "café", shot, opens: 3000, closes: 6000, period: 12_000, is_must: true },
+    ]),
   }
 }
 
@@ -68,6 +72,10 @@ test "a mistake is reported with its line" {
     ("target a at=3 every=1m", "to= is missing"),
     ("target a at=3 to=5s every=4s", "every= must be at least"),
     ("target a at=3 from=10m", "the window must open before the run ends"),
+    ("target a at=3 must=yes", "must= must be on or off"),
+    ("target a at=3 must=", "must= must be on or off"),
+    ("target a at=3 must=only", "must= must be on or off"),
+    ("target a at=3 must=off must=on", "must= is given twice"),
     ("eclipse from=1m", "to= is missing"),
     ("eclipse to=0", "the eclipse must end after it begins"),
     ("eclipse from=2m to=1m", "the eclipse must end after it begins"),
@@ -167,6 +175,7 @@ const good_settings = [
   ["", "", "to=10m", "to=1d2h3m4s", "to=2m", "to=36500d", "to=3000000000s"],
   ["", "", "", "", "every=1d", "every=10m", "every=36500d"],
   ["", "", "exposure=0.01s", "exposure=2s", "exposure=0.001h", "exposure=1d", "exposure=1m1s"],
+  ["", "", "must=on", "must=off"],
   ["", "", "tolerance=0.001", "tolerance=90", "tolerance=1.25", "#", "# at=3 é"],
 ]
 
@@ -217,6 +226,11 @@ test "a mission that comes in pieces is read as the plain version reads it" (_se
 }
 
 test "the scanner takes the usual lines itself" {
-  line = each("target a at=1\n", "target  b\tat=-1.5 from=0 to=1m5s every=1h tolerance=2 # c\n")
+  line = each(
+    "target a at=1\n",
+    "target  b\tat=-1.5 from=0 to=1m5s every=1h tolerance=2 # c\n",
+    "target c must=on at=1\n",
+    "target d at=1 must=off\n",
+  )
   expect scan_target(line, 0) is some((_, end)) and end == line.size - 1
 }

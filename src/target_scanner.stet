@@ -70,6 +70,11 @@ inline fn scan_time(text: [u8], edit at: Size) -> Ticks? {
   }
 }
 
+inline fn scan_switch(text: [u8], edit at: Size) -> Bool? {
+  if skip_word(text, edit at, "on") { return true }
+  if skip_word(text, edit at, "off") { false } else { none }
+}
+
 // Reads the line that starts at `start`, and returns where it ends too.
 pub inline fn scan_target(text: [u8], start: Size) -> (Target, Size)? {
   var at = start
@@ -80,7 +85,7 @@ pub inline fn scan_target(text: [u8], start: Size) -> (Target, Size)? {
   name = text[name_start..at]
 
   var bearing: Int? = none, tolerance: Int? = none, exposure: Ticks? = none
-  var from: Ticks? = none, to: Ticks? = none, period: Ticks? = none
+  var from: Ticks? = none, to: Ticks? = none, period: Ticks? = none, is_must: Bool? = none
   while is_blank(peek(text, at)) {
     skip_blanks(text, edit at)
     if bearing is none and skip_word(text, edit at, "at=") {
@@ -98,6 +103,8 @@ pub inline fn scan_target(text: [u8], start: Size) -> (Target, Size)? {
       tolerance = try scan_number(text, edit at)
     } else if period is none and skip_word(text, edit at, "every=") {
       period = try scan_time(text, edit at)
+    } else if is_must is none and skip_word(text, edit at, "must=") {
+      is_must = try scan_switch(text, edit at)
     }
   }
 
@@ -116,5 +123,5 @@ pub inline fn scan_target(text: [u8], start: Size) -> (Target, Size)? {
     exposure: exposure else ticks_per_second,
   }
 
-  (Target { name, shot, opens, closes, period }, at)
+  (Target { name, shot, opens, closes, period, is_must: is_must else false }, at)
 }

@@ -7,8 +7,14 @@ import ./satellite { Shot }
 import ./units { Ticks }
 
 // `opens` and `closes` are its first window. With a period, that repeats until the run ends.
-pub data Target { name: [u8], shot: Shot, opens: Ticks, closes: Ticks, period: Ticks? = none }
-  where opens < closes and (period is none or period is some(ticks) and ticks >= closes - opens)
+pub data Target {
+  name: [u8],
+  shot: Shot,
+  opens: Ticks,
+  closes: Ticks,
+  period: Ticks? = none,
+  is_must: Bool = false,  // whether its windows are must-haves
+} where opens < closes and (period is none or period is some(ticks) and ticks >= closes - opens)
 
 // Where a target's bytes start, so a target that's listed earlier has a smaller id.
 pub type TargetId = Size
@@ -23,6 +29,7 @@ pub spec data Entry {
   opens: Int,
   span: Int,
   period: Int,
+  is_must: Bool,
   end: Int,
 }
 
@@ -36,6 +43,7 @@ pub spec fn Entry.describes(self, target: Target) -> Bool {
     and @opens == target.opens
     and @span == target.closes - target.opens
     and @period == (target.period else 0)
+    and @is_must == target.is_must
 }
 
 // A number is read and written as a whole word, so the last one is followed by spare bytes.
@@ -65,6 +73,12 @@ inline fn read_number(bytes: [u8], edit at: Size) -> Int {
   Int((word & (u64.max_value() >> (56 - 8 * extra))) >> 3)
 }
 
+// A target's first number has its opening time, and in its lowest bit whether it's a must-have.
+inline fn read_head(bytes: [u8], edit at: Size) -> (Int, Bool) {
+  head = read_number(bytes, edit at)
+  (head >> 1, (head & 1) == 1)
+}
+
 // The targets so far, in the order that they're listed.
 pub type Builder {
   bytes: List<u8> = [],
@@ -89,9 +103,9 @@ inline fn put_target(edit bytes: [u8], edit at: Size, target: Target) {
   claim old at < at <= bytes.size
   claim entry_at(bytes, old at).describes(target) and entry_at(bytes, old at).end == at
 
-  Target { name, shot, opens, closes, period } = target
+  Target { name, shot, opens, closes, period, is_must } = target
   spec id = at
-  put_number(edit bytes, edit at, opens)
+  put_number(edit bytes, edit at, 2 * opens + Int(is_must))
   spec (with_opens, size_at) = (bytes, at)
   put_number(edit bytes, edit at, name.size)
   spec (with_size, name_at) = (bytes, at)
@@ -175,7 +189,7 @@ pub fn Builder.finish(take self, key_bits: Int = 63) -> Targets {
   var keys = ids
   for edit key in keys {
     var at: Size = key
-    key += (read_number(bytes, edit at) >> lost_bits) << id_bits
+    key += (read_head(bytes, edit at).0 >> lost_bits) << id_bits
   }
 
   spec unsorted = keys
@@ -209,7 +223,7 @@ pub inline fn Targets.opens(self, id: TargetId) -> Ticks {
   claim result == @entry(id).opens
 
   var at = id
-  read_number(@bytes, edit at)
+  read_head(@bytes, edit at).0
 }
 
 pub inline fn Targets.name(self, id: TargetId) -> [u8] {
@@ -227,7 +241,7 @@ pub inline fn Targets.get(self, id: TargetId) -> Target {
 
   proof unfold entry_at(@bytes, id)
   var at = id
-  opens = read_number(@bytes, edit at)
+  (opens, is_must) = read_head(@bytes, edit at)
   name_size = read_number(@bytes, edit at)
   name = @bytes[at..at + name_size]
   bearing = Angle { steps: @bytes.load_le32(at + name_size) }
@@ -242,6 +256,7 @@ pub inline fn Targets.get(self, id: TargetId) -> Target {
     opens,
     closes,
     period: if period > 0 { period } else { none },
+    is_must,
   }
 }
 

@@ -1,9 +1,10 @@
-test "targets come back as they were added" (drawn: List<(Text, Shot, Ticks, Ticks, Bool)>) {
+test "targets come back as they were added" (drawn: List<(Text, Shot, Ticks, Ticks, Bool, Bool)>) {
   var targets = List<Target>()
-  for (name, shot, one, other, repeats) in drawn {
+  for (name, shot, one, other, repeats, is_must) in drawn {
     if one == other { continue }
     (opens, closes) = (min(one, other), max(one, other))
-    targets.push(Target { name, shot, opens, closes, period: if repeats { closes } else { none } })
+    period: Ticks? = if repeats { closes } else { none }
+    targets.push(Target { name, shot, opens, closes, period, is_must })
   }
 
   packed = Targets.of(targets)

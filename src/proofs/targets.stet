@@ -68,9 +68,10 @@ spec fn entry_at(bytes: [u8], id: Int) -> Entry {
     bearing: little_endian(part_of(bytes, bearing_at, bearing_at + 4)),
     tolerance: number_at(bytes, bearing_at + 4),
     exposure: number_at(bytes, exposure_at),
-    opens: number_at(bytes, id),
+    opens: number_at(bytes, id) / 2,
     span: number_at(bytes, span_at),
     period: number_at(bytes, period_at),
+    is_must: number_at(bytes, id) % 2 == 1,
     end: number_end(bytes, period_at),
   }
 }
