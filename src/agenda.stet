@@ -103,7 +103,13 @@ inline fn Opening.due(self, mission: Mission) -> Due {
   target = mission.targets.get(@target)
   closes = min(@time + target.closes - target.opens, mission.length)
   Due {
-    window: Window { target: @target, shot: target.shot, opens: @time, closes },
+    window: Window {
+      target: @target,
+      shot: target.shot,
+      opens: @time,
+      closes,
+      is_must: target.is_must,
+    },
     period: target.period,
   }
 }

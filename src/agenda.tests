@@ -10,7 +10,7 @@ fn PlainAgenda.add(edit self, mission: Mission, id: TargetId, opens: Int) {
   if opens >= mission.length { return }
   target = mission.targets.get(id)
   closes = min(opens + target.closes - target.opens, mission.length)
-  @windows.push(Window { target: id, shot: target.shot, opens, closes })
+  @windows.push(Window { target: id, shot: target.shot, opens, closes, is_must: target.is_must })
 }
 
 fn random_targets(edit rng: random.Rng) -> Builder {

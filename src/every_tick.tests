@@ -125,7 +125,8 @@ pub fn all_windows(mission: Mission) -> List<Window> {
     var shift = 0
     while target.opens + shift < mission.length {
       closes = min(target.closes + shift, mission.length)
-      windows.push(Window { target: id, shot: target.shot, opens: target.opens + shift, closes })
+      opens = target.opens + shift
+      windows.push(Window { target: id, shot: target.shot, opens, closes, is_must: target.is_must })
       shift += target.period else break
     }
   }

@@ -206,6 +206,43 @@ test "a year of orbits passes quickly, though the battery goes flat in each" wit
   )
 }
 
+test "the totals count the must-haves, between the losses and the eclipses" with scenarios {
+  expect_totals(
+    [
+      "run for=6m",
+      "craft drift=0",
+      "eclipse from=5m to=6m",
+      "target comet at=0 from=20s to=45s every=2m exposure=20s must=on",
+      "target flare at=0 from=20s to=35s exposure=10s must=on",
+    ],
+    [
+      "3 pictures taken, 1 opportunity lost",
+      "  1: no time to turn and shoot",
+      "Must-haves: 3 of 4 taken",
+      "1 eclipse, with the battery down to 98% at 0:06:00.00",
+      "At 0:06:00.00 the battery is at 98% and the flywheel at 0 rpm.",
+    ],
+  )
+}
+
+test "that count has commas, and a must-have that strayed isn't taken" with scenarios {
+  expect_totals(
+    [
+      "run for=1000h",
+      "craft friction=off",
+      "target door at=0 to=1m every=1h must=on",
+      "target keyhole at=180 from=10m to=11m tolerance=0.001 must=on",
+      "target plant at=0 from=20m",
+    ],
+    [
+      "1,001 pictures taken, 1 opportunity lost",
+      "  1: strayed out of tolerance",
+      "Must-haves: 1,000 of 1,001 taken",
+      "At 1000:00:00.00 the battery is at 100% and the flywheel at 0 rpm.",
+    ],
+  )
+}
+
 test "each kind of failure has its message and its exit code" with scenarios {
   with_tool(() => {
     expect run_command("", input: "run for=1m\nlamp\n")

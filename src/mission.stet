@@ -33,6 +33,7 @@ pub spec fn Mission.has_window(self, window: Window) -> Bool {
   entry = @targets.entry(window.target)
   @has_opening(window.target, window.opens)
     and entry.has_shot(window.shot)
+    and window.is_must == entry.is_must
     and window.closes == min(window.opens + entry.span, @length)
 }
 

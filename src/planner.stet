@@ -11,7 +11,7 @@ import ./targets { TargetId }
 import ./units { Energy, Ticks, degree_per_second, joule, ticks_per_second, wheel_rpm }
 
 // One chance to take a picture.
-pub data Window { target: TargetId, shot: Shot, opens: Ticks, closes: Ticks }
+pub data Window { target: TargetId, shot: Shot, opens: Ticks, closes: Ticks, is_must: Bool = false }
 
 // Why a window can't be used right now.
 pub type Obstacle = wheel_too_fast | no_time | reserve(cost: Int, for_eclipse: Size, spare: Int)

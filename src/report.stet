@@ -140,17 +140,28 @@ inline fn Columns.put_row(
   put(edit line, edit at, "\n")
 }
 
-// `counts` has the number of windows with each Verdict.
-fn totals_text(counts: [Int], end: Satellite) -> Text {
-  pictures = counts[Int(Verdict.picture)]
-  lost = counts.sum() - pictures
+// The windows that have been settled so far.
+type Counts {
+  by_verdict: List<Int> = List.filled(Verdict.all.size, 0),
+  must_haves: Int = 0,
+  must_haves_taken: Int = 0,
+}
+
+fn totals_text(counts: Counts, end: Satellite) -> Text {
+  pictures = counts.by_verdict[Int(Verdict.picture)]
+  lost = counts.by_verdict.sum() - pictures
   var text =
     "{pictures.with_noun("picture")} taken, {lost.with_noun("opportunity", "opportunities")} lost\n"
   for verdict in Verdict.all {
-    count = counts[Int(verdict)]
+    count = counts.by_verdict[Int(verdict)]
     if verdict != :picture and count > 0 {
       text.add("  {count.with_commas()}: {verdict.heading}\n")
     }
+  }
+
+  if counts.must_haves > 0 {
+    taken = counts.must_haves_taken
+    text.add("Must-haves: {taken.with_commas()} of {counts.must_haves.with_commas()} taken\n")
   }
 
   if end.lowest_dawn is some(dawn) {
@@ -165,11 +176,16 @@ fn totals_text(counts: [Int], end: Satellite) -> Text {
 }
 
 // Each event comes here before it's listed.
-inline fn tally(edit counts: [Int], event: Event, _satellite: Satellite) {
+inline fn tally(edit counts: Counts, event: Event, _satellite: Satellite) {
   // A picture stayed on target inside its window, and an exposure that strayed didn't.
   proved require if event is :outcome(window, outcome) { outcome.is_true(window, _satellite) }
 
-  if event is :outcome(_, outcome) { counts[Int(verdict(outcome))] += 1 }
+  :outcome(window, outcome) = event else return
+  counts.by_verdict[Int(verdict(outcome))] += 1
+  if window.is_must {
+    counts.must_haves += 1
+    counts.must_haves_taken += Int(outcome is :picture(_))
+  }
 }
 
 // Flies the mission, and passes on a page of lines at a time, so that a long run isn't kept in
@@ -178,7 +194,7 @@ pub fn write<E>(mission: Mission, detail: Detail, crew: Crew, add: nonblocking f
   columns = Columns(mission)
   if detail != :totals { add(columns.heading()) }
 
-  var counts = List.filled(Verdict.all.size, 0), page = Page.new()
+  var counts = Counts {}, page = Page.new()
   end = scouts.fly(mission, crew, (event, satellite) => {
     tally(edit counts, event, satellite)
     if detail == :moves or (detail == :outcomes and event is :outcome(_, _)) {
