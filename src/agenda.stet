@@ -46,7 +46,9 @@ pub proof fn finishes_every_window(agenda: Agenda, mission: Mission) {
 // Ties go to the target that's listed first.
 inline fn opens_first(a: Opening, b: Opening) -> Bool { a.time < b.time + Int(a.target < b.target) }
 
-inline fn closes_first(a: Due, b: Due) -> Bool {
+// Must-haves go first, and then the window that closes first.
+inline fn is_more_urgent(a: Due, b: Due) -> Bool {
+  if a.window.is_must != b.window.is_must { return a.window.is_must }
   a.window.closes < b.window.closes + Int(a.window.target < b.window.target)
 }
 
@@ -114,7 +116,7 @@ inline fn Opening.due(self, mission: Mission) -> Due {
   }
 }
 
-// Brings the agenda up to date, and returns the due window that closes first.
+// Brings the agenda up to date, and returns the most urgent of the windows that are due.
 pub fn Agenda.most_urgent(edit self, mission: Mission, now: Ticks) -> Window? {
   claim if result is some(window) { @is_most_urgent(window) } else { @due.size == 0 }
   claim @finished == old @finished
@@ -127,7 +129,7 @@ pub fn Agenda.most_urgent(edit self, mission: Mission, now: Ticks) -> Window? {
     invariant if (old self).accounts_for(mission) { @accounts_for(mission) }
 
     spec before = self
-    @due.push(next.due(mission), closes_first)
+    @due.push(next.due(mission), is_more_urgent)
     @upcoming.pop(opens_first)
     proof if before.accounts_for(mission) {
       unfold before.accounts_for(mission)
@@ -163,7 +165,7 @@ pub fn Agenda.finish_most_urgent(edit self, mission: Mission) {
 
   claim if (old self).accounts_for(mission) { @accounts_for(mission) }
 
-  Due { window, period } = @due.pop(closes_first) else panic("a window was due")
+  Due { window, period } = @due.pop(is_more_urgent) else panic("a window was due")
   @finished = proof_only(@finished + [window])
   if period is some(ticks) { @add(mission, window.target, window.opens + ticks) }
   proof if (old self).accounts_for(mission) {

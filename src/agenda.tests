@@ -15,12 +15,14 @@ fn PlainAgenda.add(edit self, mission: Mission, id: TargetId, opens: Int) {
 
 fn random_targets(edit rng: random.Rng) -> Builder {
   var builder = Builder.new()
+  must_quarters = rng.below(5)
   for _ in 0..rng.below(30) {
     opens = 500 * rng.below(40)  // Round times make ties.
     span = 500 + 500 * rng.below(8)
     shot = Shot { bearing: degrees(rng.below(360)), tolerance: 1, exposure: 1 }
     period: Ticks? = if rng.below(2) == 0 { span + 500 * rng.below(8) } else { none }
-    builder.add(Target { name: "t", shot, opens, closes: opens + span, period })
+    is_must = rng.below(4) < must_quarters
+    builder.add(Target { name: "t", shot, opens, closes: opens + span, period, is_must })
   }
 
   builder
@@ -36,7 +38,7 @@ test "windows come in the plain version's order, even if the sort lost bits" (se
     due = plain.windows.filter(window => window.opens - lead <= now)
     upcoming = plain.windows.filter(window => window.opens - lead > now)
     urgent = agenda.most_urgent(mission, now)
-    expect urgent == due.min_by(window => (window.closes, window.target))
+    expect urgent == due.min_by(window => (not window.is_must, window.closes, window.target))
     expect agenda.next_window(mission) == upcoming.min_by(window => (window.opens, window.target))
 
     now += rng.below(2) * 500

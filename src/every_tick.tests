@@ -155,7 +155,7 @@ fn plain_log(mission: Mission) -> Log {
     due = firsts.filter(window => window.opens - longest_turn <= plain.now)
     later = firsts.filter(window => not due.has(window)).min_by(window => window.opens)
     next_due = later.map(window => window.opens - longest_turn) else mission.length
-    window = due.min_by(window => window.closes) else {
+    window = due.min_by(window => (not window.is_must, window.closes)) else {
       plain.rest(next_due)
       continue
     }

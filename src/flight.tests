@@ -25,6 +25,8 @@ fn target(bearing: Int, opens: Int, closes: Int, exposure: Int = 2, period: Int?
   }
 }
 
+fn must(take ordinary: Target) -> Target { Target { ..ordinary, is_must: true } }
+
 fn mission_of(length: Int, targets: [Target]) -> Mission {
   mission_with(seconds(length), Targets.of(targets))
 }
@@ -46,6 +48,13 @@ expect results(mission_of(60, [])) == []
 test "the window that closes first goes first, and a tie goes to the first that's listed" {
   targets = [target(10, 0, 90), target(20, 0, 90), target(30, 0, 40)]
   expect results(mission_of(90, targets)) == [(2, true), (0, true), (1, true)]
+}
+
+test "must-haves go before ordinary windows, and each kind keeps that order" {
+  ordinary = [target(10, 0, 90), target(20, 0, 60), target(30, 0, 60)]
+  targets =
+    ordinary[..] + [must(target(40, 0, 200)), must(target(50, 0, 99)), must(target(60, 0, 99))]
+  expect results(mission_of(200, targets)) == [4, 5, 3, 1, 2, 0].map(index => (index, true))
 }
 
 test "the craft turns early for a window that's no longer than its exposure" {

@@ -206,6 +206,45 @@ test "a year of orbits passes quickly, though the battery goes flat in each" wit
   )
 }
 
+// Expects these rows and totals of five minutes with no drift, and the lamp at 180 degrees.
+fn expect_list(options: Str, targets: [Str], lines: [Str]) {
+  input = "run for=5m\nlamp at=180\ncraft drift=0\n{targets.join("\n")}\n"
+  heading = "      time  battery   flywheel  event    target  details"
+  last = "At 0:05:00.00 the battery is at 100% and the flywheel at 0 rpm."
+  with_tool(() => {
+    expect run_command(options, input: input)
+      == CommandResult { stdout: "{heading}\n{lines.join("\n")}\n{last}\n" }
+  })
+}
+
+test "a must-have goes before an ordinary window that closes sooner" with scenarios {
+  plant = "target plant at=0 from=20s to=35s exposure=10s"
+  comet = "target comet at=0 from=20s to=45s exposure=20s"
+  expect_list(
+    "",
+    [plant, "{comet} must=on"],
+    [
+      "0:00:40.00      96%      0 rpm  picture  comet   shot at 0:00:20.00, within 0.000°",
+      "0:00:40.00      96%      0 rpm  LOST     plant   0:00:20.00 to 0:00:35.00: no time to turn and shoot",
+      "",
+      "1 picture taken, 1 opportunity lost",
+      "  1: no time to turn and shoot",
+      "Must-haves: 1 of 1 taken",
+    ],
+  )
+  expect_list(
+    "",
+    [plant, "{comet} must=off"],
+    [
+      "0:00:30.00      98%      0 rpm  picture  plant   shot at 0:00:20.00, within 0.000°",
+      "0:00:30.00      98%      0 rpm  LOST     comet   0:00:20.00 to 0:00:45.00: no time to turn and shoot",
+      "",
+      "1 picture taken, 1 opportunity lost",
+      "  1: no time to turn and shoot",
+    ],
+  )
+}
+
 test "the totals count the must-haves, between the losses and the eclipses" with scenarios {
   expect_totals(
     [
