@@ -4,7 +4,7 @@ part proofs/agenda
 
 import ./mission { Mission }
 import ./planner { Window, longest_turn }
-import ./targets { TargetId }
+import ./targets { Target, TargetId }
 import ./units { Ticks }
 
 // A window is due this long before it opens, so that the craft can be pointing when it does.
@@ -13,10 +13,12 @@ const lead = longest_turn
 data Opening { time: Ticks, target: TargetId }
 data Due { window: Window, period: Ticks? }
 
-// Targets join `upcoming` in order, and only when they may be next, which keeps it small.
+// Ordinary targets join `upcoming` in order, and only when they may be next, which keeps it small.
+// Must-haves all join at the start, and are kept apart so that no ordinary window hides the next.
 pub type Agenda {
   joined: Size = 0,
   upcoming: Heap<Opening> = Heap(),
+  upcoming_musts: Heap<Opening> = Heap(),
   due: Heap<Due> = Heap(),
 
   // The windows that have been dealt with. It takes no memory, and is only there for claims.
@@ -36,7 +38,9 @@ pub spec fn Agenda.is_most_urgent(self, window: Window) -> Bool {
   @due.size > 0 and @due.items()[0].window == window
 }
 
-pub spec fn Agenda.is_empty(self) -> Bool { @due.size == 0 and @upcoming.size == 0 }
+pub spec fn Agenda.is_empty(self) -> Bool {
+  @due.size == 0 and @upcoming.size == 0 and @upcoming_musts.size == 0
+}
 
 pub proof fn finishes_every_window(agenda: Agenda, mission: Mission) {
   require agenda.accounts_for(mission), agenda.is_empty()
@@ -64,7 +68,7 @@ pub fn Agenda.new(mission: Mission) -> Agenda {
 }
 
 // A window that would open after the run ends doesn't exist.
-inline fn Agenda.add(edit self, mission: Mission, target: TargetId, opens: Int) {
+inline fn Agenda.add(edit self, mission: Mission, target: TargetId, opens: Int, is_must: Bool) {
   claim @joined == old @joined and @finished == old @finished and identical(@due, old @due)
   claim @upcoming.size >= old @upcoming.size
   claim every opening in @upcoming.items() {
@@ -78,10 +82,24 @@ inline fn Agenda.add(edit self, mission: Mission, target: TargetId, opens: Int) 
         + Int(opens < mission.length and leads_to(target, opens, window))
   }
 
-  if opens < mission.length { @upcoming.push(Opening { time: opens, target }, opens_first) }
+  if opens >= mission.length { return }
+  edit openings = if is_must { @upcoming_musts } else { @upcoming }
+  openings.push(Opening { time: opens, target }, opens_first)
 }
 
-// Makes sure that the first of `upcoming` is the next window to open.
+inline fn Agenda.remove_next(edit self, is_must: Bool) {
+  edit openings = if is_must { @upcoming_musts } else { @upcoming }
+  openings.pop(opens_first)
+}
+
+// The first to open of the windows that aren't due yet, or of just the must-haves among them.
+inline fn Agenda.next_opening(self, only_musts: Bool = false) -> Opening? {
+  if only_musts { return @upcoming_musts.peek() }
+  must = @upcoming_musts.peek() else return @upcoming.peek()
+  if @upcoming.peek() is some(ordinary) and opens_first(ordinary, must) { ordinary } else { must }
+}
+
+// Makes sure that the first of `upcoming` is the next ordinary window to open.
 inline fn Agenda.top_up(edit self, mission: Mission) {
   claim if (old self).is_balanced(mission) { @is_balanced(mission) }
   claim (@upcoming.size > 0 or @joined >= mission.targets.count()) and @finished == old @finished
@@ -92,7 +110,8 @@ inline fn Agenda.top_up(edit self, mission: Mission) {
 
     if @upcoming.peek() is some(next) and next.time < targets.earliest_opening(@joined) { return }
     target = targets.id_at(@joined)
-    @add(mission, target, targets.opens(target))
+    (opens, is_must) = targets.head(target)
+    @add(mission, target, opens, is_must)
     @joined += 1
   }
 }
@@ -125,12 +144,13 @@ pub fn Agenda.most_urgent(edit self, mission: Mission, now: Ticks) -> Window? {
       and (result is none or (result is some(window) and mission.has_window(window)))
   }
 
-  while @upcoming.peek() is some(next) and next.time - lead <= now {
+  while @next_opening() is some(next) and next.time - lead <= now {
     invariant if (old self).accounts_for(mission) { @accounts_for(mission) }
 
     spec before = self
-    @due.push(next.due(mission), is_more_urgent)
-    @upcoming.pop(opens_first)
+    entry = next.due(mission)
+    @due.push(entry, is_more_urgent)
+    @remove_next(entry.window.is_must)
     proof if before.accounts_for(mission) {
       unfold before.accounts_for(mission)
       prove every window: Window { @times(mission, window) == before.times(mission, window) }
@@ -145,12 +165,14 @@ pub fn Agenda.most_urgent(edit self, mission: Mission, now: Ticks) -> Window? {
   (try @due.peek()).window
 }
 
-pub fn Agenda.next_window(self, mission: Mission) -> Window? {
-  (try @upcoming.peek()).due(mission).window
+pub fn Agenda.next_window(self, mission: Mission, only_musts: Bool = false) -> Window? {
+  (try @next_opening(only_musts)).due(mission).window
 }
 
 // When the next window will become due.
-pub fn Agenda.next_due(self) -> Int? { (try @upcoming.peek()).time - lead }
+pub fn Agenda.next_due(self, only_musts: Bool = false) -> Int? {
+  (try @next_opening(only_musts)).time - lead
+}
 
 pub proof fn is_due_before_the_end(agenda: Agenda, mission: Mission) {
   require agenda.accounts_for(mission)
@@ -167,7 +189,10 @@ pub fn Agenda.finish_most_urgent(edit self, mission: Mission) {
 
   Due { window, period } = @due.pop(is_more_urgent) else panic("a window was due")
   @finished = proof_only(@finished + [window])
-  if period is some(ticks) { @add(mission, window.target, window.opens + ticks) }
+  if period is some(ticks) {
+    @add(mission, window.target, window.opens + ticks, window.is_must)
+  }
+
   proof if (old self).accounts_for(mission) {
     prove Due { window, period }.is_of(mission)
 
@@ -182,11 +207,12 @@ pub fn Agenda.finish_most_urgent(edit self, mission: Mission) {
 // Drops every window that's due, or that opens before `start`.
 pub fn Agenda.skip_to(edit self, mission: Mission, start: Ticks) {
   while not @due.is_empty() { @finish_most_urgent(mission) }
-  while @upcoming.peek() is some(next) and next.time < start {
+  while @next_opening() is some(next) and next.time < start {
     Opening { time, target } = next
-    @upcoming.pop(opens_first)
-    if mission.targets.get(target).period is some(period) {
-      @add(mission, target, time + (start - time).ceil_div(period) * period)
+    Target { period, is_must, .. } = mission.targets.get(target)
+    @remove_next(is_must)
+    if period is some(ticks) {
+      @add(mission, target, time + (start - time).ceil_div(ticks) * ticks, is_must)
     }
 
     @top_up(mission)

@@ -1,7 +1,7 @@
 import random
 import ./fixtures { degrees, mission_with }
 import ./satellite { Shot }
-import ./targets { Builder, Target }
+import ./targets { Builder }
 
 // The plain version keeps every target's next window in one list, and searches it.
 type PlainAgenda { windows: List<Window> = [] }
@@ -40,6 +40,8 @@ test "windows come in the plain version's order, even if the sort lost bits" (se
     urgent = agenda.most_urgent(mission, now)
     expect urgent == due.min_by(window => (not window.is_must, window.closes, window.target))
     expect agenda.next_window(mission) == upcoming.min_by(window => (window.opens, window.target))
+    expect agenda.next_window(mission, only_musts: true)
+      == upcoming.filter(window => window.is_must).min_by(window => (window.opens, window.target))
 
     now += rng.below(2) * 500
     window = urgent else continue

@@ -153,7 +153,12 @@ fn plain_log(mission: Mission) -> Log {
     // A repeat only comes up once the window before it has been listed.
     firsts = windows.chunks_by(window => window.target).map(repeats => repeats[0])
     due = firsts.filter(window => window.opens - longest_turn <= plain.now)
-    later = firsts.filter(window => not due.has(window)).min_by(window => window.opens)
+    coming = firsts.filter(window => not due.has(window))
+
+    // While a must-have is due, the ordinary windows might as well not be there.
+    is_must_due = due.any(window => window.is_must)
+    later =
+      coming.filter(window => window.is_must or not is_must_due).min_by(window => window.opens)
     next_due = later.map(window => window.opens - longest_turn) else mission.length
     window = due.min_by(window => (not window.is_must, window.closes)) else {
       plain.rest(next_due)

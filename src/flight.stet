@@ -127,13 +127,15 @@ fn Flight.step<E>(
 
   var until = 0
   if @agenda.most_urgent(mission, @satellite.now) is some(window) {
+    // Only another must-have can be more urgent than a must-have.
+    only_musts = window.is_must
     match planner.decide(@satellite, window, mission.reserve) {
       :skip(obstacle) => return @finish(mission, window, :skipped(obstacle), report)
       :shoot(job)
-          if @agenda.next_window(mission) is some(later)
+          if @agenda.next_window(mission, only_musts) is some(later)
             and should_give_way(job, window, later) => {
         report(:move(window, :give_way), @satellite)
-        until = @agenda.next_due() else panic("there's a later window")
+        until = @agenda.next_due(only_musts) else panic("there's a later window")
       }
       :shoot(job) => {
         if job.latest + job.shot.exposure > cutoff { return false }
@@ -144,7 +146,7 @@ fn Flight.step<E>(
       :visit_lamp(errand, departure) => {
         // The next window to become due may be more urgent, so the visit stops there.
         report(:move(window, :visit_lamp(errand)), @satellite)
-        until = min(departure, @agenda.next_due() else departure)
+        until = min(departure, @agenda.next_due(only_musts) else departure)
       }
     }
   } else {

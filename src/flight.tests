@@ -94,6 +94,28 @@ test "a stream of short windows doesn't hold up the others for good" {
   expect results(mission_of(600, targets)).has((1, true))
 }
 
+test "a must-have doesn't give way to an ordinary window" {
+  targets = [must(target(90, 0, 300, exposure: 40)), target(270, 30, 35)]
+  expect results(mission_of(300, targets)) == [(0, true), (1, false)]
+}
+
+test "it gives way to a must-have, even if an ordinary window opens first" {
+  targets = [must(target(90, 0, 300, exposure: 40)), target(0, 20, 300), must(target(270, 30, 35))]
+  expect results(mission_of(300, targets)) == [(2, true), (0, true), (1, true)]
+}
+
+test "but not if that would lose it" {
+  targets = [must(target(90, 0, 60, exposure: 40)), must(target(270, 30, 35))]
+  expect results(mission_of(300, targets)) == [(0, true), (1, false)]
+}
+
+test "an ordinary window that comes up doesn't end a must-have's wait for another" {
+  // The second gives way at 60 s. By 105 s it's past the middle of its window, and no longer would.
+  musts = [target(0, 0, 60, exposure: 60), target(0, 0, 200, exposure: 60), target(0, 120, 125)]
+  targets = musts.map(first => must(first)) + [target(0, 117, 300)]
+  expect results(mission_of(300, targets)) == [(0, true), (2, true), (1, true), (3, true)]
+}
+
 test "a window repeats until the run ends, which may cut the last one short" {
   targets = [target(90, 20, 30, period: 60)]
   expect results(mission_of(140, targets)) == [(0, true), (0, true)]

@@ -16,12 +16,14 @@ fn plain_fly(mission: Mission, report: fn(Event, Satellite)) -> Satellite {
       continue
     }
 
+    next_due = agenda.next_due(window.is_must)
     outcome: Outcome = match planner.decide(satellite, window, mission.reserve) {
       :skip(obstacle) => :skipped(obstacle)
       :shoot(job)
-          if agenda.next_window(mission) is some(later) and should_give_way(job, window, later) => {
+          if agenda.next_window(mission, window.is_must) is some(later)
+            and should_give_way(job, window, later) => {
         report(:move(window, :give_way), satellite)
-        satellite.rest(agenda.next_due() else panic("there's a later window"), mission.reserve)
+        satellite.rest(next_due else panic("there's a later window"), mission.reserve)
         continue
       }
       :shoot(job) => {
@@ -34,7 +36,7 @@ fn plain_fly(mission: Mission, report: fn(Event, Satellite)) -> Satellite {
       }
       :visit_lamp(errand, until) => {
         report(:move(window, :visit_lamp(errand)), satellite)
-        satellite.rest(min(until, agenda.next_due() else until), mission.reserve)
+        satellite.rest(min(until, next_due else until), mission.reserve)
         continue
       }
     }
@@ -48,7 +50,7 @@ fn plain_fly(mission: Mission, report: fn(Event, Satellite)) -> Satellite {
 }
 
 // Two hours of repeating and one-off targets, after the given lines.
-fn busy_mission(edit rng: random.Rng, setup: Str) -> Mission {
+fn busy_mission(edit rng: random.Rng, setup: Str, has_musts: Bool = false) -> Mission {
   var text = "run for=2h\n{setup}\n"
   for index in 0..60 {
     (opens, repeat) = if index < 20 {
@@ -60,6 +62,7 @@ fn busy_mission(edit rng: random.Rng, setup: Str) -> Mission {
     text.add(
       "target t at={rng.below(360)} from={opens}s to={opens + 15 + rng.below(165)}s {repeat}"
     )
+    if has_musts and rng.below(3) == 0 { text.add(" must=on") }
     text.add(" exposure={1 + rng.below(9)}s tolerance=0.{1 + rng.below(9)}\n")
   }
 
@@ -93,7 +96,10 @@ test "scouts change no event and no state" (seed: u32) {
     tape_size: 1 + rng.below(60),
   }
 
-  compare_with_plain(busy_mission(edit rng, setups[rng.below(setups.size)]), crew)
+  compare_with_plain(
+    busy_mission(edit rng, setups[rng.below(setups.size)], each(false, true)),
+    crew,
+  )
 }
 
 test "windows that are lost before the first tick don't start the scouts" {
@@ -130,7 +136,12 @@ fn random_degrees(edit rng: random.Rng) -> Text {
 }
 
 // Every setting is drawn. `scale` stretches the times and the battery, and is 1 for 20 minutes.
-fn random_mission(edit rng: random.Rng, scale: Int, eclipse: Str = "") -> Mission {
+fn random_mission(
+  edit rng: random.Rng,
+  scale: Int,
+  eclipse: Str = "",
+  has_musts: Bool = false,
+) -> Mission {
   watts = pick(edit rng, ["1", "2.2", "5", "0.{1 + rng.below(999)}", "{1 + rng.below(1000)}"])
   joules = scale * [300, 300, 1 + rng.below(100)][rng.below(3)]
   spin = pick(edit rng, ["0", "0", "0", "{rng.between(-95, 95)}", "{rng.between(-720, 720)}"])
@@ -148,6 +159,7 @@ fn random_mission(edit rng: random.Rng, scale: Int, eclipse: Str = "") -> Missio
     exposure = pick(edit rng, ["0.01", "{1 + rng.below(5)}", "{1 + rng.below(40 * scale)}"])
     text.add("\ntarget t at={random_degrees(edit rng)} from={opens}s to={opens + span}s")
     text.add(" exposure={exposure}s tolerance={pick(edit rng, ["0.001", "0.1", "1", "90"])}")
+    if has_musts and rng.below(2) == 0 { text.add(" must=on") }
     if rng.below(4) > 0 {
       text.add(" every={span + scale * max(rng.between(-50, 200), 0)}s")
     }
@@ -182,6 +194,13 @@ test "so are some of several hours" {
 test "a drawn mission is flown as it would be tick by tick" (seed: u32) {
   var rng = random.new(seed)
   _ = compare_with_every_tick(random_mission(edit rng, 1), random_crew(edit rng))
+}
+
+test "so is one with must-haves" (seed: u32) {
+  var rng = random.new(seed)
+  eclipse = if rng.below(2) == 0 { random_eclipse(edit rng, 1) } else { "" }
+  mission = random_mission(edit rng, 1, eclipse, has_musts: true)
+  _ = compare_with_every_tick(mission, random_crew(edit rng))
 }
 
 test "drawn missions of several hours are too, and have every kind of outcome" {

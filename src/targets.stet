@@ -161,7 +161,7 @@ pub type Targets {
   pub readonly widest_name: Size,  // in characters
 
   // Each target's first opening time and then its id, in one sorted number. If they don't both fit,
-  // the time loses its last bits.
+  // the time loses its last bits. A must-have's is 0, since it's looked for however far off it is.
   keys: List<Int>,
   id_bits: Bits,
   lost_bits: Bits,
@@ -189,7 +189,8 @@ pub fn Builder.finish(take self, key_bits: Int = 63) -> Targets {
   var keys = ids
   for edit key in keys {
     var at: Size = key
-    key += (read_head(bytes, edit at).0 >> lost_bits) << id_bits
+    (opens, is_must) = read_head(bytes, edit at)
+    if not is_must { key += (opens >> lost_bits) << id_bits }
   }
 
   spec unsorted = keys
@@ -214,16 +215,18 @@ pub inline fn Targets.id_at(self, rank: Size) -> TargetId {
   @keys[rank] & ((1 << @id_bits) - 1)
 }
 
-// This is nearly always just when its first window opens, and is never later.
+// This is never later than its first window opens. For an ordinary target it's nearly always just
+// then, and for a must-have it's 0.
 pub inline fn Targets.earliest_opening(self, rank: Size) -> Int {
   (@keys[rank] >> @id_bits) << @lost_bits
 }
 
-pub inline fn Targets.opens(self, id: TargetId) -> Ticks {
-  claim result == @entry(id).opens
+// When its first window opens, and whether it's a must-have.
+pub inline fn Targets.head(self, id: TargetId) -> (Int, Bool) {
+  claim result.0 == @entry(id).opens and result.1 == @entry(id).is_must
 
   var at = id
-  read_head(@bytes, edit at).0
+  read_head(@bytes, edit at)
 }
 
 pub inline fn Targets.name(self, id: TargetId) -> [u8] {
