@@ -134,6 +134,11 @@ pub fn all_windows(mission: Mission) -> List<Window> {
   windows
 }
 
+// Whether a job is planned to end later than 11.78 s before a must-have's last possible start.
+fn ends_too_late(job: Job, must: Window) -> Bool {
+  job.latest + job.shot.exposure > max(must.closes - must.shot.exposure, must.opens) - 1178
+}
+
 // Each event, and the state when it's reported. The last entry has only the final state.
 type Log = List<(Event?, Snapshot)>
 
@@ -149,6 +154,7 @@ fn plain_log(mission: Mission) -> Log {
 
   // The planner takes a Satellite, so this one is put in the plain flight's state.
   var stand_in = Satellite(craft, mission.drift), windows = all_windows(mission), log: Log = []
+  var waits = List<(Window, Window)>()  // an ordinary window, and the must-have that it waits for
   while not windows.is_empty() {
     // A repeat only comes up once the window before it has been listed.
     firsts = windows.chunks_by(window => window.target).map(repeats => repeats[0])
@@ -165,9 +171,21 @@ fn plain_log(mission: Mission) -> Log {
       continue
     }
 
+    if waits.any(((ordinary, must)) => ordinary == window and windows.has(must)) {
+      plain.rest(next_due)
+      continue
+    }
+
+    next_must = coming.filter(other => other.is_must).min_by(other => other.opens)
     stand_in.jump_to(plain.snapshot())
     outcome: Outcome = match planner.decide(stand_in, window, mission.reserve) {
       :skip(obstacle) => :skipped(obstacle)
+      :shoot(job)
+          if not window.is_must and next_must is some(must) and ends_too_late(job, must) => {
+        log.push((:move(window, :give_way), plain.snapshot()))
+        waits.push((window, must))
+        continue
+      }
       :shoot(job) if later is some(next) and should_give_way(job, window, next) => {
         log.push((:move(window, :give_way), plain.snapshot()))
         plain.rest(next_due)

@@ -3,7 +3,7 @@ import ./agenda { Agenda, finishes_every_window, is_due_before_the_end }
 import ./craft { Craft }
 import ./estimates { cost }
 import ./mission { Mission }
-import ./planner { Errand, Obstacle, Window, is_allowed, should_give_way }
+import ./planner { Errand, Obstacle, Window, is_allowed, should_give_way, should_wait_for_must }
 import ./satellite { Attempt, Exposure, Job, Satellite }
 import ./tape { Snapshot, Tape }
 import ./units { Energy, Ticks }
@@ -73,6 +73,9 @@ fn attempt(edit satellite: Satellite, job: Job, window: Window, reserve: Energy)
 pub type Flight {
   pub satellite: Satellite,
   agenda: Agenda,
+
+  // The most urgent of the ordinary windows that wait for the next must-have to be settled.
+  waiting: Window? = none,
   pub readonly is_over: Bool = false,
   padding: [u8; 128] = [0; 128],  // Scouts are side by side, and mustn't share a cache line.
 }
@@ -126,11 +129,21 @@ fn Flight.step<E>(
   }
 
   var until = 0
-  if @agenda.most_urgent(mission, @satellite.now) is some(window) {
+  urgent = @agenda.most_urgent(mission, @satellite.now)
+  if @waiting is some(window) and urgent == window {
+    until = @agenda.next_due() else panic("its must-have is still to come")
+  } else if urgent is some(window) {
     // Only another must-have can be more urgent than a must-have.
     only_musts = window.is_must
     match planner.decide(@satellite, window, mission.reserve) {
       :skip(obstacle) => return @finish(mission, window, :skipped(obstacle), report)
+      :shoot(job)
+          if @agenda.next_window(mission, only_musts: true) is some(next_must)
+            and should_wait_for_must(job, window, next_must) => {
+        report(:move(window, :give_way), @satellite)
+        @waiting = window
+        return true
+      }
       :shoot(job)
           if @agenda.next_window(mission, only_musts) is some(later)
             and should_give_way(job, window, later) => {
@@ -175,6 +188,7 @@ inline fn Flight.finish<E>(
 
   report(:outcome(window, outcome), @satellite)
   @agenda.finish_most_urgent(mission)
+  if window.is_must { @waiting = none }
   true
 }
 

@@ -116,6 +116,18 @@ test "an ordinary window that comes up doesn't end a must-have's wait for anothe
   expect results(mission_of(300, targets)) == [(0, true), (2, true), (1, true), (3, true)]
 }
 
+test "an ordinary picture waits for each repeat of a must-have, until there's room for it" {
+  targets = [target(90, 0, 300, exposure: 60), must(target(0, 20, 25, period: 50))]
+  expect results(mission_of(260, targets)) == List.filled(5, (1, true)) + [(0, false)]
+  roomier = [targets[0], must(target(0, 20, 25, period: 150))]
+  expect results(mission_of(260, roomier)) == [(1, true), (0, true), (1, true)]
+}
+
+test "nothing waits for a far-off must-have that's shorter than its exposure" {
+  targets = [must(target(20, 3300, 3420, exposure: 3600)), target(90, 0, 100, exposure: 60)]
+  expect results(mission_of(3600, targets)) == [(1, true), (0, false)]
+}
+
 test "a window repeats until the run ends, which may cut the last one short" {
   targets = [target(90, 20, 30, period: 60)]
   expect results(mission_of(140, targets)) == [(0, true), (0, true)]

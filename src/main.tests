@@ -245,6 +245,91 @@ test "a must-have goes before an ordinary window that closes sooner" with scenar
   )
 }
 
+const short_comet = "target comet at=0 from=30s to=50s exposure=5s must=on"
+
+test "an ordinary picture waits for a must-have that it would run into" with scenarios {
+  expect_list(
+    "--show moves",
+    ["target poster at=0 to=2m exposure=60s", short_comet],
+    [
+      "0:00:00.00     100%      0 rpm  plan     poster  waiting for a more urgent window to pass",
+      "0:00:18.22     100%      0 rpm  plan     comet   turning to it",
+      "0:00:35.00      99%      0 rpm  picture  comet   shot at 0:00:30.00, within 0.000°",
+      "0:00:35.00      99%      0 rpm  plan     poster  turning to it",
+      "0:01:35.00      87%      0 rpm  picture  poster  shot at 0:00:35.00, within 0.000°",
+      "",
+      "2 pictures taken, 0 opportunities lost",
+      "Must-haves: 1 of 1 taken",
+    ],
+  )
+}
+
+test "it may end 11.78 s before the must-have's last start, and not a tick later" with scenarios {
+  expect_list(
+    "",
+    ["target poster at=0 to=1m exposure=33.22s", short_comet],
+    [
+      "0:00:33.22      93%      0 rpm  picture  poster  shot at 0:00:00.00, within 0.000°",
+      "0:00:38.22      92%      0 rpm  picture  comet   shot at 0:00:33.22, within 0.000°",
+      "",
+      "2 pictures taken, 0 opportunities lost",
+      "Must-haves: 1 of 1 taken",
+    ],
+  )
+  expect_list(
+    "",
+    ["target poster at=0 to=1m exposure=33.23s", short_comet],
+    [
+      "0:00:35.00      99%      0 rpm  picture  comet   shot at 0:00:30.00, within 0.000°",
+      "0:00:35.00      99%      0 rpm  LOST     poster  0:00:00.00 to 0:01:00.00: no time to turn and shoot",
+      "",
+      "1 picture taken, 1 opportunity lost",
+      "  1: no time to turn and shoot",
+      "Must-haves: 1 of 1 taken",
+    ],
+  )
+}
+
+test "an ordinary window that opens first doesn't hide the must-have" with scenarios {
+  expect_totals(
+    [
+      "run for=10m",
+      "craft drift=0 friction=off",
+      "target poster at=30 to=4m exposure=60s",
+      "target clock at=300 from=20s to=8m",
+      "target comet at=200 from=40s to=55s exposure=5s must=on",
+    ],
+    [
+      "3 pictures taken, 0 opportunities lost",
+      "Must-haves: 1 of 1 taken",
+      "At 0:10:00.00 the battery is at 100% and the flywheel at 0 rpm.",
+    ],
+  )
+}
+
+test "a window that waits isn't looked at meanwhile, and keeps its place" with scenarios {
+  targets = [
+    "target poster at=0 to=1m exposure=50s",
+    "target door at=0 from=15s to=20s",
+    "target clock at=0 from=25s to=2m",
+    short_comet,
+  ]
+  expect_list("--show moves", targets, [
+    "0:00:00.00     100%      0 rpm  plan     poster  waiting for a more urgent window to pass",
+    "0:00:03.22     100%      0 rpm  plan     door    turning to it",
+    "0:00:16.00      99%      0 rpm  picture  door    shot at 0:00:15.00, within 0.000°",
+    "0:00:18.22     100%      0 rpm  plan     comet   turning to it",
+    "0:00:35.00      99%      0 rpm  picture  comet   shot at 0:00:30.00, within 0.000°",
+    "0:00:35.00      99%      0 rpm  LOST     poster  0:00:00.00 to 0:01:00.00: no time to turn and shoot",
+    "0:00:35.00      99%      0 rpm  plan     clock   turning to it",
+    "0:00:36.00      98%      0 rpm  picture  clock   shot at 0:00:35.00, within 0.000°",
+    "",
+    "3 pictures taken, 1 opportunity lost",
+    "  1: no time to turn and shoot",
+    "Must-haves: 1 of 1 taken",
+  ])
+}
+
 test "the totals count the must-haves, between the losses and the eclipses" with scenarios {
   expect_totals(
     [

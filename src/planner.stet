@@ -264,6 +264,23 @@ pub fn decide(satellite: Satellite, window: Window, reserve: Energy) -> Decision
   after_errand(satellite, window, reserve, errand, :shoot(job))
 }
 
+// Whether a job would end too late for the longest turn to a later window.
+inline fn could_cost(job: Job, later: Window) -> Bool {
+  // A window that's too short for its exposure still counts, since it may hide one that isn't.
+  last_start = max(later.closes - later.shot.exposure, later.opens)
+  job.latest + job.shot.exposure + longest_turn > last_start
+}
+
+// Whether a job has to wait until the next must-have is settled, even if it's then too late.
+pub fn should_wait_for_must(job: Job, window: Window, next_must: Window) -> Bool {
+  // Only an ordinary job waits, and never for one that it could turn to before that opens.
+  claim if result {
+    not window.is_must and next_must.opens < job.latest + job.shot.exposure + longest_turn
+  }
+
+  not window.is_must and could_cost(job, next_must)
+}
+
 // Whether a job should wait, because it could cost a later window its picture and could still be
 // done after that one. It only gives way in the first half of its own window, so that a stream of
 // short windows can't hold it up for good, along with everything that's queued behind it.
@@ -271,9 +288,7 @@ pub fn should_give_way(job: Job, window: Window, later: Window) -> Bool {
   // No job waits for a window that it would be done with, and could turn to, before that opens.
   claim if result { later.opens < job.latest + job.shot.exposure + longest_turn }
 
-  // A window that's too short for its exposure still counts, since it may hide one that isn't.
-  last_start = max(later.closes - later.shot.exposure, later.opens)
-  job.latest + job.shot.exposure + longest_turn > last_start
+  could_cost(job, later)
     and later.closes + longest_turn + job.shot.exposure <= window.closes
     and job.latest - window.opens < window.closes - job.latest
 }

@@ -4,12 +4,14 @@ import ./craft { Craft }
 import ./every_tick { compare_with_every_tick }
 import ./flight { Outcome }
 import ./mission_file
-import ./planner { should_give_way }
+import ./planner { Window, should_give_way, should_wait_for_must }
 
 // The plain version, with no scouts and no tape.
 fn plain_fly(mission: Mission, report: fn(Event, Satellite)) -> Satellite {
   craft = Craft(mission.rig, mission.heading, mission.spin, mission.charge)
-  var satellite = Satellite(craft, mission.drift), agenda = Agenda(mission)
+  var satellite = Satellite(craft, mission.drift)
+  var agenda = Agenda(mission)
+  var waiting = List<Window>()
   loop {
     window = agenda.most_urgent(mission, satellite.now) else {
       satellite.rest(agenda.next_due() else break, mission.reserve)
@@ -17,8 +19,20 @@ fn plain_fly(mission: Mission, report: fn(Event, Satellite)) -> Satellite {
     }
 
     next_due = agenda.next_due(window.is_must)
+    if waiting.has(window) {
+      satellite.rest(next_due else panic("there's a later window"), mission.reserve)
+      continue
+    }
+
     outcome: Outcome = match planner.decide(satellite, window, mission.reserve) {
       :skip(obstacle) => :skipped(obstacle)
+      :shoot(job)
+          if agenda.next_window(mission, only_musts: true) is some(next_must)
+            and should_wait_for_must(job, window, next_must) => {
+        report(:move(window, :give_way), satellite)
+        waiting.push(window)
+        continue
+      }
       :shoot(job)
           if agenda.next_window(mission, window.is_must) is some(later)
             and should_give_way(job, window, later) => {
@@ -43,6 +57,7 @@ fn plain_fly(mission: Mission, report: fn(Event, Satellite)) -> Satellite {
 
     report(:outcome(window, outcome), satellite)
     agenda.finish_most_urgent(mission)
+    if window.is_must { waiting.clear() }
   }
 
   satellite.rest(mission.length, mission.reserve)
