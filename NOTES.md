@@ -84,4 +84,5 @@
 - An ordinary window that waits for a must-have gets one line in `--show moves` for that wait.
   Ordinary windows that close sooner go ahead of it if they fit, and the others wait behind it.
 - Once a must-have has come up, ordinary windows that come up don't make the craft plan again.
-- Whether the craft can get to a must-have in time goes by the same estimates as for any window.
+- Whether the craft can get to a must-have in time is an estimate, as for any window. Its plan for
+  going by the lamp also allows for what friction adds to the flywheel on the way there.

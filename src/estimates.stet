@@ -63,6 +63,12 @@ pub fn turn_ticks(rig: Rig, from: Motion, bearing: Angle) -> Size? {
   stopping_ticks(from.rate) + travel_ticks(distance, top_rate) + correction
 }
 
+// The momentum that friction leaves a craft with, once it has turned to a bearing.
+pub fn momentum_after_turn(rig: Rig, from: Motion, bearing: Angle) -> Int {
+  from.momentum
+    - if rig.has_friction { from.heading.offset_to(bearing) / friction_divisor } else { 0 }
+}
+
 fn return_ticks(rig: Rig, bearing: Angle) -> Size {
   travel_ticks(bearing.distance_to(rig.charging_heading()), cruise_rate)
 }

@@ -340,6 +340,59 @@ test "with eclipses too, opening a window earlier doesn't lose it" {
   expect pictures > 20
 }
 
+// The events of a mission's must-haves. Its lamp is at 180 degrees.
+fn must_events(lines: Str) -> List<Event> {
+  mission = mission_file.parse("run for=10m\nlamp at=180\n{lines}") catch _ { panic("it's valid") }
+  var seen = List<Event>()
+  _ = fly(mission, (event, _) => {
+    if event.window().is_must { seen.push(event) }
+  })
+
+  seen
+}
+
+test "a must-have goes to the lamp first if there's time, and otherwise straight there" {
+  dark = "battery joules=1000\ntarget dark at=160 from=30s to=2m30s exposure=2m tolerance=5"
+  expect must_events("{dark}\ntarget comet at=250 from=2m42s to=4m must=on")
+    is [:move(_, :visit_lamp(:fix_heading)), :move(_, :turn), :outcome(_, :picture(_))]
+  expect must_events("{dark}\ntarget comet at=160 from=2m42s to=2m44s must=on")
+    is [:move(_, :turn), :outcome(_, :strayed(_))]
+}
+
+test "it also goes straight there if the way to the lamp would leave the flywheel too full" {
+  expect must_events("""
+    battery joules=1000
+    craft spin=87 heading=150 fans=off
+    target dark at=160 from=30s to=2m40s exposure=2m tolerance=5
+    target comet at=250 from=2m42s to=3m must=on
+    """)
+    is [:move(_, :turn), :outcome(_, :strayed(_))]
+}
+
+test "a must-have recharges if it can, and never uses the reserve" {
+  setup = "battery charge=21\ntarget comet at=90 exposure=10s must=on"
+  expect must_events("{setup} to=2m")
+    is [:move(_, :visit_lamp(:recharge)), :move(_, :turn), :outcome(_, :picture(_))]
+  expect must_events("{setup} to=20s") is [:outcome(_, :skipped(:reserve(_, _, _)))]
+}
+
+test "nor does it use what the rest of an eclipse needs" {
+  setup = "eclipse to=10m\nbattery charge=41\ntarget comet at=0 exposure=10s must=on"
+  expect must_events(setup) is [:outcome(_, :skipped(:reserve(_, _, _)))]
+}
+
+test "no ordinary window is shot while a must-have recharges, or interrupts it" {
+  targets = [must(target(90, 0, 300, exposure: 40)), target(0, 30, 35)]
+  mission = Mission { ..mission_of(300, targets), charge: 70 * joule }
+  expect results(mission) == [(0, true), (1, false)]
+  expect must_events("""
+    battery charge=23
+    target comet at=90 exposure=40s must=on
+    target door at=0 from=30s to=35s
+    """)
+    is [:move(_, :visit_lamp(:recharge)), :move(_, :turn), :outcome(_, :picture(_))]
+}
+
 fn random_mission(edit rng: random.Rng) -> Mission {
   var targets = List<Target>()
   for _ in 0..rng.below(8) {
@@ -389,4 +442,24 @@ test "every window is reported once, and pictures keep to their windows and the 
   }
 
   expect pictures > 30
+}
+
+test "with time and charge for it, no ordinary window costs a must-have its picture" (seed: u32) {
+  var rng = random.new(seed), targets = List<Target>()
+  for _ in 0..rng.below(12) {
+    (opens, span) = (rng.below(200), 1 + rng.below(120))
+    targets.push(
+      target(rng.below(360), opens, opens + span, 1 + rng.below(60), span + rng.below(90))
+    )
+  }
+
+  (opens, exposure) = (15 + rng.below(100), 1 + rng.below(20))
+  targets.push(must(target(rng.below(360), opens, opens + exposure + rng.below(20), exposure, 200)))
+  mission = Mission {
+    ..mission_of(600, targets),
+    rig: Rig { ..desk, capacity: 2000 * joule },
+    charge: 2000 * joule,
+  }
+
+  expect results(mission).count(seen => seen == (targets.size - 1, true)) == 3
 }

@@ -2,7 +2,8 @@
 import ./angle { half_turn }
 import ./craft { Rig, electronics_power, fan_power, fan_torque, peak_power, top_wheel }
 import ./estimates {
-  Motion, believed_motion, cost, doubt_at, eclipse_cost, last_safe_end, return_energy, turn_ticks,
+  Motion, believed_motion, cost, doubt_at, eclipse_cost, last_safe_end, momentum_after_turn,
+  return_energy, turn_ticks,
 }
 import ./forecast { Forecast }
 import ./satellite { Job, Satellite, Shot, faces_lamp, sensor_reach }
@@ -155,7 +156,15 @@ fn departure_from_lamp(
     try turn_ticks(rig, motion, rig.charging_heading())
   }
 
-  momentum = if will_shed { 0 } else { motion.momentum }
+  momentum = if will_shed {
+    0
+  } else if window.is_must {
+    // The way to the lamp can all but fill the flywheel, and make the way back too slow.
+    momentum_after_turn(rig, motion, rig.charging_heading())
+  } else {
+    motion.momentum
+  }
+
   at_lamp = Motion { heading: rig.charging_heading(), momentum }
   on_arrival = satellite.craft.charge - to_lamp * peak_power(false) - shedding * fan_power
   if not satellite.craft.spell.is_endless() {
