@@ -62,6 +62,7 @@ pub fn Agenda.new(mission: Mission) -> Agenda {
   // With room to spare, the busy ends of two scouts' heaps don't share a cache line.
   var agenda = Agenda {}
   agenda.upcoming.reserve(128)
+  agenda.upcoming_musts.reserve(128)
   agenda.due.reserve(32)
   agenda.top_up(mission)
   agenda
@@ -71,14 +72,15 @@ pub fn Agenda.new(mission: Mission) -> Agenda {
 inline fn Agenda.add(edit self, mission: Mission, target: TargetId, opens: Int, is_must: Bool) {
   claim @joined == old @joined and @finished == old @finished and identical(@due, old @due)
   claim @upcoming.size >= old @upcoming.size
-  claim every opening in @upcoming.items() {
-    (old @upcoming).items().has(opening)
+  claim @openings_of(not is_must) == (old self).openings_of(not is_must)
+  claim every opening in @openings_of(is_must) {
+    (old self).openings_of(is_must).has(opening)
       or (opening.target == target and opening.time == opens and opens < mission.length)
   }
 
   claim every window: Window {
-    openings_for(@upcoming.items(), window)
-      == openings_for((old @upcoming).items(), window)
+    openings_for(@openings_of(is_must), window)
+      == openings_for((old self).openings_of(is_must), window)
         + Int(opens < mission.length and leads_to(target, opens, window))
   }
 
@@ -171,12 +173,15 @@ pub fn Agenda.next_window(self, mission: Mission, only_musts: Bool = false) -> W
 
 // When the next window will become due.
 pub fn Agenda.next_due(self, only_musts: Bool = false) -> Int? {
+  claim if result is none and not only_musts and @due.size == 0 { @is_empty() }
+
   (try @next_opening(only_musts)).time - lead
 }
 
 pub proof fn is_due_before_the_end(agenda: Agenda, mission: Mission) {
   require agenda.accounts_for(mission)
   claim if agenda.next_due() is some(time) { time < mission.length }
+  claim if agenda.next_due(only_musts: true) is some(time) { time < mission.length }
 }
 
 // Removes the window that `most_urgent` returned, and adds its repeat.

@@ -130,6 +130,9 @@ fn Flight.step<E>(
 
   var until = 0
   urgent = @agenda.most_urgent(mission, @satellite.now)
+  spec was_accounted = (old @agenda).accounts_for(mission)
+  spec agenda = @agenda
+  prove if was_accounted { agenda.accounts_for(mission) }
   if @waiting is some(window) and urgent == window {
     until = @agenda.next_due() else panic("its must-have is still to come")
   } else if urgent is some(window) {
@@ -166,7 +169,9 @@ fn Flight.step<E>(
     until = @agenda.next_due() else return false
   }
 
-  proof if (old @agenda).accounts_for(mission) { is_due_before_the_end(@agenda, mission) }
+  prove identical(@agenda, agenda)
+  proof if was_accounted { is_due_before_the_end(agenda, mission) }
+  prove if was_accounted { until <= mission.length }
   if until > cutoff { return false }
   @satellite.rest(until, mission.reserve)
   true
@@ -184,7 +189,8 @@ inline fn Flight.finish<E>(
     outcome.heeds_reserve(@satellite, mission.reserve)
   proved require @agenda.is_most_urgent(window)
   proved require if @agenda.accounts_for(mission) { mission.has_window(window) }
-  claim if succeeds { @listed() == (old self).listed() + [window] }
+  claim if succeeds { result and @listed() == (old self).listed() + [window] }
+  claim if succeeds and (old @agenda).accounts_for(mission) { @agenda.accounts_for(mission) }
 
   report(:outcome(window, outcome), @satellite)
   @agenda.finish_most_urgent(mission)

@@ -10,6 +10,14 @@ spec fn openings_for(upcoming: [Opening], window: Window) -> Int {
   upcoming.count(opening => leads_to(opening.target, opening.time, window))
 }
 
+spec fn Agenda.openings_of(self, is_must: Bool) -> [Opening] {
+  if is_must { @upcoming_musts.items() } else { @upcoming.items() }
+}
+
+spec fn Opening.is_of(self, mission: Mission, is_must: Bool) -> Bool {
+  mission.has_opening(@target, @time) and mission.targets.entry(@target).is_must == is_must
+}
+
 spec fn dues_for(due: [Due], window: Window) -> Int {
   due.count(entry => leads_to(entry.window.target, entry.window.opens, window))
 }
@@ -20,6 +28,7 @@ spec fn Agenda.times(self, mission: Mission, window: Window) -> Int {
   @finished.count_of(window)
     + dues_for(@due.items(), window)
     + openings_for(@upcoming.items(), window)
+    + openings_for(@upcoming_musts.items(), window)
     + ids[min(@joined, ids.size)..].count_of(window.target)
 }
 
@@ -33,7 +42,8 @@ spec fn Due.is_of(self, mission: Mission) -> Bool {
 spec fn Agenda.is_balanced(self, mission: Mission) -> Bool {
   (every window in @finished { mission.has_window(window) })
     and (every entry in @due.items() { entry.is_of(mission) })
-    and (every opening in @upcoming.items() { mission.has_opening(opening.target, opening.time) })
+    and (every opening in @upcoming.items() { opening.is_of(mission, false) })
+    and (every opening in @upcoming_musts.items() { opening.is_of(mission, true) })
     and every window: Window {
       if mission.has_window(window) { @times(mission, window) == 1 }
     }
