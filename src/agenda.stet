@@ -24,13 +24,27 @@ pub type Agenda {
   // The windows that have been dealt with. It takes no memory, and is only there for claims.
   pub readonly finished: ProofOnly<List<Window>> = proof_only([]),
 }
+  claim is_heap(@upcoming_musts.items(), opens_first) and is_heap(@due.items(), is_more_urgent)
 
 // Whether each of the mission's windows is either finished or still to come, just once, and there
 // are no others. That's true of any agenda but a scout's, which skips some.
 pub spec fn Agenda.accounts_for(self, mission: Mission) -> Bool {
   opaque
 
-  @is_balanced(mission) and (@upcoming.size > 0 or @joined >= mission.targets.count())
+  @is_balanced(mission)
+    and (@upcoming.size > 0 or @joined >= mission.targets.count())
+    and mission.targets.has_musts_before(@joined)
+}
+
+// Whether each of the mission's must-haves that has come up by now has been dealt with.
+pub spec fn Agenda.has_settled_musts(self, mission: Mission, now: Int) -> Bool {
+  opaque
+
+  every window: Window {
+    if mission.has_window(window) and window.is_must and window.opens - lead <= now {
+      @finished.has(window)
+    }
+  }
 }
 
 // The window that `finish_most_urgent` would remove.
@@ -105,6 +119,7 @@ inline fn Agenda.next_opening(self, only_musts: Bool = false) -> Opening? {
 inline fn Agenda.top_up(edit self, mission: Mission) {
   claim if (old self).is_balanced(mission) { @is_balanced(mission) }
   claim (@upcoming.size > 0 or @joined >= mission.targets.count()) and @finished == old @finished
+  claim mission.targets.has_musts_before(@joined)
 
   targets = mission.targets
   while @joined < targets.count() {
@@ -146,6 +161,10 @@ pub fn Agenda.most_urgent(edit self, mission: Mission, now: Ticks) -> Window? {
       and (result is none or (result is some(window) and mission.has_window(window)))
   }
 
+  claim if @accounts_for(mission) and result is some(window) and not window.is_must {
+    @has_settled_musts(mission, now)
+  }
+
   while @next_opening() is some(next) and next.time - lead <= now {
     invariant if (old self).accounts_for(mission) { @accounts_for(mission) }
 
@@ -164,7 +183,10 @@ pub fn Agenda.most_urgent(edit self, mission: Mission, now: Ticks) -> Window? {
   }
 
   proof unfold @accounts_for(mission)
-  (try @due.peek()).window
+  window = (try @due.peek()).window
+  proof if @accounts_for(mission) and not window.is_must { no_must_is_left(self, mission, now) }
+
+  window
 }
 
 pub fn Agenda.next_window(self, mission: Mission, only_musts: Bool = false) -> Window? {

@@ -128,6 +128,8 @@ fn Flight.step<E>(
     state.craft.charge - cost(state, job) >= mission.reserve
   }
 
+  claim never uses Satellite.photograph except [Flight.set_out]
+
   var until = 0
   urgent = @agenda.most_urgent(mission, @satellite.now)
   spec was_accounted = (old @agenda).accounts_for(mission)
@@ -156,7 +158,7 @@ fn Flight.step<E>(
       :shoot(job) => {
         if job.latest + job.shot.exposure > cutoff { return false }
         report(:move(window, :turn), @satellite)
-        outcome = attempt(edit @satellite, job, window, mission.reserve) else return true
+        outcome = @set_out(mission, window, job) else return true
         return @finish(mission, window, outcome, report)
       }
       :visit_lamp(errand, departure) => {
@@ -175,6 +177,20 @@ fn Flight.step<E>(
   if until > cutoff { return false }
   @satellite.rest(until, mission.reserve)
   true
+}
+
+// Every attempt at a picture starts here.
+inline fn Flight.set_out(edit self, mission: Mission, window: Window, job: Job) -> Outcome? {
+  proved require is_allowed(job, @satellite, window, mission.reserve)
+
+  // The craft never sets out for an ordinary picture while a must-have has come up and isn't
+  // settled.
+  proved require if @agenda.accounts_for(mission) {
+    mission.has_window(window)
+      and (window.is_must or @agenda.has_settled_musts(mission, @satellite.now))
+  }
+
+  attempt(edit @satellite, job, window, mission.reserve)
 }
 
 // Every outcome is reported here, and its window is then off the agenda.

@@ -168,12 +168,21 @@ pub type Targets {
 }
   // No two targets have the same id.
   claim every id in ids_in(@keys, @id_bits) { ids_in(@keys, @id_bits).count_of(id) == 1 }
+  claim @keys.is_sorted()
+  claim every key in @keys {
+    if entry_at(@bytes, key.floor_mod(1 << @id_bits)).is_must { key < 1 << @id_bits }
+  }
 
 spec fn ids_in(keys: [Int], id_bits: Bits) -> [Int] { keys.map(key => key.floor_mod(1 << id_bits)) }
 
 // The targets' ids, by rank.
 pub spec fn Targets.id_list(self) -> [Int] { ids_in(@keys, @id_bits) }
 pub spec fn Targets.entry(self, id: Int) -> Entry { entry_at(@bytes, id) }
+
+// Whether every must-have comes before this rank.
+pub spec fn Targets.has_musts_before(self, rank: Int) -> Bool {
+  every later in max(rank, 0)..@id_list().size { not @entry(@id_list()[later]).is_must }
+}
 
 type Bits = Int where 0 <= it < 63
 
@@ -195,6 +204,15 @@ pub fn Builder.finish(take self, key_bits: Int = 63) -> Targets {
 
   spec unsorted = keys
   prove ids_in(keys, id_bits) == listed
+  prove every index in 0..keys.size {
+    if entry_at(bytes, listed[index]).is_must { keys[index] == listed[index] }
+  }
+
+  prove every index in 0..keys.size { keys[index].floor_mod(1 << id_bits) == listed[index] }
+  prove every key in keys {
+    if entry_at(bytes, key.floor_mod(1 << id_bits)).is_must { key < 1 << id_bits }
+  }
+
   numbers.sort_ints(edit keys)
   prove is_permutation(ids_in(keys, id_bits), ids_in(unsorted, id_bits))
   Targets { bytes, widest_name, keys, id_bits, lost_bits }
@@ -218,6 +236,8 @@ pub inline fn Targets.id_at(self, rank: Size) -> TargetId {
 // This is never later than its first window opens. For an ordinary target it's nearly always just
 // then, and for a must-have it's 0.
 pub inline fn Targets.earliest_opening(self, rank: Size) -> Int {
+  claim if result > 0 { @has_musts_before(rank) }
+
   (@keys[rank] >> @id_bits) << @lost_bits
 }
 

@@ -59,3 +59,35 @@ proof fn repeats_are_apart(mission: Mission, first: Window, window: Window) {
 
   claim window == first or (period > 0 and window.opens >= first.opens + period)
 }
+
+// A must-have that has come up would be at the top of one heap or the other.
+proof fn no_must_is_left(agenda: Agenda, mission: Mission, now: Int) {
+  spec due = agenda.due.items()
+  spec musts = agenda.upcoming_musts.items()
+
+  require agenda.accounts_for(mission)
+  require due.size > 0 and not due[0].window.is_must
+  require musts.size == 0 or musts[0].time - lead > now
+
+  claim agenda.has_settled_musts(mission, now)
+
+  unfold agenda.accounts_for(mission)
+  heap_root_is_minimum(due, is_more_urgent)
+  heap_root_is_minimum(musts, opens_first)
+  prove every entry in due { not entry.window.is_must }
+  prove every opening in musts { opening.time - lead > now }
+  prove every window: Window {
+    if mission.has_window(window) and window.is_must and window.opens - lead <= now {
+      agenda.finished.has(window)
+    }
+  } by {
+    if mission.has_window(window) and window.is_must and window.opens - lead <= now {
+      ids = mission.targets.id_list()
+      prove dues_for(due, window) == 0
+      prove openings_for(musts, window) == 0
+      prove openings_for(agenda.upcoming.items(), window) == 0
+      prove ids[min(agenda.joined, ids.size)..].count_of(window.target) == 0
+      prove agenda.times(mission, window) == 1
+    }
+  }
+}
