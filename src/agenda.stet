@@ -175,14 +175,11 @@ pub fn Agenda.most_urgent(edit self, mission: Mission, now: Ticks) -> Window? {
     proof if before.accounts_for(mission) {
       unfold before.accounts_for(mission)
       prove every window: Window { @times(mission, window) == before.times(mission, window) }
-      prove @is_balanced(mission)
     }
 
     @top_up(mission)
-    proof unfold @accounts_for(mission)
   }
 
-  proof unfold @accounts_for(mission)
   window = (try @due.peek()).window
   proof if @accounts_for(mission) and not window.is_must { no_must_is_left(self, mission, now) }
 

@@ -132,9 +132,6 @@ fn Flight.step<E>(
 
   var until = 0
   urgent = @agenda.most_urgent(mission, @satellite.now)
-  spec was_accounted = (old @agenda).accounts_for(mission)
-  spec agenda = @agenda
-  prove if was_accounted { agenda.accounts_for(mission) }
   if @waiting is some(window) and urgent == window {
     until = @agenda.next_due() else panic("its must-have is still to come")
   } else if urgent is some(window) {
@@ -171,9 +168,7 @@ fn Flight.step<E>(
     until = @agenda.next_due() else return false
   }
 
-  prove identical(@agenda, agenda)
-  proof if was_accounted { is_due_before_the_end(agenda, mission) }
-  prove if was_accounted { until <= mission.length }
+  proof if (old @agenda).accounts_for(mission) { is_due_before_the_end(@agenda, mission) }
   if until > cutoff { return false }
   @satellite.rest(until, mission.reserve)
   true

@@ -72,8 +72,9 @@ proof fn no_must_is_left(agenda: Agenda, mission: Mission, now: Int) {
   claim agenda.has_settled_musts(mission, now)
 
   unfold agenda.accounts_for(mission)
+
+  // No must-have is due, and none of those that are to come has come up.
   heap_root_is_minimum(due, is_more_urgent)
-  heap_root_is_minimum(musts, opens_first)
   prove every entry in due { not entry.window.is_must }
   prove every opening in musts { opening.time - lead > now }
   prove every window: Window {
@@ -82,12 +83,7 @@ proof fn no_must_is_left(agenda: Agenda, mission: Mission, now: Int) {
     }
   } by {
     if mission.has_window(window) and window.is_must and window.opens - lead <= now {
-      ids = mission.targets.id_list()
       prove dues_for(due, window) == 0
-      prove openings_for(musts, window) == 0
-      prove openings_for(agenda.upcoming.items(), window) == 0
-      prove ids[min(agenda.joined, ids.size)..].count_of(window.target) == 0
-      prove agenda.times(mission, window) == 1
     }
   }
 }
