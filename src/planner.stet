@@ -249,7 +249,7 @@ fn after_errand(
   :visit_lamp(if is_waiting { :wait_for_lamp } else { errand }, until)
 }
 
-pub fn decide(satellite: Satellite, window: Window, reserve: Energy) -> Decision {
+pub inline fn decide(satellite: Satellite, window: Window, reserve: Energy) -> Decision {
   claim if result is :shoot(job) { is_allowed(job, satellite, window, reserve) }
   claim if result is :visit_lamp(_, until) { satellite.now < until <= window.closes }
   claim if result is :skip(:reserve(needed, _, spare)) {
