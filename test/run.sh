@@ -44,6 +44,19 @@ expect_totals '45,360 pictures taken, 0 opportunities lost'
 } > mission
 expect_totals '100,000 pictures taken, 0 opportunities lost'
 
+# 100,000 must-haves, each just behind an ordinary window that would cost it its picture.
+{
+  printf 'run for=100d\nlamp at=180\n'
+  awk 'BEGIN {
+    for (i = 0; i < 100000; i++) {
+      printf "target trifle at=90 from=%ds to=%ds exposure=30s\n", i * 80 + 20, i * 80 + 55
+      printf "target comet at=0 from=%ds to=%ds must=on\n", i * 80 + 40, i * 80 + 45
+    }
+  }'
+} > mission
+expect_totals '100,000 pictures taken, 100,000 opportunities lost'
+grep -qx 'Must-haves: 100,000 of 100,000 taken' out
+
 # A year of orbits, with the given lines. Each would take a minute if its eclipses ran every tick.
 expect_quick_year() {
   printf 'run for=365d\neclipse from=55m to=90m every=90m\n%b\n' "$1" > mission
