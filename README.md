@@ -63,6 +63,7 @@ Times look like `0`, `2.5s`, `1h30m` or `7d`, in steps of 0.01 s and up to `3650
 | | `every` | never | repeats the window until the run ends, and needs `to` |
 | | `exposure` | 1s | how long the shutter is open |
 | | `tolerance` | 1 | degrees that the camera may be off, 0.001 to 90 |
+| | `must` | off | `on` makes each of its windows a must-have |
 
 ## The craft
 
@@ -75,11 +76,35 @@ Times look like `0`, `2.5s`, `1h30m` or `7d`, in steps of 0.01 s and up to `3650
   gyro, so a long exposure or a tight tolerance can stray without the controller knowing.
 - The electronics draw 0.1 W, the motor up to 0.4 W, the fans 0.6 W and the camera 1.5 W.
 
-The controller takes the window that closes first. Its estimate of the cost covers the turn, the
-exposure and the way back to the lamp, at full motor power and with no light. If there's time, it
-first goes to the lamp to recharge, to shed speed, to slow its own spin or to correct the gyro. It
-also rests there whenever it has nothing to do. It plans one picture at a time, so a better mission
-can often save a window that it loses.
+Must-haves aside, the controller takes the window that closes first. Its estimate of the cost covers
+the turn, the exposure and the way back to the lamp, at full motor power and with no light. If
+there's time, it first goes to the lamp to recharge, to shed speed, to slow its own spin or to
+correct the gyro. It also rests there whenever it has nothing to do. It plans one picture at a time,
+so a better mission can often save a window that it loses.
+
+## Must-haves
+
+`must=on` marks a target that the mission is for, so that a trifle doesn't take its time:
+
+    target comet at=0 from=30s to=50s exposure=5s must=on
+
+A window comes up 11.78 s, the longest turn, before it opens.
+
+- **Must-haves go first** among the windows that have come up, and within each kind the one that
+  closes first does. A must-have only gives way to another must-have. No ordinary picture is started
+  until it's settled, even while it waits for a recharge or through an eclipse.
+- **An ordinary picture has to end in time** for the next must-have to open, which is 11.78 s before
+  that one's last possible start. For the comet above, that's by 33.22 s. Otherwise the window waits
+  until the must-have is settled, even if it's then too late. `--show moves` gives that as `waiting
+  for a more urgent window to pass`.
+- **If there's no time for the lamp first,** the craft goes straight to a must-have.
+
+A must-have can still be lost, and is then listed with its reason. **It can't use the reserve,** and
+no charge is set aside for it before it comes up. The controller only looks ahead to the next one,
+and goes by its estimates, which can be wrong with a nearly full flywheel or after a large drift.
+
+The totals gain a line such as `Must-haves: 3 of 4 taken`. Those windows count in the other totals
+too.
 
 ## Eclipses
 
@@ -162,6 +187,7 @@ Proved, for every mission and any number of cores:
 - While the schedule has the lamp out, the battery never gains charge and the gyro is never
   corrected. The lowest charge at an eclipse's end is the one that running every tick would give.
 - The flywheel stays within its top speed, and the battery between nothing and its capacity.
+- The craft never sets out for an ordinary picture while a must-have has come up and isn't settled.
 - A job never gives way to a window that opens more than 12 s after the job's planned end.
 - Taking a picture, resting and deciding on a window allocate no memory.
 
@@ -181,11 +207,13 @@ Only tested:
 - reading the mission, starting from its heading and charge, and the printed text and totals
 - the size of the physical effects, and of the estimates, and that turns finish within those
 - the order in which windows come up, and that the controller takes the pictures that it can
+- that an ordinary picture ends in time for the next must-have, how long it waits if not, and that
+  must-haves only give way to each other
 - the size of a cost's part for an eclipse, when the craft waits for the lamp, and the number of
   eclipses in the totals
 - that a whole flight has the events of a plain one, which runs every tick (src/every_tick.tests).
-  That's tried on drawn missions of several hours, with and without eclipses, and on exposures and
-  rests of two and three days.
+  That's tried on drawn missions of several hours, with and without eclipses, on shorter ones with
+  must-haves, and on exposures and rests of two and three days.
 
 The tests also keep plain versions of the agenda, the reader, the rows and the forecast of charge, and
 compare the fast ones with them. The longer proofs are in src/proofs/.
