@@ -188,7 +188,8 @@ Proved, for every mission and any number of cores:
   corrected. The lowest charge at an eclipse's end is the one that running every tick would give.
 - The flywheel stays within its top speed, and the battery between nothing and its capacity.
 - The craft never sets out for an ordinary picture while a must-have has come up and isn't settled.
-- A job never gives way to a window that opens more than 12 s after the job's planned end.
+- A job never gives way to a window, or waits for a must-have, that opens more than 12 s after the
+  job's planned end.
 - Taking a picture, resting and deciding on a window allocate no memory.
 
 Where the proofs stop:
