@@ -91,8 +91,9 @@ so a better mission can often save a window that it loses.
 A window comes up 11.78 s, the longest turn, before it opens.
 
 - **Must-haves go first** among the windows that have come up, and within each kind the one that
-  closes first does. A must-have only gives way to another must-have. No ordinary picture is started
-  until it's settled, even while it waits for a recharge or through an eclipse.
+  closes first does. A must-have only gives way to another must-have. The craft sets out for no
+  ordinary picture until it's settled, which means taken or lost. That holds even while it waits for
+  a recharge or through an eclipse.
 - **An ordinary picture has to end in time** for the next must-have to open, which is 11.78 s before
   that one's last possible start. For the comet above, that's by 33.22 s. Otherwise the window waits
   until the must-have is settled, even if it's then too late. `--show moves` gives that as `waiting
@@ -171,15 +172,15 @@ code, make it again with `stet build --profile -- COMMAND`, on a mix of missions
 
 Proved, for every mission and any number of cores:
 - **Each picture and each rest leaves just the state that running every tick would.** That covers
-  every shortcut and every reused turn. src/model.stet says what a tick does, and `Satellite.tick`
-  is proved to do the same.
+  all the shortcuts and reused turns under "Speed". src/model.stet says what a tick does, and
+  `Satellite.tick` is proved to do the same.
 - With fans and friction off, the craft and the flywheel keep exactly the angular momentum that they
   started with. The flywheel only changes by the motor's torques, in a shortcut too.
 - An exposure is reported as a picture if, and only if, the true heading was within tolerance at
   every tick of it, including both ends. It lies inside the window that it's reported for, and the
   error that's reported is the worst of those ticks.
-- Each of the mission's windows gets exactly one outcome, and nothing else gets one. A target reads
-  back as it was when it was added to the mission.
+- Each of the mission's windows gets exactly one outcome, and nothing else gets one. Storing a
+  target doesn't change its name or its settings.
 - No target is attempted if its estimated cost would use the reserve, and no attempt ends with the
   battery below the reserve. The electronics can still drain it at other times, as under a dim lamp.
 - An exposure that ends in an eclipse leaves the reserve, plus enough to run the electronics until
@@ -187,17 +188,19 @@ Proved, for every mission and any number of cores:
 - While the schedule has the lamp out, the battery never gains charge and the gyro is never
   corrected. The lowest charge at an eclipse's end is the one that running every tick would give.
 - The flywheel stays within its top speed, and the battery between nothing and its capacity.
-- The craft never sets out for an ordinary picture while a must-have has come up and isn't settled.
-- A job never gives way to a window, or waits for a must-have, that opens more than 12 s after the
-  job's planned end.
+- Once a must-have has come up, the craft sets out for no ordinary picture until that must-have is
+  taken or lost. It does finish a picture that it had already set out for.
+- The rules for giving way only hold a picture back for a window that opens less than the longest
+  turn after the picture would end. That the flight follows those rules is only tested, and pictures
+  that are queued behind a waiting one wait too, however short they are.
 - Taking a picture, resting and deciding on a window allocate no memory.
 
 Where the proofs stop:
 - They start from a mission that has been read, and end at the events that the report is given.
-  "Exactly one outcome" counts the calls of `Flight.finish`. That it passes each one on once, and
-  that nothing else does, is only tested.
-- They don't say that a window is used if it could be. A controller that lost every window for lack
-  of time would pass them.
+  Each window is proved to get one outcome, in `Flight.finish`. That the report is then given each
+  outcome just once, and no others, is only tested.
+- They don't say that a window is used if it could be, even a must-have. A controller that lost
+  every window for lack of time would pass them.
 - They don't rule out a crash, or a run that never ends. That no number overflows, that every index
   is in range, and that times stay in order and within the run are checked as the program runs.
 - The braking chart isn't proved. Each tick that it predicts is checked as it runs, and one that
@@ -207,7 +210,8 @@ Where the proofs stop:
 Only tested:
 - reading the mission, starting from its heading and charge, and the printed text and totals
 - the size of the physical effects, and of the estimates, and that turns finish within those
-- the order in which windows come up, and that the controller takes the pictures that it can
+- that the longest turn is 11.78 s, and that windows come up that long before they open, in order
+- that the controller takes the pictures that it can. REVIEWS.md has cases where it doesn't.
 - that an ordinary picture ends in time for the next must-have, how long it waits if not, and that
   must-haves only give way to each other
 - the size of a cost's part for an eclipse, when the craft waits for the lamp, and the number of
