@@ -1,17 +1,12 @@
 # Notes
 
-## Open questions
-- Should a must-have be allowed to use the reserve? Its ticket says that one is shot whenever the
-  craft can get to it in time, but SPEC.md and rules 3 and 8 keep the reserve from every target. The
-  rules win for now: a must-have that can't be paid for, even by a recharge, is lost to the reserve.
-
 ## Rules that must always hold
 1. With fans and friction off, the craft and the flywheel together keep exactly the angular momentum
    that they started with.
 2. A picture counts only if the camera really pointed within tolerance for the whole exposure,
    whatever the controller believed.
 3. No target is attempted if its estimated cost would use the reserve, and no picture leaves the
-   battery below the reserve.
+   battery below the reserve. That goes for must-haves too, and so does rule 8.
 4. Every window is listed exactly once, as a picture or as lost, and a picture is taken inside its
    window.
 5. The hardware never does the impossible: the flywheel stays within its top speed, and the battery
@@ -22,7 +17,6 @@
 8. An exposure that ends in an eclipse leaves the reserve, plus enough to run the electronics until
    that eclipse ends.
 9. The craft never sets out for an ordinary picture while a must-have has come up and isn't settled.
-10. A mission without a must-have has the output and the speed that it had before there were any.
 
 ## Other rules
 - A target whose cost would use the reserve is only lost if its window is too short to recharge in.
