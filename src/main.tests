@@ -367,6 +367,34 @@ test "that count has commas, and a must-have that strayed isn't taken" with scen
   )
 }
 
+const at_rest = "At 0:10:00.00 the battery is at 100% and the flywheel at 0 rpm."
+
+test "a less urgent must-have doesn't cost the one in hand its picture" with scenarios {
+  expect_totals(
+    [
+      "run for=10m",
+      "craft friction={each("off", "on")}",
+      "target poster at=180 from=20s to=45s exposure=20s",
+      "target comet at=90 from=46s to=61s exposure=5s tolerance=0.3 must=on",
+      "target moon at=0 from=56s must=on",
+    ],
+    ["3 pictures taken, 0 opportunities lost", "Must-haves: 2 of 2 taken", at_rest],
+  )
+}
+
+test "nor does an ordinary window that comes up on the way to the lamp" with scenarios {
+  expect_totals(
+    [
+      "run for=10m",
+      "craft friction=off",
+      "target poster at=150 from=20s to=35s exposure=10s",
+      "target comet at=270 from=36s to=66s exposure=20s tolerance=0.3",
+      "target moon at=0 from=43s",
+    ],
+    ["3 pictures taken, 0 opportunities lost", at_rest],
+  )
+}
+
 test "each kind of failure has its message and its exit code" with scenarios {
   with_tool(() => {
     expect run_command("", input: "run for=1m\nlamp\n")
