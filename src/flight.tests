@@ -6,6 +6,7 @@ import ./fixtures { degrees, desk, mission_with, seconds }
 import ./mission_file
 import ./satellite { Shot, top_drift }
 import ./scouts { Crew }
+import ./tape { Snapshot }
 import ./targets { Target, Targets }
 import ./units { degree_per_second, joule }
 
@@ -462,4 +463,48 @@ test "with time and charge for it, no ordinary window costs a must-have its pict
   }
 
   expect results(mission).count(seen => seen == (targets.size - 1, true)) == 3
+}
+
+// The events of a mission's first two targets, and the state at each.
+fn first_two_events(text: Str) -> List<(Event, Snapshot)> {
+  mission = mission_file.parse(text) catch _ { panic("it's valid") }
+  ids = mission.targets.ids()
+  var seen = List<(Event, Snapshot)>()
+  _ = fly(mission, (event, satellite) => {
+    if event.window().target <= ids[1] { seen.push((event, satellite.snapshot())) }
+  })
+
+  seen
+}
+
+test "windows that come up and wait their turn change nothing for those ahead of them" {
+  var rng = random.new(each(0..4)), errands = List<Errand>()
+  for _ in 0..100 {
+    are_musts = rng.below(2) == 0
+    var text = """
+      run for=10m
+      lamp at=180
+      battery charge={[100, rng.below(40)][rng.below(2)]}
+      craft spin={rng.below(2) * rng.between(-150, 150)}
+      {["", "eclipse from={rng.below(40)}s to={40 + rng.below(60)}s"][rng.below(2)]}
+      """
+    for opens in [0, 20] {
+      text.add("\ntarget ahead at={rng.below(360)} from={opens}s to={40 + rng.below(100)}s")
+      text.add(" exposure={1 + rng.below(20)}s tolerance=0.{1 + rng.below(4)}")
+      if are_musts { text.add(" must=on") }
+    }
+
+    alone = first_two_events(text)
+    for _ in 0..1 + rng.below(8) {
+      text.add("\ntarget behind at={rng.below(360)} from={21 + rng.below(100)}s")
+      if are_musts and rng.below(2) == 0 { text.add(" must=on") }
+    }
+
+    expect first_two_events(text) == alone
+    for (event, _) in alone {
+      if event is :move(_, :visit_lamp(errand)) { errands.push_unique(errand) }
+    }
+  }
+
+  expect errands.size == Errand.all.size
 }
