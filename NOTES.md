@@ -17,6 +17,7 @@
 8. An exposure that ends in an eclipse leaves the reserve, plus enough to run the electronics until
    that eclipse ends.
 9. The craft never sets out for an ordinary picture while a must-have has come up and isn't settled.
+10. A window that comes up and waits its turn doesn't change the plan that's under way.
 
 ## Other rules
 - A target whose cost would use the reserve is only lost if its window is too short to recharge in.
@@ -35,7 +36,9 @@
 - If a turn hasn't settled in time, the shutter still opens if the controller believes that it's
   within a fifth of a degree. Otherwise the turn is planned again.
 - Estimates of turns are about a second too long, so a window that could barely be met may be lost.
-- A visit to the lamp charges only enough for the picture that it's for.
+- A visit to the lamp charges only enough for the picture that it's for. It's only cut short if a
+  more urgent window sends the craft on a turn or a visit of its own, and not if that one is lost on
+  the spot.
 - The fans run only while the craft rests, and only above the reserve. They start above 500 rpm, and
   above 1500 rpm the craft sheds before its next picture if there's time.
 - A window isn't given up while the craft still spins faster than 31° a second, or for the
@@ -77,6 +80,5 @@
   too short for that. The end of the run counts as a close.
 - An ordinary window that waits for a must-have gets one line in `--show moves` for that wait.
   Ordinary windows that close sooner go ahead of it if they fit, and the others wait behind it.
-- Once a must-have has come up, ordinary windows that come up don't make the craft plan again.
 - Whether the craft can get to a must-have in time is an estimate, as for any window. Its plan for
   going by the lamp also allows for what friction adds to the flywheel on the way there.

@@ -155,6 +155,7 @@ fn plain_log(mission: Mission) -> Log {
   // The planner takes a Satellite, so this one is put in the plain flight's state.
   var stand_in = Satellite(craft, mission.drift), windows = all_windows(mission), log: Log = []
   var waits = List<(Window, Window)>()  // an ordinary window, and the must-have that it waits for
+  var visit: (Window, Int)? = none      // what the craft is at the lamp for, and until when
   while not windows.is_empty() {
     // A repeat only comes up once the window before it has been listed.
     firsts = windows.chunks_by(window => window.target).map(repeats => repeats[0])
@@ -176,6 +177,11 @@ fn plain_log(mission: Mission) -> Log {
       continue
     }
 
+    if visit is some((in_hand, until)) and in_hand == window and plain.now < until {
+      plain.rest(min(until, next_due))
+      continue
+    }
+
     next_must = coming.filter(other => other.is_must).min_by(other => other.opens)
     stand_in.jump_to(plain.snapshot())
     outcome: Outcome = match planner.decide(stand_in, window, mission.reserve) {
@@ -193,11 +199,12 @@ fn plain_log(mission: Mission) -> Log {
       }
       :shoot(job) => {
         log.push((:move(window, :turn), plain.snapshot()))
+        visit = none
         plain.photograph(job) else continue
       }
       :visit_lamp(errand, until) => {
         log.push((:move(window, :visit_lamp(errand)), plain.snapshot()))
-        plain.rest(min(until, next_due))
+        visit = (window, until)
         continue
       }
     }

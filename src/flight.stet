@@ -70,12 +70,19 @@ fn attempt(edit satellite: Satellite, job: Job, window: Window, reserve: Energy)
   }
 }
 
+// A visit to the lamp that's planned for a window, and when it ends.
+data Stay { window: Window, until: Ticks } where until <= window.closes
+
 pub type Flight {
   pub satellite: Satellite,
   agenda: Agenda,
 
   // The most urgent of the ordinary windows that wait for the next must-have to be settled.
   waiting: Window? = none,
+
+  // The last visit to be planned, unless the craft has since set out for a picture. It's kept to,
+  // since a new estimate in the middle of a turn may no longer find time for it.
+  stay: Stay? = none,
   pub readonly is_over: Bool = false,
   padding: [u8; 128] = [0; 128],  // Scouts are side by side, and mustn't share a cache line.
 }
@@ -134,6 +141,8 @@ fn Flight.step<E>(
   urgent = @agenda.most_urgent(mission, @satellite.now)
   if @waiting is some(window) and urgent == window {
     until = @agenda.next_due() else panic("its must-have is still to come")
+  } else if @stay is some(stay) and urgent == stay.window and @satellite.now < stay.until {
+    until = @next_stop(stay)
   } else if urgent is some(window) {
     // Only another must-have can be more urgent than a must-have.
     only_musts = window.is_must
@@ -159,9 +168,10 @@ fn Flight.step<E>(
         return @finish(mission, window, outcome, report)
       }
       :visit_lamp(errand, departure) => {
-        // The next window to become due may be more urgent, so the visit stops there.
         report(:move(window, :visit_lamp(errand)), @satellite)
-        until = min(departure, @agenda.next_due(only_musts) else departure)
+        stay = Stay { window, until: departure }
+        @stay = stay
+        until = @next_stop(stay)
       }
     }
   } else {
@@ -172,6 +182,11 @@ fn Flight.step<E>(
   if until > cutoff { return false }
   @satellite.rest(until, mission.reserve)
   true
+}
+
+// The end of a stay, or else when the next window comes up, which may be more urgent.
+inline fn Flight.next_stop(self, stay: Stay) -> Int {
+  min(stay.until, @agenda.next_due(only_musts: stay.window.is_must) else stay.until)
 }
 
 // Every attempt at a picture starts here.
@@ -185,6 +200,7 @@ inline fn Flight.set_out(edit self, mission: Mission, window: Window, job: Job) 
       and (window.is_must or @agenda.has_settled_musts(mission, @satellite.now))
   }
 
+  @stay = none
   attempt(edit @satellite, job, window, mission.reserve)
 }
 

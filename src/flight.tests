@@ -508,3 +508,14 @@ test "windows that come up and wait their turn change nothing for those ahead of
 
   expect errands.size == Errand.all.size
 }
+
+test "nor does a more urgent window that's lost as soon as it comes up" {
+  mission = mission_file.parse("""
+    run for=10m
+    lamp at=180
+    target poster at=150 from=20s to=35s exposure=10s
+    target comet at=270 from=36s to=66s exposure=20s tolerance=0.3
+    target hopeless at=0 from=43s to=44s exposure=2s
+    """)
+  expect results(mission) == [(0, true), (2, false), (1, true)]
+}

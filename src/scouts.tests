@@ -12,6 +12,7 @@ fn plain_fly(mission: Mission, report: fn(Event, Satellite)) -> Satellite {
   var satellite = Satellite(craft, mission.drift)
   var agenda = Agenda(mission)
   var waiting = List<Window>()
+  var visit: (Window, Int)? = none
   loop {
     window = agenda.most_urgent(mission, satellite.now) else {
       satellite.rest(agenda.next_due() else break, mission.reserve)
@@ -21,6 +22,11 @@ fn plain_fly(mission: Mission, report: fn(Event, Satellite)) -> Satellite {
     next_due = agenda.next_due(window.is_must)
     if waiting.has(window) {
       satellite.rest(next_due else panic("there's a later window"), mission.reserve)
+      continue
+    }
+
+    if visit is some((in_hand, until)) and in_hand == window and satellite.now < until {
+      satellite.rest(min(until, next_due else until), mission.reserve)
       continue
     }
 
@@ -42,6 +48,7 @@ fn plain_fly(mission: Mission, report: fn(Event, Satellite)) -> Satellite {
       }
       :shoot(job) => {
         report(:move(window, :turn), satellite)
+        visit = none
         match satellite.photograph(job) {
           :picture(taken) => :picture(taken)
           :strayed(taken) => :strayed(taken)
@@ -50,7 +57,7 @@ fn plain_fly(mission: Mission, report: fn(Event, Satellite)) -> Satellite {
       }
       :visit_lamp(errand, until) => {
         report(:move(window, :visit_lamp(errand)), satellite)
-        satellite.rest(min(until, next_due else until), mission.reserve)
+        visit = (window, until)
         continue
       }
     }
