@@ -395,6 +395,45 @@ test "nor does an ordinary window that comes up on the way to the lamp" with sce
   )
 }
 
+// Expects these totals of a poster that takes most of the battery, and a comet that's a must-have.
+fn expect_poster_and_comet(poster: Str, comet: Str, totals: [Str]) {
+  expect_totals(
+    [
+      "run for=10m",
+      "craft drift=0 friction=off",
+      "target poster at=180 exposure=95s {poster}",
+      "target comet at=0 from=2m must=on {comet}",
+    ],
+    totals + [at_rest],
+  )
+}
+
+const both_taken = ["2 pictures taken, 0 opportunities lost", "Must-haves: 1 of 1 taken"]
+
+test "an ordinary picture waits rather than spend a must-have's charge" with scenarios {
+  expect_poster_and_comet("", "to=3m exposure=60s", both_taken)
+}
+
+test "it waits even if it's then too late" with scenarios {
+  expect_poster_and_comet("to=2m", "to=3m exposure=60s", [
+    "1 picture taken, 1 opportunity lost",
+    "  1: no time to turn and shoot",
+    "Must-haves: 1 of 1 taken",
+  ])
+}
+
+test "it goes ahead if the must-have has time to recharge" with scenarios {
+  expect_poster_and_comet("to=2m", "to=6m exposure=60s", both_taken)
+}
+
+test "or if the must-have couldn't be paid for anyway" with scenarios {
+  expect_poster_and_comet("to=2m", "to=5m exposure=2m30s", [
+    "1 picture taken, 1 opportunity lost",
+    "  1: would use the reserve",
+    "Must-haves: 0 of 1 taken",
+  ])
+}
+
 test "each kind of failure has its message and its exit code" with scenarios {
   with_tool(() => {
     expect run_command("", input: "run for=1m\nlamp\n")
