@@ -519,3 +519,54 @@ test "nor does a more urgent window that's lost as soon as it comes up" {
     """)
   expect results(mission) == [(0, true), (2, false), (1, true)]
 }
+
+// The outcome of a mission's only must-have.
+fn must_outcome(mission: Mission) -> Outcome {
+  var seen = List<Outcome>()
+  _ = fly(mission, (event, _) => {
+    if event is :outcome(window, outcome) and window.is_must { seen.push(outcome) }
+  })
+
+  seen[0]
+}
+
+test "no ordinary picture spends the charge that a must-have needs" {
+  var rng = random.new(each(0..4)), affordable = 0
+  for _ in 0..150 {
+    (opens, exposure, dusk) = (60 + rng.below(400), 1 + rng.below(110), rng.below(500))
+    closes = opens + exposure + 5 + rng.below(60)
+    var text = """
+      run for=15m
+      lamp at=180 watts={["1", "0.{rng.between(100, 999)}", "0.0{rng.between(10, 99)}"][rng.below(3)]}
+      battery charge={min(rng.between(30, 150), 100)}
+      craft spin={rng.below(2) * rng.between(-40, 40)}
+      {["", "eclipse from={dusk}s to={dusk + 1 + rng.below(400)}s"][rng.below(2)]}
+      target comet at={rng.below(360)} from={opens}s to={closes}s exposure={exposure}s must=on
+      """
+    text.add(" tolerance=90")
+
+    // Estimates are on the safe side, so this leaves out one that can barely be paid for.
+    alone = mission_file.parse(text)
+    if must_outcome(Mission { ..alone, reserve: alone.reserve + 10 * joule }) is not :picture(_) {
+      continue
+    }
+
+    for _ in 0..1 + rng.below(8) {
+      text.add("\ntarget trifle at={rng.below(360)} from={rng.below(opens)}s")
+      text.add(" exposure={1 + rng.below([5, 100][rng.below(2)])}s")
+    }
+
+    expect must_outcome(mission_file.parse(text)) is :picture(_)
+    affordable += 1
+  }
+
+  expect affordable > 50
+}
+
+test "a must-have that leaves time to recharge holds no ordinary picture back" (seed: u32) {
+  var rng = random.new(seed)
+  ordinary = List.filled_by(6, _ => target(rng.below(360), 0, 300, exposure: 1 + rng.below(100)))
+  comet = must(target(rng.below(360), 320, 720, exposure: 1 + rng.below(100)))
+  expect results(mission_of(720, ordinary + [comet]))
+    == results(mission_of(720, ordinary)) + [(6, true)]
+}
