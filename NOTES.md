@@ -18,6 +18,8 @@
    that eclipse ends.
 9. The craft never sets out for an ordinary picture while a must-have has come up and isn't settled.
 10. A window that comes up and waits its turn doesn't change the plan that's under way.
+11. The craft never sets out for an ordinary picture that's planned to spend the charge that the next
+    must-have needs.
 
 ## Other rules
 - A target whose cost would use the reserve is only lost if its window is too short to recharge in.
@@ -82,3 +84,8 @@
   Ordinary windows that close sooner go ahead of it if they fit, and the others wait behind it.
 - Whether the craft can get to a must-have in time is an estimate, as for any window. Its plan for
   going by the lamp also allows for what friction adds to the flywheel on the way there.
+- The charge that an ordinary picture would leave a must-have is reckoned as its cost is, at full
+  motor power and with no light. So a picture near the lamp may wait although it would have done no
+  harm, and under a dim lamp it may wait for a must-have that's days off.
+- A picture doesn't wait for the charge of a must-have that it would leave out of reach anyway, as
+  with a full flywheel.

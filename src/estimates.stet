@@ -98,8 +98,11 @@ pub inline fn eclipse_cost(satellite: Satellite, job: Job) -> Size {
 
 // A job's estimated cost: the turn, any wait, the exposure, the way back to the lamp, and an
 // eclipse.
-pub fn cost(satellite: Satellite, job: Job) -> Int {
-  job.energy(satellite.now)
+pub fn cost(satellite: Satellite, job: Job) -> Int { cost_from(satellite.now, satellite, job) }
+
+// The same, for a job that starts at this time.
+pub inline fn cost_from(start: Ticks, satellite: Satellite, job: Job) -> Int {
+  job.energy(start)
     + return_energy(satellite.craft.rig, job.shot.bearing)
     + eclipse_cost(satellite, job)
 }

@@ -5,7 +5,7 @@ import ./craft { Command, Craft, Fans, electronics_power, fan_power, fan_torque,
 import ./eclipses { Dawn, Schedule }
 import ./flight { Event, Outcome }
 import ./mission { Mission }
-import ./planner { Window, longest_turn, should_give_way }
+import ./planner { Window, longest_turn, should_give_way, spends_its_charge }
 import ./satellite { Exposure, Job, Satellite }
 import ./scouts { Crew }
 import ./steering
@@ -187,7 +187,10 @@ fn plain_log(mission: Mission) -> Log {
     outcome: Outcome = match planner.decide(stand_in, window, mission.reserve) {
       :skip(obstacle) => :skipped(obstacle)
       :shoot(job)
-          if not window.is_must and next_must is some(must) and ends_too_late(job, must) => {
+          if not window.is_must
+            and next_must is some(must)
+            and (ends_too_late(job, must)
+              or spends_its_charge(stand_in, job, must, mission.reserve)) => {
         log.push((:move(window, :give_way), plain.snapshot()))
         waits.push((window, must))
         continue

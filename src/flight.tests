@@ -570,3 +570,16 @@ test "a must-have that leaves time to recharge holds no ordinary picture back" (
   expect results(mission_of(720, ordinary + [comet]))
     == results(mission_of(720, ordinary)) + [(6, true)]
 }
+
+test "the time to recharge allows for a must-have that comes up on the way to the lamp" {
+  mission = mission_file.parse("""
+    run for=10m
+    lamp at=180 watts=3
+    battery joules=40
+    eclipse from=125s to=396s
+    craft drift=-3
+    target comet at=131 from=37s to=54s exposure=10s tolerance=90 must=on
+    target trifle at=168 from=20s exposure=2s
+    """)
+  expect must_outcome(mission) is :picture(_)
+}

@@ -2,14 +2,14 @@
 import ./angle { half_turn }
 import ./craft { Rig, electronics_power, fan_power, fan_torque, peak_power, top_wheel }
 import ./estimates {
-  Motion, believed_motion, cost, doubt_at, eclipse_cost, last_safe_end, momentum_after_turn,
-  return_energy, turn_ticks,
+  Motion, believed_motion, cost, cost_from, doubt_at, eclipse_cost, last_safe_end,
+  momentum_after_turn, return_energy, turn_ticks,
 }
 import ./forecast { Forecast }
-import ./satellite { Job, Satellite, Shot, faces_lamp, sensor_reach }
+import ./satellite { Job, Satellite, Shot, faces_lamp, sensor_reach, shedding_threshold }
 import ./steering { cruise_rate, stopping_ticks, travel_ticks }
 import ./targets { TargetId }
-import ./units { Energy, Ticks, degree_per_second, joule, ticks_per_second, wheel_rpm }
+import ./units { Energy, Ticks, degree_per_second, joule, most_energy, ticks_per_second, wheel_rpm }
 
 // One chance to take a picture.
 pub data Window { target: TargetId, shot: Shot, opens: Ticks, closes: Ticks, is_must: Bool = false }
@@ -32,8 +32,11 @@ const charging_margin = joule / 10
 pub const longest_turn = stopping_ticks(cruise_rate)
   + travel_ticks(half_turn + steering.stopping_distance(cruise_rate), cruise_rate)
 
-fn is_wheel_crowded(satellite: Satellite) -> Bool {
-  satellite.craft.rig.has_fans and satellite.believed_momentum().abs() > crowded_wheel
+// What stopping first adds to the estimate of a turn that's under way.
+const skid_allowance = 2 * stopping_ticks(cruise_rate)
+
+fn is_wheel_crowded(rig: Rig, momentum: Int) -> Bool {
+  rig.has_fans and momentum.abs() > crowded_wheel
 }
 
 // Whether the lamp is lit whenever a job's shutter may open.
@@ -80,8 +83,74 @@ fn charge_to_leave_with(rig: Rig, shot: Shot, from_lamp: Size, reserve: Energy) 
     + return_energy(rig, shot.bearing)
 }
 
-// How long it takes to get to the lamp, the craft's state then, and the charge that it must keep.
-data Visit { to_lamp: Size, on_arrival: Int, at_lamp: Motion, reserve: Energy }
+// The state that a plan starts from, which needn't be the present one.
+data Start { time: Ticks, motion: Motion, charge: Int, will_shed: Bool }
+
+inline fn Start.now(satellite: Satellite) -> Start {
+  Start {
+    time: satellite.now,
+    motion: believed_motion(satellite),
+    charge: satellite.craft.charge,
+    will_shed: satellite.wants_to_shed(),
+  }
+}
+
+// What a job is expected to leave, as its exposure ends.
+fn Start.after(satellite: Satellite, job: Job) -> Start {
+  (rig, bearing) = (satellite.craft.rig, job.shot.bearing)
+  time = job.latest + job.shot.exposure
+  momentum = momentum_after_turn(rig, believed_motion(satellite), bearing)
+  sees_lamp = faces_lamp(rig, bearing) and rig.eclipses.spell_at(time).is_lit
+  Start {
+    time,
+    motion: Motion {
+      heading: bearing,
+      momentum,
+      doubt: if sees_lamp { 0 } else { doubt_at(satellite, time) },
+    },
+    charge: satellite.craft.charge - job.energy(satellite.now),
+    will_shed: satellite.wants_to_shed() or (rig.has_fans and momentum.abs() > shedding_threshold),
+  }
+}
+
+// The job that goes straight to the target, whatever it costs.
+inline fn Start.job(self, rig: Rig, window: Window) -> Job fails Obstacle {
+  turn = turn_ticks(rig, @motion, window.shot.bearing) else fail Obstacle.wheel_too_fast
+  latest = max(@time + turn, window.opens)
+  if latest + window.shot.exposure > window.closes { fail Obstacle.no_time }
+  Job { shot: window.shot, earliest: window.opens, latest }
+}
+
+// When the craft sets out for the lamp, how long it takes to get there, its state then, and the
+// charge that it must keep.
+data Visit { start: Ticks, to_lamp: Size, on_arrival: Int, at_lamp: Motion, reserve: Energy }
+
+// It's none if the flywheel is too fast to get to the lamp.
+inline fn Start.visit(self, rig: Rig, window: Window, reserve: Energy) -> Visit? {
+  shedding = if @will_shed { @motion.momentum.abs().ceil_div(fan_torque) } else { 0 }
+  to_lamp = if is_wheel_crowded(rig, @motion.momentum) {
+    shedding + longest_turn
+  } else {
+    try turn_ticks(rig, @motion, rig.charging_heading())
+  }
+
+  momentum = if @will_shed {
+    0
+  } else if window.is_must {
+    // The way to the lamp can all but fill the flywheel, and make the way back too slow.
+    momentum_after_turn(rig, @motion, rig.charging_heading())
+  } else {
+    @motion.momentum
+  }
+
+  Visit {
+    start: @time,
+    to_lamp,
+    on_arrival: @charge - to_lamp * peak_power(false) - shedding * fan_power,
+    at_lamp: Motion { heading: rig.charging_heading(), momentum },
+    reserve,
+  }
+}
 
 // `doubt` is how far the gyro will have drifted when the craft leaves.
 fn Visit.forecast(self, satellite: Satellite, window: Window, doubt: Size) -> Forecast? {
@@ -91,12 +160,12 @@ fn Visit.forecast(self, satellite: Satellite, window: Window, doubt: Size) -> Fo
   Forecast {
     rig,
     drift: satellite.drift,
-    arrival: satellite.now + @to_lamp,
+    arrival: @start + @to_lamp,
     on_arrival: @on_arrival,
     shot: window.shot,
     duration,
     needed: charge_to_leave_with(rig, window.shot, from_lamp, @reserve),
-    earliest: max(satellite.now + max(@to_lamp, 1), window.opens - from_lamp),
+    earliest: max(@start + max(@to_lamp, 1), window.opens - from_lamp),
     latest: window.closes - duration,
   }
 }
@@ -108,6 +177,7 @@ fn departure_among_eclipses(
   errand: Errand,
   visit: Visit,
 ) -> Ticks? {
+  proved require visit.start == satellite.now
   claim if result is some(departure) { satellite.now < departure <= window.closes }
 
   spell = satellite.craft.spell
@@ -147,31 +217,12 @@ fn departure_from_lamp(
   rig = satellite.craft.rig
   if satellite.craft.is_stranded() { return none }
 
-  motion = believed_motion(satellite)
-  will_shed = satellite.wants_to_shed()
-  shedding = if will_shed { motion.momentum.abs().ceil_div(fan_torque) } else { 0 }
-  to_lamp = if is_wheel_crowded(satellite) {
-    shedding + longest_turn
-  } else {
-    try turn_ticks(rig, motion, rig.charging_heading())
-  }
-
-  momentum = if will_shed {
-    0
-  } else if window.is_must {
-    // The way to the lamp can all but fill the flywheel, and make the way back too slow.
-    momentum_after_turn(rig, motion, rig.charging_heading())
-  } else {
-    motion.momentum
-  }
-
-  at_lamp = Motion { heading: rig.charging_heading(), momentum }
-  on_arrival = satellite.craft.charge - to_lamp * peak_power(false) - shedding * fan_power
+  visit = try Start.now(satellite).visit(rig, window, reserve)
   if not satellite.craft.spell.is_endless() {
-    visit = Visit { to_lamp, on_arrival, at_lamp, reserve }
     return departure_among_eclipses(satellite, window, errand, visit)
   }
 
+  Visit { to_lamp, on_arrival, at_lamp, .. } = visit
   from_lamp = try turn_ticks(rig, at_lamp, window.shot.bearing)
   needed = charge_to_leave_with(rig, window.shot, from_lamp, reserve)
   gain = rig.lamp_power - electronics_power
@@ -199,18 +250,36 @@ fn direct_job(satellite: Satellite, window: Window, reserve: Energy) -> Job fail
     spare == satellite.craft.charge - reserve and needed > spare
   }
 
-  turn = turn_ticks(satellite.craft.rig, believed_motion(satellite), window.shot.bearing)
-    else fail Obstacle.wheel_too_fast
-  latest = max(satellite.now + turn, window.opens)
-  if latest + window.shot.exposure > window.closes { fail Obstacle.no_time }
-
-  job = Job { shot: window.shot, earliest: window.opens, latest }
+  job = Start.now(satellite).job(satellite.craft.rig, window)
   spare = satellite.craft.charge - reserve
   if cost(satellite, job) > spare {
     fail Obstacle.reserve(cost(satellite, job), eclipse_cost(satellite, job), spare)
   }
 
   job
+}
+
+// When the craft could leave for a window, which is at once unless it has to recharge. It's none if
+// it couldn't be ready in time.
+fn Start.departure(self, satellite: Satellite, window: Window, reserve: Energy) -> Int? {
+  rig = satellite.craft.rig
+  job: Job? = @job(rig, window) catch _ { none }
+  if job is some(direct) and cost_from(@time, satellite, direct) <= @charge - reserve {
+    return @time
+  }
+
+  // If the window comes up on the way to the lamp, the visit is planned from the middle of a turn.
+  var visit = try @visit(rig, window, reserve)
+  if @time < window.opens - longest_turn < @time + visit.to_lamp {
+    visit.to_lamp += skid_allowance
+    visit.on_arrival -= skid_allowance * peak_power(false)
+  }
+
+  // A turn from the lamp has to allow for the drift, if the window opens in an eclipse.
+  spell = rig.eclipses.spell_at(window.opens)
+  dark_ticks = if spell.is_lit { 0 } else { window.opens - spell.start }
+  doubt = min(dark_ticks * satellite.drift.abs(), half_turn)
+  (try visit.forecast(satellite, window, doubt)).departure()
 }
 
 // Whether an obstacle may be gone once the craft has slowed down. An estimate has to allow for a
@@ -240,7 +309,8 @@ fn after_errand(
   other_errand: Errand?,
   fallback: Decision,
 ) -> Decision {
-  errand = if is_wheel_crowded(satellite) { Errand.shed } else { other_errand else return fallback }
+  is_crowded = is_wheel_crowded(satellite.craft.rig, satellite.believed_momentum())
+  errand = if is_crowded { Errand.shed } else { other_errand else return fallback }
   until = departure_from_lamp(satellite, window, errand, reserve) else return fallback
 
   // The fans are all that can make a craft ready in an eclipse.
@@ -288,6 +358,21 @@ pub fn should_wait_for_must(job: Job, window: Window, next_must: Window) -> Bool
   }
 
   not window.is_must and could_cost(job, next_must)
+}
+
+// Whether the next must-have could be paid for without an ordinary job, but not after it.
+pub fn spends_its_charge(
+  satellite: Satellite,
+  job: Job,
+  next_must: Window,
+  reserve: Energy,
+) -> Bool {
+  after = Start.after(satellite, job)
+  if after.departure(satellite, next_must, reserve) is not none { return false }
+
+  // One that would be out of reach with any charge isn't lost for want of it.
+  Start { ..after, charge: most_energy }.departure(satellite, next_must, reserve) is not none
+    and Start.now(satellite).departure(satellite, next_must, reserve) is not none
 }
 
 // Whether a job should wait, because it could cost a later window its picture and could still be

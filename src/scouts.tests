@@ -4,7 +4,7 @@ import ./craft { Craft }
 import ./every_tick { compare_with_every_tick }
 import ./flight { Outcome }
 import ./mission_file
-import ./planner { Window, should_give_way, should_wait_for_must }
+import ./planner { Window, should_give_way, should_wait_for_must, spends_its_charge }
 
 // The plain version, with no scouts and no tape.
 fn plain_fly(mission: Mission, report: fn(Event, Satellite)) -> Satellite {
@@ -33,8 +33,10 @@ fn plain_fly(mission: Mission, report: fn(Event, Satellite)) -> Satellite {
     outcome: Outcome = match planner.decide(satellite, window, mission.reserve) {
       :skip(obstacle) => :skipped(obstacle)
       :shoot(job)
-          if agenda.next_window(mission, only_musts: true) is some(next_must)
-            and should_wait_for_must(job, window, next_must) => {
+          if not window.is_must
+            and agenda.next_window(mission, only_musts: true) is some(next_must)
+            and (should_wait_for_must(job, window, next_must)
+              or spends_its_charge(satellite, job, next_must, mission.reserve)) => {
         report(:move(window, :give_way), satellite)
         waiting.push(window)
         continue

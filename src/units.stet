@@ -10,7 +10,8 @@ pub type Ticks = Int where 0 <= it <= longest_time
 // Energy is counted in milliwatt-ticks, so a power is also the energy that one tick takes.
 pub type Milliwatts = Int where 0 <= it <= 1_000_000
 pub const joule = 1000 * ticks_per_second
-pub type Energy = Int where 0 <= it <= 1_000_000_000 * joule
+pub const most_energy = 1_000_000_000 * joule
+pub type Energy = Int where 0 <= it <= most_energy
 
 // A rate is in steps per tick. The craft's inertia is 1, so its rate is also its angular momentum,
 // and a torque is the change in that rate over one tick.
