@@ -434,6 +434,19 @@ test "or if the must-have couldn't be paid for anyway" with scenarios {
   ])
 }
 
+test "a must-have with a long window doesn't hide a short one behind it" with scenarios {
+  expect_totals(
+    [
+      "run for=10m",
+      "craft drift=0",
+      "target poster at=0 to=2m exposure=60s",
+      "target comet at=0 from=30s to=50s exposure=5s must=on",
+      "target moon at=0 from=25s must=on",
+    ],
+    ["3 pictures taken, 0 opportunities lost", "Must-haves: 2 of 2 taken", at_rest],
+  )
+}
+
 test "each kind of failure has its message and its exit code" with scenarios {
   with_tool(() => {
     expect run_command("", input: "run for=1m\nlamp\n")
