@@ -47,6 +47,18 @@ pub spec fn Agenda.has_settled_musts(self, mission: Mission, now: Int) -> Bool {
   }
 }
 
+// Whether this time is at least the longest turn before the last possible start of each of the
+// mission's must-haves that hasn't been dealt with.
+pub spec fn Agenda.has_time_for_musts(self, mission: Mission, time: Int) -> Bool {
+  opaque
+
+  every window: Window {
+    if mission.has_window(window) and window.is_must and not @finished.has(window) {
+      time + longest_turn <= max(window.closes - window.shot.exposure, window.opens)
+    }
+  }
+}
+
 // The window that `finish_most_urgent` would remove.
 pub spec fn Agenda.is_most_urgent(self, window: Window) -> Bool {
   @due.size > 0 and @due.items()[0].window == window

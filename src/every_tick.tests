@@ -189,7 +189,7 @@ fn plain_log(mission: Mission) -> Log {
       :shoot(job)
           if not window.is_must
             and next_must is some(must)
-            and (ends_too_late(job, must)
+            and (windows.any(other => other.is_must and ends_too_late(job, other))
               or spends_its_charge(stand_in, job, must, mission.reserve)) => {
         log.push((:move(window, :give_way), plain.snapshot()))
         waits.push((window, must))

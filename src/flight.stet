@@ -207,6 +207,11 @@ inline fn Flight.set_out(edit self, mission: Mission, window: Window, job: Job) 
       and (window.is_must or @agenda.has_settled_musts(mission, @satellite.now))
   }
 
+  // Nor does it for one that's planned to end too late for any must-have.
+  proved require if @agenda.accounts_for(mission) and not window.is_must {
+    @agenda.has_time_for_musts(mission, job.latest + job.shot.exposure)
+  }
+
   @stay = none
   attempt(edit @satellite, job, window, mission.reserve)
 }

@@ -583,3 +583,31 @@ test "the time to recharge allows for a must-have that comes up on the way to th
     """)
   expect must_outcome(mission) is :picture(_)
 }
+
+test "an ordinary picture ends 11.78 s before the last start of every must-have that's left" {
+  var rng = random.new(each(0..4)), pictures = 0
+  for _ in 0..50 {
+    var targets = List<Target>()
+    for _ in 0..2 + rng.below(10) {
+      (opens, span) = (rng.below(300), 1 + rng.below([20, 300][rng.below(2)]))
+      drawn = target(rng.below(360), opens, opens + span, 1 + rng.below(5), span + rng.below(400))
+      targets.push(must(drawn))
+    }
+
+    targets += List.filled_by(6, _ => target(0, rng.below(300), 900, exposure: 1 + rng.below(60)))
+    mission = mission_of(900, targets)
+    var left = all_windows(mission).filter(window => window.is_must)
+    _ = fly(mission, (event, satellite) => {
+      :outcome(window, outcome) = event else return
+      left.retain(other => other != window)
+      if window.is_must or outcome is :skipped(_) { return }
+      expect left.all(comet => {
+        satellite.now + 1178 <= max(comet.closes - comet.shot.exposure, comet.opens)
+      })
+
+      pictures += 1
+    })
+  }
+
+  expect pictures > 100
+}
