@@ -18,8 +18,8 @@
    that eclipse ends.
 9. The craft never sets out for an ordinary picture while a must-have has come up and isn't settled.
 10. A window that comes up and waits its turn doesn't change the plan that's under way.
-11. The craft never sets out for an ordinary picture that's planned to spend the charge that the next
-    must-have needs.
+11. The craft never sets out for an ordinary picture that's planned to end too late for any
+    must-have, or to spend the charge that the next one needs.
 
 ## Other rules
 - A target whose cost would use the reserve is only lost if its window is too short to recharge in.

@@ -94,17 +94,18 @@ A window comes up 11.78 s, the longest turn, before it opens.
   closes first does. A must-have only gives way to another must-have. The craft sets out for no
   ordinary picture until it's settled, which means taken or lost. That holds even while it waits for
   a recharge or through an eclipse.
-- **An ordinary picture has to end in time** for the next must-have to open, which is 11.78 s before
-  that one's last possible start. For the comet above, that's by 33.22 s. Otherwise the window waits
-  until the must-have is settled, even if it's then too late. `--show moves` gives that as `waiting
-  for a more urgent window to pass`.
+- **An ordinary picture has to end in time** for every must-have that hasn't come up, which is
+  11.78 s before that one's last possible start. For the comet above, that's by 33.22 s. Otherwise
+  the window waits until the next must-have is settled, even if it's then too late. `--show moves`
+  gives that as `waiting for a more urgent window to pass`.
 - **It also has to leave the next must-have its charge.** It waits in the same way if that one could
   be paid for without it but not after it. Any recharging that fits in that one's time counts.
 - **If there's no time for the lamp first,** the craft goes straight to a must-have.
 
 A must-have can still be lost, and is then listed with its reason. **It can't use the reserve,** or
-what an eclipse needs. The controller only looks ahead to the next one, and goes by its estimates,
-which can be a few joules out, or further with a nearly full flywheel or after a large drift.
+what an eclipse needs. For charge, the controller only looks ahead to the next one. It goes by its
+estimates, which can be a few joules out, or further with a nearly full flywheel or after a large
+drift.
 
 The totals gain a line such as `Must-haves: 3 of 4 taken`. Those windows count in the other totals
 too.
@@ -192,6 +193,8 @@ Proved, for every mission and any number of cores:
 - The flywheel stays within its top speed, and the battery between nothing and its capacity.
 - Once a must-have has come up, the craft sets out for no ordinary picture until that must-have is
   taken or lost. It does finish a picture that it had already set out for.
+- The craft sets out for no ordinary picture that's planned to end less than the longest turn before
+  the last possible start of any must-have that's still to be settled.
 - For lack of time, the rules for giving way only hold a picture back for a window that opens less
   than the longest turn after the picture would end. That the flight follows those rules is only
   tested, and pictures that are queued behind a waiting one wait too, however short they are.
@@ -214,8 +217,7 @@ Only tested:
 - the size of the physical effects, and of the estimates, and that turns finish within those
 - that the longest turn is 11.78 s, and that windows come up that long before they open, in order
 - that the controller takes the pictures that it can. REVIEWS.md has cases where it doesn't.
-- that an ordinary picture ends in time for the next must-have, how long it waits if not, and that
-  must-haves only give way to each other
+- how long an ordinary picture waits for a must-have, and that must-haves only give way to each other
 - that an ordinary picture leaves the next must-have its charge
 - that a window which waits its turn doesn't change the plan that's under way
 - the size of a cost's part for an eclipse, when the craft waits for the lamp, and the number of

@@ -3,7 +3,7 @@
 part proofs/agenda
 
 import ./mission { Mission }
-import ./planner { Window, longest_turn }
+import ./planner { Deadline, Window, longest_turn }
 import ./targets { Target, TargetId }
 import ./units { Ticks }
 
@@ -21,10 +21,14 @@ pub type Agenda {
   upcoming_musts: Heap<Opening> = Heap(),
   due: Heap<Due> = Heap(),
 
+  // One for each of `upcoming_musts`. After that has come up, it stays until it gets to the top.
+  deadlines: Heap<Deadline> = Heap(),
+
   // The windows that have been dealt with. It takes no memory, and is only there for claims.
   pub readonly finished: ProofOnly<List<Window>> = proof_only([]),
 }
   claim is_heap(@upcoming_musts.items(), opens_first) and is_heap(@due.items(), is_more_urgent)
+  claim is_heap(@deadlines.items(), is_sooner)
 
 // Whether each of the mission's windows is either finished or still to come, just once, and there
 // are no others. That's true of any agenda but a scout's, which skips some.
@@ -32,6 +36,7 @@ pub spec fn Agenda.accounts_for(self, mission: Mission) -> Bool {
   opaque
 
   @is_balanced(mission)
+    and @has_deadlines(mission)
     and (@upcoming.size > 0 or @joined >= mission.targets.count())
     and mission.targets.has_musts_before(@joined)
 }
@@ -59,6 +64,15 @@ pub spec fn Agenda.has_time_for_musts(self, mission: Mission, time: Int) -> Bool
   }
 }
 
+// Whether a time that suits the first deadline suits every must-have.
+pub spec fn Agenda.is_bound_by_first_deadline(self, mission: Mission) -> Bool {
+  every time: Int {
+    if @first_deadline() is not some(first) or time + longest_turn <= first.last_start {
+      @has_time_for_musts(mission, time)
+    }
+  }
+}
+
 // The window that `finish_most_urgent` would remove.
 pub spec fn Agenda.is_most_urgent(self, window: Window) -> Bool {
   @due.size > 0 and @due.items()[0].window == window
@@ -82,6 +96,8 @@ inline fn is_more_urgent(a: Due, b: Due) -> Bool {
   a.window.closes < b.window.closes + Int(a.window.target < b.window.target)
 }
 
+inline fn is_sooner(a: Deadline, b: Deadline) -> Bool { a.last_start < b.last_start }
+
 pub fn Agenda.new(mission: Mission) -> Agenda {
   claim result.accounts_for(mission) and result.finished == []
 
@@ -90,6 +106,7 @@ pub fn Agenda.new(mission: Mission) -> Agenda {
   agenda.upcoming.reserve(128)
   agenda.upcoming_musts.reserve(128)
   agenda.due.reserve(32)
+  agenda.deadlines.reserve(128)
   agenda.top_up(mission)
   agenda
 }
@@ -98,6 +115,7 @@ pub fn Agenda.new(mission: Mission) -> Agenda {
 inline fn Agenda.add(edit self, mission: Mission, target: TargetId, opens: Int, is_must: Bool) {
   claim @joined == old @joined and @finished == old @finished and identical(@due, old @due)
   claim @upcoming.size >= old @upcoming.size
+  claim if (old self).has_deadlines(mission) { @has_deadlines(mission) }
   claim @openings_of(not is_must) == (old self).openings_of(not is_must)
   claim every opening in @openings_of(is_must) {
     (old self).openings_of(is_must).has(opening)
@@ -111,8 +129,13 @@ inline fn Agenda.add(edit self, mission: Mission, target: TargetId, opens: Int, 
   }
 
   if opens >= mission.length { return }
+  opening = Opening { time: opens, target }
+  if is_must {
+    @deadlines.push(opening.due(mission).window.deadline(), is_sooner)
+  }
+
   edit openings = if is_must { @upcoming_musts } else { @upcoming }
-  openings.push(Opening { time: opens, target }, opens_first)
+  openings.push(opening, opens_first)
 }
 
 inline fn Agenda.remove_next(edit self, is_must: Bool) {
@@ -130,12 +153,14 @@ inline fn Agenda.next_opening(self, only_musts: Bool = false) -> Opening? {
 // Makes sure that the first of `upcoming` is the next ordinary window to open.
 inline fn Agenda.top_up(edit self, mission: Mission) {
   claim if (old self).is_balanced(mission) { @is_balanced(mission) }
+  claim if (old self).has_deadlines(mission) { @has_deadlines(mission) }
   claim (@upcoming.size > 0 or @joined >= mission.targets.count()) and @finished == old @finished
   claim mission.targets.has_musts_before(@joined)
 
   targets = mission.targets
   while @joined < targets.count() {
     invariant if (old self).is_balanced(mission) { @is_balanced(mission) }
+    invariant if (old self).has_deadlines(mission) { @has_deadlines(mission) }
 
     if @upcoming.peek() is some(next) and next.time < targets.earliest_opening(@joined) { return }
     target = targets.id_at(@joined)
@@ -149,6 +174,7 @@ inline fn Agenda.top_up(edit self, mission: Mission) {
 inline fn Opening.due(self, mission: Mission) -> Due {
   claim result.window.target == @target and result.window.opens == @time
   claim if mission.has_opening(@target, @time) { result.is_of(mission) }
+  claim result.window.deadline().last_start == @last_start(mission)
 
   target = mission.targets.get(@target)
   closes = min(@time + target.closes - target.opens, mission.length)
@@ -164,6 +190,16 @@ inline fn Opening.due(self, mission: Mission) -> Due {
   }
 }
 
+// Drops deadlines until the first is of a must-have that hasn't come up.
+inline fn Agenda.drop_deadlines(edit self, now: Ticks) {
+  claim identical(self, Agenda { ..old self, deadlines: @deadlines })
+  claim every deadline in (old @deadlines).items() {
+    deadline.opens - lead <= now or @deadlines.items().has(deadline)
+  }
+
+  while @deadlines.peek() is some(first) and first.opens - lead <= now { @deadlines.pop(is_sooner) }
+}
+
 // Brings the agenda up to date, and returns the most urgent of the windows that are due.
 pub fn Agenda.most_urgent(edit self, mission: Mission, now: Ticks) -> Window? {
   claim if result is some(window) { @is_most_urgent(window) } else { @due.size == 0 }
@@ -174,7 +210,7 @@ pub fn Agenda.most_urgent(edit self, mission: Mission, now: Ticks) -> Window? {
   }
 
   claim if @accounts_for(mission) and result is some(window) and not window.is_must {
-    @has_settled_musts(mission, now)
+    @has_settled_musts(mission, now) and @is_bound_by_first_deadline(mission)
   }
 
   while @next_opening() is some(next) and next.time - lead <= now {
@@ -192,8 +228,12 @@ pub fn Agenda.most_urgent(edit self, mission: Mission, now: Ticks) -> Window? {
     @top_up(mission)
   }
 
+  @drop_deadlines(now)
   window = (try @due.peek()).window
-  proof if @accounts_for(mission) and not window.is_must { no_must_is_left(self, mission, now) }
+  proof if @accounts_for(mission) and not window.is_must {
+    no_must_is_left(self, mission, now)
+    first_deadline_binds(self, mission)
+  }
 
   window
 }
@@ -201,6 +241,9 @@ pub fn Agenda.most_urgent(edit self, mission: Mission, now: Ticks) -> Window? {
 pub fn Agenda.next_window(self, mission: Mission, only_musts: Bool = false) -> Window? {
   (try @next_opening(only_musts)).due(mission).window
 }
+
+// Of the must-haves that `most_urgent` didn't find due, the one that has to start first.
+pub fn Agenda.first_deadline(self) -> Deadline? { @deadlines.peek() }
 
 // When the next window will become due.
 pub fn Agenda.next_due(self, only_musts: Bool = false) -> Int? {

@@ -42,6 +42,8 @@ test "windows come in the plain version's order, even if the sort lost bits" (se
     expect agenda.next_window(mission) == upcoming.min_by(window => (window.opens, window.target))
     expect agenda.next_window(mission, only_musts: true)
       == upcoming.filter(window => window.is_must).min_by(window => (window.opens, window.target))
+    expect agenda.first_deadline()?.last_start
+      == upcoming.filter(window => window.is_must).map(window => window.closes - 1).min()
 
     now += rng.below(2) * 500
     window = urgent else continue

@@ -4,7 +4,7 @@ import ./craft { Craft }
 import ./estimates { cost }
 import ./mission { Mission }
 import ./planner {
-  Errand, Obstacle, Window, is_allowed, should_give_way, should_wait_for_must, spends_its_charge,
+  Errand, Obstacle, Window, could_cost, is_allowed, should_give_way, spends_its_charge,
 }
 import ./satellite { Attempt, Exposure, Job, Satellite }
 import ./tape { Snapshot, Tape }
@@ -150,7 +150,7 @@ fn Flight.step<E>(
     only_musts = window.is_must
     match planner.decide(@satellite, window, mission.reserve) {
       :skip(obstacle) => return @finish(mission, window, :skipped(obstacle), report)
-      :shoot(job) if not window.is_must and @could_cost_a_must(mission, window, job) => {
+      :shoot(job) if not window.is_must and @could_cost_a_must(mission, job) => {
         report(:move(window, :give_way), @satellite)
         @waiting = window
         return true
@@ -185,10 +185,10 @@ fn Flight.step<E>(
 }
 
 // Whether an ordinary job has to wait until the next must-have is settled, for time or for charge.
-inline fn Flight.could_cost_a_must(self, mission: Mission, window: Window, job: Job) -> Bool {
-  next_must = @agenda.next_window(mission, only_musts: true) else return false
-  should_wait_for_must(job, window, next_must)
-    or spends_its_charge(@satellite, job, next_must, mission.reserve)
+inline fn Flight.could_cost_a_must(self, mission: Mission, job: Job) -> Bool {
+  if @agenda.first_deadline() is some(deadline) and could_cost(job, deadline) { return true }
+  @agenda.next_window(mission, only_musts: true) is some(next_must)
+    and spends_its_charge(@satellite, job, next_must, mission.reserve)
 }
 
 // The end of a stay, or else when the next window comes up, which may be more urgent.

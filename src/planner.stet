@@ -14,6 +14,14 @@ import ./units { Energy, Ticks, degree_per_second, joule, most_energy, ticks_per
 // One chance to take a picture.
 pub data Window { target: TargetId, shot: Shot, opens: Ticks, closes: Ticks, is_must: Bool = false }
 
+// When a window opens, and its last possible start.
+pub data Deadline { opens: Ticks, last_start: Ticks } where opens <= last_start
+
+// A window that's too short for its exposure still has one, since it may hide one that isn't.
+pub inline fn Window.deadline(self) -> Deadline {
+  Deadline { opens: @opens, last_start: max(@closes - @shot.exposure, @opens) }
+}
+
 // Why a window can't be used right now.
 pub type Obstacle = wheel_too_fast | no_time | reserve(cost: Int, for_eclipse: Size, spare: Int)
 
@@ -344,20 +352,11 @@ pub inline fn decide(satellite: Satellite, window: Window, reserve: Energy) -> D
 }
 
 // Whether a job would end too late for the longest turn to a later window.
-inline fn could_cost(job: Job, later: Window) -> Bool {
-  // A window that's too short for its exposure still counts, since it may hide one that isn't.
-  last_start = max(later.closes - later.shot.exposure, later.opens)
-  job.latest + job.shot.exposure + longest_turn > last_start
-}
+pub inline fn could_cost(job: Job, later: Deadline) -> Bool {
+  // That's never so of a window that it could turn to before that opens.
+  claim if result { later.opens < job.latest + job.shot.exposure + longest_turn }
 
-// Whether a job has to wait until the next must-have is settled, even if it's then too late.
-pub fn should_wait_for_must(job: Job, window: Window, next_must: Window) -> Bool {
-  // Only an ordinary job waits, and never for one that it could turn to before that opens.
-  claim if result {
-    not window.is_must and next_must.opens < job.latest + job.shot.exposure + longest_turn
-  }
-
-  not window.is_must and could_cost(job, next_must)
+  job.latest + job.shot.exposure + longest_turn > later.last_start
 }
 
 // Whether the next must-have could be paid for without an ordinary job, but not after it.
@@ -382,7 +381,7 @@ pub fn should_give_way(job: Job, window: Window, later: Window) -> Bool {
   // No job waits for a window that it would be done with, and could turn to, before that opens.
   claim if result { later.opens < job.latest + job.shot.exposure + longest_turn }
 
-  could_cost(job, later)
+  could_cost(job, later.deadline())
     and later.closes + longest_turn + job.shot.exposure <= window.closes
     and job.latest - window.opens < window.closes - job.latest
 }

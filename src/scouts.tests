@@ -4,7 +4,7 @@ import ./craft { Craft }
 import ./every_tick { compare_with_every_tick }
 import ./flight { Outcome }
 import ./mission_file
-import ./planner { Window, should_give_way, should_wait_for_must, spends_its_charge }
+import ./planner { Window, could_cost, should_give_way, spends_its_charge }
 
 // The plain version, with no scouts and no tape.
 fn plain_fly(mission: Mission, report: fn(Event, Satellite)) -> Satellite {
@@ -35,7 +35,7 @@ fn plain_fly(mission: Mission, report: fn(Event, Satellite)) -> Satellite {
       :shoot(job)
           if not window.is_must
             and agenda.next_window(mission, only_musts: true) is some(next_must)
-            and (should_wait_for_must(job, window, next_must)
+            and ((agenda.first_deadline() is some(deadline) and could_cost(job, deadline))
               or spends_its_charge(satellite, job, next_must, mission.reserve)) => {
         report(:move(window, :give_way), satellite)
         waiting.push(window)

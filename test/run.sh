@@ -57,6 +57,16 @@ expect_totals '100,000 pictures taken, 0 opportunities lost'
 expect_totals '100,000 pictures taken, 100,000 opportunities lost'
 grep -qx 'Must-haves: 100,000 of 100,000 taken' out
 
+# One long exposure that 100,000 must-haves leave time for, and the one after them doesn't.
+{
+  printf 'run for=100d\nlamp at=180\nbattery joules=1000000000\n'
+  printf 'target poster at=0 exposure=40d\ntarget comet at=0 from=39d to=39d1m must=on\n'
+  awk 'BEGIN { for (i = 1; i <= 100000; i++) print "target moon at=0 must=on from=" i * 30 "s" }'
+} > mission
+start=$(date +%s)
+expect_totals '100,002 pictures taken, 0 opportunities lost'
+[ $(($(date +%s) - start)) -le 10 ] || { echo "looking past 100,000 must-haves was slow"; exit 1; }
+
 # A year of orbits, with the given lines. Each would take a minute if its eclipses ran every tick.
 expect_quick_year() {
   printf 'run for=365d\neclipse from=55m to=90m every=90m\n%b\n' "$1" > mission

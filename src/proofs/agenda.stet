@@ -87,3 +87,49 @@ proof fn no_must_is_left(agenda: Agenda, mission: Mission, now: Int) {
     }
   }
 }
+
+spec fn Opening.last_start(self, mission: Mission) -> Int {
+  entry = mission.targets.entry(@target)
+  max(min(@time + entry.span, mission.length) - entry.exposure, @time)
+}
+
+// Whether each must-have that's to come up has its deadline.
+spec fn Agenda.has_deadlines(self, mission: Mission) -> Bool {
+  every opening in @upcoming_musts.items() {
+    any deadline in @deadlines.items() {
+      deadline.opens == opening.time and deadline.last_start == opening.last_start(mission)
+    }
+  }
+}
+
+// A must-have that's left is one of the openings, or a repeat of one, whose last start is later.
+proof fn first_deadline_binds(agenda: Agenda, mission: Mission) {
+  spec due = agenda.due.items()
+  spec deadlines = agenda.deadlines.items()
+
+  require agenda.accounts_for(mission)
+  require due.size > 0 and not due[0].window.is_must
+
+  claim agenda.is_bound_by_first_deadline(mission)
+
+  unfold agenda.accounts_for(mission)
+  heap_root_is_minimum(due, is_more_urgent)
+  heap_root_is_minimum(deadlines, is_sooner)
+  prove every entry in due { not entry.window.is_must }
+  prove every opening in agenda.upcoming_musts.items() {
+    deadlines.size > 0 and deadlines[0].last_start <= opening.last_start(mission)
+  }
+
+  prove every window: Window {
+    if mission.has_window(window) and window.is_must and not agenda.finished.has(window) {
+      deadlines.size > 0
+        and deadlines[0].last_start <= max(window.closes - window.shot.exposure, window.opens)
+    }
+  } by {
+    if mission.has_window(window) and window.is_must and not agenda.finished.has(window) {
+      prove dues_for(due, window) == 0
+      prove openings_for(agenda.upcoming.items(), window) == 0
+      prove openings_for(agenda.upcoming_musts.items(), window) == 1
+    }
+  }
+}
