@@ -447,6 +447,21 @@ test "a must-have with a long window doesn't hide a short one behind it" with sc
   )
 }
 
+test "a fast flywheel doesn't lose a window that has time to spare" with scenarios {
+  (setup, door, last) = each(
+    (
+      "run for=2h\nbattery charge=10\ncraft spin=89 fans=off",
+      "at=180",
+      "At 2:00:00.00 the battery is at 100% and the flywheel at 2967 rpm.",
+    ),
+    ("run for=10m\nbattery charge=10\ncraft spin=80", "at=0 from=1m to=2m", at_rest),
+    ("run for=10m\ncraft spin=200", "at=0 to=1m", at_rest),
+  )
+  taken = "1 picture taken, 0 opportunities lost"
+  expect_totals([setup, "target door {door}"], [taken, last])
+  expect_totals([setup, "target door {door} must=on"], [taken, "Must-haves: 1 of 1 taken", last])
+}
+
 test "each kind of failure has its message and its exit code" with scenarios {
   with_tool(() => {
     expect run_command("", input: "run for=1m\nlamp\n")
