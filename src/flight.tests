@@ -193,6 +193,45 @@ test "opening a window earlier doesn't lose it, unless the flywheel is really at
   expect pictures > 25
 }
 
+test "whatever the flywheel's speed, it doesn't lose one that has half a minute to spare" {
+  var rng = random.new(each(0..4)), pictures = 0
+  for _ in 0..150 {
+    spin = [rng.below(70), rng.between(70, 95), rng.between(95, 300)][rng.below(3)]
+    base = Mission {
+      ..mission_of(600, []),
+      rig: Rig { ..desk, has_fans: rng.below(2) == 0, has_friction: rng.below(4) > 0 },
+      heading: degrees(rng.below(360)),
+      spin: [-1, 1][rng.below(2)] * spin * degree_per_second,
+      charge: [300, rng.between(10, 90)][rng.below(2)] * joule,
+    }
+
+    (bearing, opens, is_must) = (rng.below(360), 15 + rng.below(250), rng.below(2) == 0)
+    :picture(taken) = only_outcome(base, target(bearing, opens, 500)).0 else continue
+    earlier = target(bearing, rng.below(opens), taken.start / seconds(1) + 32)
+    expect only_outcome(base, Target { ..earlier, is_must }).0 is :picture(_)
+    pictures += 1
+  }
+
+  expect pictures > 80
+}
+
+test "a window that waiting can't save doesn't hold up the rest for a fast flywheel" {
+  (craft, hopeless) = each(
+    ("spin=80", "at=90 exposure=3m"),  // The battery is too small.
+    ("spin=89 fans=off", "at=90 exposure=3m"),
+    ("spin=89 fans=off", "at=270 from=1m"),  // The flywheel stays too fast.
+    ("spin=89 fans=off friction=off", "at=270"),
+  )
+  mission = mission_file.parse("""
+    run for=1h
+    lamp at=180
+    craft {craft}
+    target hopeless {hopeless} must=on
+    target door at=0 from=3m to=4m
+    """)
+  expect results(mission) == [(0, false), (1, true)]
+}
+
 test "a target just outside the sun sensor's view is shot, and doesn't hold up the rest" {
   mission = mission_file.parse("""
     run for=1h
