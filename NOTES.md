@@ -46,8 +46,14 @@
 - A window isn't given up while the craft still spins faster than 31° a second, or for the
   flywheel's sake while it turns faster than 1° a second, if there's time to slow down and the
   flywheel, the fans or friction could stop it. That holds even if the battery can't pay for them.
-- Otherwise, without fans, a window is lost at once if the flywheel is too fast to turn the short
-  way to it. The craft never takes the long way round, even if that leaves it stuck in the dark.
+- Nor is one given up while the flywheel would be above 1500 rpm with the craft still, if the craft
+  could be ready in time but for that. The craft rests and looks again, at most once a second, with
+  a line in `--show moves` each time. Less urgent windows wait meanwhile.
+- Without fans, that only lasts until the craft has stopped, which can take a few minutes. It then
+  recharges where it is, if it needs to. The window is lost if the flywheel is still too fast to turn
+  the short way to it. The craft never takes the long way round, even if that leaves it stuck in the
+  dark, and doesn't wait for an eclipse or the drift to change which way is shorter.
+- A plan for going by the lamp allows for what friction adds to the flywheel on the way there.
 - A craft that can never stop, as with `spin=120 fans=off friction=off`, needn't be fast to fly.
 - The controller knows its first heading, and how large the gyro's drift is, but not its direction.
   If the lamp isn't where it expects, it searches the room, but never in an eclipse.
@@ -82,8 +88,7 @@
   too short for that. The end of the run counts as a close.
 - An ordinary window that waits for a must-have gets one line in `--show moves` for that wait.
   Ordinary windows that close sooner go ahead of it if they fit, and the others wait behind it.
-- Whether the craft can get to a must-have in time is an estimate, as for any window. Its plan for
-  going by the lamp also allows for what friction adds to the flywheel on the way there.
+- Whether the craft can get to a must-have in time is an estimate, as for any window.
 - The charge that an ordinary picture would leave a must-have is reckoned as its cost is, at full
   motor power and with no light. So a picture near the lamp may wait although it would have done no
   harm, and under a dim lamp it may wait for a must-have that's days off.

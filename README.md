@@ -79,8 +79,9 @@ Times look like `0`, `2.5s`, `1h30m` or `7d`, in steps of 0.01 s and up to `3650
 Must-haves aside, the controller takes the window that closes first. Its estimate of the cost covers
 the turn, the exposure and the way back to the lamp, at full motor power and with no light. If
 there's time, it first goes to the lamp to recharge, to shed speed, to slow its own spin or to
-correct the gyro. It also rests there whenever it has nothing to do. It plans one picture at a time,
-so a better mission can often save a window that it loses.
+correct the gyro. It also rests there whenever it has nothing to do. If only a fast flywheel is in the
+way of a window, it waits to see what a rest does for that. It plans one picture at a time, so a
+better mission can often save a window that it loses.
 
 ## Must-haves
 

@@ -96,11 +96,14 @@ pub fn Craft.new(rig: Rig, heading: Angle, rate: Int, charge: Energy) -> Craft {
 
 pub fn Craft.momentum(self) -> Int { @rate + @wheel }
 
+pub inline fn Craft.power_when_lit(self) -> Milliwatts {
+  @rig.solar_power(@rig.charging_heading().light_from(@heading))
+}
+
 pub fn Craft.solar_power(self) -> Milliwatts {
   claim result == if @spell.is_lit { @rig.power_at(@heading) } else { 0 }
 
-  if not @spell.is_lit { return 0 }
-  @rig.solar_power(@rig.charging_heading().light_from(@heading))
+  if @spell.is_lit { @power_when_lit() } else { 0 }
 }
 
 // What the motor draws. It rounds up, so that no torque is free.
@@ -247,9 +250,7 @@ pub fn Craft.is_dead(self) -> Bool { @charge == 0 and @solar_power() <= electron
 
 // Whether it has stopped with a flat battery, where even a lamp that's lit can't revive it.
 pub fn Craft.is_stranded(self) -> Bool {
-  @charge == 0
-    and @rate == 0
-    and @rig.solar_power(@rig.charging_heading().light_from(@heading)) <= electronics_power
+  @charge == 0 and @rate == 0 and @power_when_lit() <= electronics_power
 }
 
 // The same as this many ticks with an empty command, if the light on the panel stays the same.

@@ -6,7 +6,7 @@ import ./estimates {
   momentum_after_turn, return_energy, turn_ticks,
 }
 import ./forecast { Forecast }
-import ./satellite { Job, Satellite, Shot, faces_lamp, sensor_reach, shedding_threshold }
+import ./satellite { Job, Satellite, Shot, faces_lamp, sensor_reach, shedding_threshold, top_drift }
 import ./steering { cruise_rate, stopping_ticks, travel_ticks }
 import ./targets { TargetId }
 import ./units { Energy, Ticks, degree_per_second, joule, most_energy, ticks_per_second, wheel_rpm }
@@ -134,7 +134,7 @@ inline fn Start.job(self, rig: Rig, window: Window) -> Job fails Obstacle {
 data Visit { start: Ticks, to_lamp: Size, on_arrival: Int, at_lamp: Motion, reserve: Energy }
 
 // It's none if the flywheel is too fast to get to the lamp.
-inline fn Start.visit(self, rig: Rig, window: Window, reserve: Energy) -> Visit? {
+inline fn Start.visit(self, rig: Rig, reserve: Energy) -> Visit? {
   shedding = if @will_shed { @motion.momentum.abs().ceil_div(fan_torque) } else { 0 }
   to_lamp = if is_wheel_crowded(rig, @motion.momentum) {
     shedding + longest_turn
@@ -142,14 +142,8 @@ inline fn Start.visit(self, rig: Rig, window: Window, reserve: Energy) -> Visit?
     try turn_ticks(rig, @motion, rig.charging_heading())
   }
 
-  momentum = if @will_shed {
-    0
-  } else if window.is_must {
-    // The way to the lamp can all but fill the flywheel, and make the way back too slow.
-    momentum_after_turn(rig, @motion, rig.charging_heading())
-  } else {
-    @motion.momentum
-  }
+  // The way to the lamp can all but fill the flywheel, and make the way back too slow.
+  momentum = if @will_shed { 0 } else { momentum_after_turn(rig, @motion, rig.charging_heading()) }
 
   Visit {
     start: @time,
@@ -225,7 +219,7 @@ fn departure_from_lamp(
   rig = satellite.craft.rig
   if satellite.craft.is_stranded() { return none }
 
-  visit = try Start.now(satellite).visit(rig, window, reserve)
+  visit = try Start.now(satellite).visit(rig, reserve)
   if not satellite.craft.spell.is_endless() {
     return departure_among_eclipses(satellite, window, errand, visit)
   }
@@ -277,7 +271,7 @@ fn Start.departure(self, satellite: Satellite, window: Window, reserve: Energy) 
   }
 
   // If the window comes up on the way to the lamp, the visit is planned from the middle of a turn.
-  var visit = try @visit(rig, window, reserve)
+  var visit = try @visit(rig, reserve)
   if @time < window.opens - longest_turn < @time + visit.to_lamp {
     visit.to_lamp += skid_allowance
     visit.on_arrival -= skid_allowance * peak_power(false)
@@ -290,41 +284,101 @@ fn Start.departure(self, satellite: Satellite, window: Window, reserve: Energy) 
   (try visit.forecast(satellite, window, doubt)).departure()
 }
 
+fn can_stop(satellite: Satellite) -> Bool {
+  Rig { has_fans, has_friction, .. } = satellite.craft.rig
+  has_fans or has_friction or satellite.believed_momentum().abs() <= top_wheel
+}
+
 // Whether an obstacle may be gone once the craft has slowed down. An estimate has to allow for a
 // skid in either direction, and for momentum that friction or the fans will soon have taken.
 fn may_pass(satellite: Satellite, obstacle: Obstacle) -> Bool {
-  Rig { has_fans, has_friction, .. } = satellite.craft.rig
-  can_stop = has_fans or has_friction or satellite.believed_momentum().abs() <= top_wheel
-
   // Only the first spin is faster than cruising.
   harmless_rate = if obstacle is :wheel_too_fast { 0 } else { cruise_rate }
-  can_stop and satellite.believed_rate.abs() > harmless_rate + degree_per_second
+  can_stop(satellite) and satellite.believed_rate.abs() > harmless_rate + degree_per_second
 }
 
-// Gives up on a window, unless there's a reason and time to slow down and look at it again.
-fn skip_or_wait(satellite: Satellite, window: Window, obstacle: Obstacle) -> Decision {
-  until = satellite.now + stopping_ticks(satellite.believed_rate) + ticks_per_second
-  has_time = max(until, window.opens) + window.shot.exposure <= window.closes
-  if not has_time or not may_pass(satellite, obstacle) { return :skip(obstacle) }
-  :visit_lamp(:slow_down, until)
+// Whether a craft without fans has stopped, as near to the lamp as its flywheel allows.
+fn has_come_to_rest(satellite: Satellite) -> Bool {
+  craft = satellite.craft
+  lamp = craft.rig.charging_heading()
+
+  // In an eclipse it follows its gyro, and never quite stops.
+  if satellite.is_settled_on(lamp) { return craft.rate == 0 or not craft.spell.is_lit }
+
+  // Friction stops a craft within minutes. Without it, one may creep on for days.
+  still_rate = if craft.rig.has_friction { 0 } else { top_drift }
+  way = satellite.believed_heading.offset_to(lamp).sign()
+  top_wheel + way * satellite.believed_momentum() <= top_drift and craft.rate.abs() <= still_rate
 }
 
-// Goes to the lamp if there's a reason to and there's time, and otherwise does `fallback`.
-fn after_errand(
+// When the craft could leave for a window, if it recharges just where it is.
+fn departure_from_here(satellite: Satellite, window: Window, reserve: Energy) -> Int? {
+  Start { time, motion, charge, .. } = Start.now(satellite)
+  visit = Visit { start: time, to_lamp: 0, on_arrival: charge, at_lamp: motion, reserve }
+  var forecast = try visit.forecast(satellite, window, motion.doubt)
+  forecast.rig.lamp_power = satellite.craft.power_when_lit()
+  forecast.departure()
+}
+
+// With a fast flywheel, the estimates can be minutes too long, or see no way at all. So a window
+// that only the flywheel stands in the way of is kept, for as long as a rest changes anything.
+// This is what the craft does meanwhile, and the soonest that it could be ready.
+fn wait_for_wheel(
+  satellite: Satellite,
+  window: Window,
+  obstacle: Obstacle,
+  reserve: Energy,
+) -> (Errand, Int)? {
+  if satellite.believed_momentum().abs() <= crowded_wheel { return none }
+  if satellite.craft.is_stranded() or not can_stop(satellite) { return none }
+
+  start = Start.now(satellite)
+  still = Motion { ..start.motion, rate: 0, momentum: 0 }
+  unhindered = Start { ..start, motion: still, will_shed: false }
+  soonest = try unhindered.departure(satellite, window, reserve)
+  if satellite.craft.rig.has_fans { return (:shed, soonest) }
+  if not has_come_to_rest(satellite) { return (:slow_down, soonest) }
+  if obstacle is not :reserve(_, _, _) { return none }
+  (:recharge, try departure_from_here(satellite, window, reserve))
+}
+
+fn visit_lamp(satellite: Satellite, errand: Errand, until: Ticks) -> Decision {
+  // Losing speed is all that can make a craft ready in an eclipse.
+  spell = satellite.craft.spell
+  is_waiting = not spell.is_lit and (errand is not :shed | :slow_down or spell.end == until)
+  :visit_lamp(if is_waiting { :wait_for_lamp } else { errand }, until)
+}
+
+// Gives up on a window, unless there's a reason and time to look at it again.
+fn skip_or_wait(
+  satellite: Satellite,
+  window: Window,
+  obstacle: Obstacle,
+  reserve: Energy,
+) -> Decision {
+  last_start = window.closes - window.shot.exposure
+  if window.opens > last_start { return :skip(obstacle) }
+
+  next_look = satellite.now + stopping_ticks(satellite.believed_rate) + ticks_per_second
+  if next_look > last_start { return :skip(obstacle) }
+  if may_pass(satellite, obstacle) { return :visit_lamp(:slow_down, next_look) }
+
+  (errand, soonest) =
+    wait_for_wheel(satellite, window, obstacle, reserve) else return :skip(obstacle)
+  until = min(max(soonest, next_look), last_start)
+  visit_lamp(satellite, errand, min(until, satellite.craft.spell.end else until))
+}
+
+// Goes to the lamp if there's a reason to and there's time.
+fn errand_for(
   satellite: Satellite,
   window: Window,
   reserve: Energy,
   other_errand: Errand?,
-  fallback: Decision,
-) -> Decision {
+) -> Decision? {
   is_crowded = is_wheel_crowded(satellite.craft.rig, satellite.believed_momentum())
-  errand = if is_crowded { Errand.shed } else { other_errand else return fallback }
-  until = departure_from_lamp(satellite, window, errand, reserve) else return fallback
-
-  // The fans are all that can make a craft ready in an eclipse.
-  spell = satellite.craft.spell
-  is_waiting = not spell.is_lit and (errand != :shed or spell.end == until)
-  :visit_lamp(if is_waiting { :wait_for_lamp } else { errand }, until)
+  errand = if is_crowded { Errand.shed } else { try other_errand }
+  visit_lamp(satellite, errand, try departure_from_lamp(satellite, window, errand, reserve))
 }
 
 pub inline fn decide(satellite: Satellite, window: Window, reserve: Energy) -> Decision {
@@ -338,17 +392,12 @@ pub inline fn decide(satellite: Satellite, window: Window, reserve: Energy) -> D
 
   job = direct_job(satellite, window, reserve) catch obstacle {
     errand: Errand? = if obstacle is :reserve(_, _, _) { :recharge } else { none }
-    return after_errand(
-      satellite,
-      window,
-      reserve,
-      errand,
-      skip_or_wait(satellite, window, obstacle),
-    )
+    return errand_for(satellite, window, reserve, errand)
+      else skip_or_wait(satellite, window, obstacle, reserve)
   }
 
   errand: Errand? = if needs_fix(satellite, job) { :fix_heading } else { none }
-  after_errand(satellite, window, reserve, errand, :shoot(job))
+  errand_for(satellite, window, reserve, errand) else :shoot(job)
 }
 
 // Whether a job would end too late for the longest turn to a later window.

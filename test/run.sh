@@ -116,7 +116,7 @@ repeating() {
 repeating 'lamp at=180 watts=1.5' > mission
 expect_sum '3561296593 43725673'
 repeating 'lamp at=30 watts=0.9\ncraft drift=-3 spin=200' > mission
-expect_sum '2449372050 50450503'
+expect_sum '2506673405 50451394'
 
 # 60 days of 100,000 one-off targets.
 {
