@@ -462,6 +462,20 @@ test "a fast flywheel doesn't lose a window that has time to spare" with scenari
   expect_totals([setup, "target door {door} must=on"], [taken, "Must-haves: 1 of 1 taken", last])
 }
 
+test "a month of eclipses doesn't fill the flywheel of a craft without fans" with scenarios {
+  mission = """
+    run for=30d
+    lamp at=180
+    craft fans=off drift={each("0.01", "0.5")}
+    eclipse from=55m to=90m every=90m
+    target door at=270 from=20m to=25m every=1d
+    """
+  with_tool(() => {
+    expect run_command("--show totals", input: mission).stdout.lines()[0]
+      == "30 pictures taken, 0 opportunities lost"
+  })
+}
+
 test "each kind of failure has its message and its exit code" with scenarios {
   with_tool(() => {
     expect run_command("", input: "run for=1m\nlamp\n")

@@ -30,6 +30,16 @@ test "a lap against friction leaves speed in the flywheel" {
   expect -600 < satellite.craft.wheel / wheel_rpm < -570
 }
 
+test "an eclipse leaves 2 rpm at most, once the craft faces the lamp again" {
+  rig = Rig { ..eclipsed(3300, 5400, period: 5400), has_fans: false }
+  var satellite = launch(rig, drift: each(19, 994))  // 0.01 and 0.5 degrees a minute
+  for orbit in 1..=20 {
+    before = satellite.craft.wheel
+    satellite.rest(seconds(5400 * orbit + 60), 0)
+    expect (satellite.craft.wheel - before).abs() <= 2 * wheel_rpm
+  }
+}
+
 test "the heading drifts in the dark, until the sun sensor sees the lamp again" {
   var satellite = launch(heading: 180, drift: degree_per_second / 60)
   expect satellite.aim(degrees(180), seconds(60), seconds(60))
