@@ -30,6 +30,29 @@ test "a lap against friction leaves speed in the flywheel" {
   expect -600 < satellite.craft.wheel / wheel_rpm < -570
 }
 
+test "what friction leaves goes by how far the craft has turned, however slowly" {
+  var rng = random.new(each(0..4))
+  for _ in 0..25 {
+    // It follows its gyro for up to 35 minutes, in an eclipse or in an exposure out of the light.
+    (end, is_exposure) = (60 + rng.below(2100), rng.below(2) == 0)
+    lamp = if is_exposure { desk } else { eclipsed(60, end + 1) }
+    rig = Rig { ..lamp, has_fans: false, capacity: 5000 * joule }
+    drift = rng.between(-top_drift, top_drift) / [4, 20, 500][rng.below(3)]
+    var satellite = launch(rig, if is_exposure { 180 } else { 0 }, joules: 5000, drift: drift)
+    start = satellite.craft.heading
+    if is_exposure {
+      shot = Shot { bearing: start, tolerance: 0, exposure: seconds(end) }
+      _ = satellite.photograph(Job { shot, earliest: 0, latest: 0 })
+    } else {
+      satellite.rest(seconds(end), 0)
+    }
+
+    // A lap is worth 586 rpm.
+    expected = -586 * wheel_rpm * start.offset_to(satellite.craft.heading) / full_turn
+    expect (satellite.craft.momentum() - expected).abs() <= wheel_rpm
+  }
+}
+
 test "an eclipse leaves 2 rpm at most, once the craft faces the lamp again" {
   rig = Rig { ..eclipsed(3300, 5400, period: 5400), has_fans: false }
   var satellite = launch(rig, drift: each(19, 994))  // 0.01 and 0.5 degrees a minute
