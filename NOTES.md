@@ -61,6 +61,8 @@
   battery and its panel turned from the lamp stays there for the rest of the run. One that's only
   flat because of an eclipse revives, if the returning lamp gives its panel more than 0.1 W.
 - The flywheel's own bearing has no friction.
+- Rounding still leaves up to about 0.4 rpm in the flywheel for each 35 minutes that the craft
+  follows its gyro. Without fans, that can add up over months.
 - The list is written about 32 KB at a time, even to a terminal.
 
 ## Other rules for eclipses

@@ -10,21 +10,21 @@ recharges at the lamp, and lists the pictures that it took and the opportunities
 ```text
       time  battery   flywheel  event    target     details
 0:00:37.07      69%    -64 rpm  picture  bookshelf  shot at 0:00:35.07, within 0.001°
-0:01:02.00      74%   -161 rpm  picture  door       shot at 0:01:00.00, within 0.093°
-0:01:02.00      74%   -161 rpm  LOST     clock      0:01:00.00 to 0:01:10.00: no time to turn and shoot
-0:01:50.00      57%    262 rpm  picture  poster     shot at 0:01:30.00, within 0.242°
-0:01:50.00      57%    262 rpm  LOST     plant      0:02:00.00 to 0:03:00.00: would use the reserve (needs 68.885 J, 38.648 to spare)
-0:04:02.00      96%   -161 rpm  picture  door       shot at 0:04:00.00, within 0.093°
+0:01:02.00      74%   -162 rpm  picture  door       shot at 0:01:00.00, within 0.093°
+0:01:02.00      74%   -162 rpm  LOST     clock      0:01:00.00 to 0:01:10.00: no time to turn and shoot
+0:01:50.00      57%    261 rpm  picture  poster     shot at 0:01:30.00, within 0.242°
+0:01:50.00      57%    261 rpm  LOST     plant      0:02:00.00 to 0:03:00.00: would use the reserve (needs 68.885 J, 38.648 to spare)
+0:04:02.00      96%   -162 rpm  picture  door       shot at 0:04:00.00, within 0.093°
 0:05:10.00      85%    229 rpm  LOST     keyhole    0:05:00.00 to 0:06:00.00: strayed out of tolerance (0.159° off)
 0:06:20.50      98%    180 rpm  picture  cat        shot at 0:06:20.00, within 0.079°
-0:06:54.15      69%    100 rpm  picture  window     shot at 0:06:24.15, within 0.360°
-0:07:03.48      68%   -160 rpm  picture  door       shot at 0:07:01.48, within 0.039°
+0:06:54.15      69%     99 rpm  picture  window     shot at 0:06:24.15, within 0.360°
+0:07:03.48      68%   -162 rpm  picture  door       shot at 0:07:01.48, within 0.039°
 
 7 pictures taken, 3 opportunities lost
   1: strayed out of tolerance
   1: no time to turn and shoot
   1: would use the reserve
-At 0:10:00.00 the battery is at 100% and the flywheel at 1 rpm.
+At 0:10:00.00 the battery is at 100% and the flywheel at 0 rpm.
 ```
 
 Each line shows the time, the battery and the flywheel at the moment that a window was settled.
@@ -70,8 +70,9 @@ Times look like `0`, `2.5s`, `1h30m` or `7d`, in steps of 0.01 s and up to `3650
 - The camera is on the front. The solar panel and the sun sensor are on the back.
 - It turns at up to 30° a second, and a half turn takes about 8 s. The flywheel has 1/200 of the
   craft's inertia, so its top speed of 3000 rpm can absorb a spin of just under 90° a second.
-- The turntable's friction leaves about 590 rpm in the flywheel for each lap in one direction. The
-  fans shed 100 rpm a second.
+- The turntable's friction leaves about 590 rpm in the flywheel for each lap in one direction,
+  however slow. Straying in an eclipse and turning back leaves next to nothing. The fans shed 100 rpm
+  a second.
 - The sun sensor gives the exact heading within 60° of the lamp. Elsewhere the craft steers by its
   gyro, so a long exposure or a tight tolerance can stray without the controller knowing.
 - The electronics draw 0.1 W, the motor up to 0.4 W, the fans 0.6 W and the camera 1.5 W.
@@ -179,7 +180,7 @@ Proved, for every mission and any number of cores:
   all the shortcuts and reused turns under "Speed". src/model.stet says what a tick does, and
   `Satellite.tick` is proved to do the same.
 - With fans and friction off, the craft and the flywheel keep exactly the angular momentum that they
-  started with. The flywheel only changes by the motor's torques, in a shortcut too.
+  started with. The flywheel then only changes by the motor's torques, in a shortcut too.
 - An exposure is reported as a picture if, and only if, the true heading was within tolerance at
   every tick of it, including both ends. It lies inside the window that it's reported for, and the
   error that's reported is the worst of those ticks.

@@ -2,7 +2,8 @@
 // shortcut only has to be written for one direction, which is "forward".
 import ./angle { Offset, full_turn, half_turn, light_in, slice_bits, slice_size }
 import ./craft {
-  Leg, Rig, Torque, after_friction, electronics_power, fan_power, fan_torque, power_for, top_torque,
+  Leg, Rig, Torque, after_friction, creeps, electronics_power, fan_power, fan_torque, power_for,
+  top_torque,
 }
 import ./satellite { Drift }
 import ./steering { counts_as_settled, easing_distance, wanted_torque }
@@ -127,8 +128,12 @@ pub spec fn Course.is_smooth_at(self, tick: Int, ticks: Int) -> Bool {
     <= max(@momentum_gain(ticks), 0) + wobble
 }
 
+pub spec fn Course.creeps_in(self, tick: Int) -> Bool {
+  creeps(@after(tick).rate, @torque_in(tick), @push, @has_friction)
+}
+
 // Whether a tick starts within the course's limits, and the motor leaves the craft's rate between
-// `top_easing_rate` backward and `fastest` forward.
+// `top_easing_rate` backward and `fastest` forward. A course has no ticks in which it creeps.
 pub spec fn Course.allows(self, tick: Int, fastest: Int) -> Bool {
   point = @after(tick)
   -@behind <= point.travel <= @ahead
@@ -136,6 +141,7 @@ pub spec fn Course.allows(self, tick: Int, fastest: Int) -> Bool {
     and point.rate.abs() <= top_rate
     and -half_turn < point.error < half_turn
     and -top_easing_rate <= point.rate + @torque_in(tick) <= fastest
+    and not @creeps_in(tick)
 }
 
 pub spec fn Course.is_settled_after(self, ticks: Int) -> Bool {

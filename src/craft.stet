@@ -12,6 +12,9 @@ pub const fan_torque = 3 * degree_per_second / ticks_per_second
 pub const friction_divisor = 1 << friction_bits
 pub const friction_bits = 11
 
+// A craft that only follows its gyro's drift is slower than this.
+const top_creep = degree_per_second / 4
+
 // What each part draws, in milliwatts.
 pub const electronics_power = 100
 pub const top_motor_power = 400
@@ -138,6 +141,77 @@ pub spec fn after_friction(rate: Int, has_friction: Bool) -> Int {
   if not has_friction { rate } else if rate > 0 { rate - lost } else { rate + lost }
 }
 
+// Whether the craft is all but still, and the motor does nothing but make up for friction.
+pub spec fn creeps(rate: Int, torque: Int, push: Int, has_friction: Bool) -> Bool {
+  has_friction
+    and push == 0
+    and rate.abs() <= top_creep
+    and after_friction(rate + torque, true) == rate
+}
+
+// What the flywheel gives the craft in this many ticks that all have the same torque and rate.
+//
+// The drag on a creeping craft is about one unit a tick, or far less, so rounding it up adds a lot
+// over an eclipse. But the motor's torque then cancels it, whatever its size. So the flywheel only
+// gives what both really come to, which is one unit for each `friction_divisor` steps of the table.
+pub spec fn Rig.impulse(
+  self,
+  heading: Angle,
+  rate: Int,
+  torque: Int,
+  push: Int,
+  ticks: Int,
+) -> Int {
+  opaque
+
+  claim if torque == 0 or not creeps(rate, torque, push, @has_friction) { result == ticks * torque }
+
+  if not creeps(rate, torque, push, @has_friction) { return ticks * torque }
+  (Int(heading.steps) % friction_divisor + ticks * rate).floor_div(friction_divisor)
+}
+
+pub inline fn is_creeping(rate: Int, torque: Int, push: Int, has_friction: Bool) -> Bool {
+  claim result == creeps(rate, torque, push, has_friction)
+
+  rate.abs() <= top_creep and torque == drag(rate + torque) and push == 0 and has_friction
+}
+
+pub inline fn Rig.motor_impulse(
+  self,
+  heading: Angle,
+  rate: Int,
+  torque: Int,
+  push: Int,
+  ticks: Ticks,
+) -> Int {
+  claim result == @impulse(heading, rate, torque, push, ticks)
+
+  if not is_creeping(rate, torque, push, @has_friction) { return ticks * torque }
+  (Int(heading.steps) % friction_divisor + ticks * rate) >> friction_bits
+}
+
+// A creeping craft takes no more from the flywheel than its rounded torques, and takes it steadily.
+pub proof fn impulse_is_between(
+  rig: Rig,
+  heading: Angle,
+  rate: Int,
+  torque: Int,
+  push: Int,
+  fewer: Int,
+  ticks: Int,
+) {
+  spec part = rig.impulse(heading, rate, torque, push, fewer)
+  spec whole = rig.impulse(heading, rate, torque, push, ticks)
+
+  require 0 <= fewer <= ticks
+
+  claim if torque >= 0 {
+    0 <= part <= whole <= ticks * torque
+  } else {
+    ticks * torque <= whole <= part <= 0
+  }
+}
+
 // The most that a tick can draw with the fans off.
 pub fn peak_power(is_shooting: Bool) -> Milliwatts {
   electronics_power + top_motor_power + if is_shooting { camera_power } else { 0 }
@@ -159,7 +233,7 @@ pub inline fn Craft.tick(edit self, command: Command) -> Bool {
   is_powered = demand <= balance
   if is_powered {
     balance -= demand
-    @wheel -= torque
+    @wheel -= @rig.motor_impulse(@heading, @rate, torque, push, 1)
     @rate += torque + push
   }
 
@@ -207,16 +281,18 @@ pub inline fn Craft.gain(self, command: Command) -> Int {
 
 // The same as this many steady ticks, if they're all powered and within `glide_limit`.
 pub inline fn Craft.glide(edit self, command: Command, ticks: Ticks) {
+  spec push = (old @rig).push(command.fans)
   require @is_steady(command)
   proved require (@wheel - ticks * command.torque).abs() <= top_wheel
   proved require @charge + ticks * @gain(command) >= 0
   claim @rig == old @rig and @spell == old @spell and @launch_momentum == old @launch_momentum
   claim @heading == (old @heading).turned(ticks * @rate) and @rate == old @rate
-  claim @wheel == old @wheel - ticks * command.torque
+  claim @wheel == old @wheel - @rig.impulse(old @heading, @rate, command.torque, push, ticks)
   claim @charge == min(old @charge + ticks * (old self).gain(command), @rig.capacity)
 
   @charge = min(@charge + ticks * @gain(command), @rig.capacity)
-  @wheel -= ticks * command.torque
+  proof impulse_is_between(@rig, @heading, @rate, command.torque, push, ticks, ticks)
+  @wheel -= @rig.motor_impulse(@heading, @rate, command.torque, @rig.push(command.fans), ticks)
   @heading = @heading.turned(ticks * @rate)
 }
 

@@ -28,6 +28,7 @@ inline fn Satellite.dwell(edit self, bearing: Angle, most_ticks: Ticks) -> Size 
   while left > 0 and error.abs() <= easing_distance {
     invariant 0 <= left <= most_ticks
       and lowest <= offset <= highest
+      and wheel.abs() <= top_wheel
       and dwell.is_right(start, bearing)
     invariant dwell
       == Dwell { ticks: most_ticks - left, offset, error, rate, wheel, charge, worst: worst_error }
@@ -47,9 +48,12 @@ inline fn Satellite.dwell(edit self, bearing: Angle, most_ticks: Ticks) -> Size 
         steps_within(ticks, next.abs(), if next > 0 { highest - offset } else { offset - lowest })
     }
 
-    (next_offset, next_wheel) = (offset + ticks * next, wheel - ticks * torque)
-    if ticks == 0 or not lowest <= next_offset <= highest or next_wheel.abs() > top_wheel { break }
-    (offset, wheel, rate) = (next_offset, next_wheel, next)
+    next_offset = offset + ticks * next
+    has_room = (wheel - ticks * torque).abs() <= top_wheel
+    if ticks == 0 or not lowest <= next_offset <= highest or not has_room { break }
+    proof impulse_is_between(@craft.rig, bearing.plus(offset), rate, torque, 0, ticks, ticks)
+    wheel -= @craft.rig.motor_impulse(bearing.turned(offset), rate, torque, 0, ticks)
+    (offset, rate) = (next_offset, next)
     worst_error = max(worst_error, offset.abs())
     charge = min(charge + ticks * (gain - motor_power(torque)), @craft.rig.capacity)
     error -= ticks * step

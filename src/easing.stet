@@ -3,7 +3,8 @@
 import ./angle { slice_bits }
 import ./course { Course, Sunlight, momentum_goes_one_way, top_easing_rate }
 import ./craft {
-  Leg, Torque, after_friction, drag, friction_bits, friction_divisor, motor_power, top_torque,
+  Leg, Torque, after_friction, drag, friction_bits, friction_divisor, is_creeping, motor_power,
+  top_torque,
 }
 import ./steering {
   dead_band, easing, easing_bits, easing_distance, easing_rate, is_settled, settled_error,
@@ -36,7 +37,9 @@ spec fn State.is_on(self, course: Course, sunlight: Sunlight) -> Bool {
     and @total_torque == point.torque
     and @position == course.position_after(@ticks())
     and @charge == course.charge_after(sunlight, @ticks())
-    and every tick in 0..@ticks() { course.after(tick).error.abs() <= easing_distance }
+    and every tick in 0..@ticks() {
+      course.after(tick).error.abs() <= easing_distance and not course.creeps_in(tick)
+    }
 }
 
 // `driven` is the believed rate once the torque has acted, and before the fans and friction have.
@@ -52,6 +55,7 @@ inline fn State.tick(
   proved require @is_on(course, sunlight), @left > 0, @error.abs() <= easing_distance
   proved require torque == wanted_torque(@error, @step), driven == @step + torque
   proved require pushed - slowing == after_friction(pushed, course.has_friction)
+  proved require not course.creeps_in(@ticks())
   claim @is_on(course, sunlight) and @limit == old @limit and @left == old @left - 1
 
   gain = Int(sunlight[@position >> slice_bits]) - course.base_power - motor_power(torque)
@@ -98,8 +102,9 @@ inline fn State.glide(edit self, course: Course, sunlight: Sunlight, least: Int,
   while @left > 0 and lowest <= @error <= most {
     wanted = (@error + rounding) >> easing_bits
     torque = wanted - @step
-    if not -top_torque <= torque <= top_torque { return }
-    @tick(course, sunlight, torque, wanted, forward_drag(course, wanted))
+    slowing = forward_drag(course, wanted)
+    if not -top_torque <= torque <= top_torque or torque == slowing { return }
+    @tick(course, sunlight, torque, wanted, slowing)
   }
 }
 
@@ -150,6 +155,7 @@ pub fn ease(course: Course, sunlight: Sunlight, stops_when_settled: Bool) -> Leg
     torque = (wanted - step).clamp(-top_torque, top_torque)
     slowing = if course.has_friction { drag(step + torque + push - drift) } else { 0 }
     if torque + push == slowing and (step == 0 or wanted == 0) { break }
+    if is_creeping(step - drift, torque, push, course.has_friction) { break }
     state.tick(course, sunlight, torque, step + torque, slowing)
   }
 

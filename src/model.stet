@@ -85,6 +85,10 @@ pub spec fn State.wanted_torque(self, bearing: Angle) -> Int {
   wanted_torque(@error(bearing), @believed_rate)
 }
 
+pub spec fn State.impulse(self, task: Task, torque: Int, ticks: Int) -> Int {
+  @rig.impulse(@heading, @rate, torque, @rig.push(task.fans), ticks)
+}
+
 // The lowest end of any eclipse, after a tick that leaves this charge. The earliest wins a tie.
 spec fn State.next_lowest_dawn(self, charge: Energy) -> Dawn? {
   time = @spell.end else return @lowest_dawn
@@ -102,7 +106,7 @@ pub spec fn State.tick(self, task: Task) -> State {
   supply = @charge + @solar_power()
   balance = supply - task.base_power(@rig) - power_for(torque)
   (wheel, driven, left) = if balance >= 0 {
-    (@wheel - torque, @rate + torque + @rig.push(task.fans), balance)
+    (@wheel - @impulse(task, torque, 1), @rate + torque + @rig.push(task.fans), balance)
   } else {
     (@wheel, @rate, max(supply - electronics_power, 0))
   }

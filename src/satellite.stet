@@ -16,7 +16,7 @@ import ./course {
 import ./craft {
   Command, Craft, Fans, Leg, Rig, camera_power, drag, motor_power, electronics_power, top_torque,
   top_wheel, fan_power, fan_torque, after_friction, power_for, top_motor_power, peak_power,
-  steps_within,
+  steps_within, impulse_is_between,
 }
 import ./easing { ease }
 import ./eclipses { Dawn, Spell }

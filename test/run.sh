@@ -84,7 +84,7 @@ all='1,095 pictures taken, 0 opportunities lost'
 expect_quick_year 'lamp at=180' "$all"
 expect_quick_year 'lamp at=180\nbattery joules=100' "$all"
 expect_quick_year 'lamp at=180\nbattery joules=100\ncraft friction=off' "$all"
-expect_quick_year 'lamp at=180\ncraft fans=off' '383 pictures taken, 712 opportunities lost'
+expect_quick_year 'lamp at=180\ncraft fans=off' "$all"
 expect_quick_year 'lamp at=180 watts=0.05\ncraft friction=off' '0 pictures taken, 1,095 opportunities lost'
 
 # Checks every line that the file `mission` lists, on one core and on several. The sums come from
@@ -114,9 +114,9 @@ repeating() {
 }
 
 repeating 'lamp at=180 watts=1.5' > mission
-expect_sum '3561296593 43725673'
+expect_sum '2995595515 43738785'
 repeating 'lamp at=30 watts=0.9\ncraft drift=-3 spin=200' > mission
-expect_sum '2506673405 50451394'
+expect_sum '2227922870 50451394'
 
 # 60 days of 100,000 one-off targets.
 {
@@ -128,7 +128,7 @@ expect_sum '2506673405 50451394'
     }
   }'
 } > mission
-expect_sum '251059471 15523088'
+expect_sum '3858478579 15523088'
 
 if [ -c /dev/full ]; then
   code=0

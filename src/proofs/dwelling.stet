@@ -101,7 +101,9 @@ proof fn dwells(start: State, bearing: Angle, last: Dwell, next: Dwell) {
   require next.offset == last.offset + ticks * next.rate, next.offset.abs() <= half_turn
   require keeps_light(start, travel), keeps_view(start, travel)
   require next.error == last.error - ticks * (next.rate + drift)
-  require next.wheel == last.wheel - ticks * torque, next.wheel.abs() <= top_wheel
+  require (last.wheel - ticks * torque).abs() <= top_wheel
+  require next.wheel
+    == last.wheel - start.rig.impulse(bearing.plus(last.offset), last.rate, torque, 0, ticks)
   require next.charge == min(last.charge + ticks * gain, start.rig.capacity)
   require next.worst == max(last.worst, next.offset.abs())
 

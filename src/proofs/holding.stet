@@ -55,7 +55,7 @@ spec fn after_glide(state: State, task: Task, ticks: Int) -> State {
     ..state,
     now: state.now + ticks,
     heading: state.heading.plus(ticks * state.rate),
-    wheel: state.wheel - ticks * torque,
+    wheel: state.wheel - state.impulse(task, torque, ticks),
     charge: min(state.charge + ticks * gain, state.rig.capacity),
     believed_heading: state.believed_heading.plus(ticks * state.believed_rate),
     last_fix: if state.sees_lamp() { state.now + ticks } else { state.last_fix },
@@ -93,7 +93,10 @@ proof fn glides(state: State, task: Task, ticks: Int) {
     prove last.wanted_torque(task.bearing) == torque
     prove power_for(torque) <= top_motor_power
     prove last.charge >= task.most_power(state.rig)
+    push = state.rig.push(task.fans)
+    impulse_is_between(state.rig, state.heading, state.rate, torque, push, ticks - 1, ticks - 1)
     ticks_with_power(last, task)
+    prove last.tick(task).wheel == after_glide(state, task, ticks).wheel
     prove last.heading.plus(state.rate) == state.heading.plus(ticks * state.rate)
     prove last.believed_heading.plus(state.believed_rate)
       == state.believed_heading.plus(ticks * state.believed_rate)
@@ -108,7 +111,7 @@ proof fn ticks_with_power(state: State, task: Task) {
 
   require state.charge >= task.most_power(state.rig), (state.wheel - torque).abs() <= top_wheel
 
-  claim next.wheel == state.wheel - torque
+  claim next.wheel == state.wheel - state.impulse(task, torque, 1)
   claim next.rate
     == after_friction(state.rate + torque + state.rig.push(task.fans), state.rig.has_friction)
   claim next.charge == min(

@@ -45,7 +45,9 @@ proof fn glide_is_a_shortcut(state: State, task: Task, leeway: Leeway, ticks: In
 
     can_glide_less(state, task, ticks, tick + 1)
     glides(state, task, tick)
-    part_is_between(tick, ticks, state.wanted_torque(task.bearing))
+    torque = state.wanted_torque(task.bearing)
+    push = state.rig.push(task.fans)
+    impulse_is_between(state.rig, state.heading, state.rate, torque, push, tick, ticks)
     prove state.run(task, tick).error(task.bearing)
       == state.error(task.bearing) - tick * state.believed_rate
   }
