@@ -144,6 +144,29 @@ picture that the drift may spoil is tried anyway.
 The totals count the eclipses that began, and give the lowest charge at the end of any, as in
 `3 eclipses, with the battery down to 34% at 1:30:00.00`.
 
+## Limits
+
+These are known, and REVIEWS.md has a mission for each.
+
+- A must-have whose window is no longer than its exposure can be lost for time if it comes up while
+  the craft is turning back to the lamp, even though the picture before it ended in good time.
+- An ordinary picture that never fits between must-haves holds up the less urgent ones that would.
+- A must-have that waits through an eclipse holds up every ordinary window meanwhile.
+- A must-have at the end of an eclipse can be lost by a narrow margin. It's judged by an estimate,
+  and isn't tried until its last possible start.
+- The craft leaves the lamp 11.78 s before a window opens, and drifts while it waits. That can spoil
+  a picture with a tolerance of about 0.1°.
+- A target just 60° from the charging heading may count as out of the sun sensor's view, depending
+  on how it's written. With the lamp at 180, `at=-60` waits through an eclipse for a correction, but
+  `at=300` may be shot in the dark.
+- A picture that ends just as the drift reaches its tolerance, as at two minutes into an eclipse by
+  default, neither counts nor waits for the lamp.
+- The smallest drifts are rounded down a lot: `drift=0.001` is flown as about half of that.
+- A larger battery can strand the craft in a long eclipse, since it follows its gyro further from the
+  lamp before it goes flat. The losses then only say `would use the reserve`.
+- The fans don't use the reserve. So a craft that starts with a fast spin and a low battery can stall
+  with its panel turned from the lamp, and go flat for good.
+
 ## Speed
 
 A tick is 10 ms, and an angle is a wrapping 32-bit integer. The output is exactly what running every
@@ -218,7 +241,7 @@ Only tested:
 - reading the mission, starting from its heading and charge, and the printed text and totals
 - the size of the physical effects, and of the estimates, and that turns finish within those
 - that the longest turn is 11.78 s, and that windows come up that long before they open, in order
-- that the controller takes the pictures that it can. REVIEWS.md has cases where it doesn't.
+- that the controller takes the pictures that it can. "Limits" has cases where it doesn't.
 - how long an ordinary picture waits for a must-have, and that must-haves only give way to each other
 - that an ordinary picture leaves the next must-have its charge
 - that a window which waits its turn doesn't change the plan that's under way

@@ -1,5 +1,8 @@
 # Reviews
 
+Bugs 1, 5, 6 and 7 have since been mended, and questions 1 and 2 answered with a yes. The owner is
+leaving the rest as they are, and README.md gives them as limits.
+
 ## 2027-01-09, after must-haves
 Tried:
 - 40,000 drawn missions with must-haves, some of them at the end of the longest run. Each window was
