@@ -179,6 +179,7 @@ fn Flight.step<E>(
   }
 
   proof if (old @agenda).accounts_for(mission) { is_due_before_the_end(@agenda, mission) }
+  prove if (old @agenda).accounts_for(mission) { until <= mission.length }
   if until > cutoff { return false }
   @satellite.rest(until, mission.reserve)
   true
@@ -193,6 +194,8 @@ inline fn Flight.could_cost_a_must(self, mission: Mission, job: Job) -> Bool {
 
 // The end of a stay, or else when the next window comes up, which may be more urgent.
 inline fn Flight.next_stop(self, stay: Stay) -> Int {
+  claim result <= stay.window.closes
+
   min(stay.until, @agenda.next_due(only_musts: stay.window.is_must) else stay.until)
 }
 
