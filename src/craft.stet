@@ -291,7 +291,6 @@ pub inline fn Craft.glide(edit self, command: Command, ticks: Ticks) {
   claim @charge == min(old @charge + ticks * (old self).gain(command), @rig.capacity)
 
   @charge = min(@charge + ticks * @gain(command), @rig.capacity)
-  proof impulse_is_between(@rig, @heading, @rate, command.torque, push, ticks, ticks)
   @wheel -= @rig.motor_impulse(@heading, @rate, command.torque, @rig.push(command.fans), ticks)
   @heading = @heading.turned(ticks * @rate)
 }

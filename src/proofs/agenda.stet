@@ -114,8 +114,6 @@ proof fn first_deadline_binds(agenda: Agenda, mission: Mission) {
 
   unfold agenda.accounts_for(mission)
   heap_root_is_minimum(due, is_more_urgent)
-  heap_root_is_minimum(deadlines, is_sooner)
-  prove every entry in due { not entry.window.is_must }
   prove every opening in agenda.upcoming_musts.items() {
     deadlines.size > 0 and deadlines[0].last_start <= opening.last_start(mission)
   }
@@ -128,8 +126,6 @@ proof fn first_deadline_binds(agenda: Agenda, mission: Mission) {
   } by {
     if mission.has_window(window) and window.is_must and not agenda.finished.has(window) {
       prove dues_for(due, window) == 0
-      prove openings_for(agenda.upcoming.items(), window) == 0
-      prove openings_for(agenda.upcoming_musts.items(), window) == 1
     }
   }
 }
