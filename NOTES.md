@@ -50,9 +50,9 @@
   could be ready in time but for that. The craft rests and looks again, at most once a second, with
   a line in `--show moves` each time. Less urgent windows wait meanwhile.
 - Without fans, that only lasts until the craft has stopped, which can take a few minutes. It then
-  recharges where it is, if it needs to. The window is lost if the flywheel is still too fast to turn
-  the short way to it. The craft never takes the long way round, even if that leaves it stuck in the
-  dark, and doesn't wait for an eclipse or the drift to change which way is shorter.
+  recharges where it is, if it needs to. The window is lost if the flywheel is still too fast to
+  turn the short way to it. The craft never takes the long way round, even if that leaves it stuck
+  in the dark, and doesn't wait for an eclipse or the drift to change which way is shorter.
 - A plan for going by the lamp allows for what friction adds to the flywheel on the way there.
 - A craft that can never stop, as with `spin=120 fans=off friction=off`, needn't be fast to fly.
 - The controller knows its first heading, and how large the gyro's drift is, but not its direction.

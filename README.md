@@ -71,8 +71,8 @@ Times look like `0`, `2.5s`, `1h30m` or `7d`, in steps of 0.01 s and up to `3650
 - It turns at up to 30° a second, and a half turn takes about 8 s. The flywheel has 1/200 of the
   craft's inertia, so its top speed of 3000 rpm can absorb a spin of just under 90° a second.
 - The turntable's friction leaves about 590 rpm in the flywheel for each lap in one direction,
-  however slow. Straying in an eclipse and turning back leaves next to nothing. The fans shed 100 rpm
-  a second.
+  however slow. Straying in an eclipse and turning back leaves next to nothing. The fans shed 100
+  rpm a second.
 - The sun sensor gives the exact heading within 60° of the lamp. Elsewhere the craft steers by its
   gyro, so a long exposure or a tight tolerance can stray without the controller knowing.
 - The electronics draw 0.1 W, the motor up to 0.4 W, the fans 0.6 W and the camera 1.5 W.
@@ -80,8 +80,8 @@ Times look like `0`, `2.5s`, `1h30m` or `7d`, in steps of 0.01 s and up to `3650
 Must-haves aside, the controller takes the window that closes first. Its estimate of the cost covers
 the turn, the exposure and the way back to the lamp, at full motor power and with no light. If
 there's time, it first goes to the lamp to recharge, to shed speed, to slow its own spin or to
-correct the gyro. It also rests there whenever it has nothing to do. If only a fast flywheel is in the
-way of a window, it waits to see what a rest does for that. It plans one picture at a time, so a
+correct the gyro. It also rests there whenever it has nothing to do. If only a fast flywheel is in
+the way of a window, it waits to see what a rest does for that. It plans one picture at a time, so a
 better mission can often save a window that it loses.
 
 ## Must-haves
@@ -162,10 +162,10 @@ These are known, and REVIEWS.md has a mission for each.
 - A picture that ends just as the drift reaches its tolerance, as at two minutes into an eclipse by
   default, neither counts nor waits for the lamp.
 - The smallest drifts are rounded down a lot: `drift=0.001` is flown as about half of that.
-- A larger battery can strand the craft in a long eclipse, since it follows its gyro further from the
-  lamp before it goes flat. The losses then only say `would use the reserve`.
-- The fans don't use the reserve. So a craft that starts with a fast spin and a low battery can stall
-  with its panel turned from the lamp, and go flat for good.
+- A larger battery can strand the craft in a long eclipse, since it follows its gyro further from
+  the lamp before it goes flat. The losses then only say `would use the reserve`.
+- The fans don't use the reserve. So a craft that starts with a fast spin and a low battery can
+  stall with its panel turned from the lamp, and go flat for good.
 
 ## Speed
 
@@ -242,7 +242,8 @@ Only tested:
 - the size of the physical effects, and of the estimates, and that turns finish within those
 - that the longest turn is 11.78 s, and that windows come up that long before they open, in order
 - that the controller takes the pictures that it can. "Limits" has cases where it doesn't.
-- how long an ordinary picture waits for a must-have, and that must-haves only give way to each other
+- how long an ordinary picture waits for a must-have, and that must-haves only give way to each
+  other
 - that an ordinary picture leaves the next must-have its charge
 - that a window which waits its turn doesn't change the plan that's under way
 - the size of a cost's part for an eclipse, when the craft waits for the lamp, and the number of
