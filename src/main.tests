@@ -6,9 +6,48 @@ const office_output: [u8] = embed "../test/office.out"
 const orbits: [u8] = embed "../missions/orbits.txt"
 const orbits_output: [u8] = embed "../test/orbits.out"
 
+const one_orbit = "run for=2h\neclipse from=55m to=90m"
+const short_comet = "target comet at=0 from=30s to=50s exposure=5s must=on"
+const at_rest = "At 0:10:00.00 the battery is at 100% and the flywheel at 0 rpm."
+const both_taken = ["2 pictures taken, 0 opportunities lost", "Must-haves: 1 of 1 taken"]
+
 fn with_tool(scene: fn()) {
   scenarios.run(main, autostart: false, files: [("office.txt", office.utf8_lossy())], scene)
 }
+
+// Expects these totals of a mission whose lamp is at 180 degrees.
+fn expect_totals(lines: [Str], totals: [Str]) {
+  with_tool(() => {
+    expect run_command("--show totals", input: "lamp at=180\n" + lines.join("\n"))
+      == CommandResult { stdout: totals.join("\n") + "\n" }
+  })
+}
+
+// Expects these rows and totals of five minutes with no drift, and the lamp at 180 degrees.
+fn expect_list(options: Str, targets: [Str], lines: [Str]) {
+  input = "run for=5m\nlamp at=180\ncraft drift=0\n{targets.join("\n")}\n"
+  heading = "      time  battery   flywheel  event    target  details"
+  last = "At 0:05:00.00 the battery is at 100% and the flywheel at 0 rpm."
+  with_tool(() => {
+    expect run_command(options, input: input)
+      == CommandResult { stdout: "{heading}\n{lines.join("\n")}\n{last}\n" }
+  })
+}
+
+// Expects these totals of a poster that takes most of the battery, and a comet that's a must-have.
+fn expect_poster_and_comet(poster: Str, comet: Str, totals: [Str]) {
+  expect_totals(
+    [
+      "run for=10m",
+      "craft drift=0 friction=off",
+      "target poster at=180 exposure=95s {poster}",
+      "target comet at=0 from=2m must=on {comet}",
+    ],
+    totals + [at_rest],
+  )
+}
+
+// ---- The command ----
 
 test "the sample mission, from a file or from standard input" with scenarios {
   with_tool(() => {
@@ -41,27 +80,47 @@ test "--show chooses how much is listed" with scenarios {
   })
 }
 
-test "with fans and friction off, the flywheel ends up with all of the first spin" with scenarios {
-  // 30 degrees a second is 5 rpm, and the flywheel has 1/200 of the craft's inertia.
-  mission = """
-    run for=5m
-    lamp at=180
-    craft spin=30.001 fans=off friction=off
-    target a at=120
-    target b at=240
-    """
+test "each kind of failure has its message and its exit code" with scenarios {
   with_tool(() => {
-    expect run_command("--show totals", input: mission).stdout.ends_with("flywheel at 1000 rpm.\n")
+    expect run_command("", input: "run for=1m\nlamp\n")
+      == CommandResult { exit_code: 1, stderr: "desksat: line 2: at= is missing\n" }
+    expect run_command("", input: "")
+      == CommandResult { exit_code: 1, stderr: "desksat: a run line is needed\n" }
+    expect run_command("", input: "run for=1h\nlamp at=180\neclipse from=10m to=20m every=10m\n")
+      == CommandResult {
+        exit_code: 1,
+        stderr: "desksat: line 3: every= must be longer than the eclipse\n",
+      }
+
+    expect run_command(
+      "",
+      input: "run for=5m\nlamp at=180\ncraft drift=0\ntarget comet at=0 must=yes\n",
+    ) == CommandResult { exit_code: 1, stderr: "desksat: line 4: must= must be on or off\n" }
+
+    expect run_command("x")
+      == CommandResult { exit_code: 2, stderr: "desksat: \"x\": no such file or folder\n" }
+    expect run_command("--show all").exit_code == 2
   })
 }
 
-// Expects these totals of a mission whose lamp is at 180 degrees.
-fn expect_totals(lines: [Str], totals: [Str]) {
+test "a reader that goes away ends the tool with 141" with scenarios {
   with_tool(() => {
-    expect run_command("--show totals", input: "lamp at=180\n" + lines.join("\n"))
-      == CommandResult { stdout: totals.join("\n") + "\n" }
+    process = start_command("office.txt")
+    process.close_output()
+    expect process.wait_for_exit(1m) == 141
   })
 }
+
+// Changes one byte of the sample, or cuts it off there.
+test "a damaged mission is refused or flown, and never panics" (position: u16, new_byte: u8?) {
+  var input = copy office
+  index = Int(position) % input.size
+  if new_byte is some(byte) { input[index] = byte } else { input.truncate(index) }
+  mission = mission_file.parse(input.utf8_lossy()) catch _ { return }
+  report.write(mission, :moves, Crew { scouts: 0 }, _ => {})
+}
+
+// ---- The totals ----
 
 test "the totals give the lowest end of an eclipse, and the earliest wins a tie" with scenarios {
   expect_totals(
@@ -85,6 +144,118 @@ test "an eclipse that the run cuts short counts, and ends with the run" with sce
     ],
   )
 }
+
+test "the totals count the must-haves, between the losses and the eclipses" with scenarios {
+  expect_totals(
+    [
+      "run for=6m",
+      "craft drift=0",
+      "eclipse from=5m to=6m",
+      "target comet at=0 from=20s to=45s every=2m exposure=20s must=on",
+      "target flare at=0 from=20s to=35s exposure=10s must=on",
+    ],
+    [
+      "3 pictures taken, 1 opportunity lost",
+      "  1: no time to turn and shoot",
+      "Must-haves: 3 of 4 taken",
+      "1 eclipse, with the battery down to 98% at 0:06:00.00",
+      "At 0:06:00.00 the battery is at 98% and the flywheel at 0 rpm.",
+    ],
+  )
+}
+
+test "that count has commas, and a must-have that strayed isn't taken" with scenarios {
+  expect_totals(
+    [
+      "run for=1000h",
+      "craft friction=off",
+      "target door at=0 to=1m every=1h must=on",
+      "target keyhole at=180 from=10m to=11m tolerance=0.001 must=on",
+      "target plant at=0 from=20m",
+    ],
+    [
+      "1,001 pictures taken, 1 opportunity lost",
+      "  1: strayed out of tolerance",
+      "Must-haves: 1,000 of 1,001 taken",
+      "At 1000:00:00.00 the battery is at 100% and the flywheel at 0 rpm.",
+    ],
+  )
+}
+
+// ---- The flywheel ----
+
+test "with fans and friction off, the flywheel ends up with all of the first spin" with scenarios {
+  // 30 degrees a second is 5 rpm, and the flywheel has 1/200 of the craft's inertia.
+  mission = """
+    run for=5m
+    lamp at=180
+    craft spin=30.001 fans=off friction=off
+    target a at=120
+    target b at=240
+    """
+  with_tool(() => {
+    expect run_command("--show totals", input: mission).stdout.ends_with("flywheel at 1000 rpm.\n")
+  })
+}
+
+test "a fast flywheel doesn't lose a window that has time to spare" with scenarios {
+  (setup, door, last) = each(
+    (
+      "run for=2h\nbattery charge=10\ncraft spin=89 fans=off",
+      "at=180",
+      "At 2:00:00.00 the battery is at 100% and the flywheel at 2967 rpm.",
+    ),
+    ("run for=10m\nbattery charge=10\ncraft spin=80", "at=0 from=1m to=2m", at_rest),
+    ("run for=10m\ncraft spin=200", "at=0 to=1m", at_rest),
+  )
+  taken = "1 picture taken, 0 opportunities lost"
+  expect_totals([setup, "target door {door}"], [taken, last])
+  expect_totals([setup, "target door {door} must=on"], [taken, "Must-haves: 1 of 1 taken", last])
+}
+
+test "a month of eclipses doesn't fill the flywheel of a craft without fans" with scenarios {
+  mission = """
+    run for=30d
+    lamp at=180
+    craft fans=off drift={each("0.01", "0.5")}
+    eclipse from=55m to=90m every=90m
+    target door at=270 from=20m to=25m every=1d
+    """
+  with_tool(() => {
+    expect run_command("--show totals", input: mission).stdout.lines()[0]
+      == "30 pictures taken, 0 opportunities lost"
+  })
+}
+
+// ---- Visits to the lamp ----
+
+test "a less urgent must-have doesn't cost the one in hand its picture" with scenarios {
+  expect_totals(
+    [
+      "run for=10m",
+      "craft friction={each("off", "on")}",
+      "target poster at=180 from=20s to=45s exposure=20s",
+      "target comet at=90 from=46s to=61s exposure=5s tolerance=0.3 must=on",
+      "target moon at=0 from=56s must=on",
+    ],
+    ["3 pictures taken, 0 opportunities lost", "Must-haves: 2 of 2 taken", at_rest],
+  )
+}
+
+test "nor does an ordinary window that comes up on the way to the lamp" with scenarios {
+  expect_totals(
+    [
+      "run for=10m",
+      "craft friction=off",
+      "target poster at=150 from=20s to=35s exposure=10s",
+      "target comet at=270 from=36s to=66s exposure=20s tolerance=0.3",
+      "target moon at=0 from=43s",
+    ],
+    ["3 pictures taken, 0 opportunities lost", at_rest],
+  )
+}
+
+// ---- Eclipses ----
 
 test "a picture has to leave enough for the rest of its eclipse" with scenarios {
   mission = """
@@ -112,8 +283,6 @@ test "a picture has to leave enough for the rest of its eclipse" with scenarios 
     expect run_command("", input: mission) == CommandResult { stdout: lines.join("\n") }
   })
 }
-
-const one_orbit = "run for=2h\neclipse from=55m to=90m"
 
 test "a picture that's just before an eclipse has to leave enough for it" with scenarios {
   expect_totals(
@@ -206,16 +375,7 @@ test "a year of orbits passes quickly, though the battery goes flat in each" wit
   )
 }
 
-// Expects these rows and totals of five minutes with no drift, and the lamp at 180 degrees.
-fn expect_list(options: Str, targets: [Str], lines: [Str]) {
-  input = "run for=5m\nlamp at=180\ncraft drift=0\n{targets.join("\n")}\n"
-  heading = "      time  battery   flywheel  event    target  details"
-  last = "At 0:05:00.00 the battery is at 100% and the flywheel at 0 rpm."
-  with_tool(() => {
-    expect run_command(options, input: input)
-      == CommandResult { stdout: "{heading}\n{lines.join("\n")}\n{last}\n" }
-  })
-}
+// ---- Leaving a must-have its time ----
 
 test "a must-have goes before an ordinary window that closes sooner" with scenarios {
   plant = "target plant at=0 from=20s to=35s exposure=10s"
@@ -244,8 +404,6 @@ test "a must-have goes before an ordinary window that closes sooner" with scenar
     ],
   )
 }
-
-const short_comet = "target comet at=0 from=30s to=50s exposure=5s must=on"
 
 test "an ordinary picture waits for a must-have that it would run into" with scenarios {
   expect_list(
@@ -307,6 +465,19 @@ test "an ordinary window that opens first doesn't hide the must-have" with scena
   )
 }
 
+test "a must-have with a long window doesn't hide a short one behind it" with scenarios {
+  expect_totals(
+    [
+      "run for=10m",
+      "craft drift=0",
+      "target poster at=0 to=2m exposure=60s",
+      "target comet at=0 from=30s to=50s exposure=5s must=on",
+      "target moon at=0 from=25s must=on",
+    ],
+    ["3 pictures taken, 0 opportunities lost", "Must-haves: 2 of 2 taken", at_rest],
+  )
+}
+
 test "a window that waits isn't looked at meanwhile, and keeps its place" with scenarios {
   targets = [
     "target poster at=0 to=1m exposure=50s",
@@ -330,85 +501,7 @@ test "a window that waits isn't looked at meanwhile, and keeps its place" with s
   ])
 }
 
-test "the totals count the must-haves, between the losses and the eclipses" with scenarios {
-  expect_totals(
-    [
-      "run for=6m",
-      "craft drift=0",
-      "eclipse from=5m to=6m",
-      "target comet at=0 from=20s to=45s every=2m exposure=20s must=on",
-      "target flare at=0 from=20s to=35s exposure=10s must=on",
-    ],
-    [
-      "3 pictures taken, 1 opportunity lost",
-      "  1: no time to turn and shoot",
-      "Must-haves: 3 of 4 taken",
-      "1 eclipse, with the battery down to 98% at 0:06:00.00",
-      "At 0:06:00.00 the battery is at 98% and the flywheel at 0 rpm.",
-    ],
-  )
-}
-
-test "that count has commas, and a must-have that strayed isn't taken" with scenarios {
-  expect_totals(
-    [
-      "run for=1000h",
-      "craft friction=off",
-      "target door at=0 to=1m every=1h must=on",
-      "target keyhole at=180 from=10m to=11m tolerance=0.001 must=on",
-      "target plant at=0 from=20m",
-    ],
-    [
-      "1,001 pictures taken, 1 opportunity lost",
-      "  1: strayed out of tolerance",
-      "Must-haves: 1,000 of 1,001 taken",
-      "At 1000:00:00.00 the battery is at 100% and the flywheel at 0 rpm.",
-    ],
-  )
-}
-
-const at_rest = "At 0:10:00.00 the battery is at 100% and the flywheel at 0 rpm."
-
-test "a less urgent must-have doesn't cost the one in hand its picture" with scenarios {
-  expect_totals(
-    [
-      "run for=10m",
-      "craft friction={each("off", "on")}",
-      "target poster at=180 from=20s to=45s exposure=20s",
-      "target comet at=90 from=46s to=61s exposure=5s tolerance=0.3 must=on",
-      "target moon at=0 from=56s must=on",
-    ],
-    ["3 pictures taken, 0 opportunities lost", "Must-haves: 2 of 2 taken", at_rest],
-  )
-}
-
-test "nor does an ordinary window that comes up on the way to the lamp" with scenarios {
-  expect_totals(
-    [
-      "run for=10m",
-      "craft friction=off",
-      "target poster at=150 from=20s to=35s exposure=10s",
-      "target comet at=270 from=36s to=66s exposure=20s tolerance=0.3",
-      "target moon at=0 from=43s",
-    ],
-    ["3 pictures taken, 0 opportunities lost", at_rest],
-  )
-}
-
-// Expects these totals of a poster that takes most of the battery, and a comet that's a must-have.
-fn expect_poster_and_comet(poster: Str, comet: Str, totals: [Str]) {
-  expect_totals(
-    [
-      "run for=10m",
-      "craft drift=0 friction=off",
-      "target poster at=180 exposure=95s {poster}",
-      "target comet at=0 from=2m must=on {comet}",
-    ],
-    totals + [at_rest],
-  )
-}
-
-const both_taken = ["2 pictures taken, 0 opportunities lost", "Must-haves: 1 of 1 taken"]
+// ---- Leaving a must-have its charge ----
 
 test "an ordinary picture waits rather than spend a must-have's charge" with scenarios {
   expect_poster_and_comet("", "to=3m exposure=60s", both_taken)
@@ -432,86 +525,4 @@ test "or if the must-have couldn't be paid for anyway" with scenarios {
     "  1: would use the reserve",
     "Must-haves: 0 of 1 taken",
   ])
-}
-
-test "a must-have with a long window doesn't hide a short one behind it" with scenarios {
-  expect_totals(
-    [
-      "run for=10m",
-      "craft drift=0",
-      "target poster at=0 to=2m exposure=60s",
-      "target comet at=0 from=30s to=50s exposure=5s must=on",
-      "target moon at=0 from=25s must=on",
-    ],
-    ["3 pictures taken, 0 opportunities lost", "Must-haves: 2 of 2 taken", at_rest],
-  )
-}
-
-test "a fast flywheel doesn't lose a window that has time to spare" with scenarios {
-  (setup, door, last) = each(
-    (
-      "run for=2h\nbattery charge=10\ncraft spin=89 fans=off",
-      "at=180",
-      "At 2:00:00.00 the battery is at 100% and the flywheel at 2967 rpm.",
-    ),
-    ("run for=10m\nbattery charge=10\ncraft spin=80", "at=0 from=1m to=2m", at_rest),
-    ("run for=10m\ncraft spin=200", "at=0 to=1m", at_rest),
-  )
-  taken = "1 picture taken, 0 opportunities lost"
-  expect_totals([setup, "target door {door}"], [taken, last])
-  expect_totals([setup, "target door {door} must=on"], [taken, "Must-haves: 1 of 1 taken", last])
-}
-
-test "a month of eclipses doesn't fill the flywheel of a craft without fans" with scenarios {
-  mission = """
-    run for=30d
-    lamp at=180
-    craft fans=off drift={each("0.01", "0.5")}
-    eclipse from=55m to=90m every=90m
-    target door at=270 from=20m to=25m every=1d
-    """
-  with_tool(() => {
-    expect run_command("--show totals", input: mission).stdout.lines()[0]
-      == "30 pictures taken, 0 opportunities lost"
-  })
-}
-
-test "each kind of failure has its message and its exit code" with scenarios {
-  with_tool(() => {
-    expect run_command("", input: "run for=1m\nlamp\n")
-      == CommandResult { exit_code: 1, stderr: "desksat: line 2: at= is missing\n" }
-    expect run_command("", input: "")
-      == CommandResult { exit_code: 1, stderr: "desksat: a run line is needed\n" }
-    expect run_command("", input: "run for=1h\nlamp at=180\neclipse from=10m to=20m every=10m\n")
-      == CommandResult {
-        exit_code: 1,
-        stderr: "desksat: line 3: every= must be longer than the eclipse\n",
-      }
-
-    expect run_command(
-      "",
-      input: "run for=5m\nlamp at=180\ncraft drift=0\ntarget comet at=0 must=yes\n",
-    ) == CommandResult { exit_code: 1, stderr: "desksat: line 4: must= must be on or off\n" }
-
-    expect run_command("x")
-      == CommandResult { exit_code: 2, stderr: "desksat: \"x\": no such file or folder\n" }
-    expect run_command("--show all").exit_code == 2
-  })
-}
-
-test "a reader that goes away ends the tool with 141" with scenarios {
-  with_tool(() => {
-    process = start_command("office.txt")
-    process.close_output()
-    expect process.wait_for_exit(1m) == 141
-  })
-}
-
-// Changes one byte of the sample, or cuts it off there.
-test "a damaged mission is refused or flown, and never panics" (position: u16, new_byte: u8?) {
-  var input = copy office
-  index = Int(position) % input.size
-  if new_byte is some(byte) { input[index] = byte } else { input.truncate(index) }
-  mission = mission_file.parse(input.utf8_lossy()) catch _ { return }
-  report.write(mission, :moves, Crew { scouts: 0 }, _ => {})
 }
