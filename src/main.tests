@@ -1,11 +1,12 @@
 // These tests run the real main on a simulated machine.
-import server/scenarios { CommandResult, run_command, start_command }
+import server/scenarios { CommandResult, run_command, start_command, write_file }
 
 const office: [u8] = embed "../missions/office.txt"
 const office_output: [u8] = embed "../test/office.out"
 const orbits: [u8] = embed "../missions/orbits.txt"
 const orbits_output: [u8] = embed "../test/orbits.out"
 
+const columns = "      time  battery   flywheel  event    target  details"
 const one_orbit = "run for=2h\neclipse from=55m to=90m"
 const short_comet = "target comet at=0 from=30s to=50s exposure=5s must=on"
 const at_rest = "At 0:10:00.00 the battery is at 100% and the flywheel at 0 rpm."
@@ -15,23 +16,26 @@ fn with_tool(scene: fn()) {
   scenarios.run(main, autostart: false, files: [("office.txt", office.utf8_lossy())], scene)
 }
 
+// Expects a mission to print exactly these lines.
+fn expect_output(options: Str, mission: [Str], lines: [Str]) {
+  with_tool(() => {
+    expect run_command(options, input: mission.join("\n"))
+      == CommandResult { stdout: lines.join("\n") + "\n" }
+  })
+}
+
 // Expects these totals of a mission whose lamp is at 180 degrees.
 fn expect_totals(lines: [Str], totals: [Str]) {
-  with_tool(() => {
-    expect run_command("--show totals", input: "lamp at=180\n" + lines.join("\n"))
-      == CommandResult { stdout: totals.join("\n") + "\n" }
-  })
+  expect_output("--show totals", ["lamp at=180", lines.join("\n")], totals)
 }
 
 // Expects these rows and totals of five minutes with no drift, and the lamp at 180 degrees.
 fn expect_list(options: Str, targets: [Str], lines: [Str]) {
-  input = "run for=5m\nlamp at=180\ncraft drift=0\n{targets.join("\n")}\n"
-  heading = "      time  battery   flywheel  event    target  details"
-  last = "At 0:05:00.00 the battery is at 100% and the flywheel at 0 rpm."
-  with_tool(() => {
-    expect run_command(options, input: input)
-      == CommandResult { stdout: "{heading}\n{lines.join("\n")}\n{last}\n" }
-  })
+  expect_output(
+    options,
+    ["run for=5m", "lamp at=180", "craft drift=0", targets.join("\n")],
+    [columns, lines.join("\n"), "At 0:05:00.00 the battery is at 100% and the flywheel at 0 rpm."],
+  )
 }
 
 // Expects these totals of a poster that takes most of the battery, and a comet that's a must-have.
@@ -64,19 +68,43 @@ test "the sample mission with eclipses" with scenarios {
   })
 }
 
+test "a mission file's last window is cut short by the end of the run" with scenarios {
+  mission = [
+    "# The run's end cuts the third window short.",
+    "run for=2m21s",
+    "lamp at=180",
+    "craft drift=0",
+    "",
+    "target door at=0 from=20s to=30s every=1m exposure=2s",
+  ]
+  lines = [
+    columns,
+    "0:00:22.00      99%      0 rpm  picture  door    shot at 0:00:20.00, within 0.000°",
+    "0:01:22.00      99%      0 rpm  picture  door    shot at 0:01:20.00, within 0.000°",
+    "0:02:08.22     100%      0 rpm  LOST     door    0:02:20.00 to 0:02:21.00: no time to turn and shoot",
+    "",
+    "2 pictures taken, 1 opportunity lost",
+    "  1: no time to turn and shoot",
+    "At 0:02:21.00 the battery is at 100% and the flywheel at 0 rpm.",
+  ]
+  with_tool(() => {
+    write_file("plan.txt", mission.join("\n") + "\n")
+    expect run_command("plan.txt") == CommandResult { stdout: lines.join("\n") + "\n" }
+  })
+}
+
 test "--show chooses how much is listed" with scenarios {
   // In the first two seconds, the camera and the electronics draw 3.2 J and the lamp gives 2 J.
   mission = "run for=1m\nlamp at=180\nbattery joules=100\ntarget ahead at=0 exposure=2s"
-  heading = "      time  battery   flywheel  event    target  details\n"
   move = "0:00:00.00     100%      0 rpm  plan     ahead   turning to it\n"
   picture = "0:00:02.00      98%      0 rpm  picture  ahead   shot at 0:00:00.00, within 0.000°\n"
   totals = "1 picture taken, 0 opportunities lost\n"
     + "At 0:01:00.00 the battery is at 100% and the flywheel at 0 rpm.\n"
   with_tool(() => {
     expect run_command("--show totals", input: mission).stdout == totals
-    expect run_command("", input: mission).stdout == "{heading}{picture}\n{totals}"
+    expect run_command("", input: mission).stdout == "{columns}\n{picture}\n{totals}"
     expect run_command("--show moves", input: mission).stdout
-      == "{heading}{move}{picture}\n{totals}"
+      == "{columns}\n{move}{picture}\n{totals}"
   })
 }
 
@@ -97,8 +125,11 @@ test "each kind of failure has its message and its exit code" with scenarios {
       input: "run for=5m\nlamp at=180\ncraft drift=0\ntarget comet at=0 must=yes\n",
     ) == CommandResult { exit_code: 1, stderr: "desksat: line 4: must= must be on or off\n" }
 
-    expect run_command("x")
-      == CommandResult { exit_code: 2, stderr: "desksat: \"x\": no such file or folder\n" }
+    expect run_command("nowhere.txt") == CommandResult {
+      exit_code: 2,
+      stderr: "desksat: \"nowhere.txt\": no such file or folder\n",
+    }
+
     expect run_command("--show all").exit_code == 2
   })
 }
@@ -198,6 +229,21 @@ test "with fans and friction off, the flywheel ends up with all of the first spi
   })
 }
 
+test "a clockwise spin ends up in the flywheel as a negative speed" with scenarios {
+  expect_totals(
+    [
+      "run for=5m",
+      "craft spin=-30.001 fans=off friction=off",
+      "target door at=120",
+      "target shelf at=240",
+    ],
+    [
+      "2 pictures taken, 0 opportunities lost",
+      "At 0:05:00.00 the battery is at 100% and the flywheel at -1000 rpm.",
+    ],
+  )
+}
+
 test "a fast flywheel doesn't lose a window that has time to spare" with scenarios {
   (setup, door, last) = each(
     (
@@ -211,6 +257,26 @@ test "a fast flywheel doesn't lose a window that has time to spare" with scenari
   taken = "1 picture taken, 0 opportunities lost"
   expect_totals([setup, "target door {door}"], [taken, last])
   expect_totals([setup, "target door {door} must=on"], [taken, "Must-haves: 1 of 1 taken", last])
+}
+
+test "a craft without fans stops, recharges where it is, and shoots" with scenarios {
+  expect_output(
+    "",
+    [
+      "run for=2h",
+      "lamp at=180",
+      "battery charge=10",
+      "craft spin=89 fans=off",
+      "target door at=180",
+    ],
+    [
+      columns,
+      "0:01:22.18      23%   2674 rpm  picture  door    shot at 0:01:21.18, within 0.053°",
+      "",
+      "1 picture taken, 0 opportunities lost",
+      "At 2:00:00.00 the battery is at 100% and the flywheel at 2967 rpm.",
+    ],
+  )
 }
 
 test "a month of eclipses doesn't fill the flywheel of a craft without fans" with scenarios {
@@ -227,7 +293,48 @@ test "a month of eclipses doesn't fill the flywheel of a craft without fans" wit
   })
 }
 
+test "rounding leaves 33 rpm in the flywheel after a month of orbits" with scenarios {
+  expect_totals(
+    [
+      "run for=30d",
+      "craft fans=off",
+      "eclipse from=55m to=90m every=90m",
+      "target door at=270 from=20m to=25m every=1d",
+    ],
+    [
+      "30 pictures taken, 0 opportunities lost",
+      "480 eclipses, with the battery down to 29% at 1:30:00.00",
+      "At 720:00:00.00 the battery is at 29% and the flywheel at 33 rpm.",
+    ],
+  )
+}
+
 // ---- Visits to the lamp ----
+
+test "a window that's lost on the spot doesn't end another's recharge" with scenarios {
+  expect_output(
+    "--show moves",
+    [
+      "run for=10m",
+      "lamp at=180",
+      "battery charge=10",
+      "craft drift=0",
+      "target door at=0 exposure=10s",
+      "target moth at=0 from=30s to=31s exposure=2s",
+    ],
+    [
+      columns,
+      "0:00:00.00      10%      0 rpm  plan     door    recharging first",
+      "0:00:18.22      15%      0 rpm  LOST     moth    0:00:30.00 to 0:00:31.00: no time to turn and shoot",
+      "0:00:56.10      26%      0 rpm  plan     door    turning to it",
+      "0:01:06.10      24%      0 rpm  picture  door    shot at 0:00:56.10, within 0.000°",
+      "",
+      "1 picture taken, 1 opportunity lost",
+      "  1: no time to turn and shoot",
+      at_rest,
+    ],
+  )
+}
 
 test "a less urgent must-have doesn't cost the one in hand its picture" with scenarios {
   expect_totals(
@@ -268,7 +375,7 @@ test "a picture has to leave enough for the rest of its eclipse" with scenarios 
     target dawn at=0 from=89m55s to=90m5s exposure=10s
     """
   lines = [
-    "      time  battery   flywheel  event    target  details",
+    columns,
     "1:00:02.00      88%      0 rpm  picture  small   shot at 1:00:00.00, within 0.000°",
     "1:09:48.22      69%      0 rpm  LOST     big     1:10:00.00 to 1:11:00.00: would use the reserve"
       + " (needs 164.275 J with 118.000 for the eclipse, 148.178 to spare)",
@@ -326,6 +433,31 @@ test "it waits even with a flat battery, and says so" with scenarios {
   ])
 }
 
+test "a picture waits for the lamp to come back, and then recharges" with scenarios {
+  expect_output(
+    "--show moves",
+    [
+      "run for=10m",
+      "lamp at=180",
+      "battery charge=20",
+      "craft drift=0",
+      "eclipse to=2m",
+      "target door at=0",
+    ],
+    [
+      columns,
+      "0:00:00.00      20%      0 rpm  plan     door    waiting for the lamp to come back",
+      "0:02:00.00      16%      0 rpm  plan     door    recharging first",
+      "0:02:16.10      20%      0 rpm  plan     door    turning to it",
+      "0:02:17.10      20%      0 rpm  picture  door    shot at 0:02:16.10, within 0.000°",
+      "",
+      "1 picture taken, 0 opportunities lost",
+      "1 eclipse, with the battery down to 16% at 0:02:00.00",
+      at_rest,
+    ],
+  )
+}
+
 test "the moves say when it's the lamp that a picture waits for" with scenarios {
   mission = "{one_orbit}\nlamp at=180\nbattery joules=100\ntarget door at=0 from=54m"
   with_tool(() => {
@@ -371,6 +503,32 @@ test "a year of orbits passes quickly, though the battery goes flat in each" wit
       "366 pictures taken, 0 opportunities lost",
       "5,840 eclipses, with the battery down to 0% at 1:30:00.00",
       "At 8760:30:00.00 the battery is at 100% and the flywheel at 0 rpm.",
+    ],
+  )
+}
+
+// ---- Giving way ----
+
+test "a long exposure waits for a short window to pass" with scenarios {
+  expect_output(
+    "--show moves",
+    [
+      "run for=5m",
+      "lamp at=180",
+      "craft drift=0",
+      "target poster at=0 exposure=40s",
+      "target door at=0 from=30s to=35s exposure=2s",
+    ],
+    [
+      columns,
+      "0:00:00.00     100%      0 rpm  plan     poster  waiting for a more urgent window to pass",
+      "0:00:18.22     100%      0 rpm  plan     door    turning to it",
+      "0:00:32.00      99%      0 rpm  picture  door    shot at 0:00:30.00, within 0.000°",
+      "0:00:32.00      99%      0 rpm  plan     poster  turning to it",
+      "0:01:12.00      91%      0 rpm  picture  poster  shot at 0:00:32.00, within 0.000°",
+      "",
+      "2 pictures taken, 0 opportunities lost",
+      "At 0:05:00.00 the battery is at 100% and the flywheel at 0 rpm.",
     ],
   )
 }
