@@ -15,7 +15,7 @@ test "an eclipse that would begin as the run ends doesn't exist" {
   expect schedule.spell_at(90).end is none and schedule.count() == 1
 }
 
-test "one that doesn't repeat is the last, however long the run is" {
+test "an eclipse that doesn't repeat is the last, however long the run is" {
   schedule = Schedule { start: 0, duration: 1, period: only_once, cutoff: longest_time }
   expect schedule.spell_at(longest_time - 1) == Spell { is_lit: true, start: 1, end: none }
   expect schedule.count() == 1

@@ -83,7 +83,7 @@ test "no turn takes longer than its estimate" {
   }
 }
 
-test "nor does one that ends near the edge of the sun sensor's view, where the two sensors disagree" {
+test "no turn outlasts its estimate at the edge of the sun sensor's view, where the sensors disagree" {
   var rng = random.new(each(0..4))
   for _ in 0..250 {
     rig = Rig { ..desk, has_friction: rng.below(2) == 0 }
@@ -95,7 +95,7 @@ test "nor does one that ends near the edge of the sun sensor's view, where the t
   }
 }
 
-test "turns with a nearly full flywheel, which an earlier estimate got wrong" {
+test "no turn with a nearly full flywheel takes longer than its estimate" {
   (has_friction, heading, spin, drift, first, ticks, second) = each(
     (false, 2, 90, -1333, 20, 341, 0),
     (false, 165, -87, -1101, 210, 21, 140),

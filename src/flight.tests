@@ -51,7 +51,7 @@ test "the window that closes first goes first, and a tie goes to the first that'
   expect results(mission_of(90, targets)) == [(2, true), (0, true), (1, true)]
 }
 
-test "must-haves go before ordinary windows, and each kind keeps that order" {
+test "must-haves go before ordinary windows, and in each kind the first to close goes first" {
   ordinary = [target(10, 0, 90), target(20, 0, 60), target(30, 0, 60)]
   targets =
     ordinary[..] + [must(target(40, 0, 200)), must(target(50, 0, 99)), must(target(60, 0, 99))]
@@ -84,7 +84,7 @@ test "nothing waits for a far-off window that's shorter than its exposure" {
     == [(1, true), (2, true), (3, true), (4, true), (0, false)]
 }
 
-test "such a window doesn't hide a short one that's just behind it" {
+test "a window that's shorter than its exposure doesn't hide a short one just behind it" {
   targets = [target(90, 0, 300, exposure: 40), target(20, 30, 31), target(270, 32, 37)]
   expect results(mission_of(300, targets)) == [(1, false), (2, true), (0, true)]
 }
@@ -100,12 +100,12 @@ test "a must-have doesn't give way to an ordinary window" {
   expect results(mission_of(300, targets)) == [(0, true), (1, false)]
 }
 
-test "it gives way to a must-have, even if an ordinary window opens first" {
+test "a must-have gives way to another, even if an ordinary window opens first" {
   targets = [must(target(90, 0, 300, exposure: 40)), target(0, 20, 300), must(target(270, 30, 35))]
   expect results(mission_of(300, targets)) == [(2, true), (0, true), (1, true)]
 }
 
-test "but not if that would lose it" {
+test "a must-have doesn't give way to another if that would lose it" {
   targets = [must(target(90, 0, 60, exposure: 40)), must(target(270, 30, 35))]
   expect results(mission_of(300, targets)) == [(0, true), (1, false)]
 }
@@ -193,7 +193,7 @@ test "opening a window earlier doesn't lose it, unless the flywheel is really at
   expect pictures > 25
 }
 
-test "whatever the flywheel's speed, it doesn't lose one that has half a minute to spare" {
+test "no speed of the flywheel loses a window that has half a minute to spare" {
   var rng = random.new(each(0..4)), pictures = 0
   for _ in 0..150 {
     spin = [rng.below(70), rng.between(70, 95), rng.between(95, 300)][rng.below(3)]
@@ -292,7 +292,7 @@ test "a picture waits through as many eclipses as it takes, if its window is lon
   expect outcome_of("watts=0.2", "{setup} to=12h") is (:skipped(:reserve(_, _, _)), 0)
 }
 
-test "one that no eclipse leaves enough for waits until the last is over" {
+test "a picture that no eclipse leaves enough for waits until the last is over" {
   setup = "{orbits}\nbattery joules=200\ntarget door at=0 from=61m"
   expect outcome_of("watts=0.12", "run for=9h50m\n{setup}") is (:picture(_), 540..=590)
   expect outcome_of("watts=0.12", "run for=9h\n{setup}") is (:skipped(:reserve(_, _, _)), 60)
@@ -360,7 +360,7 @@ test "a craft that has drifted right away from the lamp finds it again for a pic
   expect outcome_of("watts=1", lines) is (:picture(_), 90)
 }
 
-test "with eclipses too, opening a window earlier doesn't lose it" {
+test "in a mission with eclipses, opening a window earlier doesn't lose it" {
   var rng = random.new(each(0..4)), pictures = 0
   for _ in 0..50 {
     (dark, light) = (1 + rng.below(35), 2 + rng.below(55))
@@ -399,7 +399,7 @@ test "a must-have goes to the lamp first if there's time, and otherwise straight
     is [:move(_, :turn), :outcome(_, :strayed(_))]
 }
 
-test "it also goes straight there if the way to the lamp would leave the flywheel too full" {
+test "a must-have skips the lamp if the way there would leave the flywheel too full" {
   expect must_events("""
     battery joules=1000
     craft spin=87 heading=150 fans=off
@@ -416,7 +416,7 @@ test "a must-have recharges if it can, and never uses the reserve" {
   expect must_events("{setup} to=20s") is [:outcome(_, :skipped(:reserve(_, _, _)))]
 }
 
-test "nor does it use what the rest of an eclipse needs" {
+test "a must-have doesn't use the charge that the rest of an eclipse needs" {
   setup = "eclipse to=10m\nbattery charge=41\ntarget comet at=0 exposure=10s must=on"
   expect must_events(setup) is [:outcome(_, :skipped(:reserve(_, _, _)))]
 }
@@ -548,7 +548,7 @@ test "windows that come up and wait their turn change nothing for those ahead of
   expect errands.size == Errand.all.size
 }
 
-test "nor does a more urgent window that's lost as soon as it comes up" {
+test "a more urgent window that's lost as soon as it comes up doesn't change the plan" {
   mission = mission_file.parse("""
     run for=10m
     lamp at=180

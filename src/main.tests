@@ -195,7 +195,7 @@ test "the totals count the must-haves, between the losses and the eclipses" with
   )
 }
 
-test "that count has commas, and a must-have that strayed isn't taken" with scenarios {
+test "the must-haves' count has commas, and leaves out one that strayed" with scenarios {
   expect_totals(
     [
       "run for=1000h",
@@ -349,7 +349,7 @@ test "a less urgent must-have doesn't cost the one in hand its picture" with sce
   )
 }
 
-test "nor does an ordinary window that comes up on the way to the lamp" with scenarios {
+test "a window that comes up on the way to the lamp spoils no picture" with scenarios {
   expect_totals(
     [
       "run for=10m",
@@ -424,13 +424,18 @@ test "a picture waits for a recharge, and a more urgent one goes first" with sce
   )
 }
 
-test "it waits even with a flat battery, and says so" with scenarios {
+test "a picture waits for the lamp even with a flat battery, and says so" with scenarios {
   lines = [one_orbit, "battery joules=100", "craft drift=0", "target door at=0 from=80m to=100m"]
   expect_totals(lines, [
     "1 picture taken, 0 opportunities lost",
     "1 eclipse, with the battery down to 0% at 1:30:00.00",
     "At 2:00:00.00 the battery is at 100% and the flywheel at 0 rpm.",
   ])
+  with_tool(() => {
+    moves = run_command("--show moves", input: "lamp at=180\n" + lines.join("\n")).stdout
+    expect moves.lines()[1]
+      == "1:19:48.22       0%      0 rpm  plan     door    waiting for the lamp to come back"
+  })
 }
 
 test "a picture waits for the lamp to come back, and then recharges" with scenarios {
@@ -580,7 +585,7 @@ test "an ordinary picture waits for a must-have that it would run into" with sce
   )
 }
 
-test "it may end 11.78 s before the must-have's last start, and not a tick later" with scenarios {
+test "a picture may end 11.78 s before a must-have's last start, and no later" with scenarios {
   expect_list(
     "",
     ["target poster at=0 to=1m exposure=33.22s", short_comet],
@@ -665,7 +670,7 @@ test "an ordinary picture waits rather than spend a must-have's charge" with sce
   expect_poster_and_comet("", "to=3m exposure=60s", both_taken)
 }
 
-test "it waits even if it's then too late" with scenarios {
+test "a picture waits for a must-have's charge, even if it's then too late" with scenarios {
   expect_poster_and_comet("to=2m", "to=3m exposure=60s", [
     "1 picture taken, 1 opportunity lost",
     "  1: no time to turn and shoot",
@@ -673,11 +678,11 @@ test "it waits even if it's then too late" with scenarios {
   ])
 }
 
-test "it goes ahead if the must-have has time to recharge" with scenarios {
+test "a picture goes ahead if the next must-have has time to recharge" with scenarios {
   expect_poster_and_comet("to=2m", "to=6m exposure=60s", both_taken)
 }
 
-test "or if the must-have couldn't be paid for anyway" with scenarios {
+test "a picture goes ahead if the next must-have couldn't be paid for anyway" with scenarios {
   expect_poster_and_comet("to=2m", "to=5m exposure=2m30s", [
     "1 picture taken, 1 opportunity lost",
     "  1: would use the reserve",

@@ -2,7 +2,7 @@ expect parse_thousandths("12") == 12_000
 expect parse_thousandths("-0.05") == -50
 expect parse_thousandths("1.234") == 1234
 
-test "other numbers are refused" {
+test "a number that's malformed, too fine or too large is refused" {
   text =
     each("", "-", "--1", "+1", "1.", ".5", "1.-5", "1.2345", "1e3", "1,5", "99999999999999999999")
   expect parse_thousandths(text) is none
@@ -14,7 +14,7 @@ expect parse_time("1.5m") == 9000
 expect parse_time("1d2h3m4.05s") == 9_378_405
 expect parse_time("36500d") == units.longest_time
 
-test "other times are refused" {
+test "a time that's malformed, too fine or too long is refused" {
   text = each(
     "",
     "5",

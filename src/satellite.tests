@@ -231,7 +231,7 @@ test "a century passes at once, at the lamp or flat in the dark" {
   expect satellite.craft.charge == final_joules * joule
 }
 
-test "so does one in which the fans wait for a charge that never comes" {
+test "a century passes at once while the fans wait for a charge that never comes" {
   (lamp_power, reserve) = each((1000, 300), (100, 297))
   var satellite = launch(Rig { ..desk, lamp_power }, spin: 30)
   satellite.rest(units.longest_time, reserve * joule)
@@ -255,7 +255,7 @@ test "a craft that has stopped passes a century at once, whatever its lamp, batt
   }
 }
 
-test "so does a century of eclipse, for a craft that coasts with a flat battery or has stalled" {
+test "a century of eclipse passes at once for a craft that coasts when flat, or has stalled" {
   (rig, spin, joules) =
     each((Rig { ..desk, has_friction: false }, 0, 1), (Rig { ..desk, has_fans: false }, 89, 300))
   eclipses = eclipsed(0, 36_500 * 86_400).eclipses
@@ -280,7 +280,7 @@ test "coasting with a flat battery gives the same state as running every tick" {
   }
 }
 
-test "so does stalling with a full flywheel, in the light or in an eclipse" {
+test "stalling with a full flywheel gives the same state as running every tick, lit or not" {
   // With the larger drifts, the believed heading goes right round, and the motor is free again.
   (sign, heading, drift) = (each(-1, 1), each(0, 30, 150), each(0, 994, -top_drift, top_drift))
   rig = Rig { ..eclipsed(100, 1400), capacity: 1000 * joule, has_fans: each(false, true) }
@@ -404,7 +404,7 @@ test "pictures and rests give the same state as running every tick, from any see
   compare_with_every_tick(edit rng)
 }
 
-test "they do across the edges of eclipses too" {
+test "pictures and rests across the edges of eclipses give the same state as running every tick" {
   var rng = random.new(each(0..8))
   for _ in 0..50 {
     eclipses = random_eclipses(edit rng)

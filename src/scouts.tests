@@ -206,7 +206,7 @@ test "a drawn mission with eclipses is flown as it would be tick by tick" (seed:
   _ = compare_with_every_tick(random_mission(edit rng, 1, eclipse), crew)
 }
 
-test "so are some of several hours" {
+test "drawn missions of several hours with eclipses are flown as they would be tick by tick" {
   set_time_limit(120s)
   var rng = random.new(each(0..3))
   for _ in 0..6 {
@@ -220,14 +220,14 @@ test "a drawn mission is flown as it would be tick by tick" (seed: u32) {
   _ = compare_with_every_tick(random_mission(edit rng, 1), random_crew(edit rng))
 }
 
-test "so is one with must-haves" (seed: u32) {
+test "a drawn mission with must-haves is flown as it would be tick by tick" (seed: u32) {
   var rng = random.new(seed)
   eclipse = if rng.below(2) == 0 { random_eclipse(edit rng, 1) } else { "" }
   mission = random_mission(edit rng, 1, eclipse, has_musts: true)
   _ = compare_with_every_tick(mission, random_crew(edit rng))
 }
 
-test "drawn missions of several hours are too, and have every kind of outcome" {
+test "drawn missions of several hours have every kind of outcome, as they would tick by tick" {
   set_time_limit(120s)
   var rng = random.new(1), outcomes = List<Outcome>()
   for _ in 0..30 {
