@@ -3,6 +3,7 @@ import ./angle { Angle }
 import ./craft { Craft, Rig }
 import ./eclipses { Schedule, only_once }
 import ./mission { Mission }
+import ./mission_file { Invalid }
 import ./satellite { Drift, Satellite }
 import ./targets { Targets }
 import ./units { Ticks, degree_per_second, joule, longest_time, ticks_per_second }
@@ -53,4 +54,10 @@ pub fn mission_with(length: Ticks, take targets: Targets) -> Mission {
     reserve: 60 * joule,
     targets,
   }
+}
+
+// Reads a mission whose text comes in one piece.
+pub fn parse(text: [u8]) -> Mission fails Invalid {
+  var piece: List<u8>? = copy text
+  mission_file.read_pieces(() => piece.take())
 }

@@ -2,8 +2,7 @@ import random
 import ./angle
 import ./craft { Rig, top_wheel }
 import ./every_tick { all_windows }
-import ./fixtures { degrees, desk, mission_with, seconds }
-import ./mission_file
+import ./fixtures { degrees, desk, mission_with, parse, seconds }
 import ./satellite { Shot, top_drift }
 import ./scouts { Crew }
 import ./tape { Snapshot }
@@ -222,7 +221,7 @@ test "a window that waiting can't save doesn't hold up the rest for a fast flywh
     ("spin=89 fans=off", "at=270 from=1m"),  // The flywheel stays too fast.
     ("spin=89 fans=off friction=off", "at=270"),
   )
-  mission = mission_file.parse("""
+  mission = parse("""
     run for=1h
     lamp at=180
     craft {craft}
@@ -233,7 +232,7 @@ test "a window that waiting can't save doesn't hold up the rest for a fast flywh
 }
 
 test "a target just outside the sun sensor's view is shot, and doesn't hold up the rest" {
-  mission = mission_file.parse("""
+  mission = parse("""
     run for=1h
     lamp at=180
     craft drift=3
@@ -244,7 +243,7 @@ test "a target just outside the sun sensor's view is shot, and doesn't hold up t
 }
 
 test "after a long exposure in the dark, the gyro is corrected for a target that's barely in view" {
-  mission = mission_file.parse("""
+  mission = parse("""
     run for=1h
     lamp at=180
     battery joules=1000
@@ -272,7 +271,7 @@ test "with time to spare, no drift spoils a picture that's in the sun sensor's v
 
 // The one outcome of a mission whose lamp is at 180 degrees, and the minute when it's reported.
 fn outcome_of(lamp: Str, lines: Str) -> (Outcome, Int) {
-  mission = mission_file.parse("lamp at=180 {lamp}\n{lines}") catch _ { panic("it's valid") }
+  mission = parse("lamp at=180 {lamp}\n{lines}") catch _ { panic("it's valid") }
   var seen = List<(Outcome, Int)>()
   _ = fly(mission, (event, satellite) => {
     if event is :outcome(_, outcome) { seen.push((outcome, satellite.now / seconds(60))) }
@@ -313,7 +312,7 @@ test "a craft that's just short of charge in an eclipse doesn't wait a tick at a
   // The smallest of these batteries can't pay for the picture, and the largest can.
   closes = each("30m", "40m")
   for joules in 2850..3050 {
-    mission = mission_file.parse("""
+    mission = parse("""
       run for=2h
       lamp at=180
       eclipse from=0 to=35m
@@ -382,7 +381,7 @@ test "in a mission with eclipses, opening a window earlier doesn't lose it" {
 
 // The events of a mission's must-haves. Its lamp is at 180 degrees.
 fn must_events(lines: Str) -> List<Event> {
-  mission = mission_file.parse("run for=10m\nlamp at=180\n{lines}") catch _ { panic("it's valid") }
+  mission = parse("run for=10m\nlamp at=180\n{lines}") catch _ { panic("it's valid") }
   var seen = List<Event>()
   _ = fly(mission, (event, _) => {
     if event.window().is_must { seen.push(event) }
@@ -506,7 +505,7 @@ test "with time and charge for it, no ordinary window costs a must-have its pict
 
 // The events of a mission's first two targets, and the state at each.
 fn first_two_events(text: Str) -> List<(Event, Snapshot)> {
-  mission = mission_file.parse(text) catch _ { panic("it's valid") }
+  mission = parse(text) catch _ { panic("it's valid") }
   ids = mission.targets.ids()
   var seen = List<(Event, Snapshot)>()
   _ = fly(mission, (event, satellite) => {
@@ -549,7 +548,7 @@ test "windows that come up and wait their turn change nothing for those ahead of
 }
 
 test "a more urgent window that's lost as soon as it comes up doesn't change the plan" {
-  mission = mission_file.parse("""
+  mission = parse("""
     run for=10m
     lamp at=180
     target poster at=150 from=20s to=35s exposure=10s
@@ -585,7 +584,7 @@ test "no ordinary picture spends the charge that a must-have needs" {
     text.add(" tolerance=90")
 
     // Estimates are on the safe side, so this leaves out one that can barely be paid for.
-    alone = mission_file.parse(text)
+    alone = parse(text)
     if must_outcome(Mission { ..alone, reserve: alone.reserve + 10 * joule }) is not :picture(_) {
       continue
     }
@@ -595,7 +594,7 @@ test "no ordinary picture spends the charge that a must-have needs" {
       text.add(" exposure={1 + rng.below([5, 100][rng.below(2)])}s")
     }
 
-    expect must_outcome(mission_file.parse(text)) is :picture(_)
+    expect must_outcome(parse(text)) is :picture(_)
     affordable += 1
   }
 
@@ -611,7 +610,7 @@ test "a must-have that leaves time to recharge holds no ordinary picture back" (
 }
 
 test "the time to recharge allows for a must-have that comes up on the way to the lamp" {
-  mission = mission_file.parse("""
+  mission = parse("""
     run for=10m
     lamp at=180 watts=3
     battery joules=40

@@ -1,5 +1,6 @@
 // These tests run the real main on a simulated machine.
 import server/scenarios { CommandResult, run_command, start_command, write_file }
+import ./fixtures { parse }
 
 const office: [u8] = embed "../missions/office.txt"
 const office_output: [u8] = embed "../test/office.out"
@@ -147,7 +148,7 @@ test "a damaged mission is refused or flown, and never panics" (position: u16, n
   var input = copy office
   index = Int(position) % input.size
   if new_byte is some(byte) { input[index] = byte } else { input.truncate(index) }
-  mission = mission_file.parse(input.utf8_lossy()) catch _ { return }
+  mission = parse(input.utf8_lossy()) catch _ { return }
   report.write(mission, :moves, Crew { scouts: 0 }, _ => {})
 }
 

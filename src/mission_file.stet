@@ -249,9 +249,3 @@ pub fn read_pieces<E>(next_piece: fn() -> List<u8>? fails E) -> Mission fails In
   draft.read_lines(unfinished_line)
   draft.finish()
 }
-
-pub fn parse(text: [u8]) -> Mission fails Invalid {
-  var draft = Draft {}
-  draft.read_lines(text)
-  draft.finish()
-}

@@ -1,5 +1,5 @@
 import sim
-import ./fixtures { degrees, desk, eclipsed, seconds }
+import ./fixtures { degrees, desk, eclipsed, parse, seconds }
 
 const head = "run for=10m\nlamp at=180\n"
 

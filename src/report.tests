@@ -1,4 +1,4 @@
-import ./mission_file
+import ./fixtures { parse }
 
 // The plain version of a row, which builds each part as a Text.
 fn degrees_text(steps: Size) -> Text {
@@ -70,7 +70,7 @@ expect shortfall_text(200, 0, -1) == "needs 0.002 J, none to spare"
 test "the rows are those of the plain version, over several pages" {
   craft = each("spin=60", "spin=-89 fans=off friction=off")
   name = each("a", "café", "é".repeat(24), "x".repeat(40_000))
-  mission = mission_file.parse("""
+  mission = parse("""
     run for={each("2h", "36500d")}
     lamp at=180
     battery joules=120 reserve=25

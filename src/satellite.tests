@@ -1,7 +1,7 @@
 import random
 import ./eclipses { Schedule, no_eclipses }
 import ./fixtures { degrees, desk, eclipsed, launch, seconds }
-import ./tape { Margin }
+import ./tape { Margin, first_terms }
 import ./units { joule }
 
 const millidegree = full_turn / 360_000
@@ -442,7 +442,7 @@ fn compare_replay(edit rng: random.Rng, edit scout: Satellite, reserve: Energy) 
   var real = copy scout
   scout.start_recording(reserve, 1)
   _ = scout.obey(if is_shooting { drawn } else { none }, until, reserve)
-  terms = scout.tape.first_terms() else return 0
+  terms = first_terms(scout.tape) else return 0
 
   delay = rng.below(100)
   momentum = before.momentum + random_difference(edit rng, terms.momentum)

@@ -2,8 +2,8 @@ import random
 import ./agenda { Agenda }
 import ./craft { Craft }
 import ./every_tick { compare_with_every_tick }
+import ./fixtures { parse }
 import ./flight { Outcome }
-import ./mission_file
 import ./planner { Window, could_cost, should_give_way, spends_its_charge }
 
 // The plain version, with no scouts and no tape.
@@ -90,7 +90,7 @@ fn busy_mission(edit rng: random.Rng, setup: Str, has_musts: Bool = false) -> Mi
     text.add(" exposure={1 + rng.below(9)}s tolerance=0.{1 + rng.below(9)}\n")
   }
 
-  mission_file.parse(text) catch _ { panic("it's a valid mission") }
+  parse(text) catch _ { panic("it's a valid mission") }
 }
 
 fn compare_with_plain(mission: Mission, crew: Crew) {
@@ -127,7 +127,7 @@ test "scouts change no event and no state" (seed: u32) {
 }
 
 test "windows that are lost before the first tick don't start the scouts" {
-  mission = mission_file.parse("""
+  mission = parse("""
     run for=10m
     lamp at=0
     {"target short at=90 to=0.5s\n".repeat(5)}
@@ -189,7 +189,7 @@ fn random_mission(
     }
   }
 
-  mission_file.parse("{text}\n{eclipse}") catch _ { panic("it's a valid mission") }
+  parse("{text}\n{eclipse}") catch _ { panic("it's a valid mission") }
 }
 
 // From a flicker to a few minutes, at a scale of 1.
@@ -251,7 +251,7 @@ test "an exposure of two days is as it would be tick by tick" {
     // It's at the edge of the sensor's view.
     (61, "drift=10 spin=-40 fans=off friction=off", true),
   )
-  mission = mission_file.parse("""
+  mission = parse("""
     run for=4d
     lamp at=180 watts=0.6
     battery joules=500000
@@ -271,7 +271,7 @@ test "a rest of three days is as it would be tick by tick" {
     ("1", "charge=0", "heading=180 drift=10"),               // It's flat in the dark.
     ("0.5", "joules=5", "spin=-700 fans=off friction=off"),  // It tumbles, in and out of power.
   )
-  mission = mission_file.parse("""
+  mission = parse("""
     run for=3d
     lamp at=180 watts={watts}
     battery {battery}

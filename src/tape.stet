@@ -194,7 +194,6 @@ pub fn Tape.start_recording(edit self, setup: Setup, most_turns: Size, filler: S
   (@setup, @is_recording, @size) = (setup, true, 0)
 }
 
-pub fn Tape.first_terms(self) -> Terms? { (try @turns[..@size].first()).terms }
 pub fn Tape.is_full(self) -> Bool { @size >= @turns.size }
 
 pub inline fn Tape.record(
