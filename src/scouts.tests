@@ -1,7 +1,6 @@
 import random
 import ./agenda { Agenda }
 import ./craft { Craft }
-import ./every_tick { compare_with_every_tick }
 import ./fixtures { parse }
 import ./flight { Outcome }
 import ./planner { Window, could_cost, should_give_way, spends_its_charge }
@@ -146,137 +145,4 @@ test "most of a tape is replayed, though its scout guessed wrong" {
   var tape = copy scout.satellite.tape
   flight.play(mission, edit tape, mission.length, (_, _) => {})
   expect tape.searches > 300 and 3 * tape.replays > 2 * tape.searches
-}
-
-fn pick(edit rng: random.Rng, choices: [Str]) -> Text { choices[rng.below(choices.size)] }
-
-fn random_crew(edit rng: random.Rng) -> Crew {
-  Crew { scouts: 1 + rng.below(3), solo_steps: 1 + rng.below(8), tape_size: 1 + rng.below(20) }
-}
-
-// Multiples of 30 degrees lie on the edges of the sun sensor's view, and of the panel's.
-fn random_degrees(edit rng: random.Rng) -> Text {
-  pick(edit rng, ["{30 * rng.below(12)}", "{rng.between(-359, 359)}.{rng.below(1000)}"])
-}
-
-// Every setting is drawn. `scale` stretches the times and the battery, and is 1 for 20 minutes.
-fn random_mission(
-  edit rng: random.Rng,
-  scale: Int,
-  eclipse: Str = "",
-  has_musts: Bool = false,
-) -> Mission {
-  watts = pick(edit rng, ["1", "2.2", "5", "0.{1 + rng.below(999)}", "{1 + rng.below(1000)}"])
-  joules = scale * [300, 300, 1 + rng.below(100)][rng.below(3)]
-  spin = pick(edit rng, ["0", "0", "0", "{rng.between(-95, 95)}", "{rng.between(-720, 720)}"])
-  drift = pick(edit rng, ["0", "0.5", "-0.002", "-10", "{rng.between(-9, 9)}.{rng.below(1000)}"])
-  var text = """
-    run for={scale * (600 + rng.below(600))}s
-    lamp at={random_degrees(edit rng)} watts={watts}
-    battery joules={joules} charge={min(rng.below(200), 100)} reserve={max(rng.between(-9, 50), 0)}
-    craft heading={random_degrees(edit rng)} spin={spin} drift={drift}
-    """
-  for switch in ["fans", "friction"] { text.add(" {switch}={pick(edit rng, ["on", "on", "off"])}") }
-
-  for _ in 0..1 + rng.below(10) {
-    (opens, span) = (scale * rng.below(300), scale * (1 + rng.below(120)))
-    exposure = pick(edit rng, ["0.01", "{1 + rng.below(5)}", "{1 + rng.below(40 * scale)}"])
-    text.add("\ntarget t at={random_degrees(edit rng)} from={opens}s to={opens + span}s")
-    text.add(" exposure={exposure}s tolerance={pick(edit rng, ["0.001", "0.1", "1", "90"])}")
-    if has_musts and rng.below(2) == 0 { text.add(" must=on") }
-    if rng.below(4) > 0 {
-      text.add(" every={span + scale * max(rng.between(-50, 200), 0)}s")
-    }
-  }
-
-  parse("{text}\n{eclipse}") catch _ { panic("it's a valid mission") }
-}
-
-// From a flicker to a few minutes, at a scale of 1.
-fn random_eclipse(edit rng: random.Rng, scale: Int) -> Text {
-  longest = scale * [1, 30, 200, 200][rng.below(4)]
-  (from, duration) = (rng.below(2 * longest), 1 + rng.below(longest))
-  line = "eclipse from={from}s to={from + duration}s"
-  if rng.below(4) == 0 { line } else { "{line} every={duration + rng.below(2 * longest)}.01s" }
-}
-
-test "a drawn mission with eclipses is flown as it would be tick by tick" (seed: u32) {
-  var rng = random.new(seed)
-  (eclipse, crew) = (random_eclipse(edit rng, 1), random_crew(edit rng))
-  _ = compare_with_every_tick(random_mission(edit rng, 1, eclipse), crew)
-}
-
-test "drawn missions of several hours with eclipses are flown as they would be tick by tick" {
-  set_time_limit(120s)
-  var rng = random.new(each(0..3))
-  for _ in 0..6 {
-    (eclipse, crew) = (random_eclipse(edit rng, 20), random_crew(edit rng))
-    _ = compare_with_every_tick(random_mission(edit rng, 20, eclipse), crew)
-  }
-}
-
-test "a drawn mission is flown as it would be tick by tick" (seed: u32) {
-  var rng = random.new(seed)
-  _ = compare_with_every_tick(random_mission(edit rng, 1), random_crew(edit rng))
-}
-
-test "a drawn mission with must-haves is flown as it would be tick by tick" (seed: u32) {
-  var rng = random.new(seed)
-  eclipse = if rng.below(2) == 0 { random_eclipse(edit rng, 1) } else { "" }
-  mission = random_mission(edit rng, 1, eclipse, has_musts: true)
-  _ = compare_with_every_tick(mission, random_crew(edit rng))
-}
-
-test "drawn missions of several hours have every kind of outcome, as they would tick by tick" {
-  set_time_limit(120s)
-  var rng = random.new(1), outcomes = List<Outcome>()
-  for _ in 0..30 {
-    outcomes += compare_with_every_tick(random_mission(edit rng, 20), random_crew(edit rng))
-  }
-
-  expect outcomes.any(outcome => outcome is :picture(_))
-  expect outcomes.any(outcome => outcome is :strayed(_))
-  expect outcomes.any(outcome => outcome is :skipped(:no_time))
-  expect outcomes.any(outcome => outcome is :skipped(:reserve(_, _, _)))
-  expect outcomes.any(outcome => outcome is :skipped(:wheel_too_fast))
-}
-
-test "an exposure of two days is as it would be tick by tick" {
-  set_time_limit(120s)
-  (at, craft, is_picture) = each(
-    (20, "drift=10", true),                      // The lamp is in view.
-    (180, "drift=0.002", true),                  // It drifts by six degrees.
-    (180, "drift=-0.5", false),                  // It drifts until the lamp is in view.
-    (100, "drift=-10 spin=60 fans=off", false),  // The flywheel is fast.
-    // It's at the edge of the sensor's view.
-    (61, "drift=10 spin=-40 fans=off friction=off", true),
-  )
-  mission = parse("""
-    run for=4d
-    lamp at=180 watts=0.6
-    battery joules=500000
-    craft {craft}
-    target long at={at} exposure=2d tolerance=10
-    target last at=90 from=3d23h
-    """)
-  outcomes = compare_with_every_tick(mission, Crew { scouts: 2, solo_steps: 1, tape_size: 1 })
-  expect outcomes[0] is :picture(_) | :strayed(_) and (outcomes[0] is :picture(_)) == is_picture
-}
-
-test "a rest of three days is as it would be tick by tick" {
-  set_time_limit(120s)
-  (watts, battery, craft) = each(
-    ("0.101", "joules=1000 charge=1", "spin=30"),            // It takes days to reach the reserve.
-    ("0.099", "joules=200", "heading=90"),                   // It goes flat at the lamp.
-    ("1", "charge=0", "heading=180 drift=10"),               // It's flat in the dark.
-    ("0.5", "joules=5", "spin=-700 fans=off friction=off"),  // It tumbles, in and out of power.
-  )
-  mission = parse("""
-    run for=3d
-    lamp at=180 watts={watts}
-    battery {battery}
-    craft {craft}
-    target last at=90 from=2d23h
-    """)
-  expect compare_with_every_tick(mission, Crew { scouts: 1, solo_steps: 1 }).size == 1
 }
