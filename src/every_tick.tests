@@ -5,7 +5,7 @@ import random
 import ./angle { Angle, full_turn }
 import ./craft { Command, Craft, Fans, electronics_power, fan_power, fan_torque, peak_power }
 import ./eclipses { Dawn, Schedule }
-import ./fixtures { parse }
+import ./fixtures { parse, pick }
 import ./flight { Event, Outcome }
 import ./mission { Mission }
 import ./planner { Window, longest_turn, should_give_way, spends_its_charge }
@@ -236,8 +236,6 @@ fn compare_with_every_tick(mission: Mission, crew: Crew) -> List<Outcome> {
 
   expected.filter_map(((event, _)) => if event is some(:outcome(_, end)) { end } else { none })
 }
-
-fn pick(edit rng: random.Rng, choices: [Str]) -> Text { choices[rng.below(choices.size)] }
 
 fn random_crew(edit rng: random.Rng) -> Crew {
   Crew { scouts: 1 + rng.below(3), solo_steps: 1 + rng.below(8), tape_size: 1 + rng.below(20) }

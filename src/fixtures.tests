@@ -1,4 +1,5 @@
 // What the tests of several modules start from.
+import random
 import ./angle { Angle }
 import ./craft { Craft, Rig }
 import ./eclipses { Schedule, only_once }
@@ -61,3 +62,5 @@ pub fn parse(text: [u8]) -> Mission fails Invalid {
   var piece: List<u8>? = copy text
   mission_file.read_pieces(() => piece.take())
 }
+
+pub fn pick<T: Copy>(edit rng: random.Rng, choices: [T]) -> T { choices[rng.below(choices.size)] }

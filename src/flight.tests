@@ -432,7 +432,8 @@ test "no ordinary window is shot while a must-have recharges, or interrupts it" 
     is [:move(_, :visit_lamp(:recharge)), :move(_, :turn), :outcome(_, :picture(_))]
 }
 
-fn random_mission(edit rng: random.Rng) -> Mission {
+// Up to five minutes of ordinary windows, with no eclipses.
+fn random_short_mission(edit rng: random.Rng) -> Mission {
   var targets = List<Target>()
   for _ in 0..rng.below(8) {
     opens = rng.below(200)
@@ -461,7 +462,7 @@ fn random_mission(edit rng: random.Rng) -> Mission {
 test "every window is reported once, and pictures keep to their windows and the reserve" {
   var rng = random.new(each(0..4)), pictures = 0
   for _ in 0..50 {
-    mission = random_mission(edit rng)
+    mission = random_short_mission(edit rng)
     var reported = List<Window>(), shutter_closed = 0
     end = fly(mission, (event, satellite) => {
       :outcome(window, outcome) = event else return

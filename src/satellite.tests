@@ -1,6 +1,6 @@
 import random
 import ./eclipses { Schedule, no_eclipses }
-import ./fixtures { degrees, desk, eclipsed, launch, seconds }
+import ./fixtures { degrees, desk, eclipsed, launch, pick, seconds }
 import ./tape { Margin, first_terms }
 import ./units { joule }
 
@@ -329,8 +329,6 @@ fn Satellite.plain_rest(edit self, until: Ticks, reserve: Energy) {
   }
 }
 
-fn pick(edit rng: random.Rng, choices: [Int]) -> Int { choices[rng.below(choices.size)] }
-
 // Multiples of 30 degrees lie on the edges of the sun sensor's view, and of the panel's.
 fn random_bearing(edit rng: random.Rng) -> Angle {
   if rng.below(3) == 0 {
@@ -376,7 +374,7 @@ fn random_job(edit rng: random.Rng, now: Ticks) -> Job {
 }
 
 // Gives a drawn craft a series of drawn orders, and compares its whole state after each.
-fn compare_with_every_tick(edit rng: random.Rng, eclipses: Schedule = no_eclipses) {
+fn compare_orders_with_plain(edit rng: random.Rng, eclipses: Schedule = no_eclipses) {
   var fast = random_satellite(edit rng, eclipses), plain = copy fast
   reserve = rng.below(fast.craft.rig.capacity)
   for _ in 0..20 {
@@ -396,19 +394,19 @@ fn compare_with_every_tick(edit rng: random.Rng, eclipses: Schedule = no_eclipse
 
 test "pictures and rests give the same state as running every tick" {
   var rng = random.new(each(0..8))
-  for _ in 0..50 { compare_with_every_tick(edit rng) }
+  for _ in 0..50 { compare_orders_with_plain(edit rng) }
 }
 
 test "pictures and rests give the same state as running every tick, from any seed" (seed: u32) {
   var rng = random.new(seed)
-  compare_with_every_tick(edit rng)
+  compare_orders_with_plain(edit rng)
 }
 
 test "pictures and rests across the edges of eclipses give the same state as running every tick" {
   var rng = random.new(each(0..8))
   for _ in 0..50 {
     eclipses = random_eclipses(edit rng)
-    compare_with_every_tick(edit rng, eclipses)
+    compare_orders_with_plain(edit rng, eclipses)
   }
 }
 

@@ -92,7 +92,7 @@ fn busy_mission(edit rng: random.Rng, setup: Str, has_musts: Bool = false) -> Mi
   parse(text) catch _ { panic("it's a valid mission") }
 }
 
-fn compare_with_plain(mission: Mission, crew: Crew) {
+fn compare_with_no_scouts(mission: Mission, crew: Crew) {
   var events = List<(Event, Snapshot)>(), plain_events = List<(Event, Snapshot)>()
   end = fly(mission, crew, (event, satellite) => events.push((event, satellite.snapshot())))
   plain_end =
@@ -119,7 +119,7 @@ test "scouts change no event and no state" (seed: u32) {
     tape_size: 1 + rng.below(60),
   }
 
-  compare_with_plain(
+  compare_with_no_scouts(
     busy_mission(edit rng, setups[rng.below(setups.size)], each(false, true)),
     crew,
   )
@@ -132,7 +132,7 @@ test "windows that are lost before the first tick don't start the scouts" {
     {"target short at=90 to=0.5s\n".repeat(5)}
     target later at=90 from=1m to=2m every=1m
     """)
-  compare_with_plain(mission, Crew { scouts: 2, solo_steps: 2, tape_size: 1000 })
+  compare_with_no_scouts(mission, Crew { scouts: 2, solo_steps: 2, tape_size: 1000 })
 }
 
 // A tape that was never of use would only make the program slow, so no other test would notice it.
