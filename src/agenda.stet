@@ -2,10 +2,11 @@
 // the run is, since a repeat is only added when the window before it is done.
 part proofs/agenda
 
+import ./estimates { longest_turn }
 import ./mission { Mission }
-import ./planner { Deadline, Window, longest_turn }
 import ./targets { Target, TargetId }
 import ./units { Ticks }
+import ./windows { Deadline, Window }
 
 // A window is due this long before it opens, so that the craft can be pointing when it does.
 const lead = longest_turn

@@ -3,10 +3,22 @@ import ./angle { Angle, half_turn }
 import ./craft { Rig, electronics_power, friction_divisor, peak_power, top_wheel }
 import ./satellite { Job, Drift, Satellite, Shot, faces_lamp, top_drift }
 import ./steering { cruise_rate, stopping_distance, stopping_ticks, travel_ticks }
-import ./units { Ticks, degree_per_second }
+import ./units { Ticks, degree_per_second, wheel_rpm }
 
 // A flywheel with less room than this counts as full.
 const slowest_turn = degree_per_second
+
+// Enough to stop from cruising, and then turn to anywhere.
+pub const longest_turn = stopping_ticks(cruise_rate)
+  + travel_ticks(half_turn + stopping_distance(cruise_rate), cruise_rate)
+
+// Whether a turn may be short of room in the flywheel, for a craft with this momentum.
+pub fn is_wheel_crowded(momentum: Int) -> Bool { momentum.abs() > 1500 * wheel_rpm }
+
+// Whether the craft should make that room before a picture, which takes fans.
+pub fn must_shed_first(rig: Rig, momentum: Int) -> Bool {
+  rig.has_fans and is_wheel_crowded(momentum)
+}
 
 // Where a turn starts from. `doubt` is how far the true heading may be from `heading`.
 pub data Motion { heading: Angle, rate: Int = 0, momentum: Int, doubt: Size = 0 }

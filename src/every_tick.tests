@@ -5,15 +5,17 @@ import random
 import ./angle { Angle, full_turn }
 import ./craft { Command, Craft, Fans, electronics_power, fan_power, fan_torque, peak_power }
 import ./eclipses { Dawn, Schedule }
+import ./estimates { longest_turn }
 import ./fixtures { parse, pick }
 import ./flight { Event, Outcome }
 import ./mission { Mission }
-import ./planner { Window, longest_turn, should_give_way, spends_its_charge }
+import ./planner { should_give_way, spends_its_charge }
 import ./satellite { Exposure, Job, Satellite }
 import ./scouts { Crew }
 import ./steering
 import ./tape { Snapshot }
 import ./units { wheel_rpm }
+import ./windows { Window }
 
 type PlainFlight {
   craft: Craft,

@@ -3,12 +3,11 @@ import ./agenda { Agenda, finishes_every_window, is_due_before_the_end }
 import ./craft { Craft }
 import ./estimates { cost }
 import ./mission { Mission }
-import ./planner {
-  Errand, Obstacle, Window, could_cost, is_allowed, should_give_way, spends_its_charge,
-}
+import ./planner { Errand, Obstacle, could_cost, is_allowed, should_give_way, spends_its_charge }
 import ./satellite { Attempt, Exposure, Job, Satellite }
 import ./tape { Snapshot, Tape }
 import ./units { Energy, Ticks }
+import ./windows { Window }
 
 // Each window ends with exactly one of these.
 pub type Outcome = picture(Exposure) | strayed(Exposure) | skipped(Obstacle)

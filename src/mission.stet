@@ -1,10 +1,10 @@
 // What a run is given: the hardware, its starting state, and the targets.
 import ./angle { Angle }
 import ./craft { Rig }
-import ./planner { Window }
 import ./satellite { Drift }
 import ./targets { Entry, Targets }
 import ./units { Energy, Ticks, degree_per_second }
+import ./windows { Window }
 
 pub const top_spin = 720 * degree_per_second
 pub type Spin = Int where -top_spin <= it <= top_spin

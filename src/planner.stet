@@ -2,25 +2,14 @@
 import ./angle { half_turn }
 import ./craft { Rig, electronics_power, fan_power, fan_torque, peak_power, top_wheel }
 import ./estimates {
-  Motion, believed_motion, cost, cost_from, doubt_at, eclipse_cost, last_safe_end,
-  momentum_after_turn, return_energy, turn_ticks,
+  Motion, believed_motion, cost, cost_from, doubt_at, eclipse_cost, last_safe_end, is_wheel_crowded,
+  longest_turn, momentum_after_turn, must_shed_first, return_energy, turn_ticks,
 }
 import ./forecast { Forecast }
 import ./satellite { Job, Satellite, Shot, faces_lamp, sensor_reach, shedding_threshold, top_drift }
 import ./steering { cruise_rate, stopping_ticks, travel_ticks }
-import ./targets { TargetId }
-import ./units { Energy, Ticks, degree_per_second, joule, most_energy, ticks_per_second, wheel_rpm }
-
-// One chance to take a picture.
-pub data Window { target: TargetId, shot: Shot, opens: Ticks, closes: Ticks, is_must: Bool = false }
-
-// When a window opens, and its last possible start.
-pub data Deadline { opens: Ticks, last_start: Ticks } where opens <= last_start
-
-// A window that's too short for its exposure still has one, since it may hide one that isn't.
-pub inline fn Window.deadline(self) -> Deadline {
-  Deadline { opens: @opens, last_start: max(@closes - @shot.exposure, @opens) }
-}
+import ./units { Energy, Ticks, degree_per_second, joule, most_energy, ticks_per_second }
+import ./windows { Deadline, Window }
 
 // Why a window can't be used right now.
 pub type Obstacle = wheel_too_fast | no_time | reserve(cost: Int, for_eclipse: Size, spare: Int)
@@ -30,22 +19,11 @@ pub type Errand = recharge | shed | fix_heading | slow_down | wait_for_lamp
 
 pub type Decision = shoot(Job) | visit_lamp(Errand, until: Ticks) | skip(Obstacle)
 
-// Above this momentum, a turn may be short of room in the flywheel.
-const crowded_wheel = 1500 * wheel_rpm
-
 // A visit charges this much extra, so that it isn't followed by another for a rounding error.
 const charging_margin = joule / 10
 
-// Enough to stop from cruising, and then turn to anywhere.
-pub const longest_turn = stopping_ticks(cruise_rate)
-  + travel_ticks(half_turn + steering.stopping_distance(cruise_rate), cruise_rate)
-
 // What stopping first adds to the estimate of a turn that's under way.
 const skid_allowance = 2 * stopping_ticks(cruise_rate)
-
-fn is_wheel_crowded(rig: Rig, momentum: Int) -> Bool {
-  rig.has_fans and momentum.abs() > crowded_wheel
-}
 
 // Whether the lamp is lit whenever a job's shutter may open.
 fn starts_in_light(satellite: Satellite, job: Job) -> Bool {
@@ -136,7 +114,7 @@ data Visit { start: Ticks, to_lamp: Size, on_arrival: Int, at_lamp: Motion, rese
 // It's none if the flywheel is too fast to get to the lamp.
 inline fn Start.visit(self, rig: Rig, reserve: Energy) -> Visit? {
   shedding = if @will_shed { @motion.momentum.abs().ceil_div(fan_torque) } else { 0 }
-  to_lamp = if is_wheel_crowded(rig, @motion.momentum) {
+  to_lamp = if must_shed_first(rig, @motion.momentum) {
     shedding + longest_turn
   } else {
     try turn_ticks(rig, @motion, rig.charging_heading())
@@ -329,7 +307,7 @@ fn wait_for_wheel(
   obstacle: Obstacle,
   reserve: Energy,
 ) -> (Errand, Int)? {
-  if satellite.believed_momentum().abs() <= crowded_wheel { return none }
+  if not is_wheel_crowded(satellite.believed_momentum()) { return none }
   if satellite.craft.is_stranded() or not can_stop(satellite) { return none }
 
   start = Start.now(satellite)
@@ -356,16 +334,15 @@ fn skip_or_wait(
   obstacle: Obstacle,
   reserve: Energy,
 ) -> Decision {
-  last_start = window.closes - window.shot.exposure
-  if window.opens > last_start { return :skip(obstacle) }
+  if window.is_too_short() { return :skip(obstacle) }
 
   next_look = satellite.now + stopping_ticks(satellite.believed_rate) + ticks_per_second
-  if next_look > last_start { return :skip(obstacle) }
+  if next_look > window.last_start() { return :skip(obstacle) }
   if may_pass(satellite, obstacle) { return :visit_lamp(:slow_down, next_look) }
 
   (errand, soonest) =
     wait_for_wheel(satellite, window, obstacle, reserve) else return :skip(obstacle)
-  until = min(max(soonest, next_look), last_start)
+  until = min(max(soonest, next_look), window.last_start())
   visit_lamp(satellite, errand, min(until, satellite.craft.spell.end else until))
 }
 
@@ -376,8 +353,8 @@ fn errand_for(
   reserve: Energy,
   other_errand: Errand?,
 ) -> Decision? {
-  is_crowded = is_wheel_crowded(satellite.craft.rig, satellite.believed_momentum())
-  errand = if is_crowded { Errand.shed } else { try other_errand }
+  must_shed = must_shed_first(satellite.craft.rig, satellite.believed_momentum())
+  errand = if must_shed { Errand.shed } else { try other_errand }
   visit_lamp(satellite, errand, try departure_from_lamp(satellite, window, errand, reserve))
 }
 

@@ -4,12 +4,12 @@ import ./craft { Craft, Rig }
 import ./flight { Event, Move, Outcome }
 import ./mission { Mission }
 import ./page { Page, put, put_clock, put_number, put_spaces, put_thousandths }
-import ./planner { Window }
 import ./quantities { clock_text, thousandths_text }
 import ./satellite { Satellite }
 import ./scouts { Crew }
 import ./targets { char_count }
 import ./units { joule, wheel_rpm }
+import ./windows { Window }
 
 // `outcomes` lists each window, and `moves` adds what the controller did about it.
 pub type Detail = totals | outcomes | moves

@@ -3,7 +3,8 @@ import ./agenda { Agenda }
 import ./craft { Craft }
 import ./fixtures { parse }
 import ./flight { Outcome }
-import ./planner { Window, could_cost, should_give_way, spends_its_charge }
+import ./planner { could_cost, should_give_way, spends_its_charge }
+import ./windows { Window }
 
 // The plain version, with no scouts and no tape.
 fn plain_fly(mission: Mission, report: fn(Event, Satellite)) -> Satellite {
