@@ -3,7 +3,8 @@ import ./agenda { Agenda, finishes_every_window, is_due_before_the_end }
 import ./craft { Craft }
 import ./estimates { cost }
 import ./mission { Mission }
-import ./planner { Errand, Obstacle, could_cost, is_allowed, should_give_way, spends_its_charge }
+import ./planner { Errand, could_cost, is_allowed, should_give_way, spends_its_charge }
+import ./readiness { Obstacle }
 import ./satellite { Attempt, Exposure, Job, Satellite }
 import ./tape { Snapshot, Tape }
 import ./units { Energy, Ticks }

@@ -148,3 +148,16 @@ pub fn Forecast.departure(self) -> Int? {
 
   none
 }
+
+// `departure` for a lamp that will never go out again, which is the usual case and needs no search.
+// It differs in one way. A lamp of under 0.1 W lets the battery run down, and this takes a craft
+// that arrives with enough to still have it, however long it waits.
+pub inline fn Forecast.departure_in_lasting_light(self) -> Int? {
+  claim if result is some(time) { @earliest <= time <= @latest }
+
+  (shortfall, gain) = (@needed - @on_arrival, @rig.lamp_power - electronics_power)
+  if shortfall > 0 and (@needed > @rig.capacity or gain <= 0) { return none }
+  charging = if shortfall > 0 { shortfall.ceil_div(gain) } else { 0 }
+  time = max(@arrival + charging, @earliest)
+  if time <= @latest { time } else { none }
+}

@@ -1,5 +1,5 @@
 import random
-import ./eclipses { Schedule, only_once }
+import ./eclipses { Schedule, no_eclipses, only_once }
 import ./fixtures { degrees, desk }
 import ./units { longest_time }
 
@@ -67,6 +67,25 @@ test "a departure is found just when following the battery tick by tick would fi
   }
 
   expect long_waits > 20
+}
+
+test "with no eclipses, the departure without a search is the first that there is" {
+  var rng = random.new(1), waits = 0
+  for _ in 0..1000 {
+    var forecast = random_forecast(edit rng)
+    forecast.rig.eclipses = no_eclipses
+    departure = forecast.departure_in_lasting_light()
+    if forecast.rig.lamp_power >= electronics_power {
+      expect departure == plain_departures(forecast).first()
+    } else {
+      is_ready = forecast.on_arrival >= forecast.needed and forecast.earliest <= forecast.latest
+      expect departure == if is_ready { forecast.earliest } else { none }
+    }
+
+    if departure is some(time) and time > forecast.earliest { waits += 1 }
+  }
+
+  expect waits > 100
 }
 
 test "a century of flickering is looked through at once" {

@@ -1,7 +1,8 @@
 import ./angle
 import ./craft { Craft, Rig }
 import ./fixtures { degrees, desk, launch, seconds }
-import ./units { degree_per_second }
+import ./satellite { Shot }
+import ./units { joule }
 
 const reserve = 60 * joule
 
