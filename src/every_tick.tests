@@ -1,6 +1,6 @@
 // A plain version of a whole flight, which runs every tick, and the tests that compare the real one
-// with it. It shares only `Craft.tick`, the steering rule and the planner with the real one, and
-// has no shortcuts, agenda, tape or scouts.
+// with it. It shares only `Craft.tick`, the steering rule, the planner and two of the rules for
+// giving way with the real one, and has no shortcuts, agenda, tape or scouts.
 import random
 import ./angle { Angle, full_turn }
 import ./craft { Command, Craft, Fans, electronics_power, fan_power, fan_torque, peak_power }
@@ -8,8 +8,9 @@ import ./eclipses { Dawn, Schedule }
 import ./estimates { longest_turn }
 import ./fixtures { parse, pick }
 import ./flight { Event, Outcome }
+import ./giving_way { leaves_no_charge_for, should_yield_time_to }
 import ./mission { Mission }
-import ./planner { should_give_way, spends_its_charge }
+import ./planner
 import ./satellite { Exposure, Job, Satellite }
 import ./scouts { Crew }
 import ./steering
@@ -195,12 +196,12 @@ fn plain_log(mission: Mission) -> Log {
           if not window.is_must
             and next_must is some(must)
             and (windows.any(other => other.is_must and ends_too_late(job, other))
-              or spends_its_charge(stand_in, job, must, mission.reserve)) => {
+              or leaves_no_charge_for(stand_in, job, must, mission.reserve)) => {
         log.push((:move(window, :give_way), plain.snapshot()))
         waits.push((window, must))
         continue
       }
-      :shoot(job) if later is some(next) and should_give_way(job, window, next) => {
+      :shoot(job) if later is some(next) and should_yield_time_to(job, window, next) => {
         log.push((:move(window, :give_way), plain.snapshot()))
         plain.rest(next_due)
         continue

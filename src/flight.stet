@@ -2,8 +2,9 @@
 import ./agenda { Agenda, finishes_every_window, is_due_before_the_end }
 import ./craft { Craft }
 import ./estimates { cost }
+import ./giving_way { gives_way }
 import ./mission { Mission }
-import ./planner { Errand, could_cost, is_allowed, should_give_way, spends_its_charge }
+import ./planner { Errand, is_allowed }
 import ./readiness { Obstacle }
 import ./satellite { Attempt, Exposure, Job, Satellite }
 import ./tape { Snapshot, Tape }
@@ -146,20 +147,12 @@ fn Flight.step<E>(
   } else if @stay is some(stay) and urgent == stay.window and @satellite.now < stay.until {
     until = @next_stop(stay)
   } else if urgent is some(window) {
-    // Only another must-have can be more urgent than a must-have.
-    only_musts = window.is_must
     match planner.decide(@satellite, window, mission.reserve) {
       :skip(obstacle) => return @finish(mission, window, :skipped(obstacle), report)
-      :shoot(job) if not window.is_must and @could_cost_a_must(mission, job) => {
+      :shoot(job) if gives_way(@satellite, @agenda, mission, window, job) is some(how_long) => {
         report(:move(window, :give_way), @satellite)
-        @waiting = window
-        return true
-      }
-      :shoot(job)
-          if @agenda.next_window(mission, only_musts) is some(later)
-            and should_give_way(job, window, later) => {
-        report(:move(window, :give_way), @satellite)
-        until = @agenda.next_due(only_musts) else panic("there's a later window")
+        if how_long is :until_must_is_settled { @waiting = window }
+        until = @agenda.next_due(only_musts: window.is_must) else panic("there's a later window")
       }
       :shoot(job) => {
         if job.latest + job.shot.exposure > cutoff { return false }
@@ -183,13 +176,6 @@ fn Flight.step<E>(
   if until > cutoff { return false }
   @satellite.rest(until, mission.reserve)
   true
-}
-
-// Whether an ordinary job has to wait until the next must-have is settled, for time or for charge.
-inline fn Flight.could_cost_a_must(self, mission: Mission, job: Job) -> Bool {
-  if @agenda.first_deadline() is some(deadline) and could_cost(job, deadline) { return true }
-  @agenda.next_window(mission, only_musts: true) is some(next_must)
-    and spends_its_charge(@satellite, job, next_must, mission.reserve)
 }
 
 // The end of a stay, or else when the next window comes up, which may be more urgent.

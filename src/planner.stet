@@ -1,14 +1,13 @@
 // Decides what to do about one window: shoot now, visit the lamp first, or skip it.
 import ./craft { Rig, top_wheel }
 import ./estimates {
-  Motion, cost, doubt_at, eclipse_cost, is_wheel_crowded, last_safe_end, longest_turn,
-  must_shed_first,
+  Motion, cost, doubt_at, eclipse_cost, is_wheel_crowded, last_safe_end, must_shed_first,
 }
 import ./readiness { Obstacle, Start, ready_after_visit, ready_without_moving }
 import ./satellite { Job, Satellite, sensor_reach, top_drift }
 import ./steering { cruise_rate, stopping_ticks }
-import ./units { Energy, Ticks, degree_per_second, most_energy, ticks_per_second }
-import ./windows { Deadline, Window }
+import ./units { Energy, Ticks, degree_per_second, ticks_per_second }
+import ./windows { Window }
 
 // Why the craft goes to the lamp first.
 pub type Errand = recharge | shed | fix_heading | slow_down | wait_for_lamp
@@ -174,40 +173,4 @@ pub inline fn decide(satellite: Satellite, window: Window, reserve: Energy) -> D
 
   errand: Errand? = if needs_fix(satellite, job) { :fix_heading } else { none }
   errand_for(satellite, window, reserve, errand) else :shoot(job)
-}
-
-// Whether a job would end too late for the longest turn to a later window.
-pub inline fn could_cost(job: Job, later: Deadline) -> Bool {
-  // That's never so of a window that it could turn to before that opens.
-  claim if result { later.opens < job.latest + job.shot.exposure + longest_turn }
-
-  job.latest + job.shot.exposure + longest_turn > later.last_start
-}
-
-// Whether the next must-have could be paid for without an ordinary job, but not after it.
-pub fn spends_its_charge(
-  satellite: Satellite,
-  job: Job,
-  next_must: Window,
-  reserve: Energy,
-) -> Bool {
-  after = Start.after(satellite, job)
-  if after.ready_by_any_route(satellite, next_must, reserve) is not none { return false }
-
-  // One that would be out of reach with any charge isn't lost for want of it.
-  Start { ..after, charge: most_energy }.ready_by_any_route(satellite, next_must, reserve)
-      is not none
-    and Start.now(satellite).ready_by_any_route(satellite, next_must, reserve) is not none
-}
-
-// Whether a job should wait, because it could cost a later window its picture and could still be
-// done after that one. It only gives way in the first half of its own window, so that a stream of
-// short windows can't hold it up for good, along with everything that's queued behind it.
-pub fn should_give_way(job: Job, window: Window, later: Window) -> Bool {
-  // No job waits for a window that it would be done with, and could turn to, before that opens.
-  claim if result { later.opens < job.latest + job.shot.exposure + longest_turn }
-
-  could_cost(job, later.deadline())
-    and later.closes + longest_turn + job.shot.exposure <= window.closes
-    and job.latest - window.opens < window.closes - job.latest
 }

@@ -3,7 +3,8 @@ import ./agenda { Agenda }
 import ./craft { Craft }
 import ./fixtures { parse }
 import ./flight { Outcome }
-import ./planner { could_cost, should_give_way, spends_its_charge }
+import ./giving_way { leaves_no_charge_for, leaves_no_time_for, should_yield_time_to }
+import ./planner
 import ./windows { Window }
 
 // The plain version, with no scouts and no tape.
@@ -35,15 +36,15 @@ fn plain_fly(mission: Mission, report: fn(Event, Satellite)) -> Satellite {
       :shoot(job)
           if not window.is_must
             and agenda.next_window(mission, only_musts: true) is some(next_must)
-            and ((agenda.first_deadline() is some(deadline) and could_cost(job, deadline))
-              or spends_its_charge(satellite, job, next_must, mission.reserve)) => {
+            and ((agenda.first_deadline() is some(deadline) and leaves_no_time_for(job, deadline))
+              or leaves_no_charge_for(satellite, job, next_must, mission.reserve)) => {
         report(:move(window, :give_way), satellite)
         waiting.push(window)
         continue
       }
       :shoot(job)
           if agenda.next_window(mission, window.is_must) is some(later)
-            and should_give_way(job, window, later) => {
+            and should_yield_time_to(job, window, later) => {
         report(:move(window, :give_way), satellite)
         satellite.rest(next_due else panic("there's a later window"), mission.reserve)
         continue
