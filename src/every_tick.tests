@@ -10,7 +10,7 @@ import ./fixtures { parse, pick }
 import ./flight { Event, Outcome }
 import ./giving_way { leaves_no_charge_for, should_yield_time_to }
 import ./mission { Mission }
-import ./planner
+import ./planner { Visit }
 import ./satellite { Exposure, Job, Satellite }
 import ./scouts { Crew }
 import ./steering
@@ -211,8 +211,8 @@ fn plain_log(mission: Mission) -> Log {
         visit = none
         plain.photograph(job) else continue
       }
-      :visit_lamp(errand, until) => {
-        log.push((:move(window, :visit_lamp(errand)), plain.snapshot()))
+      :visit_lamp(Visit { reason, until, .. }) => {
+        log.push((:move(window, :visit_lamp(reason)), plain.snapshot()))
         visit = (window, until)
         continue
       }

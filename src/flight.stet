@@ -4,7 +4,7 @@ import ./craft { Craft }
 import ./estimates { cost }
 import ./giving_way { gives_way }
 import ./mission { Mission }
-import ./planner { Errand, is_allowed }
+import ./planner { Visit, VisitReason, is_allowed }
 import ./readiness { Obstacle }
 import ./satellite { Attempt, Exposure, Job, Satellite }
 import ./tape { Snapshot, Tape }
@@ -15,7 +15,7 @@ import ./windows { Window }
 pub type Outcome = picture(Exposure) | strayed(Exposure) | skipped(Obstacle)
 
 // What the controller is about to do for a window.
-pub type Move = turn | visit_lamp(Errand) | give_way
+pub type Move = turn | visit_lamp(VisitReason) | give_way
 
 pub type Event = outcome(Window, Outcome) | move(Window, Move)
 
@@ -73,9 +73,6 @@ fn attempt(edit satellite: Satellite, job: Job, window: Window, reserve: Energy)
   }
 }
 
-// A visit to the lamp that's planned for a window, and when it ends.
-data Stay { window: Window, until: Ticks } where until <= window.closes
-
 pub type Flight {
   pub satellite: Satellite,
   agenda: Agenda,
@@ -85,7 +82,7 @@ pub type Flight {
 
   // The last visit to be planned, unless the craft has since set out for a picture. It's kept to,
   // since a new estimate in the middle of a turn may no longer find time for it.
-  stay: Stay? = none,
+  visit: Visit? = none,
   pub readonly is_over: Bool = false,
   padding: [u8; 128] = [0; 128],  // Scouts are side by side, and mustn't share a cache line.
 }
@@ -144,8 +141,8 @@ fn Flight.step<E>(
   urgent = @agenda.most_urgent(mission, @satellite.now)
   if @waiting is some(window) and urgent == window {
     until = @agenda.next_due() else panic("its must-have is still to come")
-  } else if @stay is some(stay) and urgent == stay.window and @satellite.now < stay.until {
-    until = @next_stop(stay)
+  } else if @visit is some(visit) and urgent == visit.window and @satellite.now < visit.until {
+    until = @next_stop(visit)
   } else if urgent is some(window) {
     match planner.decide(@satellite, window, mission.reserve) {
       :skip(obstacle) => return @finish(mission, window, :skipped(obstacle), report)
@@ -160,11 +157,10 @@ fn Flight.step<E>(
         outcome = @set_out(mission, window, job) else return true
         return @finish(mission, window, outcome, report)
       }
-      :visit_lamp(errand, departure) => {
-        report(:move(window, :visit_lamp(errand)), @satellite)
-        stay = Stay { window, until: departure }
-        @stay = stay
-        until = @next_stop(stay)
+      :visit_lamp(visit) => {
+        report(:move(window, :visit_lamp(visit.reason)), @satellite)
+        @visit = visit
+        until = @next_stop(visit)
       }
     }
   } else {
@@ -178,11 +174,11 @@ fn Flight.step<E>(
   true
 }
 
-// The end of a stay, or else when the next window comes up, which may be more urgent.
-inline fn Flight.next_stop(self, stay: Stay) -> Int {
-  claim result <= stay.window.closes
+// The end of a visit, or else when the next window comes up, which may be more urgent.
+inline fn Flight.next_stop(self, visit: Visit) -> Int {
+  claim result <= visit.window.closes
 
-  min(stay.until, @agenda.next_due(only_musts: stay.window.is_must) else stay.until)
+  min(visit.until, @agenda.next_due(only_musts: visit.window.is_must) else visit.until)
 }
 
 // Every attempt at a picture starts here.
@@ -201,7 +197,7 @@ inline fn Flight.set_out(edit self, mission: Mission, window: Window, job: Job) 
     @agenda.has_time_for_musts(mission, job.latest + job.shot.exposure)
   }
 
-  @stay = none
+  @visit = none
   attempt(edit @satellite, job, window, mission.reserve)
 }
 

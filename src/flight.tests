@@ -520,7 +520,7 @@ test "with time and charge for it, no ordinary window costs a must-have its pict
 }
 
 test "windows that come up and wait their turn change nothing for those ahead of them" {
-  var rng = random.new(each(0..4)), errands = List<Errand>()
+  var rng = random.new(each(0..4)), reasons = List<VisitReason>()
   for _ in 0..100 {
     are_musts = rng.below(2) == 0
     var text = """
@@ -544,11 +544,11 @@ test "windows that come up and wait their turn change nothing for those ahead of
 
     expect fly(parse(text)).all.filter(record => record.position < 2) == alone
     for record in alone {
-      if record.event is :move(_, :visit_lamp(errand)) { errands.push_unique(errand) }
+      if record.event is :move(_, :visit_lamp(reason)) { reasons.push_unique(reason) }
     }
   }
 
-  expect errands.size == Errand.all.size
+  expect reasons.size == VisitReason.all.size
 }
 
 test "a more urgent window that's lost as soon as it comes up doesn't change the plan" {

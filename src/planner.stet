@@ -9,10 +9,12 @@ import ./steering { cruise_rate, stopping_ticks }
 import ./units { Energy, Ticks, degree_per_second, ticks_per_second }
 import ./windows { Window }
 
-// Why the craft goes to the lamp first.
-pub type Errand = recharge | shed | fix_heading | slow_down | wait_for_lamp
+pub type VisitReason = recharge | shed | fix_heading | slow_down | wait_for_lamp
 
-pub type Decision = shoot(Job) | visit_lamp(Errand, until: Ticks) | skip(Obstacle)
+// A trip to the lamp, to get ready for a window. The craft rests there until the given time.
+pub data Visit { window: Window, reason: VisitReason, until: Ticks } where until <= window.closes
+
+pub type Decision = shoot(Job) | visit_lamp(Visit) | skip(Obstacle)
 
 // Whether the lamp is lit whenever a job's shutter may open.
 fn starts_in_light(satellite: Satellite, job: Job) -> Bool {
@@ -103,7 +105,7 @@ fn wait_for_wheel(
   window: Window,
   obstacle: Obstacle,
   reserve: Energy,
-) -> (Errand, Int)? {
+) -> (VisitReason, Int)? {
   if not is_wheel_crowded(satellite.believed_momentum()) { return none }
   if satellite.craft.is_stranded() or not can_stop(satellite) { return none }
 
@@ -117,11 +119,11 @@ fn wait_for_wheel(
   (:recharge, try ready_without_moving(satellite, window, reserve))
 }
 
-fn visit_lamp(satellite: Satellite, errand: Errand, until: Ticks) -> Decision {
+fn visit_lamp(satellite: Satellite, window: Window, reason: VisitReason, until: Ticks) -> Decision {
   // Losing speed is all that can make a craft ready in an eclipse.
   spell = satellite.craft.spell
-  is_waiting = not spell.is_lit and (errand is not :shed | :slow_down or spell.end == until)
-  :visit_lamp(if is_waiting { :wait_for_lamp } else { errand }, until)
+  is_waiting = not spell.is_lit and (reason is not :shed | :slow_down or spell.end == until)
+  :visit_lamp(Visit { window, reason: if is_waiting { :wait_for_lamp } else { reason }, until })
 }
 
 // Gives up on a window, unless there's a reason and time to look at it again.
@@ -135,30 +137,35 @@ fn skip_or_wait(
 
   next_look = satellite.now + stopping_ticks(satellite.believed_rate) + ticks_per_second
   if next_look > window.last_start() { return :skip(obstacle) }
-  if may_pass(satellite, obstacle) { return :visit_lamp(:slow_down, next_look) }
+  if may_pass(satellite, obstacle) {
+    return :visit_lamp(Visit { window, reason: :slow_down, until: next_look })
+  }
 
-  (errand, soonest) =
+  (reason, soonest) =
     wait_for_wheel(satellite, window, obstacle, reserve) else return :skip(obstacle)
   until = min(max(soonest, next_look), window.last_start())
-  visit_lamp(satellite, errand, min(until, satellite.craft.spell.end else until))
+  visit_lamp(satellite, window, reason, min(until, satellite.craft.spell.end else until))
 }
 
 // Goes to the lamp if there's a reason to and there's time.
-fn errand_for(
+fn visit_in_time(
   satellite: Satellite,
   window: Window,
   reserve: Energy,
-  other_errand: Errand?,
+  other_reason: VisitReason?,
 ) -> Decision? {
   must_shed = must_shed_first(satellite.craft.rig, satellite.believed_momentum())
-  errand = if must_shed { Errand.shed } else { try other_errand }
-  until = try ready_after_visit(satellite, window, reserve, needs_fix: errand is :fix_heading)
-  visit_lamp(satellite, errand, until)
+  reason = if must_shed { VisitReason.shed } else { try other_reason }
+  until = try ready_after_visit(satellite, window, reserve, needs_fix: reason is :fix_heading)
+  visit_lamp(satellite, window, reason, until)
 }
 
 pub inline fn decide(satellite: Satellite, window: Window, reserve: Energy) -> Decision {
   claim if result is :shoot(job) { is_allowed(job, satellite, window, reserve) }
-  claim if result is :visit_lamp(_, until) { satellite.now < until <= window.closes }
+  claim if result is :visit_lamp(visit) {
+    visit.window == window and satellite.now < visit.until <= window.closes
+  }
+
   claim if result is :skip(:reserve(needed, _, spare)) {
     spare == satellite.craft.charge - reserve and needed > spare
   }
@@ -166,11 +173,11 @@ pub inline fn decide(satellite: Satellite, window: Window, reserve: Energy) -> D
   claim never allocates
 
   job = direct_job(satellite, window, reserve) catch obstacle {
-    errand: Errand? = if obstacle is :reserve(_, _, _) { :recharge } else { none }
-    return errand_for(satellite, window, reserve, errand)
+    reason: VisitReason? = if obstacle is :reserve(_, _, _) { :recharge } else { none }
+    return visit_in_time(satellite, window, reserve, reason)
       else skip_or_wait(satellite, window, obstacle, reserve)
   }
 
-  errand: Errand? = if needs_fix(satellite, job) { :fix_heading } else { none }
-  errand_for(satellite, window, reserve, errand) else :shoot(job)
+  reason: VisitReason? = if needs_fix(satellite, job) { :fix_heading } else { none }
+  visit_in_time(satellite, window, reserve, reason) else :shoot(job)
 }

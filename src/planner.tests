@@ -31,7 +31,8 @@ test "a cost may use everything above the reserve, and nothing more" {
 test "one visit to the lamp charges enough, if the window is long enough for it" {
   var satellite = launch(heading: each(0, 90, 180), joules: 30)
   window = window_at(90, 0, 100)
-  :visit_lamp(:recharge, until) = decide(satellite, window, reserve) else panic("it should charge")
+  :visit_lamp(Visit { reason: :recharge, until, .. }) =
+    decide(satellite, window, reserve) else panic("it should charge")
   satellite.rest(until, reserve)
   expect decide(satellite, window, reserve) is :shoot(_)
 }
@@ -46,12 +47,15 @@ test "a target is skipped at once if waiting could never pay for it" {
 }
 
 test "a tumble is stopped first, which takes time, and fans or friction" {
-  expect decide(launch(spin: 120), window_at(90, 0, 100), reserve) is :visit_lamp(:shed, _)
-  expect decide(launch(spin: 120), window_at(90, 0, 30), reserve) is :visit_lamp(:slow_down, _)
+  expect decide(launch(spin: 120), window_at(90, 0, 100), reserve)
+    is :visit_lamp(Visit { reason: :shed, .. })
+  expect decide(launch(spin: 120), window_at(90, 0, 30), reserve)
+    is :visit_lamp(Visit { reason: :slow_down, .. })
   expect decide(launch(spin: 120), window_at(90, 0, 10), reserve) == :skip(:wheel_too_fast)
 
   fanless = launch(Rig { ..desk, has_fans: false }, spin: 120)
-  expect decide(fanless, window_at(90, 0, 100), reserve) is :visit_lamp(:slow_down, _)
+  expect decide(fanless, window_at(90, 0, 100), reserve)
+    is :visit_lamp(Visit { reason: :slow_down, .. })
 
   unstoppable = launch(Rig { ..desk, has_fans: false, has_friction: false }, spin: 120)
   expect decide(unstoppable, window_at(90, 0, 100), reserve) == :skip(:wheel_too_fast)
@@ -62,7 +66,8 @@ test "after a long time in the dark, the craft looks at the lamp first if it has
   shot = Shot { ..window_at(180, 0, 0).shot, exposure: seconds(40) }
   _ = satellite.photograph(Job { shot, earliest: 0, latest: 0 })
 
-  expect decide(satellite, window_at(170, 40, 100), reserve) is :visit_lamp(:fix_heading, _)
+  expect decide(satellite, window_at(170, 40, 100), reserve)
+    is :visit_lamp(Visit { reason: :fix_heading, .. })
   expect decide(satellite, window_at(170, 40, 50), reserve) is :shoot(_)
 
   // The lamp will come into view on the way to this one.

@@ -4,7 +4,7 @@ import ./craft { Craft }
 import ./fixtures { parse }
 import ./flight { Outcome }
 import ./giving_way { leaves_no_charge_for, leaves_no_time_for, should_yield_time_to }
-import ./planner
+import ./planner { Visit }
 import ./windows { Window }
 
 // The plain version, with no scouts and no tape.
@@ -58,8 +58,8 @@ fn plain_fly(mission: Mission, report: fn(Event, Satellite)) -> Satellite {
           :unsettled => continue
         }
       }
-      :visit_lamp(errand, until) => {
-        report(:move(window, :visit_lamp(errand)), satellite)
+      :visit_lamp(Visit { reason, until, .. }) => {
+        report(:move(window, :visit_lamp(reason)), satellite)
         visit = (window, until)
         continue
       }
