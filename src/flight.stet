@@ -78,7 +78,7 @@ pub type Flight {
   agenda: Agenda,
 
   // The most urgent of the ordinary windows that wait for the next must-have to be settled.
-  waiting: Window? = none,
+  held_for_must: Window? = none,
 
   // The last visit to be planned, unless the craft has since set out for a picture. It's kept to,
   // since a new estimate in the middle of a turn may no longer find time for it.
@@ -137,36 +137,35 @@ fn Flight.step<E>(
 
   claim never uses Satellite.photograph except [Flight.set_out]
 
-  var until = 0
   urgent = @agenda.most_urgent(mission, @satellite.now)
-  if @waiting is some(window) and urgent == window {
-    until = @agenda.next_due() else panic("its must-have is still to come")
-  } else if @visit is some(visit) and urgent == visit.window and @satellite.now < visit.until {
-    until = @next_stop(visit)
-  } else if urgent is some(window) {
+  if urgent is some(window) and not @is_waiting(window) {
     match planner.decide(@satellite, window, mission.reserve) {
-      :skip(obstacle) => return @finish(mission, window, :skipped(obstacle), report)
-      :shoot(job) if gives_way(@satellite, @agenda, mission, window, job) is some(how_long) => {
-        report(:move(window, :give_way), @satellite)
-        if how_long is :until_must_is_settled { @waiting = window }
-        until = @agenda.next_due(only_musts: window.is_must) else panic("there's a later window")
-      }
-      :shoot(job) => {
-        if job.latest + job.shot.exposure > cutoff { return false }
-        report(:move(window, :turn), @satellite)
-        outcome = @set_out(mission, window, job) else return true
-        return @finish(mission, window, outcome, report)
+      :skip(obstacle) => {
+        @finish(mission, window, :skipped(obstacle), report)
+        return true
       }
       :visit_lamp(visit) => {
         report(:move(window, :visit_lamp(visit.reason)), @satellite)
         @visit = visit
-        until = @next_stop(visit)
+      }
+      :shoot(job) if gives_way(@satellite, @agenda, mission, window, job) is some(how_long) => {
+        report(:move(window, :give_way), @satellite)
+        if how_long is :until_must_is_settled { @held_for_must = window }
+      }
+      :shoot(job) => {
+        if job.latest + job.shot.exposure > cutoff { return false }
+        report(:move(window, :turn), @satellite)
+        if @set_out(mission, window, job) is some(outcome) {
+          @finish(mission, window, outcome, report)
+        }
+
+        return true
       }
     }
-  } else {
-    until = @agenda.next_due() else return false
   }
 
+  // Whatever the craft is waiting for, it rests meanwhile.
+  until = @end_of_rest(urgent) else return false
   proof if (old @agenda).accounts_for(mission) { is_due_before_the_end(@agenda, mission) }
   prove if (old @agenda).accounts_for(mission) { until <= mission.length }
   if until > cutoff { return false }
@@ -174,11 +173,28 @@ fn Flight.step<E>(
   true
 }
 
-// The end of a visit, or else when the next window comes up, which may be more urgent.
-inline fn Flight.next_stop(self, visit: Visit) -> Int {
-  claim result <= visit.window.closes
+// When the visit to the lamp for this window ends, if one is under way.
+inline fn Flight.end_of_visit(self, window: Window) -> Ticks? {
+  claim if result is some(until) { until <= window.closes }
 
-  min(visit.until, @agenda.next_due(only_musts: visit.window.is_must) else visit.until)
+  visit = try @visit
+  if visit.window == window and @satellite.now < visit.until { visit.until } else { none }
+}
+
+// Whether an earlier decision to wait still stands, so that the window isn't planned again.
+inline fn Flight.is_waiting(self, window: Window) -> Bool {
+  @held_for_must == window or @end_of_visit(window) is not none
+}
+
+// A rest lasts until the next window comes up that may be more urgent, or the most urgent one's
+// visit ends if that's sooner. It's none if there are no more windows.
+inline fn Flight.end_of_rest(self, urgent: Window?) -> Int? {
+  window = urgent else return @agenda.next_due()
+
+  // Only another must-have can be more urgent than a must-have.
+  next_due = @agenda.next_due(only_musts: window.is_must)
+  if @end_of_visit(window) is some(until) { return min(until, next_due else until) }
+  next_due else panic("it gave way to a window that's still to come")
 }
 
 // Every attempt at a picture starts here.
@@ -208,18 +224,17 @@ inline fn Flight.finish<E>(
   window: Window,
   outcome: Outcome,
   report: fn(Event, Satellite) fails E,
-) -> Bool {
+) {
   proved require outcome.is_true(window, @satellite),
     outcome.heeds_reserve(@satellite, mission.reserve)
   proved require @agenda.is_most_urgent(window)
   proved require if @agenda.accounts_for(mission) { mission.has_window(window) }
-  claim if succeeds { result and @listed() == (old self).listed() + [window] }
+  claim if succeeds { @listed() == (old self).listed() + [window] }
   claim if succeeds and (old @agenda).accounts_for(mission) { @agenda.accounts_for(mission) }
 
   report(:outcome(window, outcome), @satellite)
   @agenda.finish_most_urgent(mission)
-  if window.is_must { @waiting = none }
-  true
+  if window.is_must { @held_for_must = none }
 }
 
 pub fn Flight.fly_steps<E>(
