@@ -71,20 +71,26 @@ inline fn Chart.phase_of(self, band: Size, root: F64) -> F32 {
 }
 
 // Where a stop is on a chart, and what's added to each root to make the craft's next rate.
-pub data Entry { band: Band, phase: F32, offset: Offset, drift: Drift, has_friction: Bool }
+pub data Placement {
+  band: Band,
+  phase: F32,
+  root_to_rate: RootToRate,
+  drift: Drift,
+  has_friction: Bool,
+}
 
 type Band = Int where 0 <= it < longest_stop
-type Offset = Int where -30_000 <= it <= 30_000
+type RootToRate = Int where -30_000 <= it <= 30_000
 
-pub spec fn Entry.suits(self, course: Course) -> Bool {
-  @offset == course.push - course.drift
+pub spec fn Placement.suits(self, course: Course) -> Bool {
+  @root_to_rate == course.push - course.drift
     and @drift == course.drift
     and @has_friction == course.has_friction
 }
 
 // Finds the stop that starts with this error. Also returns how many ticks it takes to get down to
 // `least_error` or the end of the curve, which may be a few too many.
-pub inline fn Chart.enter(self, course: Course, error: Int, least_error: Int) -> (Entry, Size) {
+pub inline fn Chart.place(self, course: Course, error: Int, least_error: Int) -> (Placement, Size) {
   require easing_distance < error < braking_distance
   claim result.0.band + result.1 <= longest_stop and result.0.suits(course)
 
@@ -98,7 +104,16 @@ pub inline fn Chart.enter(self, course: Course, error: Int, least_error: Int) ->
   }
 
   Course { push, drift, has_friction, .. } = course
-  (Entry { band, phase: @phase_of(band, root), offset: push - drift, drift, has_friction }, ticks)
+  (
+    Placement {
+      band,
+      phase: @phase_of(band, root),
+      root_to_rate: push - drift,
+      drift,
+      has_friction,
+    },
+    ticks,
+  )
 }
 
 // The ticks of one stop. A tick's root is `guesses[n]` if its error is at least `thresholds[n]`,
@@ -132,14 +147,14 @@ inline fn threshold(root: Root) -> u32 {
 pub inline fn nearness(guess: Root) -> i32 { (guess - (guess >> 3)) >> 14 }
 
 // Predicts the row of ticks that starts at `at`.
-pub inline fn Stop.predict(edit self, chart: Chart, entry: Entry, at: Size) {
-  require entry.band + at + row_size <= padded
-  proved require @is_predicted(entry, at)
-  claim @is_predicted(entry, at + row_size) and @errors == old @errors
+pub inline fn Stop.predict(edit self, chart: Chart, placement: Placement, at: Size) {
+  require placement.band + at + row_size <= padded
+  proved require @is_predicted(placement, at)
+  claim @is_predicted(placement, at + row_size) and @errors == old @errors
   claim every n in 0..at { @has_prediction_of(old self, n) }
 
-  Entry { band, phase, has_friction, .. } = entry
-  (offset, drift) = (i32(entry.offset), i32(entry.drift))
+  Placement { band, phase, has_friction, .. } = placement
+  (root_to_rate, drift) = (i32(placement.root_to_rate), i32(placement.drift))
   friction_mask = if has_friction { i32(-1) } else { i32(0) }
   var guesses: [Root; row_size] = [0; row_size], thresholds = [u32(0); row_size]
   var pivots = [u32(0); row_size], landings = [u32(0); row_size]
@@ -151,7 +166,7 @@ pub inline fn Stop.predict(edit self, chart: Chart, entry: Entry, at: Size) {
 
   for k in 0..row_size { thresholds[k] = threshold(guesses[k]) }
   for k in 0..row_size {
-    driven = guesses[k] + offset
+    driven = guesses[k] + root_to_rate
     raised = (driven + (friction_divisor - 1)) & friction_mask
     step = driven - (raised >> friction_bits) + drift
 
@@ -162,7 +177,7 @@ pub inline fn Stop.predict(edit self, chart: Chart, entry: Entry, at: Size) {
   }
 
   prove every k in 0..row_size {
-    is_prediction(entry, guesses[k], thresholds[k], pivots[k], landings[k])
+    is_prediction(placement, guesses[k], thresholds[k], pivots[k], landings[k])
   }
 
   for k in 0..row_size { @guesses[at + k] = guesses[k] }

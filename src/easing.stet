@@ -15,8 +15,9 @@ import ./steering {
 const longest_leg = 256
 const top_drag = drag(top_easing_rate + 2 * top_torque)
 
-// `step` is the believed rate, and `left` is how many more ticks may run.
-type State {
+// The variables of this file's loops. `step` is the believed rate, and `left` is how many more
+// ticks may run.
+type Approach {
   error: Int,
   step: Int,
   position: u32,
@@ -26,10 +27,10 @@ type State {
   limit: ProofOnly<Int>,  // what `left` started as
 }
 
-spec fn State.ticks(self) -> Int { @limit - @left }
+spec fn Approach.ticks(self) -> Int { @limit - @left }
 
-// Whether this is the state that the course has after its ticks, which all started in this zone.
-spec fn State.is_on(self, course: Course, sunlight: Sunlight) -> Bool {
+// Whether this is just what the course has after its ticks, which all started in this zone.
+spec fn Approach.is_on(self, course: Course, sunlight: Sunlight) -> Bool {
   point = course.after(@ticks())
   0 <= @left <= @limit
     and @error == point.error
@@ -43,7 +44,7 @@ spec fn State.is_on(self, course: Course, sunlight: Sunlight) -> Bool {
 }
 
 // `driven` is the believed rate once the torque has acted, and before the fans and friction have.
-inline fn State.tick(
+inline fn Approach.add_tick(
   edit self,
   course: Course,
   sunlight: Sunlight,
@@ -74,7 +75,7 @@ inline fn forward_drag(course: Course, driven: Int) -> Int {
 }
 
 // The craft comes off the braking curve too fast for the torque to keep up.
-inline fn State.slow_down(edit self, course: Course, sunlight: Sunlight, least_error: Size) {
+inline fn Approach.slow_down(edit self, course: Course, sunlight: Sunlight, least_error: Size) {
   spec must_be_unsettled = least_error >= settled_error
   proved require @is_on(course, sunlight), least_error >= dead_band, @ticks() == 0
   claim @is_on(course, sunlight) and @limit == old @limit
@@ -83,13 +84,13 @@ inline fn State.slow_down(edit self, course: Course, sunlight: Sunlight, least_e
   while @left > 0 and least_error < @error <= easing_distance {
     driven = @step - top_torque
     if driven <= @error / easing or driven + course.push <= course.drift { return }
-    @tick(course, sunlight, -top_torque, driven, forward_drag(course, driven))
+    @add_tick(course, sunlight, -top_torque, driven, forward_drag(course, driven))
   }
 }
 
 // Runs while the error is in a range outside the dead band, the craft goes forward and the
 // controller gets the rate that it wants. It leaves the last of a slow approach to `ease`.
-inline fn State.glide(edit self, course: Course, sunlight: Sunlight, least: Int, most: Int) {
+inline fn Approach.close_in(edit self, course: Course, sunlight: Sunlight, least: Int, most: Int) {
   spec stays_unsettled =
     (least > settled_error or most < -settled_error) and course.is_unsettled_for((old self).ticks())
   proved require @is_on(course, sunlight), -easing_distance <= least, most <= easing_distance
@@ -104,7 +105,7 @@ inline fn State.glide(edit self, course: Course, sunlight: Sunlight, least: Int,
     torque = wanted - @step
     slowing = forward_drag(course, wanted)
     if not -top_torque <= torque <= top_torque or torque == slowing { return }
-    @tick(course, sunlight, torque, wanted, slowing)
+    @add_tick(course, sunlight, torque, wanted, slowing)
   }
 }
 
@@ -126,7 +127,7 @@ pub fn ease(course: Course, sunlight: Sunlight, stops_when_settled: Bool) -> Leg
   limit = min(limit, course.fall / (top_drag + max(-push, 0)) + 1)
   limit = min(limit, course.rise / (top_drag + max(push, 0)) + 1)
 
-  var state = State {
+  var approach = Approach {
     error: course.error,
     step: course.rate + drift,
     position: course.slice_position,
@@ -137,18 +138,18 @@ pub fn ease(course: Course, sunlight: Sunlight, stops_when_settled: Bool) -> Leg
 
   // The usual ticks have loops of their own, in which nothing but the end depends on a comparison.
   least_error = if stops_when_settled { settled_error } else { dead_band }
-  state.slow_down(course, sunlight, least_error)
+  approach.slow_down(course, sunlight, least_error)
   loop {
-    // The state is what the ticks so far would have given, one at a time.
-    invariant state.is_on(course, sunlight) and state.limit == limit
-    invariant if stops_when_settled { course.is_unsettled_for(state.ticks()) }
+    // It's where the ticks so far would have led, one at a time.
+    invariant approach.is_on(course, sunlight) and approach.limit == limit
+    invariant if stops_when_settled { course.is_unsettled_for(approach.ticks()) }
 
-    state.glide(course, sunlight, least_error + 1, easing_distance)
+    approach.close_in(course, sunlight, least_error + 1, easing_distance)
     if push > 0 {
-      state.glide(course, sunlight, -easing_distance, -least_error - 1)
+      approach.close_in(course, sunlight, -easing_distance, -least_error - 1)
     }
 
-    State { error, step, left, .. } = state
+    Approach { error, step, left, .. } = approach
     if left == 0 or not -easing_distance <= error <= easing_distance { break }
     if stops_when_settled and is_settled(error, step) { break }
     wanted = easing_rate(error)
@@ -156,10 +157,10 @@ pub fn ease(course: Course, sunlight: Sunlight, stops_when_settled: Bool) -> Leg
     slowing = if course.has_friction { drag(step + torque + push - drift) } else { 0 }
     if torque + push == slowing and (step == 0 or wanted == 0) { break }
     if is_creeping(step - drift, torque, push, course.has_friction) { break }
-    state.tick(course, sunlight, torque, step + torque, slowing)
+    approach.add_tick(course, sunlight, torque, step + torque, slowing)
   }
 
-  (ticks, rate) = (limit - state.left, state.step - drift)
+  (ticks, rate) = (limit - approach.left, approach.step - drift)
   if ticks == 0 { return none }
   proof if course.is_valid() {
     prove every tick in 0..ticks { course.allows(tick, top_easing_rate) } by {
@@ -181,10 +182,10 @@ pub fn ease(course: Course, sunlight: Sunlight, stops_when_settled: Bool) -> Leg
 
   Leg {
     ticks,
-    travel: course.error - state.error - ticks * drift,
+    travel: course.error - approach.error - ticks * drift,
     rate,
-    torque: state.total_torque,
-    charge: state.charge,
+    torque: approach.total_torque,
+    charge: approach.charge,
   }
 }
 

@@ -3,7 +3,7 @@
 part proofs/path
 
 import ./angle { full_turn, half_turn, slice_bits, slice_size }
-import ./braking as curve { Chart, Entry, Stop, longest_stop, nearness }
+import ./braking as curve { Chart, Placement, Stop, longest_stop, nearness }
 import ./course { Course, Power, Sunlight, momentum_goes_one_way, row_size, top_rate, wraps_around }
 import ./craft {
   Leg, after_friction, drag, fan_torque, friction_bits, friction_divisor, power_for,
@@ -319,7 +319,7 @@ inline fn Path.brake(edit self, course: Course, edit progress: Progress) {
 
   room = progress.reach - progress.travel
   chart = @charts[chart_index(course)]
-  (entry, to_go) = chart.enter(course, error, error - room)
+  (placement, to_go) = chart.place(course, error, error - room)
   most_ticks = min(to_go, progress.limit - progress.ticks)
   var tally = Tally { drifted: [0; row_size], ends: [i32(most_ticks); row_size] }
   for k in 0..row_size {
@@ -328,12 +328,12 @@ inline fn Path.brake(edit self, course: Course, edit progress: Progress) {
 
   // Three rows are worked on at once, so that the vectors are busy while each error waits for the
   // last.
-  @stop.predict(chart, entry, 0)
-  @stop.predict(chart, entry, row_size)
+  @stop.predict(chart, placement, 0)
+  @stop.predict(chart, placement, row_size)
   var excess = @stop.start(error, believed_rate), at: Size = 0
   loop {
     // The predictions are two rows ahead of the errors, and the checks are one row behind.
-    invariant @stop.is_predicted(entry, at + 2 * row_size) and @stop.is_followed(at, excess)
+    invariant @stop.is_predicted(placement, at + 2 * row_size) and @stop.is_followed(at, excess)
     invariant @has_stop(course, progress, tally, max(at - row_size, 0))
 
     @stop.follow(at, edit excess)
@@ -343,7 +343,7 @@ inline fn Path.brake(edit self, course: Course, edit progress: Progress) {
 
     if at + row_size >= most_ticks { break }
     at += row_size
-    @stop.predict(chart, entry, at + row_size)
+    @stop.predict(chart, placement, at + row_size)
   }
 
   @add_braking_row(course, progress, edit tally, at)
@@ -354,7 +354,7 @@ inline fn Path.brake(edit self, course: Course, edit progress: Progress) {
   ticks = Int(count)
   prove ticks <= at + row_size and every k in 0..row_size { ticks <= tally.ends[k] }
 
-  proof brakes(self, course, progress, entry, at + row_size, excess, ticks)
+  proof brakes(self, course, progress, placement, at + row_size, excess, ticks)
   final_error = Int(@stop.errors[ticks + 1])
   rate = Int(@stop.errors[ticks]) - final_error - course.drift
   progress.ticks += ticks

@@ -7,22 +7,28 @@ spec fn is_threshold(root: Int, least: Int) -> Bool {
 }
 
 // How far the controller believes that a tick goes, if it gets the rate that it wants.
-pub spec fn Entry.step_at(self, root: Int) -> Int {
-  after_friction(root + @offset, @has_friction) + @drift
+pub spec fn Placement.step_at(self, root: Int) -> Int {
+  after_friction(root + @root_to_rate, @has_friction) + @drift
 }
 
-spec fn is_prediction(entry: Entry, guess: Int, least: u32, pivot: u32, landing: u32) -> Bool {
-  step = entry.step_at(guess)
+spec fn is_prediction(
+  placement: Placement,
+  guess: Int,
+  least: u32,
+  pivot: u32,
+  landing: u32,
+) -> Bool {
+  step = placement.step_at(guess)
   is_threshold(guess, least)
     and (guess < last_root
       or (landing == (pivot - step).floor_mod(full_turn)
-        and pivot == if entry.step_at(guess - 1) == step { least -% 1000 } else { least }))
+        and pivot == if placement.step_at(guess - 1) == step { least -% 1000 } else { least }))
 }
 
 // Whether this many ticks have been predicted.
-pub spec fn Stop.is_predicted(self, entry: Entry, ticks: Int) -> Bool {
+pub spec fn Stop.is_predicted(self, placement: Placement, ticks: Int) -> Bool {
   ticks <= padded and every n in 0..ticks {
-    is_prediction(entry, @guesses[n], @thresholds[n], @pivots[n], @landings[n])
+    is_prediction(placement, @guesses[n], @thresholds[n], @pivots[n], @landings[n])
   }
 }
 
@@ -74,17 +80,23 @@ proof fn chooses_root(error: u32, guess: Root, least: u32) {
   prove (guess - 1) * (guess - 1) <= 2 * braking * error < (guess + 1) * (guess + 1)
 }
 
-pub proof fn follows_curve(stop: Stop, entry: Entry, ticks: Int, excess: u32, n: Int) {
-  require stop.is_predicted(entry, ticks), stop.is_followed(ticks, excess), 0 <= n < ticks
+pub proof fn follows_curve(stop: Stop, placement: Placement, ticks: Int, excess: u32, n: Int) {
+  require stop.is_predicted(placement, ticks), stop.is_followed(ticks, excess), 0 <= n < ticks
   require easing_distance < stop.errors[n + 1] < braking_distance
   require is_near(stop.errors[n + 1], stop.guesses[n], stop.thresholds[n])
 
   spec error = stop.errors[n + 1]
   claim chosen_root(error, stop.guesses[n], stop.thresholds[n]) == curve_rate(error)
   claim last_root <= curve_rate(error) <= error / easing
-  claim stop.errors[n + 2] == error - entry.step_at(curve_rate(error))
+  claim stop.errors[n + 2] == error - placement.step_at(curve_rate(error))
 
-  prove is_prediction(entry, stop.guesses[n], stop.thresholds[n], stop.pivots[n], stop.landings[n])
+  prove is_prediction(
+    placement,
+    stop.guesses[n],
+    stop.thresholds[n],
+    stop.pivots[n],
+    stop.landings[n],
+  )
   chooses_root(error, stop.guesses[n], stop.thresholds[n])
   prove stop.errors[n + 2] == next_error(error, stop.pivots[n], stop.landings[n])
 }

@@ -106,7 +106,7 @@ proof fn brakes(
   path: Path,
   course: Course,
   progress: Progress,
-  entry: Entry,
+  placement: Placement,
   followed: Int,
   excess: u32,
   ticks: Int,
@@ -115,8 +115,8 @@ proof fn brakes(
   spec point = course.after(progress.ticks + ticks)
   spec errors = path.stop.errors
 
-  require course.is_valid(), entry.suits(course), 0 <= ticks <= min(followed, longest_stop)
-  require path.stop.is_predicted(entry, followed), path.stop.is_followed(followed, excess)
+  require course.is_valid(), placement.suits(course), 0 <= ticks <= min(followed, longest_stop)
+  require path.stop.is_predicted(placement, followed), path.stop.is_followed(followed, excess)
   require progress.travel == first.travel, progress.ticks + ticks <= longest_path
   require errors[1] == first.error, first.error < braking_distance, first.rate.abs() <= top_rate
   require errors[0] == (first.error + first.rate + course.drift).floor_mod(full_turn)
@@ -133,13 +133,13 @@ proof fn brakes(
   if ticks > 0 {
     n = ticks - 1
     last = course.after(progress.ticks + n)
-    brakes(path, course, progress, entry, followed, excess, n)
+    brakes(path, course, progress, placement, followed, excess, n)
     prove path.has_checked(course, progress, n)
-    curve.follows_curve(path.stop, entry, followed, excess, n)
+    curve.follows_curve(path.stop, placement, followed, excess, n)
     root = curve_rate(last.error)
     prove path.torques[progress.ticks + n] == root - last.rate - course.drift
     prove course.torque_in(progress.ticks + n) == root - last.rate - course.drift
-    prove point.rate + course.drift == entry.step_at(root)
+    prove point.rate + course.drift == placement.step_at(root)
   }
 }
 
