@@ -135,6 +135,18 @@ pub fn drag(rate: Int) -> Int {
   if rate > 0 { -(-rate >> friction_bits) } else { rate >> friction_bits }
 }
 
+// What the turntable takes from a rate in one tick, which is nothing with friction off.
+pub inline fn drag_if(has_friction: Bool, rate: Int) -> Int {
+  if has_friction { drag(rate) } else { 0 }
+}
+
+// The tightest loops only go forward, and there `drag_if` is
+// `(rate + friction_divisor - 1) >> this`. Shifting by 63 leaves nothing of a positive Int, so one
+// loop serves with friction or without, and has no branch for it.
+pub inline fn forward_drag_shift(has_friction: Bool) -> Int {
+  if has_friction { friction_bits } else { 63 }
+}
+
 // What's left of a rate after one tick of friction, if there is any.
 pub spec fn after_friction(rate: Int, has_friction: Bool) -> Int {
   lost = (rate.abs() + friction_divisor - 1) / friction_divisor
@@ -170,12 +182,16 @@ pub spec fn Rig.impulse(
   (Int(heading.steps) % friction_divisor + ticks * rate).floor_div(friction_divisor)
 }
 
+// A craft creeps while it follows its gyro's drift against friction: it's all but still, and the
+// motor only cancels the drag. The flywheel then gives less than the motor's torque, for the reason
+// at `Rig.impulse`. So a shortcut that adds up torques has to stop short of any such tick.
 pub inline fn is_creeping(rate: Int, torque: Int, push: Int, has_friction: Bool) -> Bool {
   claim result == creeps(rate, torque, push, has_friction)
 
   rate.abs() <= top_creep and torque == drag(rate + torque) and push == 0 and has_friction
 }
 
+// What the flywheel gives up in these ticks, which is their torques unless the craft creeps.
 pub inline fn Rig.motor_impulse(
   self,
   heading: Angle,
@@ -238,7 +254,7 @@ pub inline fn Craft.tick(edit self, command: Command) -> Bool {
   }
 
   @charge = balance.clamp(0, @rig.capacity)  // A full battery wastes what's left over.
-  if @rig.has_friction { @rate -= drag(@rate) }
+  @rate -= drag_if(@rig.has_friction, @rate)
   @heading = @heading.turned(@rate)
   is_powered
 }
@@ -246,7 +262,7 @@ pub inline fn Craft.tick(edit self, command: Command) -> Bool {
 // Whether a powered tick would leave the rate as it is, if the flywheel has room.
 pub fn Craft.is_steady(self, command: Command) -> Bool {
   change = command.torque + @rig.push(command.fans)
-  change == if @rig.has_friction { drag(@rate + change) } else { 0 }
+  change == drag_if(@rig.has_friction, @rate + change)
 }
 
 // How many of these ticks can each take a step, and stay within `room` all told.

@@ -49,6 +49,12 @@ test "friction brings a coasting craft to a complete stop" {
   expect craft.rate == 0 and craft.wheel == 0
 }
 
+test "the shift gives a craft that's going forward its drag, with friction or without" (rate: u32) {
+  has_friction = each(false, true)
+  expect (Int(rate) + friction_divisor - 1) >> forward_drag_shift(has_friction)
+    == drag_if(has_friction, rate)
+}
+
 test "fans push on the room, and not on the flywheel" {
   var craft = Craft(Rig { ..ideal_rig, has_fans: true }, dark, 0, 100 * joule)
   craft.run(Command { fans: :clockwise }, 1)

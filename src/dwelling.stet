@@ -36,7 +36,7 @@ inline fn Satellite.dwell(edit self, bearing: Angle, most_ticks: Ticks) -> Size 
     wanted = easing_rate(error)
     torque = wanted - drift - rate
     if torque.abs() > top_torque { break }
-    next = wanted - drift - if @craft.rig.has_friction { drag(wanted - drift) } else { 0 }
+    next = wanted - drift - drag_if(@craft.rig.has_friction, wanted - drift)
     step = next + drift
 
     // Once the rate is steady, the ticks are alike until the error leaves the dead band.

@@ -3,8 +3,8 @@
 import ./angle { slice_bits }
 import ./course { Course, Sunlight, momentum_goes_one_way, top_easing_rate }
 import ./craft {
-  Leg, Torque, after_friction, drag, friction_bits, friction_divisor, is_creeping, motor_power,
-  top_torque,
+  Leg, Torque, after_friction, drag, drag_if, forward_drag_shift, friction_divisor, is_creeping,
+  motor_power, top_torque,
 }
 import ./steering {
   dead_band, easing, easing_bits, easing_distance, easing_rate, is_settled, settled_error,
@@ -68,9 +68,9 @@ inline fn Approach.add_tick(
   @left -= 1
 }
 
-// The drag on a craft that's going forward.
+// `drag_if` for a craft that's going forward.
 inline fn forward_drag(course: Course, driven: Int) -> Int {
-  shift = if course.has_friction { friction_bits } else { 63 }
+  shift = forward_drag_shift(course.has_friction)
   (driven + (course.push - course.drift + friction_divisor - 1)) >> shift
 }
 
@@ -88,6 +88,12 @@ inline fn Approach.slow_down(edit self, course: Course, sunlight: Sunlight, leas
   }
 }
 
+// `close_in` only runs while the rate that's wanted is this much more than the drift and the fans
+// take away. Anything above 0 keeps the craft going forward, as `forward_drag` needs. This also
+// outweighs the drag, which is at most 10 at such rates, so that the error shrinks in every tick. A
+// craft that's come to a standstill is left to `Satellite.hold`, which is far quicker at that.
+const least_headway = 16
+
 // Runs while the error is in a range outside the dead band, the craft goes forward and the
 // controller gets the rate that it wants. It leaves the last of a slow approach to `ease`.
 inline fn Approach.close_in(edit self, course: Course, sunlight: Sunlight, least: Int, most: Int) {
@@ -98,12 +104,15 @@ inline fn Approach.close_in(edit self, course: Course, sunlight: Sunlight, least
   claim @is_on(course, sunlight) and @limit == old @limit
   claim if stays_unsettled { course.is_unsettled_for(@ticks()) }
 
-  lowest = max(least, easing * (max(course.drift, 0) - course.push + 16))
+  lowest = max(least, easing * (max(course.drift, 0) - course.push + least_headway))
   rounding = if most < 0 { easing - 1 } else { 0 }
   while @left > 0 and lowest <= @error <= most {
     wanted = (@error + rounding) >> easing_bits
     torque = wanted - @step
     slowing = forward_drag(course, wanted)
+
+    // If the torque only cancels the drag, the craft may be creeping, and then `total_torque` isn't
+    // what the flywheel gives. This is the cheap part of `is_creeping`, and `ease` asks the rest.
     if not -top_torque <= torque <= top_torque or torque == slowing { return }
     @add_tick(course, sunlight, torque, wanted, slowing)
   }
@@ -154,7 +163,10 @@ pub fn ease(course: Course, sunlight: Sunlight, stops_when_settled: Bool) -> Leg
     if stops_when_settled and is_settled(error, step) { break }
     wanted = easing_rate(error)
     torque = (wanted - step).clamp(-top_torque, top_torque)
-    slowing = if course.has_friction { drag(step + torque + push - drift) } else { 0 }
+    slowing = drag_if(course.has_friction, step + torque + push - drift)
+
+    // `Satellite.hold` is quicker at steady ticks, and a leg can't have one in which the craft
+    // creeps.
     if torque + push == slowing and (step == 0 or wanted == 0) { break }
     if is_creeping(step - drift, torque, push, course.has_friction) { break }
     approach.add_tick(course, sunlight, torque, step + torque, slowing)

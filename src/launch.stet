@@ -1,6 +1,6 @@
 // Most turns start from a held bearing, at full torque, and so they all start alike.
 import ./course { Course, row_size }
-import ./craft { Torque, after_friction, drag, top_torque }
+import ./craft { Torque, after_friction, drag_if, top_torque }
 import ./satellite { Drift }
 import ./steering { braking, cruise_rate, easing_distance, wanted_torque }
 
@@ -62,7 +62,7 @@ pub fn Launch.new(course: Course) -> Launch {
   var least_errors = [u32.max_value(); longest_launch]
 
   // To hold a bearing, the controller cancels what the gyro shows.
-  var rate = -course.drift - if course.has_friction { drag(-course.drift) } else { 0 }
+  var rate = -course.drift - drag_if(course.has_friction, -course.drift)
   var travel = 0
   for tick in 0..longest_launch {
     invariant if tick == 0 {
@@ -83,7 +83,7 @@ pub fn Launch.new(course: Course) -> Launch {
     }
 
     rate += top_torque + course.push
-    if course.has_friction { rate -= drag(rate) }
+    rate -= drag_if(course.has_friction, rate)
     travel += rate
   }
 

@@ -6,7 +6,7 @@ import ./angle { full_turn, half_turn, slice_bits, slice_size }
 import ./braking as curve { Chart, Placement, Stop, longest_stop, nearness }
 import ./course { Course, Power, Sunlight, momentum_goes_one_way, row_size, top_rate, wraps_around }
 import ./craft {
-  Leg, after_friction, drag, fan_torque, friction_bits, friction_divisor, power_for,
+  Leg, after_friction, drag, drag_if, fan_torque, forward_drag_shift, friction_divisor, power_for,
   top_motor_power, top_torque,
 }
 import ./launch { Launch, can_speed_up, follows_launch, gets_full_torque, longest_launch }
@@ -107,7 +107,7 @@ inline fn Path.ramp(edit self, course: Course, edit progress: Progress, torque: 
   // The next rate before friction, plus what makes its drag round up. Only this carries over from
   // one tick's drag to the next, which keeps the chain short.
   offset = change + friction_divisor - 1
-  shift = if course.has_friction { friction_bits } else { 63 }
+  shift = forward_drag_shift(course.has_friction)
   var raised = rate + offset
   while ticks < limit
       and travel <= reach
@@ -207,7 +207,7 @@ inline fn Path.cruise(edit self, course: Course, edit progress: Progress) {
   if progress.is_over() or beyond_braking < 0 or first_torque.abs() > top_torque { return }
 
   driven = cruise_rate - course.drift + course.push
-  slowing = if course.has_friction { drag(driven) } else { 0 }
+  slowing = drag_if(course.has_friction, driven)
   rate = driven - slowing
   ticks = min(
     min(beyond_braking / (rate + course.drift), (progress.reach - progress.travel) / rate) + 1,

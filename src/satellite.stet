@@ -14,7 +14,7 @@ import ./course {
   Course, Point, Sunlight, is_sunlight_of, momentum_wobble, top_easing_rate, top_rate,
 }
 import ./craft {
-  Command, Craft, Fans, Leg, Rig, camera_power, drag, motor_power, electronics_power, top_torque,
+  Command, Craft, Fans, Leg, Rig, camera_power, drag_if, motor_power, electronics_power, top_torque,
   top_wheel, fan_power, fan_torque, after_friction, power_for, top_motor_power, peak_power,
   steps_within, impulse_is_between,
 }
