@@ -176,6 +176,86 @@ inline fn Satellite.is_near(self, bearing: Angle) -> Bool {
   @believed_heading.distance_to(bearing) <= easing_distance
 }
 
+// What an order comes to for the ticks just ahead, and how far a shortcut may take it.
+data Stint { bearing: Angle, fans: Fans, leeway: Leeway, stops_when_settled: Bool }
+
+spec fn Stint.task(self) -> Task { Task { bearing: @bearing, fans: @fans } }
+
+// Makes the controller's choices for the next tick of an order, and sees how long they'll stand.
+inline fn Satellite.prepare(edit self, order: Order) -> Stint {
+  spec start = old @state()
+  proved require @now < order.latest, order.earliest <= order.latest
+  claim @state() == start.prepared_for(order) and @craft == old @craft
+  claim result.task() == start.task_for(order) and is_leeway_of(result.leeway, start, order)
+
+  bearing = order.bearing
+  is_early = @now < order.earliest
+  until = if is_early and @is_near(bearing) { order.earliest } else { order.latest }
+  ticks = min(@steady_lamp_ticks(until), @craft.charge / peak_power(false))
+  if not order.is_resting {
+    return Stint { bearing, fans: :off, leeway: Leeway { ticks }, stops_when_settled: not is_early }
+  }
+
+  @is_shedding = @wants_to_shed()
+  Stint {
+    bearing,
+    fans: @resting_fans(order.reserve),
+    leeway: Leeway {
+      ..shedding_leeway(@craft.rig, @is_shedding, @believed_momentum()),
+      ticks: @steady_fan_ticks(ticks, order.reserve),
+    },
+    stops_when_settled: @misses_lamp(),  // It has then lost the lamp.
+  }
+}
+
+// Runs a leg of a turn: its body, or if `is_easing`, its last fifth of a degree. Returns false if
+// it ran no ticks.
+inline fn Satellite.run_leg(edit self, stint: Stint, is_easing: Bool) -> Bool {
+  spec start = old @state()
+  spec task = stint.task()
+  proved require start.charge >= stint.leeway.ticks * task.most_power(start.rig),
+    start.keeps_spell(stint.leeway.ticks)
+  claim if result { is_shortcut(start, task, stint.leeway, @now - old @now) }
+  claim if result and (stint.stops_when_settled or not is_easing) {
+    stays_unsettled(start, task, @now - old @now)
+  }
+
+  claim @state() == if result { start.run(task, @now - old @now) } else { start }
+  claim @craft.launch_momentum == old @craft.launch_momentum
+
+  // Forward is toward the bearing, unless a turn starts out too fast to stop in a tick.
+  Stint { bearing, fans, leeway, stops_when_settled } = stint
+  is_coasting = not is_easing and @craft.rate.abs() > coasting_rate
+  leading = if is_coasting { @craft.rate } else { @believed_heading.offset_to(bearing) }
+  forward = if leading < 0 { -1 } else { 1 }
+  fastest = if is_easing { top_easing_rate } else { top_rate }
+  course = @course(forward, bearing, fans, leeway, fastest) else return false
+
+  sunlight = @sunlights[Int(@craft.spell.is_lit)]
+  found = if is_easing {
+    ease(course, sunlight, stops_when_settled)
+  } else {
+    @path.turn(course, sunlight)
+  }
+
+  leg = found else return false
+  proof {
+    leg_is_a_shortcut(start, task, course, forward, leeway, fastest, sunlight, leg)
+    model.runs_keep_the_rules(start, task, leg.ticks)
+  }
+
+  @follow(forward, leg)
+  true
+}
+
+// Chooses among the three shortcuts. Returns false if none of them ran any ticks.
+inline fn Satellite.take_shortcut(edit self, stint: Stint) -> Bool {
+  // An all but flat battery or a tumble may last for hours, so those are ruled out first.
+  if stint.leeway.ticks == 0 or @craft.rate.abs() > top_rate { return false }
+  if not @is_near(stint.bearing) { return @run_leg(stint, is_easing: false) }
+  @hold(stint.bearing, stint.fans, stint.leeway) or @run_leg(stint, is_easing: true)
+}
+
 // Works on an order for one tick, and as many more as a shortcut can.
 fn Satellite.step(edit self, order: Order) {
   require @now < order.latest, order.earliest <= order.latest
@@ -185,70 +265,12 @@ fn Satellite.step(edit self, order: Order) {
   claim @craft.rig == old @craft.rig and @craft.launch_momentum == old @craft.launch_momentum
 
   spec start = @state()
-  bearing = order.bearing
-  is_early = @now < order.earliest
-  until = if is_early and @is_near(bearing) { order.earliest } else { order.latest }
-  var leeway = Leeway { ticks: min(@steady_lamp_ticks(until), @craft.charge / peak_power(false)) }
-  var fans = Fans.off, stops_when_settled = not is_early
-  if order.is_resting {
-    @is_shedding = @wants_to_shed()
-    fans = @resting_fans(order.reserve)
-    ticks = @steady_fan_ticks(leeway.ticks, order.reserve)
-    leeway = Leeway { ..shedding_leeway(@craft.rig, @is_shedding, @believed_momentum()), ticks }
-    stops_when_settled = @misses_lamp()  // It has then lost the lamp.
-  }
-
-  spec state = @state()
-  spec task = Task { bearing, fans }
-  prove state == start.prepared_for(order) and task == start.task_for(order)
-  prove is_leeway_of(leeway, start, order)
-
-  light = Int(@craft.spell.is_lit)
-  error = @believed_heading.offset_to(bearing)
-
-  // An all but flat battery or a tumble may last for hours, so those are ruled out first.
-  may_shortcut = leeway.ticks > 0 and @craft.rate.abs() <= top_rate
-  if may_shortcut and error.abs() > easing_distance {
-    leading = if @craft.rate.abs() > coasting_rate { @craft.rate } else { error }
-    forward = if leading < 0 { -1 } else { 1 }
-    if @course(forward, bearing, fans, leeway, top_rate) is some(course)
-        and @path.turn(course, @sunlights[light]) is some(leg) {
-      proof {
-        leg_is_a_shortcut(state, task, course, forward, leeway, top_rate, @sunlights[light], leg)
-        model.runs_keep_the_rules(state, task, leg.ticks)
-        shortcut_is_a_step(start, order, leeway, leg.ticks)
-      }
-
-      return @follow(forward, leg)
-    }
-  } else if may_shortcut {
-    if @hold(bearing, fans, leeway) {
-      proof shortcut_is_a_step(start, order, leeway, @now - start.now)
-      return
-    }
-
-    forward = if error < 0 { -1 } else { 1 }
-    if @course(forward, bearing, fans, leeway, top_easing_rate) is some(course)
-        and ease(course, @sunlights[light], stops_when_settled) is some(leg) {
-      proof {
-        leg_is_a_shortcut(
-          state,
-          task,
-          course,
-          forward,
-          leeway,
-          top_easing_rate,
-          @sunlights[light],
-          leg,
-        )
-        model.runs_keep_the_rules(state, task, leg.ticks)
-        shortcut_is_a_step(start, order, leeway, leg.ticks)
-      }
-
-      return @follow(forward, leg)
-    }
+  stint = @prepare(order)
+  if @take_shortcut(stint) {
+    proof shortcut_is_a_step(start, order, stint.leeway, @now - start.now)
+    return
   }
 
   proof tick_is_a_step(start, order)
-  _ = @tick(Command { ..@steer_to(bearing), fans })
+  _ = @tick(Command { ..@steer_to(stint.bearing), fans: stint.fans })
 }
