@@ -62,9 +62,9 @@
 - The fans run only while the craft rests. They start above 500 rpm, and above 1500 rpm the craft
   sheds before its next picture if there's time.
 - A window isn't given up for speed that a rest could take away in time. The craft rests and looks
-  again, at most once a second, even if the battery can't pay for the motor or the fans. That's so
-  if the flywheel, the fans or friction could stop the craft, and:
-  - it spins faster than 31° a second, or faster than 1° a second with the flywheel in the way, or
+  again, at most once a second. That's so if the flywheel, the fans or friction could stop it, and:
+  - it spins faster than 31° a second, or faster than 1° a second with the flywheel in the way, even
+    if the battery can't pay to stop it, or
   - the flywheel would be above 1500 rpm with the craft still, and it could be ready but for that.
     Without fans, this only lasts until the craft has stopped, which can take a few minutes. It then
     recharges where it is, if it needs to, and the window is lost if the flywheel is still too fast.

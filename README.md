@@ -1,42 +1,73 @@
 # desksat
 
-A simulated toy satellite on a turntable, for practicing mission planning. You give it a lamp,
-targets and time windows. It turns by spinning a flywheel the other way, sheds that speed with fans,
-recharges at the lamp, and lists the pictures that it took and the opportunities that it lost.
+desksat simulates a toy satellite on a turntable, so that a student team can practice planning
+missions. You write a mission, which says where a lamp is, what to photograph around the room, and
+when. The program flies it, and lists the pictures that were taken and the opportunities that were
+lost, with the reason for each loss.
 
-    stet build -o tmp/desksat
-    tmp/desksat missions/office.txt
+It helps to know these words first:
+
+- The **flywheel** is a heavy wheel inside the craft. The craft turns one way by spinning it the
+  other way. It has a top speed, so small fans are used to shed the speed that builds up in it.
+- A **window** is a span of time in which a target may be photographed. Each window is one
+  opportunity, and is **settled** once its picture is taken or lost.
+- The **reserve** is the part of the battery that pictures may not use. The battery recharges when
+  the craft turns its solar panel to the lamp.
+- The **controller** is the craft's own software. It chooses when to turn, shoot and recharge.
+
+## A first mission
+
+This mission is in missions/first.txt. It lasts two minutes, and asks for three pictures. Each `at`
+is a direction in degrees, `from` and `to` are the window, and `exposure` is how long the shutter
+stays open.
 
 ```text
-      time  battery   flywheel  event    target     details
-0:00:37.07      69%    -64 rpm  picture  bookshelf  shot at 0:00:35.07, within 0.001°
-0:01:02.00      74%   -162 rpm  picture  door       shot at 0:01:00.00, within 0.093°
-0:01:02.00      74%   -162 rpm  LOST     clock      0:01:00.00 to 0:01:10.00: no time to turn and shoot
-0:01:50.00      57%    261 rpm  picture  poster     shot at 0:01:30.00, within 0.242°
-0:01:50.00      57%    261 rpm  LOST     plant      0:02:00.00 to 0:03:00.00: would use the reserve (needs 68.885 J, 38.648 to spare)
-0:04:02.00      96%   -162 rpm  picture  door       shot at 0:04:00.00, within 0.093°
-0:05:10.00      85%    229 rpm  LOST     keyhole    0:05:00.00 to 0:06:00.00: strayed out of tolerance (0.159° off)
-0:06:20.50      98%    180 rpm  picture  cat        shot at 0:06:20.00, within 0.079°
-0:06:54.15      69%     99 rpm  picture  window     shot at 0:06:24.15, within 0.360°
-0:07:03.48      68%   -162 rpm  picture  door       shot at 0:07:01.48, within 0.039°
-
-7 pictures taken, 3 opportunities lost
-  1: strayed out of tolerance
-  1: no time to turn and shoot
-  1: would use the reserve
-At 0:10:00.00 the battery is at 100% and the flywheel at 0 rpm.
+run for=2m
+lamp at=180
+target door at=90 from=10s to=30s exposure=2s
+target cat at=0 from=1m to=1m5s exposure=2s
+target clock at=200 from=1m to=1m8s exposure=2s
 ```
 
-Each line shows the time, the battery and the flywheel at the moment that a window was settled.
-`--show moves` adds the controller's decisions, and `--show totals` prints only the totals. With no
-file, it reads standard input:
+Build the program with the Stet toolchain, and give it the file:
 
-    printf 'run for=1m\nlamp at=180\ntarget door at=90\n' | tmp/desksat --show moves
+    stet build -o tmp/desksat
+    tmp/desksat missions/first.txt
 
-It exits with 0 if the mission was flown, even with losses, 1 for a mistake in the mission, 2 for a
-wrong option or an unreadable file, and 3 if output was lost.
+It prints this:
 
-## Missions
+```text
+      time  battery   flywheel  event    target  details
+0:00:12.00      98%   -146 rpm  picture  door    shot at 0:00:10.00, within 0.078°
+0:01:02.00      99%      0 rpm  picture  cat     shot at 0:01:00.00, within 0.001°
+0:01:02.00      99%      0 rpm  LOST     clock   0:01:00.00 to 0:01:08.00: no time to turn and shoot
+
+2 pictures taken, 1 opportunity lost
+  1: no time to turn and shoot
+At 0:02:00.00 the battery is at 100% and the flywheel at 0 rpm.
+```
+
+Each line shows the time, the battery and the flywheel at the moment that a window was settled. For
+a picture, `within` is the furthest that the camera strayed from its target. The clock was lost
+because the craft couldn't turn round from the cat in time. Change its `to=1m8s` to `to=1m20s`, and
+all three pictures are taken. missions/office.txt is a harder plan to mend.
+
+A window can be lost for four reasons:
+
+| The list says | What happened |
+|-|-|
+| `no time to turn and shoot` | The craft couldn't have finished the picture before the window closed. |
+| `would use the reserve` | The battery was too low, and recharging couldn't have paid for it in time. |
+| `flywheel too fast to turn` | The flywheel was too near its top speed to make the turn. |
+| `strayed out of tolerance` | The shutter opened, but the camera was further off than the target allows. |
+
+Add `--show moves` to see the controller's decisions too, or `--show totals` to see only the totals.
+If you name no file, the program reads the mission from standard input.
+
+It exits with 0 if the mission was flown, even with losses. It exits with 1 for a mistake in the
+mission, with 2 for a wrong option or an unreadable file, and with 3 if output was lost.
+
+## Writing a mission
 
 A mission has a `run` line, a `lamp` line, any number of `target NAME` lines, and optionally a
 `battery`, a `craft` and an `eclipse` line. Settings are written `key=value`, and `#` starts a
@@ -63,43 +94,53 @@ Times look like `0`, `2.5s`, `1h30m` or `7d`, in steps of 0.01 s and up to `3650
 | | `every` | never | repeats the window until the run ends, and needs `to` |
 | | `exposure` | 1s | how long the shutter is open |
 | | `tolerance` | 1 | degrees that the camera may be off, 0.001 to 90 |
-| | `must` | off | `on` makes each of its windows a must-have |
+| | `must` | off | `on` makes each of its windows a must-have, which goes before the others |
 
 ## The craft
 
-- The camera is on the front. The solar panel and the sun sensor are on the back.
+Its sizes and speeds were chosen to suit a desk toy, and weren't measured on one.
+
+- The camera is on the front. The solar panel and a sun sensor are on the back.
 - It turns at up to 30° a second, and a half turn takes about 8 s. The flywheel has 1/200 of the
   craft's inertia, so its top speed of 3000 rpm can absorb a spin of just under 90° a second.
 - The turntable's friction leaves about 590 rpm in the flywheel for each lap in one direction,
-  however slow. Straying in an eclipse and turning back leaves next to nothing. The fans shed 100
-  rpm a second.
-- The sun sensor gives the exact heading within 60° of the lamp. Elsewhere the craft steers by its
-  gyro, so a long exposure or a tight tolerance can stray without the controller knowing.
+  however slow. Straying a little and turning back leaves next to nothing. The fans shed 100 rpm a
+  second.
+- The sun sensor gives the exact heading while the panel is within 60° of the lamp. Elsewhere the
+  craft steers by a gyro, which slowly drifts from the truth until the sun sensor corrects it. So a
+  long exposure or a tight tolerance can stray without the controller knowing.
 - The electronics draw 0.1 W, the motor up to 0.4 W, the fans 0.6 W and the camera 1.5 W.
 
-Must-haves aside, the controller takes the window that closes first. Its estimate of the cost covers
-the turn, the exposure and the way back to the lamp, at full motor power and with no light. If
-there's time, it first goes to the lamp to recharge, to shed speed, to slow its own spin or to
-correct the gyro. It also rests there whenever it has nothing to do. If only a fast flywheel is in
-the way of a window, it waits to see what a rest does for that. It plans one picture at a time, so a
-better mission can often save a window that it loses.
+## How the controller plans
+
+The longest turn takes 11.78 s, so a window **comes up** for planning that long before it opens. It
+can therefore be listed as lost before it has opened. Of the windows that have come up, the
+controller takes the one that closes first, unless there's a must-have among them.
+
+It then estimates what the picture would cost the battery. That covers the turn, the exposure and
+the way back to the lamp, at full motor power and with no light. If there's time, the craft first
+goes to the lamp to recharge, to shed speed, to slow its own spin or to correct the gyro. It also
+rests there whenever it has nothing to do. If only a fast flywheel is in the way of a window, it
+waits to see what a rest does for that.
+
+The controller plans one picture at a time, so a better mission can often save a window that it
+loses.
 
 ## Must-haves
 
-`must=on` marks a target that the mission is for, so that a trifle doesn't take its time:
+`must=on` marks a target that the mission is for, so that an ordinary picture doesn't take its time:
 
     target comet at=0 from=30s to=50s exposure=5s must=on
 
-A window comes up 11.78 s, the longest turn, before it opens.
-
 - **Must-haves go first** among the windows that have come up, and within each kind the one that
   closes first does. A must-have only gives way to another must-have. The craft sets out for no
-  ordinary picture until it's settled, which means taken or lost. That holds even while it waits for
-  a recharge or through an eclipse.
-- **An ordinary picture has to end in time** for every must-have that hasn't come up, which is
-  11.78 s before that one's last possible start. For the comet above, that's by 33.22 s. Otherwise
-  the window waits until the next must-have is settled, even if it's then too late. `--show moves`
-  gives that as `waiting for a more urgent window to pass`.
+  ordinary picture until the must-have is settled. That holds even while it waits for a recharge or
+  through an eclipse.
+- **An ordinary picture has to end in time** for every must-have that hasn't come up, which is 11.78
+  s before the last moment that its shutter could open. That moment is its last possible start. For
+  the comet above it's 45 s, so the picture has to end by 33.22 s. Otherwise the window waits until
+  the next must-have is settled, even if it's then too late. `--show moves` gives that as
+  `waiting for a more urgent window to pass`.
 - **It also has to leave the next must-have its charge.** It waits in the same way if that one could
   be paid for without it but not after it. Any recharging that fits in that one's time counts.
 - **If there's no time for the lamp first,** the craft goes straight to a must-have.
@@ -114,8 +155,9 @@ too.
 
 ## Eclipses
 
-`eclipse from=55m to=90m every=90m` puts the lamp out for the last 35 minutes of each 90-minute
-orbit. The run's end cuts an eclipse short. missions/orbits.txt has three orbits to practice on:
+An eclipse is a time when the lamp is out. The line `eclipse from=55m to=90m every=90m` puts it out
+for the last 35 minutes of each 90-minute orbit. missions/orbits.txt has three orbits to practice
+on:
 
     tmp/desksat missions/orbits.txt --show moves
 
@@ -146,37 +188,40 @@ The totals count the eclipses that began, and give the lowest charge at the end 
 
 ## Limits
 
-These are known, and REVIEWS.md has a mission for each.
+These are the known cases where the controller loses a picture that it might have taken, or the
+simulation is off. The examples have the lamp at 180, and those with an eclipse have
+`eclipse from=55m to=90m`.
 
-- A must-have whose window is no longer than its exposure can be lost for time if it comes up while
-  the craft is turning back to the lamp, even though the picture before it ended in good time.
+- A must-have whose window is no longer than its exposure can be lost for lack of time, if it comes
+  up while the craft is turning back to the lamp. That can happen even though the picture before it
+  ended in good time. One more second in its window can be enough to save it.
 - An ordinary picture that never fits between must-haves holds up the less urgent ones that would.
-- A must-have that waits through an eclipse holds up every ordinary window meanwhile.
-- A must-have at the end of an eclipse can be lost by a narrow margin. It's judged by an estimate,
-  and isn't tried until its last possible start.
+  With a must-have every minute, a 60 s exposure waits until it's lost, and so does a 10 s one
+  that's queued behind it.
+- A must-have that waits through an eclipse holds up every ordinary window meanwhile, even those
+  that could be shot in the dark.
+- A must-have at the end of an eclipse can be lost by a narrow margin, as `at=0 from=90m to=90m2s
+  tolerance=20` is. The controller gives up on the strength of an estimate, and doesn't keep trying
+  until the last possible start.
 - The craft leaves the lamp 11.78 s before a window opens, and drifts while it waits. That can spoil
   a picture with a tolerance of about 0.1°.
-- A target just 60° from the charging heading may count as out of the sun sensor's view, depending
-  on how it's written. With the lamp at 180, `at=-60` waits through an eclipse for a correction, but
-  `at=300` may be shot in the dark.
-- A picture that ends just as the drift reaches its tolerance, as at two minutes into an eclipse by
-  default, neither counts nor waits for the lamp.
-- The smallest drifts are rounded down a lot: `drift=0.001` is flown as about half of that.
-- A larger battery can strand the craft in a long eclipse, since it follows its gyro further from
-  the lamp before it goes flat. The losses then only say `would use the reserve`.
-- The fans don't use the reserve. So a craft that starts with a fast spin and a low battery can
-  stall with its panel turned from the lamp, and go flat for good.
+- A target at the very edge of the sun sensor's view may count as outside it, depending on how its
+  direction is written. `at=-60` waits through an eclipse for the gyro to be corrected, but `at=300`
+  may be shot in the dark, and stray.
+- A picture that ends just as the drift reaches its tolerance neither counts nor waits for the lamp.
+  With the default settings, that's one which ends exactly two minutes into an eclipse.
+- The smallest drifts are rounded down a lot, so `drift=0.001` is flown as about half of that.
+- A larger battery can strand the craft in an eclipse of many hours. The craft follows its gyro
+  further from the lamp before it goes flat, and the returning light then misses its panel. The
+  losses that follow only say `would use the reserve`.
+- The fans don't use the reserve. So a craft that starts with a fast spin and a low battery, such as
+  `spin=150` and `charge=10`, can stall with its panel turned from the lamp, and go flat for good.
 
 ## Speed
 
-A tick is 10 ms, and an angle is a wrapping 32-bit integer. The output is exactly what running every
-tick would give, but few ticks are run one at a time:
-- Time spent parked, holding a bearing or cruising is passed over in a few steps.
-- Braking is predicted from a chart, and checked 16 ticks at a time (src/braking.stet).
-- In a long mission, up to four other cores fly stretches that lie ahead, from a guessed state. The
-  real flight reuses each of their turns that starts as its own does (src/scouts.stet). Set
-  `STET_CORES=1` to use one core, which takes the least CPU time in all. The other cores only start
-  once no eclipse is left.
+The simulation moves in **ticks** of 0.01 s. Its output is exactly what running every tick would
+give, but it takes shortcuts through most of them, and shares a long mission among several cores.
+Set `STET_CORES=1` to keep it to one core.
 
 These were measured on a machine with four cores, with the list written to a file:
 
@@ -187,23 +232,24 @@ These were measured on a machine with four cores, with the list written to a fil
 | 60 days of 100,000 one-off targets | 0.07 s | 0.15 s | 7 MB |
 | A year of 90-minute orbits, with three daily targets | 0.3 s | 0.3 s | 3 MB |
 
-Memory depends on the number of targets, and not on the length of the run. About 2 MB of it is the
-program's code. A craft that tumbles, turns with a nearly full flywheel, or is trying to move on an
-all but flat battery is still flown tick by tick. That takes 0.1 to 0.9 s for each day of it. Under
-a lamp of 0.1 to 0.13 W, a craft that goes flat does the last of those after each eclipse, so a year
-of orbits can take from 5 s to a minute. Eclipses also take longer with a larger drift.
+Memory depends on the number of targets, and not on the length of the run. Some missions are much
+slower, because they have to be flown tick by tick. That's so while a craft tumbles, turns with a
+nearly full flywheel, or tries to move on an all but flat battery, and it takes 0.1 to 0.9 s for
+each day of that. A craft that can never stop, as with `spin=120 fans=off friction=off`, tumbles for
+the whole run. Under a lamp of 0.1 to 0.13 W, a craft that goes flat struggles to move after each
+eclipse, so a year of orbits can take from 5 s to a minute. Eclipses also take longer with a larger
+drift.
 
-src/main.counts holds the branch counts that the build is tuned by. After rewriting the busiest
-code, make it again with `stet build --profile -- COMMAND`, on a mix of missions.
+## What is proved, and what is only tested
 
-## How sure is it?
+Stet's compiler can prove that a rule holds for every input. A test only tries some inputs.
 
-Proved, for every mission and any number of cores:
-- **Each picture and each rest leaves just the state that running every tick would.** That covers
-  all the shortcuts and reused turns under "Speed". src/model.stet says what a tick does, and
-  `Satellite.tick` is proved to do the same.
+These rules are proved, for every mission and any number of cores:
+
+- Each picture and each rest leaves just the state that running every tick would, whatever shortcuts
+  are taken.
 - With fans and friction off, the craft and the flywheel keep exactly the angular momentum that they
-  started with. The flywheel then only changes by the motor's torques, in a shortcut too.
+  started with. The flywheel then only changes by what the motor does.
 - An exposure is reported as a picture if, and only if, the true heading was within tolerance at
   every tick of it, including both ends. It lies inside the window that it's reported for, and the
   error that's reported is the worst of those ticks.
@@ -225,32 +271,37 @@ Proved, for every mission and any number of cores:
   tested, and pictures that are queued behind a waiting one wait too, however short they are.
 - Taking a picture, resting and deciding on a window allocate no memory.
 
-Where the proofs stop:
-- They start from a mission that has been read, and end at the events that the report is given.
-  Each window is proved to get one outcome, in `Flight.finish`. That the report is then given each
-  outcome just once, and no others, is only tested.
+The proofs leave these things out:
+
+- They start from a mission that has been read, and end before anything is printed. Each window is
+  proved to get one outcome, but it's only tested that the list then shows each outcome just once,
+  and no others.
 - They don't say that a window is used if it could be, even a must-have. A controller that lost
   every window for lack of time would pass them.
-- They don't rule out a crash, or a run that never ends. That no number overflows, that every index
-  is in range, and that times stay in order and within the run are checked as the program runs.
-- The braking chart isn't proved. Each tick that it predicts is checked as it runs, and one that
-  fails is worked out again. The check is proved, so a wrong chart can only make a run slower, or
-  stop it on one of the range checks above. Likewise a scout's bad guess only wastes its work.
+- They don't rule out a crash, or a run that never ends. The program checks as it runs that no
+  number overflows, that every index is in range, and that times stay in order and within the run.
+- Two of the shortcuts start from guesses that aren't proved: how the craft will brake, and what
+  state it will be in later on. Each guess is checked before it's used, and the check is proved. So
+  a wrong guess can only make a run slower, or stop it on one of the checks above.
 
-Only tested:
-- reading the mission, starting from its heading and charge, and the printed text and totals
-- the size of the physical effects, and of the estimates, and that turns finish within those
-- that the longest turn is 11.78 s, and that windows come up that long before they open, in order
-- that the controller takes the pictures that it can. "Limits" has cases where it doesn't.
-- how long an ordinary picture waits for a must-have, and that must-haves only give way to each
-  other
-- that an ordinary picture leaves the next must-have its charge
-- that a window which waits its turn doesn't change the plan that's under way
-- the size of a cost's part for an eclipse, when the craft waits for the lamp, and the number of
-  eclipses in the totals
-- that a whole flight has the events of a plain one, which runs every tick (src/every_tick.tests).
-  That's tried on drawn missions of several hours, with and without eclipses, on shorter ones with
-  must-haves, and on exposures and rests of two and three days.
+These things are only tested:
 
-The tests also keep plain versions of the agenda, the reader, the rows and the forecast of charge, and
-compare the fast ones with them. The longer proofs are in src/proofs/.
+- The mission is read correctly, the craft starts from its heading and charge, and the printed text
+  and totals are right.
+- The physical effects and the estimates have the right sizes, and turns finish within their
+  estimates.
+- The longest turn is 11.78 s, and windows come up that long before they open, in order.
+- The controller takes the pictures that it can. "Limits" has cases where it doesn't.
+- An ordinary picture waits for a must-have for as long as it should, and leaves the next one its
+  charge. Must-haves only give way to each other.
+- A window that waits its turn doesn't change the plan that's under way.
+- A cost has the right part for an eclipse, the craft waits for the lamp when it should, and the
+  totals have the right number of eclipses.
+- A whole flight has the same events as a plain version that runs every tick. That's tried on random
+  missions of several hours, with and without eclipses, on shorter ones with must-haves, and on
+  exposures and rests of two and three days.
+
+## Changing the program
+
+NOTES.md has the rules that must always hold, and the finer points of the controller's behavior.
+DEVELOPING.md says how the code is laid out, checked and tuned.

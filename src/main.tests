@@ -2,6 +2,8 @@
 import server/scenarios { CommandResult, run_command, start_command, write_file }
 import ./fixtures { parse }
 
+const readme: [u8] = embed "../README.md"
+const first: [u8] = embed "../missions/first.txt"
 const office: [u8] = embed "../missions/office.txt"
 const office_output: [u8] = embed "../test/office.out"
 const orbits: [u8] = embed "../missions/orbits.txt"
@@ -53,6 +55,17 @@ fn expect_poster_and_comet(poster: Str, comet: Str, totals: [Str]) {
 }
 
 // ---- The command ----
+
+test "the README's first mission runs as it's shown" with scenarios {
+  blocks = readme.utf8_lossy().split_text("```").map(block => Text(block.trim_prefix("text\n")))
+  (mission, output) = (blocks[1], blocks[3])
+  expect mission == first.utf8_lossy()
+  with_tool(() => {
+    expect run_command("", input: mission) == CommandResult { stdout: output }
+    expect run_command("--show totals", input: mission.replace("to=1m8s", "to=1m20s")).stdout
+      .starts_with("3 pictures taken, 0 opportunities lost\n")
+  })
+}
 
 test "the sample mission, from a file or from standard input" with scenarios {
   with_tool(() => {
