@@ -136,10 +136,10 @@ loses.
   closes first does. A must-have only gives way to another must-have. The craft sets out for no
   ordinary picture until the must-have is settled. That holds even while it waits for a recharge or
   through an eclipse.
-- **An ordinary picture has to end in time** for every must-have that hasn't come up, which is 11.78
-  s before the last moment that its shutter could open. That moment is its last possible start. For
-  the comet above it's 45 s, so the picture has to end by 33.22 s. Otherwise the window waits until
-  the next must-have is settled, even if it's then too late. `--show moves` gives that as
+- **An ordinary picture has to end in time** for every must-have that hasn't come up, which is
+  11.78 s before the last moment that its shutter could open. That moment is its last possible
+  start. For the comet above it's 45 s, so the picture has to end by 33.22 s. Otherwise the window
+  waits until the next must-have is settled, even if it's then too late. `--show moves` says
   `waiting for a more urgent window to pass`.
 - **It also has to leave the next must-have its charge.** It waits in the same way if that one could
   be paid for without it but not after it. Any recharging that fits in that one's time counts.

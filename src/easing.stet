@@ -149,7 +149,8 @@ pub fn ease(course: Course, sunlight: Sunlight, stops_when_settled: Bool) -> Leg
   least_error = if stops_when_settled { settled_error } else { dead_band }
   approach.slow_down(course, sunlight, least_error)
   loop {
-    // It's where the ticks so far would have led, one at a time.
+    // It's where the ticks so far would have led, one at a time, and none of them should have
+    // stopped.
     invariant approach.is_on(course, sunlight) and approach.limit == limit
     invariant if stops_when_settled { course.is_unsettled_for(approach.ticks()) }
 

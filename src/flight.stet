@@ -166,6 +166,8 @@ fn Flight.step<E>(
 
   // Whatever the craft is waiting for, it rests meanwhile.
   until = @end_of_rest(urgent) else return false
+
+  // Windows come up and close within the run, so the real flight is never stopped by its cutoff.
   proof if (old @agenda).accounts_for(mission) { is_due_before_the_end(@agenda, mission) }
   prove if (old @agenda).accounts_for(mission) { until <= mission.length }
   if until > cutoff { return false }

@@ -174,10 +174,6 @@ inline fn Path.launch(edit self, course: Course, edit progress: Progress) {
       )
     }
 
-    prove every tick in at..at + row_size {
-      is_run(launch, error, reach, tick) or counts[tick - at] <= tick
-    }
-
     for k in 0..row_size { @positions[at + k] = positions[k] }
     for k in 0..row_size { @torques[at + k] = i32(top_torque) }
   }
@@ -188,7 +184,6 @@ inline fn Path.launch(edit self, course: Course, edit progress: Progress) {
   prove every tick in 0..ticks { is_run(launch, error, reach, tick) }
   prove every tick in 0..ticks { @has_tick(course, progress.reach, tick) } by {
     follows_launch(course, launch, tick)
-    prove is_run(launch, error, reach, tick)
     prove @torques[tick] == top_torque
     prove @positions[tick] == course.slice_position +% launch.travels[tick]
   }

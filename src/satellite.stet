@@ -406,7 +406,6 @@ pub fn Satellite.rest(edit self, until: Ticks, reserve: Energy) {
     prove @state() == middle.searched(order)
     @advance(order)
     proof {
-      unfold middle.searched(order).reaches(order, @state())
       model.rests_without_searching(middle, order, @now - middle.now)
       model.rests_add_up(start, order, middle.now - start.now, @now - middle.now)
     }

@@ -62,7 +62,6 @@ inline fn Satellite.hold(edit self, bearing: Angle, fans: Fans, leeway: Leeway) 
 
   proof glides(start, task, ticks)
   proof glide_is_a_shortcut(start, task, leeway, ticks)
-  proof model.runs_keep_the_rules(start, task, ticks)
   prove @craft.gain(command)
     == start.solar_power() - task.base_power(start.rig) - power_for(command.torque)
   @craft.glide(command, ticks)

@@ -252,7 +252,6 @@ pub inline fn Targets.head(self, id: TargetId) -> (Int, Bool) {
 pub inline fn Targets.name(self, id: TargetId) -> [u8] {
   claim result == @entry(id).name
 
-  proof unfold entry_at(@bytes, id)
   var at = id
   _ = read_number(@bytes, edit at)
   size = read_number(@bytes, edit at)

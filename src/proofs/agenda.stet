@@ -114,6 +114,8 @@ proof fn first_deadline_binds(agenda: Agenda, mission: Mission) {
 
   unfold agenda.accounts_for(mission)
   heap_root_is_minimum(due, is_more_urgent)
+
+  // The first deadline is no later than that of any opening.
   prove every opening in agenda.upcoming_musts.items() {
     deadlines.size > 0 and deadlines[0].last_start <= opening.last_start(mission)
   }

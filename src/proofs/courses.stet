@@ -153,7 +153,6 @@ proof fn follows_course(
     view_is_kept(state, mirrored(forward, course.after(ticks).travel))
     prove end.believed_heading
       == state.believed_heading.plus(mirrored(forward, course.error - course.after(ticks).error))
-    prove end.error(task.bearing) == mirrored(forward, course.after(ticks).error)
   }
 }
 

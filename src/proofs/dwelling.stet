@@ -139,6 +139,4 @@ proof fn dwells(start: State, bearing: Angle, last: Dwell, next: Dwell) {
     glide_is_worst_at_an_end(state, bearing, last.offset, ticks)
     prove after_glide(state, task, ticks) == next.state(start, bearing)
   }
-
-  unfold next.is_right(start, bearing)
 }

@@ -65,8 +65,6 @@ spec fn after_glide(state: State, task: Task, ticks: Int) -> State {
 proof fn can_glide_less(state: State, task: Task, ticks: Int, fewer: Int) {
   require can_glide(state, task, ticks), 0 < fewer <= ticks
   claim can_glide(state, task, fewer)
-
-  part_is_between(fewer, ticks, state.wanted_torque(task.bearing))
 }
 
 proof fn part_is_between(fewer: Int, ticks: Int, step: Int) {

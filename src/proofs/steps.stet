@@ -101,7 +101,6 @@ proof fn keeps_its_task(start: State, order: Order, leeway: Leeway, ticks: Int, 
   if done < ticks {
     model.runs_keep_the_rules(state, task, done)
     now = state.run(task, done)
-    prove is_calm(state, now, state.run(task, ticks), task, leeway)
     prove now.believed_momentum() - state.believed_momentum() == now.momentum() - state.momentum()
   }
 }

@@ -86,6 +86,8 @@ proof fn entry_is_kept(bytes: [u8], other: [u8], id: Int) {
   exposure_at = number_end(bytes, bearing_at + 4)
   span_at = number_end(bytes, exposure_at)
   period_at = number_end(bytes, span_at)
+
+  // The entry is kept because its parts are.
   number_is_kept(bytes, other, id)
   number_is_kept(bytes, other, size_at)
   part_is_kept(bytes, other, name_at, bearing_at)

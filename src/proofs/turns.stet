@@ -31,7 +31,6 @@ proof fn step_is_bounded(origin: Origin, end: State, tick: Int) {
     is_inside_step(start, state, end, origin.order)
   }
 
-  unfold is_step(start, origin.order, end)
   model.orders_keep_the_rules(start, origin.order, tick)
   model.orders_keep_the_rules(start, origin.order, tick + 1)
   model.orders_add_up(start, origin.order, tick + 1, ticks - tick - 1)
