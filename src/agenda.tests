@@ -1,7 +1,7 @@
 import random
 import ./fixtures { degrees, mission_with }
 import ./satellite { Shot }
-import ./targets { Builder }
+import ./targets { Builder, ids_of }
 
 // The plain version keeps every target's next window in one list, and searches it.
 type PlainAgenda { windows: List<Window> = [] }
@@ -31,7 +31,7 @@ fn random_targets(edit rng: random.Rng) -> Builder {
 test "windows come in the plain version's order, even if the sort lost bits" (seed: u32) {
   var rng = random.new(seed), plain = PlainAgenda {}, now = 0
   mission = mission_with(18_000, random_targets(edit rng).finish(each(63, 12)))
-  for id in mission.targets.ids() { plain.add(mission, id, mission.targets.get(id).opens) }
+  for id in ids_of(mission.targets) { plain.add(mission, id, mission.targets.get(id).opens) }
 
   var agenda = Agenda(mission)
   while not plain.windows.is_empty() {

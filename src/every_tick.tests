@@ -15,6 +15,7 @@ import ./satellite { Exposure, Job, Satellite }
 import ./scouts { Crew }
 import ./steering
 import ./tape { Snapshot }
+import ./targets { ids_of }
 import ./units { wheel_rpm }
 import ./windows { Window }
 
@@ -126,7 +127,7 @@ fn PlainFlight.rest(edit self, until: Int) {
 // Every window of a mission, target by target.
 pub fn all_windows(mission: Mission) -> List<Window> {
   var windows = List<Window>()
-  for id in mission.targets.ids() {
+  for id in ids_of(mission.targets) {
     target = mission.targets.get(id)
     var shift = 0
     while target.opens + shift < mission.length {

@@ -6,7 +6,7 @@ import ./fixtures { degrees, desk, mission_with, parse, seconds }
 import ./satellite { Shot, top_drift }
 import ./scouts { Crew }
 import ./tape { Snapshot }
-import ./targets { Target, Targets }
+import ./targets { Target, Targets, ids_of }
 import ./units { degree_per_second, joule }
 
 const orbits = "eclipse from=55m to=90m every=90m"
@@ -74,7 +74,7 @@ data Records { all: List<Record> }
 // Every test here flies its missions by this, and then asks about the records.
 fn fly(mission: Mission) -> Records {
   var all = List<Record>()
-  ids = mission.targets.ids()
+  ids = ids_of(mission.targets)
   end = scouts.fly(mission, Crew { scouts: 0 }, (event, satellite) => {
     position = ids.find(event.window().target) else panic("it's a target")
     all.push(Record { event, position, state: satellite.snapshot() })

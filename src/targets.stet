@@ -281,8 +281,3 @@ pub inline fn Targets.get(self, id: TargetId) -> Target {
     is_must,
   }
 }
-
-// In the order that they're listed.
-pub fn Targets.ids(self) -> List<TargetId> {
-  List.filled_by(@count(), rank => @id_at(rank)).sorted()
-}

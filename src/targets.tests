@@ -1,3 +1,8 @@
+// In the order that they're listed.
+pub fn ids_of(targets: Targets) -> List<TargetId> {
+  List.filled_by(targets.count(), rank => targets.id_at(rank)).sorted()
+}
+
 test "targets come back as they were added" (drawn: List<(Text, Shot, Ticks, Ticks, Bool, Bool)>) {
   var targets = List<Target>()
   for (name, shot, one, other, repeats, is_must) in drawn {
@@ -8,8 +13,8 @@ test "targets come back as they were added" (drawn: List<(Text, Shot, Ticks, Tic
   }
 
   packed = Targets.of(targets)
-  expect packed.ids().map(id => packed.get(id)) == targets
-  for id in packed.ids() { expect packed.name(id) == packed.get(id).name }
+  expect ids_of(packed).map(id => packed.get(id)) == targets
+  for id in ids_of(packed) { expect packed.name(id) == packed.get(id).name }
   expect packed.widest_name
     == (targets.map(target => target.name.utf8_lossy().char_count()).max() else 0)
 }
